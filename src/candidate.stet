@@ -1,0 +1,112 @@
+// Decides whether one interpreter can take one assignment, and at which tier. The spec functions
+// restate SPEC.md for the claims, so keep them apart from the code that they check.
+import json { Json }
+import sql { Row }
+import time { Date }
+import ./calendar { Assignment, Period, Window }
+
+pub table Tier | rank: Int {
+  certified    | 3
+  registered   | 2
+  screened     | 1
+}
+
+pub Tier is Json
+pub Tier is Row
+
+// It's still good on the day that it expires.
+pub data Credential is Json, Row { tier: Tier, expires_on: Date }
+
+pub const max_travel_minutes = 1440
+pub type TravelMinutes = Int where 0 <= it <= max_travel_minutes
+
+// What's known about an interpreter, as it bears on one request.
+pub data Candidate {
+  id: Text,
+  is_active: Bool = true,
+  credentials: List<Credential> = [],  // in the request's language
+  hours: List<Window> = [],
+  blocked_dates: Set<Date> = Set(),
+  travel_minutes: TravelMinutes = 0,
+  booked: List<Period> = [],  // for other requests
+}
+
+// Why an interpreter isn't available.
+pub type Obstacle =
+  | account_disabled
+  | credential_expired
+  | date_blocked
+  | outside_hours
+  | already_booked
+
+pub Obstacle is Json
+
+// ## The rules
+
+pub spec fn holds(candidate: Candidate, tier: Tier, assignment: Assignment) -> Bool {
+  any credential in candidate.credentials {
+    credential.tier == tier and credential.expires_on >= assignment.last_day
+  }
+}
+
+pub spec fn leaves_margin(a: Period, b: Period, minutes: Int) -> Bool {
+  margin = minutes * 60_000_000
+  a.ends_at.micros() + margin <= b.starts_at.micros()
+    or b.ends_at.micros() + margin <= a.starts_at.micros()
+}
+
+pub spec fn is_available(candidate: Candidate, assignment: Assignment) -> Bool {
+  candidate.is_active
+    and (any credential in candidate.credentials { credential.expires_on >= assignment.last_day })
+    and (every stretch in assignment.stretches { not candidate.blocked_dates.has(stretch.day) })
+    and (every stretch in assignment.stretches {
+      calendar.works_throughout(candidate.hours, stretch)
+    })
+    and (every wanted in assignment.periods {
+      every taken in candidate.booked { leaves_margin(wanted, taken, candidate.travel_minutes) }
+    })
+}
+
+// ## The code
+
+// Returns the highest of their credentials that lasts through the assignment.
+pub fn Candidate.credential_for(self, assignment: Assignment) -> Credential? {
+  claim (result is none) == every held in @credentials { held.expires_on < assignment.last_day }
+  claim if result is some(best) {
+    @credentials.has(best) and best.expires_on >= assignment.last_day
+  }
+
+  claim if result is some(best) {
+    every held in @credentials {
+      if held.expires_on >= assignment.last_day { held.tier.rank <= best.tier.rank }
+    }
+  }
+
+  @credentials.filter(held => held.expires_on >= assignment.last_day).max_by(held => held.tier.rank)
+}
+
+// Returns none if they're available.
+pub fn Candidate.obstacle(self, assignment: Assignment) -> Obstacle? {
+  claim (result is none) == is_available(self, assignment)
+
+  if not @is_active { return :account_disabled }
+  if @credential_for(assignment) is none { return :credential_expired }
+  if assignment.stretches.any(stretch => @blocked_dates.has(stretch.day)) { return :date_blocked }
+  if not assignment.stretches.all(stretch => calendar.covers(@hours, stretch)) {
+    return :outside_hours
+  }
+
+  if assignment.periods.any(wanted => @booked.any(taken => clash(wanted, taken, @travel_minutes))) {
+    return :already_booked
+  }
+
+  none
+}
+
+// Says whether two periods overlap, or are too close to travel from one to the other.
+pub fn clash(a: Period, b: Period, travel_minutes: TravelMinutes) -> Bool {
+  claim result == not leaves_margin(a, b, travel_minutes)
+
+  gap = max(a.starts_at, b.starts_at) - min(a.ends_at, b.ends_at)
+  gap < 1m * travel_minutes
+}

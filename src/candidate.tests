@@ -1,0 +1,57 @@
+import zone { Zone }
+import ./calendar { Weekday, date, period }
+
+// Tuesday and Wednesday, from 10:00 to 12:00.
+pub fn trial() -> Assignment {
+  periods = [
+    period("2027-03-02T10:00:00Z", "2027-03-02T12:00:00Z"),
+    period("2027-03-03T10:00:00Z", "2027-03-03T12:00:00Z"),
+  ]
+
+  Assignment(periods, Zone.new_utc())
+}
+
+pub fn credential(tier: Tier, expires_on: Str = "2028-01-01") -> Credential {
+  Credential { tier, expires_on: date(expires_on) }
+}
+
+// They work from 09:00 to 17:00 every day.
+pub fn holder(id: Str, credentials: [Credential]) -> Candidate {
+  hours = Weekday.all.map(weekday => Window { weekday, from: 540, until: 1020 })
+  Candidate { id, credentials: copy credentials, hours }
+}
+
+test "a credential counts if it expires on the last day, and not on the day before" {
+  expect holder("ann", [credential(:certified, "2027-03-03")]).obstacle(trial()) is none
+  expect holder("ann", [credential(:certified, "2027-03-02")]).obstacle(trial())
+    == :credential_expired
+}
+
+test "an interpreter whose top credential lapses counts at their next" {
+  ann = holder("ann", [
+    credential(:screened),
+    credential(:certified, "2027-03-02"),
+    credential(:registered),
+  ])
+  expect ann.credential_for(trial()) == credential(:registered)
+}
+
+test "each obstacle is named" {
+  ann = holder("ann", [credential(:certified)])
+  expect Candidate { ..ann, is_active: false }.obstacle(trial()) == :account_disabled
+  expect Candidate { ..ann, blocked_dates: Set.of([date("2027-03-03")]) }.obstacle(trial())
+    == :date_blocked
+  expect Candidate { ..ann, hours: [] }.obstacle(trial()) == :outside_hours
+  expect Candidate { ..ann, booked: [trial().periods[1]] }.obstacle(trial()) == :already_booked
+}
+
+test "the margin is needed once, before or after" {
+  other = each(
+    period("2027-03-02T09:00:00Z", "2027-03-02T09:30:00Z"),
+    period("2027-03-02T12:30:00Z", "2027-03-02T14:00:00Z"),
+  )
+
+  ann = Candidate { ..holder("ann", [credential(:certified)]), booked: [other] }
+  expect Candidate { ..ann, travel_minutes: 30 }.obstacle(trial()) is none
+  expect Candidate { ..ann, travel_minutes: 31 }.obstacle(trial()) == :already_booked
+}
