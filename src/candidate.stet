@@ -20,6 +20,13 @@ pub data Credential is Json, Row { tier: Tier, expires_on: Date }
 pub const max_travel_minutes = 1440
 pub type TravelMinutes = Int where 0 <= it <= max_travel_minutes
 
+pub type Answer = accepted | refused | no_answer
+pub Answer is Json
+pub Answer is Row
+
+// One call or message about a request.
+pub data Contact is Row { id: Int, answer: Answer }
+
 // What's known about an interpreter, as it bears on one request.
 pub data Candidate {
   id: Text,
@@ -28,7 +35,8 @@ pub data Candidate {
   hours: List<Window> = [],
   blocked_dates: Set<Date> = Set(),
   travel_minutes: TravelMinutes = 0,
-  booked: List<Period> = [],  // for other requests
+  booked: List<Period> = [],     // for other requests
+  contacts: List<Contact> = [],  // for this request, oldest first
 }
 
 // Why an interpreter isn't available.
@@ -65,6 +73,15 @@ pub spec fn is_available(candidate: Candidate, assignment: Assignment) -> Bool {
     and (every wanted in assignment.periods {
       every taken in candidate.booked { leaves_margin(wanted, taken, candidate.travel_minutes) }
     })
+}
+
+// Silence isn't a refusal, and an acceptance takes back an earlier one.
+pub spec fn has_refused(candidate: Candidate) -> Bool {
+  contacts = candidate.contacts
+  any at in 0..contacts.size {
+    contacts[at].answer == :refused
+      and every later in at + 1..contacts.size { contacts[later].answer != :accepted }
+  }
 }
 
 // ## The code
@@ -109,4 +126,13 @@ pub fn clash(a: Period, b: Period, travel_minutes: TravelMinutes) -> Bool {
 
   gap = max(a.starts_at, b.starts_at) - min(a.ends_at, b.ends_at)
   gap < 1m * travel_minutes
+}
+
+// Returns the contact in which they refused, unless they've accepted since.
+pub fn Candidate.refusal(self) -> Contact? {
+  claim (result is not none) == has_refused(self)
+  claim if result is some(contact) { @contacts.has(contact) and contact.answer == :refused }
+
+  latest = try @contacts.last_where(contact => contact.answer != :no_answer)
+  if latest.answer == :refused { latest } else { none }
 }

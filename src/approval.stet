@@ -1,0 +1,162 @@
+// Decides whether an interpreter may be booked, and keeps the reasons for the auditor.
+import json { Json }
+import sql { Row }
+import time { Date }
+import ./calendar { Assignment }
+import ./candidate { Candidate, Credential, Obstacle, Tier, has_refused, holds, is_available }
+
+pub type Denial = unavailable(Obstacle) | has_refused | higher_tier_available
+
+// Why an interpreter with a higher credential than the one that was booked wasn't used.
+pub type Reason =
+  | refused
+  | account_disabled
+  | credential_expired
+  | date_blocked
+  | outside_hours
+  | already_booked
+
+pub Reason is Json
+pub Reason is Row
+
+pub data PassedOver is Row {
+  interpreter_id: Text,
+  tier: Tier,
+  expires_on: Date,
+  reason: Reason,
+  refusal_id: Int?,
+}
+
+// Only `approve` makes one, and a booking is saved from nothing else.
+pub check Approval {
+  pub readonly interpreter_id: Text,
+  pub readonly credential: Credential,
+  pub readonly passed_over: List<PassedOver>,
+}
+
+spec fn best_tier_is(person: Candidate, tier: Tier, assignment: Assignment) -> Bool {
+  holds(person, tier, assignment) and not counts_above(person, tier, assignment)
+}
+
+spec fn counts_above(person: Candidate, tier: Tier, assignment: Assignment) -> Bool {
+  any held in person.credentials {
+    held.tier.rank > tier.rank and held.expires_on >= assignment.last_day
+  }
+}
+
+spec fn all_above_refused(everyone: [Candidate], tier: Tier, assignment: Assignment) -> Bool {
+  every other in everyone {
+    if counts_above(other, tier, assignment) and is_available(other, assignment) {
+      has_refused(other)
+    }
+  }
+}
+
+// `everyone` has each interpreter with a credential in the request's language.
+pub fn approve(chosen: Candidate, everyone: [Candidate], assignment: Assignment) -> Approval {
+  claim if succeeds {
+    result.interpreter_id == chosen.id
+      and is_available(chosen, assignment)
+      and not has_refused(chosen)
+      and best_tier_is(chosen, result.credential.tier, assignment)
+      and all_above_refused(everyone, result.credential.tier, assignment)
+  }
+
+  // Nothing else is denied.
+  claim every tier: Tier {
+    if is_available(chosen, assignment)
+        and not has_refused(chosen)
+        and best_tier_is(chosen, tier, assignment)
+        and all_above_refused(everyone, tier, assignment) {
+      succeeds
+    }
+  }
+
+  // The harm to a patient or a defendant: the credential has lapsed on a day of the assignment.
+  claim if succeeds {
+    chosen.credentials.has(result.credential)
+      and every stretch in assignment.stretches { stretch.day <= result.credential.expires_on }
+  }
+
+  // The harm to an interpreter: there's a moment at which they're due in two places.
+  claim if succeeds {
+    every wanted in assignment.periods {
+      every taken in chosen.booked {
+        every moment: Moment {
+          not (wanted.starts_at <= moment < wanted.ends_at
+            and taken.starts_at <= moment < taken.ends_at)
+        }
+      }
+    }
+  }
+
+  if chosen.obstacle(assignment) is some(obstacle) { fail Denial.unavailable(obstacle) }
+  if chosen.refusal() is not none { fail Denial.has_refused }
+  credential = chosen.credential_for(assignment) else panic("they're available, so they have one")
+  if everyone.any(other => comes_first(other, credential.tier, assignment)) {
+    fail Denial.higher_tier_available
+  }
+
+  passed_over = everyone.filter_map(other => explain(other, credential.tier, assignment))
+  Approval { interpreter_id: chosen.id, credential, passed_over }
+}
+
+// Says whether this interpreter has to refuse before anyone is booked at `tier`.
+fn comes_first(other: Candidate, tier: Tier, assignment: Assignment) -> Bool {
+  claim result
+    == (counts_above(other, tier, assignment)
+      and is_available(other, assignment)
+      and not has_refused(other))
+
+  best = other.credential_for(assignment) else return false
+  best.tier.rank > tier.rank and other.obstacle(assignment) is none and other.refusal() is none
+}
+
+// Returns none if they have no credential above `tier`, or nothing keeps them from being booked.
+fn explain(other: Candidate, tier: Tier, assignment: Assignment) -> PassedOver? {
+  claim if not comes_first(other, tier, assignment) {
+    (result is not none) == any held in other.credentials { held.tier.rank > tier.rank }
+  }
+
+  claim if result is some(entry) {
+    (entry.reason == :refused)
+      == (counts_above(other, tier, assignment) and is_available(other, assignment))
+  }
+
+  highest = try other.credentials.max_by(held => held.tier.rank)
+  if highest.tier.rank <= tier.rank { return none }
+
+  if other.credential_for(assignment) is some(best) and best.tier.rank > tier.rank {
+    if other.obstacle(assignment) is some(obstacle) {
+      return entry_for(other, best, reason_for(obstacle))
+    }
+
+    refusal = try other.refusal()
+    return entry_for(other, best, :refused, refusal.id)
+  }
+
+  entry_for(other, highest, :credential_expired)
+}
+
+fn entry_for(
+  other: Candidate,
+  held: Credential,
+  reason: Reason,
+  refusal_id: Int? = none,
+) -> PassedOver {
+  PassedOver {
+    interpreter_id: other.id,
+    tier: held.tier,
+    expires_on: held.expires_on,
+    reason,
+    refusal_id,
+  }
+}
+
+table reason_for(obstacle: Obstacle) -> Reason {
+  :account_disabled   => :account_disabled
+  :credential_expired => :credential_expired
+  :date_blocked       => :date_blocked
+  :outside_hours      => :outside_hours
+  :already_booked     => :already_booked
+}
