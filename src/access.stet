@@ -2,6 +2,11 @@
 // functions, so a handler can't forget whose the rows are.
 
 import json { Json }
+import sql
+import server/http { Staff }
+import server/members
+import server/tables
+import server/verbs { NoDatabase }
 
 // ## Callers
 
@@ -20,4 +25,28 @@ pub const first_admin_rank = Role.admin.rank + 1
 
 pub fn role_with_rank(rank: Int) -> Role {
   Role.all.last_where(role => role.rank <= rank) else panic("every account is given a role")
+}
+
+pub check Admin { pub readonly staff: Staff<Text> }
+
+pub Admin is verbs.Caller<Text> {
+  checks = ["admin"]
+  role = Role.admin.rank
+  fn admit(take by: Staff<Text>, _given: (), edit _tx: NoDatabase) -> Admin { Admin { staff: by } }
+}
+
+// It covers the accounts of a lower rank.
+pub fn Admin.permission(self) -> members.Permission { members.as_staff(@staff) }
+
+// ## An interpreter's own rows
+
+pub type Interpreters {}
+
+Interpreters is tables.OfMember {
+  name = "interpreter"
+  member_column = "id"
+}
+
+pub fn interpreters_to_manage(admin: Admin) -> sql.Writable<Interpreters, sql.Everyone> {
+  Interpreters.whole().for_staff(admin.staff)
 }

@@ -22,5 +22,17 @@ pub Migrations is db.Schema {
     session_sql.create_table,
     idempotency_sql.create_table,
     jobs_sql.create_calls_table,
+    members_sql.create_reset_table,
+    db.step(
+      "create_interpreter",
+      """
+        create table interpreter (
+          id text primary key references st_member,
+          name text not null,
+          phone text not null,
+          is_active boolean not null default true,
+          travel_minutes integer not null default 0 check (travel_minutes between 0 and 1440))
+        """,
+    ),
   ]
 }

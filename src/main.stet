@@ -13,10 +13,16 @@ import server/session
 import server/session_sql
 import ./access { Role }
 import ./database { accounts }
+import ./mailer { Mailer }
+import ./people
 import ./sessions
 
-fn add_routes(edit router: http.Router<Text>) {
+fn add_routes(edit router: http.Router<Text>, post: Mailer) {
+  from post
+
   sessions.add_routes(edit router)
+  people.add_routes(edit router)
+  router.background(() => sessions.mail_codes(post))
   router.health("/healthz", () => true)
 }
 
@@ -28,6 +34,7 @@ fn main() {
   port = settings.port("PORT") else 8080
   http_config = http.Config { max_body: 65_536, staff_role: Role.auditor.rank }
   http_config.validate(host)
+  _ = mailer.from_settings()
 
   // Transactions behave as if they ran one at a time, across all copies of the server. So what a
   // handler has checked is still true when it commits.
@@ -38,6 +45,7 @@ fn main() {
   }
 
   cores.each(config.core_count(port), _ => {
+    post = mailer.from_settings()  // Each core needs a relay of its own.
     with Db = opened, session.Sessions = session_sql.in_db() {
       http.serve(
         host,
@@ -45,7 +53,7 @@ fn main() {
         http_config,
         request => members_sql.identify_caller(request, accounts),
         http.json_errors,
-        add_routes,
+        (edit router: http.Router<Text>) => add_routes(edit router, post),
       )
     }
   })

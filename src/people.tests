@@ -1,0 +1,56 @@
+import server/scenarios { Reply, TestClient, as_user, checkpoint }
+import ./main { with_server }
+import ./sessions { mailed_code, post_login, post_reset, signed_in }
+
+with scenarios
+
+pub data Person { id: Text, client: TestClient }
+
+fn post_invitation(admin: TestClient, name: Str, role: Role) -> Reply {
+  body = json.object().put("email", "{name}@example.com")
+  if role == :interpreter {
+    admin.post("/interpreters", body.put("name", name).put("phone", "555-0100").finish())
+  } else {
+    admin.post("/staff", body.put("role", role).finish())
+  }
+}
+
+// Invites someone, who chooses a password and signs in.
+pub fn joined(admin: TestClient, name: Str, role: Role) -> Person {
+  since = checkpoint()
+  id = post_invitation(admin, name, role).text_at("id")
+  expect post_reset(mailed_code(name, since)).status() == 204
+  Person { id, client: signed_in(name) }
+}
+
+test "an invitation's code works once, and gives the role that the admin chose" {
+  with_server(() => {
+    (admin, since) = (signed_in("admin"), checkpoint())
+    expect post_invitation(admin, "ann", :interpreter).status() == 201
+    code = mailed_code("ann", since)
+    expect post_login("ann").status() == 401
+    expect post_reset(code).status() == 204
+    expect post_reset(code, "another password").status() == 403
+    expect post_login("ann").text_at("role") == "interpreter"
+  })
+}
+
+test "inviting someone again changes neither their role nor their password" {
+  with_server(() => {
+    admin = signed_in("admin")
+    id = post_invitation(admin, "ann", :interpreter).text_at("id")
+    expect post_invitation(admin, "ann", :interpreter).text_at("id") == id
+    expect post_invitation(admin, "ann", :scheduler).status() == 409
+
+    _ = joined(admin, "sam", :scheduler)
+    expect post_invitation(admin, "sam", :scheduler).status() == 409
+  })
+}
+
+test "only an admin invites people" {
+  with_server(() => {
+    sam = joined(signed_in("admin"), "sam", :scheduler).client
+    expect post_invitation(sam, "ann", :interpreter).status() == 403
+    expect post_invitation(sam, "al", :auditor).status() == 403
+  })
+}
