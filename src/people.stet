@@ -1,9 +1,10 @@
-// Admins invite people, who then choose their own passwords with a mailed code.
+// Admins manage the accounts. Those whom they invite choose their own passwords with a mailed code.
 import error
 import json { Json }
 import server/db { Tx }
 import server/http { Created }
 import server/members
+import server/members_sql
 import server/password_reset
 import server/row_ids
 import server/verbs { Verbs }
@@ -13,6 +14,9 @@ import ./database { accounts }
 pub fn add_routes(edit router: http.Router<Text>) {
   router.change("POST /interpreters", invite_interpreter)
   router.change("POST /staff", invite_staff)
+  router.change("PUT /staff/:id/role", set_staff_role)
+  router.read("GET /accounts", list_accounts)
+  router.change("PUT /accounts/:id/active", set_active)
 }
 
 type Name = Text where not it.is_blank() and it.char_count() <= 200, "must have 1 to 200 characters"
@@ -51,4 +55,47 @@ fn invite(edit tx: Tx, admin: Admin, email: Str, role: Role) -> Text {
 
   members.set_role(edit tx, member.id, role.rank, admin.permission(), accounts)
   member.id
+}
+
+data RoleChange is Json { role: StaffRole }
+
+// An interpreter never becomes staff, since they could then book work for themselves.
+fn set_staff_role(admin: Admin, edit tx: Tx, id: Str, change: RoleChange) {
+  interpreter =
+    tx.one<Text>("select id from {access.interpreters_to_manage(admin)} where id = {id}")
+  if interpreter is not none { fail error.not_found() }
+  members.set_role(edit tx, id, change.role.rank, admin.permission(), accounts)
+}
+
+data Account is Json { id: Text, email: Text, role: Role, is_active: Bool, has_password: Bool }
+data AccountPage is Json { items: List<Account>, next: Text? }
+data After is http.Query { after: Text = "" }
+
+fn list_accounts(_: Admin, query: After) -> AccountPage {
+  page = members_sql.list(query.after, 100)
+  items = page.items.map(member => Account {
+    id: member.id,
+    email: member.name,
+    role: access.role_with_rank(member.role),
+    is_active: not member.disabled,
+    has_password: not member.invited,
+  })
+
+  AccountPage { items, next: page.next }
+}
+
+data Activity is Json { is_active: Bool }
+
+// Accounts are disabled and never deleted, since the auditor's records name them. Our statements
+// can't read the library's flag, so an interpreter's row has a copy.
+fn set_active(admin: Admin, edit tx: Tx, id: Str, change: Activity) {
+  if change.is_active {
+    members.enable(edit tx, id, admin.permission(), accounts)
+  } else {
+    members.disable(edit tx, id, admin.permission(), accounts)
+  }
+
+  tx.execute(
+    "update {access.interpreters_to_manage(admin)} set is_active = {change.is_active} where id = {id}"
+  )
 }

@@ -54,3 +54,27 @@ test "only an admin invites people" {
     expect post_invitation(sam, "al", :auditor).status() == 403
   })
 }
+
+test "a disabled account is signed out, and stays out until it's enabled" {
+  with_server(() => {
+    admin = signed_in("admin")
+    ann = joined(admin, "ann", :interpreter)
+    expect admin.put("/accounts/{ann.id}/active", `{"is_active":false}`).status() == 204
+    expect ann.client.post("/logout", "").status() == 401 and post_login("ann").status() == 403
+    expect admin.get("/accounts").json_at("items.1.is_active") == "false"
+
+    expect admin.put("/accounts/{ann.id}/active", `{"is_active":true}`).status() == 204
+    expect post_login("ann").status() == 200
+  })
+}
+
+test "staff can change roles, but nobody crosses between staff and interpreters" {
+  with_server(() => {
+    admin = signed_in("admin")
+    (ann, al) = (joined(admin, "ann", :interpreter), joined(admin, "al", :auditor))
+    expect admin.put("/staff/{al.id}/role", `{"role":"scheduler"}`).status() == 204
+    expect post_login("al").text_at("role") == "scheduler"
+    expect admin.put("/staff/{al.id}/role", `{"role":"interpreter"}`).status() == 400
+    expect admin.put("/staff/{ann.id}/role", `{"role":"scheduler"}`).status() == 404
+  })
+}
