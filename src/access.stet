@@ -1,9 +1,10 @@
 // Who is calling, and which rows they may reach. A statement takes each table from one of these
 // functions, so a handler can't forget whose the rows are.
 
+import error
 import json { Json }
-import sql
-import server/http { Staff }
+import sql { Row }
+import server/http { SignedIn, Staff }
 import server/members
 import server/tables
 import server/verbs { NoDatabase }
@@ -27,6 +28,17 @@ pub fn role_with_rank(rank: Int) -> Role {
   Role.all.last_where(role => role.rank <= rank) else panic("every account is given a role")
 }
 
+// Staff outrank an interpreter, but have no availability or credentials of their own.
+pub check Interpreter { caller: SignedIn<Text> }
+
+pub Interpreter is verbs.Caller<Text> {
+  checks = ["interpreter"]
+  fn admit(take by: SignedIn<Text>, _given: (), edit _tx: NoDatabase) -> Interpreter {
+    if by.role != Role.interpreter.rank { fail error.forbidden() }
+    Interpreter { caller: by }
+  }
+}
+
 pub check Admin { pub readonly staff: Staff<Text> }
 
 pub Admin is verbs.Caller<Text> {
@@ -37,6 +49,22 @@ pub Admin is verbs.Caller<Text> {
 
 // It covers the accounts of a lower rank.
 pub fn Admin.permission(self) -> members.Permission { members.as_staff(@staff) }
+
+// ## Languages
+
+pub type Languages {}
+pub data Language is Json, Row { code: Text, name: Text }
+
+Languages is tables.Unowned {
+  name = "language"
+  Public = Language
+}
+
+pub fn languages() -> sql.Rows<Language> { Languages.readable() }
+
+pub fn languages_to_manage(admin: Admin) -> sql.Writable<Languages, sql.Everyone> {
+  Languages.whole().for_staff(admin.staff)
+}
 
 // ## An interpreter's own rows
 
@@ -49,4 +77,15 @@ Interpreters is tables.OfMember {
 
 pub fn interpreters_to_manage(admin: Admin) -> sql.Writable<Interpreters, sql.Everyone> {
   Interpreters.whole().for_staff(admin.staff)
+}
+
+pub type Credentials {}
+
+Credentials is tables.OfMember {
+  name = "credential"
+  member_column = "interpreter_id"
+}
+
+pub fn own_credentials(me: Interpreter) -> sql.Writable<Credentials> {
+  Credentials.writable(me.caller.owner())
 }

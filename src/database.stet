@@ -34,5 +34,21 @@ pub Migrations is db.Schema {
           travel_minutes integer not null default 0 check (travel_minutes between 0 and 1440))
         """,
     ),
+    db.step(
+      "create_language",
+      "create table language (code text primary key, name text not null unique)",
+    ),
+    db.step(
+      "create_credential",
+      """
+        create table credential (
+          interpreter_id text not null references interpreter,
+          language text not null references language,
+          tier text not null check (tier in ('certified', 'registered', 'screened')),
+          expires_on date not null,
+          primary key (interpreter_id, language, tier));
+        create index credential_by_language on credential (language)
+        """,
+    ),
   ]
 }

@@ -12,7 +12,9 @@ import server/members_sql
 import server/session
 import server/session_sql
 import ./access { Role }
+import ./credentials
 import ./database { accounts }
+import ./languages
 import ./mailer { Mailer }
 import ./people
 import ./sessions
@@ -22,6 +24,8 @@ fn add_routes(edit router: http.Router<Text>, post: Mailer) {
 
   sessions.add_routes(edit router)
   people.add_routes(edit router)
+  languages.add_routes(edit router)
+  credentials.add_routes(edit router)
   router.background(() => sessions.mail_codes(post))
   router.health("/healthz", () => true)
 }

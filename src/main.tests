@@ -1,8 +1,10 @@
 // Scenes run the real server beside an empty database, on a simulated network and clock. The clock
 // starts on Monday 2027-03-01, just after 09:00 UTC.
 import server/db { Schema }
-import server/scenarios
+import server/scenarios { TestClient }
 import server/test_db
+import ./people { joined }
+import ./sessions { signed_in }
 
 pub fn with_server(scene: fn()) {
   settings: [Str] = [
@@ -12,4 +14,13 @@ pub fn with_server(scene: fn()) {
     "MAIL_FROM=portal@example.com",
   ]
   test_db.run(main, database.Migrations.steps, settings: settings, scene)
+}
+
+pub data Office { admin: TestClient, scheduler: TestClient }
+
+// Signs in the admin and a scheduler, and lists Spanish.
+pub fn open_office() -> Office {
+  admin = signed_in("admin")
+  expect admin.put("/languages/es", `{"name":"Spanish"}`).status() == 204
+  Office { scheduler: joined(admin, "sam", :scheduler).client, admin }
 }
