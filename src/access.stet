@@ -75,6 +75,10 @@ Interpreters is tables.OfMember {
   member_column = "id"
 }
 
+pub fn own_profile(me: Interpreter) -> sql.Writable<Interpreters> {
+  Interpreters.writable(me.caller.owner())
+}
+
 pub fn interpreters_to_manage(admin: Admin) -> sql.Writable<Interpreters, sql.Everyone> {
   Interpreters.whole().for_staff(admin.staff)
 }
@@ -88,4 +92,26 @@ Credentials is tables.OfMember {
 
 pub fn own_credentials(me: Interpreter) -> sql.Writable<Credentials> {
   Credentials.writable(me.caller.owner())
+}
+
+pub type WeeklyHours {}
+
+WeeklyHours is tables.OfMember {
+  name = "weekly_hours"
+  member_column = "interpreter_id"
+}
+
+pub fn own_hours(me: Interpreter) -> sql.Writable<WeeklyHours> {
+  WeeklyHours.writable(me.caller.owner())
+}
+
+pub type BlockedDates {}
+
+BlockedDates is tables.OfMember {
+  name = "blocked_date"
+  member_column = "interpreter_id"
+}
+
+pub fn own_blocked_dates(me: Interpreter) -> sql.Writable<BlockedDates> {
+  BlockedDates.writable(me.caller.owner())
 }

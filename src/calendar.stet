@@ -11,13 +11,18 @@ pub type Weekday = monday | tuesday | wednesday | thursday | friday | saturday |
 pub Weekday is Json
 pub Weekday is Row
 
-const minutes_per_day = 1440
+pub const minutes_per_day = 1440
 
 // Counted from midnight on the local clock. The largest is the midnight that ends the day.
 pub type Minute = Int where 0 <= it <= minutes_per_day
 
 // Hours in which an interpreter works each week. They include `from` and not `until`.
 pub data Window { weekday: Weekday, from: Minute, until: Minute }
+
+pub Window is Row {
+  from as "from_minute"
+  until as "until_minute"
+}
 
 // The part of one local day that an assignment takes.
 pub data Stretch { day: Date, weekday: Weekday, from: Minute, until: Minute }

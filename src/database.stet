@@ -50,5 +50,21 @@ pub Migrations is db.Schema {
         create index credential_by_language on credential (language)
         """,
     ),
+    db.step(
+      "create_availability",
+      """
+        create table weekly_hours (
+          interpreter_id text not null references interpreter,
+          weekday text not null,
+          from_minute integer not null,
+          until_minute integer not null,
+          check (0 <= from_minute and from_minute < until_minute and until_minute <= 1440));
+        create index weekly_hours_by_interpreter on weekly_hours (interpreter_id);
+        create table blocked_date (
+          interpreter_id text not null references interpreter,
+          day date not null,
+          primary key (interpreter_id, day))
+        """,
+    ),
   ]
 }

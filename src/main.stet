@@ -12,6 +12,7 @@ import server/members_sql
 import server/session
 import server/session_sql
 import ./access { Role }
+import ./availability
 import ./credentials
 import ./database { accounts }
 import ./languages
@@ -26,6 +27,7 @@ fn add_routes(edit router: http.Router<Text>, post: Mailer) {
   people.add_routes(edit router)
   languages.add_routes(edit router)
   credentials.add_routes(edit router)
+  availability.add_routes(edit router)
   router.background(() => sessions.mail_codes(post))
   router.health("/healthz", () => true)
 }

@@ -20,7 +20,7 @@ pub fn add_routes(edit router: http.Router<Text>) {
 }
 
 type Name = Text where not it.is_blank() and it.char_count() <= 200, "must have 1 to 200 characters"
-type Phone = Text where it.char_count() <= 50, "must have at most 50 characters"
+pub type Phone = Text where it.char_count() <= 50, "must have at most 50 characters"
 type StaffRole = Role where it != :interpreter, "must be auditor, scheduler or admin"
 
 data NewInterpreter is Json { email: Text, name: Name, phone: Phone = "" }

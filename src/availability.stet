@@ -1,0 +1,119 @@
+// An interpreter's own weekly hours, blocked dates, travel margin and phone number.
+import error
+import json { Json }
+import sql { Row }
+import time { Date, TimeOfDay }
+import server/db { Page, Tx }
+import server/http
+import server/owned
+import server/row
+import server/verbs { Verbs }
+import ./access { Interpreter }
+import ./calendar { Minute, Weekday, Window }
+import ./candidate { TravelMinutes }
+import ./people { Phone }
+
+pub fn add_routes(edit router: http.Router<Text>) {
+  router.read("GET /me", show_profile)
+  router.change("PUT /me/phone", set_phone)
+  router.change("PUT /me/travel_margin", set_travel_margin)
+  router.read("GET /me/hours", show_hours)
+  router.change("PUT /me/hours", set_hours)
+  router.read("GET /me/blocked_dates", list_blocked_dates)
+  router.change("PUT /me/blocked_dates/:day", block_date)
+  router.change("DELETE /me/blocked_dates/:day", unblock_date)
+}
+
+// ## The profile
+
+data Profile is Json, Row { id: Text, name: Text, phone: Text, travel_minutes: Int }
+
+fn show_profile(me: Interpreter) -> Profile {
+  row.required(
+    db.one<Profile>("select id, name, phone, travel_minutes from {access.own_profile(me)}")
+  )
+}
+
+data PhoneChange is Json { phone: Phone }
+
+fn set_phone(me: Interpreter, edit tx: Tx, change: PhoneChange) {
+  tx.must_change("update {access.own_profile(me)} set phone = {change.phone}")
+}
+
+data Margin is Json { travel_minutes: TravelMinutes }
+
+fn set_travel_margin(me: Interpreter, edit tx: Tx, margin: Margin) {
+  tx.must_change("update {access.own_profile(me)} set travel_minutes = {margin.travel_minutes}")
+}
+
+// ## Weekly hours
+
+// A time from "00:00" to "24:00".
+data ClockTime { minute: Minute }
+
+ClockTime is Shown {
+  fn text(self) -> Text { "{(@minute / 60).zero_pad(2)}:{(@minute % 60).zero_pad(2)}" }
+}
+
+ClockTime is FromText {
+  misfit = "must be a time from 00:00 to 24:00"
+  fn read(text: Str) -> ClockTime? {
+    if text == "24:00" { return ClockTime { minute: calendar.minutes_per_day } }
+    if text.size != "HH:MM".size { return none }
+    clock = try TimeOfDay.parse(text)
+    ClockTime { minute: clock.hour * 60 + clock.minute }
+  }
+}
+
+data Hours is Json { weekday: Weekday, from: ClockTime, until: ClockTime }
+  where from.minute < until.minute, "has to end after it starts, so split a night at 24:00"
+
+type WeekOfHours = List<Hours> where it.size <= 100, "must have at most 100 items"
+data Week is Json { hours: WeekOfHours }
+
+fn show_hours(me: Interpreter) -> Week {
+  windows = db.all<Window>("select weekday, from_minute, until_minute from {access.own_hours(me)}")
+  hours = windows
+    .sorted_by(window => (Int(window.weekday), window.from, window.until))
+    .map(window => Hours {
+      weekday: window.weekday,
+      from: ClockTime { minute: window.from },
+      until: ClockTime { minute: window.until },
+    })
+
+  Week { hours }
+}
+
+// Replaces the whole week.
+fn set_hours(me: Interpreter, edit tx: Tx, week: Week) {
+  windows = week.hours.map(hours => {
+    Window { weekday: hours.weekday, from: hours.from.minute, until: hours.until.minute }
+  })
+
+  tx.execute("delete from {access.own_hours(me)}")
+  _ = tx.insert_all(access.own_hours(me), windows)
+}
+
+// ## Blocked dates
+
+const max_blocked_dates = 10_000
+
+data Blocked is Json, Row { day: Date }
+
+fn list_blocked_dates(me: Interpreter, paging: owned.Wanted<1000>) -> Page<Blocked> {
+  db.page<Blocked>(access.own_blocked_dates(me).read_only(), "day", paging.page())
+}
+
+fn block_date(me: Interpreter, edit tx: Tx, day: Date) {
+  blocked = access.own_blocked_dates(me)
+  tx.execute(
+    "insert into {blocked} (day) values ({day}) on conflict (interpreter_id, day) do nothing"
+  )
+  if row.required(tx.one<Int>("select count(*) from {blocked}")) > max_blocked_dates {
+    fail error.conflict("You have too many blocked dates. Remove some old ones.", code: "full")
+  }
+}
+
+fn unblock_date(me: Interpreter, edit tx: Tx, day: Date) {
+  tx.must_change("delete from {access.own_blocked_dates(me)} where day = {day}")
+}

@@ -1,0 +1,69 @@
+import server/scenarios { Reply }
+import ./main { with_server }
+import ./people { Person, joined }
+import ./sessions { signed_in }
+
+with scenarios
+
+// Sets the same hours for every day of the week.
+pub fn put_daily_hours(person: Person, from: Str, until: Str) -> Reply {
+  days = Weekday.all.map(weekday => {
+    json.object().put("weekday", weekday).put("from", from).put("until", until).finish()
+  })
+
+  person.client.put("/me/hours", `{"hours":[` + days.join(",") + "]}")
+}
+
+pub fn put_margin(person: Person, minutes: Int) -> Reply {
+  person.client.put("/me/travel_margin", json.object().put("travel_minutes", minutes).finish())
+}
+
+test "a clock time reads back" (minute: Minute) {
+  expect ClockTime.read("{ClockTime { minute }}") == ClockTime { minute }
+}
+
+expect ClockTime.read(each("24:01", "9:00", "09:00:30", "09:60", "")) is none
+
+test "new weekly hours replace the old" {
+  with_server(() => {
+    ann = joined(signed_in("admin"), "ann", :interpreter)
+    expect put_daily_hours(ann, "09:00", "17:00").status() == 204
+    night = `{"hours":[{"weekday":"monday","from":"22:00","until":"24:00"},`
+      + `{"weekday":"tuesday","from":"00:00","until":"06:30"}]}`
+    expect ann.client.put("/me/hours", night).status() == 204
+    expect put_daily_hours(ann, "22:00", "06:00").status() == 400
+    expect ann.client.get("/me/hours").body == night
+
+    expect ann.client.put("/me/hours", `{"hours":[]}`).status() == 204
+    expect ann.client.get("/me/hours").body == `{"hours":[]}`
+  })
+}
+
+test "each interpreter has their own hours, blocked dates, margin and phone number" {
+  with_server(() => {
+    admin = signed_in("admin")
+    (ann, bo) = (joined(admin, "ann", :interpreter), joined(admin, "bo", :interpreter))
+    _ = put_daily_hours(ann, "09:00", "17:00")
+    for _ in 0..2 {
+      expect ann.client.put("/me/blocked_dates/2027-03-02", "").status() == 204
+    }
+
+    expect put_margin(ann, 45).status() == 204
+    expect put_margin(ann, -1).status() == 400 and put_margin(ann, 1441).status() == 400
+    expect ann.client.put("/me/phone", `{"phone":"555-0199"}`).status() == 204
+
+    expect bo.client.get("/me/hours").json_at("hours") == "[]"
+    expect bo.client.get("/me/blocked_dates").json_at("items") == "[]"
+    expect bo.client.get("/me").int_at("travel_minutes") == 0
+    expect bo.client.get("/me").text_at("phone") == "555-0100"
+    expect bo.client.delete("/me/blocked_dates/2027-03-02").status() == 404
+    expect bo.client.put("/me/hours", `{"hours":[]}`).status() == 204
+
+    expect ann.client.get("/me/hours").int_at("hours.size") == 7
+    expect ann.client.get("/me").int_at("travel_minutes") == 45
+    expect ann.client.get("/me").text_at("phone") == "555-0199"
+    expect ann.client.get("/me/blocked_dates").json_at("items") == `[{"day":"2027-03-02"}]`
+    expect ann.client.delete("/me/blocked_dates/2027-03-02").status() == 204
+    expect ann.client.get("/me/blocked_dates").json_at("items") == "[]"
+  })
+}
