@@ -6,6 +6,7 @@ import json { Json }
 import sql { Row }
 import server/http { SignedIn, Staff }
 import server/members
+import server/members_sql
 import server/tables
 import server/verbs { NoDatabase }
 
@@ -39,6 +40,17 @@ pub Interpreter is verbs.Caller<Text> {
   }
 }
 
+// A route that takes the library's `Staff` is open to auditors too, so it only reads.
+pub check Scheduler { pub readonly staff: Staff<Text> }
+
+pub Scheduler is verbs.Caller<Text> {
+  checks = ["scheduler"]
+  role = Role.scheduler.rank
+  fn admit(take by: Staff<Text>, _given: (), edit _tx: NoDatabase) -> Scheduler {
+    Scheduler { staff: by }
+  }
+}
+
 pub check Admin { pub readonly staff: Staff<Text> }
 
 pub Admin is verbs.Caller<Text> {
@@ -49,6 +61,11 @@ pub Admin is verbs.Caller<Text> {
 
 // It covers the accounts of a lower rank.
 pub fn Admin.permission(self) -> members.Permission { members.as_staff(@staff) }
+
+// Each account's id, with its address as `name`.
+pub fn emails(_staff: Staff<Text>) -> sql.Rows<members_sql.MemberName> {
+  members_sql.member_names()
+}
 
 // ## Languages
 
@@ -114,4 +131,33 @@ BlockedDates is tables.OfMember {
 
 pub fn own_blocked_dates(me: Interpreter) -> sql.Writable<BlockedDates> {
   BlockedDates.writable(me.caller.owner())
+}
+
+// ## The office's rows
+// All staff read these, and schedulers write them.
+
+pub type Requests {}
+
+Requests is tables.Shared {
+  name = "request"
+  fixed = ["language", "starts_at", "ends_at", "days"]
+}
+
+pub fn requests(_staff: Staff<Text>) -> sql.Rows<Requests> { Requests.rows().read_only() }
+
+pub fn requests_to_change(_scheduler: Scheduler) -> sql.Writable<Requests, sql.Everyone> {
+  Requests.rows()
+}
+
+pub type Periods {}
+
+Periods is tables.Shared {
+  name = "period"
+  fixed = ["request_id", "starts_at", "ends_at"]
+}
+
+pub fn periods(_staff: Staff<Text>) -> sql.Rows<Periods> { Periods.rows().read_only() }
+
+pub fn periods_to_add(_scheduler: Scheduler) -> sql.Writable<Periods, sql.Everyone> {
+  Periods.rows()
 }

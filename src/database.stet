@@ -66,5 +66,26 @@ pub Migrations is db.Schema {
           primary key (interpreter_id, day))
         """,
     ),
+    // A request's starts_at, ends_at and local days sum up its periods.
+    db.step(
+      "create_request",
+      """
+        create table request (
+          id bigserial primary key,
+          language text not null references language,
+          place text not null,
+          starts_at timestamptz not null,
+          ends_at timestamptz not null,
+          days date[] not null,
+          opened_by text not null references st_member,
+          opened_at timestamptz not null default now());
+        create table period (
+          request_id bigint not null references request,
+          starts_at timestamptz not null,
+          ends_at timestamptz not null check (ends_at > starts_at),
+          primary key (request_id, starts_at));
+        create index period_by_end on period (ends_at)
+        """,
+    ),
   ]
 }

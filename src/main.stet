@@ -4,6 +4,7 @@
 import cores
 import settings
 import system
+import tzdata
 import server/config
 import server/db { Db }
 import server/http
@@ -18,6 +19,7 @@ import ./database { accounts }
 import ./languages
 import ./mailer { Mailer }
 import ./people
+import ./requests
 import ./sessions
 
 fn add_routes(edit router: http.Router<Text>, post: Mailer) {
@@ -28,6 +30,7 @@ fn add_routes(edit router: http.Router<Text>, post: Mailer) {
   languages.add_routes(edit router)
   credentials.add_routes(edit router)
   availability.add_routes(edit router)
+  requests.add_routes(edit router)
   router.background(() => sessions.mail_codes(post))
   router.health("/healthz", () => true)
 }
@@ -41,6 +44,8 @@ fn main() {
   http_config = http.Config { max_body: 65_536, staff_role: Role.auditor.rank }
   http_config.validate(host)
   _ = mailer.from_settings()
+  local = tzdata.load(Env.get("TIME_ZONE") else "")
+    else fail config.invalid("TIME_ZONE", "it has to name a zone, such as America/Chicago")
 
   // Transactions behave as if they ran one at a time, across all copies of the server. So what a
   // handler has checked is still true when it commits.
@@ -52,7 +57,9 @@ fn main() {
 
   cores.each(config.core_count(port), _ => {
     post = mailer.from_settings()  // Each core needs a relay of its own.
-    with Db = opened, session.Sessions = session_sql.in_db() {
+    with Db = opened,
+        session.Sessions = session_sql.in_db(),
+        settings.Given = settings.give(local) {
       http.serve(
         host,
         port,

@@ -1,5 +1,5 @@
 // Scenes run the real server beside an empty database, on a simulated network and clock. The clock
-// starts on Monday 2027-03-01, just after 09:00 UTC.
+// starts on Monday 2027-03-01, just after 09:00 UTC, which is 03:00 at the office.
 import server/db { Schema }
 import server/scenarios { TestClient }
 import server/test_db
@@ -12,6 +12,7 @@ pub fn with_server(scene: fn()) {
     "ADMIN_PASSWORD=first password",
     "SMTP={scenarios.mail_relay_address("smtp")}",
     "MAIL_FROM=portal@example.com",
+    "TIME_ZONE=America/Chicago",
   ]
   test_db.run(main, database.Migrations.steps, settings: settings, scene)
 }

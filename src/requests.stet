@@ -1,0 +1,118 @@
+// Staff open a request for a language, a place and a time.
+import error
+import format
+import json { Json }
+import settings
+import sql { Row }
+import time { Date }
+import zone { Zone }
+import server/db { Page, Tx }
+import server/http { Created, Staff }
+import server/owned
+import server/row
+import server/verbs { Verbs }
+import ./access { Scheduler }
+import ./calendar { Assignment, Period }
+import ./languages
+
+pub fn add_routes(edit router: http.Router<Text>) {
+  router.change("POST /requests", open_request)
+  router.read("GET /requests", list_requests)
+  router.query("GET /requests/:id", show_request)
+}
+
+pub data Added is Json, Row { id: Int }
+
+// ## Opening one
+
+type Place = Text
+  where not it.is_blank() and it.char_count() <= 500, "must have 1 to 500 characters"
+
+type Periods = List<Period> where 1 <= it.size <= 100, "must have 1 to 100 items"
+
+data NewRequest is Json { language: Text, place: Place, periods: Periods }
+
+fn open_request(scheduler: Scheduler, edit tx: Tx, new: NewRequest) -> Created<Added> {
+  periods = new.periods.sorted_by(period => period.starts_at)
+  check_periods(periods, Clock.now())
+  languages.check_is_listed(edit tx, new.language)
+
+  (starts_at, ends_at) = (periods[0].starts_at, periods[periods.size - 1].ends_at)
+  days = Set.of(assignment_of(periods).stretches.map(stretch => stretch.day)).keys()
+  added = row.required(tx.execute_one<Added>("""
+    insert into {access.requests_to_change(scheduler)} (language, place, starts_at, ends_at, days, opened_by)
+    values ({new.language}, {new.place}, {starts_at}, {ends_at}, {days}::date[], {scheduler.staff.id})
+    returning id
+    """))
+
+  rows = periods.map(period => PeriodRow { request_id: added.id, period })
+  _ = tx.insert_all(access.periods_to_add(scheduler), rows)
+  Created(added)
+}
+
+data PeriodRow is Row { request_id: Int, period: Period }
+
+// Takes them in the order that they start. An urgent request may already have begun.
+fn check_periods(periods: Periods, now: Moment) {
+  for at in 1..periods.size {
+    error.check(periods[at - 1].ends_at <= periods[at].starts_at, "The periods overlap.")
+  }
+
+  (starts_at, ends_at) = (periods[0].starts_at, periods[periods.size - 1].ends_at)
+  error.check(ends_at > now, "That time has passed.")
+  error.check(ends_at - starts_at <= 24h * 366, "A request may span at most 366 days.")
+
+  // Dates end with 9999, and the local day may be ahead of UTC's.
+  error.check(time.date(ends_at).year < 9999, "That's too far ahead.")
+}
+
+fn assignment_of(periods: [Period]) -> Assignment {
+  Assignment(periods, settings.Given<Zone>.get())
+}
+
+// ## Reading them
+
+pub data Request is Json, Row {
+  id: Int,
+  language: Text,
+  place: Text,
+  starts_at: Moment,
+  ends_at: Moment,
+  opened_by: Text,
+  opened_at: Moment,
+}
+
+fn all_requests(staff: Staff<Text>) -> sql.Rows<Request> {
+  """
+    select request.id, language, place, starts_at, ends_at, opener.name as opened_by, opened_at
+    from {access.requests(staff)}
+    join {access.emails(staff)} opener on opener.id = request.opened_by
+    """
+}
+
+pub fn find(edit tx: Tx, staff: Staff<Text>, id: Int) -> Request {
+  error.found(tx.find<Request>(all_requests(staff), id))
+}
+
+pub fn load_assignment(edit tx: Tx, staff: Staff<Text>, request: Request) -> Assignment {
+  assignment_of(tx.all<Period>("""
+    select starts_at, ends_at from {access.periods(staff)}
+    where request_id = {request.id} order by starts_at
+    """))
+}
+
+fn list_requests(staff: Staff<Text>, paging: owned.Wanted<100>) -> Page<Request> {
+  db.page<Request>(all_requests(staff), "id desc", paging.page())
+}
+
+pub data Detail is Json { request: format.Flat<Request>, periods: List<Period>, last_day: Date }
+
+pub fn show_request(staff: Staff<Text>, edit tx: Tx, id: Int) -> Detail {
+  request = find(edit tx, staff, id)
+  assignment = load_assignment(edit tx, staff, request)
+  Detail {
+    request: format.Flat(request),
+    periods: assignment.periods,
+    last_day: assignment.last_day,
+  }
+}
