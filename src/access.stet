@@ -84,12 +84,17 @@ pub fn languages_to_manage(admin: Admin) -> sql.Writable<Languages, sql.Everyone
 }
 
 // ## An interpreter's own rows
+// Staff read everyone's, to see who is available.
 
 pub type Interpreters {}
 
 Interpreters is tables.OfMember {
   name = "interpreter"
   member_column = "id"
+}
+
+pub fn interpreters(staff: Staff<Text>) -> sql.Rows<Interpreters> {
+  Interpreters.whole().for_staff(staff).read_only()
 }
 
 pub fn own_profile(me: Interpreter) -> sql.Writable<Interpreters> {
@@ -107,6 +112,10 @@ Credentials is tables.OfMember {
   member_column = "interpreter_id"
 }
 
+pub fn credentials(staff: Staff<Text>) -> sql.Rows<Credentials> {
+  Credentials.whole().for_staff(staff).read_only()
+}
+
 pub fn own_credentials(me: Interpreter) -> sql.Writable<Credentials> {
   Credentials.writable(me.caller.owner())
 }
@@ -118,6 +127,10 @@ WeeklyHours is tables.OfMember {
   member_column = "interpreter_id"
 }
 
+pub fn hours(staff: Staff<Text>) -> sql.Rows<WeeklyHours> {
+  WeeklyHours.whole().for_staff(staff).read_only()
+}
+
 pub fn own_hours(me: Interpreter) -> sql.Writable<WeeklyHours> {
   WeeklyHours.writable(me.caller.owner())
 }
@@ -127,6 +140,10 @@ pub type BlockedDates {}
 BlockedDates is tables.OfMember {
   name = "blocked_date"
   member_column = "interpreter_id"
+}
+
+pub fn blocked_dates(staff: Staff<Text>) -> sql.Rows<BlockedDates> {
+  BlockedDates.whole().for_staff(staff).read_only()
 }
 
 pub fn own_blocked_dates(me: Interpreter) -> sql.Writable<BlockedDates> {

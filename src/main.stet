@@ -20,6 +20,7 @@ import ./languages
 import ./mailer { Mailer }
 import ./people
 import ./requests
+import ./roster
 import ./sessions
 
 fn add_routes(edit router: http.Router<Text>, post: Mailer) {
@@ -31,6 +32,7 @@ fn add_routes(edit router: http.Router<Text>, post: Mailer) {
   credentials.add_routes(edit router)
   availability.add_routes(edit router)
   requests.add_routes(edit router)
+  roster.add_routes(edit router)
   router.background(() => sessions.mail_codes(post))
   router.health("/healthz", () => true)
 }

@@ -1,0 +1,77 @@
+import server/scenarios { TestClient }
+import ./availability { put_daily_hours }
+import ./credentials { put_credential }
+import ./main { Office, open_office, with_server }
+import ./people { Person, joined }
+import ./requests { local_period, opened, tuesday }
+
+with scenarios
+
+// An interpreter of Spanish, who works from 09:00 to 17:00 every day.
+pub fn hired(office: Office, name: Str, tier: Tier, expires_on: Str = "2030-01-01") -> Person {
+  person = joined(office.admin, name, :interpreter)
+  expect put_credential(person, tier, expires_on).status() == 204
+  expect put_daily_hours(person, "09:00", "17:00").status() == 204
+  person
+}
+
+// Returns the names in each tier, from the highest, as in "ann bo//cy".
+pub fn available(client: TestClient, request_id: Int) -> Text {
+  groups = json.decode<Available>(client.get("/requests/{request_id}/available").body)
+  Tier.all
+    .map(tier => groups.at(tier).map(listed => copy listed.card.value.name).join(" "))
+    .join("/")
+}
+
+test "each available interpreter is listed once, at their tier on the last day" {
+  with_server(() => {
+    office = open_office()
+    sam = office.scheduler
+    for (name, expires_on) in [("bo", "2027-03-02"), ("ann", "2027-03-03")] {
+      _ = put_credential(hired(office, name, :certified, expires_on), :screened, "2030-01-01")
+    }
+
+    _ = hired(office, "cy", :registered, "2027-03-02")
+    expect available(sam, opened(sam)) == "ann bo/cy/"
+
+    id = opened(sam, [tuesday(), local_period("2027-03-03T10:00", "2027-03-03T12:00")])
+    expect available(sam, id) == "ann//bo"
+    listed = sam.get("/requests/{id}/available")
+    expect listed.text_at("certified.0.email") == "ann@example.com"
+    expect listed.text_at("certified.0.phone") == "555-0100"
+  })
+}
+
+test "hours, blocked dates, a disabled account and another language each leave someone out" {
+  with_server(() => {
+    office = open_office()
+    sam = office.scheduler
+    ann = hired(office, "ann", :certified)
+    _ = office.admin.put("/languages/vi", `{"name":"Vietnamese"}`)
+    _ = put_credential(hired(office, "bo", :screened), :certified, "2030-01-01", "vi")
+    id = opened(sam, [tuesday("09:00", "17:00")])
+    expect available(sam, id) == "ann//bo"
+    expect available(sam, opened(sam, [tuesday("16:00", "17:01")])) == "//"
+
+    _ = ann.client.put("/me/blocked_dates/2027-03-02", "")
+    expect available(sam, id) == "//bo"
+    _ = ann.client.delete("/me/blocked_dates/2027-03-02")
+    expect available(sam, id) == "ann//bo"
+    _ = office.admin.put("/accounts/{ann.id}/active", `{"is_active":false}`)
+    expect available(sam, id) == "//bo"
+  })
+}
+
+test "a night needs hours on both sides of midnight, and neither day blocked" {
+  with_server(() => {
+    office = open_office()
+    (sam, ann) = (office.scheduler, hired(office, "ann", :certified))
+    id = opened(sam, [local_period("2027-03-02T22:00", "2027-03-03T02:00")])
+    _ = put_daily_hours(ann, "20:00", "24:00")
+    expect available(sam, id) == "//"
+    _ = put_daily_hours(ann, "00:00", "24:00")
+    expect available(sam, id) == "ann//"
+    _ = ann.client.put("/me/blocked_dates/2027-03-03", "")
+    expect available(sam, id) == "//"
+  })
+}
