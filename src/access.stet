@@ -178,3 +178,12 @@ pub fn periods(_staff: Staff<Text>) -> sql.Rows<Periods> { Periods.rows().read_o
 pub fn periods_to_add(_scheduler: Scheduler) -> sql.Writable<Periods, sql.Everyone> {
   Periods.rows()
 }
+
+pub type Contacts {}
+Contacts is tables.Shared { name = "contact" }
+
+pub fn contacts(_staff: Staff<Text>) -> sql.Rows<Contacts> { Contacts.rows().read_only() }
+
+pub fn contacts_to_add(_scheduler: Scheduler) -> sql.Writable<Contacts, sql.Everyone> {
+  Contacts.rows()
+}

@@ -1,5 +1,6 @@
 // The tables, and how accounts are kept in them.
 import server/db
+import server/db_rules
 import server/idempotency_sql
 import server/jobs_sql
 import server/members
@@ -87,5 +88,22 @@ pub Migrations is db.Schema {
         create index period_by_end on period (ends_at)
         """,
     ),
+    db.step(
+      "create_contact",
+      """
+        create table contact (
+          id bigserial primary key,
+          request_id bigint not null references request,
+          interpreter_id text not null references interpreter,
+          method text not null check (method in ('call', 'message')),
+          answer text not null check (answer in ('accepted', 'refused', 'no_answer')),
+          note text not null,
+          logged_by text not null references st_member,
+          logged_at timestamptz not null default now());
+        create index contact_by_request on contact (request_id, id)
+        """,
+    ),
+    db_rules.on_update("contact_is_final", "contact", "false"),
+    db_rules.on_delete("contact_is_kept", "contact", "false"),
   ]
 }

@@ -8,7 +8,7 @@ import server/http { Staff }
 import server/verbs { Verbs }
 import ./access
 import ./calendar { Assignment, Window }
-import ./candidate { Candidate, Credential, Tier, TravelMinutes }
+import ./candidate { Candidate, Contact, Credential, Tier, TravelMinutes }
 import ./requests { Request }
 
 pub fn add_routes(edit router: http.Router<Text>) {
@@ -22,6 +22,7 @@ data ProfileRow is Row { id: Text, is_active: Bool, travel_minutes: TravelMinute
 data CredentialRow is Row { interpreter_id: Text, credential: Credential }
 data HoursRow is Row { interpreter_id: Text, window: Window }
 data BlockedRow is Row { interpreter_id: Text, day: Date }
+data ContactRow is Row { interpreter_id: Text, contact: Contact }
 
 // Those with a credential in the language, even one that has expired.
 fn holders(staff: Staff<Text>, language: Str) -> sql.Rows<Holder> {
@@ -82,6 +83,16 @@ pub fn load(
     entry(edit everyone, found.interpreter_id).blocked_dates.add(found.day)
   }
 
+  contacts = tx.all<ContactRow>("""
+    select interpreter_id, id, answer from {access.contacts(staff)}
+    where interpreter_id in (select id from {ids} holder) and request_id = {request.id}
+    order by id
+    """)
+
+  for found in contacts {
+    entry(edit everyone, found.interpreter_id).contacts.push(found.contact)
+  }
+
   everyone.values()
 }
 
@@ -92,7 +103,7 @@ fn entry(everyone: Map<Text, Candidate>, id: Str) -> edit Candidate {
 // ## Who is available
 
 data Card is Json, Row { id: Text, name: Text, email: Text, phone: Text }
-data Listed is Json { card: format.Flat<Card>, expires_on: Date }
+data Listed is Json { card: format.Flat<Card>, expires_on: Date, has_refused: Bool }
 data Available is Json { certified: List<Listed>, registered: List<Listed>, screened: List<Listed> }
 
 // Lists each available interpreter once, at the highest tier at which they count.
@@ -107,7 +118,11 @@ fn list_available(staff: Staff<Text>, edit tx: Tx, id: Int) -> Available {
   for person in available {
     best = person.credential_for(assignment) else panic("they're available, so they have one")
     card = cards.get(person.id) else panic("every interpreter has an account")
-    groups.at(best.tier).push(Listed { card: format.Flat(card), expires_on: best.expires_on })
+    groups.at(best.tier).push(Listed {
+      card: format.Flat(card),
+      expires_on: best.expires_on,
+      has_refused: person.refusal() is not none,
+    })
   }
 
   groups

@@ -1,0 +1,71 @@
+import server/db { Db }
+import server/scenarios { Reply, TestClient }
+import server/test_db
+import ./main { open_office, with_server }
+import ./people { joined }
+import ./requests { opened }
+import ./roster { hired }
+
+with scenarios
+
+pub fn post_contact(
+  client: TestClient,
+  request_id: Int,
+  interpreter_id: Str,
+  answer: Answer,
+) -> Reply {
+  body =
+    json.object().put("interpreter_id", interpreter_id).put("method", "call").put("answer", answer)
+  client.post("/requests/{request_id}/contacts", body.put("note", "by phone").finish())
+}
+
+// Says whether the database itself refuses a write, as it would from a faulty route.
+pub fn database_refuses(statement: sql.Statement) -> Bool {
+  with db.Pool = db.new_pool(), Db = test_db.of_scene() {
+    db.transaction(tx => tx.must_change(statement)) catch e { return e.status != 404 }
+  }
+
+  false
+}
+
+test "each call is logged with who made it, and a refusal is for one request" {
+  with_server(() => {
+    office = open_office()
+    (sam, ann) = (office.scheduler, hired(office, "ann", :certified))
+    (id, other) = (opened(sam), opened(sam))
+    expect post_contact(sam, id, ann.id, :no_answer).status() == 201
+    expect sam.get("/requests/{id}/available").json_at("certified.0.has_refused") == "false"
+    expect post_contact(sam, id, ann.id, :refused).status() == 201
+    expect sam.get("/requests/{id}/available").json_at("certified.0.has_refused") == "true"
+    expect sam.get("/requests/{other}/available").json_at("certified.0.has_refused") == "false"
+
+    log = sam.get("/requests/{id}/contacts")
+    expect log.text_at("items.0.answer") == "no_answer"
+      and log.text_at("items.1.answer") == "refused"
+    expect log.text_at("items.1.logged_by") == "sam@example.com"
+    expect sam.get("/requests/{other}/contacts").json_at("items") == "[]"
+  })
+}
+
+test "only a scheduler logs a call, and it has to name a request and an interpreter" {
+  with_server(() => {
+    office = open_office()
+    (sam, ann) = (office.scheduler, hired(office, "ann", :certified))
+    (al, id) = (joined(office.admin, "al", :auditor), opened(sam))
+    expect post_contact(al.client, id, ann.id, :refused).status() == 403
+    expect post_contact(ann.client, id, ann.id, :refused).status() == 403
+    expect post_contact(sam, id, al.id, :refused).status() == 422
+    expect post_contact(sam, id + 1, ann.id, :refused).status() == 404
+  })
+}
+
+test "the database keeps the log as it was written" {
+  with_server(() => {
+    office = open_office()
+    ann = hired(office, "ann", :certified)
+    _ = post_contact(office.scheduler, opened(office.scheduler), ann.id, :no_answer)
+    expect not database_refuses("update interpreter set phone = ''")
+    expect database_refuses("update contact set answer = 'refused'")
+    expect database_refuses("delete from contact")
+  })
+}
