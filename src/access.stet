@@ -9,6 +9,7 @@ import server/members
 import server/members_sql
 import server/tables
 import server/verbs { NoDatabase }
+import ./approval { Approval }
 
 // ## Callers
 
@@ -186,4 +187,22 @@ pub fn contacts(_staff: Staff<Text>) -> sql.Rows<Contacts> { Contacts.rows().rea
 
 pub fn contacts_to_add(_scheduler: Scheduler) -> sql.Writable<Contacts, sql.Everyone> {
   Contacts.rows()
+}
+
+pub type Bookings {}
+Bookings is tables.Shared { name = "booking" }
+
+pub fn bookings(_staff: Staff<Text>) -> sql.Rows<Bookings> { Bookings.rows().read_only() }
+
+// The only booking that can be added is the one that was approved.
+pub fn bookings_to_add(approved: Approval) -> sql.Writable<Bookings, sql.Everyone> {
+  Bookings.rows()
+    .restrict_to("interpreter_id = {approved.interpreter_id} and tier = {approved.credential.tier}")
+}
+
+pub type PassedOver {}
+PassedOver is tables.Shared { name = "passed_over" }
+
+pub fn passed_over_to_add(_approved: Approval) -> sql.Writable<PassedOver, sql.Everyone> {
+  PassedOver.rows()
 }

@@ -105,5 +105,49 @@ pub Migrations is db.Schema {
     ),
     db_rules.on_update("contact_is_final", "contact", "false"),
     db_rules.on_delete("contact_is_kept", "contact", "false"),
+    // A booking and those whom it passed over have copies of the credentials as they were then.
+    db.step(
+      "create_booking",
+      """
+        create table booking (
+          id bigserial primary key,
+          request_id bigint not null references request,
+          interpreter_id text not null references interpreter,
+          tier text not null,
+          expires_on date not null,
+          booked_by text not null references st_member,
+          booked_at timestamptz not null default now(),
+          canceled_by text references st_member,
+          canceled_at timestamptz,
+          check ((canceled_by is null) = (canceled_at is null)));
+        create unique index booked_once on booking (request_id) where canceled_at is null;
+        create index booking_by_request on booking (request_id, id);
+        create index booking_by_interpreter on booking (interpreter_id, id);
+        create table passed_over (
+          booking_id bigint not null references booking,
+          interpreter_id text not null references interpreter,
+          tier text not null,
+          expires_on date not null,
+          reason text not null,
+          refusal_id bigint references contact,
+          check ((reason = 'refused') = (refusal_id is not null)),
+          primary key (booking_id, interpreter_id))
+        """,
+    ),
+    db_rules.on_insert(
+      "booking_leaves_margin",
+      "booking",
+      """
+        not exists (
+          select 1 from booking other
+          join interpreter on interpreter.id = other.interpreter_id
+          join period taken on taken.request_id = other.request_id
+          join period wanted on wanted.request_id = new.request_id
+          where other.interpreter_id = new.interpreter_id
+            and other.id <> new.id and other.canceled_at is null
+            and greatest(wanted.starts_at, taken.starts_at) - least(wanted.ends_at, taken.ends_at)
+              < interpreter.travel_minutes * interval '1 minute')
+        """,
+    ),
   ]
 }

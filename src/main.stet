@@ -14,6 +14,7 @@ import server/session
 import server/session_sql
 import ./access { Role }
 import ./availability
+import ./bookings
 import ./contacts
 import ./credentials
 import ./database { accounts }
@@ -35,6 +36,7 @@ fn add_routes(edit router: http.Router<Text>, post: Mailer) {
   requests.add_routes(edit router)
   roster.add_routes(edit router)
   contacts.add_routes(edit router)
+  bookings.add_routes(edit router)
   router.background(() => sessions.mail_codes(post))
   router.health("/healthz", () => true)
 }

@@ -72,6 +72,10 @@ fn assignment_of(periods: [Period]) -> Assignment {
 
 // ## Reading them
 
+pub type Status = open | booked
+pub Status is Json
+pub Status is Row
+
 pub data Request is Json, Row {
   id: Int,
   language: Text,
@@ -80,13 +84,17 @@ pub data Request is Json, Row {
   ends_at: Moment,
   opened_by: Text,
   opened_at: Moment,
+  status: Status,
+  booking_id: Int?,
 }
 
 fn all_requests(staff: Staff<Text>) -> sql.Rows<Request> {
   """
-    select request.id, language, place, starts_at, ends_at, opener.name as opened_by, opened_at
+    select request.id, language, place, starts_at, ends_at, opener.name as opened_by, opened_at,
+      case when booking.id is null then 'open' else 'booked' end as status, booking.id as booking_id
     from {access.requests(staff)}
     join {access.emails(staff)} opener on opener.id = request.opened_by
+    left join {access.bookings(staff)} on booking.request_id = request.id and booking.canceled_at is null
     """
 }
 
@@ -101,8 +109,12 @@ pub fn load_assignment(edit tx: Tx, staff: Staff<Text>, request: Request) -> Ass
     """))
 }
 
-fn list_requests(staff: Staff<Text>, paging: owned.Wanted<100>) -> Page<Request> {
-  db.page<Request>(all_requests(staff), "id desc", paging.page())
+data Filter is http.Query { status: Status? = none }
+
+fn list_requests(staff: Staff<Text>, filter: Filter, paging: owned.Wanted<100>) -> Page<Request> {
+  var rows = all_requests(staff)
+  if filter.status is some(status) { rows = rows.where("status = {status}") }
+  db.page<Request>(rows, "id desc", paging.page())
 }
 
 pub data Detail is Json { request: format.Flat<Request>, periods: List<Period>, last_day: Date }

@@ -7,7 +7,7 @@ import server/db { Tx }
 import server/http { Staff }
 import server/verbs { Verbs }
 import ./access
-import ./calendar { Assignment, Window }
+import ./calendar { Assignment, Period, Window }
 import ./candidate { Candidate, Contact, Credential, Tier, TravelMinutes }
 import ./requests { Request }
 
@@ -23,6 +23,7 @@ data CredentialRow is Row { interpreter_id: Text, credential: Credential }
 data HoursRow is Row { interpreter_id: Text, window: Window }
 data BlockedRow is Row { interpreter_id: Text, day: Date }
 data ContactRow is Row { interpreter_id: Text, contact: Contact }
+data BookedRow is Row { interpreter_id: Text, period: Period }
 
 // Those with a credential in the language, even one that has expired.
 fn holders(staff: Staff<Text>, language: Str) -> sql.Rows<Holder> {
@@ -81,6 +82,19 @@ pub fn load(
 
   for found in blocked {
     entry(edit everyone, found.interpreter_id).blocked_dates.add(found.day)
+  }
+
+  reach = 1m * candidate.max_travel_minutes
+  booked = tx.all<BookedRow>("""
+    select interpreter_id, starts_at, ends_at from {access.bookings(staff)}
+    join {access.periods(staff)} on period.request_id = booking.request_id
+    where interpreter_id in (select id from {ids} holder)
+      and canceled_at is null and booking.request_id <> {request.id}
+      and ends_at > {request.starts_at - reach} and starts_at < {request.ends_at + reach}
+    """)
+
+  for found in booked {
+    entry(edit everyone, found.interpreter_id).booked.push(found.period)
   }
 
   contacts = tx.all<ContactRow>("""

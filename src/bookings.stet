@@ -1,0 +1,65 @@
+// Booking an interpreter. The facts are read, judged and saved in one serializable transaction, so
+// none of them can change in between.
+import error
+import json { Json }
+import sql { Row }
+import server/db { Tx }
+import server/http { Created }
+import server/row
+import server/verbs { Verbs }
+import ./access { Scheduler }
+import ./approval { Approval, Denial, PassedOver }
+import ./candidate { Tier }
+import ./requests { Request }
+import ./roster
+
+pub fn add_routes(edit router: http.Router<Text>) {
+  router.change("POST /requests/:id/booking", book)
+}
+
+data Choice is Json { interpreter_id: Text }
+data Booked is Json, Row { id: Int, tier: Tier }
+
+fn book(scheduler: Scheduler, edit tx: Tx, id: Int, choice: Choice) -> Created<Booked> {
+  request = requests.find(edit tx, scheduler.staff, id)
+  if request.status != :open {
+    fail error.conflict("That request isn't open.", code: "not_open")
+  }
+
+  // Today's availability says nothing of who could have been asked at the time.
+  if request.ends_at <= Clock.now() { fail error.conflict("That time has passed.", code: "ended") }
+
+  assignment = requests.load_assignment(edit tx, scheduler.staff, request)
+  everyone = roster.load(edit tx, scheduler.staff, request, assignment)
+  chosen = everyone.first_where(person => person.id == choice.interpreter_id)
+    else fail error.conflict("They have no credential in that language.", code: "no_credential")
+
+  approved = approval.approve(chosen, everyone, assignment) catch denial { fail error_for(denial) }
+  Created(save(edit tx, scheduler, request, approved))
+}
+
+fn error_for(denial: Denial) -> error.Error {
+  match denial {
+    :unavailable(obstacle) => error.conflict("They aren't available.", code: "{obstacle}")
+    :has_refused => error.conflict("They have refused this request.", code: "has_refused")
+    :higher_tier_available => error.conflict(
+      "An available interpreter of a higher tier hasn't refused.",
+      code: "higher_tier_available",
+    )
+  }
+}
+
+data PassedOverRow is Row { booking_id: Int, entry: PassedOver }
+
+fn save(edit tx: Tx, scheduler: Scheduler, request: Request, approved: Approval) -> Booked {
+  credential = approved.credential
+  booked = row.required(tx.execute_one<Booked>("""
+    insert into {access.bookings_to_add(approved)} (request_id, interpreter_id, tier, expires_on, booked_by)
+    values ({request.id}, {approved.interpreter_id}, {credential.tier}, {credential.expires_on}, {scheduler.staff.id})
+    returning id, tier
+    """))
+
+  rows = approved.passed_over.map(entry => PassedOverRow { booking_id: booked.id, entry })
+  _ = tx.insert_all(access.passed_over_to_add(approved), rows)
+  booked
+}

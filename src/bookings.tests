@@ -1,0 +1,142 @@
+import tasks
+import server/scenarios { Reply, TestClient, move_clock }
+import server/test_db
+import ./availability { put_margin }
+import ./contacts { database_refuses, post_contact }
+import ./credentials { put_credential }
+import ./main { open_office, with_server }
+import ./people { Person, joined }
+import ./requests { opened, tuesday }
+import ./roster { available, hired }
+
+with scenarios
+
+pub fn post_booking(client: TestClient, request_id: Int, person: Person) -> Reply {
+  client.post(
+    "/requests/{request_id}/booking",
+    json.object().put("interpreter_id", person.id).finish(),
+  )
+}
+
+// Tries a booking, and returns its tier, or else the code of its refusal.
+pub fn outcome(client: TestClient, request_id: Int, person: Person) -> Text {
+  reply = post_booking(client, request_id, person)
+  reply.text_at(if reply.status() == 201 { "tier" } else { "code" })
+}
+
+test "a lower tier is booked only once everyone available above it has refused this request" {
+  with_server(() => {
+    office = open_office()
+    sam = office.scheduler
+    (ann, bo) = (hired(office, "ann", :certified), hired(office, "bo", :certified))
+    (cy, di) = (hired(office, "cy", :registered), hired(office, "di", :screened))
+    (id, other) = (opened(sam), opened(sam))
+
+    _ = post_contact(sam, id, ann.id, :refused)
+    _ = post_contact(sam, id, bo.id, :no_answer)
+    _ = post_contact(sam, other, bo.id, :refused)
+    expect outcome(sam, id, cy) == "higher_tier_available"
+    _ = post_contact(sam, id, bo.id, :refused)
+    expect outcome(sam, id, di) == "higher_tier_available"
+    _ = post_contact(sam, id, cy.id, :refused)
+    expect outcome(sam, id, cy) == "has_refused"
+    expect outcome(sam, id, di) == "screened"
+
+    expect sam.get("/requests/{id}").text_at("status") == "booked"
+    expect outcome(sam, id, di) == "not_open"
+    expect sam.get("/requests?status=open").int_at("items.size") == 1
+    expect sam.get("/requests?status=open").int_at("items.0.id") == other
+  })
+}
+
+test "someone who becomes available after the calls has to be asked too" {
+  with_server(() => {
+    office = open_office()
+    sam = office.scheduler
+    (ann, bo) = (hired(office, "ann", :certified, "2027-03-01"), hired(office, "bo", :registered))
+    id = opened(sam)
+    expect outcome(sam, id, ann) == "credential_expired"
+    _ = put_credential(ann, :certified, "2027-03-02")
+    expect outcome(sam, id, bo) == "higher_tier_available"
+    expect outcome(sam, id, ann) == "certified"
+  })
+}
+
+test "a booking and its margin make an interpreter unavailable" {
+  with_server(() => {
+    office = open_office()
+    sam = office.scheduler
+    (ann, bo) = (hired(office, "ann", :certified), hired(office, "bo", :registered))
+    _ = put_margin(ann, 30)
+    expect outcome(sam, opened(sam), ann) == "certified"
+    expect outcome(sam, opened(sam, [tuesday("09:00", "09:31")]), ann) == "already_booked"
+    expect outcome(sam, opened(sam, [tuesday("09:00", "09:30")]), ann) == "certified"
+
+    too_close = opened(sam, [tuesday("12:29", "13:00")])
+    expect available(sam, too_close) == "/bo/"
+    expect outcome(sam, too_close, ann) == "already_booked"
+    expect outcome(sam, too_close, bo) == "registered"
+    expect outcome(sam, opened(sam, [tuesday("12:30", "13:00")]), ann) == "certified"
+  })
+}
+
+test "only a scheduler books, only a credential's holder is booked, and only in time" {
+  with_server(() => {
+    office = open_office()
+    (sam, ann) = (office.scheduler, hired(office, "ann", :certified))
+    (al, id) = (joined(office.admin, "al", :auditor), opened(sam))
+    expect post_booking(al.client, id, ann).status() == 403
+    expect post_booking(ann.client, id, ann).status() == 403
+    expect outcome(sam, id, al) == "no_credential"
+    move_clock(48h)
+    expect outcome(sam, id, ann) == "ended"
+  })
+}
+
+test "when schedulers race, an interpreter gets one of two requests, and a request one interpreter" {
+  set_time_limit(120s)
+  with_server(() => {
+    office = open_office()
+    sam = office.scheduler
+    people = [hired(office, "ann", :certified), hired(office, "bo", :certified)]
+    ids = [opened(sam), opened(sam, [tuesday("11:00", "13:00")])]
+    statuses = simulate(only: [], () => {
+      tasks.map_index(4, i => post_booking(sam, ids[i / 2], people[i % 2]).status())
+    })
+
+    expect statuses == [201, 409, 409, 201] or statuses == [409, 201, 201, 409]
+  })
+}
+
+test "a retry gets the first booking, even if its reply was lost" {
+  set_time_limit(120s)
+  with_server(() => {
+    office = open_office()
+    (ann, id) = (hired(office, "ann", :certified), opened(office.scheduler))
+    sam = office.scheduler.with_header("idempotency-key", "k")
+    _ = simulate(only: [:lost_reply], () => post_booking(sam, id, ann))
+    expect outcome(sam, id, ann) == "certified"
+    expect test_db.rows("select id from booking").size == 1
+  })
+}
+
+fn database_refuses_booking(request_id: Int, person: Person) -> Bool {
+  database_refuses("""
+    insert into booking (request_id, interpreter_id, tier, expires_on, booked_by)
+    values ({request_id}, {person.id}, 'certified', '2030-01-01', {person.id})
+    """)
+}
+
+test "the database itself refuses a double booking" {
+  with_server(() => {
+    office = open_office()
+    sam = office.scheduler
+    (ann, bo) = (hired(office, "ann", :certified), hired(office, "bo", :certified))
+    _ = put_margin(ann, 30)
+    id = opened(sam)
+    expect not database_refuses_booking(id, ann)
+    expect database_refuses_booking(id, bo)
+    expect database_refuses_booking(opened(sam, [tuesday("12:29", "13:00")]), ann)
+    expect database_refuses_booking(opened(sam, [tuesday("09:00", "09:31")]), ann)
+  })
+}
