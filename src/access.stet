@@ -200,6 +200,12 @@ pub fn bookings_to_add(approved: Approval) -> sql.Writable<Bookings, sql.Everyon
     .restrict_to("interpreter_id = {approved.interpreter_id} and tier = {approved.credential.tier}")
 }
 
+pub fn bookings_to_cancel(_scheduler: Scheduler) -> sql.Writable<Bookings, sql.Everyone> {
+  Bookings.rows()
+    .where("canceled_at is null")
+    .restrict_to("true", after_write: "canceled_at is not null")
+}
+
 pub type PassedOver {}
 PassedOver is tables.Shared { name = "passed_over" }
 

@@ -15,7 +15,11 @@ import ./roster
 
 pub fn add_routes(edit router: http.Router<Text>) {
   router.change("POST /requests/:id/booking", book)
+  router.change("POST /bookings/:id/cancel", cancel_booking)
+  router.change("POST /requests/:id/cancel", cancel_request)
 }
+
+// ## Booking
 
 data Choice is Json { interpreter_id: Text }
 data Booked is Json, Row { id: Int, tier: Tier }
@@ -62,4 +66,24 @@ fn save(edit tx: Tx, scheduler: Scheduler, request: Request, approved: Approval)
   rows = approved.passed_over.map(entry => PassedOverRow { booking_id: booked.id, entry })
   _ = tx.insert_all(access.passed_over_to_add(approved), rows)
   booked
+}
+
+// ## Canceling
+
+// The request is open again, and the booking stays for the auditor.
+fn cancel_booking(scheduler: Scheduler, edit tx: Tx, id: Int) {
+  tx.must_change("""
+    update {access.bookings_to_cancel(scheduler)}
+    set canceled_by = {scheduler.staff.id}, canceled_at = now() where id = {id}
+    """)
+}
+
+fn cancel_request(scheduler: Scheduler, edit tx: Tx, id: Int) {
+  request = requests.find(edit tx, scheduler.staff, id)
+  if request.status == :canceled { return }
+  if request.booking_id is some(booking_id) { cancel_booking(scheduler, edit tx, booking_id) }
+  tx.must_change("""
+    update {access.requests_to_change(scheduler)}
+    set canceled_by = {scheduler.staff.id}, canceled_at = now() where id = {id}
+    """)
 }

@@ -140,3 +140,33 @@ test "the database itself refuses a double booking" {
     expect database_refuses_booking(opened(sam, [tuesday("09:00", "09:31")]), ann)
   })
 }
+
+test "canceling a booking reopens its request, and canceling a request closes it for good" {
+  with_server(() => {
+    office = open_office()
+    (sam, ann) = (office.scheduler, hired(office, "ann", :certified))
+    (first, second) = (opened(sam), opened(sam))
+    booking_id = post_booking(sam, first, ann).int_at("id")
+    expect ann.client.post("/bookings/{booking_id}/cancel", "").status() == 403
+    expect sam.post("/bookings/{booking_id}/cancel", "").status() == 204
+    expect sam.post("/bookings/{booking_id}/cancel", "").status() == 404
+    expect sam.get("/requests/{first}").text_at("status") == "open"
+
+    expect outcome(sam, second, ann) == "certified"
+    expect sam.post("/requests/{second}/cancel", "").status() == 204
+    expect sam.get("/requests/{second}").text_at("status") == "canceled"
+    expect outcome(sam, second, ann) == "not_open"
+    expect outcome(sam, first, ann) == "certified"
+  })
+}
+
+test "the database lets a booking change only by being canceled" {
+  with_server(() => {
+    office = open_office()
+    _ = post_booking(office.scheduler, opened(office.scheduler), hired(office, "ann", :screened))
+    expect database_refuses("update booking set tier = 'certified'")
+    expect database_refuses("delete from booking")
+    expect not database_refuses("update booking set canceled_by = booked_by, canceled_at = now()")
+    expect database_refuses("update booking set canceled_by = null, canceled_at = null")
+  })
+}

@@ -149,5 +149,24 @@ pub Migrations is db.Schema {
               < interpreter.travel_minutes * interval '1 minute')
         """,
     ),
+    db.step(
+      "add_request_cancellation",
+      """
+        alter table request
+          add column canceled_by text references st_member,
+          add column canceled_at timestamptz,
+          add check ((canceled_by is null) = (canceled_at is null))
+        """,
+    ),
+    db_rules.on_update(
+      "booking_is_only_canceled",
+      "booking",
+      """
+        old.canceled_at is null
+          and (new.id, new.request_id, new.interpreter_id, new.tier, new.expires_on, new.booked_by, new.booked_at)
+            = (old.id, old.request_id, old.interpreter_id, old.tier, old.expires_on, old.booked_by, old.booked_at)
+        """,
+    ),
+    db_rules.on_delete("booking_is_kept", "booking", "false"),
   ]
 }

@@ -72,7 +72,7 @@ fn assignment_of(periods: [Period]) -> Assignment {
 
 // ## Reading them
 
-pub type Status = open | booked
+pub type Status = open | booked | canceled
 pub Status is Json
 pub Status is Row
 
@@ -91,7 +91,9 @@ pub data Request is Json, Row {
 fn all_requests(staff: Staff<Text>) -> sql.Rows<Request> {
   """
     select request.id, language, place, starts_at, ends_at, opener.name as opened_by, opened_at,
-      case when booking.id is null then 'open' else 'booked' end as status, booking.id as booking_id
+      case when request.canceled_at is not null then 'canceled'
+        when booking.id is not null then 'booked' else 'open' end as status,
+      booking.id as booking_id
     from {access.requests(staff)}
     join {access.emails(staff)} opener on opener.id = request.opened_by
     left join {access.bookings(staff)} on booking.request_id = request.id and booking.canceled_at is null
