@@ -206,6 +206,25 @@ pub fn bookings_to_cancel(_scheduler: Scheduler) -> sql.Writable<Bookings, sql.E
     .restrict_to("true", after_write: "canceled_at is not null")
 }
 
+pub data BookedPeriod is Json, Row {
+  request_id: Int,
+  language: Text,
+  place: Text,
+  starts_at: Moment,
+  ends_at: Moment,
+}
+
+// All that an interpreter sees of the office's rows: where and when they're booked.
+pub fn own_booked_periods(me: Interpreter) -> sql.Rows<BookedPeriod> {
+  """
+    select booking.request_id, language, place, period.starts_at, period.ends_at
+    from {Bookings.rows()}
+    join {Requests.rows()} on request.id = booking.request_id
+    join {Periods.rows()} on period.request_id = booking.request_id
+    where interpreter_id = {me.caller.id} and booking.canceled_at is null
+    """
+}
+
 pub type PassedOver {}
 PassedOver is tables.Shared { name = "passed_over" }
 

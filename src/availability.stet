@@ -1,4 +1,4 @@
-// An interpreter's own weekly hours, blocked dates, travel margin and phone number.
+// An interpreter's own weekly hours, blocked dates, travel margin, phone number and bookings.
 import error
 import json { Json }
 import sql { Row }
@@ -8,8 +8,8 @@ import server/http
 import server/owned
 import server/row
 import server/verbs { Verbs }
-import ./access { Interpreter }
-import ./calendar { Minute, Weekday, Window }
+import ./access { BookedPeriod, Interpreter }
+import ./calendar { Minute, Period, Weekday, Window }
 import ./candidate { TravelMinutes }
 import ./people { Phone }
 
@@ -17,6 +17,7 @@ pub fn add_routes(edit router: http.Router<Text>) {
   router.read("GET /me", show_profile)
   router.change("PUT /me/phone", set_phone)
   router.change("PUT /me/travel_margin", set_travel_margin)
+  router.read("GET /me/bookings", list_bookings)
   router.read("GET /me/hours", show_hours)
   router.change("PUT /me/hours", set_hours)
   router.read("GET /me/blocked_dates", list_blocked_dates)
@@ -40,10 +41,46 @@ fn set_phone(me: Interpreter, edit tx: Tx, change: PhoneChange) {
   tx.must_change("update {access.own_profile(me)} set phone = {change.phone}")
 }
 
+// ## Bookings, and the margin between them
+
+fn list_bookings(me: Interpreter, paging: owned.Wanted<100>) -> Page<BookedPeriod> {
+  upcoming = access.own_booked_periods(me).where("ends_at > now()")
+  db.page<BookedPeriod>(upcoming, "starts_at", paging.page())
+}
+
 data Margin is Json { travel_minutes: TravelMinutes }
 
 fn set_travel_margin(me: Interpreter, edit tx: Tx, margin: Margin) {
+  now = Clock.now()
+  visits = tx.all<Visit>("""
+    select request_id, starts_at, ends_at from {access.own_booked_periods(me)} booked
+    where ends_at > {now - 1m * margin.travel_minutes} order by starts_at
+    """)
+
+  if not has_room_for(visits, margin.travel_minutes, now) {
+    fail error.conflict(
+      "Two of your bookings are closer together than that.",
+      code: "bookings_too_close",
+    )
+  }
+
   tx.must_change("update {access.own_profile(me)} set travel_minutes = {margin.travel_minutes}")
+}
+
+data Visit is Row { request_id: Int, period: Period }
+
+// Says whether each journey that's still to come has its margin. The visits are in order and don't
+// overlap, so only neighbors matter. One request's periods are all in the same place.
+fn has_room_for(visits: [Visit], travel_minutes: TravelMinutes, now: Moment) -> Bool {
+  for at in 1..visits.size {
+    (last, next) = (visits[at - 1], visits[at])
+    is_journey_ahead = last.request_id != next.request_id and next.period.starts_at > now
+    if is_journey_ahead and candidate.clash(last.period, next.period, travel_minutes) {
+      return false
+    }
+  }
+
+  true
 }
 
 // ## Weekly hours

@@ -1,6 +1,10 @@
-import server/scenarios { Reply }
-import ./main { with_server }
+import tasks
+import server/scenarios { Reply, move_clock }
+import ./bookings { outcome, post_booking }
+import ./main { open_office, with_server }
 import ./people { Person, joined }
+import ./requests { opened, tuesday }
+import ./roster { hired }
 import ./sessions { signed_in }
 
 with scenarios
@@ -65,5 +69,58 @@ test "each interpreter has their own hours, blocked dates, margin and phone numb
     expect ann.client.get("/me/blocked_dates").json_at("items") == `[{"day":"2027-03-02"}]`
     expect ann.client.delete("/me/blocked_dates/2027-03-02").status() == 204
     expect ann.client.get("/me/blocked_dates").json_at("items") == "[]"
+  })
+}
+
+test "an interpreter sees only their own bookings, until those end or are canceled" {
+  with_server(() => {
+    office = open_office()
+    sam = office.scheduler
+    (ann, bo) = (hired(office, "ann", :certified), hired(office, "bo", :certified))
+    (late, early) = (opened(sam, [tuesday("14:00", "15:00")]), opened(sam))
+    for id in [late, early] { expect outcome(sam, id, ann) == "certified" }
+    expect ann.client.get("/me/bookings").int_at("items.0.request_id") == early
+    expect ann.client.get("/me/bookings").text_at("items.1.place") == "Courtroom 4"
+    expect bo.client.get("/me/bookings").json_at("items") == "[]"
+
+    _ = sam.post("/requests/{early}/cancel", "")
+    expect ann.client.get("/me/bookings").int_at("items.size") == 1
+    move_clock(48h)
+    expect ann.client.get("/me/bookings").json_at("items") == "[]"
+  })
+}
+
+test "a margin can't grow past the gap between two bookings that are still to come" {
+  with_server(() => {
+    office = open_office()
+    (sam, ann) = (office.scheduler, hired(office, "ann", :certified))
+    hearing = opened(sam, [tuesday("09:00", "09:55"), tuesday("10:00", "12:00")])
+    for id in [hearing, opened(sam, [tuesday("13:00", "14:00")])] {
+      expect outcome(sam, id, ann) == "certified"
+    }
+
+    expect put_margin(ann, 60).status() == 204
+    expect put_margin(ann, 61).text_at("code") == "bookings_too_close"
+    expect ann.client.get("/me").int_at("travel_minutes") == 60
+
+    move_clock(33h + 30m)  // to 12:30 on Tuesday, between the two
+    expect put_margin(ann, 61).status() == 409
+    move_clock(1h)
+    expect put_margin(ann, 61).status() == 204
+  })
+}
+
+test "when a larger margin races a booking that it rules out, only one is saved" {
+  set_time_limit(120s)
+  with_server(() => {
+    office = open_office()
+    (sam, ann) = (office.scheduler, hired(office, "ann", :certified))
+    _ = post_booking(sam, opened(sam), ann)
+    id = opened(sam, [tuesday("12:30", "13:00")])
+    statuses = simulate(only: [], () => {
+      tasks.all(() => post_booking(sam, id, ann).status(), () => put_margin(ann, 31).status())
+    })
+
+    expect statuses == (201, 409) or statuses == (409, 204)
   })
 }
