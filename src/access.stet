@@ -228,6 +228,8 @@ pub fn own_booked_periods(me: Interpreter) -> sql.Rows<BookedPeriod> {
 pub type PassedOver {}
 PassedOver is tables.Shared { name = "passed_over" }
 
+pub fn passed_over(_staff: Staff<Text>) -> sql.Rows<PassedOver> { PassedOver.rows().read_only() }
+
 pub fn passed_over_to_add(_approved: Approval) -> sql.Writable<PassedOver, sql.Everyone> {
   PassedOver.rows()
 }

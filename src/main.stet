@@ -13,6 +13,7 @@ import server/members_sql
 import server/session
 import server/session_sql
 import ./access { Role }
+import ./audit
 import ./availability
 import ./bookings
 import ./contacts
@@ -37,6 +38,7 @@ fn add_routes(edit router: http.Router<Text>, post: Mailer) {
   roster.add_routes(edit router)
   contacts.add_routes(edit router)
   bookings.add_routes(edit router)
+  audit.add_routes(edit router)
   router.background(() => sessions.mail_codes(post))
   router.health("/healthz", () => true)
 }

@@ -1,0 +1,98 @@
+// What staff and auditors read about bookings, including why a lower tier was used.
+import error
+import format
+import json { Json }
+import sql { Row }
+import time { Date }
+import server/db { Page, Tx }
+import server/http { Staff }
+import server/owned
+import server/verbs { Verbs }
+import ./access
+import ./approval { PassedOver, Reason }
+import ./candidate { Tier }
+import ./contacts
+import ./requests
+
+pub fn add_routes(edit router: http.Router<Text>) {
+  router.read("GET /bookings", list_bookings)
+  router.query("GET /bookings/:id", review_booking)
+}
+
+data Booking is Json, Row {
+  id: Int,
+  request_id: Int,
+  interpreter_id: Text,
+  interpreter_name: Text,
+  tier: Tier,
+  expires_on: Date,
+  booked_by: Text,
+  booked_at: Moment,
+  canceled_by: Text?,
+  canceled_at: Moment?,
+}
+
+fn all_bookings(staff: Staff<Text>) -> sql.Rows<Booking> {
+  """
+    select booking.id, request_id, interpreter_id, interpreter.name as interpreter_name, tier,
+      expires_on, booker.name as booked_by, booked_at, canceler.name as canceled_by, canceled_at
+    from {access.bookings(staff)}
+    join {access.interpreters(staff)} on interpreter.id = booking.interpreter_id
+    join {access.emails(staff)} booker on booker.id = booking.booked_by
+    left join {access.emails(staff)} canceler on canceler.id = booking.canceled_by
+    """
+}
+
+data Filter is http.Query { request_id: Int? = none, lower_tier: Bool = false }
+
+fn list_bookings(staff: Staff<Text>, filter: Filter, paging: owned.Wanted<100>) -> Page<Booking> {
+  var rows = all_bookings(staff)
+  if filter.request_id is some(id) { rows = rows.where("request_id = {id}") }
+  if filter.lower_tier { rows = rows.where("tier <> {Tier.certified}") }
+  db.page<Booking>(rows, "id desc", paging.page())
+}
+
+data NamedRow is Row { entry: PassedOver, name: Text }
+
+data Explanation is Json {
+  interpreter_id: Text,
+  interpreter_name: Text,
+  tier: Tier,
+  expires_on: Date,
+  reason: Reason,
+  refusal: contacts.Entry?,
+}
+
+data Review is Json {
+  booking: format.Flat<Booking>,
+  request: requests.Detail,
+  passed_over: List<Explanation>,
+}
+
+// `passed_over` was saved with the booking. If it's empty, nobody had a higher credential on file.
+fn review_booking(staff: Staff<Text>, edit tx: Tx, id: Int) -> Review {
+  booking = error.found(tx.find<Booking>(all_bookings(staff), id))
+  rows = tx.all<NamedRow>("""
+    select interpreter_id, tier, expires_on, reason, refusal_id, name
+    from {access.passed_over(staff)}
+    join {access.interpreters(staff)} on interpreter.id = passed_over.interpreter_id
+    where booking_id = {id} order by name, interpreter_id
+    """)
+
+  refusal_ids = rows.filter_map(found => found.entry.refusal_id)
+  log = contacts.log_of(staff, booking.request_id)
+  entries = tx.all<contacts.Entry>("select * from {log} entry where id = any({refusal_ids})")
+  refusals = Map.of(entries, entry => (copy entry.interpreter_id, copy entry))
+
+  passed_over = rows.map(found => Explanation {
+    interpreter_id: found.entry.interpreter_id,
+    interpreter_name: found.name,
+    tier: found.entry.tier,
+    expires_on: found.entry.expires_on,
+    reason: found.entry.reason,
+    refusal: refusals.get(found.entry.interpreter_id),
+  })
+
+  request = requests.show_request(staff, edit tx, booking.request_id)
+  Review { booking: format.Flat(booking), request, passed_over }
+}

@@ -1,0 +1,70 @@
+import server/scenarios
+import ./availability { put_daily_hours }
+import ./bookings { outcome, post_booking }
+import ./contacts { database_refuses, post_contact }
+import ./credentials { put_credential }
+import ./main { open_office, with_server }
+import ./people { joined }
+import ./requests { opened }
+import ./roster { hired }
+
+with scenarios
+
+test "an auditor sees why each higher tier wasn't used, as things stood at the booking" {
+  with_server(() => {
+    office = open_office()
+    (sam, al) = (office.scheduler, joined(office.admin, "al", :auditor).client)
+    people = ["ann", "bo", "cy", "di", "ed", "flo"].map(name => hired(office, name, :certified))
+    [ann, bo, cy, di, ed, flo] = people else panic("there are six")
+    gus = hired(office, "gus", :registered)
+    _ = hired(office, "hal", :registered)
+
+    id = opened(sam)
+    _ = post_contact(sam, id, ann.id, :refused)
+    _ = put_credential(bo, :certified, "2027-03-01")
+    _ = cy.client.put("/me/blocked_dates/2027-03-02", "")
+    _ = put_daily_hours(di, "13:00", "17:00")
+    expect outcome(sam, opened(sam), ed) == "certified"
+    _ = office.admin.put("/accounts/{flo.id}/active", `{"is_active":false}`)
+    booking_id = post_booking(sam, id, gus).int_at("id")
+
+    review = al.get("/bookings/{booking_id}")
+    passed_over = json.decode<List<Explanation>>(review.json_at("passed_over"))
+    expect passed_over.map(entry => "{entry.interpreter_name} {entry.reason.name}").join(", ")
+      == "ann refused, bo credential_expired, cy date_blocked, di outside_hours, ed already_booked, flo account_disabled"
+    expect review.text_at("passed_over.0.refusal.note") == "by phone"
+    expect review.text_at("passed_over.0.refusal.logged_by") == "sam@example.com"
+    expect review.text_at("passed_over.1.expires_on") == "2027-03-01"
+    expect review.text_at("tier") == "registered"
+      and review.text_at("booked_by") == "sam@example.com"
+
+    _ = post_contact(sam, id, ann.id, :accepted)
+    _ = put_credential(bo, :certified, "2030-01-01")
+    _ = cy.client.delete("/me/blocked_dates/2027-03-02")
+    _ = put_credential(gus, :certified, "2030-01-01")
+    _ = gus.client.delete("/me/credentials/es/registered")
+    expect al.get("/bookings/{booking_id}").body == review.body
+    expect database_refuses("update passed_over set tier = 'screened'")
+    expect database_refuses("delete from passed_over")
+  })
+}
+
+test "an auditor lists the lower-tier bookings, even canceled ones, and an interpreter lists none" {
+  with_server(() => {
+    office = open_office()
+    (sam, al) = (office.scheduler, joined(office.admin, "al", :auditor).client)
+    (ann, bo) = (hired(office, "ann", :certified), hired(office, "bo", :screened))
+    (first, second) = (opened(sam), opened(sam))
+    _ = post_booking(sam, first, ann)
+    booking_id = post_booking(sam, second, bo).int_at("id")
+    _ = sam.post("/bookings/{booking_id}/cancel", "")
+
+    expect al.get("/bookings").int_at("items.size") == 2
+    expect al.get("/bookings?request_id={first}").text_at("items.0.interpreter_name") == "ann"
+    lower = al.get("/bookings?lower_tier=true")
+    expect lower.int_at("items.size") == 1 and lower.int_at("items.0.id") == booking_id
+    expect lower.text_at("items.0.canceled_by") == "sam@example.com"
+    expect bo.client.get("/bookings").status() == 403
+    expect bo.client.get("/bookings/{booking_id}").status() == 403
+  })
+}
