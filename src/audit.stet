@@ -43,13 +43,42 @@ fn all_bookings(staff: Staff<Text>) -> sql.Rows<Booking> {
     """
 }
 
-data Filter is http.Query { request_id: Int? = none, lower_tier: Bool = false }
+data Filter is http.Query {
+  request_id: Int? = none,
+  lower_tier: Bool = false,
+  at_risk: Bool = false,
+}
 
 fn list_bookings(staff: Staff<Text>, filter: Filter, paging: owned.Wanted<100>) -> Page<Booking> {
   var rows = all_bookings(staff)
   if filter.request_id is some(id) { rows = rows.where("request_id = {id}") }
   if filter.lower_tier { rows = rows.where("tier <> {Tier.certified}") }
+  if filter.at_risk {
+    rows = rows.where("id in (select id from {at_risk(staff)} risky)")
+  }
+
   db.page<Booking>(rows, "id desc", paging.page())
+}
+
+data BookingId is Row { id: Int }
+
+// An interpreter may always record the truth, such as a credential that was revoked, and their
+// bookings stand. These are the ones still to finish that staff should look at again.
+fn at_risk(staff: Staff<Text>) -> sql.Rows<BookingId> {
+  """
+    select booking.id from {access.bookings(staff)}
+    join {access.requests(staff)} on request.id = booking.request_id
+    join {access.interpreters(staff)} on interpreter.id = booking.interpreter_id
+    where booking.canceled_at is null and request.ends_at > now()
+      and (not interpreter.is_active
+        or exists (
+          select 1 from {access.blocked_dates(staff)}
+          where blocked_date.interpreter_id = interpreter.id and blocked_date.day = any(request.days))
+        or not exists (
+          select 1 from {access.credentials(staff)}
+          where credential.interpreter_id = interpreter.id and credential.language = request.language
+            and credential.tier = booking.tier and credential.expires_on >= all(request.days)))
+    """
 }
 
 data NamedRow is Row { entry: PassedOver, name: Text }

@@ -1,4 +1,5 @@
 import server/scenarios
+import server/scenarios { TestClient, move_clock }
 import ./availability { put_daily_hours }
 import ./bookings { outcome, post_booking }
 import ./contacts { database_refuses, post_contact }
@@ -66,5 +67,29 @@ test "an auditor lists the lower-tier bookings, even canceled ones, and an inter
     expect lower.text_at("items.0.canceled_by") == "sam@example.com"
     expect bo.client.get("/bookings").status() == 403
     expect bo.client.get("/bookings/{booking_id}").status() == 403
+  })
+}
+
+fn count_at_risk(client: TestClient) -> Int {
+  client.get("/bookings?at_risk=true").int_at("items.size")
+}
+
+test "a booking is at risk if its interpreter loses the credential, blocks the day or is disabled" {
+  with_server(() => {
+    office = open_office()
+    (sam, ann) = (office.scheduler, hired(office, "ann", :certified))
+    _ = post_booking(sam, opened(sam), ann)
+    _ = put_credential(ann, :certified, "2027-03-01")
+    expect count_at_risk(sam) == 1
+    _ = put_credential(ann, :certified, "2027-03-02")
+    _ = ann.client.put("/me/blocked_dates/2027-03-03", "")
+    expect count_at_risk(sam) == 0
+    _ = ann.client.put("/me/blocked_dates/2027-03-02", "")
+    expect count_at_risk(sam) == 1
+    _ = ann.client.delete("/me/blocked_dates/2027-03-02")
+    _ = office.admin.put("/accounts/{ann.id}/active", `{"is_active":false}`)
+    expect count_at_risk(sam) == 1
+    move_clock(48h)
+    expect count_at_risk(sam) == 0
   })
 }

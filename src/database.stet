@@ -170,5 +170,6 @@ pub Migrations is db.Schema {
     db_rules.on_delete("booking_is_kept", "booking", "false"),
     db_rules.on_update("passed_over_is_final", "passed_over", "false"),
     db_rules.on_delete("passed_over_is_kept", "passed_over", "false"),
+    db.step("index_request_by_end", "create index request_by_end on request (ends_at)"),
   ]
 }
