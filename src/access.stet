@@ -121,6 +121,14 @@ pub fn own_credentials(me: Interpreter) -> sql.Writable<Credentials> {
   Credentials.writable(me.caller.owner())
 }
 
+// Every active interpreter's, with no caller. package.stet lets only reminders.stet call this.
+pub fn credentials_to_remind() -> sql.Writable<Credentials, sql.Everyone> {
+  active = Interpreters.whole().shared().read_only().where("is_active")
+  Credentials.whole()
+    .shared()
+    .where("credential.interpreter_id in (select interpreter.id from {active})")
+}
+
 pub type WeeklyHours {}
 
 WeeklyHours is tables.OfMember {

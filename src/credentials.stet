@@ -24,13 +24,16 @@ fn list_credentials(me: Interpreter, paging: owned.Wanted<1000>) -> Page<Listed>
 
 data Expiry is Json { expires_on: Date }
 
-// Adds the credential if it's new. A date in the past is allowed, as for one that was revoked.
+// Adds the credential if it's new. A date in the past is allowed, as for one that was revoked. A
+// new date has reminders of its own.
 fn set_expiry(me: Interpreter, edit tx: Tx, language: Str, tier: Tier, expiry: Expiry) {
   languages.check_is_listed(edit tx, language)
   tx.execute("""
     insert into {access.own_credentials(me)} (language, tier, expires_on)
     values ({language}, {tier}, {expiry.expires_on})
-    on conflict (interpreter_id, language, tier) do update set expires_on = excluded.expires_on
+    on conflict (interpreter_id, language, tier) do update
+    set expires_on = excluded.expires_on,
+      reminded_on = case when credential.expires_on = excluded.expires_on then credential.reminded_on end
     """)
 }
 

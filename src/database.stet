@@ -171,5 +171,12 @@ pub Migrations is db.Schema {
     db_rules.on_update("passed_over_is_final", "passed_over", "false"),
     db_rules.on_delete("passed_over_is_kept", "passed_over", "false"),
     db.step("index_request_by_end", "create index request_by_end on request (ends_at)"),
+    db.step(
+      "add_credential_reminded_on",
+      """
+        alter table credential add column reminded_on date;
+        create index credential_by_expiry on credential (expires_on)
+        """,
+    ),
   ]
 }

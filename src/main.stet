@@ -22,6 +22,7 @@ import ./database { accounts }
 import ./languages
 import ./mailer { Mailer }
 import ./people
+import ./reminders
 import ./requests
 import ./roster
 import ./sessions
@@ -40,6 +41,8 @@ fn add_routes(edit router: http.Router<Text>, post: Mailer) {
   bookings.add_routes(edit router)
   audit.add_routes(edit router)
   router.background(() => sessions.mail_codes(post))
+  router.background(reminders.queue_daily)
+  router.background(() => reminders.send_queued(post))
   router.health("/healthz", () => true)
 }
 

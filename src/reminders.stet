@@ -1,0 +1,130 @@
+// Mails interpreters before a credential lapses. A daily job marks each credential and queues its
+// mail in one transaction, so a crash loses none.
+import error
+import json { Json }
+import settings
+import smtp
+import sql { Row }
+import time { Date }
+import zone { Zone }
+import server/db { Tx }
+import server/jobs
+import server/jobs_sql
+import server/mail
+import server/members_sql
+import ./access
+import ./candidate { Tier }
+import ./mailer { Mailer }
+
+// ## When one is due
+
+// How many days before the expiry date each reminder goes.
+const first_notice = 60
+const notices: [Int] = [first_notice, 30, 7]
+
+// Both numbers count days before the expiry date. After missed days, one reminder catches up.
+fn is_due(days_left: Int, last_reminded: Int?) -> Bool {
+  // Someone who has heard nothing is told on any of the last 60 days, up to the very last.
+  claim if last_reminded is none { result == (0 <= days_left <= 60) }
+
+  // A reminder long ago doesn't stand in for one in the last week.
+  claim if last_reminded is some(earlier) and earlier > 7 and 0 <= days_left <= 7 { result }
+
+  // Nobody is told twice in a day, or once it's too late.
+  claim if last_reminded == some(days_left) or days_left < 0 { not result }
+
+  days_left >= 0 and notices.any(notice => {
+    days_left <= notice and if last_reminded is some(earlier) { earlier > notice } else { true }
+  })
+}
+
+// ## Finding them
+
+data Reminder { language: Text, tier: Tier, expires_on: Date }
+Reminder is Json { is_saved = true }
+Reminder is Row
+
+// A job's owner is the interpreter's id.
+data Reminders {}
+
+Reminders is jobs_sql.Queue<Text> {
+  name = "reminders"
+  Value = Reminder
+}
+
+data Expiring is Row { interpreter_id: Text, reminder: Reminder, reminded_on: Date? }
+
+// Runs until the server stops. One copy of the server takes each day's turn.
+pub fn queue_daily() {
+  local = settings.Given<Zone>.get()
+  jobs_sql.daily(
+    "queue reminders",
+    local,
+    tx => queue_due(edit tx, local.to_local(Clock.now()).date),
+    hour: 7,
+  )
+}
+
+fn queue_due(edit tx: Tx, today: Date) {
+  credentials = access.credentials_to_remind()
+  expiring = tx.all<Expiring>("""
+    select interpreter_id, language, tier, expires_on, reminded_on from {credentials}
+    where expires_on between {today} and {today}::date + {first_notice}::int
+    """)
+
+  for found in expiring {
+    Reminder { language, tier, expires_on } = found.reminder
+    last_reminded = found.reminded_on.map(day => time.days_between(day, expires_on))
+    if not is_due(time.days_between(today, expires_on), last_reminded) { continue }
+
+    Reminders {}.add(edit tx, found.interpreter_id, found.reminder)
+    tx.must_change("""
+      update {credentials} set reminded_on = {today}
+      where interpreter_id = {found.interpreter_id} and language = {language} and tier = {tier}
+      """)
+  }
+}
+
+// ## Sending them
+
+// Runs until the server stops. If the relay is down, each mail waits for it.
+pub fn send_queued(post: Mailer) {
+  options = jobs.Options { try_timeout: mail.try_timeout, give_up: :after(24h * first_notice) }
+  Reminders {}.run_calls(
+    :one_peer,
+    (id: Text, job: jobs.Job<Reminder>) => send(post, id, job),
+    options,
+  )
+}
+
+fn send(post: Mailer, interpreter_id: Str, job: jobs.Job<Reminder>) {
+  Reminder { language, tier, expires_on } = job.value
+
+  // It's none if the credential was renewed or removed, or the account disabled, while this waited.
+  language_name = db.one<Text>("""
+    select listed.name from {access.credentials_to_remind()}
+    join {access.languages()} listed on listed.code = credential.language
+    where interpreter_id = {interpreter_id} and language = {language} and tier = {tier}
+      and expires_on = {expires_on}
+    """)
+    else return
+
+  member = members_sql.get(interpreter_id) else panic("an account is never deleted")
+  address = smtp.Address.parse_international(member.name)
+    else fail jobs.give_up(error.other("an interpreter's address can't be mailed"))
+
+  message = smtp.Mail {
+    sender: smtp.Mailbox { name: "", address: post.sender },
+    to: [smtp.Mailbox { name: "", address }],
+    subject: "Your {language_name} credential ({tier.name}) expires on {expires_on}",
+    text: """
+      Your credential as a {tier.name} {language_name} interpreter expires on {expires_on}.
+      It won't count for any assignment that ends after that day.
+
+      Once you've renewed it, enter the new date in the interpreter portal.
+
+      """,
+  }
+
+  jobs.require_sent(mail.try_send_smtp(post.relay, job.idempotency_key, message))
+}
