@@ -1,0 +1,64 @@
+import server/access_test { Customer }
+import server/scenarios
+import ./availability { put_margin }
+import ./bookings { post_booking }
+import ./calendar { Weekday }
+import ./candidate { Tier }
+import ./contacts { post_contact }
+import ./credentials { put_credential }
+import ./main { Office, with_server }
+import ./people { joined }
+import ./requests { local_period, opened }
+import ./roster { hired }
+import ./sessions { signed_in }
+
+with scenarios
+
+fn set_up_interpreter(name: Str) -> Customer {
+  admin = signed_in("admin")
+  _ = admin.put("/languages/es", `{"name":"Spanish"}`)
+  office = Office { scheduler: joined(admin, "sam.{name}", :scheduler).client, admin }
+  (sam, auditor) = (office.scheduler, joined(admin, "al.{name}", :auditor).client)
+
+  person = hired(office, name, :certified)
+  for tier in Tier.all { _ = put_credential(person, tier, "2030-01-01") }
+  for weekday in Weekday.all.reversed() {
+    hours =
+      json.object().put("weekday", weekday).put("from", "09:00").put("until", "17:00").finish()
+    _ = person.client.put("/me/hours", `{"hours":[` + hours + "]}")
+  }
+
+  _ = put_margin(person, 15)
+  for day in ["2027-04-01", "2027-04-02"] { _ = person.client.put("/me/blocked_dates/{day}", "") }
+
+  id = opened(sam, [
+    local_period("2027-03-08T09:00", "2027-03-08T10:00"),
+    local_period("2027-03-08T11:00", "2027-03-08T12:00"),
+  ])
+  _ = post_contact(sam, id, person.id, :accepted)
+  expect post_booking(sam, id, person).status() == 201
+  _ = person.client.get(
+    "/me/bookings?after={person.client.get("/me/bookings?limit=1").text_at("next")}"
+  )
+
+  Customer {
+    people: [person.client],
+    staff: [admin, sam, auditor],
+    staff_only: ["/requests/*", "/bookings/*", "/accounts/*", "/staff/*", "/interpreters"],
+    refused: [
+      (auditor, "POST PUT DELETE /requests/*"),
+      (auditor, "POST PUT DELETE /bookings/*"),
+      (sam, "/accounts/*"),
+      (sam, "/staff/*"),
+      (sam, "/interpreters"),
+      (sam, "PUT /languages/*"),
+      (admin, "/me/*"),
+    ],
+  }
+}
+
+// This finds each route by itself, including any that's added later.
+test "each route keeps interpreters apart, and each role to its own work" {
+  set_time_limit(5m)
+  access_test.run(with_server, set_up_interpreter, [:shared("/languages/*")])
+}
