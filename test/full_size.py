@@ -1,0 +1,173 @@
+#!/usr/bin/env python3
+"""Runs two copies of the built server on one database, with a large roster and the largest inputs."""
+import datetime as dt
+import json
+import os
+import re
+import subprocess
+import time
+import urllib.error
+import urllib.request
+from concurrent.futures import ThreadPoolExecutor
+
+INTERPRETERS = 5000
+PORTS = [int(os.environ["PORT"]), int(os.environ["PORT"]) + 1]
+FIRST_DAY = dt.datetime.now(dt.timezone.utc).date() + dt.timedelta(days=10)
+WEEKDAYS = "monday tuesday wednesday thursday friday saturday sunday".split()
+PASSWORD = "a password for the test"
+http = urllib.request.build_opener(urllib.request.ProxyHandler({}))
+
+
+def start(port):
+    settings = dict(
+        os.environ, PORT=str(port), TIME_ZONE="America/Chicago", SMTP="log",
+        MAIL_FROM="portal@example.com", ADMIN_EMAIL="admin@example.com", ADMIN_PASSWORD=PASSWORD)
+    with open("server.log", "a") as log:
+        return subprocess.Popen([os.environ["PROGRAM"]], env=settings, stdout=log, stderr=log)
+
+
+def send(token, method, path, body=None, port=PORTS[0]):
+    headers = {"content-type": "application/json"}
+    if token:
+        headers["authorization"] = f"Bearer {token}"
+    data = None if body is None else json.dumps(body).encode()
+    request = urllib.request.Request(f"http://127.0.0.1:{port}{path}", data, headers, method=method)
+    try:
+        reply = http.open(request, timeout=60)
+    except urllib.error.HTTPError as refusal:
+        reply = refusal
+    return reply.status, json.loads(reply.read() or "null")
+
+
+def call(token, method, path, body=None, expected=(200, 201, 204)):
+    began = time.monotonic()
+    status, reply = send(token, method, path, body)
+    assert status in expected, (method, path, status, reply)
+    if (took := time.monotonic() - began) > 0.1:
+        print(f"{method} {path}: {took:.2f} s")
+    return reply
+
+
+def wait_for(find):
+    for _ in range(300):
+        if found := find():
+            return found
+        time.sleep(0.1)
+    raise TimeoutError(open("server.log").read()[-2000:])
+
+
+def is_up(port):
+    try:
+        return http.open(f"http://127.0.0.1:{port}/healthz", timeout=5).status == 200
+    except OSError:
+        return False
+
+
+def run_sql(statements):
+    command = ["psql", os.environ["DATABASE_URL"], "-q", "-v", "ON_ERROR_STOP=1", "-c", statements]
+    subprocess.run(command, check=True)
+
+
+def log_in(email):
+    return call(None, "POST", "/login", {"email": email, "password": PASSWORD})["token"]
+
+
+def period(day, hour, hours):
+    starts_at = dt.datetime.combine(FIRST_DAY, dt.time(hour), dt.timezone.utc) + dt.timedelta(day)
+    ends_at = starts_at + dt.timedelta(hours=hours)
+    return {"starts_at": starts_at.isoformat(), "ends_at": ends_at.isoformat()}
+
+
+def open_request(admin, periods):
+    body = {"language": "es", "place": "é" * 500, "periods": periods}
+    return call(admin, "POST", "/requests", body)["id"]
+
+
+def add_certified_roster():
+    run_sql(f"""
+      insert into st_member (id, name, login_name, role, stamp)
+        select 'i' || n, n || '@example.com', n || '@example.com', 10, 'unset'
+        from generate_series(1, {INTERPRETERS}) n;
+      insert into interpreter (id, name, phone, travel_minutes)
+        select 'i' || n, 'Interpreter ' || n, '', 30 from generate_series(1, {INTERPRETERS}) n;
+      insert into credential select id, 'es', 'certified', '9000-01-01' from interpreter;
+      insert into weekly_hours select id, weekday, 0, 1440
+        from interpreter, unnest(array{WEEKDAYS}) weekday;
+      analyze st_member, interpreter, credential, weekly_hours""")
+
+
+def add_screened_interpreter(admin):
+    """Invites one, who then fills in the most hours and blocked dates that are allowed."""
+    person = call(admin, "POST", "/interpreters", {"email": "ann@example.com", "name": "Ann"})["id"]
+    mail = wait_for(lambda: re.search(r"mail: +(\w{32})\n", open("server.log").read()))
+    call(None, "POST", "/password/reset", {"code": mail[1], "password": PASSWORD})
+    ann = log_in("ann@example.com")
+
+    call(ann, "PUT", "/me/credentials/es/screened", {"expires_on": "9000-01-01"})
+    hours = [{"weekday": WEEKDAYS[n % 7], "from": "00:00", "until": "24:00"} for n in range(100)]
+    call(ann, "PUT", "/me/hours", {"hours": hours})
+    run_sql(f"""insert into blocked_date
+      select '{person}', date '1970-01-01' + n from generate_series(1, 9999) n""")
+    call(ann, "PUT", "/me/blocked_dates/2020-01-01")
+    call(ann, "PUT", "/me/blocked_dates/2020-01-02", expected=[409])
+    return person, ann
+
+
+def check_largest_request(admin):
+    """The last of thousands of refusals decides a booking of 100 periods over a year."""
+    person, ann = add_screened_interpreter(admin)
+    request = open_request(admin, [period(n * 3.65 // 1, 15, 70) for n in range(100)])
+    available = call(admin, "GET", f"/requests/{request}/available")
+    assert (len(available["certified"]), len(available["screened"])) == (INTERPRETERS, 1)
+
+    run_sql(f"""insert into contact (request_id, interpreter_id, method, answer, note, logged_by)
+      select {request}, 'i' || n, 'call', 'refused', repeat('x', 2000), '{person}'
+      from generate_series(2, {INTERPRETERS}) n""")
+    choice = {"interpreter_id": person}
+    denied = call(admin, "POST", f"/requests/{request}/booking", choice, expected=[409])
+    assert denied["code"] == "higher_tier_available"
+
+    last = {"interpreter_id": "i1", "method": "call", "answer": "refused", "note": "é" * 2000}
+    call(admin, "POST", f"/requests/{request}/contacts", last)
+    booking = call(admin, "POST", f"/requests/{request}/booking", choice)["id"]
+    passed_over = call(admin, "GET", f"/bookings/{booking}")["passed_over"]
+    assert [entry["refusal"]["answer"] for entry in passed_over] == ["refused"] * INTERPRETERS
+    assert len(call(ann, "GET", "/me/bookings")["items"]) == 100
+    call(ann, "PUT", "/me/travel_margin", {"travel_minutes": 1440})
+
+
+def book_at_once(admin, choices):
+    def book(at):
+        request, person = choices[at]
+        path = f"/requests/{request}/booking"
+        return send(admin, "POST", path, {"interpreter_id": person}, PORTS[at % 2])[0]
+
+    began = time.monotonic()
+    with ThreadPoolExecutor(len(choices)) as pool:
+        statuses = sorted(pool.map(book, range(len(choices))))
+    print(f"{len(choices)} bookings at once: {time.monotonic() - began:.2f} s")
+    return statuses
+
+
+def check_races(admin):
+    requests = [open_request(admin, [period(1, 15, 2)]) for _ in range(8)]
+    statuses = book_at_once(admin, [(request, "i1") for request in requests])
+    assert statuses == [201] + [409] * 7, statuses
+
+    requests = [open_request(admin, [period(2, 15, 2)]) for _ in range(8)]
+    statuses = book_at_once(admin, [(request, f"i{n + 1}") for n, request in enumerate(requests)])
+    assert statuses == [201] * 8, statuses
+
+
+servers = [start(port) for port in PORTS]
+try:
+    wait_for(lambda: all(is_up(port) for port in PORTS))
+    admin = log_in("admin@example.com")
+    call(admin, "PUT", "/languages/es", {"name": "Spanish"})
+    add_certified_roster()
+    check_largest_request(admin)
+    check_races(admin)
+finally:
+    for server in servers:
+        server.terminate()
+        server.wait()
