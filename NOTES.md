@@ -7,6 +7,9 @@
   word for both the tier and the date.
 - **Is the travel margin counted once or twice between two assignments?** Here once: with a margin
   of 30 minutes, one may end at 10:00 and the next start at 10:30.
+- **What should become of a booking whose interpreter then loses the credential,** blocks one of its
+  days or is disabled? Here it stands, and is listed under `GET /bookings?at_risk=true` until staff
+  cancel it or it ends. Nobody is mailed about it.
 
 ## What must always hold
 1. Nobody is booked while an available interpreter of a higher tier hasn't refused that request.
@@ -15,3 +18,29 @@
 4. An interpreter sees and changes only their own availability and credentials.
 5. What an auditor reads about a booking is what was true when it was made, and nobody can change it.
 6. An interpreter is reminded by mail before a credential lapses.
+
+## Other rules
+- A credential is for one language, and is good through its expiry date. A screening expires too.
+- An interpreter is available only if their weekly hours cover all of the assignment. A new one has
+  no hours. A night is entered as two windows, split at 24:00. Travel may fall outside the hours.
+- A request has up to 100 periods within 366 days, such as the days of a trial, and one interpreter
+  takes them all. One that ends at midnight doesn't reach the next day.
+- A request that has begun can be opened and booked, but not one that's over.
+- The margin is 0 at first and at most 24 hours. It applies between any two requests, even at one
+  place, and not between one request's periods. It can't be raised past the gap before a booking
+  that's still to start.
+- Changing weekly hours doesn't affect a booking that's already made.
+- A refusal is for one request. A later acceptance takes it back, and a later silence doesn't.
+- Someone who has refused can't be booked until they accept. Otherwise a booking needs no logged call.
+- Calls can be logged after a request is booked or canceled, and don't alter the booking's reasons.
+- Canceling a booking reopens its request, with its refusals. Canceling a request is final, and
+  cancels its booking.
+- `lower_tier` lists every booking below certified, including canceled ones.
+- Reminders are queued at 07:00, when 60, 30 and 7 days are left. After missed days, or for a date
+  that's entered late, one goes at the next 07:00. A new date starts them again. Disabled accounts
+  get none.
+- Nobody signs up by themselves. An invitation's code lasts a week, and a reset's an hour.
+- Accounts are disabled, and never deleted. An account is an interpreter's or staff's for good, and
+  only the first admin can disable or demote another admin.
+- An interpreter may have 100 weekly windows and 10,000 blocked dates, and can change their phone
+  number but not their name or address.
