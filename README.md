@@ -77,6 +77,7 @@ header, so that a retry gets the first reply.
 - That interpreter is available: active, within their weekly hours, on no blocked date, and clear of
   their other bookings by their travel margin.
 - A booking that meets those rules is never denied approval, unless that interpreter has refused.
+- An approval lists, for the auditor, everyone who has a higher credential, even an expired one.
 - A credential with no reminder yet is due one on any of its last 60 days. One is due in its last
   week if none has gone that week, and none is due twice in a day or after it has expired.
 
@@ -85,6 +86,6 @@ has at most one live booking, and a new booking leaves the interpreter's margin.
 bookings and their reasons can't be edited or deleted, except that a booking can be canceled.
 
 **Only tested:** loading those records and saving the booking (also against a plain model, and in
-races), turning times into local days and hours, the list by tier, the auditor's reasons, the check
+races), turning times into local days and hours, the list by tier, why each was passed over, the check
 on a larger margin, who may see and change what, signing in, and finding and mailing the reminders.
 test/full_size.py runs two copies of the built server with 5,000 interpreters.

@@ -72,6 +72,15 @@ pub fn approve(chosen: Candidate, everyone: [Candidate], assignment: Assignment)
     }
   }
 
+  // The auditor is told of everyone who has a higher credential, even an expired one.
+  claim if succeeds {
+    every other in everyone {
+      if any held in other.credentials { held.tier.rank > result.credential.tier.rank } {
+        any entry in result.passed_over { entry.interpreter_id == other.id }
+      }
+    }
+  }
+
   // The harm to a patient or a defendant: the credential has lapsed on a day of the assignment.
   claim if succeeds {
     chosen.credentials.has(result.credential)

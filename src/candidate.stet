@@ -14,6 +14,9 @@ pub table Tier | rank: Int {
 pub Tier is Json
 pub Tier is Row
 
+// The code and its other claims both go by rank, so they'd agree on a wrong order.
+claim Tier.certified.rank > Tier.registered.rank > Tier.screened.rank
+
 // It's still good on the day that it expires.
 pub data Credential is Json, Row { tier: Tier, expires_on: Date }
 
