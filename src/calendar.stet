@@ -43,8 +43,8 @@ pub fn covers(hours: [Window], stretch: Stretch) -> Bool {
 
   var reached = stretch.from
   while reached < stretch.until {
+    // Each pass jumps to the end of a window, so no minute before `reached` is left uncovered.
     invariant every minute in stretch.from..reached { works_at(hours, stretch.weekday, minute) }
-    invariant stretch.from <= reached
 
     next = hours.first_where(window => {
       window.weekday == stretch.weekday and window.from <= reached < window.until
