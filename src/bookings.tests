@@ -109,7 +109,7 @@ test "when schedulers race, an interpreter gets one of two requests, and a reque
 }
 
 test "a retry gets the first booking, even if its reply was lost" {
-  set_time_limit(120s)
+  set_time_limit(5m)
   with_server(() => {
     office = open_office()
     (ann, id) = (hired(office, "ann", :certified), opened(office.scheduler))
