@@ -1,7 +1,8 @@
 // Scenes run the real server beside an empty database, on a simulated network and clock. The clock
 // starts on Monday 2027-03-01, just after 09:00 UTC, which is 03:00 at the office.
+import time
 import server/db { Schema }
-import server/scenarios { TestClient }
+import server/scenarios { TestClient, move_clock }
 import server/test_db
 import ./people { joined }
 import ./sessions { signed_in }
@@ -24,4 +25,8 @@ pub fn open_office() -> Office {
   admin = signed_in("admin")
   expect admin.put("/languages/es", `{"name":"Spanish"}`).status() == 204
   Office { scheduler: joined(admin, "sam", :scheduler).client, admin }
+}
+
+pub fn move_clock_to(moment: Str) {
+  move_clock((time.parse(moment) else panic("that's a time")) - Clock.now())
 }

@@ -27,6 +27,11 @@ fn is_due(days_left: Int, last_reminded: Int?) -> Bool {
   // Someone who has heard nothing is told on any of the last 60 days, up to the very last.
   claim if last_reminded is none { result == (0 <= days_left <= 60) }
 
+  // After that, another goes just when 30 or 7 days have been reached since the last.
+  claim if last_reminded is some(earlier) and 0 <= days_left and earlier <= 60 {
+    result == (days_left <= 30 < earlier or days_left <= 7 < earlier)
+  }
+
   // A reminder long ago doesn't stand in for one in the last week.
   claim if last_reminded is some(earlier) and earlier > 7 and 0 <= days_left <= 7 { result }
 

@@ -3,7 +3,7 @@ import server/scenarios {
 }
 import server/test_db
 import ./credentials { put_credential }
-import ./main { open_office, with_server }
+import ./main { move_clock_to, open_office, with_server }
 import ./roster { hired }
 
 with scenarios
@@ -25,6 +25,63 @@ fn count_mails(since: Checkpoint, name: Str) -> Int {
 fn skip_days(days: Int) {
   move_clock(24h * days)
   wait(30s)
+}
+
+fn subjects(since: Checkpoint, name: Str) -> List<Text> {
+  since.outgoing_calls("MAIL {name}@example.com").map(call => call.header("subject")).sorted()
+}
+
+fn subject(language: Str, tier: Tier, expires_on: Str) -> Text {
+  "Your {language} credential ({tier.name}) expires on {expires_on}"
+}
+
+test "the server mails each credential's holder when 60, 30 and 7 days are left, and on no other day" {
+  set_time_limit(5m)
+  with_server(() => {
+    office = open_office()
+    _ = office.admin.put("/languages/vi", `{"name":"Vietnamese"}`)
+
+    // Each differs from the first in one column, and is due a day later than the one before.
+    ann = hired(office, "ann", :certified, "2027-05-02")
+    _ = put_credential(ann, :registered, "2027-05-03")
+    _ = put_credential(ann, :certified, "2027-05-04", "vi")
+    _ = hired(office, "bo", :certified, "2027-05-05")
+
+    move_clock(4h)  // to just after 07:00 on March 1, with 62 days left of the first
+    var sent = List<(Int, Text, Text)>()
+    for days_left in reverse -5..62 {
+      since = checkpoint()
+      skip_days(1)
+      for name in ["ann", "bo"] {
+        for text in subjects(since, name) { sent.push((days_left, Text(name), copy text)) }
+      }
+    }
+
+    expect sent == [60, 30, 7].flat_map(notice => [
+      (notice, Text("ann"), subject("Spanish", :certified, "2027-05-02")),
+      (notice - 1, Text("ann"), subject("Spanish", :registered, "2027-05-03")),
+      (notice - 2, Text("ann"), subject("Vietnamese", :certified, "2027-05-04")),
+      (notice - 3, Text("bo"), subject("Spanish", :certified, "2027-05-05")),
+    ])
+  })
+}
+
+test "a date that's entered late is mailed at the next 07:00, even on its last day" {
+  with_server(() => {
+    office = open_office()
+    _ = hired(office, "ann", :certified, "2027-03-01")
+    _ = hired(office, "bo", :certified, "2027-02-28")
+    _ = hired(office, "cy", :certified, "2027-04-15")
+    since = checkpoint()
+
+    move_clock_to("2027-03-01T06:59:00-06:00")
+    wait(30s)
+    expect since.outgoing_calls("MAIL").is_empty()
+    wait(1m)
+    expect subjects(since, "ann") == [subject("Spanish", :certified, "2027-03-01")]
+    expect subjects(since, "bo") == []
+    expect subjects(since, "cy") == [subject("Spanish", :certified, "2027-04-15")]
+  })
 }
 
 test "each notice is mailed once, and a new expiry date starts them again" {
@@ -72,6 +129,34 @@ test "a reminder outlasts an outage and a crash, unless the credential is renewe
     start([])
     expect becomes_true(5m, () => test_db.rows("select id from st_jobs").is_empty())
     expect count_mails(since, "ann") == 1 and count_mails(since, "bo") == 0
+  })
+}
+
+test "a reminder that's waiting is dropped only if its own credential goes, or its account" {
+  set_time_limit(120s)
+  with_server(() => {
+    office = open_office()
+    _ = office.admin.put("/languages/vi", `{"name":"Vietnamese"}`)
+    (ann, bo) = (
+      hired(office, "ann", :certified, "2027-03-21"),
+      hired(office, "bo", :certified, "2027-03-21"),
+    )
+    _ = put_credential(ann, :registered, "2027-03-21")
+    _ = put_credential(ann, :certified, "2027-03-21", "vi")
+    _ = hired(office, "cy", :certified, "2027-03-21")
+    set_peer("smtp", :down)
+    skip_days(1)
+    expect ann.client.delete("/me/credentials/es/certified").status() == 204
+    expect office.admin.put("/accounts/{bo.id}/active", `{"is_active":false}`).status() == 204
+
+    set_peer("smtp", :ok)
+    since = checkpoint()
+    expect becomes_true(5m, () => test_db.rows("select id from st_jobs").is_empty())
+    expect subjects(since, "ann") == [
+      subject("Spanish", :registered, "2027-03-21"),
+      subject("Vietnamese", :certified, "2027-03-21"),
+    ]
+    expect count_mails(since, "bo") == 0 and count_mails(since, "cy") == 1
   })
 }
 
