@@ -131,6 +131,23 @@ pub fn clash(a: Period, b: Period, travel_minutes: TravelMinutes) -> Bool {
   gap < 1m * travel_minutes
 }
 
+// Returns the time in which another booking could clash with this assignment, whatever the margin.
+pub fn reach_of(assignment: Assignment) -> Period {
+  claim every wanted in assignment.periods {
+    every taken: Period {
+      every minutes: TravelMinutes {
+        leaves_margin(wanted, taken, minutes)
+          or (taken.ends_at > result.starts_at and taken.starts_at < result.ends_at)
+      }
+    }
+  }
+
+  first = assignment.periods.min_by(period => period.starts_at) else panic("it has a period")
+  last = assignment.periods.max_by(period => period.ends_at) else panic("it has a period")
+  margin = 1m * max_travel_minutes
+  Period { starts_at: first.starts_at - margin, ends_at: last.ends_at + margin }
+}
+
 // Returns the contact in which they refused, unless they've accepted since.
 pub fn Candidate.refusal(self) -> Contact? {
   claim (result is not none) == has_refused(self)

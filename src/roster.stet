@@ -84,13 +84,13 @@ pub fn load(
     entry(edit everyone, found.interpreter_id).blocked_dates.add(found.day)
   }
 
-  reach = 1m * candidate.max_travel_minutes
+  reach = candidate.reach_of(assignment)
   booked = tx.all<BookedRow>("""
     select interpreter_id, starts_at, ends_at from {access.bookings(staff)}
     join {access.periods(staff)} on period.request_id = booking.request_id
     where interpreter_id in (select id from {ids} holder)
       and canceled_at is null and booking.request_id <> {request.id}
-      and ends_at > {request.starts_at - reach} and starts_at < {request.ends_at + reach}
+      and ends_at > {reach.starts_at} and starts_at < {reach.ends_at}
     """)
 
   for found in booked {

@@ -1,5 +1,6 @@
 import server/scenarios { TestClient }
-import ./availability { put_daily_hours }
+import ./availability { put_daily_hours, put_margin }
+import ./bookings { outcome }
 import ./credentials { put_credential }
 import ./main { Office, open_office, with_server }
 import ./people { Person, joined }
@@ -73,5 +74,43 @@ test "a night needs hours on both sides of midnight, and neither day blocked" {
     expect available(sam, id) == "ann//"
     _ = ann.client.put("/me/blocked_dates/2027-03-03", "")
     expect available(sam, id) == "//"
+  })
+}
+
+fn on_day(day: Int, from: Str, until: Str) -> Period {
+  local_period("2027-03-0{day}T{from}", "2027-03-0{day}T{until}")
+}
+
+test "the longest margin counts before and after each period, and frees the lower tiers" {
+  with_server(() => {
+    office = open_office()
+    sam = office.scheduler
+    (ann, bo) = (hired(office, "ann", :certified), hired(office, "bo", :registered))
+    expect put_margin(ann, 1440).status() == 204
+    expect outcome(sam, opened(sam, [on_day(5, "12:00", "13:00")]), ann) == "certified"
+
+    (earlier, later) = (on_day(2, "10:00", "11:00"), on_day(8, "10:00", "11:00"))
+    others: [Period] = each([], [earlier], [later], [earlier, later])
+    expect available(sam, opened(sam, others + [on_day(4, "11:00", "12:00")])) == "ann/bo/"
+    expect available(sam, opened(sam, others + [on_day(4, "11:00", "12:01")])) == "/bo/"
+    expect available(sam, opened(sam, others + [on_day(6, "13:00", "14:00")])) == "ann/bo/"
+
+    too_soon = opened(sam, others + [on_day(6, "12:59", "14:00")])
+    expect available(sam, too_soon) == "/bo/"
+    expect outcome(sam, too_soon, ann) == "already_booked"
+    expect outcome(sam, too_soon, bo) == "registered"
+  })
+}
+
+test "a blocked date counts on each day of a request, and not between them" {
+  with_server(() => {
+    office = open_office()
+    (sam, ann) = (office.scheduler, hired(office, "ann", :certified))
+    id = opened(sam, [3, 5, 7].map(day => on_day(day, "10:00", "11:00")))
+    for day in 2..=8 {
+      expect ann.client.put("/me/blocked_dates/2027-03-0{day}", "").status() == 204
+      expect available(sam, id) == if day is 3 | 5 | 7 { "//" } else { "ann//" }
+      expect ann.client.delete("/me/blocked_dates/2027-03-0{day}").status() == 204
+    }
   })
 }
