@@ -1,12 +1,11 @@
-import server/scenarios
 import server/scenarios { TestClient, move_clock }
 import ./availability { put_daily_hours }
 import ./bookings { outcome, post_booking }
 import ./contacts { database_refuses, post_contact }
 import ./credentials { put_credential }
-import ./main { open_office, with_server }
+import ./main { move_clock_to, open_office, with_server }
 import ./people { joined }
-import ./requests { opened }
+import ./requests { local_period, opened, tuesday }
 import ./roster { hired }
 
 with scenarios
@@ -91,5 +90,51 @@ test "a booking is at risk if its interpreter loses the credential, blocks the d
     expect count_at_risk(sam) == 1
     move_clock(48h)
     expect count_at_risk(sam) == 0
+  })
+}
+
+test "only the credential that was booked keeps a booking safe, and only through its last day" {
+  with_server(() => {
+    office = open_office()
+    _ = office.admin.put("/languages/vi", `{"name":"Vietnamese"}`)
+    (sam, ann) = (office.scheduler, hired(office, "ann", :registered))
+    trial = opened(sam, [tuesday(), local_period("2027-03-04T10:00", "2027-03-04T12:00")])
+    booking_id = post_booking(sam, trial, ann).int_at("id")
+
+    // None of these can stand in for it.
+    _ = put_credential(ann, :registered, "2030-01-01", "vi")
+    _ = put_credential(ann, :screened, "2030-01-01")
+    _ = hired(office, "bo", :registered)
+
+    _ = put_credential(ann, :registered, "2027-03-04")
+    expect count_at_risk(sam) == 0
+    _ = put_credential(ann, :registered, "2027-03-03")
+    expect count_at_risk(sam) == 1
+    _ = ann.client.delete("/me/credentials/es/registered")
+    expect count_at_risk(sam) == 1
+
+    move_clock_to("2027-03-04T11:59:00-06:00")
+    expect count_at_risk(sam) == 1
+    _ = sam.post("/bookings/{booking_id}/cancel", "")
+    expect count_at_risk(sam) == 0
+  })
+}
+
+test "only its own interpreter's block, on one of its own days, puts a booking at risk" {
+  with_server(() => {
+    office = open_office()
+    sam = office.scheduler
+    (ann, bo) = (hired(office, "ann", :certified), hired(office, "bo", :certified))
+    trial = opened(sam, [tuesday(), local_period("2027-03-04T10:00", "2027-03-04T12:00")])
+    booking_id = post_booking(sam, trial, ann).int_at("id")
+    expect outcome(sam, opened(sam), bo) == "certified"
+
+    _ = ann.client.put("/me/blocked_dates/2027-03-03", "")
+    _ = bo.client.put("/me/blocked_dates/2027-03-04", "")
+    _ = put_daily_hours(ann, "13:00", "17:00")
+    expect count_at_risk(sam) == 0
+    _ = ann.client.put("/me/blocked_dates/2027-03-04", "")
+    expect count_at_risk(sam) == 1
+    expect sam.get("/bookings?at_risk=true").int_at("items.0.id") == booking_id
   })
 }
