@@ -3,7 +3,9 @@ import json { Json }
 import sql { Row }
 import time { Date }
 import ./calendar { Assignment }
-import ./candidate { Candidate, Credential, Obstacle, Tier, has_refused, holds, is_available }
+import ./candidate {
+  Candidate, Credential, Obstacle, Tier, applies, has_refused, holds, is_available, refused_in,
+}
 
 pub type Denial = unavailable(Obstacle) | has_refused | higher_tier_available
 
@@ -52,6 +54,53 @@ spec fn all_above_refused(everyone: [Candidate], tier: Tier, assignment: Assignm
   }
 }
 
+// The entry names a credential of theirs that's above the tier that was booked. It's the best that
+// counts, or if none above that tier does, the best that they have.
+spec fn names_credential(
+  entry: PassedOver,
+  other: Candidate,
+  booked: Tier,
+  assignment: Assignment,
+) -> Bool {
+  entry.tier.rank > booked.rank
+    and (any held in other.credentials {
+      held.tier == entry.tier and held.expires_on == entry.expires_on
+    })
+    and if entry.reason == :credential_expired {
+      every held in other.credentials { held.tier.rank <= entry.tier.rank }
+    } else {
+      entry.expires_on >= assignment.last_day and best_tier_is(other, entry.tier, assignment)
+    }
+}
+
+spec fn gives_true_reason(
+  entry: PassedOver,
+  other: Candidate,
+  booked: Tier,
+  assignment: Assignment,
+) -> Bool {
+  (entry.refusal_id is not none) == (entry.reason == :refused) and match entry.reason {
+    :refused =>
+      is_available(other, assignment) and entry.refusal_id is some(id) and refused_in(other, id)
+    :credential_expired => not counts_above(other, booked, assignment)
+    :account_disabled => applies(:account_disabled, other, assignment)
+    :date_blocked => applies(:date_blocked, other, assignment)
+    :outside_hours => applies(:outside_hours, other, assignment)
+    :already_booked => applies(:already_booked, other, assignment)
+  }
+}
+
+spec fn is_true_of(
+  entry: PassedOver,
+  other: Candidate,
+  booked: Tier,
+  assignment: Assignment,
+) -> Bool {
+  entry.interpreter_id == other.id
+    and names_credential(entry, other, booked, assignment)
+    and gives_true_reason(entry, other, booked, assignment)
+}
+
 // `everyone` has each interpreter with a credential in the request's language.
 pub fn approve(chosen: Candidate, everyone: [Candidate], assignment: Assignment) -> Approval {
   claim if succeeds {
@@ -72,12 +121,30 @@ pub fn approve(chosen: Candidate, everyone: [Candidate], assignment: Assignment)
     }
   }
 
+  // The scheduler is told a true reason.
+  claim if fails Denial.unavailable(obstacle) { applies(obstacle, chosen, assignment) }
+  claim if fails Denial.has_refused { has_refused(chosen) }
+  claim if fails Denial.higher_tier_available {
+    every tier: Tier {
+      if best_tier_is(chosen, tier, assignment) {
+        not all_above_refused(everyone, tier, assignment)
+      }
+    }
+  }
+
   // The auditor is told of everyone who has a higher credential, even an expired one.
   claim if succeeds {
     every other in everyone {
       if any held in other.credentials { held.tier.rank > result.credential.tier.rank } {
         any entry in result.passed_over { entry.interpreter_id == other.id }
       }
+    }
+  }
+
+  // All that the auditor is told is true.
+  claim if succeeds {
+    every entry in result.passed_over {
+      any other in everyone { is_true_of(entry, other, result.credential.tier, assignment) }
     }
   }
 
@@ -131,6 +198,8 @@ fn explain(other: Candidate, tier: Tier, assignment: Assignment) -> PassedOver? 
     (entry.reason == :refused)
       == (counts_above(other, tier, assignment) and is_available(other, assignment))
   }
+
+  claim if result is some(entry) { is_true_of(entry, other, tier, assignment) }
 
   highest = try other.credentials.max_by(held => held.tier.rank)
   if highest.tier.rank <= tier.rank { return none }

@@ -78,11 +78,40 @@ pub spec fn is_available(candidate: Candidate, assignment: Assignment) -> Bool {
     })
 }
 
+// Several obstacles may apply to one interpreter.
+pub spec fn applies(obstacle: Obstacle, candidate: Candidate, assignment: Assignment) -> Bool {
+  match obstacle {
+    :account_disabled => not candidate.is_active
+    :credential_expired => every held in candidate.credentials {
+      held.expires_on < assignment.last_day
+    }
+    :date_blocked => any stretch in assignment.stretches {
+      candidate.blocked_dates.has(stretch.day)
+    }
+    :outside_hours => any stretch in assignment.stretches {
+      not calendar.works_throughout(candidate.hours, stretch)
+    }
+    :already_booked => any wanted in assignment.periods {
+      any taken in candidate.booked { not leaves_margin(wanted, taken, candidate.travel_minutes) }
+    }
+  }
+}
+
 // Silence isn't a refusal, and an acceptance takes back an earlier one.
 pub spec fn has_refused(candidate: Candidate) -> Bool {
   contacts = candidate.contacts
   any at in 0..contacts.size {
     contacts[at].answer == :refused
+      and every later in at + 1..contacts.size { contacts[later].answer != :accepted }
+  }
+}
+
+// The contact with this id is a refusal that they haven't taken back.
+pub spec fn refused_in(candidate: Candidate, contact_id: Int) -> Bool {
+  contacts = candidate.contacts
+  any at in 0..contacts.size {
+    contacts[at].id == contact_id
+      and contacts[at].answer == :refused
       and every later in at + 1..contacts.size { contacts[later].answer != :accepted }
   }
 }
@@ -108,6 +137,7 @@ pub fn Candidate.credential_for(self, assignment: Assignment) -> Credential? {
 // Returns none if they're available.
 pub fn Candidate.obstacle(self, assignment: Assignment) -> Obstacle? {
   claim (result is none) == is_available(self, assignment)
+  claim if result is some(obstacle) { applies(obstacle, self, assignment) }
 
   if not @is_active { return :account_disabled }
   if @credential_for(assignment) is none { return :credential_expired }
@@ -152,6 +182,7 @@ pub fn reach_of(assignment: Assignment) -> Period {
 pub fn Candidate.refusal(self) -> Contact? {
   claim (result is not none) == has_refused(self)
   claim if result is some(contact) { @contacts.has(contact) and contact.answer == :refused }
+  claim if result is some(contact) { refused_in(self, contact.id) }
 
   latest = try @contacts.last_where(contact => contact.answer != :no_answer)
   if latest.answer == :refused { latest } else { none }
