@@ -73,10 +73,80 @@ pub type Assignment {
 }
   claim every stretch in @stretches { @first_day <= stretch.day <= @last_day }
 
+// `moment` is the start of a minute that the period takes some of.
+spec fn takes(period: Period, moment: Moment) -> Bool {
+  starts_minute(moment)
+    and period.starts_at.micros() < moment.micros() + 60_000_000
+    and moment < period.ends_at
+}
+
+spec fn starts_minute(moment: Moment) -> Bool { moment.micros() % 60_000_000 == 0 }
+
+spec fn minute_shown(local: Zone, moment: Moment) -> Int {
+  clock = local.to_local(moment).time
+  clock.hour * 60 + clock.minute
+}
+
+spec fn clock_shows(local: Zone, moment: Moment, day: Date, minute: Int) -> Bool {
+  local.to_local(moment).date == day and minute_shown(local, moment) == minute
+}
+
+spec fn includes(stretch: Stretch, local: Zone, moment: Moment) -> Bool {
+  local.to_local(moment).date == stretch.day
+    and stretch.from <= minute_shown(local, moment) < stretch.until
+}
+
+spec fn reaches(period: Period, local: Zone, day: Date) -> Bool {
+  any moment: Moment { takes(period, moment) and local.to_local(moment).date == day }
+}
+
+// The period takes some of the stretch's day, and each of its minutes.
+spec fn is_part_of(stretch: Stretch, period: Period, local: Zone) -> Bool {
+  reaches(period, local, stretch.day)
+    and Int(stretch.weekday) + 1 == stretch.day.weekday()
+    and every minute in stretch.from..stretch.until {
+      any moment: Moment {
+        takes(period, moment) and clock_shows(local, moment, stretch.day, minute)
+      }
+    }
+}
+
+// Dates only run from the year 0 to 9999, and a zone's clock may be days away from UTC.
+fn is_in_calendar(period: Period) -> Bool {
+  month = 31 * 24 * 3_600_000
+  time.min_millis + month <= period.starts_at.ms()
+    and period.ends_at.ms() <= time.max_millis - month
+}
+
 pub fn Assignment.new(periods: [Period], local: Zone) -> Assignment {
-  require not periods.is_empty()
+  require not periods.is_empty(), periods.all(is_in_calendar)
   claim result.periods == periods
   claim any stretch in result.stretches { stretch.day == result.last_day }
+
+  // The stretches have each minute that the local clock shows during a period, and no other.
+  claim every period in periods {
+    every moment: Moment {
+      if takes(period, moment) {
+        any stretch in result.stretches { includes(stretch, local, moment) }
+      }
+    }
+  }
+
+  claim every stretch in result.stretches {
+    any period in periods { is_part_of(stretch, period, local) }
+  }
+
+  // The harm to a patient: the work runs on past the day through which credentials are checked.
+  claim every period in periods {
+    every moment: Moment {
+      if takes(period, moment) {
+        result.first_day <= local.to_local(moment).date <= result.last_day
+      }
+    }
+  }
+
+  // The harm to an interpreter: they're asked for a credential on a day when there's no work.
+  claim any period in periods { reaches(period, local, result.last_day) }
 
   stretches = periods.flat_map(period => stretches_of(period, local))
   first = stretches.min_by(stretch => stretch.day) else panic("a period takes some of a day")
@@ -87,16 +157,50 @@ pub fn Assignment.new(periods: [Period], local: Zone) -> Assignment {
 // Cuts a period at each midnight and each change of the clocks. A minute that it begins or ends in
 // counts in full.
 fn stretches_of(period: Period, local: Zone) -> List<Stretch> {
+  require is_in_calendar(period)
+  claim every moment: Moment {
+    if takes(period, moment) {
+      any stretch in result { includes(stretch, local, moment) }
+    }
+  }
+
+  claim every stretch in result { is_part_of(stretch, period, local) }
+
   end = period.ends_at.round_up(1m)
   var stretches = List<Stretch>(), at = period.starts_at.round_down(1m)
   while at < end {
+    invariant starts_minute(at) and period.starts_at.round_down(1m) <= at <= end
+    invariant every moment: Moment {
+      if takes(period, moment) and moment < at {
+        any stretch in stretches { includes(stretch, local, moment) }
+      }
+    }
+
+    invariant every stretch in stretches { is_part_of(stretch, period, local) }
+
     clock = local.to_local(at)
     from = clock.time.hour * 60 + clock.time.minute
     var next = min(end, at + 1m * (minutes_per_day - from))
     if local.next_change(at) is some(change) { next = min(next, change.round_up(1m)) }
 
     weekday = Weekday.all[clock.date.weekday() - 1]
-    stretches.push(Stretch { day: clock.date, weekday, from, until: from + (next - at) / 1m })
+    stretch = Stretch { day: clock.date, weekday, from, until: from + (next - at) / 1m }
+
+    prove takes(period, at) and reaches(period, local, stretch.day)
+
+    // The clocks don't change before `next`, so they show each minute in turn.
+    prove every minute in from..stretch.until {
+      any moment: Moment {
+        takes(period, moment) and clock_shows(local, moment, stretch.day, minute)
+      }
+    } by {
+      spec shown_at = at + 1m * (minute - from)
+      prove takes(period, shown_at)
+      prove local.offset_at(shown_at) == local.offset_at(at)
+      prove clock_shows(local, shown_at, stretch.day, minute)
+    }
+
+    stretches.push(stretch)
     at = next
   }
 

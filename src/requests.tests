@@ -50,6 +50,7 @@ test "a request needs a listed language, and a time that makes sense" {
       == 400
 
     expect post_request(sam, [local_period("2027-03-01T02:00", "2027-03-01T04:00")]).status() == 201
+    expect post_request(sam, [local_period("9998-12-31T10:00", "9998-12-31T17:59")]).status() == 201
   })
 }
 
