@@ -1,8 +1,9 @@
 import server/scenarios { TestClient, move_clock }
 import ./availability { put_daily_hours }
 import ./bookings { outcome, post_booking }
-import ./contacts { database_refuses, post_contact }
+import ./contacts { post_contact }
 import ./credentials { put_credential }
+import ./database { broken_rule }
 import ./main { move_clock_to, open_office, with_server }
 import ./people { joined }
 import ./requests { local_period, opened, tuesday }
@@ -44,8 +45,8 @@ test "an auditor sees why each higher tier wasn't used, as things stood at the b
     _ = put_credential(gus, :certified, "2030-01-01")
     _ = gus.client.delete("/me/credentials/es/registered")
     expect al.get("/bookings/{booking_id}").body == review.body
-    expect database_refuses("update passed_over set tier = 'screened'")
-    expect database_refuses("delete from passed_over")
+    expect broken_rule("update passed_over set tier = 'screened'") == "passed_over_is_final"
+    expect broken_rule("delete from passed_over") == "passed_over_is_kept"
   })
 }
 

@@ -2,8 +2,9 @@ import tasks
 import server/scenarios { Reply, TestClient, move_clock }
 import server/test_db
 import ./availability { put_margin }
-import ./contacts { database_refuses, post_contact }
+import ./contacts { post_contact }
 import ./credentials { put_credential }
+import ./database { broken_rule }
 import ./main { open_office, with_server }
 import ./people { Person, joined }
 import ./requests { opened, tuesday }
@@ -120,8 +121,8 @@ test "a retry gets the first booking, even if its reply was lost" {
   })
 }
 
-fn database_refuses_booking(request_id: Int, person: Person) -> Bool {
-  database_refuses("""
+fn rule_against_booking(request_id: Int, person: Person) -> Text? {
+  broken_rule("""
     insert into booking (request_id, interpreter_id, tier, expires_on, booked_by)
     values ({request_id}, {person.id}, 'certified', '2030-01-01', {person.id})
     """)
@@ -134,10 +135,12 @@ test "the database itself refuses a double booking" {
     (ann, bo) = (hired(office, "ann", :certified), hired(office, "bo", :certified))
     _ = put_margin(ann, 30)
     id = opened(sam)
-    expect not database_refuses_booking(id, ann)
-    expect database_refuses_booking(id, bo)
-    expect database_refuses_booking(opened(sam, [tuesday("12:29", "13:00")]), ann)
-    expect database_refuses_booking(opened(sam, [tuesday("09:00", "09:31")]), ann)
+    expect rule_against_booking(id, ann) is none
+    expect rule_against_booking(id, bo) == "duplicate"  // by the index booked_once
+    expect rule_against_booking(opened(sam, [tuesday("12:29", "13:00")]), ann)
+      == "booking_leaves_margin"
+    expect rule_against_booking(opened(sam, [tuesday("09:00", "09:31")]), ann)
+      == "booking_leaves_margin"
   })
 }
 
@@ -164,9 +167,10 @@ test "the database lets a booking change only by being canceled" {
   with_server(() => {
     office = open_office()
     _ = post_booking(office.scheduler, opened(office.scheduler), hired(office, "ann", :screened))
-    expect database_refuses("update booking set tier = 'certified'")
-    expect database_refuses("delete from booking")
-    expect not database_refuses("update booking set canceled_by = booked_by, canceled_at = now()")
-    expect database_refuses("update booking set canceled_by = null, canceled_at = null")
+    expect broken_rule("update booking set tier = 'certified'") == "booking_is_only_canceled"
+    expect broken_rule("delete from booking") == "booking_is_kept"
+    expect broken_rule("update booking set canceled_by = booked_by, canceled_at = now()") is none
+    expect broken_rule("update booking set canceled_by = null, canceled_at = null")
+      == "booking_is_only_canceled"
   })
 }

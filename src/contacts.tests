@@ -1,6 +1,5 @@
-import server/db { Db }
 import server/scenarios { Reply, TestClient }
-import server/test_db
+import ./database { broken_rule }
 import ./main { open_office, with_server }
 import ./people { joined }
 import ./requests { opened }
@@ -17,15 +16,6 @@ pub fn post_contact(
   body =
     json.object().put("interpreter_id", interpreter_id).put("method", "call").put("answer", answer)
   client.post("/requests/{request_id}/contacts", body.put("note", "by phone").finish())
-}
-
-// Says whether the database itself refuses a write, as it would from a faulty route.
-pub fn database_refuses(statement: sql.Statement) -> Bool {
-  with db.Pool = db.new_pool(), Db = test_db.of_scene() {
-    db.transaction(tx => tx.must_change(statement)) catch e { return e.status != 404 }
-  }
-
-  false
 }
 
 test "each call is logged with who made it, and a refusal is for one request" {
@@ -64,8 +54,8 @@ test "the database keeps the log as it was written" {
     office = open_office()
     ann = hired(office, "ann", :certified)
     _ = post_contact(office.scheduler, opened(office.scheduler), ann.id, :no_answer)
-    expect not database_refuses("update interpreter set phone = ''")
-    expect database_refuses("update contact set answer = 'refused'")
-    expect database_refuses("delete from contact")
+    expect broken_rule("update interpreter set phone = ''") is none
+    expect broken_rule("update contact set answer = 'refused'") == "contact_is_final"
+    expect broken_rule("delete from contact") == "contact_is_kept"
   })
 }

@@ -178,5 +178,42 @@ pub Migrations is db.Schema {
         create index credential_by_expiry on credential (expires_on)
         """,
     ),
+    db_rules.on_update(
+      "request_is_only_canceled",
+      "request",
+      """
+        old.canceled_at is null
+          and (new.id, new.language, new.place, new.starts_at, new.ends_at, new.days, new.opened_by, new.opened_at)
+            = (old.id, old.language, old.place, old.starts_at, old.ends_at, old.days, old.opened_by, old.opened_at)
+        """,
+    ),
+    db_rules.on_delete("request_is_kept", "request", "false"),
+    db_rules.on_update("period_is_final", "period", "false"),
+    db_rules.on_delete("period_is_kept", "period", "false"),
+    // now() is when the transaction began. So these rules rule out both a false date, and a row
+    // that's added to a request or a booking by a later transaction.
+    db_rules.on_insert("request_is_dated_now", "request", "new.opened_at = now()"),
+    db_rules.on_insert("contact_is_dated_now", "contact", "new.logged_at = now()"),
+    db_rules.on_insert("booking_is_dated_now", "booking", "new.booked_at = now()"),
+    db_rules.on_insert(
+      "period_comes_with_request",
+      "period",
+      "exists (select 1 from request where request.id = new.request_id and opened_at = now())",
+    ),
+    db_rules.on_insert(
+      "passed_over_comes_with_booking",
+      "passed_over",
+      "exists (select 1 from booking where booking.id = new.booking_id and booked_at = now())",
+    ),
+    // An invitation that's sent again may correct a name.
+    db_rules.on_update(
+      "name_in_booking_is_final",
+      "interpreter",
+      """
+        new.name = old.name
+          or not exists (select 1 from booking where booking.interpreter_id = old.id)
+            and not exists (select 1 from passed_over where passed_over.interpreter_id = old.id)
+        """,
+    ),
   ]
 }

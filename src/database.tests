@@ -1,0 +1,106 @@
+// No route should break these rules, so the tests send what a faulty one might.
+import sql
+import server/db { Db }
+import server/scenarios { wait }
+import server/test_db
+import ./bookings { post_booking }
+import ./contacts { post_contact }
+import ./main { open_office, with_server }
+import ./requests { opened }
+import ./roster { hired }
+
+with scenarios
+
+// Returns the name of the rule that refuses a write, or none if it's saved. Going by the name keeps
+// another rule, or a mistake in the statement, from passing for the one that's being tested.
+pub fn broken_rule(statement: sql.Statement) -> Text? {
+  with db.Pool = db.new_pool(), Db = test_db.of_scene() {
+    db.transaction(tx => tx.must_change(statement)) catch e { return "{e.log_tag()}" }
+  }
+
+  none
+}
+
+test "a request changes only by being canceled, and keeps the periods that it was opened with" {
+  with_server(() => {
+    office = open_office()
+    _ = office.admin.put("/languages/vi", `{"name":"Vietnamese"}`)
+    id = opened(office.scheduler)
+    wait(1s)
+
+    changes: [sql.Statement] = [
+      "update request set place = 'Ward 2'",
+      "update request set language = 'vi'",
+      "update request set starts_at = starts_at - interval '1 hour'",
+      "update request set ends_at = ends_at + interval '1 hour'",
+      "update request set days = array[date '2027-03-03']",
+      "update request set opened_at = now()",
+      "update request set opened_by = (select id from st_member where id <> opened_by)",
+    ]
+    for change in changes { expect broken_rule(change) == "request_is_only_canceled" }
+
+    expect broken_rule("update period set ends_at = ends_at - interval '1 hour'")
+      == "period_is_final"
+    expect broken_rule("delete from period") == "period_is_kept"
+    expect broken_rule("insert into period values ({id}, '2027-03-09 16:00Z', '2027-03-09 17:00Z')")
+      == "period_comes_with_request"
+
+    expect broken_rule("update request set canceled_by = opened_by, canceled_at = now()") is none
+    expect broken_rule("update request set canceled_by = null, canceled_at = null")
+      == "request_is_only_canceled"
+  })
+}
+
+test "a request, a call or a booking can't be given an earlier date" {
+  with_server(() => {
+    office = open_office()
+    (ann, id) = (hired(office, "ann", :certified), opened(office.scheduler))
+    age = each(1s, 0s)
+    broken = [
+      broken_rule("""
+        insert into request (language, place, starts_at, ends_at, days, opened_by, opened_at)
+        select language, place, starts_at, ends_at, days, opened_by, now() - {age} from request
+        """),
+      broken_rule("""
+        insert into contact (request_id, interpreter_id, method, answer, note, logged_by, logged_at)
+        values ({id}, {ann.id}, 'call', 'accepted', '', {ann.id}, now() - {age})
+        """),
+      broken_rule("""
+        insert into booking (request_id, interpreter_id, tier, expires_on, booked_by, booked_at)
+        values ({id}, {ann.id}, 'certified', '2030-01-01', {ann.id}, now() - {age})
+        """),
+    ]
+
+    expect broken.filter_map(rule => rule).join(" ")
+      == if age == 0s {
+        ""
+      } else {
+        "request_is_dated_now contact_is_dated_now booking_is_dated_now"
+      }
+  })
+}
+
+test "nobody is added to a booking's reasons later, and nobody in it is renamed" {
+  with_server(() => {
+    office = open_office()
+    sam = office.scheduler
+    (ann, bo, id) = (hired(office, "ann", :certified), hired(office, "bo", :screened), opened(sam))
+    _ = post_contact(sam, id, ann.id, :refused)
+    booking_id = post_booking(sam, id, bo).int_at("id")
+
+    cy = hired(office, "cy", :certified)
+    added = broken_rule("""
+      insert into passed_over (booking_id, interpreter_id, tier, expires_on, reason)
+      values ({booking_id}, {cy.id}, 'certified', '2030-01-01', 'outside_hours')
+      """)
+    expect added == "passed_over_comes_with_booking"
+
+    for person in [ann, bo] {
+      expect broken_rule("update interpreter set name = 'Di' where id = {person.id}")
+        == "name_in_booking_is_final"
+    }
+
+    expect broken_rule("update interpreter set name = 'Di' where id = {cy.id}") is none
+    expect broken_rule("update interpreter set phone = ''") is none
+  })
+}
