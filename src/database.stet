@@ -215,5 +215,50 @@ pub Migrations is db.Schema {
             and not exists (select 1 from passed_over where passed_over.interpreter_id = old.id)
         """,
     ),
+    // The approval is proved only of the facts that were loaded. These check the saved booking
+    // against the tables themselves.
+    db_rules.on_insert(
+      "booking_is_for_live_request",
+      "booking",
+      "exists (select 1 from request where request.id = new.request_id and request.canceled_at is null)",
+    ),
+    db_rules.on_insert(
+      "booking_has_credential",
+      "booking",
+      """
+        exists (
+          select 1 from request
+          join credential on credential.language = request.language
+          where request.id = new.request_id and credential.interpreter_id = new.interpreter_id
+            and credential.tier = new.tier and credential.expires_on = new.expires_on
+            and credential.expires_on >= all(request.days))
+        """,
+    ),
+    db_rules.on_insert(
+      "booking_lists_higher_tiers",
+      "booking",
+      """
+        new.tier = 'certified' or not exists (
+          select 1 from request
+          join credential on credential.language = request.language
+          where request.id = new.request_id
+            and (credential.tier = 'certified' or credential.tier = 'registered' and new.tier = 'screened')
+            and not exists (
+              select 1 from passed_over
+              where passed_over.booking_id = new.id and passed_over.interpreter_id = credential.interpreter_id))
+        """,
+    ),
+    db_rules.on_insert(
+      "booking_cites_real_refusals",
+      "booking",
+      """
+        not exists (
+          select 1 from passed_over
+          join contact on contact.id = passed_over.refusal_id
+          where passed_over.booking_id = new.id
+            and (contact.request_id, contact.interpreter_id, contact.answer)
+              <> (new.request_id, passed_over.interpreter_id, 'refused'))
+        """,
+    ),
   ]
 }

@@ -4,9 +4,13 @@ import server/db { Db }
 import server/scenarios { wait }
 import server/test_db
 import ./bookings { post_booking }
+import ./calendar { date }
+import ./candidate { Tier }
 import ./contacts { post_contact }
+import ./credentials { put_credential }
 import ./main { open_office, with_server }
-import ./requests { opened }
+import ./people { Person }
+import ./requests { local_period, opened, tuesday }
 import ./roster { hired }
 
 with scenarios
@@ -102,5 +106,68 @@ test "nobody is added to a booking's reasons later, and nobody in it is renamed"
 
     expect broken_rule("update interpreter set name = 'Di' where id = {cy.id}") is none
     expect broken_rule("update interpreter set phone = ''") is none
+  })
+}
+
+// Saves a booking that passes over each of `others`, and cites that contact as their refusal.
+fn rule_against(
+  request_id: Int,
+  person: Person,
+  tier: Tier,
+  expires_on: Str = "2030-01-01",
+  others: [(Person, Int)] = [],
+) -> Text? {
+  (ids, refusal_ids) = (others.map(((other, _)) => copy other.id), others.map(((_, id)) => id))
+  broken_rule("""
+    with added as (
+      insert into booking (request_id, interpreter_id, tier, expires_on, booked_by)
+      values ({request_id}, {person.id}, {tier}, {date(expires_on)}, {person.id}) returning id),
+    reasons as (
+      insert into passed_over (booking_id, interpreter_id, tier, expires_on, reason, refusal_id)
+      select added.id, other.id, 'certified', '2030-01-01', 'refused', other.refusal_id
+      from added, unnest({ids}::text[], {refusal_ids}::bigint[]) other (id, refusal_id))
+    update language set name = name
+    """)
+}
+
+test "a booking needs a live request, and a credential in its language that lasts through it" {
+  with_server(() => {
+    office = open_office()
+    _ = office.admin.put("/languages/vi", `{"name":"Vietnamese"}`)
+    (sam, ann) = (office.scheduler, hired(office, "ann", :screened, "2027-03-02"))
+    _ = put_credential(ann, :certified, "2027-03-02", "vi")
+    trial = opened(sam, [tuesday(), local_period("2027-03-03T10:00", "2027-03-03T12:00")])
+    (canceled, id) = (opened(sam), opened(sam))
+    _ = sam.post("/requests/{canceled}/cancel", "")
+
+    expect rule_against(canceled, ann, :screened, "2027-03-02") == "booking_is_for_live_request"
+    expect rule_against(trial, ann, :screened, "2027-03-02") == "booking_has_credential"
+    expect rule_against(trial, ann, :screened, "2027-03-03") == "booking_has_credential"
+    expect rule_against(id, ann, :certified, "2027-03-02") == "booking_has_credential"
+    expect rule_against(id, ann, :screened, "2027-03-02") is none
+  })
+}
+
+test "a booking has to list each holder of a higher credential, and cite only their own refusals" {
+  with_server(() => {
+    office = open_office()
+    (higher, lower) =
+      each((Tier.certified, Tier.registered), (:certified, :screened), (:registered, :screened))
+    (sam, ann, bo) = (office.scheduler, hired(office, "ann", higher), hired(office, "bo", lower))
+    (id, other) = (opened(sam), opened(sam))
+    expect rule_against(id, bo, lower) == "booking_lists_higher_tiers"
+
+    not_refusals = [
+      post_contact(sam, id, ann.id, :no_answer),
+      post_contact(sam, other, ann.id, :refused),
+      post_contact(sam, id, bo.id, :refused),
+    ]
+    for reply in not_refusals {
+      expect rule_against(id, bo, lower, others: [(ann, reply.int_at("id"))])
+        == "booking_cites_real_refusals"
+    }
+
+    refusal_id = post_contact(sam, id, ann.id, :refused).int_at("id")
+    expect rule_against(id, bo, lower, others: [(ann, refusal_id)]) is none
   })
 }
