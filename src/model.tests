@@ -1,6 +1,6 @@
 // Runs generated actions on the server and on a plain model of SPEC.md, which shares no code with
 // it. The proofs cover the decisions, and this covers the SQL that feeds them.
-import server/scenarios
+import server/scenarios { Reply, TestClient }
 import ./availability { put_daily_hours, put_margin }
 import ./bookings { post_booking }
 import ./candidate { Answer, Tier }
@@ -23,11 +23,15 @@ type Action =
   | refuse_all(person: Index)
   | cancel(request: Index)
   | set_expiry(person: Index, tier: Tier, day: Day)
+  | remove_credential(person: Index, tier: Tier)
+  | add_other_language(person: Index, tier: Tier)
   | block(person: Index, day: Day)
   | set_margin(person: Index, hours: MarginHours)
   | work_mornings(person: Index)
+  | disable(person: Index)
 
 type Actions = List<Action> where it.size <= 12
+type LaterActions = List<Action> where it.size <= 4
 
 data Slot { day: Int, from: Int, until: Int }
 
@@ -40,14 +44,24 @@ const wanted: List<List<Slot>> = [
 ]
 
 data Person {
-  expiry_days: List<Int>,  // for each tier, from the highest
+  expiry_days: List<Int>,  // for each tier, from the highest, or 0 if they don't have it
+  is_active: Bool = true,
   blocked: List<Int> = [],
   works_until: Int = 17,
   margin: Int = 0,
-  refused: [Bool; 3] = [false; 3],
+  refusals: List<Int?> = [none, none, none],  // for each request, the id in the log
 }
 
-data Model { people: List<Person>, booked: List<Int?> = [none, none, none] }
+data Booking { id: Int, who: Int, place: Int }
+data Model { people: List<Person>, booked: List<Booking?> = [none, none, none] }
+
+fn last_day(request: Int) -> Int { wanted[request].map(slot => slot.day).max() else 0 }
+
+fn Person.has_blocked(self, request: Int) -> Bool {
+  wanted[request].any(slot => @blocked.has(slot.day))
+}
+
+fn Model.is_booked(self, who: Int, request: Int) -> Bool { @booked[request]?.who == some(who) }
 
 fn too_close(first: Int, second: Int, margin: Int) -> Bool {
   wanted[first].any(a => wanted[second].any(b => {
@@ -55,37 +69,79 @@ fn too_close(first: Int, second: Int, margin: Int) -> Bool {
   }))
 }
 
-// Returns their tier's place, from 0 for certified, or none if they aren't available.
-fn Model.place(self, who: Int, request: Int) -> Int? {
+// Returns the first thing, apart from their credentials, that keeps them from a request.
+fn Model.obstacle(self, who: Int, request: Int) -> Str? {
   person = @people[who]
-  slots = wanted[request]
-  if slots.any(slot => person.blocked.has(slot.day) or slot.until > person.works_until) {
-    return none
-  }
-
+  if not person.is_active { return "account_disabled" }
+  if person.has_blocked(request) { return "date_blocked" }
+  if wanted[request].any(slot => slot.until > person.works_until) { return "outside_hours" }
   for other in 0..3 {
-    if other != request
-        and @booked[other] == some(who)
-        and too_close(request, other, person.margin) {
-      return none
+    if other != request and @is_booked(who, other) and too_close(request, other, person.margin) {
+      return "already_booked"
     }
   }
 
-  person.expiry_days.find_where(day => slots.all(slot => slot.day <= day))
+  none
+}
+
+// Returns their tier's place, from 0 for certified, or none if they aren't available.
+fn Model.place(self, who: Int, request: Int) -> Int? {
+  if @obstacle(who, request) is not none { return none }
+  @people[who].expiry_days.find_where(day => last_day(request) <= day)
+}
+
+fn Model.has_refused(self, who: Int, request: Int) -> Bool {
+  @people[who].refusals[request] is not none
 }
 
 fn Model.may_book(self, who: Int, request: Int) -> Bool {
   place = @place(who, request) else return false
-  if @booked[request] is not none or @people[who].refused[request] { return false }
+  if @booked[request] is not none or @has_refused(who, request) { return false }
   [0, 1, 2].all(
-    other => (@place(other, request) else place) >= place or @people[other].refused[request]
+    other => (@place(other, request) else place) >= place or @has_refused(other, request)
   )
 }
 
 fn Model.fits_margin(self, who: Int, margin: Int) -> Bool {
   [(0, 1), (0, 2), (1, 2)].all(((a, b)) => {
-    @booked[a] != some(who) or @booked[b] != some(who) or not too_close(a, b, margin)
+    not @is_booked(who, a) or not @is_booked(who, b) or not too_close(a, b, margin)
   })
+}
+
+fn Model.credential_line(self, who: Int, place: Int) -> Text {
+  "{names[who]} {Tier.all[place].name} 2027-03-0{@people[who].expiry_days[place]}"
+}
+
+// What an auditor should read: a line for whoever was booked, and one for each who was passed over.
+fn Model.review(self, request: Int, booking: Booking) -> List<Text> {
+  var lines: List<Text> = [@credential_line(booking.who, booking.place)]
+  for who, person in @people {
+    higher = person.expiry_days[..booking.place]
+    if higher.find_where(day => last_day(request) <= day) is some(place) {
+      reason = @obstacle(who, request) else "refused {person.refusals[request] else 0}"
+      lines.push("{@credential_line(who, place)} {reason}")
+    } else if higher.find_where(day => day > 0) is some(place) {
+      lines.push("{@credential_line(who, place)} credential_expired")
+    }
+  }
+
+  lines
+}
+
+// Returns the bookings' ids, from the newest.
+fn Model.at_risk(self) -> List<Int> {
+  ids = [0, 1, 2].filter_map(request => {
+    booking = try @booked[request]
+    person = @people[booking.who]
+    has_lapsed = person.expiry_days[booking.place] < last_day(request)
+    if has_lapsed or person.has_blocked(request) or not person.is_active {
+      booking.id
+    } else {
+      none
+    }
+  })
+
+  ids.sorted().reversed()
 }
 
 fn Model.listing(self, request: Int) -> Text {
@@ -97,12 +153,43 @@ fn Model.listing(self, request: Int) -> Text {
   tiers.map(tier => tier.join(" ")).join("/")
 }
 
-test "the server agrees with a plain model" (actions: Actions) {
+fn credential_in(reply: Reply, prefix: Str) -> Text {
+  ["interpreter_name", "tier", "expires_on"]
+    .map(field => reply.text_at("{prefix}{field}"))
+    .join(" ")
+}
+
+fn read_review(client: TestClient, booking_id: Int) -> List<Text> {
+  reply = client.get("/bookings/{booking_id}")
+  var lines: List<Text> = [credential_in(reply, "")]
+  for at in 0..reply.int_at("passed_over.size") {
+    entry: Text = "passed_over.{at}."
+    var reason = reply.text_at("{entry}reason")
+    if reason == "refused" { reason.add(" {reply.int_at("{entry}refusal.id")}") }
+    lines.push("{credential_in(reply, entry)} {reason}")
+  }
+
+  lines
+}
+
+fn read_at_risk(client: TestClient) -> List<Int> {
+  reply = client.get("/bookings?at_risk=true")
+  List.filled_by(reply.int_at("items.size"), at => reply.int_at("items.{at}.id"))
+}
+
+test "the server agrees with a plain model" (actions: Actions, later: LaterActions) {
   set_time_limit(5m)
   with_server(() => {
     office = open_office()
     sam = office.scheduler
+    expect office.admin.put("/languages/vi", `{"name":"Vietnamese"}`).status() == 204
     people = [0, 1, 2].map(who => hired(office, names[who], Tier.all[who], "2027-03-03"))
+
+    // The model leaves out credentials in another language, since they should change nothing.
+    for who, person in people {
+      expect put_credential(person, Tier.all[who], "2030-01-01", "vi").status() == 204
+    }
+
     ids = wanted.map(slots => opened(sam, slots.map(slot => {
       local_period("2027-03-0{slot.day}T{slot.from}:00", "2027-03-0{slot.day}T{slot.until}:00")
     })))
@@ -113,34 +200,64 @@ test "the server agrees with a plain model" (actions: Actions) {
       }),
     }
 
-    // Each run ends by trying every booking, from the lowest tier up.
+    // Each run tries every booking, from the lowest tier up, and then changes things under them.
+    var reviews = Map<Int, List<Text>>()
     closing = List.filled_by(9, at => Action.book(person: 2 - at % 3, request: at / 3))
-    for action in actions + closing {
+    for action in actions + closing + later {
       match action {
         :book(who, request) => {
           is_allowed = model.may_book(who, request)
-          expect post_booking(sam, ids[request], people[who]).status()
-            == if is_allowed { 201 } else { 409 }
-          if is_allowed { model.booked[request] = who }
+          reply = post_booking(sam, ids[request], people[who])
+          expect reply.status() == if is_allowed { 201 } else { 409 }
+          if is_allowed and model.place(who, request) is some(place) {
+            booking = Booking { id: reply.int_at("id"), who, place }
+            reviews[booking.id] = model.review(request, booking)
+            model.booked[request] = booking
+          }
         }
         :answer(who, request, answer) => {
-          expect post_contact(sam, ids[request], people[who].id, answer).status() == 201
-          if answer != :no_answer { model.people[who].refused[request] = answer == :refused }
+          reply = post_contact(sam, ids[request], people[who].id, answer)
+          expect reply.status() == 201
+          if answer == :refused { model.people[who].refusals[request] = reply.int_at("id") }
+          if answer == :accepted { model.people[who].refusals[request] = none }
         }
         :refuse_all(who) => {
-          for id in ids {
-            expect post_contact(sam, id, people[who].id, :refused).status() == 201
+          for request, id in ids {
+            reply = post_contact(sam, id, people[who].id, :refused)
+            expect reply.status() == 201
+            model.people[who].refusals[request] = reply.int_at("id")
           }
-
-          model.people[who].refused = [true; 3]
         }
         :cancel(request) => if model.booked[request].take() is not none {
           booking_id = sam.get("/requests/{ids[request]}").int_at("booking_id")
           expect sam.post("/bookings/{booking_id}/cancel", "").status() == 204
         }
+        :disable(who) => {
+          expect office.admin.put("/accounts/{people[who].id}/active", `{"is_active":false}`)
+              .status()
+            == 204
+          model.people[who].is_active = false
+        }
+        // The rest are an interpreter's own, and one who's disabled is signed out.
+        :set_expiry(who, _, _)
+              | :remove_credential(who, _)
+              | :add_other_language(who, _)
+              | :block(who, _)
+              | :set_margin(who, _)
+              | :work_mornings(who) if not model.people[who].is_active => {
+          expect people[who].client.get("/me").status() == 401
+        }
         :set_expiry(who, tier, day) => {
           expect put_credential(people[who], tier, "2027-03-0{day}").status() == 204
           model.people[who].expiry_days[Int(tier)] = day
+        }
+        :remove_credential(who, tier) => {
+          had_it = replace(edit model.people[who].expiry_days[Int(tier)], 0) > 0
+          expect people[who].client.delete("/me/credentials/es/{tier.name}").status()
+            == if had_it { 204 } else { 404 }
+        }
+        :add_other_language(who, tier) => {
+          expect put_credential(people[who], tier, "2030-01-01", "vi").status() == 204
         }
         :block(who, day) => {
           expect people[who].client.put("/me/blocked_dates/2027-03-0{day}", "").status() == 204
@@ -159,5 +276,7 @@ test "the server agrees with a plain model" (actions: Actions) {
     }
 
     for request, id in ids { expect available(sam, id) == model.listing(request) }
+    for id, lines in reviews { expect read_review(sam, id) == lines }
+    expect read_at_risk(sam) == model.at_risk()
   })
 }
