@@ -1,0 +1,187 @@
+// Two callers act at once. A simulation only has time for a few orders, so these scenes go through
+// them in turn. The database takes one step of time to answer, and the second call starts a step
+// later in each round, from before the first has begun until after it has ended.
+import tasks
+import time
+import server/scenarios { Reply, TestClient, set_peer, wait }
+import ./availability { put_margin }
+import ./bookings { post_booking }
+import ./contacts { post_contact }
+import ./credentials { put_credential }
+import ./main { open_office, with_server }
+import ./requests { opened, tuesday }
+import ./roster { hired }
+
+with scenarios
+
+const step = 10ms
+const most_steps = 20
+
+// Plays a round with each delay. Returns the different results, sorted.
+fn at_each_delay(round: fn(Duration) -> Text) -> List<Text> {
+  set_peer("sql", :slow(step))
+  var results = Set<Text>()
+  for steps in -most_steps..=most_steps { results.add(round(step * steps)) }
+  results.keys().sorted()
+}
+
+// If the delay is negative, the second call starts first.
+fn race(
+  delay: Duration,
+  first: concurrent fn() -> Reply,
+  second: concurrent fn() -> Reply,
+) -> (Reply, Reply) {
+  tasks.all(
+    () => {
+      wait(max(0s - delay, 0s))
+      first()
+    },
+    () => {
+      wait(max(delay, 0s))
+      second()
+    },
+  )
+}
+
+fn statuses(replies: (Reply, Reply)) -> Text { "{replies.0.status()} {replies.1.status()}" }
+
+fn cancel(client: TestClient, request_ids: [Int]) {
+  for id in request_ids {
+    expect client.post("/requests/{id}/cancel", "").status() == 204
+  }
+}
+
+test "the delays reach past the end of a booking" {
+  with_server(() => {
+    office = open_office()
+    (sam, ann) = (office.scheduler, hired(office, "ann", :certified))
+    set_peer("sql", :slow(step))
+
+    // A connection is slower until it has prepared its statements.
+    durations = List.filled_by(5, _ => {
+      (id, began) = (opened(sam), Clock.now())
+      expect post_booking(sam, id, ann).status() == 201
+      took = Clock.now() - began
+      cancel(sam, [id])
+      took
+    })
+
+    expect durations.any(took => took < step * most_steps)
+  })
+}
+
+test "an interpreter gets just one of two requests that overlap" {
+  set_time_limit(5m)
+  with_server(() => {
+    office = open_office()
+    (sam, ann) = (office.scheduler, hired(office, "ann", :certified))
+    results = at_each_delay(delay => {
+      (one, other) = (opened(sam), opened(sam, [tuesday("11:00", "13:00")]))
+      replies = race(delay, () => post_booking(sam, one, ann), () => post_booking(sam, other, ann))
+      cancel(sam, [one, other])
+      statuses(replies)
+    })
+
+    expect results == ["201 409", "409 201"]
+  })
+}
+
+test "a request gets just one of two interpreters" {
+  set_time_limit(5m)
+  with_server(() => {
+    office = open_office()
+    sam = office.scheduler
+    (ann, bo) = (hired(office, "ann", :certified), hired(office, "bo", :certified))
+    results = at_each_delay(delay => {
+      id = opened(sam)
+      replies = race(delay, () => post_booking(sam, id, ann), () => post_booking(sam, id, bo))
+      cancel(sam, [id])
+      statuses(replies)
+    })
+
+    expect results == ["201 409", "409 201"]
+  })
+}
+
+test "either a booking is saved or a margin that rules it out, and never both" {
+  set_time_limit(5m)
+  with_server(() => {
+    office = open_office()
+    (sam, ann) = (office.scheduler, hired(office, "ann", :certified))
+    _ = post_booking(sam, opened(sam), ann)
+    results = at_each_delay(delay => {
+      id = opened(sam, [tuesday("12:30", "13:00")])
+      replies = race(delay, () => post_booking(sam, id, ann), () => put_margin(ann, 31))
+      cancel(sam, [id])
+      expect put_margin(ann, 0).status() == 204
+      statuses(replies)
+    })
+
+    expect results == ["201 409", "409 204"]
+  })
+}
+
+test "a request that's canceled while it's being booked is left with no booking" {
+  set_time_limit(5m)
+  with_server(() => {
+    office = open_office()
+    (sam, ann) = (office.scheduler, hired(office, "ann", :certified))
+    results = at_each_delay(delay => {
+      id = opened(sam)
+      replies =
+        race(delay, () => post_booking(sam, id, ann), () => sam.post("/requests/{id}/cancel", ""))
+      expect ann.client.get("/me/bookings").json_at("items") == "[]"
+      statuses(replies)
+    })
+
+    expect results == ["201 204", "409 204"]
+  })
+}
+
+test "a credential that's revoked during a booking either stops it or puts it at risk" {
+  set_time_limit(5m)
+  with_server(() => {
+    office = open_office()
+    (sam, ann) = (office.scheduler, hired(office, "ann", :certified))
+    results = at_each_delay(delay => {
+      id = opened(sam)
+      replies = race(
+        delay,
+        () => post_booking(sam, id, ann),
+        () => put_credential(ann, :certified, "2027-03-01"),
+      )
+      at_risk = sam.get("/bookings?at_risk=true").int_at("items.size")
+      cancel(sam, [id])
+      expect put_credential(ann, :certified, "2030-01-01").status() == 204
+      "{statuses(replies)}, {at_risk} at risk"
+    })
+
+    expect results == ["201 204, 1 at risk", "409 204, 0 at risk"]
+  })
+}
+
+test "an auditor never finds a refusal taken back before the booking that relied on it" {
+  set_time_limit(5m)
+  with_server(() => {
+    office = open_office()
+    sam = office.scheduler
+    (ann, bo) = (hired(office, "ann", :certified), hired(office, "bo", :screened))
+    results = at_each_delay(delay => {
+      id = opened(sam)
+      _ = post_contact(sam, id, ann.id, :refused)
+      replies =
+        race(delay, () => post_booking(sam, id, bo), () => post_contact(sam, id, ann.id, :accepted))
+      if replies.0.status() == 201 {
+        booked_at = sam.get("/bookings?request_id={id}").text_at("items.0.booked_at")
+        accepted_at = sam.get("/requests/{id}/contacts").text_at("items.1.logged_at")
+        expect time.Timestamp.parse(booked_at).moment()
+          <= time.Timestamp.parse(accepted_at).moment()
+      }
+
+      cancel(sam, [id])
+      statuses(replies)
+    })
+
+    expect results == ["201 201", "409 201"]
+  })
+}
