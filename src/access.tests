@@ -1,12 +1,14 @@
 import server/access_test { Customer }
 import server/scenarios
-import ./availability { put_margin }
+import server/test_db
+import server/two_worlds
+import ./availability { put_daily_hours, put_margin }
 import ./bookings { post_booking }
 import ./calendar { Weekday }
 import ./candidate { Tier }
 import ./contacts { post_contact }
 import ./credentials { put_credential }
-import ./main { Office, with_server }
+import ./main { Office, open_office, with_server }
 import ./people { joined }
 import ./requests { local_period, opened }
 import ./roster { hired }
@@ -45,6 +47,15 @@ fn set_up_interpreter(name: Str) -> Customer {
     people: [person.client],
     staff: [admin, sam, auditor],
     staff_only: ["/requests/*", "/bookings/*", "/accounts/*", "/staff/*", "/interpreters"],
+    never_changes: [
+      ([admin, sam, auditor], "select interpreter_id, language, tier, expires_on from credential"),
+      ([admin, sam, auditor], "select * from weekly_hours"),
+      ([admin, sam, auditor], "select * from blocked_date"),
+      (
+        [admin, sam, auditor],
+        "select id, travel_minutes from interpreter where travel_minutes > 0",
+      ),
+    ],
     refused: [
       (auditor, "POST PUT DELETE /requests/*"),
       (auditor, "POST PUT DELETE /bookings/*"),
@@ -59,6 +70,30 @@ fn set_up_interpreter(name: Str) -> Customer {
 
 // This finds each route by itself, including any that's added later.
 test "each route keeps interpreters apart, and each role to its own work" {
-  set_time_limit(5m)
-  access_test.run(with_server, set_up_interpreter, [:shared("/languages/*")])
+  set_time_limit(10m)
+  access_test.run(
+    with_server,
+    set_up_interpreter,
+    [:shared("/languages/*")],
+    read_rows: test_db.rows,
+  )
+}
+
+// This also finds a leak through a count, an order or a refusal.
+test "nothing that one interpreter is sent depends on another's availability or credentials" {
+  set_time_limit(10m)
+  two_worlds.run(with_server, worlds => {
+    office = open_office()
+    (ann, bo) = (hired(office, "ann", :registered), hired(office, "bo", :registered))
+    id = opened(office.scheduler)
+    _ = worlds.secretly(owner: ann.client, outsiders: [bo.client], () => {
+      expect put_credential(ann, :certified, "2030-01-01").status() == 204
+      expect put_daily_hours(ann, "10:00", "16:00").status() == 204
+      expect ann.client.put("/me/blocked_dates/2027-03-03", "").status() == 204
+      expect put_margin(ann, 45).status() == 204
+      booked = post_booking(office.scheduler, id, ann)
+      expect booked.status() == 201
+      booked
+    })
+  })
 }

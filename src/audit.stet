@@ -15,6 +15,8 @@ import ./contacts
 import ./requests
 
 pub fn add_routes(edit router: http.Router<Text>) {
+  claim before http.Router.adds(_, route, _) { route.entry is :staff }
+
   router.read("GET /bookings", list_bookings)
   router.query("GET /bookings/:id", review_booking)
 }

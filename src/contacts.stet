@@ -13,6 +13,8 @@ import ./candidate { Answer }
 import ./requests { Added }
 
 pub fn add_routes(edit router: http.Router<Text>) {
+  claim before http.Router.adds(_, route, _) { route.entry is :staff }
+
   router.change("POST /requests/:id/contacts", log_contact)
   router.query("GET /requests/:id/contacts", list_contacts)
 }

@@ -10,8 +10,10 @@ import server/db { Db }
 import server/http
 import server/members
 import server/members_sql
+import server/owned
 import server/session
 import server/session_sql
+import server/tables
 import ./access { Role }
 import ./audit
 import ./availability
@@ -26,6 +28,26 @@ import ./reminders
 import ./requests
 import ./roster
 import ./sessions
+
+const http_config = http.Config { max_body: 65_536, staff_role: Role.auditor.rank }
+
+// No interpreter is given a `Staff`, which opens everyone's rows.
+claim before http.serve(_, _, given) { given.staff_role > Role.interpreter.rank }
+
+// Only the reminders reach everyone's rows with no caller, and nobody acts as another member.
+claim never uses owned.Whole.shared except [reminders.queue_daily, reminders.send_queued]
+claim never uses http.owner_for
+
+// The office's tables are only reached by routes that are claimed to be for staff, and by an
+// interpreter's list of their own bookings.
+claim never uses tables.Shared.rows except [
+  requests.add_routes,
+  roster.add_routes,
+  contacts.add_routes,
+  bookings.add_routes,
+  audit.add_routes,
+  access.own_booked_periods,
+]
 
 fn add_routes(edit router: http.Router<Text>, post: Mailer) {
   from post
@@ -52,7 +74,6 @@ fn main() {
   // Check the settings first, since a migration can't be undone.
   host = settings.host("HOST") else "127.0.0.1"
   port = settings.port("PORT") else 8080
-  http_config = http.Config { max_body: 65_536, staff_role: Role.auditor.rank }
   http_config.validate(host)
   _ = mailer.from_settings()
   local = tzdata.load(Env.get("TIME_ZONE") else "")

@@ -12,6 +12,8 @@ import ./access { Admin, Role }
 import ./database { accounts }
 
 pub fn add_routes(edit router: http.Router<Text>) {
+  claim before http.Router.adds(_, route, _) { route.entry is :staff }
+
   router.change("POST /interpreters", invite_interpreter)
   router.change("POST /staff", invite_staff)
   router.change("PUT /staff/:id/role", set_staff_role)

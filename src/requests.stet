@@ -16,6 +16,8 @@ import ./calendar { Assignment, Period }
 import ./languages
 
 pub fn add_routes(edit router: http.Router<Text>) {
+  claim before http.Router.adds(_, route, _) { route.entry is :staff }
+
   router.change("POST /requests", open_request)
   router.read("GET /requests", list_requests)
   router.query("GET /requests/:id", show_request)

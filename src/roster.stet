@@ -12,6 +12,8 @@ import ./candidate { Candidate, Contact, Credential, Tier, TravelMinutes }
 import ./requests { Request }
 
 pub fn add_routes(edit router: http.Router<Text>) {
+  claim before http.Router.adds(_, route, _) { route.entry is :staff }
+
   router.query("GET /requests/:id/available", list_available)
 }
 
