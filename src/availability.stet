@@ -10,7 +10,7 @@ import server/row
 import server/verbs { Verbs }
 import ./access { BookedPeriod, Interpreter }
 import ./calendar { Minute, Period, Weekday, Window }
-import ./candidate { TravelMinutes }
+import ./candidate { TravelMinutes, leaves_margin }
 import ./people { Phone }
 
 pub fn add_routes(edit router: http.Router<Text>) {
@@ -69,10 +69,42 @@ fn set_travel_margin(me: Interpreter, edit tx: Tx, margin: Margin) {
 
 data Visit is Row { request_id: Int, period: Period }
 
+spec fn are_in_order(visits: [Visit]) -> Bool {
+  every first in 0..visits.size {
+    every later in first + 1..visits.size {
+      visits[first].period.ends_at <= visits[later].period.starts_at
+    }
+  }
+}
+
+// Any two visits for different requests leave the margin, unless the visit that follows the first
+// has already begun.
+spec fn leave_margins(visits: [Visit], travel_minutes: Int, now: Moment) -> Bool {
+  every first in 0..visits.size {
+    every later in first + 1..visits.size {
+      if visits[first].request_id != visits[later].request_id
+          and visits[first + 1].period.starts_at > now {
+        leaves_margin(visits[first].period, visits[later].period, travel_minutes)
+      }
+    }
+  }
+}
+
 // Says whether each journey that's still to come has its margin. The visits are in order and don't
 // overlap, so only neighbors matter. One request's periods are all in the same place.
 fn has_room_for(visits: [Visit], travel_minutes: TravelMinutes, now: Moment) -> Bool {
+  claim if result and are_in_order(visits) { leave_margins(visits, travel_minutes, now) }
+
+  // A margin is only refused over a journey that's still to come.
+  claim result or any at in 1..visits.size {
+    visits[at - 1].request_id != visits[at].request_id
+      and visits[at].period.starts_at > now
+      and not leaves_margin(visits[at - 1].period, visits[at].period, travel_minutes)
+  }
+
   for at in 1..visits.size {
+    invariant if are_in_order(visits) { leave_margins(visits.first_items(at), travel_minutes, now) }
+
     (last, next) = (visits[at - 1], visits[at])
     is_journey_ahead = last.request_id != next.request_id and next.period.starts_at > now
     if is_journey_ahead and candidate.clash(last.period, next.period, travel_minutes) {

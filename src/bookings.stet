@@ -27,6 +27,23 @@ data Choice is Json { interpreter_id: Text }
 data Booked is Json, Row { id: Int, tier: Tier }
 
 fn book(scheduler: Scheduler, edit tx: Tx, id: Int, choice: Choice) -> Created<Booked> {
+  // What's saved was approved for this request and this choice, against the whole of its roster.
+  claim before save(_, _, request, approved) {
+    (any requests.find(_, _, asked) returned found { asked == id and found == request })
+      and request.status == :open
+      and approved.interpreter_id == choice.interpreter_id
+      and (any approval.approve(chosen, everyone, assignment) returned given {
+        identical(given, approved)
+          and (any person in everyone { identical(person, chosen) })
+          and (any requests.load_assignment(_, _, asked) returned loaded {
+            asked == request and identical(loaded, assignment)
+          })
+          and any roster.load(_, _, asked, times) returned loaded {
+            asked == request and identical(times, assignment) and identical(loaded, everyone)
+          }
+      })
+  }
+
   request = requests.find(edit tx, scheduler.staff, id)
   if request.status != :open {
     fail error.conflict("That request isn't open.", code: "not_open")

@@ -49,6 +49,11 @@ claim never uses tables.Shared.rows except [
   access.own_booked_periods,
 ]
 
+// Every booking goes through `book`, whose claim ties it to an approval.
+claim never uses access.bookings_to_add except [bookings.save]
+claim never uses access.passed_over_to_add except [bookings.save]
+claim never uses bookings.save except [bookings.book]
+
 fn add_routes(edit router: http.Router<Text>, post: Mailer) {
   from post
 
