@@ -139,3 +139,33 @@ test "only its own interpreter's block, on one of its own days, puts a booking a
     expect sam.get("/bookings?at_risk=true").int_at("items.0.id") == booking_id
   })
 }
+
+test "every tier below certified is a lower tier" {
+  with_server(() => {
+    office = open_office()
+    (sam, tier) = (office.scheduler, each(Tier.all))
+    expect outcome(sam, opened(sam), hired(office, "ann", tier)) == tier.name
+    expect sam.get("/bookings?lower_tier=true").int_at("items.size")
+      == if tier == :certified { 0 } else { 1 }
+  })
+}
+
+test "a review keeps to its own booking, when a request is booked twice" {
+  with_server(() => {
+    office = open_office()
+    sam = office.scheduler
+    (ann, bo, id) = (hired(office, "ann", :certified), hired(office, "bo", :screened), opened(sam))
+    refusal_id = post_contact(sam, id, ann.id, :refused).int_at("id")
+    first = post_booking(sam, id, bo).int_at("id")
+    _ = sam.post("/bookings/{first}/cancel", "")
+    _ = post_contact(sam, id, ann.id, :refused)
+    _ = put_daily_hours(ann, "13:00", "17:00")
+    second = post_booking(sam, id, bo).int_at("id")
+
+    (earlier, later) = (sam.get("/bookings/{first}"), sam.get("/bookings/{second}"))
+    expect earlier.int_at("passed_over.size") == 1 and later.int_at("passed_over.size") == 1
+    expect earlier.int_at("passed_over.0.refusal.id") == refusal_id
+    expect later.text_at("passed_over.0.reason") == "outside_hours"
+    expect not later.contains("by phone")
+  })
+}

@@ -1,13 +1,13 @@
 import tasks
 import server/scenarios { Reply, TestClient, move_clock }
 import server/test_db
-import ./availability { put_margin }
+import ./availability { put_daily_hours, put_margin }
 import ./contacts { post_contact }
 import ./credentials { put_credential }
 import ./database { broken_rule }
-import ./main { open_office, with_server }
+import ./main { move_clock_to, open_office, with_server }
 import ./people { Person, joined }
-import ./requests { opened, tuesday }
+import ./requests { local_period, opened, post_request, tuesday }
 import ./roster { available, hired }
 
 with scenarios
@@ -172,5 +172,54 @@ test "the database lets a booking change only by being canceled" {
     expect broken_rule("update booking set canceled_by = booked_by, canceled_at = now()") is none
     expect broken_rule("update booking set canceled_by = null, canceled_at = null")
       == "booking_is_only_canceled"
+  })
+}
+
+test "a booking in another language counts against an interpreter's time" {
+  with_server(() => {
+    office = open_office()
+    _ = office.admin.put("/languages/vi", `{"name":"Vietnamese"}`)
+    sam = office.scheduler
+    (ann, bo) = (hired(office, "ann", :certified), hired(office, "bo", :registered))
+    _ = put_credential(ann, :screened, "2030-01-01", "vi")
+    expect outcome(sam, post_request(sam, [tuesday()], "vi").int_at("id"), ann) == "screened"
+
+    id = opened(sam)
+    expect outcome(sam, id, ann) == "already_booked"
+    expect outcome(sam, id, bo) == "registered"
+  })
+}
+
+test "a request that has begun can be booked, and its refusals outlast a canceled booking" {
+  with_server(() => {
+    office = open_office()
+    sam = office.scheduler
+    (ann, bo, id) = (hired(office, "ann", :certified), hired(office, "bo", :screened), opened(sam))
+    _ = post_contact(sam, id, ann.id, :refused)
+    _ = sam.post("/bookings/{post_booking(sam, id, bo).int_at("id")}/cancel", "")
+
+    move_clock_to("2027-03-02T11:59:00-06:00")
+    expect outcome(sam, id, ann) == "has_refused"
+    expect outcome(sam, id, bo) == "screened"
+    _ = sam.post("/requests/{id}/cancel", "")
+    expect post_contact(sam, id, ann.id, :accepted).status() == 201
+  })
+}
+
+test "a night's booking needs its credential on the second day, and is at risk without it" {
+  with_server(() => {
+    office = open_office()
+    (sam, ann) = (office.scheduler, hired(office, "ann", :certified, "2027-03-02"))
+    _ = put_daily_hours(ann, "00:00", "24:00")
+    night = opened(sam, [local_period("2027-03-02T22:00", "2027-03-03T00:01")])
+    expect outcome(sam, night, ann) == "credential_expired"
+    _ = put_credential(ann, :certified, "2027-03-03")
+    expect outcome(sam, night, ann) == "certified"
+
+    // This one ends on March 3 in UTC, but not at the office.
+    expect outcome(sam, opened(sam, [tuesday("19:00", "20:00")]), ann) == "certified"
+    _ = put_credential(ann, :certified, "2027-03-02")
+    at_risk = sam.get("/bookings?at_risk=true")
+    expect at_risk.int_at("items.size") == 1 and at_risk.int_at("items.0.request_id") == night
   })
 }

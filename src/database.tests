@@ -55,6 +55,18 @@ test "a request changes only by being canceled, and keeps the periods that it wa
   })
 }
 
+test "a request is never deleted, even if nothing refers to it" {
+  with_server(() => {
+    id = opened(open_office().scheduler)
+    added = broken_rule("""
+      insert into request (language, place, starts_at, ends_at, days, opened_by)
+      select language, place, starts_at, ends_at, days, opened_by from request
+      """)
+    expect added is none
+    expect broken_rule("delete from request where id <> {id}") == "request_is_kept"
+  })
+}
+
 test "a request, a call or a booking can't be given an earlier date" {
   with_server(() => {
     office = open_office()

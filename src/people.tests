@@ -1,4 +1,4 @@
-import server/scenarios { Reply, TestClient, as_user, checkpoint }
+import server/scenarios { Reply, TestClient, as_user, checkpoint, move_clock }
 import ./main { with_server }
 import ./sessions { mailed_code, post_login, post_reset, signed_in }
 
@@ -76,5 +76,44 @@ test "staff can change roles, but nobody crosses between staff and interpreters"
     expect post_login("al").text_at("role") == "scheduler"
     expect admin.put("/staff/{al.id}/role", `{"role":"interpreter"}`).status() == 400
     expect admin.put("/staff/{ann.id}/role", `{"role":"scheduler"}`).status() == 404
+  })
+}
+
+test "only the first admin disables or demotes another admin, which takes effect at once" {
+  with_server(() => {
+    first = Person { id: post_login("admin").text_at("id"), client: signed_in("admin") }
+    (al, bo) = (joined(first.client, "al", :admin), joined(first.client, "bo", :admin))
+    for other in [first, bo] {
+      expect al.client.put("/accounts/{other.id}/active", `{"is_active":false}`).status() == 403
+      expect al.client.put("/staff/{other.id}/role", `{"role":"auditor"}`).status() == 403
+    }
+
+    expect first.client.put("/staff/{al.id}/role", `{"role":"auditor"}`).status() == 204
+    expect al.client.get("/accounts").status() == 403
+    expect first.client.put("/accounts/{bo.id}/active", `{"is_active":false}`).status() == 204
+    expect bo.client.get("/accounts").status() == 401
+  })
+}
+
+test "an invitation can correct a name only until it's accepted, and its code lasts a week" {
+  with_server(() => {
+    (admin, since) = (signed_in("admin"), checkpoint())
+    _ = post_invitation(admin, "bo", :interpreter)
+    _ = admin.post("/interpreters", `{"email":"ann@example.com","name":"Nan"}`)
+    _ = mailed_code("ann", since)
+    again = checkpoint()
+    expect post_invitation(admin, "ann", :interpreter).status() == 201
+    (ann_code, bo_code) = (mailed_code("ann", again), mailed_code("bo", since))
+
+    move_clock(24h * 7 - 10m)
+    expect post_reset(ann_code).status() == 204
+    move_clock(20m)
+    expect post_reset(bo_code).status() == 403
+
+    expect signed_in("admin")
+        .post("/interpreters", `{"email":"ann@example.com","name":"Nan"}`)
+        .status()
+      == 409
+    expect signed_in("ann").get("/me").text_at("name") == "ann"
   })
 }

@@ -12,7 +12,7 @@ pub fn tuesday(from: Str = "10:00", until: Str = "12:00") -> Period {
   local_period("2027-03-02T{from}", "2027-03-02T{until}")
 }
 
-fn post_request(client: TestClient, periods: [Period], language: Str = "es") -> Reply {
+pub fn post_request(client: TestClient, periods: [Period], language: Str = "es") -> Reply {
   body = json.object().put("language", language).put("place", "Courtroom 4").put("periods", periods)
   client.post("/requests", body.finish())
 }

@@ -60,6 +60,8 @@ test "hours, blocked dates, a disabled account and another language each leave s
     expect available(sam, id) == "ann//bo"
     _ = office.admin.put("/accounts/{ann.id}/active", `{"is_active":false}`)
     expect available(sam, id) == "//bo"
+    _ = office.admin.put("/accounts/{ann.id}/active", `{"is_active":true}`)
+    expect available(sam, id) == "ann//bo"
   })
 }
 
