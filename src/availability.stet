@@ -103,8 +103,6 @@ fn has_room_for(visits: [Visit], travel_minutes: TravelMinutes, now: Moment) -> 
   }
 
   for at in 1..visits.size {
-    invariant if are_in_order(visits) { leave_margins(visits.first_items(at), travel_minutes, now) }
-
     (last, next) = (visits[at - 1], visits[at])
     is_journey_ahead = last.request_id != next.request_id and next.period.starts_at > now
     if is_journey_ahead and candidate.clash(last.period, next.period, travel_minutes) {

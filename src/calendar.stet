@@ -176,6 +176,7 @@ fn stretches_of(period: Period, local: Zone) -> List<Stretch> {
       }
     }
 
+    // Nothing has been added that the period doesn't take.
     invariant every stretch in stretches { is_part_of(stretch, period, local) }
 
     clock = local.to_local(at)
@@ -196,6 +197,8 @@ fn stretches_of(period: Period, local: Zone) -> List<Stretch> {
     } by {
       spec shown_at = at + 1m * (minute - from)
       prove takes(period, shown_at)
+
+      // The zone's own claim on `next_change` gives this.
       prove local.offset_at(shown_at) == local.offset_at(at)
       prove clock_shows(local, shown_at, stretch.day, minute)
     }
