@@ -71,21 +71,54 @@ header, so that a retry gets the first reply.
 | | `PUT /languages/:code` | `name` |
 
 ## What makes sure of it
-**Proved,** given the interpreters' records and the assignment's local days and hours:
+A proof can't see what a SQL statement returns or saves, so each of these stops there.
+
+**Proved,** given the interpreters' records and the request's periods as they were loaded:
+- An assignment's local days and hours are just the minutes that the office's clock shows during its
+  periods, and its last day is the latest of those days. That takes the zone's own data on trust.
 - A booking is approved only if every available interpreter of a higher tier has refused.
 - Its tier is the highest at which that interpreter's credential lasts through the last day.
 - That interpreter is available: active, within their weekly hours, on no blocked date, and clear of
   their other bookings by their travel margin.
 - A booking that meets those rules is never denied approval, unless that interpreter has refused.
-- An approval lists, for the auditor, everyone who has a higher credential, even an expired one.
-- A credential with no reminder yet is due one on any of its last 60 days. One is due in its last
-  week if none has gone that week, and none is due twice in a day or after it has expired.
+  The reason for a denial is true.
+- An approval lists, for the auditor, everyone who has a higher credential, even an expired one. Each
+  entry's tier, expiry date and reason are true of that person, and a refusal that it cites is theirs
+  and hadn't been taken back.
+- A booking is only saved from an approval of the chosen interpreter, for an open request, against
+  all the records that were loaded for that request.
+- The time that's searched for other bookings is wide enough for any margin.
+- Given someone's bookings in order, a new margin passes its check only if it fits between those that
+  are still to come, and fails only over a journey that's still to come.
+- A credential with no reminder yet is due one on any of its last 60 days. After that, one is due just
+  when it has reached 30 or 7 days left since the last. None is due twice in a day, or once it has expired.
 
-**Checked by the database at each commit,** whichever route or copy of the server writes: a request
-has at most one live booking, and a new booking leaves the interpreter's margin. Logged calls,
-bookings and their reasons can't be edited or deleted, except that a booking can be canceled.
+**Proved or checked by the compiler, about who reaches what:** an interpreter's role never counts as
+staff, and the routes for requests, calls, bookings, audits and accounts are all for staff. Only staff
+and the reminders get a table of everyone's availability or credentials. An interpreter's routes get
+tables that the library limits to the caller's rows, apart from the list of their own bookings, whose
+filter is only tested. This trusts the library's sign-in and limits, and the owner's column that
+src/access.stet names for each table. It isn't a proof that no reply depends on someone else's data,
+which is tested by playing one scene with that data and without it.
 
-**Only tested:** loading those records and saving the booking (also against a plain model, and in
-races), turning times into local days and hours, the list by tier, why each was passed over, the check
-on a larger margin, who may see and change what, signing in, and finding and mailing the reminders.
+**Checked by the database at each commit,** whichever route or copy of the server writes:
+- A request has at most one live booking, and a new booking leaves the interpreter's margin.
+- A new booking is for a request that isn't canceled, on a credential that lasts through its days. It
+  lists each holder of a higher credential, and a refusal that it cites is theirs, for that request.
+- Requests, their periods, logged calls, bookings and their reasons can't be edited or deleted, except
+  that a request or a booking can be canceled. No period or reason can be added later, and no request,
+  call or booking can be backdated. An interpreter who's named in a booking can't be renamed.
+
+Those rules don't bind someone who can alter the tables. Nor do they cover the staff's addresses in a
+review, which no route changes, or its `last_day`, which is worked out from `TIME_ZONE` when it's read.
+
+**Only tested:**
+- Loading the records, saving a booking and showing it, the list by tier, and the list of bookings at
+  risk. A plain model checks all of these too.
+- Races. A booking is raced against another, a larger margin, a cancellation, a revoked credential and
+  a refusal that's taken back, with the second call starting at each of the first's round trips to the
+  database. That isn't every possible order.
+- Finding and mailing the reminders, on each of a credential's last 61 days and after an outage.
+- Signing in, which staff role may do what, and that staff change nobody's availability or credentials.
+
 test/full_size.py runs two copies of the built server with 5,000 interpreters.
