@@ -94,12 +94,12 @@ A proof can't see what a SQL statement returns or saves, so each of these stops 
   when it has reached 30 or 7 days left since the last. None is due twice in a day, or once it has expired.
 
 **Proved or checked by the compiler, about who reaches what:** an interpreter's role never counts as
-staff, and the routes for requests, calls, bookings, audits and accounts are all for staff. Only staff
-and the reminders get a table of everyone's availability or credentials. An interpreter's routes get
-tables that the library limits to the caller's rows, apart from the list of their own bookings, whose
-filter is only tested. This trusts the library's sign-in and limits, and the owner's column that
-src/access.stet names for each table. It isn't a proof that no reply depends on someone else's data,
-which is tested by playing one scene with that data and without it.
+staff, and the routes for requests, calls, bookings, audits and managing accounts are all for staff.
+Only staff and the reminders get a table of everyone's availability or credentials. An interpreter's
+routes get the languages, tables that the library limits to the caller's rows, and the list of their
+own bookings, whose filter is only tested. This trusts the library's sign-in and limits, and the
+owner's column that src/access.stet names for each table. It isn't a proof that no reply depends on
+someone else's data, which is tested by playing one scene with that data and without it.
 
 **Checked by the database at each commit,** whichever route or copy of the server writes:
 - A request has at most one live booking, and a new booking leaves the interpreter's margin.
@@ -119,6 +119,7 @@ review, which no route changes, or its `last_day`, which is worked out from `TIM
   a refusal that's taken back, with the second call starting at each of the first's round trips to the
   database. That isn't every possible order.
 - Finding and mailing the reminders, on each of a credential's last 61 days and after an outage.
-- Signing in, which staff role may do what, and that staff change nobody's availability or credentials.
+- Signing in, which staff role may do what, and that staff change nobody's hours, blocked dates, margin
+  or credentials.
 
 test/full_size.py runs two copies of the built server with 5,000 interpreters.
