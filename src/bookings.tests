@@ -223,3 +223,23 @@ test "a night's booking needs its credential on the second day, and is at risk w
     expect at_risk.int_at("items.size") == 1 and at_risk.int_at("items.0.request_id") == night
   })
 }
+
+test "partway through a trial, a lower tier doesn't go ahead of someone who's free for the rest" {
+  with_server(() => {
+    office = open_office()
+    sam = office.scheduler
+    (ann, bo) = (hired(office, "ann", :certified), hired(office, "bo", :certified))
+    cy = hired(office, "cy", :screened)
+    wednesday = local_period("2027-03-03T10:00", "2027-03-03T12:00")
+    trial = opened(sam, [tuesday(), wednesday])
+    booking_id = post_booking(sam, trial, ann).int_at("id")
+    expect outcome(sam, opened(sam), bo) == "certified"
+
+    // Ann falls ill after the first day, which Bo spent elsewhere.
+    move_clock_to("2027-03-02T18:00:00-06:00")
+    _ = post_contact(sam, trial, ann.id, :refused)
+    _ = sam.post("/bookings/{booking_id}/cancel", "")
+    expect outcome(sam, trial, cy) == "higher_tier_free_for_rest"
+    expect outcome(sam, opened(sam, [wednesday]), bo) == "certified"
+  })
+}
