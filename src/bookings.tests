@@ -243,3 +243,69 @@ test "partway through a trial, a lower tier doesn't go ahead of someone who's fr
     expect outcome(sam, opened(sam, [wednesday]), bo) == "certified"
   })
 }
+
+type Hindrance =
+  | booked_first_day
+  | booked_last_day
+  | blocked_first_day
+  | blocked_last_day
+  | blocked_both_days
+  | starts_late
+
+// Keeps them from some of a trial on Tuesday from 10:00 to 12:00 and Wednesday from 10:00 to 16:00.
+// Returns the time from which they could take all that's left of it, if there is one.
+fn hinder(scheduler: TestClient, person: Person, hindrance: Hindrance) -> Str? {
+  if hindrance is :blocked_first_day | :blocked_both_days {
+    expect person.client.put("/me/blocked_dates/2027-03-02", "").status() == 204
+  }
+
+  if hindrance is :blocked_last_day | :blocked_both_days {
+    expect person.client.put("/me/blocked_dates/2027-03-03", "").status() == 204
+  }
+
+  match hindrance {
+    :booked_first_day => {
+      expect outcome(scheduler, opened(scheduler, [tuesday("10:00", "11:00")]), person)
+        == "certified"
+      "2027-03-02T11:00"
+    }
+    :booked_last_day => {
+      expect put_margin(person, 30).status() == 204
+      morning = local_period("2027-03-03T10:00", "2027-03-03T11:00")
+      expect outcome(scheduler, opened(scheduler, [morning]), person) == "certified"
+      "2027-03-03T11:30"
+    }
+    :starts_late => {
+      expect put_daily_hours(person, "11:00", "17:00").status() == 204
+      "2027-03-03T11:00"
+    }
+    :blocked_first_day => "2027-03-02T12:00"
+    :blocked_last_day | :blocked_both_days => none
+  }
+}
+
+test "a higher tier has to be asked just when they could take all the time that's left" {
+  set_time_limit(120s)
+  with_server(() => {
+    office = open_office()
+    sam = office.scheduler
+    (ann, bo) = (hired(office, "ann", :certified), hired(office, "bo", :screened))
+    free_from = hinder(sam, ann, each(Hindrance.all))
+    periods = [tuesday(), local_period("2027-03-03T10:00", "2027-03-03T16:00")]
+    (unasked, refused) = (opened(sam, periods), opened(sam, periods))
+    _ = post_contact(sam, refused, ann.id, :refused)
+
+    for day in ["2027-03-02", "2027-03-03"] {
+      for clock in ["09:00", "10:59", "11:00", "11:29", "11:30", "11:59", "12:00", "15:59"] {
+        now: Text = "{day}T{clock}"
+        move_clock_to("{now}:00-06:00")
+        is_free = free_from is some(start) and start <= now
+        for id in [unasked, refused] {
+          reply = post_booking(sam, id, bo)
+          expect reply.status() == if is_free and id == unasked { 409 } else { 201 }
+          if reply.status() == 201 { _ = sam.post("/bookings/{reply.int_at("id")}/cancel", "") }
+        }
+      }
+    }
+  })
+}
