@@ -12,7 +12,8 @@
   cancel it or it ends. Nobody is mailed about it.
 
 ## What must always hold
-1. Nobody is booked while an available interpreter of a higher tier hasn't refused that request.
+1. Nobody is booked while an interpreter of a higher tier who's available for what's left of a
+   request hasn't refused it.
 2. Nobody counts at a tier whose credential runs out before the assignment's last day.
 3. No interpreter is booked in two places at once, or without their travel margin between the two.
 4. An interpreter sees and changes only their own availability and credentials.
@@ -25,7 +26,9 @@
   no hours. A night is entered as two windows, split at 24:00. Travel may fall outside the hours.
 - A request has up to 100 periods within 366 days, such as the days of a trial, and one interpreter
   takes them all. One that ends at midnight doesn't reach the next day.
-- A request that has begun can be opened and booked, but not one that's over.
+- A request that has begun can be opened and booked, but not one that's over. Whoever is booked has
+  to be available for all of it. But a higher tier who could take all the time that's left still has
+  to refuse first, or else be booked through a new request for that time.
 - The margin is 0 at first and at most 24 hours. It applies between any two requests, even at one
   place, and not between one request's periods. It can't be raised past the gap before a booking
   that's still to start.

@@ -76,7 +76,8 @@ A proof can't see what a SQL statement returns or saves, so each of these stops 
 **Proved,** given the interpreters' records and the request's periods as they were loaded:
 - An assignment's local days and hours are just the minutes that the office's clock shows during its
   periods, and its last day is the latest of those days. That takes the zone's own data on trust.
-- A booking is approved only if every available interpreter of a higher tier has refused.
+- A booking is approved only if every available interpreter of a higher tier has refused. If the
+  request has begun, that includes those who are only available for the time that's left.
 - Its tier is the highest at which that interpreter's credential lasts through the last day.
 - That interpreter is available: active, within their weekly hours, on no blocked date, and clear of
   their other bookings by their travel margin.

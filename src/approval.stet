@@ -7,7 +7,11 @@ import ./candidate {
   Candidate, Credential, Obstacle, Tier, applies, has_refused, holds, is_available, refused_in,
 }
 
-pub type Denial = unavailable(Obstacle) | has_refused | higher_tier_available
+pub type Denial =
+  | unavailable(Obstacle)
+  | has_refused
+  | higher_tier_available
+  | higher_tier_free_for_rest
 
 // Why an interpreter with a higher credential than the one that was booked wasn't used.
 pub type Reason =
@@ -101,14 +105,21 @@ spec fn is_true_of(
     and gives_true_reason(entry, other, booked, assignment)
 }
 
-// `everyone` has each interpreter with a credential in the request's language.
-pub fn approve(chosen: Candidate, everyone: [Candidate], assignment: Assignment) -> Approval {
+// `everyone` has each interpreter with a credential in the request's language. `rest` is the part
+// of the assignment that's still to come: nobody is passed over because of time that has gone by.
+pub fn approve(
+  chosen: Candidate,
+  everyone: [Candidate],
+  assignment: Assignment,
+  rest: Assignment,
+) -> Approval {
   claim if succeeds {
     result.interpreter_id == chosen.id
       and is_available(chosen, assignment)
       and not has_refused(chosen)
       and best_tier_is(chosen, result.credential.tier, assignment)
       and all_above_refused(everyone, result.credential.tier, assignment)
+      and all_above_refused(everyone, result.credential.tier, rest)
   }
 
   // Nothing else is denied.
@@ -116,7 +127,8 @@ pub fn approve(chosen: Candidate, everyone: [Candidate], assignment: Assignment)
     if is_available(chosen, assignment)
         and not has_refused(chosen)
         and best_tier_is(chosen, tier, assignment)
-        and all_above_refused(everyone, tier, assignment) {
+        and all_above_refused(everyone, tier, assignment)
+        and all_above_refused(everyone, tier, rest) {
       succeeds
     }
   }
@@ -129,6 +141,12 @@ pub fn approve(chosen: Candidate, everyone: [Candidate], assignment: Assignment)
       if best_tier_is(chosen, tier, assignment) {
         not all_above_refused(everyone, tier, assignment)
       }
+    }
+  }
+
+  claim if fails Denial.higher_tier_free_for_rest {
+    every tier: Tier {
+      if best_tier_is(chosen, tier, assignment) { not all_above_refused(everyone, tier, rest) }
     }
   }
 
@@ -171,6 +189,10 @@ pub fn approve(chosen: Candidate, everyone: [Candidate], assignment: Assignment)
   credential = chosen.credential_for(assignment) else panic("they're available, so they have one")
   if everyone.any(other => comes_first(other, credential.tier, assignment)) {
     fail Denial.higher_tier_available
+  }
+
+  if everyone.any(other => comes_first(other, credential.tier, rest)) {
+    fail Denial.higher_tier_free_for_rest
   }
 
   passed_over = everyone.filter_map(other => explain(other, credential.tier, assignment))

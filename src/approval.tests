@@ -6,7 +6,7 @@ fn answering(id: Str, tier: Tier, answers: [Answer] = []) -> Candidate {
 }
 
 fn approve_last(everyone: [Candidate]) -> Approval {
-  approve(everyone[everyone.size - 1], everyone, trial())
+  approve(everyone[everyone.size - 1], everyone, trial(), trial())
 }
 
 test "nobody has to be asked before another of the same tier" {

@@ -32,11 +32,14 @@ fn book(scheduler: Scheduler, edit tx: Tx, id: Int, choice: Choice) -> Created<B
     (any requests.find(_, _, asked) returned found { asked == id and found == request })
       and request.status == :open
       and approved.interpreter_id == choice.interpreter_id
-      and (any approval.approve(chosen, everyone, assignment) returned given {
+      and (any approval.approve(chosen, everyone, assignment, rest) returned given {
         identical(given, approved)
           and (any person in everyone { identical(person, chosen) })
           and (any requests.load_assignment(_, _, asked) returned loaded {
             asked == request and identical(loaded, assignment)
+          })
+          and (any requests.rest_of(whole, _) returned left {
+            identical(whole, assignment) and left is some(part) and identical(part, rest)
           })
           and any roster.load(_, _, asked, times) returned loaded {
             asked == request and identical(times, assignment) and identical(loaded, everyone)
@@ -49,15 +52,20 @@ fn book(scheduler: Scheduler, edit tx: Tx, id: Int, choice: Choice) -> Created<B
     fail error.conflict("That request isn't open.", code: "not_open")
   }
 
-  // Today's availability says nothing of who could have been asked at the time.
-  if request.ends_at <= Clock.now() { fail error.conflict("That time has passed.", code: "ended") }
-
   assignment = requests.load_assignment(edit tx, scheduler.staff, request)
+
+  // Today's availability says nothing of who could have been asked at the time.
+  rest = requests.rest_of(assignment, Clock.now())
+    else fail error.conflict("That time has passed.", code: "ended")
+
   everyone = roster.load(edit tx, scheduler.staff, request, assignment)
   chosen = everyone.first_where(person => person.id == choice.interpreter_id)
     else fail error.conflict("They have no credential in that language.", code: "no_credential")
 
-  approved = approval.approve(chosen, everyone, assignment) catch denial { fail error_for(denial) }
+  approved = approval.approve(chosen, everyone, assignment, rest) catch denial {
+    fail error_for(denial)
+  }
+
   Created(save(edit tx, scheduler, request, approved))
 }
 
@@ -68,6 +76,10 @@ fn error_for(denial: Denial) -> error.Error {
     :higher_tier_available => error.conflict(
       "An available interpreter of a higher tier hasn't refused.",
       code: "higher_tier_available",
+    )
+    :higher_tier_free_for_rest => error.conflict(
+      "An interpreter of a higher tier is free for the time that's left. Open a request for just that time.",
+      code: "higher_tier_free_for_rest",
     )
   }
 }

@@ -64,6 +64,22 @@ pub data Period { starts_at: Moment, ends_at: Moment }
 
 pub Period is Json, Row
 
+pub spec fn is_during(periods: [Period], moment: Moment) -> Bool {
+  any period in periods { period.starts_at <= moment < period.ends_at }
+}
+
+// Returns the parts of the periods that are still to come.
+pub fn time_left(periods: [Period], now: Moment) -> List<Period> {
+  claim every moment: Moment {
+    is_during(result, moment) == (now <= moment and is_during(periods, moment))
+  }
+
+  periods.filter_map(period => {
+    if period.ends_at <= now { return none }
+    Period { starts_at: max(period.starts_at, now), ends_at: period.ends_at }
+  })
+}
+
 // When a request needs its interpreter, such as three days of a trial or one night on a ward.
 pub type Assignment {
   pub readonly periods: List<Period>,

@@ -12,7 +12,7 @@ import server/owned
 import server/row
 import server/verbs { Verbs }
 import ./access { Scheduler }
-import ./calendar { Assignment, Period }
+import ./calendar { Assignment, Period, is_during }
 import ./languages
 
 pub fn add_routes(edit router: http.Router<Text>) {
@@ -69,6 +69,8 @@ fn check_periods(periods: Periods, now: Moment) {
 }
 
 fn assignment_of(periods: [Period]) -> Assignment {
+  claim result.periods == periods
+
   Assignment(periods, settings.Given<Zone>.get())
 }
 
@@ -111,6 +113,17 @@ pub fn load_assignment(edit tx: Tx, staff: Staff<Text>, request: Request) -> Ass
     select starts_at, ends_at from {access.periods(staff)}
     where request_id = {request.id} order by starts_at
     """))
+}
+
+// Returns what's still to come of an assignment, or none if it's over.
+pub fn rest_of(assignment: Assignment, now: Moment) -> Assignment? {
+  claim every moment: Moment {
+    (result is some(rest) and is_during(rest.periods, moment))
+      == (now <= moment and is_during(assignment.periods, moment))
+  }
+
+  periods = calendar.time_left(assignment.periods, now)
+  if periods.is_empty() { none } else { assignment_of(periods) }
 }
 
 data Filter is http.Query { status: Status? = none }
