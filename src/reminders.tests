@@ -171,3 +171,35 @@ test "a server that was off at the daily time catches up" {
     expect becomes_true(1m, () => count_mails(since, "ann") == 1)
   })
 }
+
+test "someone whose account was disabled while their last reminder waited is still told in time" {
+  set_time_limit(120s)
+  with_server(() => {
+    office = open_office()
+    ann = hired(office, "ann", :certified, "2027-03-08")
+    set_peer("smtp", :down)
+    skip_days(1)
+    expect office.admin.put("/accounts/{ann.id}/active", `{"is_active":false}`).status() == 204
+    set_peer("smtp", :ok)
+    expect becomes_true(5m, () => test_db.rows("select id from st_jobs").is_empty())
+
+    since = checkpoint()
+    expect office.admin.put("/accounts/{ann.id}/active", `{"is_active":true}`).status() == 204
+    for _ in 0..6 { skip_days(1) }
+    expect count_mails(since, "ann") == 1
+  })
+}
+
+test "a last reminder that the relay refused still arrives in time" {
+  set_time_limit(120s)
+  with_server(() => {
+    _ = hired(open_office(), "ann", :certified, "2027-03-08")
+    set_peer("smtp", :status(550))  // as some relays word a limit on sending
+    skip_days(1)
+    set_peer("smtp", :ok)
+
+    since = checkpoint()
+    for _ in 0..6 { skip_days(1) }
+    expect count_mails(since, "ann") == 1
+  })
+}
