@@ -1,10 +1,13 @@
 import server/scenarios {
-  Checkpoint, becomes_true, checkpoint, kill, last_as_reply, move_clock, set_peer, start, wait,
+  Checkpoint, TestClient, becomes_true, checkpoint, kill, last_as_reply, move_clock, set_peer,
+  start, wait,
 }
 import server/test_db
 import ./credentials { put_credential }
 import ./main { move_clock_to, open_office, with_server }
+import ./people { Person }
 import ./roster { hired }
+import ./sessions { signed_in }
 
 with scenarios
 
@@ -201,5 +204,67 @@ test "a last reminder that the relay refused still arrives in time" {
     since = checkpoint()
     for _ in 0..6 { skip_days(1) }
     expect count_mails(since, "ann") == 1
+  })
+}
+
+type Mishap =
+  | relay_down
+  | relay_defers
+  | relay_refuses
+  | crash
+  | disabled_beforehand
+  | disabled_while_waiting
+  | removed_while_waiting
+
+// Lets a day's reminders go wrong for Ann's certified credential, and then puts things right.
+fn skip_day_with(mishap: Mishap, admin: TestClient, ann: Person) {
+  activity: Text = "/accounts/{ann.id}/active"
+  if mishap == :disabled_beforehand { _ = admin.put(activity, `{"is_active":false}`) }
+  set_peer("smtp", match mishap {
+    :relay_defers => :status(451)
+    :relay_refuses => :status(550)
+    else => :down
+  })
+
+  skip_days(1)
+  if mishap == :disabled_while_waiting { _ = admin.put(activity, `{"is_active":false}`) }
+  if mishap == :removed_while_waiting { _ = ann.client.delete("/me/credentials/es/certified") }
+  if mishap == :crash {
+    kill()
+    start([])
+  }
+
+  set_peer("smtp", :ok)
+}
+
+test "whatever holds a notice up, it arrives once, by the morning after that's over" {
+  set_time_limit(5m)
+  with_server(() => {
+    (office, mishap) = (open_office(), each(Mishap.all))
+    ann = hired(office, "ann", :certified, "2027-05-02")
+
+    // Each of this one's notices has gone the day before, and mustn't go again.
+    _ = put_credential(ann, :registered, "2027-05-01")
+
+    for eve in ["2027-03-02", "2027-04-01", "2027-04-24"] {
+      move_clock_to("{eve}T07:01:00-06:00")
+      wait(30s)
+      (admin, own) = (signed_in("admin"), Person { id: ann.id, client: signed_in("ann") })
+      skip_day_with(mishap, admin, own)
+
+      since = checkpoint()
+      expect becomes_true(
+        10m,
+        () => test_db.rows("select id from st_jobs where status <> 'given_up'").is_empty(),
+      )
+      expect admin.put("/accounts/{ann.id}/active", `{"is_active":true}`).status() == 204
+      back = Person { id: ann.id, client: signed_in("ann") }
+      expect put_credential(back, :certified, "2027-05-02").status() == 204
+
+      for _ in 0..2 {
+        skip_days(1)
+        expect subjects(since, "ann") == [subject("Spanish", :certified, "2027-05-02")]
+      }
+    }
   })
 }
