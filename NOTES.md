@@ -42,7 +42,8 @@
 - Reminders are queued at 07:00, when 60, 30 and 7 days are left. After missed days, or for a date
   that's entered late, one goes at the next 07:00. A new date starts them again. Disabled accounts
   get none. One that's waiting for the relay is dropped if its credential is renewed or removed, or
-  the account is disabled.
+  the account is disabled. One that's dropped, or that the relay refuses, doesn't count, so an
+  address that no longer exists is tried each morning until the credential lapses.
 - Nobody signs up by themselves. An invitation's code lasts a week, and a reset's an hour.
   Until it's accepted, inviting an interpreter again can correct their name.
 - Accounts are disabled, and never deleted. An account is an interpreter's or staff's for good, and

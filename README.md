@@ -119,7 +119,8 @@ review, which no route changes, or its `last_day`, which is worked out from `TIM
 - Races. A booking is raced against another, a larger margin, a cancellation, a revoked credential and
   a refusal that's taken back, with the second call starting at each of the first's round trips to the
   database. That isn't every possible order.
-- Finding and mailing the reminders, on each of a credential's last 61 days and after an outage.
+- Finding and mailing the reminders, on each of a credential's last 61 days, and after an outage, a
+  crash, a refusal by the relay or a spell of being disabled.
 - Signing in, which staff role may do what, and that staff change nobody's hours, blocked dates, margin
   or credentials.
 

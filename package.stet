@@ -7,7 +7,7 @@ limits src/main.stet
 
   // One file says which rows a statement can reach. Plain SQL can reach any (stet doc POSTGRES).
   only src/access may use server/tables
-  only src/reminders may use src/access.credentials_to_remind
+  only src/reminders may use src/access.credentials_to_remind, src/access.credentials_to_mark
   only src/access may use owned.Whole.shared, members_sql.member_names
   only src/sessions may use mail.Transport.implement
   nobody may use db.unchecked, other opt-outs

@@ -122,11 +122,16 @@ pub fn own_credentials(me: Interpreter) -> sql.Writable<Credentials> {
 }
 
 // Every active interpreter's, with no caller. package.stet lets only reminders.stet call this.
-pub fn credentials_to_remind() -> sql.Writable<Credentials, sql.Everyone> {
+pub fn credentials_to_remind() -> sql.Rows<Credentials> {
   active = Interpreters.whole().shared().read_only().where("is_active")
-  Credentials.whole()
-    .shared()
+  credentials_to_mark()
     .where("credential.interpreter_id in (select interpreter.id from {active})")
+    .read_only()
+}
+
+// Everyone's, for saving when they were last reminded. It too is only for reminders.stet.
+pub fn credentials_to_mark() -> sql.Writable<Credentials, sql.Everyone> {
+  Credentials.whole().shared()
 }
 
 pub type WeeklyHours {}

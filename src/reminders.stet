@@ -1,5 +1,5 @@
 // Mails interpreters before a credential lapses. A daily job marks each credential and queues its
-// mail in one transaction, so a crash loses none.
+// mail in one transaction, so a crash loses none. If the mail doesn't go, the mark is removed.
 import error
 import json { Json }
 import settings
@@ -71,23 +71,28 @@ pub fn queue_daily() {
 }
 
 fn queue_due(edit tx: Tx, today: Date) {
-  credentials = access.credentials_to_remind()
   expiring = tx.all<Expiring>("""
-    select interpreter_id, language, tier, expires_on, reminded_on from {credentials}
+    select interpreter_id, language, tier, expires_on, reminded_on from {access.credentials_to_remind()}
     where expires_on between {today} and {today}::date + {first_notice}::int
     """)
 
   for found in expiring {
-    Reminder { language, tier, expires_on } = found.reminder
+    expires_on = found.reminder.expires_on
     last_reminded = found.reminded_on.map(day => time.days_between(day, expires_on))
     if not is_due(time.days_between(today, expires_on), last_reminded) { continue }
 
     Reminders {}.add(edit tx, found.interpreter_id, found.reminder)
-    tx.must_change("""
-      update {credentials} set reminded_on = {today}
-      where interpreter_id = {found.interpreter_id} and language = {language} and tier = {tier}
-      """)
+    mark(edit tx, found.interpreter_id, found.reminder, today)
   }
+}
+
+// Does nothing if the credential has since been renewed or removed.
+fn mark(edit tx: Tx, interpreter_id: Str, reminder: Reminder, reminded_on: Date?) {
+  tx.execute("""
+    update {access.credentials_to_mark()} set reminded_on = {reminded_on}
+    where interpreter_id = {interpreter_id} and language = {reminder.language}
+      and tier = {reminder.tier} and expires_on = {reminder.expires_on}
+    """)
 }
 
 // ## Sending them
@@ -95,14 +100,21 @@ fn queue_due(edit tx: Tx, today: Date) {
 // Runs until the server stops. If the relay is down, each mail waits for it.
 pub fn send_queued(post: Mailer) {
   options = jobs.Options { try_timeout: mail.try_timeout, give_up: :after(24h * first_notice) }
-  Reminders {}.run_calls(
+  Reminders {}.run(
     :one_peer,
     (id: Text, job: jobs.Job<Reminder>) => send(post, id, job),
+    settle,
     options,
   )
 }
 
-fn send(post: Mailer, interpreter_id: Str, job: jobs.Job<Reminder>) {
+// A reminder that didn't go is due again.
+fn settle(interpreter_id: Text, edit tx: Tx, reminder: Reminder, was_sent: Bool) {
+  if not was_sent { mark(edit tx, interpreter_id, reminder, none) }
+}
+
+// Returns false if it was dropped or refused, and fails if it should be tried again.
+fn send(post: Mailer, interpreter_id: Str, job: jobs.Job<Reminder>) -> Bool {
   Reminder { language, tier, expires_on } = job.value
 
   // It's none if the credential was renewed or removed, or the account disabled, while this waited.
@@ -112,7 +124,7 @@ fn send(post: Mailer, interpreter_id: Str, job: jobs.Job<Reminder>) {
     where interpreter_id = {interpreter_id} and language = {language} and tier = {tier}
       and expires_on = {expires_on}
     """)
-    else return
+    else return false
 
   member = members_sql.get(interpreter_id) else panic("an account is never deleted")
   address = smtp.Address.parse_international(member.name)
@@ -131,5 +143,13 @@ fn send(post: Mailer, interpreter_id: Str, job: jobs.Job<Reminder>) {
       """,
   }
 
-  jobs.require_sent(mail.try_send_smtp(post.relay, job.idempotency_key, message))
+  // A refusal may not be final, since some relays word a limit on sending that way.
+  verdict = mail.try_send_smtp(post.relay, job.idempotency_key, message)
+  if verdict is :give_up(refusal, _) {
+    Log.line("a reminder to {interpreter_id} is put off until tomorrow: {refusal}")
+    return false
+  }
+
+  jobs.require_sent(verdict)
+  true
 }

@@ -223,6 +223,7 @@ fn skip_day_with(mishap: Mishap, admin: TestClient, ann: Person) {
   set_peer("smtp", match mishap {
     :relay_defers => :status(451)
     :relay_refuses => :status(550)
+    :disabled_beforehand => :ok  // No mail is queued for it to hold up.
     else => :down
   })
 
