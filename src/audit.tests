@@ -1,4 +1,4 @@
-import server/scenarios { TestClient, move_clock }
+import server/scenarios { TestClient, move_clock, start }
 import ./availability { put_daily_hours }
 import ./bookings { outcome, post_booking }
 import ./contacts { post_contact }
@@ -167,5 +167,17 @@ test "a review keeps to its own booking, when a request is booked twice" {
     expect earlier.int_at("passed_over.0.refusal.id") == refusal_id
     expect later.text_at("passed_over.0.reason") == "outside_hours"
     expect not later.contains("by phone")
+  })
+}
+
+test "a review's last day stays as it was when the office's zone is changed" {
+  with_server(() => {
+    office = open_office()
+    (sam, ann) = (office.scheduler, hired(office, "ann", :certified, "2027-03-02"))
+    _ = put_daily_hours(ann, "00:00", "24:00")
+    booking_id = post_booking(sam, opened(sam, [tuesday("19:00", "20:00")]), ann).int_at("id")
+
+    start(["TIME_ZONE=UTC"])
+    expect sam.get("/bookings/{booking_id}").text_at("request.last_day") == "2027-03-02"
   })
 }
