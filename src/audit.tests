@@ -8,6 +8,7 @@ import ./main { move_clock_to, open_office, with_server }
 import ./people { joined }
 import ./requests { local_period, opened, tuesday }
 import ./roster { hired }
+import ./sessions { post_login }
 
 with scenarios
 
@@ -179,5 +180,37 @@ test "a review's last day stays as it was when the office's zone is changed" {
 
     start(["TIME_ZONE=UTC"])
     expect sam.get("/bookings/{booking_id}").text_at("request.last_day") == "2027-03-02"
+  })
+}
+
+test "no word of a review depends on the server's settings, the date or who still has access" {
+  set_time_limit(120s)
+  with_server(() => {
+    office = open_office()
+    (sam, al) = (office.scheduler, joined(office.admin, "al", :auditor).client)
+    (ann, bo) = (hired(office, "ann", :certified), hired(office, "bo", :screened))
+    for person in [ann, bo] { _ = put_daily_hours(person, "00:00", "24:00") }
+
+    // Each is at one end of the office's day, so any other clock moves one of them to another.
+    paths = [tuesday("00:00", "00:01"), tuesday("23:58", "23:59")].map(period => {
+      id = opened(sam, [period])
+      _ = post_contact(sam, id, ann.id, :refused)
+      Text("/bookings/{post_booking(sam, id, bo).int_at("id")}")
+    })
+
+    reviews = paths.map(path => al.get(path).body)
+    for zone in [
+      "Pacific/Kiritimati", "UTC", "America/New_York", "America/Denver", "Pacific/Pago_Pago",
+    ] {
+      start(["TIME_ZONE={zone}", "ADMIN_EMAIL=another@example.com"])
+      move_clock(24h)
+      expect paths.map(path => al.get(path).body) == reviews
+    }
+
+    for id in [ann.id, bo.id, post_login("sam").text_at("id")] {
+      expect office.admin.put("/accounts/{id}/active", `{"is_active":false}`).status() == 204
+    }
+
+    expect paths.map(path => al.get(path).body) == reviews
   })
 }
