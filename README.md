@@ -111,7 +111,7 @@ someone else's data, which is tested by playing one scene with that data and wit
   call or booking can be backdated. An interpreter who's named in a booking can't be renamed.
 
 Those rules don't bind someone who can alter the tables. Nor do they cover the staff's addresses in a
-review, which no route changes, or its `last_day`, which is worked out from `TIME_ZONE` when it's read.
+review, which no route changes.
 
 **Only tested:**
 - Loading the records, saving a booking and showing it, the list by tier, and the list of bookings at

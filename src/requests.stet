@@ -109,10 +109,14 @@ pub fn find(edit tx: Tx, staff: Staff<Text>, id: Int) -> Request {
 }
 
 pub fn load_assignment(edit tx: Tx, staff: Staff<Text>, request: Request) -> Assignment {
-  assignment_of(tx.all<Period>("""
+  assignment_of(load_periods(edit tx, staff, request))
+}
+
+fn load_periods(edit tx: Tx, staff: Staff<Text>, request: Request) -> List<Period> {
+  tx.all<Period>("""
     select starts_at, ends_at from {access.periods(staff)}
     where request_id = {request.id} order by starts_at
-    """))
+    """)
 }
 
 // Returns what's still to come of an assignment, or none if it's over.
@@ -134,14 +138,15 @@ fn list_requests(staff: Staff<Text>, filter: Filter, paging: owned.Wanted<100>) 
   db.page<Request>(rows, "id desc", paging.page())
 }
 
+data Days is Row { days: List<Date> }
 pub data Detail is Json { request: format.Flat<Request>, periods: List<Period>, last_day: Date }
 
+// Auditors read this, so it has only what was saved. A zone's rules can change.
 pub fn show_request(staff: Staff<Text>, edit tx: Tx, id: Int) -> Detail {
   request = find(edit tx, staff, id)
-  assignment = load_assignment(edit tx, staff, request)
-  Detail {
-    request: format.Flat(request),
-    periods: assignment.periods,
-    last_day: assignment.last_day,
-  }
+  periods = load_periods(edit tx, staff, request)
+  days =
+    row.required(tx.one<Days>("select days from {access.requests(staff)} where id = {id}")).days
+  last_day = days.max() else panic("a request takes some of a day")
+  Detail { request: format.Flat(request), periods, last_day }
 }
