@@ -136,6 +136,18 @@ def check_largest_request(admin):
     call(ann, "PUT", "/me/travel_margin", {"travel_minutes": 1440})
 
 
+def check_year_of_leave(admin):
+    """A weekly appointment is filled, though all but one have blocked every day of its year."""
+    run_sql(f"""insert into blocked_date
+      select 'i' || n, date '{FIRST_DAY}' + 400 + day
+      from generate_series(2, {INTERPRETERS}) n, generate_series(0, 365) day;
+      analyze blocked_date""")
+    request = open_request(admin, [period(400 + 7 * week, 15, 1) for week in range(53)])
+    available = call(admin, "GET", f"/requests/{request}/available")
+    assert [person["id"] for person in available["certified"]] == ["i1"]
+    call(admin, "POST", f"/requests/{request}/booking", {"interpreter_id": "i1"})
+
+
 def book_at_once(admin, choices):
     def book(at):
         request, person = choices[at]
@@ -167,6 +179,7 @@ try:
     add_certified_roster()
     check_largest_request(admin)
     check_races(admin)
+    check_year_of_leave(admin)
 finally:
     for server in servers:
         server.terminate()
