@@ -142,7 +142,32 @@ def check_year_of_leave(admin):
       select 'i' || n, date '{FIRST_DAY}' + 400 + day
       from generate_series(2, {INTERPRETERS}) n, generate_series(0, 365) day;
       analyze blocked_date""")
-    request = open_request(admin, [period(400 + 7 * week, 15, 1) for week in range(53)])
+    check_weekly_request_goes_to_i1(admin, 400)
+
+
+def check_year_of_bookings(admin):
+    """The same, when all but one are booked on 200 days of its year."""
+    run_sql(f"""
+      insert into request (language, place, starts_at, ends_at, days, opened_by)
+        select 'es', 'busy', start, start + interval '2378 hours', array[start::date], 'i' || n
+        from generate_series(2, {INTERPRETERS}) n,
+          unnest(array['{period(800, 15, 1)["starts_at"]}', '{period(900, 15, 1)["starts_at"]}']::timestamptz[]) start;
+      insert into period
+        select id, starts_at + day * interval '24 hours', starts_at + (day * 24 + 2) * interval '1 hour'
+        from request, generate_series(0, 99) day where place = 'busy';
+      analyze request, period""")
+    # The rule on margins would compare each of an interpreter's 100 periods with 100 others.
+    run_sql("""
+      alter table booking disable trigger user;
+      insert into booking (request_id, interpreter_id, tier, expires_on, booked_by)
+        select id, opened_by, 'certified', '9000-01-01', opened_by from request where place = 'busy';
+      alter table booking enable trigger user;
+      analyze booking""")
+    check_weekly_request_goes_to_i1(admin, 800)
+
+
+def check_weekly_request_goes_to_i1(admin, first_day):
+    request = open_request(admin, [period(first_day + 7 * week, 15, 1) for week in range(53)])
     available = call(admin, "GET", f"/requests/{request}/available")
     assert [person["id"] for person in available["certified"]] == ["i1"]
     call(admin, "POST", f"/requests/{request}/booking", {"interpreter_id": "i1"})
@@ -179,6 +204,7 @@ try:
     add_certified_roster()
     check_largest_request(admin)
     check_races(admin)
+    check_year_of_bookings(admin)
     check_year_of_leave(admin)
 finally:
     for server in servers:
