@@ -124,4 +124,6 @@ review, which no route changes.
 - Signing in, which staff role may do what, and that staff change nobody's hours, blocked dates, margin
   or credentials.
 
-test/full_size.py runs two copies of the built server with 5,000 interpreters.
+test/full_size.py runs two copies of the built server with 5,000 interpreters, and a year of
+their bookings and blocked dates. Listing or booking a request that long may take seconds, and up to
+1 GiB of memory.

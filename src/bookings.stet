@@ -16,7 +16,7 @@ import ./roster
 pub fn add_routes(edit router: http.Router<Text>) {
   claim before http.Router.adds(_, route, _) { route.entry is :staff }
 
-  router.change("POST /requests/:id/booking", book)
+  router.with(roster.limits, group => group.change("POST /requests/:id/booking", book))
   router.change("POST /bookings/:id/cancel", cancel_booking)
   router.change("POST /requests/:id/cancel", cancel_request)
 }

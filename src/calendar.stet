@@ -170,6 +170,15 @@ pub fn Assignment.new(periods: [Period], local: Zone) -> Assignment {
   Assignment { periods: copy periods, first_day: first.day, last_day: last.day, stretches }
 }
 
+// The local days that it takes some of.
+pub fn Assignment.days(self) -> List<Date> {
+  claim every day: Date {
+    result.has(day) == any stretch in @stretches { stretch.day == day }
+  }
+
+  Set.of(@stretches.map(stretch => stretch.day)).keys()
+}
+
 // Cuts a period at each midnight and each change of the clocks. A minute that it begins or ends in
 // counts in full.
 fn stretches_of(period: Period, local: Zone) -> List<Stretch> {

@@ -40,7 +40,7 @@ fn open_request(scheduler: Scheduler, edit tx: Tx, new: NewRequest) -> Created<A
   languages.check_is_listed(edit tx, new.language)
 
   (starts_at, ends_at) = (periods[0].starts_at, periods[periods.size - 1].ends_at)
-  days = Set.of(assignment_of(periods).stretches.map(stretch => stretch.day)).keys()
+  days = assignment_of(periods).days()
   added = row.required(tx.execute_one<Added>("""
     insert into {access.requests_to_change(scheduler)} (language, place, starts_at, ends_at, days, opened_by)
     values ({new.language}, {new.place}, {starts_at}, {ends_at}, {days}::date[], {scheduler.staff.id})

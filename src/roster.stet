@@ -14,10 +14,13 @@ import ./requests { Request }
 pub fn add_routes(edit router: http.Router<Text>) {
   claim before http.Router.adds(_, route, _) { route.entry is :staff }
 
-  router.query("GET /requests/:id/available", list_available)
+  router.with(limits, group => group.query("GET /requests/:id/available", list_available))
 }
 
 // ## Loading
+
+// For a route that calls `load`. A request that spans a year reads that year's bookings.
+pub const limits: http.Options = http.Options { cpu: 5s, memory: 1 << 30 }
 
 data Holder is Row { id: Text }
 data ProfileRow is Row { id: Text, is_active: Bool, travel_minutes: TravelMinutes }
@@ -76,10 +79,11 @@ pub fn load(
     entry(edit everyone, found.interpreter_id).hours.push(found.window)
   }
 
+  // One blocked day rules someone out, and the latest also says whether they could take the rest.
   blocked = tx.all<BlockedRow>("""
-    select interpreter_id, day from {access.blocked_dates(staff)}
-    where interpreter_id in (select id from {ids} holder)
-      and day between {assignment.first_day} and {assignment.last_day}
+    select interpreter_id, max(day) as day from {access.blocked_dates(staff)}
+    where interpreter_id in (select id from {ids} holder) and day = any({assignment.days()}::date[])
+    group by interpreter_id
     """)
 
   for found in blocked {
