@@ -84,10 +84,9 @@ pub fn time_left(periods: [Period], now: Moment) -> List<Period> {
 pub type Assignment {
   pub readonly periods: List<Period>,
   pub readonly stretches: List<Stretch>,
-  pub readonly first_day: Date,
   pub readonly last_day: Date,
 }
-  claim every stretch in @stretches { @first_day <= stretch.day <= @last_day }
+  claim every stretch in @stretches { stretch.day <= @last_day }
 
 // `moment` is the start of a minute that the period takes some of.
 spec fn takes(period: Period, moment: Moment) -> Bool {
@@ -155,9 +154,7 @@ pub fn Assignment.new(periods: [Period], local: Zone) -> Assignment {
   // The harm to a patient: the work runs on past the day through which credentials are checked.
   claim every period in periods {
     every moment: Moment {
-      if takes(period, moment) {
-        result.first_day <= local.to_local(moment).date <= result.last_day
-      }
+      if takes(period, moment) { local.to_local(moment).date <= result.last_day }
     }
   }
 
@@ -165,9 +162,8 @@ pub fn Assignment.new(periods: [Period], local: Zone) -> Assignment {
   claim any period in periods { reaches(period, local, result.last_day) }
 
   stretches = periods.flat_map(period => stretches_of(period, local))
-  first = stretches.min_by(stretch => stretch.day) else panic("a period takes some of a day")
   last = stretches.max_by(stretch => stretch.day) else panic("a period takes some of a day")
-  Assignment { periods: copy periods, first_day: first.day, last_day: last.day, stretches }
+  Assignment { periods: copy periods, last_day: last.day, stretches }
 }
 
 // The local days that it takes some of.

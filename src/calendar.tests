@@ -29,7 +29,8 @@ test "periods may be in any order" {
   ]
 
   assignment = Assignment(periods, Zone.new_utc())
-  expect assignment.first_day == date("2027-03-02") and assignment.last_day == date("2027-03-04")
+  expect assignment.days().sorted() == [date("2027-03-02"), date("2027-03-04")]
+    and assignment.last_day == date("2027-03-04")
 }
 
 test "the hour that the clocks skip isn't needed, and the one that they repeat is" {
