@@ -9,7 +9,21 @@
   of 30 minutes, one may end at 10:00 and the next start at 10:30.
 - **What should become of a booking whose interpreter then loses the credential,** blocks one of its
   days or is disabled? Here it stands, and is listed under `GET /bookings?at_risk=true` until staff
-  cancel it or it ends. Nobody is mailed about it.
+  cancel it or it ends. Nobody is mailed about it. It isn't even listed if they withdraw and that's
+  logged as a refusal, or if they change their weekly hours.
+- **May someone take over just the rest of a request?** Here not, if they weren't free for the part
+  that's over. Staff open a new request for the rest, and log its refusals afresh.
+- **Should the auditor be told which booking kept someone busy?** Here only `already_booked`. So a
+  scheduler can book the certified interpreter for a dummy request, book a lower tier with no calls,
+  and cancel the dummy. That only shows by searching the canceled bookings.
+- **Should work that's been done survive a cancellation?** Here a booking is canceled whole, even
+  once it's over. If a trial settles at noon, its interpreter can be booked elsewhere from noon,
+  with no travel margin.
+- **How is an admin removed?** Nobody can disable the first admin, not even one who's added with a new
+  `ADMIN_EMAIL`. Another admin can be, but the invitations that they sent still work, even to be an
+  admin, until those accounts are disabled too.
+- **Should the server refuse to start under a new `TIME_ZONE`?** Here it starts, and judges the open
+  requests by the new clock, while they still show their old last day.
 
 ## What must always hold
 1. Nobody is booked while an interpreter of a higher tier who's available for what's left of a
@@ -45,7 +59,8 @@
   the account is disabled. One that's dropped, or that the relay refuses, doesn't count, so an
   address that no longer exists is tried each morning until the credential lapses.
 - Nobody signs up by themselves. An invitation's code lasts a week, and a reset's an hour.
-  Until it's accepted, inviting an interpreter again can correct their name.
+  Until it's accepted, inviting an interpreter again replaces their name and their phone number,
+  which is erased if it's left out.
 - Accounts are disabled, and never deleted. An account is an interpreter's or staff's for good, and
   only the first admin can disable or demote another admin.
 - An interpreter may have 100 weekly windows and 10,000 blocked dates, and can change their phone

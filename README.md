@@ -77,7 +77,8 @@ A proof can't see what a SQL statement returns or saves, so each of these stops 
 - An assignment's local days and hours are just the minutes that the office's clock shows during its
   periods, and its last day is the latest of those days. That takes the zone's own data on trust.
 - A booking is approved only if every available interpreter of a higher tier has refused. If the
-  request has begun, that includes those who are only available for the time that's left.
+  request has begun, that includes those who are only available for the time that's left. That the
+  route passes in the right time of day is only tested.
 - Its tier is the highest at which that interpreter's credential lasts through the last day.
 - That interpreter is available: active, within their weekly hours, on no blocked date, and clear of
   their other bookings by their travel margin.
@@ -90,9 +91,11 @@ A proof can't see what a SQL statement returns or saves, so each of these stops 
   all the records that were loaded for that request.
 - The time that's searched for other bookings is wide enough for any margin.
 - Given someone's bookings in order, a new margin passes its check only if it fits between those that
-  are still to come, and fails only over a journey that's still to come.
+  are still to come, and fails only over a journey that's still to come. That a margin which fails isn't
+  saved is only tested, and the database doesn't check it.
 - A credential with no reminder yet is due one on any of its last 60 days. After that, one is due just
-  when it has reached 30 or 7 days left since the last. None is due twice in a day, or once it has expired.
+  when it has reached 30 or 7 days left since the last. None is due twice in a day, or once it has
+  expired, though one that was waiting for the relay may still arrive then.
 
 **Proved or checked by the compiler, about who reaches what:** an interpreter's role never counts as
 staff, and the routes for requests, calls, bookings, audits and managing accounts are all for staff.
@@ -107,11 +110,12 @@ someone else's data, which is tested by playing one scene with that data and wit
 - A new booking is for a request that isn't canceled, on a credential that lasts through its days. It
   lists each holder of a higher credential, and a refusal that it cites is theirs, for that request.
 - Requests, their periods, logged calls, bookings and their reasons can't be edited or deleted, except
-  that a request or a booking can be canceled. No period or reason can be added later, and no request,
-  call or booking can be backdated. An interpreter who's named in a booking can't be renamed.
+  that a request or a booking can be canceled. No period or reason can be added later, and the time
+  at which a request was opened, a call logged or a booking made can't be backdated. An interpreter
+  who's named in a booking can't be renamed.
 
 Those rules don't bind someone who can alter the tables. Nor do they cover the staff's addresses in a
-review, which no route changes.
+review, which no route changes, or the time that's given for a cancellation.
 
 **Only tested:**
 - Loading the records, saving a booking and showing it, the list by tier, and the list of bookings at
