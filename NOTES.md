@@ -1,18 +1,8 @@
 # Notes
 
 ## Open questions for the owner
-- **Does silence ever count as a refusal?** Here it never does. So one certified interpreter who
-  can't be reached keeps every lower tier from being booked, even in an emergency.
-- **Who checks a credential?** The spec has interpreters change their own, so the portal takes their
-  word for both the tier and the date.
-- **Is the travel margin counted once or twice between two assignments?** Here once: with a margin
-  of 30 minutes, one may end at 10:00 and the next start at 10:30.
-- **What should become of a booking whose interpreter then loses the credential,** blocks one of its
-  days or is disabled? Here it stands, and is listed under `GET /bookings?at_risk=true` until staff
-  cancel it or it ends. Nobody is mailed about it. It isn't even listed if they withdraw and that's
-  logged as a refusal, or if they change their weekly hours.
-- **May someone take over just the rest of a request?** Here not, if they weren't free for the part
-  that's over. Staff open a new request for the rest, and log its refusals afresh.
+- **Is a booking at risk if its interpreter withdraws,** and that's logged as a refusal, or if they
+  change their weekly hours? Here it isn't listed.
 - **Should the auditor be told which booking kept someone busy?** Here only `already_booked`. So a
   scheduler can book the certified interpreter for a dummy request, book a lower tier with no calls,
   and cancel the dummy. That only shows by searching the canceled bookings.
@@ -20,10 +10,7 @@
   once it's over. If a trial settles at noon, its interpreter can be booked elsewhere from noon,
   with no travel margin.
 - **How is an admin removed?** Nobody can disable the first admin, not even one who's added with a new
-  `ADMIN_EMAIL`. Another admin can be, but the invitations that they sent still work, even to be an
-  admin, until those accounts are disabled too.
-- **Should the server refuse to start under a new `TIME_ZONE`?** Here it starts, and judges the open
-  requests by the new clock, while they still show their old last day.
+  `ADMIN_EMAIL`.
 
 ## What must always hold
 1. Nobody is booked while an interpreter of a higher tier who's available for what's left of a
@@ -36,18 +23,24 @@
 
 ## Other rules
 - A credential is for one language, and is good through its expiry date. A screening expires too.
+  Interpreters declare their own, and the portal takes their word for both the tier and the date.
 - An interpreter is available only if their weekly hours cover all of the assignment. A new one has
   no hours. A night is entered as two windows, split at 24:00. Travel may fall outside the hours.
 - A request has up to 100 periods within 366 days, such as the days of a trial, and one interpreter
   takes them all. One that ends at midnight doesn't reach the next day.
 - A request that has begun can be opened and booked, but not one that's over. Whoever is booked has
   to be available for all of it. But a higher tier who could take all the time that's left still has
-  to refuse first, or else be booked through a new request for that time.
+  to refuse first. Taking over just the rest needs a new request, with its refusals logged afresh.
 - The margin is 0 at first and at most 24 hours. It applies between any two requests, even at one
-  place, and not between one request's periods. It can't be raised past the gap before a booking
-  that's still to start.
+  place, and not between one request's periods. It counts once: with 30 minutes, one assignment may
+  end at 10:00 and the next start at 10:30. It can't be raised past the gap before a booking that's
+  still to start.
+- A live booking that hasn't ended is at risk while its interpreter has lost the credential, has
+  blocked one of its days or is disabled. It stands until staff cancel it, and nobody is mailed.
 - Changing weekly hours doesn't affect a booking that's already made.
 - A refusal is for one request. A later acceptance takes it back, and a later silence doesn't.
+- Silence is never a refusal. So one certified interpreter who can't be reached keeps every lower
+  tier from being booked, even in an emergency.
 - Someone who has refused can't be booked until they accept. Otherwise a booking needs no logged call.
 - Calls can be logged after a request is booked or canceled, and don't alter the booking's reasons.
 - Canceling a booking reopens its request, with its refusals. Canceling a request is final, and
@@ -62,6 +55,9 @@
   Until it's accepted, inviting an interpreter again replaces their name and their phone number,
   which is erased if it's left out.
 - Accounts are disabled, and never deleted. An account is an interpreter's or staff's for good, and
-  only the first admin can disable or demote another admin.
+  only the first admin can disable or demote another admin. A disabled admin's invitations stand,
+  even one to be an admin.
 - An interpreter may have 100 weekly windows and 10,000 blocked dates, and can change their phone
   number but not their name or address.
+- The server starts under a new `TIME_ZONE`. It then judges the open requests by the new clock, while
+  they still show their old last day.

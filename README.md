@@ -41,6 +41,10 @@ Set `code` to the code in her mail, which is in the server's log. She fills in h
     api "$admin" POST /requests/1/booking "{\"interpreter_id\": \"$id\"}"
     api "$admin" GET /bookings/1
 
+## When an admin leaves
+After you disable an admin, look through `GET /accounts`. The invitations that they sent still work,
+even one to be an admin, so disable any account that shouldn't be there.
+
 ## Routes
 A scheduler may do all that an auditor may, and an admin all that a scheduler may. A list has
 `items`, and a `next` to pass as `?after=` if there are more. A write may have an `Idempotency-Key`
