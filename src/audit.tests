@@ -4,9 +4,9 @@ import ./bookings { outcome, post_booking }
 import ./contacts { post_contact }
 import ./credentials { put_credential }
 import ./database { broken_rule }
-import ./main { move_clock_to, open_office, with_server }
+import ./main { move_clock_to, on_monday_at, open_office, with_server }
 import ./people { joined }
-import ./requests { local_period, opened, tuesday }
+import ./requests { local_period, monday, opened, tuesday }
 import ./roster { hired }
 import ./sessions { post_login }
 
@@ -212,5 +212,22 @@ test "no word of a review depends on the server's settings, the date or who stil
     }
 
     expect paths.map(path => al.get(path).body) == reviews
+  })
+}
+
+test "a review says when its booking was made, and when it or its request was canceled" {
+  with_server(() => {
+    office = open_office()
+    (sam, ann) = (office.scheduler, hired(office, "ann", :certified))
+    on_monday_at("08:00")
+    id = opened(sam, [monday()])
+    booking_id = post_booking(sam, id, ann).int_at("id")
+
+    on_monday_at("09:00")
+    path: Text = each("/bookings/{booking_id}/cancel", "/requests/{id}/cancel")
+    expect sam.post(path, "").status() == 204
+    review = sam.get("/bookings/{booking_id}")
+    expect review.text_at("booked_at").starts_with("2027-03-01T14:00:00.")
+    expect review.text_at("canceled_at").starts_with("2027-03-01T15:00:00.")
   })
 }

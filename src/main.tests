@@ -30,3 +30,6 @@ pub fn open_office() -> Office {
 pub fn move_clock_to(moment: Str) {
   move_clock((time.parse(moment) else panic("that's a time")) - Clock.now())
 }
+
+// Takes a time on the office's clock, such as "08:00".
+pub fn on_monday_at(clock: Str) { move_clock_to("2027-03-01T{clock}:00-06:00") }

@@ -8,6 +8,10 @@ with scenarios
 // Takes times on the office's clock in winter, such as "2027-03-02T10:00".
 pub fn local_period(start: Str, end: Str) -> Period { period("{start}:00-06:00", "{end}:00-06:00") }
 
+pub fn monday(from: Str = "10:00", until: Str = "11:00") -> Period {
+  local_period("2027-03-01T{from}", "2027-03-01T{until}")
+}
+
 pub fn tuesday(from: Str = "10:00", until: Str = "12:00") -> Period {
   local_period("2027-03-02T{from}", "2027-03-02T{until}")
 }
