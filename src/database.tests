@@ -96,6 +96,37 @@ test "a request, a call or a booking can't be given an earlier date" {
   })
 }
 
+test "a cancellation can't be given another time, in a row that's changed or one that's added" {
+  with_server(() => {
+    office = open_office()
+    (ann, id) = (hired(office, "ann", :certified), opened(office.scheduler))
+    expect post_booking(office.scheduler, id, ann).status() == 201
+    other = opened(office.scheduler, [tuesday("14:00", "15:00")])
+    age = each(1us, -1us, 0s)
+    broken = [
+      broken_rule("update booking set canceled_by = booked_by, canceled_at = now() - {age}"),
+      broken_rule("""
+        update request set canceled_by = opened_by, canceled_at = now() - {age} where id = {id}
+        """),
+      broken_rule("""
+        insert into booking (request_id, interpreter_id, tier, expires_on, booked_by, canceled_by, canceled_at)
+        values ({other}, {ann.id}, 'certified', '2030-01-01', {ann.id}, {ann.id}, now() - {age})
+        """),
+      broken_rule("""
+        insert into request (language, place, starts_at, ends_at, days, opened_by, canceled_by, canceled_at)
+        select language, place, starts_at, ends_at, days, opened_by, opened_by, now() - {age} from request
+        """),
+    ]
+
+    expect broken.filter_map(rule => rule).join(" ")
+      == if age == 0s {
+        ""
+      } else {
+        "booking_is_canceled_now request_is_canceled_now new_booking_is_canceled_now new_request_is_canceled_now"
+      }
+  })
+}
+
 test "nobody is added to a booking's reasons later, and nobody in it is renamed" {
   with_server(() => {
     office = open_office()
