@@ -114,12 +114,12 @@ someone else's data, which is tested by playing one scene with that data and wit
 - A new booking is for a request that isn't canceled, on a credential that lasts through its days. It
   lists each holder of a higher credential, and a refusal that it cites is theirs, for that request.
 - Requests, their periods, logged calls, bookings and their reasons can't be edited or deleted, except
-  that a request or a booking can be canceled. No period or reason can be added later, and the time
-  at which a request was opened, a call logged or a booking made can't be backdated. An interpreter
-  who's named in a booking can't be renamed.
+  that a request or a booking can be canceled. No period or reason can be added later. The time at
+  which a call was logged, or a request or a booking made or canceled, is the database's own.
+  An interpreter who's named in a booking can't be renamed.
 
 Those rules don't bind someone who can alter the tables. Nor do they cover the staff's addresses in a
-review, which no route changes, or the time that's given for a cancellation.
+review, which no route changes.
 
 **Only tested:**
 - Loading the records, saving a booking and showing it, the list by tier, and the list of bookings at

@@ -260,5 +260,26 @@ pub Migrations is db.Schema {
               <> (new.request_id, passed_over.interpreter_id, 'refused'))
         """,
     ),
+    // A cancellation's time has to be true, even in a row that's added as canceled.
+    db_rules.on_update(
+      "booking_is_canceled_now",
+      "booking",
+      "new.canceled_at is null or new.canceled_at = now()",
+    ),
+    db_rules.on_update(
+      "request_is_canceled_now",
+      "request",
+      "new.canceled_at is null or new.canceled_at = now()",
+    ),
+    db_rules.on_insert(
+      "new_booking_is_canceled_now",
+      "booking",
+      "new.canceled_at is null or new.canceled_at = now()",
+    ),
+    db_rules.on_insert(
+      "new_request_is_canceled_now",
+      "request",
+      "new.canceled_at is null or new.canceled_at = now()",
+    ),
   ]
 }
