@@ -5,9 +5,9 @@ import ./availability { put_daily_hours, put_margin }
 import ./contacts { post_contact }
 import ./credentials { put_credential }
 import ./database { broken_rule }
-import ./main { move_clock_to, open_office, with_server }
+import ./main { move_clock_to, on_monday_at, open_office, with_server }
 import ./people { Person, joined }
-import ./requests { local_period, opened, post_request, tuesday }
+import ./requests { local_period, monday, opened, post_request, tuesday }
 import ./roster { available, hired }
 
 with scenarios
@@ -160,6 +160,51 @@ test "canceling a booking reopens its request, and canceling a request closes it
     expect sam.get("/requests/{second}").text_at("status") == "canceled"
     expect outcome(sam, second, ann) == "not_open"
     expect outcome(sam, first, ann) == "certified"
+  })
+}
+
+test "work that was done keeps its margin when its request is canceled" {
+  with_server(() => {
+    office = open_office()
+    (sam, ann) = (office.scheduler, hired(office, "ann", :certified))
+    _ = put_margin(ann, 30)
+    on_monday_at("08:00")
+    hearing = opened(sam, [monday("09:00", "17:00")])
+    expect outcome(sam, hearing, ann) == "certified"
+
+    // A call takes a moment, and this one has to be over by 12:00.
+    move_clock_to("2027-03-01T11:59:59-06:00")
+    expect sam.post("/requests/{hearing}/cancel", "").status() == 204
+    expect ann.client.get("/me/bookings").json_at("items") == "[]"
+
+    too_soon = opened(sam, [monday("12:29", "14:00")])
+    expect available(sam, too_soon) == "//"
+    expect outcome(sam, too_soon, ann) == "already_booked"
+
+    in_time = opened(sam, [monday("12:30", "14:00")])
+    expect available(sam, in_time) == "ann//"
+    expect outcome(sam, in_time, ann) == "certified"
+    expect put_margin(ann, 31).text_at("code") == "bookings_too_close"
+  })
+}
+
+test "a canceled booking holds no time if it hadn't begun, and none against its own request" {
+  with_server(() => {
+    office = open_office()
+    (sam, ann) = (office.scheduler, hired(office, "ann", :certified))
+    _ = put_margin(ann, 30)
+    on_monday_at("08:00")
+    first = post_booking(sam, opened(sam, [monday("09:00", "17:00")]), ann).int_at("id")
+
+    on_monday_at("08:55")
+    expect sam.post("/bookings/{first}/cancel", "").status() == 204
+    id = opened(sam, [monday("09:00", "10:00")])
+    second = post_booking(sam, id, ann)
+    expect second.status() == 201
+
+    on_monday_at("09:30")
+    expect sam.post("/bookings/{second.int_at("id")}/cancel", "").status() == 204
+    expect outcome(sam, id, ann) == "certified"
   })
 }
 
