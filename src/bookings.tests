@@ -144,6 +144,24 @@ test "the database itself refuses a double booking" {
   })
 }
 
+test "the database itself keeps the margin from work that was done, and from no other canceled time" {
+  with_server(() => {
+    office = open_office()
+    (sam, ann) = (office.scheduler, hired(office, "ann", :certified))
+    _ = put_margin(ann, 30)
+    hearing = opened(sam, [monday("10:00", "13:00"), monday("15:00", "16:00")])
+    booking_id = post_booking(sam, hearing, ann).int_at("id")
+    move_clock_to("2027-03-01T11:59:59-06:00")
+    _ = sam.post("/bookings/{booking_id}/cancel", "")
+
+    rule = "booking_leaves_margin_from_work"
+    expect rule_against_booking(opened(sam, [monday("12:29", "14:00")]), ann) == rule
+    expect rule_against_booking(opened(sam, [monday("09:00", "09:31"), tuesday()]), ann) == rule
+    around = opened(sam, [monday("09:00", "09:30"), monday("12:30", "16:00")])
+    expect rule_against_booking(each(around, hearing), ann) is none
+  })
+}
+
 test "canceling a booking reopens its request, and canceling a request closes it for good" {
   with_server(() => {
     office = open_office()

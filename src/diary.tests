@@ -1,0 +1,140 @@
+// Plays one Monday on the server and on a plain model, which shares no code with it. Unlike in
+// model.tests, the clock moves, so bookings are made and canceled before, during and after the
+// work.
+import server/scenarios { TestClient }
+import ./availability { put_margin }
+import ./bookings { post_booking }
+import ./main { on_monday_at, open_office, with_server }
+import ./requests { monday, opened }
+import ./roster { available, hired }
+
+with scenarios
+
+// Times are in minutes from midnight. Periods and margins go by half hours, and the clock stops
+// between those, so it doesn't matter that a call takes a moment.
+data Span { from: Int, until: Int }
+
+const wanted: List<List<Span>> = [
+  [Span { from: 540, until: 780 }],
+  [Span { from: 540, until: 600 }, Span { from: 720, until: 780 }],
+  [Span { from: 600, until: 630 }],
+  [Span { from: 660, until: 720 }],
+  [Span { from: 810, until: 840 }],
+]
+
+type Index = Int where 0 <= it <= 4
+type HalfHours = Int where 0 <= it <= 2
+
+// Staff try to book Ann, who's certified, and Bo, who's registered. Then time passes, a request's
+// booking is canceled, and Ann sets her margin.
+data Turn { for_ann: Index, for_bo: Index, wait: HalfHours, cancel: Index, margin: HalfHours }
+type Turns = List<Turn> where 3 <= it.size <= 6
+
+const ann = 0
+const bo = 1
+
+data Booking { id: Int, who: Int, request: Int, canceled_at: Int? = none }
+data Held { booking: Booking, span: Span }
+data Day { now: Int = 525, margins: List<Int> = [0, 0], bookings: List<Booking> = [] }
+
+// All of their live bookings, and what was over of the others when they were canceled.
+fn Day.held(self, who: Int) -> List<Held> {
+  @bookings.filter(booking => booking.who == who).flat_map(booking => {
+    wanted[booking.request]
+      .map(span => Span { ..span, until: min(span.until, booking.canceled_at else span.until) })
+      .filter(span => span.from < span.until)
+      .map(span => Held { booking, span })
+  })
+}
+
+// Returns the ids of their bookings that are in the way of a request, from some time on.
+fn Day.in_the_way(self, who: Int, request: Int, since: Int = 0) -> List<Int> {
+  margin = @margins[who]
+  @held(who)
+    .filter(
+      held => held.booking.request != request and wanted[request].any(span => {
+        span.until > since
+          and max(span.from, since) < held.span.until + margin
+          and held.span.from < span.until + margin
+      })
+    )
+    .map(held => held.booking.id)
+}
+
+fn Day.find_live(self, request: Int) -> Int? {
+  @bookings.find_where(booking => booking.request == request and booking.canceled_at is none)
+}
+
+// Returns the code of the refusal, or none if they may be booked.
+fn Day.denial(self, who: Int, request: Int) -> Str? {
+  if @find_live(request) is not none { return "not_open" }
+  if wanted[request].all(span => span.until < @now) { return "ended" }
+  if not @in_the_way(who, request).is_empty() { return "already_booked" }
+  if who == bo and @in_the_way(ann, request).is_empty() { return "higher_tier_available" }
+  if who == bo and @in_the_way(ann, request, @now).is_empty() { return "higher_tier_free_for_rest" }
+  none
+}
+
+// For each period that's still to start, she has to be able to come from wherever she was last.
+fn Day.fits_margin(self, margin: Int) -> Bool {
+  all_held = @held(ann)
+  all_held.filter(next => next.span.from > @now).all(next => {
+    earlier = all_held.filter(held => held.span.until <= next.span.from)
+    last = earlier.max_by(held => held.span.until) else return true
+    last.booking.request == next.booking.request or last.span.until + margin <= next.span.from
+  })
+}
+
+fn Day.listing(self, request: Int) -> Text {
+  name_of = ["ann", "bo"]
+  tiers = [ann, bo].map(who => if @in_the_way(who, request).is_empty() { name_of[who] } else { "" })
+  "{tiers.join("/")}/"
+}
+
+fn clock(minutes: Int) -> Text { "{(minutes / 60).zero_pad(2)}:{(minutes % 60).zero_pad(2)}" }
+
+fn play(turns: [Turn]) {
+  with_server(() => {
+    office = open_office()
+    sam = office.scheduler
+    people = [hired(office, "ann", :certified), hired(office, "bo", :registered)]
+    ids = wanted.map(spans => {
+      opened(sam, spans.map(span => monday(clock(span.from), clock(span.until))))
+    })
+
+    var day = Day {}
+    on_monday_at(clock(day.now))
+    for turn in turns {
+      for who, request in [turn.for_ann, turn.for_bo] {
+        reply = post_booking(sam, ids[request], people[who])
+        if day.denial(who, request) is some(code) {
+          expect reply.text_at("code") == code
+        } else {
+          expect reply.status() == 201
+          day.bookings.push(Booking { id: reply.int_at("id"), who, request })
+        }
+      }
+
+      if turn.wait > 0 {
+        day.now += 30 * turn.wait
+        on_monday_at(clock(day.now))
+      }
+
+      if day.find_live(turn.cancel) is some(at) {
+        expect sam.post("/bookings/{day.bookings[at].id}/cancel", "").status() == 204
+        day.bookings[at].canceled_at = day.now
+      }
+
+      fits = day.fits_margin(30 * turn.margin)
+      expect put_margin(people[ann], 30 * turn.margin).status() == if fits { 204 } else { 409 }
+      if fits { day.margins[ann] = 30 * turn.margin }
+
+      for request, id in ids { expect available(sam, id) == day.listing(request) }
+    }
+  })
+}
+
+test "the server agrees with a plain model of a day that passes" (turns: Turns) {
+  set_time_limit(5m)
+  play(turns)
+}
