@@ -6,9 +6,6 @@
 - **Should the auditor be told which booking kept someone busy?** Here only `already_booked`. So a
   scheduler can book the certified interpreter for a dummy request, book a lower tier with no calls,
   and cancel the dummy. That only shows by searching the canceled bookings.
-- **Should work that's been done survive a cancellation?** Here a booking is canceled whole, even
-  once it's over. If a trial settles at noon, its interpreter can be booked elsewhere from noon,
-  with no travel margin.
 - **How is an admin removed?** Nobody can disable the first admin, not even one who's added with a new
   `ADMIN_EMAIL`.
 
@@ -17,6 +14,7 @@
    request hasn't refused it.
 2. Nobody counts at a tier whose credential runs out before the assignment's last day.
 3. No interpreter is booked in two places at once, or without their travel margin between the two.
+   No new booking takes that margin from time that they worked, even if it was later canceled.
 4. An interpreter sees and changes only their own availability and credentials.
 5. What an auditor reads about a booking is what was true when it was made, and nobody can change it.
 6. An interpreter is reminded by mail before a credential lapses.
@@ -34,7 +32,7 @@
 - The margin is 0 at first and at most 24 hours. It applies between any two requests, even at one
   place, and not between one request's periods. It counts once: with 30 minutes, one assignment may
   end at 10:00 and the next start at 10:30. It can't be raised past the gap before a booking that's
-  still to start.
+  still to start, and can always be lowered.
 - A live booking that hasn't ended is at risk while its interpreter has lost the credential, has
   blocked one of its days or is disabled. It stands until staff cancel it, and nobody is mailed.
 - Changing weekly hours doesn't affect a booking that's already made.
@@ -45,6 +43,9 @@
 - Calls can be logged after a request is booked or canceled, and don't alter the booking's reasons.
 - Canceling a booking reopens its request, with its refusals. Canceling a request is final, and
   cancels its booking.
+- The part of a canceled booking's periods that lies before the instant of its cancellation still
+  counts as booked time for every other request. The rest is free at once. A booking that's already
+  closer to such time than the margin stands. `GET /me/bookings` omits canceled bookings.
 - `lower_tier` lists every booking below certified, including canceled ones.
 - Reminders are queued at 07:00, when 60, 30 and 7 days are left. After missed days, or for a date
   that's entered late, one goes at the next 07:00. A new date starts them again. Disabled accounts

@@ -104,13 +104,14 @@ A proof can't see what a SQL statement returns or saves, so each of these stops 
 **Proved or checked by the compiler, about who reaches what:** an interpreter's role never counts as
 staff, and the routes for requests, calls, bookings, audits and managing accounts are all for staff.
 Only staff and the reminders get a table of everyone's availability or credentials. An interpreter's
-routes get the languages, tables that the library limits to the caller's rows, and the list of their
-own bookings, whose filter is only tested. This trusts the library's sign-in and limits, and the
+routes get the languages, tables that the library limits to the caller's rows, and their own
+bookings and booked time, whose filters are only tested. This trusts the library's sign-in and limits, and the
 owner's column that src/access.stet names for each table. It isn't a proof that no reply depends on
 someone else's data, which is tested by playing one scene with that data and without it.
 
 **Checked by the database at each commit,** whichever route or copy of the server writes:
-- A request has at most one live booking, and a new booking leaves the interpreter's margin.
+- A request has at most one live booking, and a new booking leaves the interpreter's margin from
+  their live bookings, and from what was over of any other request's when it was canceled.
 - A new booking is for a request that isn't canceled, on a credential that lasts through its days. It
   lists each holder of a higher credential, and a refusal that it cites is theirs, for that request.
 - Requests, their periods, logged calls, bookings and their reasons can't be edited or deleted, except
@@ -122,8 +123,8 @@ Those rules don't bind someone who can alter the tables. Nor do they cover the s
 review, which no route changes.
 
 **Only tested:**
-- Loading the records, saving a booking and showing it, the list by tier, and the list of bookings at
-  risk. A plain model checks all of these too.
+- Loading the records, with the worked part of each canceled booking, saving a booking and showing it,
+  the list by tier, and the list of bookings at risk. Plain models check all of these too.
 - Races. A booking is raced against another, a larger margin, a cancellation, a revoked credential and
   a refusal that's taken back, with the second call starting at each of the first's round trips to the
   database. That isn't every possible order.

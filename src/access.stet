@@ -238,6 +238,32 @@ pub fn own_booked_periods(me: Interpreter) -> sql.Rows<BookedPeriod> {
     """
 }
 
+pub data BookedTime is Row {
+  interpreter_id: Text,
+  request_id: Int,
+  starts_at: Moment,
+  ends_at: Moment,
+}
+
+// The periods that count as booked, and end after `since`. A canceled booking keeps the part that
+// lay before its cancellation, since that was worked.
+fn all_booked_time(since: Moment) -> sql.Rows<BookedTime> {
+  """
+    select interpreter_id, booking.request_id, starts_at, least(ends_at, canceled_at) as ends_at
+    from {Bookings.rows()}
+    join {Periods.rows()} on period.request_id = booking.request_id
+    where period.ends_at > {since} and (canceled_at is null or canceled_at > greatest(starts_at, {since}))
+    """
+}
+
+pub fn booked_time(_staff: Staff<Text>, since: Moment) -> sql.Rows<BookedTime> {
+  all_booked_time(since)
+}
+
+pub fn own_booked_time(me: Interpreter, since: Moment) -> sql.Rows<BookedTime> {
+  all_booked_time(since).where("interpreter_id = {me.caller.id}")
+}
+
 pub type PassedOver {}
 PassedOver is tables.Shared { name = "passed_over" }
 

@@ -53,11 +53,14 @@ data Margin is Json { travel_minutes: TravelMinutes }
 fn set_travel_margin(me: Interpreter, edit tx: Tx, margin: Margin) {
   now = Clock.now()
   visits = tx.all<Visit>("""
-    select request_id, starts_at, ends_at from {access.own_booked_periods(me)} booked
-    where ends_at > {now - 1m * margin.travel_minutes} order by starts_at
+    select request_id, starts_at, ends_at
+    from {access.own_booked_time(me, now - 1m * margin.travel_minutes)} booked order by ends_at, starts_at
     """)
 
-  if not has_room_for(visits, margin.travel_minutes, now) {
+  // A booking from before worked time counted may already be too close, so a margin can always
+  // fall.
+  current = row.required(tx.one<Int>("select travel_minutes from {access.own_profile(me)}"))
+  if margin.travel_minutes > current and not has_room_for(visits, margin.travel_minutes, now) {
     fail error.conflict(
       "Two of your bookings are closer together than that.",
       code: "bookings_too_close",
@@ -69,10 +72,13 @@ fn set_travel_margin(me: Interpreter, edit tx: Tx, margin: Margin) {
 
 data Visit is Row { request_id: Int, period: Period }
 
-spec fn are_in_order(visits: [Visit]) -> Bool {
+// They're in the order that they end. Those that have begun may overlap, as when someone is booked
+// again for a request that they had worked some of.
+spec fn are_in_order(visits: [Visit], now: Moment) -> Bool {
   every first in 0..visits.size {
     every later in first + 1..visits.size {
-      visits[first].period.ends_at <= visits[later].period.starts_at
+      (a, b) = (visits[first].period, visits[later].period)
+      a.ends_at <= if a.starts_at <= now and b.starts_at <= now { b.ends_at } else { b.starts_at }
     }
   }
 }
@@ -90,10 +96,10 @@ spec fn leave_margins(visits: [Visit], travel_minutes: Int, now: Moment) -> Bool
   }
 }
 
-// Says whether each journey that's still to come has its margin. The visits are in order and don't
-// overlap, so only neighbors matter. One request's periods are all in the same place.
+// Says whether each journey that's still to come has its margin. The visits are in the order that
+// they end, so only neighbors matter. One request's periods are all in the same place.
 fn has_room_for(visits: [Visit], travel_minutes: TravelMinutes, now: Moment) -> Bool {
-  claim if result and are_in_order(visits) { leave_margins(visits, travel_minutes, now) }
+  claim if result and are_in_order(visits, now) { leave_margins(visits, travel_minutes, now) }
 
   // A margin is only refused over a journey that's still to come.
   claim result or any at in 1..visits.size {

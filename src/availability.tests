@@ -1,9 +1,9 @@
 import tasks
 import server/scenarios { Reply, move_clock }
 import ./bookings { outcome, post_booking }
-import ./main { open_office, with_server }
+import ./main { on_monday_at, open_office, with_server }
 import ./people { Person, joined }
-import ./requests { opened, tuesday }
+import ./requests { monday, opened, tuesday }
 import ./roster { hired }
 import ./sessions { signed_in }
 
@@ -107,6 +107,21 @@ test "a margin can't grow past the gap between two bookings that are still to co
     expect put_margin(ann, 61).status() == 409
     move_clock(1h)
     expect put_margin(ann, 61).status() == 204
+  })
+}
+
+test "a margin runs from the end of a booking that was canceled partway and made again" {
+  with_server(() => {
+    office = open_office()
+    (sam, ann) = (office.scheduler, hired(office, "ann", :certified))
+    hearing = opened(sam, [monday("09:00", "10:00")])
+    booking_id = post_booking(sam, hearing, ann).int_at("id")
+    expect outcome(sam, opened(sam, [monday("10:30", "11:00")]), ann) == "certified"
+
+    on_monday_at("09:10")
+    _ = sam.post("/bookings/{booking_id}/cancel", "")
+    expect outcome(sam, hearing, ann) == "certified"
+    expect put_margin(ann, 31).status() == 409 and put_margin(ann, 30).status() == 204
   })
 }
 

@@ -352,7 +352,10 @@ test "a higher tier has to be asked just when they could take all the time that'
   with_server(() => {
     office = open_office()
     sam = office.scheduler
-    (ann, bo) = (hired(office, "ann", :certified), hired(office, "bo", :screened))
+    ann = hired(office, "ann", :certified)
+
+    // Each keeps to one request, since a canceled booking still holds the time that has gone by.
+    (bo, cy) = (hired(office, "bo", :screened), hired(office, "cy", :screened))
     free_from = hinder(sam, ann, each(Hindrance.all))
     periods = [tuesday(), local_period("2027-03-03T10:00", "2027-03-03T16:00")]
     (unasked, refused) = (opened(sam, periods), opened(sam, periods))
@@ -363,8 +366,8 @@ test "a higher tier has to be asked just when they could take all the time that'
         now: Text = "{day}T{clock}"
         move_clock_to("{now}:00-06:00")
         is_free = free_from is some(start) and start <= now
-        for id in [unasked, refused] {
-          reply = post_booking(sam, id, bo)
+        for (id, person) in [(unasked, bo), (refused, cy)] {
+          reply = post_booking(sam, id, person)
           expect reply.status() == if is_free and id == unasked { 409 } else { 201 }
           if reply.status() == 201 { _ = sam.post("/bookings/{reply.int_at("id")}/cancel", "") }
         }

@@ -38,7 +38,7 @@ pub data Candidate {
   hours: List<Window> = [],
   blocked_dates: Set<Date> = Set(),
   travel_minutes: TravelMinutes = 0,
-  booked: List<Period> = [],     // for other requests
+  booked: List<Period> = [],     // for other requests, or worked before a cancellation
   contacts: List<Contact> = [],  // for this request, oldest first
 }
 

@@ -281,5 +281,20 @@ pub Migrations is db.Schema {
       "request",
       "new.canceled_at is null or new.canceled_at = now()",
     ),
+    db_rules.on_insert(
+      "booking_leaves_margin_from_work",
+      "booking",
+      """
+        not exists (
+          select 1 from booking other
+          join interpreter on interpreter.id = other.interpreter_id
+          join period worked on worked.request_id = other.request_id
+          join period wanted on wanted.request_id = new.request_id
+          where other.interpreter_id = new.interpreter_id
+            and other.request_id <> new.request_id and worked.starts_at < other.canceled_at
+            and greatest(wanted.starts_at, worked.starts_at) - least(wanted.ends_at, worked.ends_at, other.canceled_at)
+              < interpreter.travel_minutes * interval '1 minute')
+        """,
+    ),
   ]
 }

@@ -39,7 +39,7 @@ claim never uses owned.Whole.shared except [reminders.queue_daily, reminders.sen
 claim never uses http.owner_for
 
 // The office's tables are only reached by routes that are claimed to be for staff, and by an
-// interpreter's list of their own bookings.
+// interpreter's own bookings.
 claim never uses tables.Shared.rows except [
   requests.add_routes,
   roster.add_routes,
@@ -47,6 +47,7 @@ claim never uses tables.Shared.rows except [
   bookings.add_routes,
   audit.add_routes,
   access.own_booked_periods,
+  access.own_booked_time,
 ]
 
 // Every booking goes through `book`, whose claim ties it to an approval.

@@ -1,5 +1,6 @@
 // Scenes run the real server beside an empty database, on a simulated network and clock. The clock
 // starts on Monday 2027-03-01, just after 09:00 UTC, which is 03:00 at the office.
+import sql
 import time
 import server/db { Schema }
 import server/scenarios { TestClient, move_clock }
@@ -7,7 +8,10 @@ import server/test_db
 import ./people { joined }
 import ./sessions { signed_in }
 
-pub fn with_server(scene: fn()) {
+pub fn with_server(scene: fn()) { with_server_on(database.Migrations.steps, [], scene) }
+
+// Starts it on a database that has had just these migrations, and then these writes.
+pub fn with_server_on(steps: [db.Step], inserts: [Sql], scene: fn()) {
   settings: [Str] = [
     "ADMIN_EMAIL=admin@example.com",
     "ADMIN_PASSWORD=first password",
@@ -15,7 +19,7 @@ pub fn with_server(scene: fn()) {
     "MAIL_FROM=portal@example.com",
     "TIME_ZONE=America/Chicago",
   ]
-  test_db.run(main, database.Migrations.steps, settings: settings, scene)
+  test_db.run(main, steps, settings: settings, inserts: inserts, scene)
 }
 
 pub data Office { admin: TestClient, scheduler: TestClient }

@@ -92,11 +92,9 @@ pub fn load(
 
   reach = candidate.reach_of(assignment)
   booked = tx.all<BookedRow>("""
-    select interpreter_id, starts_at, ends_at from {access.bookings(staff)}
-    join {access.periods(staff)} on period.request_id = booking.request_id
+    select interpreter_id, starts_at, ends_at from {access.booked_time(staff, reach.starts_at)} booked
     where interpreter_id in (select id from {ids} holder)
-      and canceled_at is null and booking.request_id <> {request.id}
-      and ends_at > {reach.starts_at} and starts_at < {reach.ends_at}
+      and request_id <> {request.id} and starts_at < {reach.ends_at}
     """)
 
   for found in booked {

@@ -1,0 +1,54 @@
+// Starts the server on rows that an earlier build could have saved, and this one would refuse to.
+import sql
+import server/db { Schema }
+import server/scenarios
+import ./availability { put_margin }
+import ./bookings { outcome }
+import ./database { Migrations }
+import ./main { on_monday_at, open_office, with_server_on }
+import ./people { joined }
+import ./requests { monday, opened }
+
+with scenarios
+
+// Ann's margin is 30. Her hearing was canceled at 12:00, and she was then booked for a request that
+// had one period during it, and another at 12:10. Her invitation is still open, so she can join.
+const old_rows: [Sql] = [
+  """
+    insert into st_member (id, name, login_name, role, stamp, login)
+      values ('ann', 'ann@example.com', 'ann@example.com', 10, 'unset$', 'invited');
+    insert into language values ('es', 'Spanish');
+    insert into interpreter values ('ann', 'ann', '', true, 30);
+    insert into credential values ('ann', 'es', 'certified', '2030-01-01');
+    insert into weekly_hours values ('ann', 'monday', 0, 1440);
+    insert into request (language, place, starts_at, ends_at, days, opened_by) values
+      ('es', 'Courtroom 4', '2027-03-01 09:00-06', '2027-03-01 17:00-06', '\{2027-03-01}', 'ann'),
+      ('es', 'Ward 2', '2027-03-01 11:00-06', '2027-03-01 13:00-06', '\{2027-03-01}', 'ann');
+    insert into period values
+      (1, '2027-03-01 09:00-06', '2027-03-01 17:00-06'),
+      (2, '2027-03-01 11:00-06', '2027-03-01 11:55-06'),
+      (2, '2027-03-01 12:10-06', '2027-03-01 13:00-06');
+    insert into booking (request_id, interpreter_id, tier, expires_on, booked_by)
+      values (1, 'ann', 'certified', '2030-01-01', 'ann');
+    update booking set canceled_by = 'ann', canceled_at = '2027-03-01 12:00-06';
+    insert into booking (request_id, interpreter_id, tier, expires_on, booked_by)
+      values (2, 'ann', 'certified', '2030-01-01', 'ann')
+    """,
+]
+
+// These are the migrations before booking_is_canceled_now.
+fn with_old_rows(scene: fn()) { with_server_on(Migrations.steps[..37], old_rows, scene) }
+
+test "an old cancellation keeps its worked time, and a booking that's too close to it stands" {
+  with_old_rows(() => {
+    office = open_office()
+    (sam, ann) = (office.scheduler, joined(office.admin, "ann", :interpreter))
+    on_monday_at("12:05")
+    expect sam.get("/requests/2").text_at("status") == "booked"
+    expect outcome(sam, opened(sam, [monday("09:00", "10:00"), monday("15:00", "16:00")]), ann)
+      == "already_booked"
+
+    expect put_margin(ann, 31).text_at("code") == "bookings_too_close"
+    expect put_margin(ann, 30).status() == 204 and put_margin(ann, 20).status() == 204
+  })
+}
