@@ -1,11 +1,12 @@
 import server/scenarios { TestClient, move_clock, start }
-import ./availability { put_daily_hours }
+import ./availability { put_daily_hours, put_margin }
 import ./bookings { outcome, post_booking }
+import ./calendar { Period }
 import ./contacts { post_contact }
 import ./credentials { put_credential }
 import ./database { broken_rule }
 import ./main { move_clock_to, on_monday_at, open_office, with_server }
-import ./people { joined }
+import ./people { Person, joined }
 import ./requests { local_period, monday, opened, tuesday }
 import ./roster { hired }
 import ./sessions { post_login }
@@ -68,6 +69,61 @@ test "an auditor lists the lower-tier bookings, even canceled ones, and an inter
     expect lower.text_at("items.0.canceled_by") == "sam@example.com"
     expect bo.client.get("/bookings").status() == 403
     expect bo.client.get("/bookings/{booking_id}").status() == 403
+  })
+}
+
+// Returns the ids of the bookings that a query lists, from the newest.
+pub fn listed(client: TestClient, query: Str) -> List<Int> {
+  reply = client.get("/bookings?{query}")
+  List.filled_by(reply.int_at("items.size"), at => reply.int_at("items.{at}.id"))
+}
+
+fn booked(client: TestClient, person: Person, periods: [Period]) -> Int {
+  post_booking(client, opened(client, periods), person).int_at("id")
+}
+
+fn cancel(client: TestClient, booking_id: Int) {
+  expect client.post("/bookings/{booking_id}/cancel", "").status() == 204
+}
+
+test "an auditor sees which booking kept someone busy, and finds it once that's canceled" {
+  with_server(() => {
+    office = open_office()
+    sam = office.scheduler
+    (ann, bo) = (hired(office, "ann", :certified), hired(office, "bo", :registered))
+    dummy_request = opened(sam, [monday()])
+    dummy = post_booking(sam, dummy_request, ann).int_at("id")
+    real = booked(sam, bo, [monday()])
+
+    review = sam.get("/bookings/{real}")
+    expect review.text_at("passed_over.0.reason") == "already_booked"
+    expect review.int_at("passed_over.0.busy_with") == dummy
+    expect listed(sam, "busy_canceled=true") == []
+
+    expect sam.post("/requests/{dummy_request}/cancel", "").status() == 204
+    expect sam.get("/bookings/{real}").body == review.body
+    expect listed(sam, "busy_canceled=true") == [real]
+    cancel(sam, real)
+    expect listed(sam, "busy_canceled=true") == [real]
+  })
+}
+
+test "of several bookings that are in the way, margin included, the one with the lowest id is named" {
+  with_server(() => {
+    office = open_office()
+    sam = office.scheduler
+    (ann, bo) = (hired(office, "ann", :certified), hired(office, "bo", :registered))
+    _ = put_margin(ann, 30)
+    clear = booked(sam, ann, [monday("12:00", "13:00")])
+    in_margin = booked(sam, ann, [monday("11:15", "11:30")])
+    overlapping = booked(sam, ann, [monday("09:00", "10:15")])
+    real = booked(sam, bo, [monday()])
+    expect sam.get("/bookings/{real}").int_at("passed_over.0.busy_with") == in_margin
+
+    for id in [clear, overlapping] { cancel(sam, id) }
+    expect listed(sam, "busy_canceled=true") == []
+    cancel(sam, in_margin)
+    expect listed(sam, "busy_canceled=true") == [real]
   })
 }
 
