@@ -1,9 +1,12 @@
 // Plays one Monday on the server and on a plain model, which shares no code with it. Unlike in
 // model.tests, the clock moves, so bookings are made and canceled before, during and after the
 // work.
+import json { Json }
 import server/scenarios { TestClient }
+import ./audit { listed }
 import ./availability { put_margin }
 import ./bookings { post_booking }
+import ./contacts { post_contact }
 import ./main { on_monday_at, open_office, with_server }
 import ./requests { monday, opened }
 import ./roster { available, hired }
@@ -25,17 +28,31 @@ const wanted: List<List<Span>> = [
 type Index = Int where 0 <= it <= 4
 type HalfHours = Int where 0 <= it <= 2
 
-// Staff try to book Ann, who's certified, and Bo, who's registered. Then time passes, a request's
-// booking is canceled, and Ann sets her margin.
-data Turn { for_ann: Index, for_bo: Index, wait: HalfHours, cancel: Index, margin: HalfHours }
+// Ann, who's certified, may refuse a request. Staff try to book her, and then Bo, who's registered.
+// Time passes, a request's booking is canceled, and Ann sets her margin.
+data Turn {
+  refuse: Index?,
+  for_ann: Index,
+  for_bo: Index,
+  wait: HalfHours,
+  cancel: Index,
+  margin: HalfHours,
+}
+
 type Turns = List<Turn> where 3 <= it.size <= 6
 
 const ann = 0
 const bo = 1
 
-data Booking { id: Int, who: Int, request: Int, canceled_at: Int? = none }
+data Booking { id: Int, who: Int, request: Int, busy_with: Int?, canceled_at: Int? = none }
 data Held { booking: Booking, span: Span }
-data Day { now: Int = 525, margins: List<Int> = [0, 0], bookings: List<Booking> = [] }
+
+data Day {
+  now: Int = 525,
+  margins: List<Int> = [0, 0],
+  refused: Set<Int> = Set(),  // by Ann
+  bookings: List<Booking> = [],
+}
 
 // All of their live bookings, and what was over of the others when they were canceled.
 fn Day.held(self, who: Int) -> List<Held> {
@@ -70,9 +87,26 @@ fn Day.denial(self, who: Int, request: Int) -> Str? {
   if @find_live(request) is not none { return "not_open" }
   if wanted[request].all(span => span.until < @now) { return "ended" }
   if not @in_the_way(who, request).is_empty() { return "already_booked" }
+  if @refused.has(request) {
+    return if who == ann { "has_refused" } else { none }
+  }
+
   if who == bo and @in_the_way(ann, request).is_empty() { return "higher_tier_available" }
   if who == bo and @in_the_way(ann, request, @now).is_empty() { return "higher_tier_free_for_rest" }
   none
+}
+
+// Returns the booking of Ann's that the auditor should be told of, if Bo is booked now.
+fn Day.busy_with(self, request: Int) -> Int? {
+  @in_the_way(ann, request, @now).min() else @in_the_way(ann, request).min()
+}
+
+fn Day.busy_canceled(self) -> List<Int> {
+  canceled = @bookings.filter(booking => booking.canceled_at is not none)
+  @bookings
+    .filter(booking => canceled.any(other => booking.busy_with == some(other.id)))
+    .map(booking => booking.id)
+    .reversed()
 }
 
 // For each period that's still to start, she has to be able to come from wherever she was last.
@@ -91,6 +125,8 @@ fn Day.listing(self, request: Int) -> Text {
   "{tiers.join("/")}/"
 }
 
+data Entry is Json { busy_with: Int? }
+
 fn clock(minutes: Int) -> Text { "{(minutes / 60).zero_pad(2)}:{(minutes % 60).zero_pad(2)}" }
 
 fn play(turns: [Turn]) {
@@ -105,13 +141,19 @@ fn play(turns: [Turn]) {
     var day = Day {}
     on_monday_at(clock(day.now))
     for turn in turns {
+      if turn.refuse is some(request) {
+        expect post_contact(sam, ids[request], people[ann].id, :refused).status() == 201
+        day.refused.add(request)
+      }
+
       for who, request in [turn.for_ann, turn.for_bo] {
         reply = post_booking(sam, ids[request], people[who])
         if day.denial(who, request) is some(code) {
           expect reply.text_at("code") == code
         } else {
           expect reply.status() == 201
-          day.bookings.push(Booking { id: reply.int_at("id"), who, request })
+          busy_with = if who == bo { day.busy_with(request) } else { none }
+          day.bookings.push(Booking { id: reply.int_at("id"), who, request, busy_with })
         }
       }
 
@@ -130,6 +172,13 @@ fn play(turns: [Turn]) {
       if fits { day.margins[ann] = 30 * turn.margin }
 
       for request, id in ids { expect available(sam, id) == day.listing(request) }
+      expect listed(sam, "busy_canceled=true") == day.busy_canceled()
+    }
+
+    for booking in day.bookings {
+      entries = json.decode<List<Entry>>(sam.get("/bookings/{booking.id}").json_at("passed_over"))
+      expect entries
+        == if booking.who == bo { [Entry { busy_with: booking.busy_with }] } else { [] }
     }
   })
 }
