@@ -3,9 +3,6 @@
 ## Open questions for the owner
 - **Is a booking at risk if its interpreter withdraws,** and that's logged as a refusal, or if they
   change their weekly hours? Here it isn't listed.
-- **Should the auditor be told which booking kept someone busy?** Here only `already_booked`. So a
-  scheduler can book the certified interpreter for a dummy request, book a lower tier with no calls,
-  and cancel the dummy. That only shows by searching the canceled bookings.
 - **How is an admin removed?** Nobody can disable the first admin, not even one who's added with a new
   `ADMIN_EMAIL`.
 
@@ -17,6 +14,7 @@
    No new booking takes that margin from time that they worked, even if it was later canceled.
 4. An interpreter sees and changes only their own availability and credentials.
 5. What an auditor reads about a booking is what was true when it was made, and nobody can change it.
+   The booking that they're told kept someone busy was that person's, and was in the way at the time.
 6. An interpreter is reminded by mail before a credential lapses.
 
 ## Other rules
@@ -47,6 +45,10 @@
   counts as booked time for every other request. The rest is free at once. A booking that's already
   closer to such time than the margin stands. `GET /me/bookings` omits canceled bookings.
 - `lower_tier` lists every booking below certified, including canceled ones.
+- Of several bookings that kept someone busy, `busy_with` prefers those in the way of the time still
+  to come, and then the lowest id. It may name one that was already canceled, for its worked part.
+  An entry that was saved before there was a `busy_with` has none.
+- `busy_canceled` lists each booking, canceled or not, with a `busy_with` booking that's now canceled.
 - Reminders are queued at 07:00, when 60, 30 and 7 days are left. After missed days, or for a date
   that's entered late, one goes at the next 07:00. A new date starts them again. Disabled accounts
   get none. One that's waiting for the relay is dropped if its credential is renewed or removed, or

@@ -64,8 +64,8 @@ header, so that a retry gets the first reply.
 | | `GET /me/credentials`, `PUT` or `DELETE /me/credentials/:language/:tier` | `expires_on`. A tier is `certified`, `registered` or `screened` |
 | Auditor | `GET /requests`, `GET /requests/:id` | `?status=` `open`, `booked` or `canceled` |
 | | `GET /requests/:id/available`, `GET /requests/:id/contacts` | |
-| | `GET /bookings` | `?lower_tier=true`, `?at_risk=true`, `?request_id=` |
-| | `GET /bookings/:id` | `passed_over` says why each holder of a higher credential wasn't used |
+| | `GET /bookings` | `?lower_tier=true`, `?at_risk=true`, `?busy_canceled=true`, `?request_id=` |
+| | `GET /bookings/:id` | `passed_over` says why each holder of a higher credential wasn't used. For `already_booked`, `busy_with` is the booking that was in the way |
 | Scheduler | `POST /requests` | `language`, `place`, and `periods`, each with `starts_at` and `ends_at` |
 | | `POST /requests/:id/contacts` | `interpreter_id`, `method` (`call` or `message`), `answer` (`accepted`, `refused` or `no_answer`), optional `note` |
 | | `POST /requests/:id/booking` | `interpreter_id`. A 409's `code` says why not, as in `higher_tier_available` |
@@ -91,6 +91,9 @@ A proof can't see what a SQL statement returns or saves, so each of these stops 
 - An approval lists, for the auditor, everyone who has a higher credential, even an expired one. Each
   entry's tier, expiry date and reason are true of that person, and a refusal that it cites is theirs
   and hadn't been taken back.
+- An entry names a booking just when its reason is `already_booked`. That booking is theirs, and is in
+  the way, margin included. Of several, it's the lowest id among those in the way of the time that's
+  left, or if none is, among them all.
 - A booking is only saved from an approval of the chosen interpreter, for an open request, against
   all the records that were loaded for that request.
 - The time that's searched for other bookings is wide enough for any margin.
@@ -114,6 +117,7 @@ someone else's data, which is tested by playing one scene with that data and wit
   their live bookings, and from what was over of any other request's when it was canceled.
 - A new booking is for a request that isn't canceled, on a credential that lasts through its days. It
   lists each holder of a higher credential, and a refusal that it cites is theirs, for that request.
+  Each who was busy has a `busy_with` booking that's theirs, and is in the way.
 - Requests, their periods, logged calls, bookings and their reasons can't be edited or deleted, except
   that a request or a booking can be canceled. No period or reason can be added later. The time at
   which a call was logged, or a request or a booking made or canceled, is the database's own.
@@ -124,7 +128,7 @@ review, which no route changes.
 
 **Only tested:**
 - Loading the records, with the worked part of each canceled booking, saving a booking and showing it,
-  the list by tier, and the list of bookings at risk. Plain models check all of these too.
+  the list by tier, and the lists for `at_risk` and `busy_canceled`. Plain models check these too.
 - Races. A booking is raced against another, a larger margin, a cancellation, a revoked credential and
   a refusal that's taken back, with the second call starting at each of the first's round trips to the
   database. That isn't every possible order.

@@ -239,6 +239,7 @@ pub fn own_booked_periods(me: Interpreter) -> sql.Rows<BookedPeriod> {
 }
 
 pub data BookedTime is Row {
+  booking_id: Int,
   interpreter_id: Text,
   request_id: Int,
   starts_at: Moment,
@@ -249,7 +250,8 @@ pub data BookedTime is Row {
 // lay before its cancellation, since that was worked.
 fn all_booked_time(since: Moment) -> sql.Rows<BookedTime> {
   """
-    select interpreter_id, booking.request_id, starts_at, least(ends_at, canceled_at) as ends_at
+    select booking.id as booking_id, interpreter_id, booking.request_id, starts_at,
+      least(ends_at, canceled_at) as ends_at
     from {Bookings.rows()}
     join {Periods.rows()} on period.request_id = booking.request_id
     where period.ends_at > {since} and (canceled_at is null or canceled_at > greatest(starts_at, {since}))

@@ -4,7 +4,8 @@ import sql { Row }
 import time { Date }
 import ./calendar { Assignment }
 import ./candidate {
-  Candidate, Credential, Obstacle, Tier, applies, has_refused, holds, is_available, refused_in,
+  Candidate, Credential, Obstacle, Tier, applies, has_refused, holds, is_available, is_busy_with,
+  refused_in,
 }
 
 pub type Denial =
@@ -31,6 +32,7 @@ pub data PassedOver is Row {
   expires_on: Date,
   reason: Reason,
   refusal_id: Int?,
+  busy_with: Int?,  // their booking that was in the way
 }
 
 // Only `approve` makes one, and a booking is saved from nothing else.
@@ -94,15 +96,27 @@ spec fn gives_true_reason(
   }
 }
 
+spec fn cites_booking(
+  entry: PassedOver,
+  other: Candidate,
+  assignment: Assignment,
+  rest: Assignment,
+) -> Bool {
+  (entry.busy_with is not none) == (entry.reason == :already_booked)
+    and if entry.busy_with is some(id) { is_busy_with(other, id, assignment, rest) }
+}
+
 spec fn is_true_of(
   entry: PassedOver,
   other: Candidate,
   booked: Tier,
   assignment: Assignment,
+  rest: Assignment,
 ) -> Bool {
   entry.interpreter_id == other.id
     and names_credential(entry, other, booked, assignment)
     and gives_true_reason(entry, other, booked, assignment)
+    and cites_booking(entry, other, assignment, rest)
 }
 
 // `everyone` has each interpreter with a credential in the request's language. `rest` is the part
@@ -162,7 +176,9 @@ pub fn approve(
   // All that the auditor is told is true.
   claim if succeeds {
     every entry in result.passed_over {
-      any other in everyone { is_true_of(entry, other, result.credential.tier, assignment) }
+      any other in everyone {
+        is_true_of(entry, other, result.credential.tier, assignment, rest)
+      }
     }
   }
 
@@ -178,7 +194,7 @@ pub fn approve(
       every taken in chosen.booked {
         every moment: Moment {
           not (wanted.starts_at <= moment < wanted.ends_at
-            and taken.starts_at <= moment < taken.ends_at)
+            and taken.period.starts_at <= moment < taken.period.ends_at)
         }
       }
     }
@@ -195,7 +211,7 @@ pub fn approve(
     fail Denial.higher_tier_free_for_rest
   }
 
-  passed_over = everyone.filter_map(other => explain(other, credential.tier, assignment))
+  passed_over = everyone.filter_map(other => explain(other, credential.tier, assignment, rest))
   Approval { interpreter_id: chosen.id, credential, passed_over }
 }
 
@@ -211,7 +227,7 @@ fn comes_first(other: Candidate, tier: Tier, assignment: Assignment) -> Bool {
 }
 
 // Returns none if they have no credential above `tier`, or nothing keeps them from being booked.
-fn explain(other: Candidate, tier: Tier, assignment: Assignment) -> PassedOver? {
+fn explain(other: Candidate, tier: Tier, assignment: Assignment, rest: Assignment) -> PassedOver? {
   claim if not comes_first(other, tier, assignment) {
     (result is not none) == any held in other.credentials { held.tier.rank > tier.rank }
   }
@@ -221,14 +237,15 @@ fn explain(other: Candidate, tier: Tier, assignment: Assignment) -> PassedOver? 
       == (counts_above(other, tier, assignment) and is_available(other, assignment))
   }
 
-  claim if result is some(entry) { is_true_of(entry, other, tier, assignment) }
+  claim if result is some(entry) { is_true_of(entry, other, tier, assignment, rest) }
 
   highest = try other.credentials.max_by(held => held.tier.rank)
   if highest.tier.rank <= tier.rank { return none }
 
   if other.credential_for(assignment) is some(best) and best.tier.rank > tier.rank {
     if other.obstacle(assignment) is some(obstacle) {
-      return entry_for(other, best, reason_for(obstacle))
+      busy_with = if obstacle == :already_booked { other.busy_with(assignment, rest) } else { none }
+      return entry_for(other, best, reason_for(obstacle), busy_with: busy_with)
     }
 
     refusal = try other.refusal()
@@ -243,6 +260,7 @@ fn entry_for(
   held: Credential,
   reason: Reason,
   refusal_id: Int? = none,
+  busy_with: Int? = none,
 ) -> PassedOver {
   PassedOver {
     interpreter_id: other.id,
@@ -250,6 +268,7 @@ fn entry_for(
     expires_on: held.expires_on,
     reason,
     refusal_id,
+    busy_with,
   }
 }
 

@@ -49,12 +49,17 @@ data Filter is http.Query {
   request_id: Int? = none,
   lower_tier: Bool = false,
   at_risk: Bool = false,
+  busy_canceled: Bool = false,
 }
 
 fn list_bookings(staff: Staff<Text>, filter: Filter, paging: owned.Wanted<100>) -> Page<Booking> {
   var rows = all_bookings(staff)
   if filter.request_id is some(id) { rows = rows.where("request_id = {id}") }
   if filter.lower_tier { rows = rows.where("tier <> {Tier.certified}") }
+  if filter.busy_canceled {
+    rows = rows.where("id in (select id from {busy_canceled(staff)} doubtful)")
+  }
+
   if filter.at_risk {
     rows = rows.where("id in (select id from {at_risk(staff)} risky)")
   }
@@ -63,6 +68,15 @@ fn list_bookings(staff: Staff<Text>, filter: Filter, paging: owned.Wanted<100>) 
 }
 
 data BookingId is Row { id: Int }
+
+// Those that passed someone over for a booking that's now canceled, and so may have been a dummy.
+fn busy_canceled(staff: Staff<Text>) -> sql.Rows<BookingId> {
+  """
+    select booking_id as id from {access.passed_over(staff)}
+    join {access.bookings(staff)} on booking.id = passed_over.busy_with
+    where booking.canceled_at is not null
+    """
+}
 
 // An interpreter may always record the truth, such as a credential that was revoked, and their
 // bookings stand. These are the ones still to finish that staff should look at again.
@@ -92,6 +106,7 @@ data Explanation is Json {
   expires_on: Date,
   reason: Reason,
   refusal: contacts.Entry?,
+  busy_with: Int?,
 }
 
 data Review is Json {
@@ -104,7 +119,7 @@ data Review is Json {
 fn review_booking(staff: Staff<Text>, edit tx: Tx, id: Int) -> Review {
   booking = error.found(tx.find<Booking>(all_bookings(staff), id))
   rows = tx.all<NamedRow>("""
-    select interpreter_id, tier, expires_on, reason, refusal_id, name
+    select interpreter_id, tier, expires_on, reason, refusal_id, busy_with, name
     from {access.passed_over(staff)}
     join {access.interpreters(staff)} on interpreter.id = passed_over.interpreter_id
     where booking_id = {id} order by name, interpreter_id
@@ -122,6 +137,7 @@ fn review_booking(staff: Staff<Text>, edit tx: Tx, id: Int) -> Review {
     expires_on: found.entry.expires_on,
     reason: found.entry.reason,
     refusal: refusals.get(found.entry.interpreter_id),
+    busy_with: found.entry.busy_with,
   })
 
   request = requests.show_request(staff, edit tx, booking.request_id)

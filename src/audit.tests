@@ -78,11 +78,11 @@ pub fn listed(client: TestClient, query: Str) -> List<Int> {
   List.filled_by(reply.int_at("items.size"), at => reply.int_at("items.{at}.id"))
 }
 
-fn booked(client: TestClient, person: Person, periods: [Period]) -> Int {
+pub fn booked(client: TestClient, person: Person, periods: [Period]) -> Int {
   post_booking(client, opened(client, periods), person).int_at("id")
 }
 
-fn cancel(client: TestClient, booking_id: Int) {
+pub fn cancel(client: TestClient, booking_id: Int) {
   expect client.post("/bookings/{booking_id}/cancel", "").status() == 204
 }
 
@@ -124,6 +124,47 @@ test "of several bookings that are in the way, margin included, the one with the
     expect listed(sam, "busy_canceled=true") == []
     cancel(sam, in_margin)
     expect listed(sam, "busy_canceled=true") == [real]
+  })
+}
+
+test "a booking that's in the way of the time still to come is named before an older one" {
+  with_server(() => {
+    office = open_office()
+    sam = office.scheduler
+    (ann, bo) = (hired(office, "ann", :certified), hired(office, "bo", :registered))
+    (over, ahead) = (booked(sam, ann, [monday()]), booked(sam, ann, [monday("14:00", "15:00")]))
+    id = opened(sam, [monday("10:00", "16:00")])
+    _ = post_contact(sam, id, ann.id, :refused)
+
+    for (clock, named) in [("10:59", over), ("11:00", ahead), ("14:59", ahead), ("15:00", over)] {
+      on_monday_at(clock)
+      booking_id = post_booking(sam, id, bo).int_at("id")
+      expect sam.get("/bookings/{booking_id}").int_at("passed_over.0.busy_with") == named
+      cancel(sam, booking_id)
+    }
+  })
+}
+
+test "the list of canceled obstacles has each booking once, pages, and combines with other filters" {
+  with_server(() => {
+    office = open_office()
+    sam = office.scheduler
+    certified = [hired(office, "ann", :certified), hired(office, "cy", :certified)]
+    bo = hired(office, "bo", :registered)
+    dummies = certified.map(person => booked(sam, person, [monday(), tuesday()]))
+    (first, second) = (booked(sam, bo, [monday()]), booked(sam, bo, [tuesday()]))
+    for id in dummies { cancel(sam, id) }
+
+    expect listed(sam, "busy_canceled=true&lower_tier=true") == [second, first]
+    expect listed(sam, "busy_canceled=true&limit=1") == [second]
+    next = sam.get("/bookings?busy_canceled=true&limit=1").text_at("next")
+    expect listed(sam, "busy_canceled=true&limit=1&after={next}") == [first]
+    request_id = sam.get("/bookings/{first}").int_at("request_id")
+    expect listed(sam, "busy_canceled=true&request_id={request_id}") == [first]
+
+    _ = bo.client.put("/me/blocked_dates/2027-03-02", "")
+    expect listed(sam, "busy_canceled=true&at_risk=true") == [second]
+    expect listed(sam, "busy_canceled=false").size == 4
   })
 }
 

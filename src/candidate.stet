@@ -30,6 +30,9 @@ pub Answer is Row
 // One call or message about a request.
 pub data Contact is Row { id: Int, answer: Answer }
 
+// A period of one of their bookings. If that was canceled, it's just the part that was worked.
+pub data Taken is Row { booking_id: Int, period: Period }
+
 // What's known about an interpreter, as it bears on one request.
 pub data Candidate {
   id: Text,
@@ -38,7 +41,7 @@ pub data Candidate {
   hours: List<Window> = [],
   blocked_dates: Set<Date> = Set(),
   travel_minutes: TravelMinutes = 0,
-  booked: List<Period> = [],     // for other requests, or worked before a cancellation
+  booked: List<Taken> = [],      // for other requests
   contacts: List<Contact> = [],  // for this request, oldest first
 }
 
@@ -74,7 +77,9 @@ pub spec fn is_available(candidate: Candidate, assignment: Assignment) -> Bool {
       calendar.works_throughout(candidate.hours, stretch)
     })
     and (every wanted in assignment.periods {
-      every taken in candidate.booked { leaves_margin(wanted, taken, candidate.travel_minutes) }
+      every taken in candidate.booked {
+        leaves_margin(wanted, taken.period, candidate.travel_minutes)
+      }
     })
 }
 
@@ -92,8 +97,39 @@ pub spec fn applies(obstacle: Obstacle, candidate: Candidate, assignment: Assign
       not calendar.works_throughout(candidate.hours, stretch)
     }
     :already_booked => any wanted in assignment.periods {
-      any taken in candidate.booked { not leaves_margin(wanted, taken, candidate.travel_minutes) }
+      any taken in candidate.booked {
+        not leaves_margin(wanted, taken.period, candidate.travel_minutes)
+      }
     }
+  }
+}
+
+pub spec fn is_in_way(taken: Taken, candidate: Candidate, assignment: Assignment) -> Bool {
+  any wanted in assignment.periods {
+    not leaves_margin(wanted, taken.period, candidate.travel_minutes)
+  }
+}
+
+// The booking with this id is theirs, and is in the way of the assignment. Of several that are, one
+// that's in the way of `rest` comes first, and then the lowest id.
+pub spec fn is_busy_with(
+  candidate: Candidate,
+  booking_id: Int,
+  assignment: Assignment,
+  rest: Assignment,
+) -> Bool {
+  any named in candidate.booked {
+    named.booking_id == booking_id
+      and is_in_way(named, candidate, assignment)
+      and every other in candidate.booked {
+        if is_in_way(other, candidate, assignment) {
+          if is_in_way(other, candidate, rest) == is_in_way(named, candidate, rest) {
+            booking_id <= other.booking_id
+          } else {
+            is_in_way(named, candidate, rest)
+          }
+        }
+      }
   }
 }
 
@@ -146,11 +182,26 @@ pub fn Candidate.obstacle(self, assignment: Assignment) -> Obstacle? {
     return :outside_hours
   }
 
-  if assignment.periods.any(wanted => @booked.any(taken => clash(wanted, taken, @travel_minutes))) {
-    return :already_booked
-  }
+  if @booked.any(taken => @is_kept_by(taken, assignment)) { return :already_booked }
 
   none
+}
+
+// Returns the id of the booking that keeps them from an assignment. `rest` is what's still to come.
+pub fn Candidate.busy_with(self, assignment: Assignment, rest: Assignment) -> Int? {
+  claim (result is not none) == applies(:already_booked, self, assignment)
+  claim if result is some(id) { is_busy_with(self, id, assignment, rest) }
+
+  in_way = @booked.filter(taken => @is_kept_by(taken, assignment))
+  ahead = in_way.filter(taken => @is_kept_by(taken, rest))
+  first = if ahead.is_empty() { in_way } else { ahead }
+  first.min_by(taken => taken.booking_id)?.booking_id
+}
+
+fn Candidate.is_kept_by(self, taken: Taken, assignment: Assignment) -> Bool {
+  claim result == is_in_way(taken, self, assignment)
+
+  assignment.periods.any(wanted => clash(wanted, taken.period, @travel_minutes))
 }
 
 // Says whether two periods overlap, or are too close to travel from one to the other.

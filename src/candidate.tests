@@ -42,7 +42,8 @@ test "each obstacle is named" {
   expect Candidate { ..ann, blocked_dates: Set.of([date("2027-03-03")]) }.obstacle(trial())
     == :date_blocked
   expect Candidate { ..ann, hours: [] }.obstacle(trial()) == :outside_hours
-  expect Candidate { ..ann, booked: [trial().periods[1]] }.obstacle(trial()) == :already_booked
+  taken = Taken { booking_id: 1, period: trial().periods[1] }
+  expect Candidate { ..ann, booked: [taken] }.obstacle(trial()) == :already_booked
 }
 
 test "the margin is needed once, before or after" {
@@ -51,7 +52,8 @@ test "the margin is needed once, before or after" {
     period("2027-03-02T12:30:00Z", "2027-03-02T14:00:00Z"),
   )
 
-  ann = Candidate { ..holder("ann", [credential(:certified)]), booked: [other] }
+  taken = Taken { booking_id: 1, period: other }
+  ann = Candidate { ..holder("ann", [credential(:certified)]), booked: [taken] }
   expect Candidate { ..ann, travel_minutes: 30 }.obstacle(trial()) is none
   expect Candidate { ..ann, travel_minutes: 31 }.obstacle(trial()) == :already_booked
 }

@@ -296,5 +296,36 @@ pub Migrations is db.Schema {
               < interpreter.travel_minutes * interval '1 minute')
         """,
     ),
+    // Older entries have none, so the check is only for new ones.
+    db.step(
+      "add_passed_over_busy_with",
+      """
+        alter table passed_over
+          add column busy_with bigint references booking,
+          add check ((reason = 'already_booked') = (busy_with is not null)) not valid;
+        create index passed_over_by_busy_with on passed_over (busy_with) where busy_with is not null
+        """,
+    ),
+    db_rules.on_insert(
+      "booking_cites_real_bookings",
+      "booking",
+      """
+        not exists (
+          select 1 from passed_over
+          join interpreter on interpreter.id = passed_over.interpreter_id
+          where passed_over.booking_id = new.id and passed_over.busy_with is not null
+            and not exists (
+              select 1 from booking busy
+              join period taken on taken.request_id = busy.request_id
+              where busy.id = passed_over.busy_with and busy.interpreter_id = passed_over.interpreter_id
+                and busy.request_id <> new.request_id
+                and case when busy.canceled_at <= taken.starts_at then false else
+                  tstzrange(
+                    taken.starts_at - interpreter.travel_minutes * interval '1 minute',
+                    least(taken.ends_at, busy.canceled_at) + interpreter.travel_minutes * interval '1 minute')
+                  && (select range_agg(tstzrange(wanted.starts_at, wanted.ends_at))
+                    from period wanted where wanted.request_id = new.request_id) end))
+        """,
+    ),
   ]
 }

@@ -3,14 +3,17 @@ import sql
 import server/db { Db }
 import server/scenarios { wait }
 import server/test_db
+import ./approval { Reason }
+import ./audit { booked, cancel }
+import ./availability { put_margin }
 import ./bookings { post_booking }
 import ./calendar { date }
 import ./candidate { Tier }
 import ./contacts { post_contact }
 import ./credentials { put_credential }
-import ./main { open_office, with_server }
+import ./main { on_monday_at, open_office, with_server }
 import ./people { Person }
-import ./requests { local_period, opened, tuesday }
+import ./requests { local_period, monday, opened, tuesday }
 import ./roster { hired }
 
 with scenarios
@@ -212,5 +215,53 @@ test "a booking has to list each holder of a higher credential, and cite only th
 
     refusal_id = post_contact(sam, id, ann.id, :refused).int_at("id")
     expect rule_against(id, bo, lower, others: [(ann, refusal_id)]) is none
+  })
+}
+
+// Saves a booking of Bo, which passes over Ann for this reason, and cites that booking of hers.
+fn rule_against_citing(
+  request_id: Int,
+  bo: Person,
+  ann: Person,
+  busy_with: Int?,
+  reason: Reason = :already_booked,
+) -> Text? {
+  broken_rule("""
+    with added as (
+      insert into booking (request_id, interpreter_id, tier, expires_on, booked_by)
+      values ({request_id}, {bo.id}, 'registered', '2030-01-01', {bo.id}) returning id)
+    insert into passed_over (booking_id, interpreter_id, tier, expires_on, reason, busy_with)
+    select id, {ann.id}, 'certified', '2030-01-01', {reason}, {busy_with}::bigint from added
+    """)
+}
+
+test "someone who was busy has to be cited with a booking of their own that was in the way" {
+  with_server(() => {
+    office = open_office()
+    sam = office.scheduler
+    (ann, bo) = (hired(office, "ann", :certified), hired(office, "bo", :registered))
+    cy = hired(office, "cy", :registered)
+    _ = put_margin(ann, 30)
+    id = opened(sam, [monday("10:00", "11:00"), monday("14:00", "15:00")])
+
+    // Hers for the same request is canceled after it has begun, and another before.
+    unbegun = booked(sam, ann, [monday("14:00", "15:00")])
+    cancel(sam, unbegun)
+    same_request = post_booking(sam, id, ann).int_at("id")
+    on_monday_at("10:10")
+    cancel(sam, same_request)
+
+    clear = booked(sam, ann, [monday("09:00", "09:30"), monday("11:30", "13:30")])
+    in_margin = booked(sam, ann, [monday("15:29", "16:00")])
+    anothers = booked(sam, cy, [monday("14:00", "16:00")])
+    for wrong in [unbegun, same_request, clear, anothers] {
+      expect rule_against_citing(id, bo, ann, wrong) == "booking_cites_real_bookings"
+    }
+
+    expect rule_against_citing(id, bo, ann, none) == "constraint"
+    expect rule_against_citing(id, bo, ann, in_margin, :outside_hours) == "constraint"
+    expect rule_against_citing(id, bo, ann, in_margin) is none
+    expect broken_rule("update passed_over set busy_with = {clear} where busy_with is not null")
+      == "passed_over_is_final"
   })
 }

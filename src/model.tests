@@ -1,6 +1,7 @@
 // Runs generated actions on the server and on a plain model of SPEC.md, which shares no code with
 // it. The proofs cover the decisions, and this covers the SQL that feeds them.
 import server/scenarios { Reply, TestClient }
+import ./audit { listed }
 import ./availability { put_daily_hours, put_margin }
 import ./bookings { post_booking }
 import ./candidate { Answer, Tier }
@@ -172,11 +173,6 @@ fn read_review(client: TestClient, booking_id: Int) -> List<Text> {
   lines
 }
 
-fn read_at_risk(client: TestClient) -> List<Int> {
-  reply = client.get("/bookings?at_risk=true")
-  List.filled_by(reply.int_at("items.size"), at => reply.int_at("items.{at}.id"))
-}
-
 test "the server agrees with a plain model" (actions: Actions, later: LaterActions) {
   set_time_limit(5m)
   with_server(() => {
@@ -277,6 +273,6 @@ test "the server agrees with a plain model" (actions: Actions, later: LaterActio
 
     for request, id in ids { expect available(sam, id) == model.listing(request) }
     for id, lines in reviews { expect read_review(sam, id) == lines }
-    expect read_at_risk(sam) == model.at_risk()
+    expect listed(sam, "at_risk=true") == model.at_risk()
   })
 }

@@ -7,8 +7,8 @@ import server/db { Tx }
 import server/http { Staff }
 import server/verbs { Verbs }
 import ./access
-import ./calendar { Assignment, Period, Window }
-import ./candidate { Candidate, Contact, Credential, Tier, TravelMinutes }
+import ./calendar { Assignment, Window }
+import ./candidate { Candidate, Contact, Credential, Taken, Tier, TravelMinutes }
 import ./requests { Request }
 
 pub fn add_routes(edit router: http.Router<Text>) {
@@ -28,7 +28,7 @@ data CredentialRow is Row { interpreter_id: Text, credential: Credential }
 data HoursRow is Row { interpreter_id: Text, window: Window }
 data BlockedRow is Row { interpreter_id: Text, day: Date }
 data ContactRow is Row { interpreter_id: Text, contact: Contact }
-data BookedRow is Row { interpreter_id: Text, period: Period }
+data BookedRow is Row { interpreter_id: Text, taken: Taken }
 
 // Those with a credential in the language, even one that has expired.
 fn holders(staff: Staff<Text>, language: Str) -> sql.Rows<Holder> {
@@ -92,13 +92,14 @@ pub fn load(
 
   reach = candidate.reach_of(assignment)
   booked = tx.all<BookedRow>("""
-    select interpreter_id, starts_at, ends_at from {access.booked_time(staff, reach.starts_at)} booked
+    select interpreter_id, booking_id, starts_at, ends_at
+    from {access.booked_time(staff, reach.starts_at)} booked
     where interpreter_id in (select id from {ids} holder)
       and request_id <> {request.id} and starts_at < {reach.ends_at}
     """)
 
   for found in booked {
-    entry(edit everyone, found.interpreter_id).booked.push(found.period)
+    entry(edit everyone, found.interpreter_id).booked.push(found.taken)
   }
 
   contacts = tx.all<ContactRow>("""

@@ -1,6 +1,7 @@
 import server/scenarios { TestClient }
 import ./availability { put_daily_hours, put_margin }
 import ./bookings { outcome }
+import ./calendar { Period }
 import ./credentials { put_credential }
 import ./main { Office, open_office, with_server }
 import ./people { Person, joined }

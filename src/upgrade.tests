@@ -2,6 +2,7 @@
 import sql
 import server/db { Schema }
 import server/scenarios
+import ./audit { listed }
 import ./availability { put_margin }
 import ./bookings { outcome }
 import ./database { Migrations }
@@ -34,6 +35,12 @@ const old_rows: [Sql] = [
     insert into booking (request_id, interpreter_id, tier, expires_on, booked_by)
       values (2, 'ann', 'certified', '2030-01-01', 'ann')
     """,
+  // Bo was then passed over as busy, in an entry that names no booking.
+  """
+    insert into st_member (id, name, login_name, role, stamp) values ('bo', 'bo', 'bo', 10, 'unset$');
+    insert into interpreter values ('bo', 'bo', '', true, 0);
+    insert into passed_over values (2, 'bo', 'certified', '2030-01-01', 'already_booked', null)
+    """,
 ]
 
 // These are the migrations before booking_is_canceled_now.
@@ -50,5 +57,14 @@ test "an old cancellation keeps its worked time, and a booking that's too close 
 
     expect put_margin(ann, 31).text_at("code") == "bookings_too_close"
     expect put_margin(ann, 30).status() == 204 and put_margin(ann, 20).status() == 204
+  })
+}
+
+test "an old entry for someone who was busy still names no booking" {
+  with_old_rows(() => {
+    sam = open_office().scheduler
+    review = sam.get("/bookings/2")
+    expect review.text_at("passed_over.0.reason") == "already_booked"
+    expect not review.contains("busy_with") and listed(sam, "busy_canceled=true") == []
   })
 }
