@@ -2,6 +2,7 @@ import server/scenarios { TestClient, move_clock, start }
 import ./availability { put_daily_hours, put_margin }
 import ./bookings { outcome, post_booking }
 import ./calendar { Period }
+import ./candidate { Answer }
 import ./contacts { post_contact }
 import ./credentials { put_credential }
 import ./database { broken_rule }
@@ -235,6 +236,41 @@ test "only its own interpreter's block, on one of its own days, puts a booking a
     _ = ann.client.put("/me/blocked_dates/2027-03-04", "")
     expect count_at_risk(sam) == 1
     expect sam.get("/bookings?at_risk=true").int_at("items.0.id") == booking_id
+  })
+}
+
+test "a booking is at risk while its interpreter has a refusal of it that isn't taken back" {
+  with_server(() => {
+    office = open_office()
+    (sam, ann) = (office.scheduler, hired(office, "ann", :certified))
+    (id, other) = (opened(sam, [monday()]), opened(sam, [monday()]))
+    expect outcome(sam, id, ann) == "certified" and count_at_risk(sam) == 0
+    _ = post_contact(sam, other, ann.id, :refused)
+    expect count_at_risk(sam) == 0
+
+    for (answer, count) in [(Answer.refused, 1), (:no_answer, 1), (:accepted, 0)] {
+      expect post_contact(sam, id, ann.id, answer).status() == 201
+      expect count_at_risk(sam) == count
+      expect sam.get("/requests/{id}").text_at("status") == "booked"
+    }
+  })
+}
+
+test "a booking is at risk while its interpreter's hours don't cover the time that's still to come" {
+  with_server(() => {
+    office = open_office()
+    (sam, ann) = (office.scheduler, hired(office, "ann", :certified))
+    _ = booked(sam, ann, [monday("09:00", "12:00"), tuesday("09:00", "12:00")])
+
+    on_monday_at("13:00")
+    for (until, count) in [("12:00", 0), ("11:59", 1)] {
+      hours = json.object().put("weekday", "tuesday").put("from", "09:00").put("until", until)
+      expect ann.client.put("/me/hours", `{"hours":[` + hours.finish() + "]}").status() == 204
+      expect count_at_risk(sam) == count
+    }
+
+    expect ann.client.put("/me/hours", `{"hours":[]}`).status() == 204
+    expect count_at_risk(sam) == 1
   })
 }
 
