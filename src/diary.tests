@@ -4,10 +4,11 @@
 import json { Json }
 import server/scenarios { TestClient }
 import ./audit { listed }
-import ./availability { put_margin }
+import ./availability { put_daily_hours, put_margin }
 import ./bookings { post_booking }
 import ./contacts { post_contact }
 import ./main { on_monday_at, open_office, with_server }
+import ./people { Person }
 import ./requests { monday, opened }
 import ./roster { available, hired }
 
@@ -27,9 +28,11 @@ const wanted: List<List<Span>> = [
 
 type Index = Int where 0 <= it <= 4
 type HalfHours = Int where 0 <= it <= 2
+type HalfHourOfWork = Int where 18 <= it <= 28
 
 // Ann, who's certified, may refuse a request. Staff try to book her, and then Bo, who's registered.
-// Time passes, a request's booking is canceled, and Ann sets her margin.
+// Time passes, a request's booking is canceled, and Ann sets her margin. Last, she drops a half
+// hour from her weekly hours, just while staff look at what's at risk.
 data Turn {
   refuse: Index?,
   for_ann: Index,
@@ -37,6 +40,7 @@ data Turn {
   wait: HalfHours,
   cancel: Index,
   margin: HalfHours,
+  off: HalfHourOfWork,
 }
 
 type Turns = List<Turn> where 3 <= it.size <= 6
@@ -119,6 +123,20 @@ fn Day.fits_margin(self, margin: Int) -> Bool {
   })
 }
 
+fn Day.at_risk(self, off: Span) -> List<Int> {
+  @bookings
+    .filter(booking => {
+      left = wanted[booking.request].filter(span => span.until > @now)
+      is_missed = left.any(span => max(span.from, @now) < off.until and off.from < span.until)
+      booking.who == ann
+        and booking.canceled_at is none
+        and not left.is_empty()
+        and (is_missed or @refused.has(booking.request))
+    })
+    .map(booking => booking.id)
+    .reversed()
+}
+
 fn Day.listing(self, request: Int) -> Text {
   name_of = ["ann", "bo"]
   tiers = [ann, bo].map(who => if @in_the_way(who, request).is_empty() { name_of[who] } else { "" })
@@ -128,6 +146,18 @@ fn Day.listing(self, request: Int) -> Text {
 data Entry is Json { busy_with: Int? }
 
 fn clock(minutes: Int) -> Text { "{(minutes / 60).zero_pad(2)}:{(minutes % 60).zero_pad(2)}" }
+
+fn put_hours_without(person: Person, off: Span) {
+  windows = [(0, off.from), (off.until, 1440)].map(((from, until)) => {
+    json.object()
+      .put("weekday", "monday")
+      .put("from", clock(from))
+      .put("until", clock(until))
+      .finish()
+  })
+
+  expect person.client.put("/me/hours", `{"hours":[` + windows.join(",") + "]}").status() == 204
+}
 
 fn play(turns: [Turn]) {
   with_server(() => {
@@ -173,6 +203,11 @@ fn play(turns: [Turn]) {
 
       for request, id in ids { expect available(sam, id) == day.listing(request) }
       expect listed(sam, "busy_canceled=true") == day.busy_canceled()
+
+      off = Span { from: 30 * turn.off, until: 30 * turn.off + 30 }
+      put_hours_without(people[ann], off)
+      expect listed(sam, "at_risk=true") == day.at_risk(off)
+      expect put_daily_hours(people[ann], "09:00", "17:00").status() == 204
     }
 
     for booking in day.bookings {

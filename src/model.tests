@@ -129,13 +129,14 @@ fn Model.review(self, request: Int, booking: Booking) -> List<Text> {
   lines
 }
 
-// Returns the bookings' ids, from the newest.
+// A booking is at risk if anything would now stop it from being made on the same credential.
+// Returns the ids, from the newest.
 fn Model.at_risk(self) -> List<Int> {
   ids = [0, 1, 2].filter_map(request => {
     booking = try @booked[request]
-    person = @people[booking.who]
-    has_lapsed = person.expiry_days[booking.place] < last_day(request)
-    if has_lapsed or person.has_blocked(request) or not person.is_active {
+    who = booking.who
+    has_lapsed = @people[who].expiry_days[booking.place] < last_day(request)
+    if has_lapsed or @obstacle(who, request) is not none or @has_refused(who, request) {
       booking.id
     } else {
       none
