@@ -1,8 +1,6 @@
 # Notes
 
 ## Open questions for the owner
-- **Is a booking at risk if its interpreter withdraws,** and that's logged as a refusal, or if they
-  change their weekly hours? Here it isn't listed.
 - **How is an admin removed?** Nobody can disable the first admin, not even one who's added with a new
   `ADMIN_EMAIL`.
 
@@ -32,8 +30,9 @@
   end at 10:00 and the next start at 10:30. It can't be raised past the gap before a booking that's
   still to start, and can always be lowered.
 - A live booking that hasn't ended is at risk while its interpreter has lost the credential, has
-  blocked one of its days or is disabled. It stands until staff cancel it, and nobody is mailed.
-- Changing weekly hours doesn't affect a booking that's already made.
+  blocked one of its days, is disabled, has a refusal of that request that isn't taken back, or has
+  weekly hours that don't cover all of its time that's still to come. It stands until staff cancel
+  it, and nobody is mailed.
 - A refusal is for one request. A later acceptance takes it back, and a later silence doesn't.
 - Silence is never a refusal. So one certified interpreter who can't be reached keeps every lower
   tier from being booked, even in an emergency.

@@ -80,6 +80,8 @@ A proof can't see what a SQL statement returns or saves, so each of these stops 
 **Proved,** given the interpreters' records and the request's periods as they were loaded:
 - An assignment's local days and hours are just the minutes that the office's clock shows during its
   periods, and its last day is the latest of those days. That takes the zone's own data on trust.
+- Weekly hours are found to cover a period just when they have each of its minutes. Passing in the
+  time that's left of each live booking, to see which are at risk, is only tested.
 - A booking is approved only if every available interpreter of a higher tier has refused. If the
   request has begun, that includes those who are only available for the time that's left. That the
   route passes in the right time of day is only tested.

@@ -2,22 +2,26 @@
 import error
 import format
 import json { Json }
+import settings
 import sql { Row }
 import time { Date }
+import zone { Zone }
 import server/db { Page, Tx }
 import server/http { Staff }
 import server/owned
 import server/verbs { Verbs }
 import ./access
 import ./approval { PassedOver, Reason }
+import ./calendar { Period, Window }
 import ./candidate { Tier }
 import ./contacts
 import ./requests
+import ./roster
 
 pub fn add_routes(edit router: http.Router<Text>) {
   claim before http.Router.adds(_, route, _) { route.entry is :staff }
 
-  router.read("GET /bookings", list_bookings)
+  router.with(roster.limits, group => group.read("GET /bookings", list_bookings))
   router.query("GET /bookings/:id", review_booking)
 }
 
@@ -60,11 +64,12 @@ fn list_bookings(staff: Staff<Text>, filter: Filter, paging: owned.Wanted<100>) 
     rows = rows.where("id in (select id from {busy_canceled(staff)} doubtful)")
   }
 
-  if filter.at_risk {
-    rows = rows.where("id in (select id from {at_risk(staff)} risky)")
-  }
+  if not filter.at_risk { return db.page<Booking>(rows, "id desc", paging.page()) }
 
-  db.page<Booking>(rows, "id desc", paging.page())
+  db.snapshot(tx => {
+    risky = at_risk(staff, find_outside_hours(edit tx, staff, rows))
+    tx.page<Booking>(rows.where("id in (select id from {risky} risky)"), "id desc", paging.page())
+  })
 }
 
 data BookingId is Row { id: Int }
@@ -80,13 +85,19 @@ fn busy_canceled(staff: Staff<Text>) -> sql.Rows<BookingId> {
 
 // An interpreter may always record the truth, such as a credential that was revoked, and their
 // bookings stand. These are the ones still to finish that staff should look at again.
-fn at_risk(staff: Staff<Text>) -> sql.Rows<BookingId> {
+fn at_risk(staff: Staff<Text>, outside_hours: [Int]) -> sql.Rows<BookingId> {
   """
     select booking.id from {access.bookings(staff)}
     join {access.requests(staff)} on request.id = booking.request_id
     join {access.interpreters(staff)} on interpreter.id = booking.interpreter_id
     where booking.canceled_at is null and request.ends_at > now()
       and (not interpreter.is_active
+        or booking.id in (select unnest({outside_hours}::bigint[]))
+        or 'refused' = (
+          select answer from {access.contacts(staff)}
+          where contact.request_id = request.id and contact.interpreter_id = interpreter.id
+            and answer <> 'no_answer'
+          order by contact.id desc limit 1)
         or exists (
           select 1 from {access.blocked_dates(staff)}
           where blocked_date.interpreter_id = interpreter.id and blocked_date.day = any(request.days))
@@ -95,6 +106,42 @@ fn at_risk(staff: Staff<Text>) -> sql.Rows<BookingId> {
           where credential.interpreter_id = interpreter.id and credential.language = request.language
             and credential.tier = booking.tier and credential.expires_on >= all(request.days)))
     """
+}
+
+data PeriodRow is Row { booking_id: Int, interpreter_id: Text, period: Period }
+data HoursRow is Row { interpreter_id: Text, window: Window }
+
+// Returns the ids of the live bookings whose interpreter's weekly hours don't cover what's still to
+// come. That isn't asked in SQL, whose zones may differ from those that a booking is judged by.
+fn find_outside_hours(edit tx: Tx, staff: Staff<Text>, among: sql.Rows<Booking>) -> List<Int> {
+  (local, now) = (settings.Given<Zone>.get(), Clock.now())
+  live = among.where("canceled_at is null")
+  periods = tx.all<PeriodRow>("""
+    select booking_id, interpreter_id, starts_at, ends_at from {access.booked_time(staff, now)} booked
+    where booking_id in (select id from {live} live)
+    """)
+
+  booked = Set.of(periods.map(found => copy found.interpreter_id)).keys()
+  windows = tx.all<HoursRow>("""
+    select interpreter_id, weekday, from_minute, until_minute from {access.hours(staff)}
+    where interpreter_id = any({booked})
+    """)
+
+  var hours = Map<Text, List<Window>>()
+  for found in windows {
+    hours.get_or_insert(found.interpreter_id, []).push(found.window)
+  }
+
+  var ids = Set<Int>()
+  for found in periods {
+    theirs = hours.get_or_insert(found.interpreter_id, [])
+    left = calendar.time_left([found.period], now)
+    if not left.all(part => calendar.covers_period(theirs, part, local)) {
+      ids.add(found.booking_id)
+    }
+  }
+
+  ids.keys()
 }
 
 data NamedRow is Row { entry: PassedOver, name: Text }

@@ -231,7 +231,7 @@ test "only its own interpreter's block, on one of its own days, puts a booking a
 
     _ = ann.client.put("/me/blocked_dates/2027-03-03", "")
     _ = bo.client.put("/me/blocked_dates/2027-03-04", "")
-    _ = put_daily_hours(ann, "13:00", "17:00")
+    _ = put_daily_hours(ann, "10:00", "12:00")
     expect count_at_risk(sam) == 0
     _ = ann.client.put("/me/blocked_dates/2027-03-04", "")
     expect count_at_risk(sam) == 1
@@ -271,6 +271,26 @@ test "a booking is at risk while its interpreter's hours don't cover the time th
 
     expect ann.client.put("/me/hours", `{"hours":[]}`).status() == 204
     expect count_at_risk(sam) == 1
+  })
+}
+
+test "another interpreter's refusal or hours neither put a booking at risk nor save it" {
+  with_server(() => {
+    office = open_office()
+    sam = office.scheduler
+    (ann, bo) = (hired(office, "ann", :certified), hired(office, "bo", :certified))
+    id = opened(sam)
+    (anns, bos) = (post_booking(sam, id, ann).int_at("id"), booked(sam, bo, [tuesday()]))
+    _ = post_contact(sam, id, bo.id, :refused)
+    _ = put_daily_hours(bo, "13:00", "17:00")
+    expect listed(sam, "at_risk=true") == [bos]
+
+    _ = post_contact(sam, id, ann.id, :refused)
+    _ = post_contact(sam, id, bo.id, :accepted)
+    expect listed(sam, "at_risk=true") == [bos, anns]
+    expect listed(sam, "at_risk=true&request_id={id}") == [anns]
+    next = sam.get("/bookings?at_risk=true&limit=1").text_at("next")
+    expect listed(sam, "at_risk=true&limit=1&after={next}") == [anns]
   })
 }
 

@@ -175,6 +175,33 @@ pub fn Assignment.days(self) -> List<Date> {
   Set.of(@stretches.map(stretch => stretch.day)).keys()
 }
 
+spec fn works_when(hours: [Window], local: Zone, moment: Moment) -> Bool {
+  any window in hours {
+    Int(window.weekday) + 1 == local.to_local(moment).date.weekday()
+      and window.from <= minute_shown(local, moment) < window.until
+  }
+}
+
+// Says whether weekly hours cover each minute that a period takes some of.
+pub fn covers_period(hours: [Window], period: Period, local: Zone) -> Bool {
+  require is_in_calendar(period)
+  claim result == every moment: Moment {
+    if takes(period, moment) { works_when(hours, local, moment) }
+  }
+
+  stretches = stretches_of(period, local)
+  prove every stretch in stretches {
+    every moment: Moment {
+      if includes(stretch, local, moment) {
+        works_when(hours, local, moment)
+          == works_at(hours, stretch.weekday, minute_shown(local, moment))
+      }
+    }
+  }
+
+  stretches.all(stretch => covers(hours, stretch))
+}
+
 // Cuts a period at each midnight and each change of the clocks. A minute that it begins or ends in
 // counts in full.
 fn stretches_of(period: Period, local: Zone) -> List<Stretch> {

@@ -19,7 +19,7 @@ pub fn add_routes(edit router: http.Router<Text>) {
 
 // ## Loading
 
-// For a route that calls `load`. A request that spans a year reads that year's bookings.
+// For a route that may read a year of everyone's bookings, as `load` does for a request that long.
 pub const limits: http.Options = http.Options { cpu: 5s, memory: 1 << 30 }
 
 data Holder is Row { id: Text }
