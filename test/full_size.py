@@ -68,6 +68,16 @@ def run_sql(statements):
     subprocess.run(command, check=True)
 
 
+def add_many(table, column, parent, rows):
+    """Checks the foreign key once and skips the rules, which for a million rows saves half a minute."""
+    key = f"{table}_{column}_fkey"
+    run_sql(f"""
+      alter table {table} drop constraint {key}, disable trigger user;
+      insert into {table} {rows};
+      alter table {table} add constraint {key} foreign key ({column}) references {parent}, enable trigger user;
+      analyze {table}""")
+
+
 def log_in(email):
     return call(None, "POST", "/login", {"email": email, "password": PASSWORD})["token"]
 
@@ -113,9 +123,8 @@ def add_screened_interpreter(admin):
     return person, ann
 
 
-def check_largest_request(admin):
+def check_largest_request(admin, person, ann):
     """The last of thousands of refusals decides a booking of 100 periods over a year."""
-    person, ann = add_screened_interpreter(admin)
     request = open_request(admin, [period(n * 3.65 // 1, 15, 70) for n in range(100)])
     available = call(admin, "GET", f"/requests/{request}/available")
     assert (len(available["certified"]), len(available["screened"])) == (INTERPRETERS, 1)
@@ -138,10 +147,9 @@ def check_largest_request(admin):
 
 def check_year_of_leave(admin):
     """A weekly appointment is filled, though all but one have blocked every day of its year."""
-    run_sql(f"""insert into blocked_date
+    add_many("blocked_date", "interpreter_id", "interpreter", f"""
       select 'i' || n, date '{FIRST_DAY}' + 400 + day
-      from generate_series(2, {INTERPRETERS}) n, generate_series(0, 365) day;
-      analyze blocked_date""")
+      from generate_series(2, {INTERPRETERS}) n, generate_series(0, 365) day""")
     check_weekly_request_goes_to_i1(admin, 400)
 
 
@@ -152,10 +160,10 @@ def check_year_of_bookings(admin):
         select 'es', 'busy', start, start + interval '2378 hours', array[start::date], 'i' || n
         from generate_series(2, {INTERPRETERS}) n,
           unnest(array['{period(800, 15, 1)["starts_at"]}', '{period(900, 15, 1)["starts_at"]}']::timestamptz[]) start;
-      insert into period
-        select id, starts_at + day * interval '24 hours', starts_at + (day * 24 + 2) * interval '1 hour'
-        from request, generate_series(0, 99) day where place = 'busy';
-      analyze request, period""")
+      analyze request""")
+    add_many("period", "request_id", "request", """
+      select id, starts_at + day * interval '24 hours', starts_at + (day * 24 + 2) * interval '1 hour'
+      from request, generate_series(0, 99) day where place = 'busy'""")
     # The rule on margins would compare each of an interpreter's 100 periods with 100 others.
     run_sql("""
       alter table booking disable trigger user;
@@ -164,6 +172,27 @@ def check_year_of_bookings(admin):
       alter table booking enable trigger user;
       analyze booking""")
     check_weekly_request_goes_to_i1(admin, 800)
+
+
+def check_everyone_is_busy(admin, person, ann):
+    """With that year's bookings on file, a lower tier passes over everyone, and each list is read."""
+    periods = [period(1000 + n, 15, 1) for n in range(99)] + [period(996, 15, 1)]
+    request = open_request(admin, periods)
+    booking = call(admin, "POST", f"/requests/{request}/booking", {"interpreter_id": person})["id"]
+    passed_over = call(admin, "GET", f"/bookings/{booking}")["passed_over"]
+    assert len({entry["busy_with"] for entry in passed_over}) == INTERPRETERS
+
+    assert listed(admin, "busy_canceled=true") == listed(admin, "at_risk=true") == []
+    call(admin, "POST", f"/bookings/{passed_over[-1]['busy_with']}/cancel")
+    call(ann, "PUT", "/me/hours", {"hours": []})
+    assert listed(admin, "busy_canceled=true&at_risk=true") == [booking]
+    run_sql("update weekly_hours set until_minute = 1 where interpreter_id <> 'i1'")
+    assert len(listed(admin, "at_risk=true")) == 100
+    run_sql("update weekly_hours set until_minute = 1440")
+
+
+def listed(admin, query):
+    return [booking["id"] for booking in call(admin, "GET", f"/bookings?{query}")["items"]]
 
 
 def check_weekly_request_goes_to_i1(admin, first_day):
@@ -202,9 +231,11 @@ try:
     admin = log_in("admin@example.com")
     call(admin, "PUT", "/languages/es", {"name": "Spanish"})
     add_certified_roster()
-    check_largest_request(admin)
+    person, ann = add_screened_interpreter(admin)
+    check_largest_request(admin, person, ann)
     check_races(admin)
     check_year_of_bookings(admin)
+    check_everyone_is_busy(admin, person, ann)
     check_year_of_leave(admin)
 finally:
     for server in servers:
