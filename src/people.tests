@@ -1,4 +1,4 @@
-import server/scenarios { Reply, TestClient, as_user, checkpoint, move_clock }
+import server/scenarios { Reply, TestClient, as_user, checkpoint, move_clock, start }
 import ./main { with_server }
 import ./sessions { mailed_code, post_login, post_reset, signed_in }
 
@@ -92,6 +92,23 @@ test "only the first admin disables or demotes another admin, which takes effect
     expect al.client.get("/accounts").status() == 403
     expect first.client.put("/accounts/{bo.id}/active", `{"is_active":false}`).status() == 204
     expect bo.client.get("/accounts").status() == 401
+  })
+}
+
+fn logged_in(name: Str) -> Person {
+  Person { id: post_login(name).text_at("id"), client: signed_in(name) }
+}
+
+test "a new first admin can disable the old one, even after a start with the old address" {
+  with_server(() => {
+    former = logged_in("admin")
+    start(["ADMIN_EMAIL=new@example.com"])
+    start(["ADMIN_EMAIL=admin@example.com"])
+    first = logged_in("new")
+
+    expect former.client.put("/accounts/{first.id}/active", `{"is_active":false}`).status() == 403
+    expect first.client.put("/accounts/{former.id}/active", `{"is_active":false}`).status() == 204
+    expect former.client.get("/accounts").status() == 401 and post_login("admin").status() == 403
   })
 }
 
