@@ -112,6 +112,44 @@ test "a new first admin can disable the old one, even after a start with the old
   })
 }
 
+type Address = admin | al | sam | bo | cy
+type Starts = List<Address> where 2 <= it.size <= 4
+
+// Giving an admin the role that they have changes nothing, but needs a higher one.
+fn outranks(person: Person, other: Person) -> Bool {
+  status = person.client.put("/staff/{other.id}/role", `{"role":"admin"}`).status()
+  expect status is 204 | 403
+  status == 204
+}
+
+test "just the last first admin to be added outranks the others, after any starts" (
+  starts: Starts,
+) {
+  set_time_limit(120s)
+  with_server(() => {
+    // The first three addresses have accounts, so a start with one of those adds nobody.
+    var admins = Map.of_pairs([(Address.admin, logged_in("admin"))]), first = Address.admin
+    admins[:al] = joined(signed_in("admin"), "al", :admin)
+    sam = joined(signed_in("admin"), "sam", :scheduler)
+
+    for address in starts {
+      start(["ADMIN_EMAIL={address.name}@example.com"])
+      if address != :sam and not admins.has(address) {
+        admins[address] = logged_in(address.name)
+        first = address
+      }
+
+      expect sam.client.get("/accounts").status() == 403
+      for name, person in admins {
+        expect person.client.get("/accounts").status() == 200
+        for other_name, other in admins {
+          expect outranks(person, other) == (name == first and other_name != first)
+        }
+      }
+    }
+  })
+}
+
 test "an invitation can correct a name only until it's accepted, and its code lasts a week" {
   with_server(() => {
     (admin, since) = (signed_in("admin"), checkpoint())
