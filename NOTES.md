@@ -1,8 +1,7 @@
 # Notes
 
 ## Open questions for the owner
-- **How is an admin removed?** Nobody can disable the first admin, not even one who's added with a new
-  `ADMIN_EMAIL`.
+None.
 
 ## What must always hold
 1. Nobody is booked while an interpreter of a higher tier who's available for what's left of a
@@ -59,6 +58,8 @@
 - Accounts are disabled, and never deleted. An account is an interpreter's or staff's for good, and
   only the first admin can disable or demote another admin. A disabled admin's invitations stand,
   even one to be an admin.
+- A start that adds a new first admin makes each earlier one an ordinary admin. A start that adds
+  nobody changes no role.
 - An interpreter may have 100 weekly windows and 10,000 blocked dates, and can change their phone
   number but not their name or address.
 - The server starts under a new `TIME_ZONE`. It then judges the open requests by the new clock, while

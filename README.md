@@ -3,7 +3,7 @@
 An HTTP service on Postgres for booking court and hospital interpreters. Interpreters keep their
 availability and credentials current, and are mailed before one lapses. Schedulers may book a lower
 tier only once everyone available above it has refused, and auditors can see why they did.
-NOTES.md has the open questions, and the choices made where SPEC.md is silent.
+NOTES.md has the rules that must always hold, and the choices made where SPEC.md is silent.
 
 ## Running it
 Build it with `stet build`, and give it an empty database on Postgres 14 or later in `DATABASE_URL`.
@@ -42,6 +42,12 @@ Set `code` to the code in her mail, which is in the server's log. She fills in h
     api "$admin" GET /bookings/1
 
 ## When an admin leaves
+The first admin can disable any other, with `PUT /accounts/:id/active`. To replace the first admin:
+1. Restart the server with a new `ADMIN_PASSWORD`, and an `ADMIN_EMAIL` that has no account or
+   invitation. Any other address adds nobody, and changes no role or password.
+2. Sign in as the new one. Each earlier first admin is now an ordinary admin, and still has access.
+3. Find them in `GET /accounts`, and disable or demote them.
+
 After you disable an admin, look through `GET /accounts`. The invitations that they sent still work,
 even one to be an admin, so disable any account that shouldn't be there.
 
@@ -136,9 +142,10 @@ review, which no route changes.
   database. That isn't every possible order.
 - Finding and mailing the reminders, on each of a credential's last 61 days, and after an outage, a
   crash, a refusal by the relay or a spell of being disabled.
+- Replacing the first admin, by starts in turn and by four copies that start at once.
 - Signing in, which staff role may do what, and that staff change nobody's hours, blocked dates, margin
   or credentials.
 
 test/full_size.py runs two copies of the built server with 5,000 interpreters, and a year of
 their bookings and blocked dates. Listing or booking a request that long may take seconds, and up to
-1 GiB of memory.
+1 GiB of memory. So may `?at_risk=true`, which reads every booked period that's still to come.

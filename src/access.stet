@@ -68,6 +68,12 @@ pub fn emails(_staff: Staff<Text>) -> sql.Rows<members_sql.MemberName> {
   members_sql.member_names()
 }
 
+pub type FirstAdmins {}
+FirstAdmins is tables.Shared { name = "first_admin" }
+
+// It has no caller, and is only for the start that adds one.
+pub fn first_admins() -> sql.Writable<FirstAdmins, sql.Everyone> { FirstAdmins.rows() }
+
 // ## Languages
 
 pub type Languages {}

@@ -327,5 +327,13 @@ pub Migrations is db.Schema {
                     from period wanted where wanted.request_id = new.request_id) end))
         """,
     ),
+    // Our statements can't read a member's role, so this lists those who have the first admin's.
+    db.step(
+      "create_first_admin",
+      """
+        create table first_admin (id text primary key references st_member);
+        insert into first_admin select id from st_member where role = 41
+        """,
+    ),
   ]
 }

@@ -48,7 +48,12 @@ claim never uses tables.Shared.rows except [
   audit.add_routes,
   access.own_booked_periods,
   access.own_booked_time,
+  access.first_admins,
 ]
+
+// Only a start changes who the first admin is, or changes an account without outranking it.
+claim never uses access.first_admins except [people.add_first_admin]
+claim never uses members.allowed_by_app except [people.add_first_admin]
 
 // Every booking goes through `book`, whose claim ties it to an approval.
 claim never uses access.bookings_to_add except [bookings.save]
@@ -89,9 +94,7 @@ fn main() {
   // handler has checked is still true when it commits.
   var opened = db.open_from_settings(db.all_serializable())
   opened.migrate<database.Migrations>()
-  with Db = opened {
-    members.add_admin_from_env("ADMIN_EMAIL", "ADMIN_PASSWORD", accounts, access.first_admin_rank)
-  }
+  with Db = opened { people.add_first_admin() }
 
   cores.each(config.core_count(port), _ => {
     post = mailer.from_settings()  // Each core needs a relay of its own.

@@ -59,6 +59,24 @@ fn invite(edit tx: Tx, admin: Admin, email: Str, role: Role) -> Text {
   member.id
 }
 
+// Adds the admin whom the settings name, unless that address has been used. They take the place of
+// each earlier first admin in the same transaction, so copies that start together leave just one.
+pub fn add_first_admin() {
+  members.add_admin_from_env_with(
+    "ADMIN_EMAIL",
+    "ADMIN_PASSWORD",
+    accounts,
+    access.first_admin_rank,
+    (tx, added) => {
+      for id in tx.execute_all<Text>("delete from {access.first_admins()} returning id") {
+        members.set_role(edit tx, id, Role.admin.rank, members.allowed_by_app(), accounts)
+      }
+
+      tx.must_change("insert into {access.first_admins()} (id) values ({added.id})")
+    },
+  )
+}
+
 data RoleChange is Json { role: StaffRole }
 
 // An interpreter never becomes staff, since they could then book work for themselves.

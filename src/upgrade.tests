@@ -41,6 +41,11 @@ const old_rows: [Sql] = [
     insert into interpreter values ('bo', 'bo', '', true, 0);
     insert into passed_over values (2, 'bo', 'certified', '2030-01-01', 'already_booked', null)
     """,
+  // Two first admins had been added.
+  """
+    insert into st_member (id, name, login_name, role, stamp)
+      values ('cy', 'cy', 'cy', 41, 'unset$'), ('di', 'di', 'di', 41, 'unset$')
+    """,
 ]
 
 // These are the migrations before booking_is_canceled_now.
@@ -66,5 +71,13 @@ test "an old entry for someone who was busy still names no booking" {
     review = sam.get("/bookings/2")
     expect review.text_at("passed_over.0.reason") == "already_booked"
     expect not review.contains("busy_with") and listed(sam, "busy_canceled=true") == []
+  })
+}
+
+test "a new first admin replaces each one that an earlier build added" {
+  with_old_rows(() => {
+    admin = open_office().admin
+    expect admin.put("/accounts/cy/active", `{"is_active":false}`).status() == 204
+    expect admin.put("/staff/di/role", `{"role":"auditor"}`).status() == 204
   })
 }
