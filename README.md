@@ -137,9 +137,9 @@ review, which no route changes.
 **Only tested:**
 - Loading the records, with the worked part of each canceled booking, saving a booking and showing it,
   the list by tier, and the lists for `at_risk` and `busy_canceled`. Plain models check these too.
-- Races. A booking is raced against another, a larger margin, a cancellation, a revoked credential and
-  a refusal that's taken back, with the second call starting at each of the first's round trips to the
-  database. That isn't every possible order.
+- Races. A booking is raced against another, a larger margin, a revoked credential, a refusal that's
+  taken back, and the cancellation of its request or of the booking that kept someone busy. The second
+  call starts at each of the first's round trips to the database. That isn't every possible order.
 - Finding and mailing the reminders, on each of a credential's last 61 days, and after an outage, a
   crash, a refusal by the relay or a spell of being disabled.
 - Replacing the first admin, by starts in turn and by four copies that start at once.

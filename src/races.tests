@@ -185,3 +185,32 @@ test "an auditor never finds a refusal taken back before the booking that relied
     expect results == ["201 201", "409 201"]
   })
 }
+
+test "an auditor never finds a booking canceled before the one that it was in the way of" {
+  set_time_limit(5m)
+  with_server(() => {
+    office = open_office()
+    sam = office.scheduler
+    (ann, bo) = (hired(office, "ann", :certified), hired(office, "bo", :screened))
+    results = at_each_delay(delay => {
+      (dummy, id) = (opened(sam), opened(sam))
+      busy_with = post_booking(sam, dummy, ann).int_at("id")
+      replies = race(
+        delay,
+        () => post_booking(sam, id, bo),
+        () => sam.post("/bookings/{busy_with}/cancel", ""),
+      )
+      if replies.0.status() == 201 {
+        booked_at = sam.get("/bookings?request_id={id}").text_at("items.0.booked_at")
+        canceled_at = sam.get("/bookings/{busy_with}").text_at("canceled_at")
+        expect time.Timestamp.parse(booked_at).moment()
+          <= time.Timestamp.parse(canceled_at).moment()
+      }
+
+      cancel(sam, [id])
+      statuses(replies)
+    })
+
+    expect results == ["201 204", "409 204"]
+  })
+}
