@@ -1,7 +1,10 @@
 # Notes
 
 ## Open questions for the owner
-None.
+- **Does time count as worked if nobody was there?** Here all of a canceled booking that lies before
+  its cancellation does, even the part from before it was made, or after its interpreter withdrew. So
+  booking the wrong person for a request that has begun holds their margin, even if it's canceled at
+  once. A lower tier that's booked past them is listed under `busy_canceled`.
 
 ## What must always hold
 1. Nobody is booked while an interpreter of a higher tier who's available for what's left of a

@@ -115,8 +115,8 @@ A proof can't see what a SQL statement returns or saves, so each of these stops 
 **Proved or checked by the compiler, about who reaches what:** an interpreter's role never counts as
 staff, and the routes for requests, calls, bookings, audits and managing accounts are all for staff.
 Only staff and the reminders get a table of everyone's availability or credentials. An interpreter's
-routes get the languages, tables that the library limits to the caller's rows, and their own
-bookings and booked time, whose filters are only tested. This trusts the library's sign-in and limits, and the
+routes get the languages, tables that the library limits to the caller's rows, and their own bookings
+and booked time, whose filters are only tested. This trusts the library's sign-in and limits, and the
 owner's column that src/access.stet names for each table. It isn't a proof that no reply depends on
 someone else's data, which is tested by playing one scene with that data and without it.
 

@@ -38,8 +38,8 @@ claim before http.serve(_, _, given) { given.staff_role > Role.interpreter.rank 
 claim never uses owned.Whole.shared except [reminders.queue_daily, reminders.send_queued]
 claim never uses http.owner_for
 
-// The office's tables are only reached by routes that are claimed to be for staff, and by an
-// interpreter's own bookings.
+// The office's tables are only reached by routes that are claimed to be for staff, by an
+// interpreter's reads of their own bookings, and by the start that adds a first admin.
 claim never uses tables.Shared.rows except [
   requests.add_routes,
   roster.add_routes,
