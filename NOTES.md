@@ -1,10 +1,10 @@
 # Notes
 
 ## Open questions for the owner
-- **Does time count as worked if nobody was there?** Here all of a canceled booking that lies before
-  its cancellation does, even the part from before it was made, or after its interpreter withdrew. So
-  booking the wrong person for a request that has begun holds their margin, even if it's canceled at
-  once. A lower tier that's booked past them is listed under `busy_canceled`.
+- **Who should hear of a withdrawal if whoever made the booking is disabled?** Here nobody does, since
+  a disabled account gets only cancellations. The booking is still listed as at risk.
+- **Should there be a limit on how often an interpreter answers?** Here there's none. Each answer is
+  logged, and a booked interpreter who keeps accepting and refusing mails their scheduler each time.
 
 ## What must always hold
 1. Nobody is booked while an interpreter of a higher tier who's available for what's left of a
@@ -16,6 +16,11 @@
 5. What an auditor reads about a booking is what was true when it was made, and nobody can change it.
    The booking that they're told kept someone busy was that person's, and was in the way at the time.
 6. An interpreter is reminded by mail before a credential lapses.
+7. An answer that's shown as an interpreter's own was given by them, signed in, and nobody can change it.
+8. Nobody is offered a request that they couldn't have been booked for at that moment, and silence
+   after an offer is never a refusal.
+9. An interpreter sees only requests that they were offered or booked for, and never who else was
+   asked or booked, another's answer, or a note by staff.
 
 ## Other rules
 - A credential is for one language, and is good through its expiry date. A screening expires too.
@@ -34,17 +39,29 @@
 - A live booking that hasn't ended is at risk while its interpreter has lost the credential, has
   blocked one of its days, is disabled, has a refusal of that request that isn't taken back, or has
   weekly hours that don't cover all of its time that's still to come. It stands until staff cancel
-  it, and nobody is mailed.
-- A refusal is for one request. A later acceptance takes it back, and a later silence doesn't.
+  it, and only a withdrawal in the portal is mailed.
+- Someone's answer to a request is their latest `accepted` or `refused`, however it was logged, or
+  else `no_answer`. So an acceptance takes back a refusal, and a later silence changes neither.
 - Silence is never a refusal. So one certified interpreter who can't be reached keeps every lower
   tier from being booked, even in an emergency.
 - Someone who has refused can't be booked until they accept. Otherwise a booking needs no logged call.
 - Calls can be logged after a request is booked or canceled, and don't alter the booking's reasons.
+- An offer goes to everyone who could be booked at that moment, except those whose answer is
+  `accepted`, or who were offered it less than an hour ago. It's logged as the scheduler's contact, with
+  method `offer` and `no_answer`. A request that isn't open, or is over, gets the 409 that booking would.
+- An interpreter who was offered a request may answer while it's open and isn't over, even if they
+  could no longer be booked. Whoever has its live booking may answer until it's over. Anyone else who
+  was offered it gets 409 `not_open`, with no hint of why, and the rest get 404.
+- An answer in the portal counts as a logged call does. Accepting books nobody, and holds no time.
+  Staff can't log the methods `offer` and `portal`.
+- `accepted` lists the open requests that aren't over, and to which someone's answer is `accepted`,
+  even someone who could no longer be booked.
 - Canceling a booking reopens its request, with its refusals. Canceling a request is final, and
   cancels its booking.
 - The part of a canceled booking's periods that lies before the instant of its cancellation still
-  counts as booked time for every other request. The rest is free at once. A booking that's already
-  closer to such time than the margin stands. `GET /me/bookings` omits canceled bookings.
+  counts as booked time for every other request, even if nobody was there. The rest is free at once.
+  A booking that's already closer to such time than the margin stands. `GET /me/bookings` omits
+  canceled bookings.
 - `lower_tier` lists every booking below certified, including canceled ones.
 - Of several bookings that kept someone busy, `busy_with` prefers those in the way of the time still
   to come, and then the lowest id. It may name one that was already canceled, for its worked part.
@@ -55,6 +72,17 @@
   get none. One that's waiting for the relay is dropped if its credential is renewed or removed, or
   the account is disabled. One that's dropped, or that the relay refuses, doesn't count, so an
   address that no longer exists is tried each morning until the credential lapses.
+- An interpreter is mailed on each offer, on being booked, and when their booking is canceled by either
+  route. When a booked interpreter changes their answer to `refused` in the portal, whoever booked them
+  is mailed. Each mail gives the request's id, language, place and periods, by the office's clock.
+- That mail waits through an outage or a restart, and never holds up or fails the call. A call that
+  fails mails nobody. A disabled account gets only cancellations.
+- A waiting mail is dropped if its request is over. So is an offer whose request isn't open, a booking
+  that's been canceled, a cancellation if they've since been booked for that request again, and a
+  withdrawal that's been taken back or whose booking is canceled. So of several cancellations or
+  withdrawals of theirs that wait for one request, only the last goes.
+- If the relay refuses such a mail, it's tried again until it's dropped, after a wait as long as its
+  age, from 5 minutes to a day.
 - Nobody signs up by themselves. An invitation's code lasts a week, and a reset's an hour.
   Until it's accepted, inviting an interpreter again replaces their name and their phone number,
   which is erased if it's left out.
