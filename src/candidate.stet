@@ -28,7 +28,7 @@ pub Answer is Json
 pub Answer is Row
 
 // One call or message about a request.
-pub data Contact is Row { id: Int, answer: Answer }
+pub data Contact is Row { id: Int, answer: Answer, logged_at: Moment }
 
 // A period of one of their bookings. If that was canceled, it's just the part that was worked.
 pub data Taken is Row { booking_id: Int, period: Period }
@@ -142,6 +142,15 @@ pub spec fn has_refused(candidate: Candidate) -> Bool {
   }
 }
 
+// The same goes for an acceptance, which a later refusal takes back.
+pub spec fn has_accepted(candidate: Candidate) -> Bool {
+  contacts = candidate.contacts
+  any at in 0..contacts.size {
+    contacts[at].answer == :accepted
+      and every later in at + 1..contacts.size { contacts[later].answer != :refused }
+  }
+}
+
 // The contact with this id is a refusal that they haven't taken back.
 pub spec fn refused_in(candidate: Candidate, contact_id: Int) -> Bool {
   contacts = candidate.contacts
@@ -237,4 +246,12 @@ pub fn Candidate.refusal(self) -> Contact? {
 
   latest = try @contacts.last_where(contact => contact.answer != :no_answer)
   if latest.answer == :refused { latest } else { none }
+}
+
+// Returns their latest acceptance or refusal, however it was logged.
+pub fn Candidate.answer(self) -> Answer {
+  claim (result == :accepted) == has_accepted(self)
+  claim (result == :refused) == has_refused(self)
+
+  @contacts.last_where(contact => contact.answer != :no_answer)?.answer else :no_answer
 }

@@ -335,5 +335,9 @@ pub Migrations is db.Schema {
         insert into first_admin select id from st_member where role = 41
         """,
     ),
+    db.step(
+      "index_contact_by_interpreter",
+      "create index contact_by_interpreter on contact (interpreter_id, request_id, id)",
+    ),
   ]
 }

@@ -130,12 +130,31 @@ pub fn rest_of(assignment: Assignment, now: Moment) -> Assignment? {
   if periods.is_empty() { none } else { assignment_of(periods) }
 }
 
-data Filter is http.Query { status: Status? = none }
+data Filter is http.Query { status: Status? = none, accepted: Bool = false }
 
 fn list_requests(staff: Staff<Text>, filter: Filter, paging: owned.Wanted<100>) -> Page<Request> {
   var rows = all_requests(staff)
   if filter.status is some(status) { rows = rows.where("status = {status}") }
+  if filter.accepted {
+    rows = rows.where("""
+      status = {Status.open} and ends_at > now() and id in (select request_id from {acceptances(staff)} standing)
+      """)
+  }
+
   db.page<Request>(rows, "id desc", paging.page())
+}
+
+data Acceptance is Row { request_id: Int }
+
+// Those that no later refusal has taken back.
+fn acceptances(staff: Staff<Text>) -> sql.Rows<Acceptance> {
+  """
+    select request_id from {access.contacts(staff)} given
+    where answer = 'accepted' and not exists (
+      select 1 from {access.contacts(staff)} later
+      where later.interpreter_id = given.interpreter_id and later.request_id = given.request_id
+        and later.id > given.id and later.answer = 'refused')
+    """
 }
 
 data Days is Row { days: List<Date> }

@@ -1,7 +1,10 @@
 import server/scenarios { Reply, TestClient }
+import ./bookings { post_booking }
 import ./calendar { period }
-import ./main { open_office, with_server }
+import ./contacts { post_contact }
+import ./main { on_monday_at, open_office, with_server }
 import ./people { joined }
+import ./roster { hired }
 
 with scenarios
 
@@ -23,6 +26,10 @@ pub fn post_request(client: TestClient, periods: [Period], language: Str = "es")
 
 pub fn opened(client: TestClient, periods: [Period] = [tuesday()]) -> Int {
   post_request(client, periods).int_at("id")
+}
+
+pub fn listed_requests(client: TestClient, query: Str) -> List<Int> {
+  json.decode<List<Added>>(client.get("/requests?{query}").json_at("items")).map(item => item.id)
 }
 
 test "a request keeps its periods in order, and its last day is a local one" {
@@ -67,5 +74,38 @@ test "an auditor reads requests but opens none, and an interpreter does neither"
     expect post_request(al.client, [tuesday()]).status() == 403
     expect ann.client.get("/requests/{id}").status() == 403
     expect post_request(ann.client, [tuesday()]).status() == 403
+  })
+}
+
+test "a request is listed as accepted while it's open, isn't over, and someone's acceptance stands" {
+  with_server(() => {
+    office = open_office()
+    sam = office.scheduler
+    (ann, bo) = (hired(office, "ann", :certified), hired(office, "bo", :certified))
+    (early, late, _unasked) = (opened(sam, [monday()]), opened(sam), opened(sam))
+    for id in [early, late] { _ = post_contact(sam, id, ann.id, :accepted) }
+    _ = post_contact(sam, late, ann.id, :no_answer)
+    _ = post_contact(sam, late, bo.id, :refused)
+    expect listed_requests(sam, "accepted=true&status=open") == [late, early]
+    expect listed_requests(sam, "accepted=false").size == 3
+
+    next = sam.get("/requests?accepted=true&limit=1").text_at("next")
+    expect listed_requests(sam, "accepted=true&after={next}") == [early]
+
+    _ = post_contact(sam, late, ann.id, :refused)
+    expect listed_requests(sam, "accepted=true") == [early]
+    _ = post_contact(sam, late, bo.id, :accepted)
+    on_monday_at("10:59")
+    expect listed_requests(sam, "accepted=true") == [late, early]
+    on_monday_at("11:01")
+    expect listed_requests(sam, "accepted=true") == [late]
+
+    booking_id = post_booking(sam, late, bo).int_at("id")
+    expect listed_requests(sam, "accepted=true") == []
+    expect listed_requests(sam, "accepted=true&status=booked") == []
+    _ = sam.post("/bookings/{booking_id}/cancel", "")
+    expect listed_requests(sam, "accepted=true") == [late]
+    _ = sam.post("/requests/{late}/cancel", "")
+    expect listed_requests(sam, "accepted=true") == []
   })
 }

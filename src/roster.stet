@@ -8,7 +8,7 @@ import server/http { Staff }
 import server/verbs { Verbs }
 import ./access
 import ./calendar { Assignment, Window }
-import ./candidate { Candidate, Contact, Credential, Taken, Tier, TravelMinutes }
+import ./candidate { Answer, Candidate, Contact, Credential, Taken, Tier, TravelMinutes }
 import ./requests { Request }
 
 pub fn add_routes(edit router: http.Router<Text>) {
@@ -103,7 +103,7 @@ pub fn load(
   }
 
   contacts = tx.all<ContactRow>("""
-    select interpreter_id, id, answer from {access.contacts(staff)}
+    select interpreter_id, id, answer, logged_at from {access.contacts(staff)}
     where interpreter_id in (select id from {ids} holder) and request_id = {request.id}
     order by id
     """)
@@ -122,7 +122,15 @@ fn entry(everyone: Map<Text, Candidate>, id: Str) -> edit Candidate {
 // ## Who is available
 
 data Card is Json, Row { id: Text, name: Text, email: Text, phone: Text }
-data Listed is Json { card: format.Flat<Card>, expires_on: Date, has_refused: Bool }
+
+data Listed is Json {
+  card: format.Flat<Card>,
+  expires_on: Date,
+  has_refused: Bool,
+  answer: Answer,
+  last_contact_at: Moment?,
+}
+
 data Available is Json { certified: List<Listed>, registered: List<Listed>, screened: List<Listed> }
 
 // Lists each available interpreter once, at the highest tier at which they count.
@@ -141,6 +149,8 @@ fn list_available(staff: Staff<Text>, edit tx: Tx, id: Int) -> Available {
       card: format.Flat(card),
       expires_on: best.expires_on,
       has_refused: person.refusal() is not none,
+      answer: person.answer(),
+      last_contact_at: person.contacts.map(contact => contact.logged_at).max(),
     })
   }
 

@@ -1,7 +1,8 @@
-import server/scenarios { TestClient }
+import server/scenarios { TestClient, move_clock }
 import ./availability { put_daily_hours, put_margin }
 import ./bookings { outcome }
 import ./calendar { Period }
+import ./contacts { post_contact }
 import ./credentials { put_credential }
 import ./main { Office, open_office, with_server }
 import ./people { Person, joined }
@@ -114,6 +115,29 @@ test "a blocked date counts on each day of a request, and not between them" {
       expect ann.client.put("/me/blocked_dates/2027-03-0{day}", "").status() == 204
       expect available(sam, id) == if day is 3 | 5 | 7 { "//" } else { "ann//" }
       expect ann.client.delete("/me/blocked_dates/2027-03-0{day}").status() == 204
+    }
+  })
+}
+
+test "the list has each person's latest acceptance or refusal, and when they were last contacted" {
+  with_server(() => {
+    office = open_office()
+    (sam, ann) = (office.scheduler, hired(office, "ann", :certified))
+    (id, other) = (opened(sam), opened(sam))
+    _ = post_contact(sam, other, ann.id, :accepted)
+    unasked = sam.get("/requests/{id}/available")
+    expect unasked.text_at("certified.0.answer") == "no_answer"
+    expect not unasked.contains("last_contact_at")
+
+    calls: [Answer] = [:no_answer, :accepted, :no_answer, :refused, :no_answer, :accepted]
+    answers: [Answer] = [:no_answer, :accepted, :accepted, :refused, :refused, :accepted]
+    for at, given in calls {
+      move_clock(1m)
+      _ = post_contact(sam, id, ann.id, given)
+      listed = sam.get("/requests/{id}/available")
+      expect listed.text_at("certified.0.answer") == answers[at].name
+      expect listed.text_at("certified.0.last_contact_at")
+        == sam.get("/requests/{id}/contacts").text_at("items.{at}.logged_at")
     }
   })
 }
