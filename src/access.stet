@@ -204,8 +204,12 @@ Contacts is tables.Shared { name = "contact" }
 
 pub fn contacts(_staff: Staff<Text>) -> sql.Rows<Contacts> { Contacts.rows().read_only() }
 
-pub fn contacts_to_add(_scheduler: Scheduler) -> sql.Writable<Contacts, sql.Everyone> {
-  Contacts.rows()
+pub fn contacts_to_add(scheduler: Scheduler) -> sql.Writable<Contacts, sql.Everyone> {
+  Contacts.rows().restrict_to("method in ('call', 'message') and logged_by = {scheduler.staff.id}")
+}
+
+pub fn offers_to_add(scheduler: Scheduler) -> sql.Writable<Contacts, sql.Everyone> {
+  Contacts.rows().restrict_to("method = 'offer' and logged_by = {scheduler.staff.id}")
 }
 
 pub type Bookings {}

@@ -60,6 +60,19 @@ spec fn all_above_refused(everyone: [Candidate], tier: Tier, assignment: Assignm
   }
 }
 
+pub spec fn may_be_booked(
+  person: Candidate,
+  everyone: [Candidate],
+  assignment: Assignment,
+  rest: Assignment,
+) -> Bool {
+  is_available(person, assignment) and not has_refused(person) and any tier: Tier {
+    best_tier_is(person, tier, assignment)
+      and all_above_refused(everyone, tier, assignment)
+      and all_above_refused(everyone, tier, rest)
+  }
+}
+
 // The entry names a credential of theirs that's above the tier that was booked. It's the best that
 // counts, or if none above that tier does, the best that they have.
 spec fn names_credential(
@@ -147,6 +160,9 @@ pub fn approve(
     }
   }
 
+  // Offers go by the same rule.
+  claim succeeds == may_be_booked(chosen, everyone, assignment, rest)
+
   // The scheduler is told a true reason.
   claim if fails Denial.unavailable(obstacle) { applies(obstacle, chosen, assignment) }
   claim if fails Denial.has_refused { has_refused(chosen) }
@@ -213,6 +229,36 @@ pub fn approve(
 
   passed_over = everyone.filter_map(other => explain(other, credential.tier, assignment, rest))
   Approval { interpreter_id: chosen.id, credential, passed_over }
+}
+
+// Returns those whom `approve` would pass, without going through the roster for each of them.
+pub fn all_bookable(
+  everyone: [Candidate],
+  assignment: Assignment,
+  rest: Assignment,
+) -> List<Candidate> {
+  claim identical(
+    result,
+    everyone.filter(person => may_be_booked(person, everyone, assignment, rest)),
+  )
+
+  // The harm to a patient or a defendant: someone is asked while a better interpreter is too.
+  claim every one in result {
+    every other in result {
+      every tier: Tier {
+        if best_tier_is(one, tier, assignment) { not counts_above(other, tier, assignment) }
+      }
+    }
+  }
+
+  open_tiers = Tier.all.filter(tier => not everyone.any(other => {
+    comes_first(other, tier, assignment) or comes_first(other, tier, rest)
+  }))
+
+  everyone.filter(person => {
+    best = person.credential_for(assignment) else return false
+    open_tiers.has(best.tier) and person.obstacle(assignment) is none and person.refusal() is none
+  })
 }
 
 // Says whether this interpreter has to refuse before anyone is booked at `tier`.

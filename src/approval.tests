@@ -2,7 +2,7 @@ import ./candidate { Answer, Contact, credential, holder, trial }
 
 fn answering(id: Str, tier: Tier, answers: [Answer] = []) -> Candidate {
   contacts = List.filled_by(answers.size, at => {
-    Contact { id: at + 1, answer: answers[at], logged_at: Moment.epoch() }
+    Contact { id: at + 1, method: :call, answer: answers[at], logged_at: Moment.epoch() }
   })
 
   Candidate { ..holder(id, [credential(tier)]), contacts }

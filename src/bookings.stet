@@ -48,15 +48,12 @@ fn book(scheduler: Scheduler, edit tx: Tx, id: Int, choice: Choice) -> Created<B
   }
 
   request = requests.find(edit tx, scheduler.staff, id)
-  if request.status != :open {
-    fail error.conflict("That request isn't open.", code: "not_open")
-  }
+  if request.status != :open { fail requests.not_open() }
 
   assignment = requests.load_assignment(edit tx, scheduler.staff, request)
 
   // Today's availability says nothing of who could have been asked at the time.
-  rest = requests.rest_of(assignment, Clock.now())
-    else fail error.conflict("That time has passed.", code: "ended")
+  rest = requests.rest_of(assignment, Clock.now()) else fail requests.ended()
 
   everyone = roster.load(edit tx, scheduler.staff, request, assignment)
   chosen = everyone.first_where(person => person.id == choice.interpreter_id)

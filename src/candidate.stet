@@ -27,8 +27,12 @@ pub type Answer = accepted | refused | no_answer
 pub Answer is Json
 pub Answer is Row
 
-// One call or message about a request.
-pub data Contact is Row { id: Int, answer: Answer, logged_at: Moment }
+pub type Method = call | message | offer
+pub Method is Json
+pub Method is Row
+
+// One entry in a request's log.
+pub data Contact is Row { id: Int, method: Method, answer: Answer, logged_at: Moment }
 
 // A period of one of their bookings. If that was canceled, it's just the part that was worked.
 pub data Taken is Row { booking_id: Int, period: Period }

@@ -1,5 +1,5 @@
-// The log of calls and messages about a request. An entry is never changed, so a late reply or a
-// correction is another entry.
+// The log of calls, messages and offers about a request. An entry is never changed, so a late reply
+// or a correction is another entry.
 import error
 import json { Json }
 import sql { Row }
@@ -9,7 +9,7 @@ import server/owned
 import server/row
 import server/verbs { Verbs }
 import ./access { Scheduler }
-import ./candidate { Answer }
+import ./candidate { Answer, Method }
 import ./requests { Added }
 
 pub fn add_routes(edit router: http.Router<Text>) {
@@ -19,13 +19,15 @@ pub fn add_routes(edit router: http.Router<Text>) {
   router.query("GET /requests/:id/contacts", list_contacts)
 }
 
-pub type Method = call | message
-pub Method is Json
-pub Method is Row
-
+type StaffMethod = Method where it is :call | :message, "must be call or message"
 type Note = Text where it.char_count() <= 2000, "must have at most 2,000 characters"
 
-data NewContact is Json { interpreter_id: Text, method: Method, answer: Answer, note: Note = "" }
+data NewContact is Json {
+  interpreter_id: Text,
+  method: StaffMethod,
+  answer: Answer,
+  note: Note = "",
+}
 
 fn log_contact(scheduler: Scheduler, edit tx: Tx, id: Int, new: NewContact) -> Created<Added> {
   request = requests.find(edit tx, scheduler.staff, id)

@@ -339,5 +339,14 @@ pub Migrations is db.Schema {
       "index_contact_by_interpreter",
       "create index contact_by_interpreter on contact (interpreter_id, request_id, id)",
     ),
+    db.step(
+      "add_contact_offer",
+      """
+        alter table contact
+          drop constraint contact_method_check,
+          add constraint contact_method_check check (method in ('call', 'message', 'offer')),
+          add constraint offer_is_no_answer check (method <> 'offer' or answer = 'no_answer')
+        """,
+    ),
   ]
 }

@@ -23,6 +23,7 @@ import ./credentials
 import ./database { accounts }
 import ./languages
 import ./mailer { Mailer }
+import ./offers
 import ./people
 import ./reminders
 import ./requests
@@ -44,6 +45,7 @@ claim never uses tables.Shared.rows except [
   requests.add_routes,
   roster.add_routes,
   contacts.add_routes,
+  offers.add_routes,
   bookings.add_routes,
   audit.add_routes,
   access.own_booked_periods,
@@ -60,6 +62,10 @@ claim never uses access.bookings_to_add except [bookings.save]
 claim never uses access.passed_over_to_add except [bookings.save]
 claim never uses bookings.save except [bookings.book]
 
+// Every offer goes through `offer`, whose claim ties it to those who could be booked.
+claim never uses access.offers_to_add except [offers.save]
+claim never uses offers.save except [offers.offer]
+
 fn add_routes(edit router: http.Router<Text>, post: Mailer) {
   from post
 
@@ -71,6 +77,7 @@ fn add_routes(edit router: http.Router<Text>, post: Mailer) {
   requests.add_routes(edit router)
   roster.add_routes(edit router)
   contacts.add_routes(edit router)
+  offers.add_routes(edit router)
   bookings.add_routes(edit router)
   audit.add_routes(edit router)
   router.background(() => sessions.mail_codes(post))

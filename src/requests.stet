@@ -108,6 +108,9 @@ pub fn find(edit tx: Tx, staff: Staff<Text>, id: Int) -> Request {
   error.found(tx.find<Request>(all_requests(staff), id))
 }
 
+pub fn not_open() -> error.Error { error.conflict("That request isn't open.", code: "not_open") }
+pub fn ended() -> error.Error { error.conflict("That time has passed.", code: "ended") }
+
 pub fn load_assignment(edit tx: Tx, staff: Staff<Text>, request: Request) -> Assignment {
   assignment_of(load_periods(edit tx, staff, request))
 }

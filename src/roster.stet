@@ -103,7 +103,7 @@ pub fn load(
   }
 
   contacts = tx.all<ContactRow>("""
-    select interpreter_id, id, answer, logged_at from {access.contacts(staff)}
+    select interpreter_id, id, method, answer, logged_at from {access.contacts(staff)}
     where interpreter_id in (select id from {ids} holder) and request_id = {request.id}
     order by id
     """)

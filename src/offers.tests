@@ -1,0 +1,165 @@
+import server/scenarios { Reply, TestClient, move_clock }
+import ./availability { put_daily_hours }
+import ./bookings { outcome, post_booking }
+import ./candidate { Tier }
+import ./contacts { post_contact }
+import ./credentials { put_credential }
+import ./database { broken_rule }
+import ./main { on_monday_at, open_office, with_server }
+import ./people { Person, joined }
+import ./requests { monday, opened }
+import ./roster { hired }
+
+with scenarios
+
+// Ann and Cy are certified, Bo is registered, and all three work at any hour. It's 08:00 on Monday,
+// and request 1 is for 10:00 to 11:00.
+pub data Court { admin: TestClient, sam: TestClient, ann: Person, bo: Person, cy: Person }
+
+pub fn open_court() -> Court {
+  office = open_office()
+  [cy, bo, ann] = [("cy", Tier.certified), ("bo", :registered), ("ann", :certified)].map(
+    ((name, tier)) => hired(office, name, tier)
+  ) else panic("there are three")
+
+  for person in [ann, bo, cy] {
+    expect put_daily_hours(person, "00:00", "24:00").status() == 204
+  }
+
+  on_monday_at("08:00")
+  expect opened(office.scheduler, [monday()]) == 1
+  Court { admin: office.admin, sam: office.scheduler, ann, bo, cy }
+}
+
+pub fn post_offers(client: TestClient, request_id: Int) -> Reply {
+  client.post("/requests/{request_id}/offers", "")
+}
+
+// Offers a request, and returns the ids of those whom it reached.
+pub fn offered(client: TestClient, request_id: Int) -> List<Text> {
+  reply = post_offers(client, request_id)
+  expect reply.status() == 200
+  json.decode<Offered>(reply.body).offered
+}
+
+// Returns a line for each entry, such as "ann call refused sam@example.com".
+pub fn log_lines(client: TestClient, request_id: Int) -> List<Text> {
+  items = client.get("/requests/{request_id}/contacts").json_at("items")
+  json.decode<List<contacts.Entry>>(items).map(entry => {
+    "{entry.interpreter_name} {entry.method.name} {entry.answer.name} {entry.logged_by}"
+  })
+}
+
+test "an offer reaches the highest tier, and is logged as silence, which is no refusal" {
+  with_server(() => {
+    Court { sam, ann, bo, cy, .. } = open_court()
+    expect offered(sam, 1) == [ann.id, cy.id]
+    expect log_lines(sam, 1)
+      == ["ann offer no_answer sam@example.com", "cy offer no_answer sam@example.com"]
+
+    listed = sam.get("/requests/1/available")
+    for entry in ["certified.0", "certified.1", "registered.0"] {
+      expect listed.text_at("{entry}.answer") == "no_answer"
+      expect listed.json_at(entry).contains("last_contact_at") == (entry != "registered.0")
+    }
+
+    expect outcome(sam, 1, bo) == "higher_tier_available"
+    expect offered(sam, 1) == []
+  })
+}
+
+test "someone is offered a request again after an hour, unless they've accepted" {
+  with_server(() => {
+    Court { sam, ann, bo, cy, .. } = open_court()
+
+    // Neither a call nor an offer of another request starts the hour.
+    _ = post_contact(sam, 1, cy.id, :no_answer)
+    expect offered(sam, opened(sam)) == [ann.id, cy.id]
+    expect offered(sam, 1) == [ann.id, cy.id]
+    _ = post_contact(sam, 1, ann.id, :accepted)
+    _ = post_contact(sam, 1, cy.id, :no_answer)
+    move_clock(1h - 1s)
+    expect offered(sam, 1) == []
+    move_clock(1s)
+    expect offered(sam, 1) == [cy.id]
+    expect offered(sam, 1) == []
+
+    // Ann's acceptance still keeps Bo from being booked, and so from being offered it.
+    _ = post_contact(sam, 1, cy.id, :refused)
+    expect offered(sam, 1) == []
+    _ = post_contact(sam, 1, ann.id, :refused)
+    expect offered(sam, 1) == [bo.id]
+  })
+}
+
+test "an offer that's logged in the future still counts as recent" {
+  contact = candidate.Contact {
+    id: 1,
+    method: :offer,
+    answer: :no_answer,
+    logged_at: Moment.epoch() + 24h,
+  }
+
+  expect not is_due_offer(Candidate { id: "ann", contacts: [contact] }, Moment.epoch())
+}
+
+test "a request that has begun isn't offered past someone who's free for the rest" {
+  with_server(() => {
+    Court { admin, sam, ann, bo, cy } = open_court()
+    on_monday_at("08:30")
+    id = opened(sam, [monday("07:00", "12:00")])
+    _ = put_daily_hours(ann, "08:00", "24:00")
+    _ = admin.put("/accounts/{cy.id}/active", `{"is_active":false}`)
+    expect offered(sam, id) == []
+    _ = post_contact(sam, id, ann.id, :refused)
+    expect offered(sam, id) == [bo.id]
+  })
+}
+
+test "someone whose top credential lapses is offered a request with their next tier" {
+  with_server(() => {
+    Court { sam, ann, bo, cy, .. } = open_court()
+    _ = put_credential(ann, :certified, "2027-02-28")
+    _ = put_credential(ann, :registered, "2027-03-01")
+    expect offered(sam, 1) == [cy.id]
+    _ = post_contact(sam, 1, cy.id, :refused)
+    expect offered(sam, 1) == [ann.id, bo.id]
+  })
+}
+
+test "only a scheduler offers a request, and gets the refusal that booking it would" {
+  with_server(() => {
+    Court { admin, sam, ann, cy, .. } = open_court()
+    expect post_offers(joined(admin, "al", :auditor).client, 1).status() == 403
+    expect post_offers(ann.client, 1).status() == 403
+
+    (booked, canceled) = (opened(sam, [monday()]), opened(sam))
+    _ = post_booking(sam, booked, cy)
+    _ = sam.post("/requests/{canceled}/cancel", "")
+    on_monday_at("11:00")
+    for (id, code) in [(1, "ended"), (booked, "not_open"), (canceled, "not_open")] {
+      reply = post_offers(sam, id)
+      expect reply.status() == 409 and reply.text_at("code") == code
+      expect log_lines(sam, id) == [] and outcome(sam, id, ann) == code
+    }
+
+    expect post_offers(sam, 999).status() == 404
+  })
+}
+
+test "staff can't log an offer by hand, and the database refuses one that has an answer" {
+  with_server(() => {
+    Court { sam, ann, .. } = open_court()
+    for answer in Answer.all {
+      body =
+        json.object().put("interpreter_id", ann.id).put("method", "offer").put("answer", answer)
+      expect sam.post("/requests/1/contacts", body.finish()).status() == 400
+
+      broken = broken_rule("""
+        insert into contact (request_id, interpreter_id, method, answer, note, logged_by)
+        select id, {ann.id}, 'offer', {answer}, '', opened_by from request
+        """)
+      expect (broken else "") == if answer == :no_answer { "" } else { "constraint" }
+    }
+  })
+}
