@@ -10,6 +10,8 @@ import server/members_sql
 import server/tables
 import server/verbs { NoDatabase }
 import ./approval { Approval }
+import ./calendar { Period }
+import ./candidate { Answer }
 
 // ## Callers
 
@@ -40,6 +42,8 @@ pub Interpreter is verbs.Caller<Text> {
     Interpreter { caller: by }
   }
 }
+
+pub fn Interpreter.id(self) -> Text { copy @caller.id }
 
 // A route that takes the library's `Staff` is open to auditors too, so it only reads.
 pub check Scheduler { pub readonly staff: Staff<Text> }
@@ -193,6 +197,8 @@ Periods is tables.Shared {
   fixed = ["request_id", "starts_at", "ends_at"]
 }
 
+pub data PeriodRow is Row { request_id: Int, period: Period }
+
 pub fn periods(_staff: Staff<Text>) -> sql.Rows<Periods> { Periods.rows().read_only() }
 
 pub fn periods_to_add(_scheduler: Scheduler) -> sql.Writable<Periods, sql.Everyone> {
@@ -237,7 +243,7 @@ pub data BookedPeriod is Json, Row {
   ends_at: Moment,
 }
 
-// All that an interpreter sees of the office's rows: where and when they're booked.
+// Where and when an interpreter is booked.
 pub fn own_booked_periods(me: Interpreter) -> sql.Rows<BookedPeriod> {
   """
     select booking.request_id, language, place, period.starts_at, period.ends_at
@@ -283,4 +289,50 @@ pub fn passed_over(_staff: Staff<Text>) -> sql.Rows<PassedOver> { PassedOver.row
 
 pub fn passed_over_to_add(_approved: Approval) -> sql.Writable<PassedOver, sql.Everyone> {
   PassedOver.rows()
+}
+
+// ## The requests that an interpreter was offered, or is booked for
+// These have nothing of who else was asked or booked, and no note.
+
+pub data OwnRequest is Row {
+  id: Int,
+  language: Text,
+  place: Text,
+  starts_at: Moment,
+  ends_at: Moment,
+  is_open: Bool,
+  booking_id: Int?,  // the live booking, if it's theirs
+  answer: Answer,
+}
+
+pub fn own_requests(me: Interpreter) -> sql.Rows<OwnRequest> {
+  theirs = Contacts.rows().where("interpreter_id = {me.caller.id}").read_only()
+  live = Bookings.rows().where("canceled_at is null").read_only()
+  """
+    select request.id, language, place, starts_at, ends_at,
+      request.canceled_at is null and booking.id is null as is_open,
+      case when booking.interpreter_id = {me.caller.id} then booking.id end as booking_id,
+      coalesce(
+        (select answer from {theirs} where contact.request_id = request.id and answer <> 'no_answer'
+          order by contact.id desc limit 1),
+        'no_answer') as answer
+    from {Requests.rows()}
+    left join {live} on booking.request_id = request.id
+    where request.id in (
+      select request_id from {theirs} where method = 'offer'
+      union all select request_id from {live} where interpreter_id = {me.caller.id})
+    """
+}
+
+pub fn own_periods(me: Interpreter) -> sql.Rows<PeriodRow> {
+  """
+    select request_id, starts_at, ends_at from {Periods.rows()}
+    where request_id in (select id from {own_requests(me)} own)
+    """
+}
+
+pub fn own_answers_to_add(me: Interpreter) -> sql.Writable<Contacts, sql.Everyone> {
+  Contacts.rows().restrict_to(
+    "method = 'portal' and interpreter_id = {me.caller.id} and logged_by = {me.caller.id}"
+  )
 }

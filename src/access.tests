@@ -1,18 +1,22 @@
 import server/access_test { Customer }
+import server/db { Schema }
 import server/scenarios
 import server/test_db
 import server/two_worlds
+import ./answers { post_answer }
 import ./availability { put_daily_hours, put_margin }
 import ./bookings { post_booking }
 import ./calendar { Weekday }
-import ./candidate { Tier }
+import ./candidate { Answer, Tier }
 import ./contacts { post_contact }
 import ./credentials { put_credential }
-import ./main { Office, open_office, with_server }
+import ./main { Office, open_office, with_server, with_server_on }
+import ./offers { offered }
 import ./people { joined }
-import ./requests { local_period, opened }
+import ./requests { local_period, opened, post_request }
 import ./roster { hired }
 import ./sessions { signed_in }
+import ./database
 
 with scenarios
 
@@ -43,6 +47,22 @@ fn set_up_interpreter(name: Str) -> Customer {
     "/me/bookings?after={person.client.get("/me/bookings?limit=1").text_at("next")}"
   )
 
+  // The request is in a language that nobody else has, so that only they are offered it.
+  _ = admin.put("/languages/x-{name}", json.object().put("name", name).finish())
+  for tier in Tier.all { _ = put_credential(person, tier, "2030-01-01", "x-{name}") }
+  for day in ["2027-03-15", "2027-03-22"] {
+    periods = [local_period("{day}T09:00", "{day}T10:00")]
+    offer = post_request(sam, periods, "x-{name}").int_at("id")
+    expect offered(sam, offer) == [person.id]
+    for given in [Answer.refused, :accepted] {
+      expect post_answer(person, offer, given, "from {name}").status() == 204
+    }
+  }
+
+  _ = person.client.get(
+    "/me/offers?after={person.client.get("/me/offers?limit=1").text_at("next")}"
+  )
+
   Customer {
     people: [person.client],
     staff: [admin, sam, auditor],
@@ -51,11 +71,13 @@ fn set_up_interpreter(name: Str) -> Customer {
       ([admin, sam, auditor], "select interpreter_id, language, tier, expires_on from credential"),
       ([admin, sam, auditor], "select * from weekly_hours"),
       ([admin, sam, auditor], "select * from blocked_date"),
+      ([admin, sam, auditor], "select * from contact where method = 'portal'"),
       (
         [admin, sam, auditor],
         "select id, travel_minutes from interpreter where travel_minutes > 0",
       ),
     ],
+    never_sees: [([person.client], "select note from contact where method = 'call'")],
     refused: [
       (auditor, "POST PUT DELETE /requests/*"),
       (auditor, "POST PUT DELETE /bookings/*"),
@@ -68,11 +90,17 @@ fn set_up_interpreter(name: Str) -> Customer {
   }
 }
 
+// The test tries one customer's ids in each input of the other's, and `?limit=2` would seem to
+// have found request 2.
+fn with_long_ids(scene: fn()) {
+  with_server_on(database.Migrations.steps, ["alter sequence request_id_seq restart 700001"], scene)
+}
+
 // This finds each route by itself, including any that's added later.
 test "each route keeps interpreters apart, and each role to its own work" {
   set_time_limit(10m)
   access_test.run(
-    with_server,
+    with_long_ids,
     set_up_interpreter,
     [:shared("/languages/*")],
     read_rows: test_db.rows,
@@ -95,5 +123,31 @@ test "nothing that one interpreter is sent depends on another's availability or 
       expect booked.status() == 201
       booked
     })
+  })
+}
+
+test "nothing that an interpreter is sent shows another's answer or booking, or a note by staff" {
+  set_time_limit(10m)
+  two_worlds.run(with_server, worlds => {
+    office = open_office()
+    sam = office.scheduler
+    (ann, bo) = (hired(office, "ann", :certified), hired(office, "bo", :certified))
+    (open, closed, unasked) = (opened(sam), opened(sam), opened(sam))
+    for id in [open, closed] { expect offered(sam, id) == [ann.id, bo.id] }
+
+    _ = worlds.secretly_either(
+      owner: ann.client,
+      outsiders: [bo.client],
+      () => {
+        expect post_answer(ann, open, :refused, "at the dentist").status() == 204
+        expect post_contact(sam, open, bo.id, :no_answer).status() == 201
+        expect post_contact(sam, unasked, bo.id, :refused).status() == 201
+        post_booking(sam, closed, ann)
+      },
+      () => sam.post("/requests/{closed}/cancel", ""),
+    )
+
+    statuses = [open, closed, unasked].map(id => post_answer(bo, id, :accepted).status())
+    expect statuses == [204, 409, 404]
   })
 }

@@ -27,7 +27,7 @@ pub type Answer = accepted | refused | no_answer
 pub Answer is Json
 pub Answer is Row
 
-pub type Method = call | message | offer
+pub type Method = call | message | offer | portal
 pub Method is Json
 pub Method is Row
 

@@ -1,5 +1,5 @@
-// The log of calls, messages and offers about a request. An entry is never changed, so a late reply
-// or a correction is another entry.
+// The log of a request's calls, messages, offers and answers in the portal. An entry is never
+// changed, so a late reply or a correction is another entry.
 import error
 import json { Json }
 import sql { Row }
@@ -20,7 +20,7 @@ pub fn add_routes(edit router: http.Router<Text>) {
 }
 
 type StaffMethod = Method where it is :call | :message, "must be call or message"
-type Note = Text where it.char_count() <= 2000, "must have at most 2,000 characters"
+pub type Note = Text where it.char_count() <= 2000, "must have at most 2,000 characters"
 
 data NewContact is Json {
   interpreter_id: Text,

@@ -348,5 +348,15 @@ pub Migrations is db.Schema {
           add constraint offer_is_no_answer check (method <> 'offer' or answer = 'no_answer')
         """,
     ),
+    db.step(
+      "add_contact_portal",
+      """
+        alter table contact
+          drop constraint contact_method_check,
+          add constraint contact_method_check check (method in ('call', 'message', 'offer', 'portal')),
+          add constraint portal_answer_is_own
+            check (method <> 'portal' or logged_by = interpreter_id and answer <> 'no_answer')
+        """,
+    ),
   ]
 }

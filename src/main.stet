@@ -15,6 +15,7 @@ import server/session
 import server/session_sql
 import server/tables
 import ./access { Role }
+import ./answers
 import ./audit
 import ./availability
 import ./bookings
@@ -40,7 +41,7 @@ claim never uses owned.Whole.shared except [reminders.queue_daily, reminders.sen
 claim never uses http.owner_for
 
 // The office's tables are only reached by routes that are claimed to be for staff, by an
-// interpreter's reads of their own bookings, and by the start that adds a first admin.
+// interpreter's own bookings, offers and answers, and by the start that adds a first admin.
 claim never uses tables.Shared.rows except [
   requests.add_routes,
   roster.add_routes,
@@ -50,6 +51,9 @@ claim never uses tables.Shared.rows except [
   audit.add_routes,
   access.own_booked_periods,
   access.own_booked_time,
+  access.own_requests,
+  access.own_periods,
+  access.own_answers_to_add,
   access.first_admins,
 ]
 
@@ -66,6 +70,9 @@ claim never uses bookings.save except [bookings.book]
 claim never uses access.offers_to_add except [offers.save]
 claim never uses offers.save except [offers.offer]
 
+// Only an interpreter's own call logs an answer as theirs.
+claim never uses access.own_answers_to_add except [answers.give_answer]
+
 fn add_routes(edit router: http.Router<Text>, post: Mailer) {
   from post
 
@@ -74,6 +81,7 @@ fn add_routes(edit router: http.Router<Text>, post: Mailer) {
   languages.add_routes(edit router)
   credentials.add_routes(edit router)
   availability.add_routes(edit router)
+  answers.add_routes(edit router)
   requests.add_routes(edit router)
   roster.add_routes(edit router)
   contacts.add_routes(edit router)

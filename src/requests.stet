@@ -11,7 +11,7 @@ import server/http { Created, Staff }
 import server/owned
 import server/row
 import server/verbs { Verbs }
-import ./access { Scheduler }
+import ./access { PeriodRow, Scheduler }
 import ./calendar { Assignment, Period, is_during }
 import ./languages
 
@@ -51,8 +51,6 @@ fn open_request(scheduler: Scheduler, edit tx: Tx, new: NewRequest) -> Created<A
   _ = tx.insert_all(access.periods_to_add(scheduler), rows)
   Created(added)
 }
-
-data PeriodRow is Row { request_id: Int, period: Period }
 
 // Takes them in the order that they start. An urgent request may already have begun.
 fn check_periods(periods: Periods, now: Moment) {
