@@ -336,3 +336,10 @@ pub fn own_answers_to_add(me: Interpreter) -> sql.Writable<Contacts, sql.Everyon
     "method = 'portal' and interpreter_id = {me.caller.id} and logged_by = {me.caller.id}"
   )
 }
+
+// ## What mail is written from
+// These have no caller, and package.stet lets only notices.stet use them.
+
+pub fn requests_to_mail() -> sql.Rows<Requests> { Requests.rows().read_only() }
+pub fn periods_to_mail() -> sql.Rows<Periods> { Periods.rows().read_only() }
+pub fn bookings_to_mail() -> sql.Rows<Bookings> { Bookings.rows().read_only() }

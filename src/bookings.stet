@@ -10,6 +10,7 @@ import server/verbs { Verbs }
 import ./access { Scheduler }
 import ./approval { Approval, Denial, PassedOver }
 import ./candidate { Tier }
+import ./notices
 import ./requests { Request }
 import ./roster
 
@@ -93,17 +94,23 @@ fn save(edit tx: Tx, scheduler: Scheduler, request: Request, approved: Approval)
 
   rows = approved.passed_over.map(entry => PassedOverRow { booking_id: booked.id, entry })
   _ = tx.insert_all(access.passed_over_to_add(approved), rows)
+  notices.queue(edit tx, approved.interpreter_id, request.id, :booked(booked.id))
   booked
 }
 
 // ## Canceling
 
+data Canceled is Row { request_id: Int, interpreter_id: Text }
+
 // The request is open again, and the booking stays for the auditor.
 fn cancel_booking(scheduler: Scheduler, edit tx: Tx, id: Int) {
-  tx.must_change("""
+  canceled = error.found(tx.execute_one<Canceled>("""
     update {access.bookings_to_cancel(scheduler)}
     set canceled_by = {scheduler.staff.id}, canceled_at = now() where id = {id}
-    """)
+    returning request_id, interpreter_id
+    """))
+
+  notices.queue(edit tx, canceled.interpreter_id, canceled.request_id, :canceled(id))
 }
 
 fn cancel_request(scheduler: Scheduler, edit tx: Tx, id: Int) {

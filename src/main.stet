@@ -24,6 +24,7 @@ import ./credentials
 import ./database { accounts }
 import ./languages
 import ./mailer { Mailer }
+import ./notices
 import ./offers
 import ./people
 import ./reminders
@@ -41,7 +42,8 @@ claim never uses owned.Whole.shared except [reminders.queue_daily, reminders.sen
 claim never uses http.owner_for
 
 // The office's tables are only reached by routes that are claimed to be for staff, by an
-// interpreter's own bookings, offers and answers, and by the start that adds a first admin.
+// interpreter's own bookings, offers and answers, by the job that mails people, and by the start
+// that adds a first admin.
 claim never uses tables.Shared.rows except [
   requests.add_routes,
   roster.add_routes,
@@ -54,6 +56,7 @@ claim never uses tables.Shared.rows except [
   access.own_requests,
   access.own_periods,
   access.own_answers_to_add,
+  notices.send_queued,
   access.first_admins,
 ]
 
@@ -91,6 +94,7 @@ fn add_routes(edit router: http.Router<Text>, post: Mailer) {
   router.background(() => sessions.mail_codes(post))
   router.background(reminders.queue_daily)
   router.background(() => reminders.send_queued(post))
+  router.background(() => notices.send_queued(post))
   router.health("/healthz", () => true)
 }
 

@@ -10,6 +10,7 @@ import ./access { Scheduler }
 import ./approval { may_be_booked }
 import ./calendar { Assignment }
 import ./candidate { Answer, Candidate, Method, has_accepted }
+import ./notices
 import ./requests { Request }
 import ./roster
 
@@ -112,4 +113,5 @@ fn save(edit tx: Tx, scheduler: Scheduler, request: Request, ids: [Text]) {
   })
 
   _ = tx.insert_all(access.offers_to_add(scheduler), rows)
+  for id in ids { notices.queue(edit tx, id, request.id, :offered) }
 }

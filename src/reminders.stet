@@ -1,9 +1,7 @@
 // Mails interpreters before a credential lapses. A daily job marks each credential and queues its
 // mail in one transaction, so a crash loses none. If the mail doesn't go, the mark is removed.
-import error
 import json { Json }
 import settings
-import smtp
 import sql { Row }
 import time { Date }
 import zone { Zone }
@@ -11,7 +9,6 @@ import server/db { Tx }
 import server/jobs
 import server/jobs_sql
 import server/mail
-import server/members_sql
 import ./access
 import ./candidate { Tier }
 import ./mailer { Mailer }
@@ -126,13 +123,8 @@ fn send(post: Mailer, interpreter_id: Str, job: jobs.Job<Reminder>) -> Bool {
     """)
     else return false
 
-  member = members_sql.get(interpreter_id) else panic("an account is never deleted")
-  address = smtp.Address.parse_international(member.name)
-    else fail jobs.give_up(error.other("an interpreter's address can't be mailed"))
-
-  message = smtp.Mail {
-    sender: smtp.Mailbox { name: "", address: post.sender },
-    to: [smtp.Mailbox { name: "", address }],
+  message = post.mail_to(
+    interpreter_id,
     subject: "Your {language_name} credential ({tier.name}) expires on {expires_on}",
     text: """
       Your credential as a {tier.name} {language_name} interpreter expires on {expires_on}.
@@ -141,7 +133,7 @@ fn send(post: Mailer, interpreter_id: Str, job: jobs.Job<Reminder>) -> Bool {
       Once you've renewed it, enter the new date in the interpreter portal.
 
       """,
-  }
+  )
 
   // A refusal may not be final, since some relays word a limit on sending that way.
   verdict = mail.try_send_smtp(post.relay, job.idempotency_key, message)

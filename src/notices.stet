@@ -1,0 +1,149 @@
+// Mails people about offers and bookings. A notice is queued in the transaction that causes it, so
+// a call that fails mails nobody, and a crash loses none. Each try asks whether it's still news.
+import json { Json }
+import settings
+import sql { Row }
+import zone { Zone }
+import server/db { Tx }
+import server/jobs
+import server/jobs_sql
+import server/mail
+import server/members_sql
+import server/row
+import ./access
+import ./calendar { Period }
+import ./mailer { Mailer }
+
+// ## Queuing them
+
+pub type Event = offered | booked(booking_id: Int) | canceled(booking_id: Int)
+
+data Notice { request_id: Int, event: Event }
+Notice is Json { is_saved = true }
+
+// A job's owner is the id of the account that it's for.
+data Notices {}
+
+Notices is jobs_sql.Queue<Text> {
+  name = "notices"
+  Value = Notice
+}
+
+pub fn queue(edit tx: Tx, account_id: Text, request_id: Int, take event: Event) {
+  Notices {}.add(edit tx, account_id, Notice { request_id, event })
+}
+
+// ## Whether one is still news
+
+data Standing is Row {
+  ends_at: Moment,
+  is_canceled: Bool,
+  live_booking_id: Int?,
+  their_last_booking_id: Int?,
+}
+
+fn is_news(event: Event, standing: Standing, is_disabled: Bool, now: Moment) -> Bool {
+  if standing.ends_at <= now { return false }
+  if is_disabled and event is not :canceled(_) { return false }
+  match event {
+    :offered => not standing.is_canceled and standing.live_booking_id is none
+    :booked(id) => standing.live_booking_id == some(id)
+    :canceled(id) => standing.their_last_booking_id == some(id)
+  }
+}
+
+fn is_wanted(account_id: Str, notice: Notice) -> Bool {
+  member = members_sql.get(account_id) else panic("an account is never deleted")
+  bookings = access.bookings_to_mail().where("request_id = {notice.request_id}")
+  standing = row.required(db.one<Standing>("""
+    select ends_at, canceled_at is not null as is_canceled,
+      (select booking.id from {bookings} where booking.canceled_at is null) as live_booking_id,
+      (select max(booking.id) from {bookings} where interpreter_id = {account_id}) as their_last_booking_id
+    from {access.requests_to_mail()} where id = {notice.request_id}
+    """))
+
+  is_news(notice.event, standing, member.disabled, Clock.now())
+}
+
+// ## What they say
+
+// Returns the subject, and the sentences that come before the request's details.
+fn words_for(notice: Notice) -> (Text, Text) {
+  id = notice.request_id
+  match notice.event {
+    :offered => (
+      "You're offered request {id}",
+      "You're offered this request. Please accept or refuse it in the interpreter portal.\nAccepting doesn't book you, and you'll be mailed if you're booked.",
+    )
+    :booked(_) => (
+      "You're booked for request {id}",
+      "You're booked for this request. If you can't come, refuse it in the interpreter portal.",
+    )
+    :canceled(_) => (
+      "Your booking for request {id} is canceled",
+      "Your booking for this request is canceled, so you're no longer expected.",
+    )
+  }
+}
+
+data Details is Row { language: Text, language_name: Text, place: Text }
+
+fn describe_request(id: Int) -> Text {
+  details = row.required(db.one<Details>("""
+    select language, listed.name as language_name, place from {access.requests_to_mail()}
+    join {access.languages()} listed on listed.code = request.language
+    where request.id = {id}
+    """))
+
+  periods = db.all<Period>("""
+    select starts_at, ends_at from {access.periods_to_mail()} where request_id = {id} order by starts_at
+    """)
+
+  local = settings.Given<Zone>.get()
+  times = periods.map(period => describe_period(period, local))
+  """
+    Request: {id}
+    Language: {details.language_name} ({details.language})
+    Place: {details.place}
+    {times.join("\n")}
+
+    """
+}
+
+// The zone's name tells apart the two hours that have the same times when the clocks go back.
+fn describe_period(period: Period, local: Zone) -> Text {
+  pattern = "%a %Y-%m-%d %H:%M %Z"
+  "From {local.format(pattern, period.starts_at)} to {local.format(pattern, period.ends_at)}"
+}
+
+// ## Sending them
+
+// Runs until the server stops. The tries need no limit, since they end when the request is over.
+pub fn send_queued(post: Mailer) {
+  options = jobs.Options { try_timeout: mail.try_timeout, give_up: :not_ever }
+  Notices {}.run_calls(:one_peer, (id: Text, job: jobs.Job<Notice>) => send(post, id, job), options)
+}
+
+fn send(post: Mailer, account_id: Str, job: jobs.Job<Notice>) {
+  notice = job.value
+  if not is_wanted(account_id, notice) { return }
+
+  (subject, opening) = words_for(notice)
+  message = post.mail_to(account_id, subject, "{opening}\n\n{describe_request(notice.request_id)}")
+
+  // Asking again at the last moment keeps a slow mail from arriving after the one that undoes it.
+  verdict = mail.try_send_smtp_if(
+    post.relay,
+    job.idempotency_key,
+    message,
+    confirm: () => is_wanted(account_id, notice),
+  )
+
+  // A refusal may not be final, since some relays word a limit on sending that way.
+  if verdict is :give_up(refusal, _) {
+    Log.line("a mail to {account_id} about request {notice.request_id} is put off: {refusal}")
+    fail jobs.again_in(min(max(Clock.now() - job.added_at, 5m), 24h))
+  }
+
+  jobs.require_sent(verdict)
+}

@@ -1,0 +1,190 @@
+import server/scenarios {
+  Checkpoint, becomes_true, checkpoint, kill, last_as_reply, move_clock, set_peer, start, wait,
+}
+import server/test_db
+import ./audit { cancel }
+import ./bookings { outcome, post_booking }
+import ./main { on_monday_at, with_server }
+import ./offers { Court, offered, open_court, post_offers }
+import ./people { Person }
+import ./requests { local_period, monday, opened, tuesday }
+
+with scenarios
+
+// Waits until no mail is queued, and returns each that has gone, as in "ann: Subject", sorted.
+pub fn mail_since(since: Checkpoint) -> List<Text> {
+  expect becomes_true(15m, () => test_db.rows("select id from st_jobs").is_empty())
+  var lines = List<Text>()
+  for name in ["admin", "ann", "bo", "cy", "sam"] {
+    for call in since.outgoing_calls("MAIL {name}@example.com") {
+      lines.push("{name}: {call.header("subject")}")
+    }
+  }
+
+  expect lines.size == since.outgoing_calls("MAIL").size
+  lines.sorted()
+}
+
+fn last_text(since: Checkpoint, name: Str) -> Text {
+  last_as_reply(since.outgoing_calls("MAIL {name}@example.com")).body.lines().join("\n")
+}
+
+// Brings the relay back, and returns what's then sent.
+fn mail_after_outage() -> List<Text> {
+  since = checkpoint()
+  set_peer("smtp", :ok)
+  mail_since(since)
+}
+
+fn book(court: Court, request_id: Int, person: Person) -> Int {
+  post_booking(court.sam, request_id, person).int_at("id")
+}
+
+fn disable(court: Court, account_id: Str) {
+  expect court.admin.put("/accounts/{account_id}/active", `{"is_active":false}`).status() == 204
+}
+
+test "each offer is one mail, and a call that fails mails nobody" {
+  with_server(() => {
+    Court { sam, bo, .. } = open_court()
+    since = checkpoint()
+    _ = offered(sam, 1)
+    expect offered(sam, 1) == [] and outcome(sam, 1, bo) == "higher_tier_available"
+    expect sam.post("/bookings/1/cancel", "").status() == 404
+    expect mail_since(since) == ["ann: You're offered request 1", "cy: You're offered request 1"]
+    expect not last_text(since, "ann").contains("cy")
+
+    move_clock(1h)
+    _ = offered(sam, 1)
+    expect mail_since(since).size == 4
+  })
+}
+
+test "a mail has the request's id, language, place and every period, by the office's clock" {
+  with_server(() => {
+    court = open_court()
+
+    // The clocks go forward in the last.
+    night = local_period("2027-03-13T22:00", "2027-03-14T05:00")
+    id = opened(court.sam, [night, monday(), tuesday("20:00", "21:30")])
+    details = """
+      Request: 2
+      Language: Spanish (es)
+      Place: Courtroom 4
+      From Mon 2027-03-01 10:00 CST to Mon 2027-03-01 11:00 CST
+      From Tue 2027-03-02 20:00 CST to Tue 2027-03-02 21:30 CST
+      From Sat 2027-03-13 22:00 CST to Sun 2027-03-14 06:00 CDT
+      """
+
+    for step, opening in [
+      "You're offered",
+      "You're booked",
+      "Your booking for this request is canceled",
+    ] {
+      since = checkpoint()
+      match step {
+        0 => _ = offered(court.sam, id)
+        1 => _ = book(court, id, court.ann)
+        else => cancel(court.sam, 1)
+      }
+
+      _ = mail_since(since)
+      expect last_text(since, "ann").starts_with(opening)
+      expect last_text(since, "ann").trim_end().ends_with(details)
+    }
+  })
+}
+
+test "any place can be mailed, and stays out of the headers" {
+  with_server(() => {
+    court = open_court()
+    place: Text = each("Ward 2\r\nBcc: x@example.com\r\n.\r\n", "a\rb\u{1}\u{7f}", "é".repeat(500))
+    body = json.object().put("language", "es").put("place", place).put("periods", [monday()])
+    (id, since) = (court.sam.post("/requests", body.finish()).int_at("id"), checkpoint())
+    _ = book(court, id, court.ann)
+    expect mail_since(since) == ["ann: You're booked for request 2"]
+  })
+}
+
+test "after an outage and a restart, just the mail that's still true is sent" {
+  set_time_limit(120s)
+  with_server(() => {
+    court = open_court()
+    id = opened(court.sam, [local_period("2027-03-08T10:00", "2027-03-08T11:00")])
+    set_peer("smtp", :down)
+    _ = offered(court.sam, id)
+    cancel(court.sam, book(court, id, court.ann))
+    _ = book(court, id, court.cy)
+    kill()
+    start([])
+    expect mail_after_outage()
+      == ["ann: Your booking for request 2 is canceled", "cy: You're booked for request 2"]
+
+    since = checkpoint()
+    disable(court, court.cy.id)
+    for _ in 0..2 {
+      expect court.sam.post("/requests/{id}/cancel", "").status() == 204
+    }
+
+    expect mail_since(since) == ["cy: Your booking for request 2 is canceled"]
+  })
+}
+
+test "a waiting cancellation is dropped once they've been booked for that request again" {
+  with_server(() => {
+    court = open_court()
+    (other, ann) = (opened(court.sam), court.ann)
+    set_peer("smtp", :down)
+    for id in [1, other, 1, other] { cancel(court.sam, book(court, id, ann)) }
+    _ = book(court, 1, ann)
+    expect mail_after_outage()
+      == ["ann: You're booked for request 1", "ann: Your booking for request 2 is canceled"]
+  })
+}
+
+test "a disabled account gets only cancellations, and a canceled request's offers are dropped" {
+  with_server(() => {
+    court = open_court()
+    (sam, ann) = (court.sam, court.ann)
+    (booked, canceled) = (opened(sam), opened(sam, [monday()]))
+    set_peer("smtp", :down)
+    for id in [1, canceled] { _ = offered(sam, id) }
+    for id in [booked, canceled] { _ = book(court, id, ann) }
+    _ = sam.post("/requests/{canceled}/cancel", "")
+    disable(court, ann.id)
+    expect mail_after_outage()
+      == ["ann: Your booking for request 3 is canceled", "cy: You're offered request 1"]
+  })
+}
+
+test "mail waits for as long as its request isn't over" {
+  set_time_limit(120s)
+  with_server(() => {
+    court = open_court()
+    trial = opened(court.sam, [tuesday(), local_period("2027-03-10T10:00", "2027-03-10T11:00")])
+    set_peer("smtp", :down)
+    _ = offered(court.sam, 1)
+    cancel(court.sam, book(court, 1, court.ann))
+    _ = book(court, opened(court.sam, [monday()]), court.cy)
+    _ = book(court, trial, court.ann)
+    for _ in 0..2 {
+      move_clock(24h * 4)
+      wait(1m)
+    }
+
+    expect mail_after_outage() == ["ann: You're booked for request 2"]
+  })
+}
+
+test "a relay that hangs, defers or refuses holds up no call, and the mail goes once it's mended" {
+  set_time_limit(120s)
+  with_server(() => {
+    court = open_court()
+    set_peer("smtp", each(scenarios.PeerResponse.stall, :status(451), :status(550)))
+    began = Clock.now()
+    _ = book(court, 1, court.ann)
+    expect Clock.now() - began < 1s
+    wait(1m)
+    expect mail_after_outage() == ["ann: You're booked for request 1"]
+  })
+}
