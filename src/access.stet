@@ -302,6 +302,7 @@ pub data OwnRequest is Row {
   ends_at: Moment,
   is_open: Bool,
   booking_id: Int?,  // the live booking, if it's theirs
+  booked_by: Text?,
   answer: Answer,
 }
 
@@ -312,6 +313,7 @@ pub fn own_requests(me: Interpreter) -> sql.Rows<OwnRequest> {
     select request.id, language, place, starts_at, ends_at,
       request.canceled_at is null and booking.id is null as is_open,
       case when booking.interpreter_id = {me.caller.id} then booking.id end as booking_id,
+      case when booking.interpreter_id = {me.caller.id} then booked_by end as booked_by,
       coalesce(
         (select answer from {theirs} where contact.request_id = request.id and answer <> 'no_answer'
           order by contact.id desc limit 1),
@@ -343,3 +345,4 @@ pub fn own_answers_to_add(me: Interpreter) -> sql.Writable<Contacts, sql.Everyon
 pub fn requests_to_mail() -> sql.Rows<Requests> { Requests.rows().read_only() }
 pub fn periods_to_mail() -> sql.Rows<Periods> { Periods.rows().read_only() }
 pub fn bookings_to_mail() -> sql.Rows<Bookings> { Bookings.rows().read_only() }
+pub fn contacts_to_mail() -> sql.Rows<Contacts> { Contacts.rows().read_only() }

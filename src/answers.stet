@@ -4,11 +4,13 @@ import json { Json }
 import server/db { Page, Tx }
 import server/http
 import server/owned
+import server/row
 import server/verbs { Verbs }
 import ./access { Interpreter, OwnRequest, PeriodRow }
 import ./calendar { Period }
 import ./candidate { Answer }
 import ./contacts { Note }
+import ./notices { Withdrawal }
 import ./requests
 
 pub fn add_routes(edit router: http.Router<Text>) {
@@ -56,10 +58,19 @@ fn give_answer(me: Interpreter, edit tx: Tx, id: Int, new: NewAnswer) {
   request = error.found(tx.find<OwnRequest>(access.own_requests(me), id))
   if not may_answer(request, Clock.now()) { fail requests.not_open() }
 
-  tx.must_change("""
+  contact_id = row.required(tx.execute_one<Int>("""
     insert into {access.own_answers_to_add(me)} (request_id, interpreter_id, method, answer, note, logged_by)
     values ({request.id}, {me.id()}, 'portal', {new.answer}, {new.note}, {me.id()})
-    """)
+    returning id
+    """))
+
+  is_new_refusal = new.answer == :refused and request.answer != :refused
+  if is_new_refusal and request.booking_id is some(booking_id) {
+    booker = request.booked_by else panic("a booking says who made it")
+    interpreter_name = row.required(tx.one<Text>("select name from {access.own_profile(me)}"))
+    withdrawal = Withdrawal { booking_id, refusal_id: contact_id, interpreter_name }
+    notices.queue(edit tx, booker, request.id, :withdrawn(withdrawal))
+  }
 }
 
 // Whoever is booked may still answer, so that they can withdraw.

@@ -16,7 +16,14 @@ import ./mailer { Mailer }
 
 // ## Queuing them
 
-pub type Event = offered | booked(booking_id: Int) | canceled(booking_id: Int)
+pub type Event =
+  | offered
+  | booked(booking_id: Int)
+  | canceled(booking_id: Int)
+  | withdrawn(Withdrawal)
+
+// The name can't go stale, since nobody who's in a booking is renamed.
+pub data Withdrawal { booking_id: Int, refusal_id: Int, interpreter_name: Text }
 
 data Notice { request_id: Int, event: Event }
 Notice is Json { is_saved = true }
@@ -40,6 +47,7 @@ data Standing is Row {
   is_canceled: Bool,
   live_booking_id: Int?,
   their_last_booking_id: Int?,
+  last_acceptance_id: Int?,  // by whoever has the live booking
 }
 
 fn is_news(event: Event, standing: Standing, is_disabled: Bool, now: Moment) -> Bool {
@@ -49,17 +57,26 @@ fn is_news(event: Event, standing: Standing, is_disabled: Bool, now: Moment) -> 
     :offered => not standing.is_canceled and standing.live_booking_id is none
     :booked(id) => standing.live_booking_id == some(id)
     :canceled(id) => standing.their_last_booking_id == some(id)
+    :withdrawn(withdrawal) => {
+      is_taken_back = standing.last_acceptance_id is some(id) and id > withdrawal.refusal_id
+      standing.live_booking_id == some(withdrawal.booking_id) and not is_taken_back
+    }
   }
 }
 
 fn is_wanted(account_id: Str, notice: Notice) -> Bool {
   member = members_sql.get(account_id) else panic("an account is never deleted")
-  bookings = access.bookings_to_mail().where("request_id = {notice.request_id}")
+  bookings = access.bookings_to_mail()
   standing = row.required(db.one<Standing>("""
-    select ends_at, canceled_at is not null as is_canceled,
-      (select booking.id from {bookings} where booking.canceled_at is null) as live_booking_id,
-      (select max(booking.id) from {bookings} where interpreter_id = {account_id}) as their_last_booking_id
-    from {access.requests_to_mail()} where id = {notice.request_id}
+    select ends_at, request.canceled_at is not null as is_canceled, live.id as live_booking_id,
+      (select max(booking.id) from {bookings}
+        where booking.request_id = request.id and booking.interpreter_id = {account_id}) as their_last_booking_id,
+      (select max(contact.id) from {access.contacts_to_mail()}
+        where contact.request_id = request.id and contact.interpreter_id = live.interpreter_id
+          and answer = 'accepted') as last_acceptance_id
+    from {access.requests_to_mail()}
+    left join {bookings} live on live.request_id = request.id and live.canceled_at is null
+    where request.id = {notice.request_id}
     """))
 
   is_news(notice.event, standing, member.disabled, Clock.now())
@@ -82,6 +99,10 @@ fn words_for(notice: Notice) -> (Text, Text) {
     :canceled(_) => (
       "Your booking for request {id} is canceled",
       "Your booking for this request is canceled, so you're no longer expected.",
+    )
+    :withdrawn(withdrawal) => (
+      "The interpreter has withdrawn from request {id}",
+      "{withdrawal.interpreter_name}, whom you booked for this request, has withdrawn by refusing it in the portal.\nBooking {withdrawal.booking_id} is at risk, and stands until it's canceled.",
     )
   }
 }

@@ -1,12 +1,16 @@
 import server/scenarios {
-  Checkpoint, becomes_true, checkpoint, kill, last_as_reply, move_clock, set_peer, start, wait,
+  Checkpoint, becomes_true, checkpoint, kill, last_as_reply, move_clock, set_peer,
+  set_peer_behavior, start, wait,
 }
 import server/test_db
-import ./audit { cancel }
+import ./answers { answer, post_answer }
+import ./audit { cancel, listed }
 import ./bookings { outcome, post_booking }
+import ./candidate { Answer }
+import ./contacts { post_contact }
 import ./main { on_monday_at, with_server }
 import ./offers { Court, offered, open_court, post_offers }
-import ./people { Person }
+import ./people { Person, joined }
 import ./requests { local_period, monday, opened, tuesday }
 
 with scenarios
@@ -15,7 +19,7 @@ with scenarios
 pub fn mail_since(since: Checkpoint) -> List<Text> {
   expect becomes_true(15m, () => test_db.rows("select id from st_jobs").is_empty())
   var lines = List<Text>()
-  for name in ["admin", "ann", "bo", "cy", "sam"] {
+  for name in ["admin", "ann", "bo", "cy", "di", "sam"] {
     for call in since.outgoing_calls("MAIL {name}@example.com") {
       lines.push("{name}: {call.header("subject")}")
     }
@@ -186,5 +190,120 @@ test "a relay that hangs, defers or refuses holds up no call, and the mail goes 
     expect Clock.now() - began < 1s
     wait(1m)
     expect mail_after_outage() == ["ann: You're booked for request 1"]
+  })
+}
+
+// The database is slow, so that some rounds cancel while the booking's mail is being written.
+test "a mail that's already on its way to the relay is called back if it's no longer true" {
+  set_time_limit(120s)
+  with_server(() => {
+    (court, step, at_first) = (open_court(), 200ms, checkpoint())
+    for steps in 0..10 {
+      set_peer("sql", :slow(step))
+      booking_id = book(court, 1, court.ann)
+      wait(step * steps)
+      cancel(court.sam, booking_id)
+      wait(step)
+      since = checkpoint()
+      wait(step * 10)
+      set_peer("sql", :ok)
+      expect mail_since(since) == ["ann: Your booking for request 1 is canceled"]
+    }
+
+    expect 0 < mail_since(at_first).count(line => line.contains("You're booked")) < 10
+  })
+}
+
+const withdrew = "The interpreter has withdrawn from request"
+
+test "whoever made a booking is mailed once when its interpreter changes their answer to refused" {
+  with_server(() => {
+    court = open_court()
+    (sam, ann, at_first) = (court.sam, court.ann, checkpoint())
+    booking_id = book(court, 1, ann)
+    expect mail_since(at_first) == ["ann: You're booked for request 1"]
+
+    since = checkpoint()
+    answer(ann, 1, :refused)
+    expect listed(sam, "at_risk=true") == [booking_id]
+    expect mail_since(since) == ["sam: {withdrew} 1"]
+    expect last_text(since, "sam").starts_with("ann, whom you booked")
+    for name in ["ann", "sam"] {
+      expect last_text(at_first, name)
+        .contains("Courtroom 4\nFrom Mon 2027-03-01 10:00 CST to Mon 2027-03-01 11:00 CST")
+    }
+
+    answer(ann, 1, :refused)
+    expect mail_since(since).size == 1
+    answer(ann, 1, :accepted)
+    expect listed(sam, "at_risk=true") == [] and mail_since(since).size == 1
+    answer(ann, 1, :refused)
+    expect mail_since(since).size == 2
+    answer(ann, 1, :accepted)
+    on_monday_at("11:01")
+    expect post_answer(ann, 1, :refused).text_at("code") == "not_open"
+    expect mail_since(since).size == 2
+  })
+}
+
+test "a refusal is no withdrawal if they aren't booked, or if staff have already logged it" {
+  with_server(() => {
+    (court, before) = (open_court(), checkpoint())
+    _ = offered(court.sam, 1)
+    _ = book(court, opened(court.sam), court.ann)
+    _ = mail_since(before)
+
+    since = checkpoint()
+    answer(court.ann, 1, :refused)
+    _ = post_contact(court.sam, 2, court.ann.id, :refused)
+    answer(court.ann, 2, :refused)
+    expect mail_since(since) == []
+  })
+}
+
+type Sequel =
+  | nothing
+  | another_accepts
+  | accepts_another_request
+  | refuses_again
+  | accepts
+  | accepts_by_phone
+  | wavers
+  | wavers_by_phone
+  | booking_canceled
+  | booker_disabled
+
+test "a waiting withdrawal goes to whoever booked them, unless it's taken back or overtaken" {
+  set_time_limit(120s)
+  with_server(() => {
+    (court, sequel, before) = (open_court(), each(Sequel.all), checkpoint())
+    (sam, ann, di) = (court.sam, court.ann, joined(court.admin, "di", :scheduler))
+    _ = post_contact(sam, 1, ann.id, :accepted)
+    booking_id = post_booking(di.client, 1, ann).int_at("id")
+    _ = mail_since(before)
+    set_peer("smtp", :down)
+    answer(ann, 1, :refused)
+    match sequel {
+      :nothing => {}
+      :another_accepts => _ = post_contact(sam, 1, court.cy.id, :accepted)
+      :accepts_another_request => _ = post_contact(sam, opened(sam), ann.id, :accepted)
+      :refuses_again => answer(ann, 1, :refused)
+      :accepts => answer(ann, 1, :accepted)
+      :accepts_by_phone => _ = post_contact(sam, 1, ann.id, :accepted)
+      :wavers => for given in [Answer.accepted, :refused] { answer(ann, 1, given) }
+      :wavers_by_phone => for given in [Answer.accepted, :refused] {
+        _ = post_contact(sam, 1, ann.id, given)
+      }
+      :booking_canceled => {
+        cancel(sam, booking_id)
+        _ = book(court, 1, court.cy)
+      }
+      :booker_disabled => disable(court, di.id)
+    }
+
+    goes =
+      sequel is :nothing | :another_accepts | :accepts_another_request | :refuses_again | :wavers
+    expect mail_after_outage().filter(line => line.contains(withdrew)).join(", ")
+      == if goes { "di: {withdrew} 1" } else { "" }
   })
 }
