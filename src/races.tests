@@ -1,14 +1,18 @@
 // Two callers act at once. A simulation only has time for a few orders, so these scenes go through
 // them in turn. The database takes one step of time to answer, and the second call starts a step
 // later in each round, from before the first has begun until after it has ended.
+import json
 import tasks
 import time
-import server/scenarios { Reply, TestClient, set_peer, wait }
+import server/scenarios { Reply, TestClient, checkpoint, set_peer, wait }
+import ./answers { answer, post_answer }
 import ./availability { put_margin }
 import ./bookings { post_booking }
 import ./contacts { post_contact }
 import ./credentials { put_credential }
 import ./main { open_office, with_server }
+import ./notices { mail_since }
+import ./offers { log_lines, offered, post_offers }
 import ./requests { opened, tuesday }
 import ./roster { hired }
 
@@ -212,5 +216,84 @@ test "an auditor never finds a booking canceled before the one that it was in th
     })
 
     expect results == ["201 204", "409 204"]
+  })
+}
+
+test "of two offers at once, just one reaches an interpreter" {
+  set_time_limit(5m)
+  with_server(() => {
+    office = open_office()
+    (sam, _ann) = (office.scheduler, hired(office, "ann", :certified))
+    results = at_each_delay(delay => {
+      (id, since) = (opened(sam), checkpoint())
+      (one, other) = race(delay, () => post_offers(sam, id), () => post_offers(sam, id))
+      expect log_lines(sam, id).size == 1 and mail_since(since).size == 1
+      "{one.int_at("offered.size")} {other.int_at("offered.size")}"
+    })
+
+    expect results == ["0 1", "1 0"]
+  })
+}
+
+test "a lower tier is never offered a request after the refusal above it was taken back" {
+  set_time_limit(5m)
+  with_server(() => {
+    office = open_office()
+    sam = office.scheduler
+    (ann, _bo) = (hired(office, "ann", :certified), hired(office, "bo", :screened))
+    results = at_each_delay(delay => {
+      id = opened(sam)
+      _ = offered(sam, id)
+      answer(ann, id, :refused)
+      replies = race(delay, () => post_offers(sam, id), () => post_answer(ann, id, :accepted))
+      expect statuses(replies) == "200 204"
+      log = json.decode<List<contacts.Entry>>(sam.get("/requests/{id}/contacts").json_at("items"))
+      log[2..].sorted_by(entry => entry.logged_at).map(entry => entry.method.name).join(" ")
+    })
+
+    expect results == ["offer portal", "portal"]
+  })
+}
+
+test "a refusal during a booking either stops it or is mailed as a withdrawal" {
+  set_time_limit(5m)
+  with_server(() => {
+    office = open_office()
+    (sam, ann) = (office.scheduler, hired(office, "ann", :certified))
+    results = at_each_delay(delay => {
+      (id, since) = (opened(sam), checkpoint())
+      _ = offered(sam, id)
+      replies = race(delay, () => post_booking(sam, id, ann), () => post_answer(ann, id, :refused))
+      mailed = mail_since(since).count(line => line.starts_with("sam"))
+      cancel(sam, [id])
+      "{statuses(replies)}, {mailed} mailed"
+    })
+
+    expect results == ["201 204, 1 mailed", "409 204, 0 mailed"]
+  })
+}
+
+test "two withdrawals at once are mailed once, and so are two cancellations" {
+  set_time_limit(5m)
+  with_server(() => {
+    office = open_office()
+    (sam, ann) = (office.scheduler, hired(office, "ann", :certified))
+    results = at_each_delay(delay => {
+      (id, since) = (opened(sam), checkpoint())
+      booking_id = post_booking(sam, id, ann).int_at("id")
+      refusals =
+        race(delay, () => post_answer(ann, id, :refused), () => post_answer(ann, id, :refused))
+      expect statuses(refusals) == "204 204" and mail_since(since).size == 2
+
+      replies = race(
+        delay,
+        () => sam.post("/bookings/{booking_id}/cancel", ""),
+        () => sam.post("/requests/{id}/cancel", ""),
+      )
+      expect mail_since(since).size == 3
+      statuses(replies)
+    })
+
+    expect results == ["204 204", "404 204"]
   })
 }
