@@ -2,12 +2,13 @@
 // model.tests, the clock moves, so bookings are made and canceled before, during and after the
 // work.
 import json { Json }
-import server/scenarios { TestClient }
+import server/scenarios { TestClient, move_clock }
 import ./audit { listed }
 import ./availability { put_daily_hours, put_margin }
 import ./bookings { post_booking }
 import ./contacts { post_contact }
 import ./main { on_monday_at, open_office, with_server }
+import ./offers { post_offers }
 import ./people { Person }
 import ./requests { monday, opened }
 import ./roster { available, hired }
@@ -30,7 +31,8 @@ type Index = Int where 0 <= it <= 4
 type HalfHours = Int where 0 <= it <= 2
 type HalfHourOfWork = Int where 18 <= it <= 28
 
-// Ann, who's certified, may refuse a request. Staff try to book her, and then Bo, who's registered.
+// Ann, who's certified, may refuse a request. Staff offer the request that they have in mind for
+// Bo, who's registered. They try to book her, and then him.
 // Time passes, a request's booking is canceled, and Ann sets her margin. Last, she drops a half
 // hour from her weekly hours, just while staff look at what's at risk.
 data Turn {
@@ -56,6 +58,7 @@ data Day {
   margins: List<Int> = [0, 0],
   refused: Set<Int> = Set(),  // by Ann
   bookings: List<Booking> = [],
+  offered_at: Map<(Int, Int), Int> = Map(),  // by person and request
 }
 
 // All of their live bookings, and what was over of the others when they were canceled.
@@ -98,6 +101,13 @@ fn Day.denial(self, who: Int, request: Int) -> Str? {
   if who == bo and @in_the_way(ann, request).is_empty() { return "higher_tier_available" }
   if who == bo and @in_the_way(ann, request, @now).is_empty() { return "higher_tier_free_for_rest" }
   none
+}
+
+fn Day.to_offer(self, request: Int) -> List<Int> {
+  [ann, bo].filter(who => {
+    is_recent = @offered_at.get((who, request)) is some(at) and @now - at < 60
+    @denial(who, request) is none and not is_recent
+  })
 }
 
 // Returns the booking of Ann's that the auditor should be told of, if Bo is booked now.
@@ -176,6 +186,15 @@ fn play(turns: [Turn]) {
         day.refused.add(request)
       }
 
+      offers = post_offers(sam, ids[turn.for_bo])
+      if day.denial(bo, turn.for_bo) is some(code) and (code == "not_open" or code == "ended") {
+        expect offers.text_at("code") == code
+      } else {
+        reached = day.to_offer(turn.for_bo)
+        expect offers.json_at("offered") == json.encode(reached.map(who => copy people[who].id))
+        for who in reached { day.offered_at[(who, turn.for_bo)] = day.now }
+      }
+
       for who, request in [turn.for_ann, turn.for_bo] {
         reply = post_booking(sam, ids[request], people[who])
         if day.denial(who, request) is some(code) {
@@ -190,6 +209,9 @@ fn play(turns: [Turn]) {
       if turn.wait > 0 {
         day.now += 30 * turn.wait
         on_monday_at(clock(day.now))
+
+        // It runs a little fast, so that an offer from two half hours ago is over an hour old.
+        move_clock(1s * (day.now - 525) / 30)
       }
 
       if day.find_live(turn.cancel) is some(at) {

@@ -1,6 +1,8 @@
 // Runs generated actions on the server and on a plain model of SPEC.md, which shares no code with
 // it. The proofs cover the decisions, and this covers the SQL that feeds them.
-import server/scenarios { Reply, TestClient }
+import json
+import server/scenarios { Reply, TestClient, checkpoint, move_clock }
+import ./answers { own_offers, post_answer }
 import ./audit { listed }
 import ./availability { put_daily_hours, put_margin }
 import ./bookings { post_booking }
@@ -8,7 +10,9 @@ import ./candidate { Answer, Tier }
 import ./contacts { post_contact }
 import ./credentials { put_credential }
 import ./main { open_office, with_server }
-import ./requests { local_period, opened }
+import ./notices { mail_since }
+import ./offers { post_offers }
+import ./requests { listed_requests, local_period, opened }
 import ./roster { available, hired }
 
 with scenarios
@@ -22,6 +26,9 @@ type Action =
   | book(person: Index, request: Index)
   | answer(person: Index, request: Index, answer: Answer)
   | refuse_all(person: Index)
+  | offer(request: Index)
+  | reply(person: Index, request: Index, accepts: Bool)
+  | let_hour_pass
   | cancel(request: Index)
   | set_expiry(person: Index, tier: Tier, day: Day)
   | remove_credential(person: Index, tier: Tier)
@@ -51,10 +58,24 @@ data Person {
   works_until: Int = 17,
   margin: Int = 0,
   refusals: List<Int?> = [none, none, none],  // for each request, the id in the log
+  answers: List<Answer> = [:no_answer, :no_answer, :no_answer],
+  offered_at: List<Int?> = [none, none, none],  // the hour of each request's latest offer
+}
+
+fn Person.log(edit self, request: Int, answer: Answer, id: Int) {
+  if answer == :no_answer { return }
+  @answers[request] = answer
+  @refusals[request] = if answer == :refused { id } else { none }
 }
 
 data Booking { id: Int, who: Int, place: Int }
-data Model { people: List<Person>, booked: List<Booking?> = [none, none, none] }
+
+data Model {
+  people: List<Person>,
+  booked: List<Booking?> = [none, none, none],
+  hour: Int = 0,
+  mail: List<Text> = [],
+}
 
 fn last_day(request: Int) -> Int { wanted[request].map(slot => slot.day).max() else 0 }
 
@@ -101,6 +122,42 @@ fn Model.may_book(self, who: Int, request: Int) -> Bool {
   [0, 1, 2].all(
     other => (@place(other, request) else place) >= place or @has_refused(other, request)
   )
+}
+
+// Returns those whom an offer should reach, by tier and then by name.
+fn Model.to_offer(self, request: Int) -> List<Int> {
+  [0, 1, 2]
+    .filter(who => {
+      person = @people[who]
+      @may_book(who, request)
+        and person.answers[request] != :accepted
+        and person.offered_at[request] != some(@hour)
+    })
+    .sorted_by(who => @place(who, request) else 0)
+}
+
+fn Model.status_of_reply(self, who: Int, request: Int) -> Int {
+  if not @people[who].is_active { return 401 }
+  if @is_booked(who, request) { return 204 }
+  if @people[who].offered_at[request] is none { return 404 }
+  if @booked[request] is none { 204 } else { 409 }
+}
+
+// A request's id is one more than its index, and they start in the order 0, 2, 1.
+fn Model.offers_of(self, who: Int) -> Text {
+  person = @people[who]
+  [0, 2, 1]
+    .filter(request => person.offered_at[request] is not none and @booked[request] is none)
+    .map(request => "{request + 1} {person.answers[request].name}")
+    .join(", ")
+}
+
+fn Model.accepted(self) -> List<Int> {
+  [2, 1, 0]
+    .filter(request => {
+      @booked[request] is none and @people.any(person => person.answers[request] == :accepted)
+    })
+    .map(request => request + 1)
 }
 
 fn Model.fits_margin(self, who: Int, margin: Int) -> Bool {
@@ -197,10 +254,14 @@ test "the server agrees with a plain model" (actions: Actions, later: LaterActio
       }),
     }
 
-    // Each run tries every booking, from the lowest tier up, and then changes things under them.
+    // Each run offers every request and tries every booking, from the lowest tier up, and then
+    // changes things under them.
     var reviews = Map<Int, List<Text>>()
     closing = List.filled_by(9, at => Action.book(person: 2 - at % 3, request: at / 3))
-    for action in actions + closing + later {
+    offers = List.filled_by(3, request => Action.offer(request))
+    since = checkpoint()
+    for action in offers[..2] + actions + offers[1..] + closing + later {
+      mailed = model.mail.size
       match action {
         :book(who, request) => {
           is_allowed = model.may_book(who, request)
@@ -210,22 +271,58 @@ test "the server agrees with a plain model" (actions: Actions, later: LaterActio
             booking = Booking { id: reply.int_at("id"), who, place }
             reviews[booking.id] = model.review(request, booking)
             model.booked[request] = booking
+            model.mail.push("{names[who]}: You're booked for request {ids[request]}")
           }
         }
         :answer(who, request, answer) => {
           reply = post_contact(sam, ids[request], people[who].id, answer)
           expect reply.status() == 201
-          if answer == :refused { model.people[who].refusals[request] = reply.int_at("id") }
-          if answer == :accepted { model.people[who].refusals[request] = none }
+          model.people[who].log(request, answer, reply.int_at("id"))
         }
         :refuse_all(who) => {
           for request, id in ids {
             reply = post_contact(sam, id, people[who].id, :refused)
             expect reply.status() == 201
-            model.people[who].refusals[request] = reply.int_at("id")
+            model.people[who].log(request, :refused, reply.int_at("id"))
           }
         }
-        :cancel(request) => if model.booked[request].take() is not none {
+        :offer(request) => {
+          (reply, reached) = (post_offers(sam, ids[request]), model.to_offer(request))
+          if model.booked[request] is none {
+            expect reply.json_at("offered") == json.encode(reached.map(who => copy people[who].id))
+          } else {
+            expect reply.text_at("code") == "not_open"
+          }
+
+          for who in reached {
+            model.people[who].offered_at[request] = model.hour
+            model.mail.push("{names[who]}: You're offered request {ids[request]}")
+          }
+        }
+        :reply(who, request, accepts) => {
+          answer = if accepts { Answer.accepted } else { Answer.refused }
+          status = model.status_of_reply(who, request)
+          expect post_answer(people[who], ids[request], answer).status() == status
+          if status == 204 {
+            if model.is_booked(who, request)
+                and not accepts
+                and not model.has_refused(who, request) {
+              model.mail.push("sam: The interpreter has withdrawn from request {ids[request]}")
+            }
+
+            log = sam.get("/requests/{ids[request]}/contacts")
+            id = log.int_at("items.{log.int_at("items.size") - 1}.id")
+            model.people[who].log(request, answer, id)
+          }
+        }
+        :let_hour_pass => {
+          move_clock(1h)
+          model.hour += 1
+        }
+        :cancel(request) => if model.booked[request].take() is some(booking) {
+          model.mail.push(
+            "{names[booking.who]}: Your booking for request {ids[request]} is canceled"
+          )
           booking_id = sam.get("/requests/{ids[request]}").int_at("booking_id")
           expect sam.post("/bookings/{booking_id}/cancel", "").status() == 204
         }
@@ -270,6 +367,14 @@ test "the server agrees with a plain model" (actions: Actions, later: LaterActio
           model.people[who].works_until = 12
         }
       }
+
+      if model.mail.size > mailed { expect mail_since(since) == model.mail.sorted() }
+    }
+
+    expect mail_since(since) == model.mail.sorted()
+    expect listed_requests(sam, "accepted=true") == model.accepted()
+    for who, person in people {
+      if model.people[who].is_active { expect own_offers(person) == model.offers_of(who) }
     }
 
     for request, id in ids { expect available(sam, id) == model.listing(request) }
