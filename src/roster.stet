@@ -102,10 +102,12 @@ pub fn load(
     entry(edit everyone, found.interpreter_id).booked.push(found.taken)
   }
 
+  // Offers and answers can be repeated without limit, and only the latest of each kind matters.
   contacts = tx.all<ContactRow>("""
-    select interpreter_id, id, method, answer, logged_at from {access.contacts(staff)}
+    select interpreter_id, max(id) as id, method, answer, max(logged_at) as logged_at
+    from {access.contacts(staff)}
     where interpreter_id in (select id from {ids} holder) and request_id = {request.id}
-    order by id
+    group by interpreter_id, method, answer order by id
     """)
 
   for found in contacts {

@@ -48,8 +48,8 @@ def call(token, method, path, body=None, expected=(200, 201, 204)):
     return reply
 
 
-def wait_for(find):
-    for _ in range(300):
+def wait_for(find, seconds=30):
+    for _ in range(seconds * 10):
         if found := find():
             return found
         time.sleep(0.1)
@@ -64,8 +64,8 @@ def is_up(port):
 
 
 def run_sql(statements):
-    command = ["psql", os.environ["DATABASE_URL"], "-q", "-v", "ON_ERROR_STOP=1", "-c", statements]
-    subprocess.run(command, check=True)
+    command = ["psql", os.environ["DATABASE_URL"], "-qAt", "-v", "ON_ERROR_STOP=1", "-c", statements]
+    return subprocess.run(command, check=True, stdout=subprocess.PIPE, text=True).stdout.strip()
 
 
 def add_many(table, column, parent, rows):
@@ -88,8 +88,8 @@ def period(day, hour, hours):
     return {"starts_at": starts_at.isoformat(), "ends_at": ends_at.isoformat()}
 
 
-def open_request(admin, periods):
-    body = {"language": "es", "place": "é" * 500, "periods": periods}
+def open_request(admin, periods, language="es"):
+    body = {"language": language, "place": "é" * 500, "periods": periods}
     return call(admin, "POST", "/requests", body)["id"]
 
 
@@ -143,6 +143,80 @@ def check_largest_request(admin, person, ann):
     assert [entry["refusal"]["answer"] for entry in passed_over] == ["refused"] * INTERPRETERS
     assert len(call(ann, "GET", "/me/bookings")["items"]) == 100
     call(ann, "PUT", "/me/travel_margin", {"travel_minutes": 1440})
+
+
+def count_in_log(text):
+    return open("server.log").read().count(text)
+
+
+def at_once(calls):
+    """Sends each (token, path, body) to the two servers in turn, and returns the replies."""
+    def post(at):
+        token, path, body = calls[at]
+        return send(token, "POST", path, body, PORTS[at % 2])
+
+    began = time.monotonic()
+    with ThreadPoolExecutor(len(calls)) as pool:
+        replies = list(pool.map(post, range(len(calls))))
+    print(f"{len(calls)} of {calls[0][1]} at once: {time.monotonic() - began:.2f} s")
+    return replies
+
+
+def check_largest_offer(admin, person):
+    """Everyone is offered 100 periods over a year, twice at once. Each gets one mail, and some answer at once."""
+    request = open_request(admin, [period(1200 + n * 3.65 // 1, 15, 70) for n in range(100)])
+    available = call(admin, "GET", f"/requests/{request}/available")
+    replies = at_once([(admin, f"/requests/{request}/offers", None)] * 2)
+    everyone = [entry["id"] for entry in available["certified"]]
+    assert len(everyone) == INTERPRETERS
+    assert sorted(reply["offered"] for _, reply in replies) == [[], everyone]
+
+    began = time.monotonic()
+    wait_for(lambda: run_sql("select count(*) from st_jobs") == "0", seconds=240)
+    print(f"mailing everyone: {time.monotonic() - began:.2f} s")
+    assert count_in_log(f'offered request {request}"') == INTERPRETERS
+
+    run_sql(f"update st_member set stamp = (select stamp from st_member where id = '{person}') where role = 10")
+    tokens = [log_in(f"{n}@example.com") for n in range(1, 17)]
+    for answer, expected in [("accepted", [request]), ("refused", [])]:
+        body = {"answer": answer, "note": "é" * 2000}
+        replies = at_once([(token, f"/me/requests/{request}/answer", body) for token in tokens])
+        assert replies == [(204, None)] * len(tokens), replies
+        assert [found["id"] for found in call(admin, "GET", "/requests?accepted=true")["items"]] == expected
+    return request, tokens[0]
+
+
+def check_long_log(admin, request, first):
+    """That request has been offered to everyone 20 times, and as many answers have come from one of them."""
+    add_many("contact", "interpreter_id", "interpreter", f"""
+      (request_id, interpreter_id, method, answer, note, logged_by, logged_at)
+      select {request}, 'i' || n, 'offer', 'no_answer', '', 'i1', now() - hours * interval '1 hour'
+      from generate_series(1, 20) hours, generate_series(1, {INTERPRETERS}) n
+      union all select {request}, 'i1', 'portal', (array['accepted', 'refused'])[n % 2 + 1], '', 'i1', now()
+      from generate_series(1, 20 * {INTERPRETERS} + 1) n""")
+    assert call(admin, "GET", "/requests?accepted=true")["items"] == []
+    call(first, "POST", f"/me/requests/{request}/answer", {"answer": "accepted"})
+    assert [offer["answer"] for offer in call(first, "GET", "/me/offers")["items"]] == ["accepted"]
+    assert len(call(admin, "GET", "/requests?accepted=true")["items"]) == 1
+    call(admin, "GET", f"/requests/{request}/available")
+    call(admin, "POST", f"/requests/{request}/offers")
+    call(admin, "POST", f"/requests/{request}/booking", {"interpreter_id": "i1"})
+    call(first, "POST", f"/me/requests/{request}/answer", {"answer": "refused"})
+    wait_for(lambda: count_in_log(f'withdrawn from request {request}"') == 1)
+    call(admin, "POST", f"/requests/{request}/cancel")
+
+
+def check_full_page_of_offers(admin, ann):
+    call(admin, "PUT", "/languages/vi", {"name": "Vietnamese"})
+    call(ann, "PUT", "/me/credentials/vi/screened", {"expires_on": "9000-01-01"})
+    periods = [period(1600 + n, 15, 1) for n in range(100)]
+    requests = [open_request(admin, periods, "vi") for _ in range(101)]
+    for request in requests:
+        assert len(call(admin, "POST", f"/requests/{request}/offers")["offered"]) == 1
+    page = call(ann, "GET", "/me/offers")
+    assert [(offer["request_id"], len(offer["periods"])) for offer in page["items"]] == [
+        (request, 100) for request in requests[:100]]
+    assert len(call(ann, "GET", f"/me/offers?after={page['next']}")["items"]) == 1
 
 
 def check_year_of_leave(admin):
@@ -203,16 +277,8 @@ def check_weekly_request_goes_to_i1(admin, first_day):
 
 
 def book_at_once(admin, choices):
-    def book(at):
-        request, person = choices[at]
-        path = f"/requests/{request}/booking"
-        return send(admin, "POST", path, {"interpreter_id": person}, PORTS[at % 2])[0]
-
-    began = time.monotonic()
-    with ThreadPoolExecutor(len(choices)) as pool:
-        statuses = sorted(pool.map(book, range(len(choices))))
-    print(f"{len(choices)} bookings at once: {time.monotonic() - began:.2f} s")
-    return statuses
+    calls = [(admin, f"/requests/{request}/booking", {"interpreter_id": person}) for request, person in choices]
+    return sorted(status for status, _ in at_once(calls))
 
 
 def check_races(admin):
@@ -234,9 +300,11 @@ try:
     person, ann = add_screened_interpreter(admin)
     check_largest_request(admin, person, ann)
     check_races(admin)
+    check_full_page_of_offers(admin, ann)
     check_year_of_bookings(admin)
     check_everyone_is_busy(admin, person, ann)
     check_year_of_leave(admin)
+    check_long_log(admin, *check_largest_offer(admin, person))
 finally:
     for server in servers:
         server.terminate()
