@@ -251,14 +251,30 @@ pub fn all_bookable(
     }
   }
 
-  open_tiers = Tier.all.filter(tier => not everyone.any(other => {
+  tiers = open_tiers(everyone, assignment, rest)
+  everyone.filter(person => is_free_at(person, tiers, assignment))
+}
+
+// Returns the tiers above which nobody still has to refuse.
+fn open_tiers(everyone: [Candidate], assignment: Assignment, rest: Assignment) -> List<Tier> {
+  claim every tier: Tier {
+    result.has(tier)
+      == (all_above_refused(everyone, tier, assignment) and all_above_refused(everyone, tier, rest))
+  }
+
+  Tier.all.filter(tier => not everyone.any(other => {
     comes_first(other, tier, assignment) or comes_first(other, tier, rest)
   }))
+}
 
-  everyone.filter(person => {
-    best = person.credential_for(assignment) else return false
-    open_tiers.has(best.tier) and person.obstacle(assignment) is none and person.refusal() is none
-  })
+fn is_free_at(person: Candidate, tiers: [Tier], assignment: Assignment) -> Bool {
+  claim result
+    == (is_available(person, assignment)
+      and not has_refused(person)
+      and any tier in tiers { best_tier_is(person, tier, assignment) })
+
+  best = person.credential_for(assignment) else return false
+  tiers.has(best.tier) and person.obstacle(assignment) is none and person.refusal() is none
 }
 
 // Says whether this interpreter has to refuse before anyone is booked at `tier`.
