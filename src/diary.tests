@@ -32,9 +32,9 @@ type HalfHours = Int where 0 <= it <= 2
 type HalfHourOfWork = Int where 18 <= it <= 28
 
 // Ann, who's certified, may refuse a request. Staff offer the request that they have in mind for
-// Bo, who's registered. They try to book her, and then him.
-// Time passes, a request's booking is canceled, and Ann sets her margin. Last, she drops a half
-// hour from her weekly hours, just while staff look at what's at risk.
+// Bo, who's registered. They try to book her, and then him. Time passes, a request's booking is
+// canceled, and Ann sets her margin. Last, she drops a half hour from her weekly hours, just while
+// staff look at what's at risk.
 data Turn {
   refuse: Index?,
   for_ann: Index,

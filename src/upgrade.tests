@@ -1,14 +1,16 @@
 // Starts the server on rows that an earlier build could have saved, and this one would refuse to.
 import sql
 import server/db { Schema }
-import server/scenarios
-import ./audit { listed }
+import server/scenarios { checkpoint }
+import ./answers { answer }
+import ./audit { cancel, listed }
 import ./availability { put_margin }
 import ./bookings { outcome }
 import ./database { Migrations }
 import ./main { on_monday_at, open_office, with_server_on }
+import ./notices { mail_since }
 import ./people { joined }
-import ./requests { monday, opened }
+import ./requests { listed_requests, monday, opened }
 
 with scenarios
 
@@ -40,6 +42,11 @@ const old_rows: [Sql] = [
     insert into st_member (id, name, login_name, role, stamp) values ('bo', 'bo', 'bo', 10, 'unset$');
     insert into interpreter values ('bo', 'bo', '', true, 0);
     insert into passed_over values (2, 'bo', 'certified', '2030-01-01', 'already_booked', null)
+    """,
+  // Ann had accepted her hearing.
+  """
+    insert into contact (request_id, interpreter_id, method, answer, note, logged_by)
+      values (1, 'ann', 'message', 'accepted', '', 'bo')
     """,
   // Two first admins had been added.
   """
@@ -79,5 +86,18 @@ test "a new first admin replaces each one that an earlier build added" {
     admin = open_office().admin
     expect admin.put("/accounts/cy/active", `{"is_active":false}`).status() == 204
     expect admin.put("/staff/di/role", `{"role":"auditor"}`).status() == 204
+  })
+}
+
+test "an old call counts as an answer, and an old booking can be answered and mailed about" {
+  with_old_rows(() => {
+    office = open_office()
+    (sam, ann) = (office.scheduler, joined(office.admin, "ann", :interpreter))
+    expect listed_requests(sam, "accepted=true") == [1]
+
+    since = checkpoint()
+    answer(ann, 2, :accepted)
+    cancel(sam, 2)
+    expect mail_since(since) == ["ann: Your booking for request 2 is canceled"]
   })
 }
