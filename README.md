@@ -2,7 +2,8 @@
 
 An HTTP service on Postgres for booking court and hospital interpreters. Interpreters keep their
 availability and credentials current, and are mailed before one lapses. Schedulers may book a lower
-tier only once everyone available above it has refused, and auditors can see why they did.
+tier only once everyone available above it has refused, and auditors can see why they did. Interpreters
+can answer offers themselves, and are mailed their offers, bookings and cancellations.
 NOTES.md has the rules that must always hold, and the choices made where SPEC.md is silent.
 
 ## Running it
@@ -28,7 +29,8 @@ With curl and jq, list a language and invite an interpreter:
     api "$admin" PUT /languages/es '{"name": "Spanish"}'
     id=$(api "$admin" POST /interpreters '{"email": "ann@example.com", "name": "Ann"}' | jq -r .id)
 
-Set `code` to the code in her mail, which is in the server's log. She fills in her details, and is booked:
+Set `code` to the code in her mail, which is in the server's log. She fills in her details, accepts an
+offer, and is booked:
 
     curl -s 127.0.0.1:8080/password/reset --json "{\"code\": \"$code\", \"password\": \"her own secret\"}"
     ann=$(log_in ann@example.com 'her own secret')
@@ -37,7 +39,8 @@ Set `code` to the code in her mail, which is in the server's log. She fills in h
     api "$admin" POST /requests '{"language": "es", "place": "Courtroom 4", "periods":
       [{"starts_at": "2035-01-08T10:00:00-06:00", "ends_at": "2035-01-08T12:00:00-06:00"}]}'
     api "$admin" GET /requests/1/available
-    api "$admin" POST /requests/1/contacts "{\"interpreter_id\": \"$id\", \"method\": \"call\", \"answer\": \"accepted\"}"
+    api "$admin" POST /requests/1/offers
+    api "$ann" POST /me/requests/1/answer '{"answer": "accepted"}'
     api "$admin" POST /requests/1/booking "{\"interpreter_id\": \"$id\"}"
     api "$admin" GET /bookings/1
 
@@ -68,12 +71,16 @@ header, so that a retry gets the first reply.
 | | `GET` or `PUT /me/hours` | `hours`, each with a `weekday`, `from` and `until` |
 | | `GET /me/blocked_dates`, `PUT` or `DELETE /me/blocked_dates/:day` | |
 | | `GET /me/credentials`, `PUT` or `DELETE /me/credentials/:language/:tier` | `expires_on`. A tier is `certified`, `registered` or `screened` |
-| Auditor | `GET /requests`, `GET /requests/:id` | `?status=` `open`, `booked` or `canceled` |
-| | `GET /requests/:id/available`, `GET /requests/:id/contacts` | |
+| | `GET /me/offers` | Each open request that they were offered and that isn't over, with their `answer` |
+| | `POST /me/requests/:id/answer` | `answer` (`accepted` or `refused`), optional `note` |
+| Auditor | `GET /requests`, `GET /requests/:id` | `?status=` `open`, `booked` or `canceled`, `?accepted=true` |
+| | `GET /requests/:id/available` | Each entry has that person's `answer`, and any `last_contact_at` |
+| | `GET /requests/:id/contacts` | A `method` of `offer` is an offer, and `portal` is the interpreter's own answer |
 | | `GET /bookings` | `?lower_tier=true`, `?at_risk=true`, `?busy_canceled=true`, `?request_id=` |
 | | `GET /bookings/:id` | `passed_over` says why each holder of a higher credential wasn't used. For `already_booked`, `busy_with` is the booking that was in the way |
 | Scheduler | `POST /requests` | `language`, `place`, and `periods`, each with `starts_at` and `ends_at` |
 | | `POST /requests/:id/contacts` | `interpreter_id`, `method` (`call` or `message`), `answer` (`accepted`, `refused` or `no_answer`), optional `note` |
+| | `POST /requests/:id/offers` | The reply's `offered` has the ids of those who are mailed an offer |
 | | `POST /requests/:id/booking` | `interpreter_id`. A 409's `code` says why not, as in `higher_tier_available` |
 | | `POST /requests/:id/cancel`, `POST /bookings/:id/cancel` | |
 | Admin | `POST /interpreters`, `POST /staff` | `email`, `name`, optional `phone`; `email`, `role` |
@@ -104,6 +111,11 @@ A proof can't see what a SQL statement returns or saves, so each of these stops 
   left, or if none is, among them all.
 - A booking is only saved from an approval of the chosen interpreter, for an open request, against
   all the records that were loaded for that request.
+- Someone's answer is `accepted` or `refused` just when that's the latest of the two that were loaded.
+- Those who are chosen for an offer are just those whose booking would be approved, who haven't
+  accepted, and who weren't offered it in the last hour. They're all of one tier. Offers are only saved
+  from that choice, for an open request, against all the records that were loaded for it. Their order,
+  and that the route passes in the right time of day, are only tested.
 - The time that's searched for other bookings is wide enough for any margin.
 - Given someone's bookings in order, a new margin passes its check only if it fits between those that
   are still to come, and fails only over a journey that's still to come. That a margin which fails isn't
@@ -113,12 +125,13 @@ A proof can't see what a SQL statement returns or saves, so each of these stops 
   expired, though one that was waiting for the relay may still arrive then.
 
 **Proved or checked by the compiler, about who reaches what:** an interpreter's role never counts as
-staff, and the routes for requests, calls, bookings, audits and managing accounts are all for staff.
-Only staff and the reminders get a table of everyone's availability or credentials. An interpreter's
-routes get the languages, tables that the library limits to the caller's rows, and their own bookings
-and booked time, whose filters are only tested. This trusts the library's sign-in and limits, and the
-owner's column that src/access.stet names for each table. It isn't a proof that no reply depends on
-someone else's data, which is tested by playing one scene with that data and without it.
+staff, and the routes for requests, calls, making offers, bookings, audits and managing accounts are all
+for staff. Only staff and the reminders get a table of everyone's availability or credentials. An
+interpreter's routes get the languages, tables that the library limits to the caller's rows, and their
+own bookings, booked time, offers and answers, whose filters are only tested. The job that mails offers
+and bookings reads the office's tables with no caller. This trusts the library's sign-in and limits,
+and the owner's column that src/access.stet names for each table. It isn't a proof that no reply depends
+on someone else's data, which is tested by playing scenes with that data and without it.
 
 **Checked by the database at each commit,** whichever route or copy of the server writes:
 - A request has at most one live booking, and a new booking leaves the interpreter's margin from
@@ -126,20 +139,28 @@ someone else's data, which is tested by playing one scene with that data and wit
 - A new booking is for a request that isn't canceled, on a credential that lasts through its days. It
   lists each holder of a higher credential, and a refusal that it cites is theirs, for that request.
   Each who was busy has a `busy_with` booking that's theirs, and is in the way.
-- Requests, their periods, logged calls, bookings and their reasons can't be edited or deleted, except
-  that a request or a booking can be canceled. No period or reason can be added later. The time at
-  which a call was logged, or a request or a booking made or canceled, is the database's own.
+- An offer is logged as `no_answer`. An answer with method `portal` is logged by the interpreter whose
+  answer it is. That they were the one signed in is only tested.
+- Requests, their periods, the log of contacts, bookings and their reasons can't be edited or deleted,
+  except that a request or a booking can be canceled. No period or reason can be added later. The time at
+  which a contact was logged, or a request or a booking made or canceled, is the database's own.
   An interpreter who's named in a booking can't be renamed.
 
 Those rules don't bind someone who can alter the tables. Nor do they cover the staff's addresses in a
 review, which no route changes.
 
 **Only tested:**
-- Loading the records, with the worked part of each canceled booking, saving a booking and showing it,
-  the list by tier, and the lists for `at_risk` and `busy_canceled`. Plain models check these too.
-- Races. A booking is raced against another, a larger margin, a revoked credential, a refusal that's
-  taken back, and the cancellation of its request or of the booking that kept someone busy. The second
-  call starts at each of the first's round trips to the database. That isn't every possible order.
+- Loading the records, with the worked part of each canceled booking, saving a booking or an offer and
+  showing it, the list by tier, the lists for `at_risk`, `busy_canceled` and `accepted`, who may answer
+  in the portal, and what they see there. Plain models check these too.
+- Races. A booking is raced against another, a larger margin, a revoked credential, its interpreter's
+  refusal, a refusal that's taken back, and the cancellation of its request or of the booking that kept
+  someone busy. An offer is raced against another and against a refusal that's taken back, and a
+  withdrawal or a cancellation against another. The second call starts at each of the first's round
+  trips to the database. That isn't every possible order.
+- Who is mailed about an offer, a booking, a cancellation or a withdrawal, what it says, and which mail
+  is dropped, after an outage, a crash or a refusal by the relay. A mail can arrive twice, if the server
+  dies just as the relay takes it.
 - Finding and mailing the reminders, on each of a credential's last 61 days, and after an outage, a
   crash, a refusal by the relay or a spell of being disabled.
 - Replacing the first admin, by starts in turn and by four copies that start at once.
@@ -147,5 +168,5 @@ review, which no route changes.
   or credentials.
 
 test/full_size.py runs two copies of the built server with 5,000 interpreters, and a year of
-their bookings and blocked dates. Listing or booking a request that long may take seconds, and up to
-1 GiB of memory. So may `?at_risk=true`, which reads every booked period that's still to come.
+their bookings and blocked dates. Listing, offering or booking a request that long may take seconds, and
+up to 1 GiB of memory. So may `?at_risk=true`, which reads every booked period that's still to come.
