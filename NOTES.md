@@ -1,10 +1,9 @@
 # Notes
 
 ## Open questions for the owner
-- **Who should hear of a withdrawal if whoever made the booking is disabled?** Here nobody does, since
-  a disabled account gets only cancellations. The booking is still listed as at risk.
-- **Should there be a limit on how often an interpreter answers?** Here there's none. Each answer is
-  logged, and a booked interpreter who keeps accepting and refusing mails their scheduler each time.
+- **Should a booking's review point out that its request was moved?** Here it doesn't. It gives the
+  place as it was when the booking was made, as rule 5 asks. A refusal that it cites may have been given
+  for an earlier place, which the auditor only learns from `GET /requests/:id/moves`.
 
 ## What must always hold
 1. Nobody is booked while an interpreter of a higher tier who's available for what's left of a
@@ -21,6 +20,8 @@
    after an offer is never a refusal.
 9. An interpreter sees only requests that they were offered or booked for, and never who else was
    asked or booked, another's answer, or a note by staff.
+10. A booked interpreter is mailed when their request moves, unless that mail is dropped as below.
+11. Every move is on record, with who made it and when.
 
 ## Other rules
 - A credential is for one language, and is good through its expiry date. A screening expires too.
@@ -53,9 +54,14 @@
   could no longer be booked. Whoever has its live booking may answer until it's over. Anyone else who
   was offered it gets 409 `not_open`, with no hint of why, and the rest get 404.
 - An answer in the portal counts as a logged call does. Accepting books nobody, and holds no time.
-  Staff can't log the methods `offer` and `portal`.
+  Staff can't log the methods `offer` and `portal`. There's no limit on how often someone answers.
 - `accepted` lists the open requests that aren't over, and to which someone's answer is `accepted`,
   even someone who could no longer be booked.
+- A request can be moved while it's open or booked, even once it has begun. A canceled one gets 409
+  `not_open`, and otherwise one that's over gets 409 `ended`, even for the place that it already has.
+  Otherwise that place, letter for letter, records nothing and mails nobody.
+- A move leaves the booking, offers and answers standing. The new place shows at once, except in the
+  review of a booking that was made before the move.
 - Canceling a booking reopens its request, with its refusals. Canceling a request is final, and
   cancels its booking.
 - The part of a canceled booking's periods that lies before the instant of its cancellation still
@@ -72,15 +78,19 @@
   get none. One that's waiting for the relay is dropped if its credential is renewed or removed, or
   the account is disabled. One that's dropped, or that the relay refuses, doesn't count, so an
   address that no longer exists is tried each morning until the credential lapses.
-- An interpreter is mailed on each offer, on being booked, and when their booking is canceled by either
-  route. When a booked interpreter changes their answer to `refused` in the portal, whoever booked them
-  is mailed. Each mail gives the request's id, language, place and periods, by the office's clock.
+- An interpreter is mailed on each offer, on being booked, on each move of a request that they're booked
+  for, and when their booking is canceled by either route. When a booked interpreter changes their answer
+  to `refused` in the portal, whoever booked them is mailed, or nobody if that account is disabled.
+  Each mail gives the request's id, language and periods, by the office's clock, and its place as it is
+  when the mail is sent.
 - That mail waits through an outage or a restart, and never holds up or fails the call. A call that
   fails mails nobody. A disabled account gets only cancellations.
 - A waiting mail is dropped if its request is over. So is an offer whose request isn't open, a booking
   that's been canceled, a cancellation if they've since been booked for that request again, and a
   withdrawal that's been taken back or whose booking is canceled. So of several cancellations or
   withdrawals of theirs that wait for one request, only the last goes.
+- A waiting mail about a move is dropped if that booking is canceled, even if they're booked again. A
+  later move doesn't drop it, so each of several goes, and they all give the latest place.
 - If the relay refuses such a mail, it's tried again until it's dropped, after a wait as long as its
   age, from 5 minutes to a day.
 - Nobody signs up by themselves. An invitation's code lasts a week, and a reset's an hour.
