@@ -358,5 +358,58 @@ pub Migrations is db.Schema {
             check (method <> 'portal' or logged_by = interpreter_id and answer <> 'no_answer')
         """,
     ),
+    // last_booking_id is the request's latest booking at the time, live or not. It tells which
+    // bookings came before the move, which the times of overlapping transactions can't.
+    db.step(
+      "create_move",
+      """
+        create table move (
+          id bigserial primary key,
+          request_id bigint not null references request,
+          from_place text not null,
+          to_place text not null check (to_place <> from_place),
+          last_booking_id bigint references booking,
+          moved_by text not null references st_member,
+          moved_at timestamptz not null default now());
+        create index move_by_request on move (request_id, id);
+        alter table request add column last_move_id bigint references move
+        """,
+    ),
+    db_rules.on_update("move_is_final", "move", "false"),
+    db_rules.on_delete("move_is_kept", "move", "false"),
+    db_rules.on_insert("move_is_dated_now", "move", "new.moved_at = now()"),
+    db_rules.on_insert(
+      "move_cites_last_booking",
+      "move",
+      "new.last_booking_id is not distinct from (select max(id) from booking where booking.request_id = new.request_id)",
+    ),
+    // Between them, these two pair each change of place with one new move, and each move with a
+    // change.
+    db_rules.on_insert(
+      "move_is_carried_out",
+      "move",
+      "exists (select 1 from request where request.id = new.request_id and last_move_id = new.id)",
+    ),
+    db_rules.on_update(
+      "new_place_is_on_record",
+      "request",
+      """
+        new.place = old.place and new.last_move_id is not distinct from old.last_move_id
+          or exists (
+            select 1 from move
+            where move.id = new.last_move_id and move.id > coalesce(old.last_move_id, 0)
+              and move.request_id = new.id and from_place = old.place and to_place = new.place)
+        """,
+    ),
+    db_rules.on_update(
+      "request_is_only_moved_or_canceled",
+      "request",
+      """
+        old.canceled_at is null
+          and (new.id, new.language, new.starts_at, new.ends_at, new.days, new.opened_by, new.opened_at)
+            = (old.id, old.language, old.starts_at, old.ends_at, old.days, old.opened_by, old.opened_at)
+        """,
+    ),
+    db_rules.drop("request_is_only_canceled"),
   ]
 }

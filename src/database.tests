@@ -28,15 +28,15 @@ pub fn broken_rule(statement: sql.Statement) -> Text? {
   none
 }
 
-test "a request changes only by being canceled, and keeps the periods that it was opened with" {
+test "a request changes only by being moved or canceled, and keeps the periods that it was opened with" {
   with_server(() => {
     office = open_office()
     _ = office.admin.put("/languages/vi", `{"name":"Vietnamese"}`)
     id = opened(office.scheduler)
     wait(1s)
 
+    expect broken_rule("update request set place = 'Ward 2'") == "new_place_is_on_record"
     changes: [sql.Statement] = [
-      "update request set place = 'Ward 2'",
       "update request set language = 'vi'",
       "update request set starts_at = starts_at - interval '1 hour'",
       "update request set ends_at = ends_at + interval '1 hour'",
@@ -44,7 +44,9 @@ test "a request changes only by being canceled, and keeps the periods that it wa
       "update request set opened_at = now()",
       "update request set opened_by = (select id from st_member where id <> opened_by)",
     ]
-    for change in changes { expect broken_rule(change) == "request_is_only_canceled" }
+    for change in changes {
+      expect broken_rule(change) == "request_is_only_moved_or_canceled"
+    }
 
     expect broken_rule("update period set ends_at = ends_at - interval '1 hour'")
       == "period_is_final"
@@ -54,7 +56,7 @@ test "a request changes only by being canceled, and keeps the periods that it wa
 
     expect broken_rule("update request set canceled_by = opened_by, canceled_at = now()") is none
     expect broken_rule("update request set canceled_by = null, canceled_at = null")
-      == "request_is_only_canceled"
+      == "request_is_only_moved_or_canceled"
   })
 }
 
@@ -263,5 +265,76 @@ test "someone who was busy has to be cited with a booking of their own that was 
     expect rule_against_citing(id, bo, ann, in_margin) is none
     expect broken_rule("update passed_over set busy_with = {clear} where busy_with is not null")
       == "passed_over_is_final"
+  })
+}
+
+// Records a move of request 1, and gives a request its new place.
+fn rule_against_move(
+  from_place: Str,
+  to_place: Str,
+  new_place: Str? = none,
+  request_id: Int = 1,
+  last_booking_id: Int? = none,
+  age: Duration = 0s,
+) -> Text? {
+  broken_rule("""
+    with added as (
+      insert into move (request_id, from_place, to_place, last_booking_id, moved_by, moved_at)
+      select id, {from_place}, {to_place}, {last_booking_id}::bigint, opened_by, now() - {age}
+      from request where id = 1 returning id)
+    update request set place = {new_place else to_place}, last_move_id = (select id from added)
+    where id = {request_id}
+    """)
+}
+
+test "a place changes only with a true record of the move, which is then final" {
+  with_server(() => {
+    sam = open_office().scheduler
+    expect opened(sam) == 1
+    expect rule_against_move("Ward 1", "Ward 2") == "new_place_is_on_record"
+    expect rule_against_move("Courtroom 4", "Ward 2", "Ward 3") == "new_place_is_on_record"
+    expect rule_against_move("Ward 2", "Courtroom 4") == "new_place_is_on_record"
+    expect rule_against_move("Courtroom 4", "Courtroom 4") == "constraint"
+    expect rule_against_move("Courtroom 4", "Ward 2", age: 1us) == "move_is_dated_now"
+    expect rule_against_move("Courtroom 4", "Ward 2", request_id: opened(sam))
+      == "move_is_carried_out"
+
+    made_up = broken_rule("""
+      insert into move (request_id, from_place, to_place, moved_by)
+      select id, 'Ward 2', place, opened_by from request
+      """)
+    expect made_up == "move_is_carried_out"
+
+    expect rule_against_move("Courtroom 4", "Ward 2") is none
+    expect rule_against_move("Ward 2", "Courtroom 4") is none
+    for id in [1, 2] {
+      reused = broken_rule(
+        "update request set place = 'Ward 2', last_move_id = (select min(id) from move) where id = {id}"
+      )
+      expect reused == "new_place_is_on_record"
+    }
+
+    expect broken_rule("update move set moved_at = now()") == "move_is_final"
+    expect broken_rule("delete from move where to_place = 'Ward 2'") == "move_is_kept"
+
+    // Two rules refuse any change to a canceled request, and this is the first.
+    _ = sam.post("/requests/1/cancel", "")
+    expect rule_against_move("Courtroom 4", "Ward 2") == "request_is_canceled_now"
+  })
+}
+
+test "a move has to cite its request's latest booking, even a canceled one" {
+  with_server(() => {
+    office = open_office()
+    (sam, ann) = (office.scheduler, hired(office, "ann", :certified))
+    expect opened(sam) == 1
+    for _ in 0..2 { cancel(sam, post_booking(sam, 1, ann).int_at("id")) }
+    anothers = booked(sam, ann, [tuesday()])
+    for wrong in [none, some(1), some(anothers)] {
+      expect rule_against_move("Courtroom 4", "Ward 2", last_booking_id: wrong)
+        == "move_cites_last_booking"
+    }
+
+    expect rule_against_move("Courtroom 4", "Ward 2", last_booking_id: 2) is none
   })
 }
