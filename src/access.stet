@@ -205,6 +205,15 @@ pub fn periods_to_add(_scheduler: Scheduler) -> sql.Writable<Periods, sql.Everyo
   Periods.rows()
 }
 
+pub type Moves {}
+Moves is tables.Shared { name = "move" }
+
+pub fn moves(_staff: Staff<Text>) -> sql.Rows<Moves> { Moves.rows().read_only() }
+
+pub fn moves_to_add(scheduler: Scheduler) -> sql.Writable<Moves, sql.Everyone> {
+  Moves.rows().restrict_to("moved_by = {scheduler.staff.id}")
+}
+
 pub type Contacts {}
 Contacts is tables.Shared { name = "contact" }
 

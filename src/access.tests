@@ -11,6 +11,7 @@ import ./candidate { Answer, Tier }
 import ./contacts { post_contact }
 import ./credentials { put_credential }
 import ./main { Office, open_office, with_server, with_server_on }
+import ./moves { move_to }
 import ./offers { offered }
 import ./people { joined }
 import ./requests { local_period, opened, post_request }
@@ -43,6 +44,7 @@ fn set_up_interpreter(name: Str) -> Customer {
   ])
   _ = post_contact(sam, id, person.id, :accepted)
   expect post_booking(sam, id, person).status() == 201
+  move_to(sam, id, "Ward {name}")
   _ = person.client.get(
     "/me/bookings?after={person.client.get("/me/bookings?limit=1").text_at("next")}"
   )

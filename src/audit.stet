@@ -15,6 +15,7 @@ import ./approval { PassedOver, Reason }
 import ./calendar { Period, Window }
 import ./candidate { Tier }
 import ./contacts
+import ./moves
 import ./requests
 import ./roster
 
@@ -187,6 +188,11 @@ fn review_booking(staff: Staff<Text>, edit tx: Tx, id: Int) -> Review {
     busy_with: found.entry.busy_with,
   })
 
-  request = requests.show_request(staff, edit tx, booking.request_id)
+  // A later move mustn't change where the booking was made for.
+  var request = requests.show_request(staff, edit tx, booking.request_id)
+  if moves.place_left_after(edit tx, staff, booking.request_id, id) is some(place) {
+    request.request.value.place = place
+  }
+
   Review { booking: format.Flat(booking), request, passed_over }
 }

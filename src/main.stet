@@ -24,6 +24,7 @@ import ./credentials
 import ./database { accounts }
 import ./languages
 import ./mailer { Mailer }
+import ./moves
 import ./notices
 import ./offers
 import ./people
@@ -46,6 +47,7 @@ claim never uses http.owner_for
 // that adds a first admin.
 claim never uses tables.Shared.rows except [
   requests.add_routes,
+  moves.add_routes,
   roster.add_routes,
   contacts.add_routes,
   offers.add_routes,
@@ -86,6 +88,7 @@ fn add_routes(edit router: http.Router<Text>, post: Mailer) {
   availability.add_routes(edit router)
   answers.add_routes(edit router)
   requests.add_routes(edit router)
+  moves.add_routes(edit router)
   roster.add_routes(edit router)
   contacts.add_routes(edit router)
   offers.add_routes(edit router)

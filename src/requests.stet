@@ -27,7 +27,7 @@ pub data Added is Json, Row { id: Int }
 
 // ## Opening one
 
-type Place = Text
+pub type Place = Text
   where not it.is_blank() and it.char_count() <= 500, "must have 1 to 500 characters"
 
 type Periods = List<Period> where 1 <= it.size <= 100, "must have 1 to 100 items"

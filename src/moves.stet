@@ -1,0 +1,56 @@
+// A scheduler moves a request to another place. Its booking, offers and answers all stand.
+import json { Json }
+import server/db { Tx }
+import server/http { Staff }
+import server/row
+import server/verbs { Verbs }
+import ./access { Scheduler }
+import ./requests { Place, Request }
+
+pub fn add_routes(edit router: http.Router<Text>) {
+  claim before http.Router.adds(_, route, _) { route.entry is :staff }
+
+  router.change("PUT /requests/:id/place", move_request)
+}
+
+// ## Moving one
+
+data NewPlace is Json { place: Place }
+
+fn move_request(scheduler: Scheduler, edit tx: Tx, id: Int, new: NewPlace) {
+  request = requests.find(edit tx, scheduler.staff, id)
+  if request.status == :canceled { fail requests.not_open() }
+  if request.ends_at <= Clock.now() { fail requests.ended() }
+  if new.place == request.place { return }
+
+  save(edit tx, scheduler, request, new.place)
+}
+
+fn save(edit tx: Tx, scheduler: Scheduler, request: Request, place: Text) {
+  move_id = row.required(tx.execute_one<Int>("""
+    insert into {access.moves_to_add(scheduler)} (request_id, from_place, to_place, moved_by, last_booking_id)
+    values ({request.id}, {request.place}, {place}, {scheduler.staff.id},
+      (select max(booking.id) from {access.bookings(scheduler.staff)} where booking.request_id = {request.id}))
+    returning id
+    """))
+
+  tx.must_change("""
+    update {access.requests_to_change(scheduler)}
+    set place = {place}, last_move_id = {move_id} where id = {request.id}
+    """)
+}
+
+// ## Reading the record
+
+// Returns where a request was when one of its bookings was made, or none if it hasn't moved since.
+pub fn place_left_after(
+  edit tx: Tx,
+  staff: Staff<Text>,
+  request_id: Int,
+  booking_id: Int,
+) -> Text? {
+  tx.one<Text>("""
+    select from_place from {access.moves(staff)}
+    where request_id = {request_id} and last_booking_id >= {booking_id} order by id limit 1
+    """)
+}

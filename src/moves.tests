@@ -1,0 +1,125 @@
+import server/scenarios { Reply, TestClient, checkpoint }
+import ./answers { answer, own_offers }
+import ./audit { cancel }
+import ./bookings { outcome, post_booking }
+import ./main { on_monday_at, with_server }
+import ./notices { mail_since }
+import ./offers { Court, log_lines, offered, open_court }
+import ./people { joined }
+import ./requests { monday, opened }
+
+with scenarios
+
+pub fn put_place(client: TestClient, request_id: Int, place: Str) -> Reply {
+  client.put("/requests/{request_id}/place", json.object().put("place", place).finish())
+}
+
+pub fn move_to(client: TestClient, request_id: Int, place: Str) {
+  expect put_place(client, request_id, place).status() == 204
+}
+
+pub fn place_of(client: TestClient, request_id: Int) -> Text {
+  client.get("/requests/{request_id}").text_at("place")
+}
+
+pub fn place_in_review(client: TestClient, booking_id: Int) -> Text {
+  client.get("/bookings/{booking_id}").text_at("request.place")
+}
+
+test "an open request's new place shows at once, its answers stand, and nobody is mailed" {
+  with_server(() => {
+    (Court { sam, ann, cy, .. }, before) = (open_court(), checkpoint())
+    _ = offered(sam, 1)
+    answer(ann, 1, :refused)
+    answer(cy, 1, :accepted)
+    _ = mail_since(before)
+
+    (log, since) = (log_lines(sam, 1), checkpoint())
+    move_to(sam, 1, "Courtroom 7")
+    expect place_of(sam, 1) == "Courtroom 7"
+    expect sam.get("/requests").text_at("items.0.place") == "Courtroom 7"
+    for person in [ann, cy] {
+      expect person.client.get("/me/offers").text_at("items.0.place") == "Courtroom 7"
+    }
+
+    expect own_offers(ann) == "1 refused" and own_offers(cy) == "1 accepted"
+    expect log_lines(sam, 1) == log and mail_since(since) == []
+    refusal = post_booking(sam, 1, ann)
+    expect refusal.status() == 409 and refusal.text_at("code") == "has_refused"
+  })
+}
+
+test "a booked request keeps its booking, and no other request moves with it" {
+  with_server(() => {
+    Court { sam, ann, .. } = open_court()
+    other = opened(sam)
+    for id in [1, other] { expect outcome(sam, id, ann) == "certified" }
+    move_to(sam, 1, "Courtroom 7")
+    shown = sam.get("/requests/1")
+    expect shown.text_at("status") == "booked" and shown.int_at("booking_id") == 1
+    hers = ann.client.get("/me/bookings")
+    expect hers.text_at("items.0.place") == "Courtroom 7"
+    expect hers.text_at("items.1.place") == "Courtroom 4"
+  })
+}
+
+test "a move needs a scheduler, a place that could be opened, and a request that isn't canceled" {
+  with_server(() => {
+    Court { admin, sam, ann, .. } = open_court()
+    al = joined(admin, "al", :auditor).client
+    for place in ["", " ", "x".repeat(501)] { expect put_place(sam, 1, place).status() == 400 }
+    expect put_place(sam, 999, "Courtroom 7").status() == 404
+    for client in [al, ann.client] { expect put_place(client, 1, "Courtroom 7").status() == 403 }
+    move_to(admin, opened(sam), "é".repeat(500))
+
+    expect sam.post("/requests/1/cancel", "").status() == 204
+    for clock in ["08:30", "11:01"] {
+      on_monday_at(clock)
+      for place in ["Courtroom 7", "Courtroom 4"] {
+        refusal = put_place(sam, 1, place)
+        expect refusal.status() == 409 and refusal.text_at("code") == "not_open"
+      }
+    }
+
+    expect place_of(sam, 1) == "Courtroom 4"
+  })
+}
+
+test "a request can be moved once it has begun, and until its last period is over" {
+  with_server(() => {
+    Court { sam, ann, .. } = open_court()
+    if each(false, true) { expect outcome(sam, 1, ann) == "certified" }
+    trial = opened(sam, [monday(), monday("14:00", "15:00")])
+    on_monday_at("10:30")
+    move_to(sam, 1, "Courtroom 7")
+
+    on_monday_at("11:01")
+    for place in ["Courtroom 9", "Courtroom 7"] {
+      refusal = put_place(sam, 1, place)
+      expect refusal.status() == 409 and refusal.text_at("code") == "ended"
+    }
+
+    expect place_of(sam, 1) == "Courtroom 7"
+    move_to(sam, trial, "Courtroom 9")
+  })
+}
+
+test "a booking's review keeps the place that it was made for, however the request moves later" {
+  with_server(() => {
+    Court { sam, ann, cy, .. } = open_court()
+    _ = post_booking(sam, 1, ann)
+    review = sam.get("/bookings/1").body
+    for place in ["Courtroom 5", "Courtroom 6"] { move_to(sam, 1, place) }
+    expect sam.get("/bookings/1").body == review
+    cancel(sam, 1)
+
+    // The next two are canceled before the request moves again.
+    move_to(sam, 1, "Courtroom 7")
+    for person in [cy, ann] { cancel(sam, post_booking(sam, 1, person).int_at("id")) }
+    _ = post_booking(sam, opened(sam), cy)
+    move_to(sam, 1, "Courtroom 8")
+    _ = post_booking(sam, 1, cy)
+    expect [1, 2, 3, 4, 5].map(id => place_in_review(sam, id))
+      == ["Courtroom 4", "Courtroom 7", "Courtroom 7", "Courtroom 4", "Courtroom 8"]
+  })
+}
