@@ -44,7 +44,10 @@ fn set_up_interpreter(name: Str) -> Customer {
   ])
   _ = post_contact(sam, id, person.id, :accepted)
   expect post_booking(sam, id, person).status() == 201
-  move_to(sam, id, "Ward {name}")
+  for ward in 1..=2 { move_to(sam, id, "Ward {ward} of {name}") }
+  _ = sam.get(
+    "/requests/{id}/moves?after={sam.get("/requests/{id}/moves?limit=1").text_at("next")}"
+  )
   _ = person.client.get(
     "/me/bookings?after={person.client.get("/me/bookings?limit=1").text_at("next")}"
   )

@@ -1,7 +1,9 @@
 // A scheduler moves a request to another place. Its booking, offers and answers all stand.
 import json { Json }
-import server/db { Tx }
+import sql { Row }
+import server/db { Page, Tx }
 import server/http { Staff }
+import server/owned
 import server/row
 import server/verbs { Verbs }
 import ./access { Scheduler }
@@ -11,6 +13,7 @@ pub fn add_routes(edit router: http.Router<Text>) {
   claim before http.Router.adds(_, route, _) { route.entry is :staff }
 
   router.change("PUT /requests/:id/place", move_request)
+  router.query("GET /requests/:id/moves", list_moves)
 }
 
 // ## Moving one
@@ -41,6 +44,25 @@ fn save(edit tx: Tx, scheduler: Scheduler, request: Request, place: Text) {
 }
 
 // ## Reading the record
+
+data Move is Row { id: Int = 0, from_place: Text, to_place: Text, moved_by: Text, moved_at: Moment }
+
+Move is Json {
+  skip id
+  from_place as "from"
+  to_place as "to"
+}
+
+fn list_moves(staff: Staff<Text>, edit tx: Tx, id: Int, paging: owned.Wanted<100>) -> Page<Move> {
+  request = requests.find(edit tx, staff, id)
+  rows: sql.Rows<Move> = """
+    select move.id, from_place, to_place, mover.name as moved_by, moved_at from {access.moves(staff)}
+    join {access.emails(staff)} mover on mover.id = move.moved_by
+    where request_id = {request.id}
+    """
+
+  tx.page<Move>(rows, "id", paging.page())
+}
 
 // Returns where a request was when one of its bookings was made, or none if it hasn't moved since.
 pub fn place_left_after(

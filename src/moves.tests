@@ -26,6 +26,16 @@ pub fn place_in_review(client: TestClient, booking_id: Int) -> Text {
   client.get("/bookings/{booking_id}").text_at("request.place")
 }
 
+// Returns a line for each, such as "Courtroom 4 > Courtroom 7 by sam@example.com".
+pub fn move_lines(client: TestClient, request_id: Int, query: Str = "") -> List<Text> {
+  reply = client.get("/requests/{request_id}/moves?{query}")
+  List.filled_by(reply.int_at("items.size"), at => {
+    [from, to, by] = ["from", "to", "moved_by"].map(field => reply.text_at("items.{at}.{field}"))
+      else panic("there are three")
+    "{from} > {to} by {by}"
+  })
+}
+
 test "an open request's new place shows at once, its answers stand, and nobody is mailed" {
   with_server(() => {
     (Court { sam, ann, cy, .. }, before) = (open_court(), checkpoint())
@@ -81,7 +91,7 @@ test "a move needs a scheduler, a place that could be opened, and a request that
       }
     }
 
-    expect place_of(sam, 1) == "Courtroom 4"
+    expect place_of(sam, 1) == "Courtroom 4" and move_lines(al, 1) == []
   })
 }
 
@@ -99,7 +109,7 @@ test "a request can be moved once it has begun, and until its last period is ove
       expect refusal.status() == 409 and refusal.text_at("code") == "ended"
     }
 
-    expect place_of(sam, 1) == "Courtroom 7"
+    expect place_of(sam, 1) == "Courtroom 7" and move_lines(sam, 1).size == 1
     move_to(sam, trial, "Courtroom 9")
   })
 }
@@ -121,5 +131,40 @@ test "a booking's review keeps the place that it was made for, however the reque
     _ = post_booking(sam, 1, cy)
     expect [1, 2, 3, 4, 5].map(id => place_in_review(sam, id))
       == ["Courtroom 4", "Courtroom 7", "Courtroom 7", "Courtroom 4", "Courtroom 8"]
+  })
+}
+
+test "staff read a request's moves, oldest first, with who made each and when" {
+  with_server(() => {
+    Court { admin, sam, ann, .. } = open_court()
+    al = joined(admin, "al", :auditor).client
+    expect move_lines(al, 1) == []
+    move_to(sam, 1, "Courtroom 7")
+    on_monday_at("08:10")
+    move_to(sam, 1, "Courtroom 4")
+    expect move_lines(al, 1) == [
+      "Courtroom 4 > Courtroom 7 by sam@example.com",
+      "Courtroom 7 > Courtroom 4 by sam@example.com",
+    ]
+
+    listed = al.get("/requests/1/moves")
+    expect listed.text_at("items.0.moved_at").starts_with("2027-03-01T14:00:")
+    expect listed.text_at("items.1.moved_at").starts_with("2027-03-01T14:10:")
+    expect ann.client.get("/requests/1/moves").status() == 403
+    expect al.get("/requests/999/moves").status() == 404
+  })
+}
+
+test "the list has pages, has only that request's moves, and outlasts its cancellation" {
+  with_server(() => {
+    Court { admin, sam, .. } = open_court()
+    move_to(sam, 1, "Ward 2")
+    move_to(sam, opened(sam), "Ward 3")
+    move_to(admin, 1, "ward 2")
+    move_to(sam, 1, "ward 2")
+    _ = sam.post("/requests/1/cancel", "")
+    expect move_lines(sam, 1, "limit=1") == ["Courtroom 4 > Ward 2 by sam@example.com"]
+    next = sam.get("/requests/1/moves?limit=1").text_at("next")
+    expect move_lines(sam, 1, "after={next}") == ["Ward 2 > ward 2 by admin@example.com"]
   })
 }
