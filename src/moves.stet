@@ -7,6 +7,7 @@ import server/owned
 import server/row
 import server/verbs { Verbs }
 import ./access { Scheduler }
+import ./notices
 import ./requests { Place, Request }
 
 pub fn add_routes(edit router: http.Router<Text>) {
@@ -27,6 +28,14 @@ fn move_request(scheduler: Scheduler, edit tx: Tx, id: Int, new: NewPlace) {
   if new.place == request.place { return }
 
   save(edit tx, scheduler, request, new.place)
+  if request.booking_id is some(booking_id) {
+    interpreter_id = row.required(
+      tx.one<Text>(
+        "select interpreter_id from {access.bookings(scheduler.staff)} where id = {booking_id}"
+      )
+    )
+    notices.queue(edit tx, interpreter_id, request.id, :moved(booking_id))
+  }
 }
 
 fn save(edit tx: Tx, scheduler: Scheduler, request: Request, place: Text) {

@@ -1,5 +1,6 @@
-// Mails people about offers and bookings. A notice is queued in the transaction that causes it, so
-// a call that fails mails nobody, and a crash loses none. Each try asks whether it's still news.
+// Mails people about offers, bookings and moves. A notice is queued in the transaction that causes
+// it, so a call that fails mails nobody, and a crash loses none. Each try asks whether it's still
+// news.
 import json { Json }
 import settings
 import sql { Row }
@@ -21,6 +22,7 @@ pub type Event =
   | booked(booking_id: Int)
   | canceled(booking_id: Int)
   | withdrawn(Withdrawal)
+  | moved(booking_id: Int)
 
 // The name can't go stale, since nobody who's in a booking is renamed.
 pub data Withdrawal { booking_id: Int, refusal_id: Int, interpreter_name: Text }
@@ -55,7 +57,7 @@ fn is_news(event: Event, standing: Standing, is_disabled: Bool, now: Moment) -> 
   if is_disabled and event is not :canceled(_) { return false }
   match event {
     :offered => not standing.is_canceled and standing.live_booking_id is none
-    :booked(id) => standing.live_booking_id == some(id)
+    :booked(id) | :moved(id) => standing.live_booking_id == some(id)
     :canceled(id) => standing.their_last_booking_id == some(id)
     :withdrawn(withdrawal) => {
       is_taken_back = standing.last_acceptance_id is some(id) and id > withdrawal.refusal_id
@@ -103,6 +105,10 @@ fn words_for(notice: Notice) -> (Text, Text) {
     :withdrawn(withdrawal) => (
       "The interpreter has withdrawn from request {id}",
       "{withdrawal.interpreter_name}, whom you booked for this request, has withdrawn by refusing it in the portal.\nBooking {withdrawal.booking_id} is at risk, and stands until it's canceled.",
+    )
+    :moved(_) => (
+      "The place has changed for request {id}",
+      "The place has changed for this request. You're expected at the one below.",
     )
   }
 }

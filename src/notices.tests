@@ -9,6 +9,7 @@ import ./bookings { outcome, post_booking }
 import ./candidate { Answer }
 import ./contacts { post_contact }
 import ./main { on_monday_at, with_server }
+import ./moves { move_lines, move_to }
 import ./offers { Court, offered, open_court, post_offers }
 import ./people { Person, joined }
 import ./requests { local_period, monday, opened, tuesday }
@@ -31,6 +32,13 @@ pub fn mail_since(since: Checkpoint) -> List<Text> {
 
 fn last_text(since: Checkpoint, name: Str) -> Text {
   last_as_reply(since.outgoing_calls("MAIL {name}@example.com")).body.lines().join("\n")
+}
+
+// Returns the place that each mail gave.
+pub fn places_since(since: Checkpoint) -> List<Text> {
+  since.outgoing_calls("MAIL").flat_map(call => {
+    last_as_reply([call]).body.lines().filter_map(line => copy try line.strip_prefix("Place: "))
+  })
 }
 
 // Brings the relay back, and returns what's then sent.
@@ -305,5 +313,99 @@ test "a waiting withdrawal goes to whoever booked them, unless it's taken back o
       sequel is :nothing | :another_accepts | :accepts_another_request | :refuses_again | :wavers
     expect mail_after_outage().filter(line => line.contains(withdrew)).join(", ")
       == if goes { "di: {withdrew} 1" } else { "" }
+  })
+}
+
+const moved = "The place has changed for request"
+
+test "just whoever is booked is mailed a move, and the same place again is no move" {
+  with_server(() => {
+    (court, before) = (open_court(), checkpoint())
+    _ = offered(court.sam, 1)
+    _ = book(court, 1, court.ann)
+    _ = mail_since(before)
+
+    since = checkpoint()
+    for _ in 0..2 {
+      move_to(court.sam, 1, "Courtroom 7")
+      expect mail_since(since) == ["ann: {moved} 1"] and move_lines(court.sam, 1).size == 1
+    }
+
+    expect last_text(since, "ann").trim_end() == """
+      The place has changed for this request. You're expected at the one below.
+
+      Request: 1
+      Language: Spanish (es)
+      Place: Courtroom 7
+      From Mon 2027-03-01 10:00 CST to Mon 2027-03-01 11:00 CST
+      """
+  })
+}
+
+test "after an outage and a restart, a move goes to whoever is still booked, with the latest place" {
+  set_time_limit(120s)
+  with_server(() => {
+    court = open_court()
+    id = opened(court.sam, [local_period("2027-03-08T10:00", "2027-03-08T11:00")])
+    set_peer("smtp", :down)
+    booking_id = book(court, id, court.ann)
+    move_to(court.sam, id, "Courtroom 7")
+    cancel(court.sam, booking_id)
+    _ = book(court, id, court.cy)
+    move_to(court.sam, id, "Courtroom 9")
+    kill()
+    start([])
+
+    since = checkpoint()
+    expect mail_after_outage() == [
+      "ann: Your booking for request 2 is canceled",
+      "cy: {moved} 2",
+      "cy: You're booked for request 2",
+    ]
+    expect places_since(since) == ["Courtroom 9", "Courtroom 9", "Courtroom 9"]
+  })
+}
+
+type AfterMove =
+  | nothing
+  | withdraws
+  | moves_back
+  | begins
+  | ends
+  | booking_canceled
+  | booked_again
+  | request_canceled
+  | disabled
+
+test "a waiting move is dropped only if the request is over, that booking canceled or they're disabled" {
+  set_time_limit(120s)
+  with_server(() => {
+    (court, sequel, before) = (open_court(), each(AfterMove.all), checkpoint())
+    (sam, ann) = (court.sam, court.ann)
+    booking_id = book(court, 1, ann)
+    _ = mail_since(before)
+    set_peer("smtp", :down)
+    move_to(sam, 1, "Courtroom 7")
+    wait(2s)  // so that its first try fails
+    match sequel {
+      :nothing => {}
+      :withdraws => answer(ann, 1, :refused)
+      :moves_back => move_to(sam, 1, "Courtroom 4")
+      :begins => on_monday_at("10:30")
+      :ends => on_monday_at("11:01")
+      :booking_canceled => cancel(sam, booking_id)
+      :booked_again => {
+        cancel(sam, booking_id)
+        _ = book(court, 1, ann)
+      }
+      :request_canceled => _ = sam.post("/requests/1/cancel", "")
+      :disabled => disable(court, ann.id)
+    }
+
+    expect mail_after_outage().count(line => line == "ann: {moved} 1") == match sequel {
+      :nothing | :withdraws | :begins => 1
+      :moves_back => 2
+      else => 0
+    }
   })
 }
