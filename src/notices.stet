@@ -45,6 +45,7 @@ pub fn queue(edit tx: Tx, account_id: Text, request_id: Int, take event: Event) 
 // ## Whether one is still news
 
 data Standing is Row {
+  place: Text,
   ends_at: Moment,
   is_canceled: Bool,
   live_booking_id: Int?,
@@ -66,11 +67,12 @@ fn is_news(event: Event, standing: Standing, is_disabled: Bool, now: Moment) -> 
   }
 }
 
-fn is_wanted(account_id: Str, notice: Notice) -> Bool {
+// Returns the request's place as it is now, or none if the notice is no longer news.
+fn place_to_give(account_id: Str, notice: Notice) -> Text? {
   member = members_sql.get(account_id) else panic("an account is never deleted")
   bookings = access.bookings_to_mail()
   standing = row.required(db.one<Standing>("""
-    select ends_at, request.canceled_at is not null as is_canceled, live.id as live_booking_id,
+    select place, ends_at, request.canceled_at is not null as is_canceled, live.id as live_booking_id,
       (select max(booking.id) from {bookings}
         where booking.request_id = request.id and booking.interpreter_id = {account_id}) as their_last_booking_id,
       (select max(contact.id) from {access.contacts_to_mail()}
@@ -81,7 +83,7 @@ fn is_wanted(account_id: Str, notice: Notice) -> Bool {
     where request.id = {notice.request_id}
     """))
 
-  is_news(notice.event, standing, member.disabled, Clock.now())
+  if is_news(notice.event, standing, member.disabled, Clock.now()) { standing.place } else { none }
 }
 
 // ## What they say
@@ -113,11 +115,11 @@ fn words_for(notice: Notice) -> (Text, Text) {
   }
 }
 
-data Details is Row { language: Text, language_name: Text, place: Text }
+data Details is Row { language: Text, language_name: Text }
 
-fn describe_request(id: Int) -> Text {
+fn describe_request(id: Int, place: Str) -> Text {
   details = row.required(db.one<Details>("""
-    select language, listed.name as language_name, place from {access.requests_to_mail()}
+    select language, listed.name as language_name from {access.requests_to_mail()}
     join {access.languages()} listed on listed.code = request.language
     where request.id = {id}
     """))
@@ -131,7 +133,7 @@ fn describe_request(id: Int) -> Text {
   """
     Request: {id}
     Language: {details.language_name} ({details.language})
-    Place: {details.place}
+    Place: {place}
     {times.join("\n")}
 
     """
@@ -153,17 +155,19 @@ pub fn send_queued(post: Mailer) {
 
 fn send(post: Mailer, account_id: Str, job: jobs.Job<Notice>) {
   notice = job.value
-  if not is_wanted(account_id, notice) { return }
+  place = place_to_give(account_id, notice) else return
 
   (subject, opening) = words_for(notice)
-  message = post.mail_to(account_id, subject, "{opening}\n\n{describe_request(notice.request_id)}")
+  details = describe_request(notice.request_id, place)
+  message = post.mail_to(account_id, subject, "{opening}\n\n{details}")
 
   // Asking again at the last moment keeps a slow mail from arriving after the one that undoes it.
+  // If only the place has changed, the next try writes it afresh.
   verdict = mail.try_send_smtp_if(
     post.relay,
     job.idempotency_key,
     message,
-    confirm: () => is_wanted(account_id, notice),
+    confirm: () => place_to_give(account_id, notice) is some(latest) and latest == place,
   )
 
   // A refusal may not be final, since some relays word a limit on sending that way.

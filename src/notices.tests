@@ -409,3 +409,30 @@ test "a waiting move is dropped only if the request is over, that booking cancel
     }
   })
 }
+
+// As in the scene that cancels, some rounds move the request while a mail is being written.
+test "a mail that's already on its way to the relay is written again if its request moves" {
+  set_time_limit(120s)
+  with_server(() => {
+    (court, step) = (open_court(), 200ms)
+    var sent_before = 0
+    for steps in 0..10 {
+      (id, at_first) = (opened(court.sam), checkpoint())
+      set_peer("sql", :slow(step))
+      booking_id = book(court, id, court.ann)
+      wait(step * steps)
+      move_to(court.sam, id, "Courtroom 7")
+      wait(step)
+      since = checkpoint()
+      wait(step * 10)
+      set_peer("sql", :ok)
+      expect mail_since(at_first) == ["ann: {moved} {id}", "ann: You're booked for request {id}"]
+      expect not places_since(since).has("Courtroom 4")
+      sent_before += places_since(at_first).count(place => place == "Courtroom 4")
+      cancel(court.sam, booking_id)
+      _ = mail_since(since)
+    }
+
+    expect 0 < sent_before < 10
+  })
+}
