@@ -11,7 +11,8 @@ import ./bookings { post_booking }
 import ./contacts { post_contact }
 import ./credentials { put_credential }
 import ./main { open_office, with_server }
-import ./notices { mail_since }
+import ./moves { move_lines, place_in_review, place_of, put_place }
+import ./notices { mail_since, places_since }
 import ./offers { log_lines, offered, post_offers }
 import ./requests { opened, tuesday }
 import ./roster { hired }
@@ -295,5 +296,66 @@ test "two withdrawals at once are mailed once, and so are two cancellations" {
     })
 
     expect results == ["204 204", "404 204"]
+  })
+}
+
+test "a booking during a move is either made for the new place, or is mailed that it has changed" {
+  set_time_limit(5m)
+  with_server(() => {
+    office = open_office()
+    (sam, ann) = (office.scheduler, hired(office, "ann", :certified))
+    results = at_each_delay(delay => {
+      (id, since) = (opened(sam), checkpoint())
+      replies = race(delay, () => post_booking(sam, id, ann), () => put_place(sam, id, "Ward 2"))
+      expect statuses(replies) == "201 204"
+      mailed = mail_since(since).count(line => line.contains("place has changed"))
+      expect places_since(since).last() == some("Ward 2")
+      cancel(sam, [id])
+      _ = mail_since(since)
+      "booked for {place_in_review(sam, replies.0.int_at("id"))}, {mailed} mailed"
+    })
+
+    expect results == ["booked for Courtroom 4, 1 mailed", "booked for Ward 2, 0 mailed"]
+  })
+}
+
+test "two moves at once are recorded and mailed in turn, or just once if they're to the same place" {
+  set_time_limit(5m)
+  with_server(() => {
+    office = open_office()
+    (sam, ann) = (office.scheduler, hired(office, "ann", :certified))
+    other: Str = each("A", "B")
+    results = at_each_delay(delay => {
+      (id, since) = (opened(sam), checkpoint())
+      _ = post_booking(sam, id, ann)
+      replies = race(delay, () => put_place(sam, id, "A"), () => put_place(sam, id, other))
+      expect statuses(replies) == "204 204"
+      lines = move_lines(sam, id).map(line => line.replace(" by sam@example.com", ""))
+      expect mail_since(since).count(line => line.contains("place has changed")) == lines.size
+      expect places_since(since).last() == some(place_of(sam, id))
+      cancel(sam, [id])
+      "{lines.join(", ")}, now {place_of(sam, id)}"
+    })
+
+    if other == "A" {
+      expect results == ["Courtroom 4 > A, now A"]
+    } else {
+      expect results == ["Courtroom 4 > A, A > B, now B", "Courtroom 4 > B, B > A, now A"]
+    }
+  })
+}
+
+test "a move during its request's cancellation is either on record or refused" {
+  set_time_limit(5m)
+  with_server(() => {
+    sam = open_office().scheduler
+    results = at_each_delay(delay => {
+      id = opened(sam)
+      replies =
+        race(delay, () => put_place(sam, id, "Ward 2"), () => sam.post("/requests/{id}/cancel", ""))
+      "{statuses(replies)}, {place_of(sam, id)}, {move_lines(sam, id).size} on record"
+    })
+
+    expect results == ["204 204, Ward 2, 1 on record", "409 204, Courtroom 4, 0 on record"]
   })
 }

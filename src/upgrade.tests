@@ -8,6 +8,7 @@ import ./availability { put_margin }
 import ./bookings { outcome }
 import ./database { Migrations }
 import ./main { on_monday_at, open_office, with_server_on }
+import ./moves { move_lines, move_to, place_in_review, place_of }
 import ./notices { mail_since }
 import ./people { joined }
 import ./requests { listed_requests, monday, opened }
@@ -99,5 +100,19 @@ test "an old call counts as an answer, and an old booking can be answered and ma
     answer(ann, 2, :accepted)
     cancel(sam, 2)
     expect mail_since(since) == ["ann: Your booking for request 2 is canceled"]
+  })
+}
+
+test "an old request can be moved, and its old booking is mailed and keeps its place in a review" {
+  with_old_rows(() => {
+    office = open_office()
+    (sam, _ann) = (office.scheduler, joined(office.admin, "ann", :interpreter))
+    expect move_lines(sam, 2) == []
+
+    since = checkpoint()
+    for id in [1, 2] { move_to(sam, id, "Ward 3") }
+    expect mail_since(since) == ["ann: The place has changed for request 2"]
+    expect place_of(sam, 1) == "Ward 3" and place_of(sam, 2) == "Ward 3"
+    expect place_in_review(sam, 1) == "Courtroom 4" and place_in_review(sam, 2) == "Ward 2"
   })
 }
