@@ -8,6 +8,7 @@ import ./availability { put_daily_hours, put_margin }
 import ./bookings { post_booking }
 import ./contacts { post_contact }
 import ./main { on_monday_at, open_office, with_server }
+import ./moves { put_place }
 import ./offers { post_offers }
 import ./people { Person }
 import ./requests { monday, opened }
@@ -32,9 +33,9 @@ type HalfHours = Int where 0 <= it <= 2
 type HalfHourOfWork = Int where 18 <= it <= 28
 
 // Ann, who's certified, may refuse a request. Staff offer the request that they have in mind for
-// Bo, who's registered. They try to book her, and then him. Time passes, a request's booking is
-// canceled, and Ann sets her margin. Last, she drops a half hour from her weekly hours, just while
-// staff look at what's at risk.
+// Bo, who's registered. They try to book her, and then him. Time passes, her request is moved, a
+// request's booking is canceled, and Ann sets her margin. Last, she drops a half hour from her
+// weekly hours, just while staff look at what's at risk.
 data Turn {
   refuse: Index?,
   for_ann: Index,
@@ -213,6 +214,10 @@ fn play(turns: [Turn]) {
         // It runs a little fast, so that an offer from two half hours ago is over an hour old.
         move_clock(1s * (day.now - 525) / 30)
       }
+
+      moved = put_place(sam, ids[turn.for_ann], "Room {day.now}")
+      is_over = wanted[turn.for_ann].all(span => span.until < day.now)
+      expect if is_over { moved.text_at("code") == "ended" } else { moved.status() == 204 }
 
       if day.find_live(turn.cancel) is some(at) {
         expect sam.post("/bookings/{day.bookings[at].id}/cancel", "").status() == 204

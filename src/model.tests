@@ -10,6 +10,7 @@ import ./candidate { Answer, Tier }
 import ./contacts { post_contact }
 import ./credentials { put_credential }
 import ./main { open_office, with_server }
+import ./moves { move_lines, move_to, place_in_review, place_of }
 import ./notices { mail_since }
 import ./offers { post_offers }
 import ./requests { listed_requests, local_period, opened }
@@ -20,6 +21,7 @@ with scenarios
 // There are three interpreters and three requests, and a day is one in March 2027.
 type Index = Int where 0 <= it <= 2
 type Day = Int where 1 <= it <= 3
+type Room = Int where 4 <= it <= 6
 type MarginHours = Int where 0 <= it <= 2
 
 type Action =
@@ -30,6 +32,7 @@ type Action =
   | reply(person: Index, request: Index, accepts: Bool)
   | let_hour_pass
   | cancel(request: Index)
+  | relocate(request: Index, room: Room)
   | set_expiry(person: Index, tier: Tier, day: Day)
   | remove_credential(person: Index, tier: Tier)
   | add_other_language(person: Index, tier: Tier)
@@ -73,6 +76,7 @@ data Booking { id: Int, who: Int, place: Int }
 data Model {
   people: List<Person>,
   booked: List<Booking?> = [none, none, none],
+  rooms: List<List<Int>> = [[4], [4], [4]],  // each that a request has had, in order
   hour: Int = 0,
   mail: List<Text> = [],
 }
@@ -84,6 +88,18 @@ fn Person.has_blocked(self, request: Int) -> Bool {
 }
 
 fn Model.is_booked(self, who: Int, request: Int) -> Bool { @booked[request]?.who == some(who) }
+
+fn Model.room(self, request: Int) -> Text {
+  "Courtroom {@rooms[request].last() else panic("it was opened for one")}"
+}
+
+fn Model.moves_of(self, request: Int) -> List<Text> {
+  had = @rooms[request]
+  List.filled_by(
+    had.size - 1,
+    at => "Courtroom {had[at]} > Courtroom {had[at + 1]} by sam@example.com",
+  )
+}
 
 fn too_close(first: Int, second: Int, margin: Int) -> Bool {
   wanted[first].any(a => wanted[second].any(b => {
@@ -255,9 +271,10 @@ test "the server agrees with a plain model" (actions: Actions, later: LaterActio
     }
 
     // Each run offers every request and tries every booking, from the lowest tier up, and then
-    // changes things under them.
-    var reviews = Map<Int, List<Text>>()
+    // moves one and changes things under them.
+    var reviews = Map<Int, List<Text>>(), booked_rooms = Map<Int, Text>()
     closing = List.filled_by(9, at => Action.book(person: 2 - at % 3, request: at / 3))
+      + [Action.relocate(request: 0, room: 5)]
     offers = List.filled_by(3, request => Action.offer(request))
     since = checkpoint()
     for action in offers[..2] + actions + offers[1..] + closing + later {
@@ -270,6 +287,7 @@ test "the server agrees with a plain model" (actions: Actions, later: LaterActio
           if is_allowed and model.place(who, request) is some(place) {
             booking = Booking { id: reply.int_at("id"), who, place }
             reviews[booking.id] = model.review(request, booking)
+            booked_rooms[booking.id] = model.room(request)
             model.booked[request] = booking
             model.mail.push("{names[who]}: You're booked for request {ids[request]}")
           }
@@ -326,6 +344,17 @@ test "the server agrees with a plain model" (actions: Actions, later: LaterActio
           booking_id = sam.get("/requests/{ids[request]}").int_at("booking_id")
           expect sam.post("/bookings/{booking_id}/cancel", "").status() == 204
         }
+        :relocate(request, room) => {
+          move_to(sam, ids[request], "Courtroom {room}")
+          if model.room(request) != "Courtroom {room}" {
+            model.rooms[request].push(room)
+            if model.booked[request] is some(booking) and model.people[booking.who].is_active {
+              model.mail.push(
+                "{names[booking.who]}: The place has changed for request {ids[request]}"
+              )
+            }
+          }
+        }
         :disable(who) => {
           expect office.admin.put("/accounts/{people[who].id}/active", `{"is_active":false}`)
               .status()
@@ -377,7 +406,13 @@ test "the server agrees with a plain model" (actions: Actions, later: LaterActio
       if model.people[who].is_active { expect own_offers(person) == model.offers_of(who) }
     }
 
-    for request, id in ids { expect available(sam, id) == model.listing(request) }
+    for request, id in ids {
+      expect available(sam, id) == model.listing(request)
+      expect place_of(sam, id) == model.room(request)
+      expect move_lines(sam, id) == model.moves_of(request)
+    }
+
+    for id, room in booked_rooms { expect place_in_review(sam, id) == room }
     for id, lines in reviews { expect read_review(sam, id) == lines }
     expect listed(sam, "at_risk=true") == model.at_risk()
   })
