@@ -9,6 +9,7 @@ import time
 import urllib.error
 import urllib.request
 from concurrent.futures import ThreadPoolExecutor
+from contextlib import contextmanager
 
 INTERPRETERS = 5000
 PORTS = [int(os.environ["PORT"]), int(os.environ["PORT"]) + 1]
@@ -149,15 +150,15 @@ def count_in_log(text):
     return open("server.log").read().count(text)
 
 
-def at_once(calls):
+def at_once(calls, method="POST"):
     """Sends each (token, path, body) to the two servers in turn, and returns the replies."""
-    def post(at):
+    def send_one(at):
         token, path, body = calls[at]
-        return send(token, "POST", path, body, PORTS[at % 2])
+        return send(token, method, path, body, PORTS[at % 2])
 
     began = time.monotonic()
     with ThreadPoolExecutor(len(calls)) as pool:
-        replies = list(pool.map(post, range(len(calls))))
+        replies = list(pool.map(send_one, range(len(calls))))
     print(f"{len(calls)} of {calls[0][1]} at once: {time.monotonic() - began:.2f} s")
     return replies
 
@@ -291,21 +292,29 @@ def check_races(admin):
     assert statuses == [201] * 8, statuses
 
 
-servers = [start(port) for port in PORTS]
-try:
-    wait_for(lambda: all(is_up(port) for port in PORTS))
-    admin = log_in("admin@example.com")
-    call(admin, "PUT", "/languages/es", {"name": "Spanish"})
-    add_certified_roster()
-    person, ann = add_screened_interpreter(admin)
-    check_largest_request(admin, person, ann)
-    check_races(admin)
-    check_full_page_of_offers(admin, ann)
-    check_year_of_bookings(admin)
-    check_everyone_is_busy(admin, person, ann)
-    check_year_of_leave(admin)
-    check_long_log(admin, *check_largest_offer(admin, person))
-finally:
-    for server in servers:
-        server.terminate()
-        server.wait()
+@contextmanager
+def office():
+    """Starts both copies and lists Spanish, and gives the admin's token."""
+    servers = [start(port) for port in PORTS]
+    try:
+        wait_for(lambda: all(is_up(port) for port in PORTS))
+        admin = log_in("admin@example.com")
+        call(admin, "PUT", "/languages/es", {"name": "Spanish"})
+        yield admin
+    finally:
+        for server in servers:
+            server.terminate()
+            server.wait()
+
+
+if __name__ == "__main__":
+    with office() as admin:
+        add_certified_roster()
+        person, ann = add_screened_interpreter(admin)
+        check_largest_request(admin, person, ann)
+        check_races(admin)
+        check_full_page_of_offers(admin, ann)
+        check_year_of_bookings(admin)
+        check_everyone_is_busy(admin, person, ann)
+        check_year_of_leave(admin)
+        check_long_log(admin, *check_largest_offer(admin, person))
