@@ -75,6 +75,10 @@ claim never uses bookings.save except [bookings.book]
 claim never uses access.offers_to_add except [offers.save]
 claim never uses offers.save except [offers.offer]
 
+// Every move goes through `move_request`, whose claims tie it to its mail.
+claim never uses access.moves_to_add except [moves.save]
+claim never uses moves.save except [moves.move_request]
+
 // Only an interpreter's own call logs an answer as theirs.
 claim never uses access.own_answers_to_add except [answers.give_answer]
 

@@ -22,6 +22,24 @@ pub fn add_routes(edit router: http.Router<Text>) {
 data NewPlace is Json { place: Place }
 
 fn move_request(scheduler: Scheduler, edit tx: Tx, id: Int, new: NewPlace) {
+  // What's saved is a real change, to the place that was asked for, of a request that isn't
+  // canceled.
+  claim before save(_, _, request, place) {
+    (any requests.find(_, _, asked) returned found { asked == id and found == request })
+      and request.status != :canceled
+      and place == new.place
+      and place != request.place
+  }
+
+  // No caller is told of a move that wasn't saved, and none is saved behind a booked person's back.
+  claim after requests.find returned found { fails or found.place == new.place or save returned _ }
+
+  claim after save(_, _, request, _) returned _ {
+    fails or request.booking_id is none or any notices.queue(_, _, request_id, event) returned _ {
+      request_id == request.id and event is :moved(cited) and request.booking_id == some(cited)
+    }
+  }
+
   request = requests.find(edit tx, scheduler.staff, id)
   if request.status == :canceled { fail requests.not_open() }
   if request.ends_at <= Clock.now() { fail requests.ended() }

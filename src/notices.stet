@@ -54,6 +54,11 @@ data Standing is Row {
 }
 
 fn is_news(event: Event, standing: Standing, is_disabled: Bool, now: Moment) -> Bool {
+  // Nothing else keeps someone from hearing of a move.
+  claim if event is :moved(id) {
+    result == (now < standing.ends_at and standing.live_booking_id == some(id) and not is_disabled)
+  }
+
   if standing.ends_at <= now { return false }
   if is_disabled and event is not :canceled(_) { return false }
   match event {
