@@ -3,7 +3,7 @@
 An HTTP service on Postgres for booking court and hospital interpreters. Interpreters keep their
 availability and credentials current, and are mailed before one lapses. Schedulers may book a lower
 tier only once everyone available above it has refused, and auditors can see why they did. Interpreters
-can answer offers themselves, and are mailed their offers, bookings and cancellations.
+can answer offers themselves, and are mailed their offers, bookings, moves and cancellations.
 NOTES.md has the rules that must always hold, and the choices made where SPEC.md is silent.
 
 ## Running it
@@ -54,6 +54,10 @@ The first admin can disable any other, with `PUT /accounts/:id/active`. To repla
 After you disable an admin, look through `GET /accounts`. The invitations that they sent still work,
 even one to be an admin, so disable any account that shouldn't be there.
 
+## When a scheduler leaves
+Once their account is disabled, nobody is mailed if an interpreter withdraws from a booking that they
+made. So watch the bookings at risk, in `GET /bookings?at_risk=true`, until all of theirs are over.
+
 ## Routes
 A scheduler may do all that an auditor may, and an admin all that a scheduler may. A list has
 `items`, and a `next` to pass as `?after=` if there are more. A write may have an `Idempotency-Key`
@@ -76,9 +80,11 @@ header, so that a retry gets the first reply.
 | Auditor | `GET /requests`, `GET /requests/:id` | `?status=` `open`, `booked` or `canceled`, `?accepted=true` |
 | | `GET /requests/:id/available` | Each entry has that person's `answer`, and any `last_contact_at` |
 | | `GET /requests/:id/contacts` | A `method` of `offer` is an offer, and `portal` is the interpreter's own answer |
+| | `GET /requests/:id/moves` | Oldest first, each with `from`, `to`, `moved_by` and `moved_at` |
 | | `GET /bookings` | `?lower_tier=true`, `?at_risk=true`, `?busy_canceled=true`, `?request_id=` |
-| | `GET /bookings/:id` | `passed_over` says why each holder of a higher credential wasn't used. For `already_booked`, `busy_with` is the booking that was in the way |
+| | `GET /bookings/:id` | `passed_over` says why each holder of a higher credential wasn't used. For `already_booked`, `busy_with` is the booking that was in the way. Its request's `place` is as it was when the booking was made |
 | Scheduler | `POST /requests` | `language`, `place`, and `periods`, each with `starts_at` and `ends_at` |
+| | `PUT /requests/:id/place` | `place`. Whoever is booked is mailed. A 409's `code` is `not_open` or `ended` |
 | | `POST /requests/:id/contacts` | `interpreter_id`, `method` (`call` or `message`), `answer` (`accepted`, `refused` or `no_answer`), optional `note` |
 | | `POST /requests/:id/offers` | The reply's `offered` has the ids of those who are mailed an offer |
 | | `POST /requests/:id/booking` | `interpreter_id`. A 409's `code` says why not, as in `higher_tier_available` |
@@ -116,6 +122,10 @@ A proof can't see what a SQL statement returns or saves, so each of these stops 
   accepted, and who weren't offered it in the last hour. They're all of one tier. Offers are only saved
   from that choice, for an open request, against all the records that were loaded for it. Their order,
   and that the route passes in the right time of day, are only tested.
+- A move that succeeds is saved, just when its place differs from the one that was loaded, and never
+  for a canceled request. If the request was booked, a mail about that booking's move is queued with it.
+  That mail counts as still wanted just while the request isn't over, that booking is live and the account
+  isn't disabled. Whom it's for, sending it, and which moves are allowed are otherwise only tested.
 - The time that's searched for other bookings is wide enough for any margin.
 - Given someone's bookings in order, a new margin passes its check only if it fits between those that
   are still to come, and fails only over a journey that's still to come. That a margin which fails isn't
@@ -125,11 +135,11 @@ A proof can't see what a SQL statement returns or saves, so each of these stops 
   expired, though one that was waiting for the relay may still arrive then.
 
 **Proved or checked by the compiler, about who reaches what:** an interpreter's role never counts as
-staff, and the routes for requests, calls, making offers, bookings, audits and managing accounts are all
-for staff. Only staff and the reminders get a table of everyone's availability or credentials. An
+staff, and the routes for requests, moves, calls, making offers, bookings, audits and managing accounts are
+all for staff. Only staff and the reminders get a table of everyone's availability or credentials. An
 interpreter's routes get the languages, tables that the library limits to the caller's rows, and their
-own bookings, booked time, offers and answers, whose filters are only tested. The job that mails offers
-and bookings reads the office's tables with no caller. This trusts the library's sign-in and limits,
+own bookings, booked time, offers and answers, whose filters are only tested. The job that mails offers,
+bookings and moves reads the office's tables with no caller. This trusts the library's sign-in and limits,
 and the owner's column that src/access.stet names for each table. It isn't a proof that no reply depends
 on someone else's data, which is tested by playing scenes with that data and without it.
 
@@ -141,9 +151,13 @@ on someone else's data, which is tested by playing scenes with that data and wit
   Each who was busy has a `busy_with` booking that's theirs, and is in the way.
 - An offer is logged as `no_answer`. An answer with method `portal` is logged by the interpreter whose
   answer it is. That they were the one signed in is only tested.
-- Requests, their periods, the log of contacts, bookings and their reasons can't be edited or deleted,
-  except that a request or a booking can be canceled. No period or reason can be added later. The time at
-  which a contact was logged, or a request or a booking made or canceled, is the database's own.
+- A request's place changes only with a new move on record, which has the true old and new places, and
+  the request's latest booking. No move is recorded without that change. That its `moved_by` was the one
+  signed in is only tested.
+- Requests, their periods and moves, the log of contacts, bookings and their reasons can't be edited or
+  deleted, except that a request or a booking can be canceled, and a request moved until then. No period
+  or reason can be added later. The time at which a contact was logged, or a move, a request or a booking
+  made or canceled, is the database's own.
   An interpreter who's named in a booking can't be renamed.
 
 Those rules don't bind someone who can alter the tables. Nor do they cover the staff's addresses in a
@@ -152,15 +166,17 @@ review, which no route changes.
 **Only tested:**
 - Loading the records, with the worked part of each canceled booking, saving a booking or an offer and
   showing it, the list by tier, the lists for `at_risk`, `busy_canceled` and `accepted`, who may answer
-  in the portal, and what they see there. Plain models check these too.
+  in the portal, what they see there, the list of moves, and the place in a booking's review. Plain
+  models check these too.
 - Races. A booking is raced against another, a larger margin, a revoked credential, its interpreter's
   refusal, a refusal that's taken back, and the cancellation of its request or of the booking that kept
   someone busy. An offer is raced against another and against a refusal that's taken back, and a
-  withdrawal or a cancellation against another. The second call starts at each of the first's round
-  trips to the database. That isn't every possible order.
-- Who is mailed about an offer, a booking, a cancellation or a withdrawal, what it says, and which mail
-  is dropped, after an outage, a crash or a refusal by the relay. A mail can arrive twice, if the server
-  dies just as the relay takes it.
+  withdrawal or a cancellation against another. A move is raced against another, a booking and its
+  request's cancellation. The second call starts at each of the first's round trips to the database.
+  That isn't every possible order.
+- Who is mailed about an offer, a booking, a move, a cancellation or a withdrawal, what it says, and
+  which mail is dropped, after an outage, a crash or a refusal by the relay. A mail's place is checked
+  again just before the relay takes it. A mail can arrive twice, if the server dies at that moment.
 - Finding and mailing the reminders, on each of a credential's last 61 days, and after an outage, a
   crash, a refusal by the relay or a spell of being disabled.
 - Replacing the first admin, by starts in turn and by four copies that start at once.
@@ -170,3 +186,4 @@ review, which no route changes.
 test/full_size.py runs two copies of the built server with 5,000 interpreters, and a year of
 their bookings and blocked dates. Listing, offering or booking a request that long may take seconds, and
 up to 1 GiB of memory. So may `?at_risk=true`, which reads every booked period that's still to come.
+test/many_moves.py moves the largest request eight times at once, and again after 100,000 moves.
