@@ -96,43 +96,43 @@ header, so that a retry gets the first reply.
 ## What makes sure of it
 A proof can't see what a SQL statement returns or saves, so each of these stops there.
 
-**Proved,** given the interpreters' records and the request's periods as they were loaded:
-- An assignment's local days and hours are just the minutes that the office's clock shows during its
+**Proved,** given the interpreters' records and the request as they were loaded. The proofs also take
+the time zone and the current time as given, so passing in the right ones is only tested.
+- An assignment's local days and hours are just the minutes that the zone's clock shows during its
   periods, and its last day is the latest of those days. That takes the zone's own data on trust.
-- Weekly hours are found to cover a period just when they have each of its minutes. Passing in the
-  time that's left of each live booking, to see which are at risk, is only tested.
+- Weekly hours are found to cover a period just when they have each of its minutes.
 - A booking is approved only if every available interpreter of a higher tier has refused. If the
-  request has begun, that includes those who are only available for the time that's left. That the
-  route passes in the right time of day is only tested.
+  request has begun, that includes those who are only available for the time that's left.
 - Its tier is the highest at which that interpreter's credential lasts through the last day.
 - That interpreter is available: active, within their weekly hours, on no blocked date, and clear of
   their other bookings by their travel margin.
 - A booking that meets those rules is never denied approval, unless that interpreter has refused.
-  The reason for a denial is true.
+  The reason for a denial is true. Turning that reason into the 409's `code` is only tested.
 - An approval lists, for the auditor, everyone who has a higher credential, even an expired one. Each
   entry's tier, expiry date and reason are true of that person, and a refusal that it cites is theirs
   and hadn't been taken back.
 - An entry names a booking just when its reason is `already_booked`. That booking is theirs, and is in
-  the way, margin included. Of several, it's the lowest id among those in the way of the time that's
-  left, or if none is, among them all.
+  the way, margin included. If several are, it prefers those in the way of the time that's left, and
+  then the lowest id.
 - A booking is only saved from an approval of the chosen interpreter, for an open request, against
   all the records that were loaded for that request.
-- Someone's answer is `accepted` or `refused` just when that's the latest of the two that were loaded.
-- Those who are chosen for an offer are just those whose booking would be approved, who haven't
-  accepted, and who weren't offered it in the last hour. They're all of one tier. Offers are only saved
-  from that choice, for an open request, against all the records that were loaded for it. Their order,
-  and that the route passes in the right time of day, are only tested.
-- A move that succeeds is saved, just when its place differs from the one that was loaded, and never
-  for a canceled request. If the request was booked, a mail about that booking's move is queued with it.
-  That mail counts as still wanted just while the request isn't over, that booking is live and the account
-  isn't disabled. Whom it's for, sending it, and which moves are allowed are otherwise only tested.
+- When a booking or an offer is decided, someone's answer is their latest `accepted` or `refused`.
+  `GET /me/offers`, the `accepted` and `at_risk` lists and the mail about a withdrawal work that out
+  separately, and are only tested.
+- Only an open request is offered, and to just those whose booking would be approved, who haven't
+  accepted, and who weren't offered it in the last hour. They're all of one tier. Their order is only tested.
+- A move that succeeds is saved, unless the request already has that place. A canceled request is never
+  moved. Which other moves are allowed is only tested.
+- Moving a booked request queues a mail about that booking. The rule drops that mail just when
+  the request is over, that booking is canceled or the account is disabled. Looking those up, and that
+  the mail reaches the booked interpreter with the new place, are only tested.
 - The time that's searched for other bookings is wide enough for any margin.
-- Given someone's bookings in order, a new margin passes its check only if it fits between those that
-  are still to come, and fails only over a journey that's still to come. That a margin which fails isn't
+- Given someone's bookings in order, a larger margin passes its check only if it leaves room for each
+  journey that's still to come, and fails only over such a journey. That a margin which fails isn't
   saved is only tested, and the database doesn't check it.
-- A credential with no reminder yet is due one on any of its last 60 days. After that, one is due just
-  when it has reached 30 or 7 days left since the last. None is due twice in a day, or once it has
-  expired, though one that was waiting for the relay may still arrive then.
+- A credential with no reminder yet is due one on any of its last 60 days. After that, another is due
+  just when it has reached 30 or 7 days left since the last reminder. None is due twice in a day, or
+  once it has expired, though one that was waiting for the relay may still arrive then.
 
 **Proved or checked by the compiler, about who reaches what:** an interpreter's role never counts as
 staff, and the routes for requests, moves, calls, making offers, bookings, audits and managing accounts are
