@@ -1,10 +1,11 @@
 // Whatever the relay does, the last mail that it accepts about a request has to be right.
-import server/scenarios { TestClient, becomes_true, wait }
+import server/scenarios { TestClient, becomes_true, kill, start, wait }
 import server/test_db
 import ./audit { cancel }
 import ./bookings { post_booking }
 import ./main { open_office, with_server }
 import ./moves { move_to }
+import ./offers { offered }
 import ./people { Person }
 import ./relay { Mail, Manner, Relay, new_relay, with_relay }
 import ./requests { local_period, opened }
@@ -13,6 +14,7 @@ import ./roster { hired }
 with scenarios, Relay = new_relay()
 
 const moved = "The place has changed for request 1"
+const booked = "You're booked for request 1"
 const canceled = "Your booking for request 1 is canceled"
 
 // Request 1 is for Courtroom 4, and is ten days away.
@@ -62,6 +64,83 @@ test "a slow mail about a booking isn't accepted after its cancellation or its m
     } else {
       move_to(sam, 1, "Courtroom 7")
       expect last_mail() == Mail { subject: moved, place: "Courtroom 7" }
+    }
+  })
+}
+
+test "no mail waits for an older one's next try" {
+  with_request((sam, ann) => {
+    _ = post_booking(sam, 1, ann)
+    _ = last_mail()
+    manner: Manner = each(:answers("451 4.7.1 Try later"), :answers("550 5.1.1 No such user"))
+    hand_over(manner, () => move_to(sam, 1, "Courtroom 7"))
+
+    move_to(sam, 1, "Courtroom 9")
+    expect becomes_true(2s, () => Relay.accepted().size == 2)
+    expect last_mail() == Mail { subject: moved, place: "Courtroom 9" }
+    expect Relay.accepted().size == 3
+  })
+}
+
+// The longest outlasts a job's lease.
+table Lag | time: Duration {
+  nil     | 0s
+  short   | 3s
+  long    | 45s
+}
+
+type Mishap = slow(Lag) | defers | loses_it | loses_answer(Lag) | server_dies(Lag)
+
+fn manner_for(mishap: Mishap) -> Manner {
+  match mishap {
+    :slow(lag) | :server_dies(lag) => :accepts_after(lag.time)
+    :defers => :answers("451 4.7.1 Try later")
+    :loses_it => :hangs_up(accepts_after: none)
+    :loses_answer(lag) => :hangs_up(accepts_after: lag.time)
+  }
+}
+
+// Sam moves Ann's booking or cancels it. If she has none, he offers her the request or books her.
+data Step { is_gentle: Bool, mishap: Mishap, pause: Lag }
+type Steps = List<Step> where 2 <= it.size <= 5
+
+test "whatever happens to each mail, the last is right about where and whether she's expected" (
+  steps: Steps,
+) {
+  set_time_limit(5m)
+  with_request((sam, ann) => {
+    var booking_id: Int? = none, place: Text = "Courtroom 4"
+    for number, step in steps {
+      Relay.plan([manner_for(step.mishap)])
+      if booking_id is some(id) {
+        if step.is_gentle {
+          place = "Ward {number}"
+          move_to(sam, 1, place)
+        } else {
+          cancel(sam, id)
+          booking_id = none
+        }
+      } else if step.is_gentle and number == 0 {
+        expect offered(sam, 1) == [ann.id]
+      } else {
+        booking_id = post_booking(sam, 1, ann).int_at("id")
+      }
+
+      wait(1s)
+      if step.mishap is :server_dies(_) {
+        kill()
+        start([])
+      }
+
+      wait(step.pause.time)
+    }
+
+    wait(Lag.long.time)  // for the relay to finish with any that the server has given up on
+    last = last_mail()
+    if booking_id is none {
+      expect last.subject == canceled or last.subject == "You're offered request 1"
+    } else {
+      expect (last.subject == booked or last.subject == moved) and last.place == place
     }
   })
 }

@@ -6,7 +6,10 @@ import tasks
 import server/scenarios { start }
 
 // What it does once it has all of a mail.
-pub type Manner = accepts_after(Duration)
+pub type Manner =
+  | accepts_after(Duration)
+  | answers(reply: Text)
+  | hangs_up(accepts_after: Duration?)
 
 pub data Mail { subject: Text = "", place: Text = "" }
 
@@ -57,6 +60,13 @@ fn talk(client: net.Conn) {
         _ = tasks.sleep(delay)
         Relay.accept(mail)
         client.add("250 Accepted\r\n")
+      }
+      :answers(reply) => client.add("{reply}\r\n")
+      :hangs_up(accepts_after) => {
+        net.reset(client)
+        _ = tasks.sleep(accepts_after else return)
+        Relay.accept(mail)
+        return
       }
     }
   }
