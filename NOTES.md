@@ -22,6 +22,9 @@
    asked or booked, another's answer, or a note by staff.
 10. A booked interpreter is mailed when their request moves, unless that mail is dropped as below.
 11. Every move is on record, with who made it and when.
+12. An older mail never has the last word over a newer one about the same booking. Once someone's mail
+    about a request has gone, the last that the relay accepted is right about where they're expected, and
+    whether they are, unless the mail that would say so is dropped as below.
 
 ## Other rules
 - A credential is for one language, and is good through its expiry date. A screening expires too.
@@ -91,6 +94,9 @@
   withdrawals of theirs that wait for one request, only the last goes.
 - A waiting mail about a move is dropped if that booking is canceled, even if they're booked again. A
   later move doesn't drop it, so each of several goes, and they all give the latest place.
+- A mail waits up to 10 seconds while the relay has another to that person about that request, and never
+  for another's next try. It then goes anyway, and goes once more after the relay has answered for the other.
+  If no answer comes, as after a crash, the relay is taken to have finished with it in 15 minutes.
 - If the relay refuses such a mail, it's tried again until it's dropped, after a wait as long as its
   age, from 5 minutes to a day.
 - Nobody signs up by themselves. An invitation's code lasts a week, and a reset's an hour.

@@ -355,3 +355,8 @@ pub fn requests_to_mail() -> sql.Rows<Requests> { Requests.rows().read_only() }
 pub fn periods_to_mail() -> sql.Rows<Periods> { Periods.rows().read_only() }
 pub fn bookings_to_mail() -> sql.Rows<Bookings> { Bookings.rows().read_only() }
 pub fn contacts_to_mail() -> sql.Rows<Contacts> { Contacts.rows().read_only() }
+
+pub type Handovers {}
+Handovers is tables.Shared { name = "handover" }
+
+pub fn handovers() -> sql.Writable<Handovers, sql.Everyone> { Handovers.rows() }

@@ -411,5 +411,18 @@ pub Migrations is db.Schema {
         """,
     ),
     db_rules.drop("request_is_only_canceled"),
+    // Each is a try at a mail that the relay was given, and hasn't answered.
+    db.step(
+      "create_handover",
+      """
+        create table handover (
+          id bigserial primary key,
+          job_id text not null,
+          account_id text not null,
+          request_id bigint not null,
+          handed_at timestamptz not null default now());
+        create index handover_by_account on handover (account_id, request_id)
+        """,
+    ),
   ]
 }

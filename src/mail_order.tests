@@ -1,11 +1,11 @@
 // Whatever the relay does, the last mail that it accepts about a request has to be right.
-import server/scenarios { TestClient, becomes_true, kill, start, wait }
+import server/scenarios { TestClient, becomes_true, kill, move_clock, start, wait }
 import server/test_db
 import ./audit { cancel }
 import ./bookings { post_booking }
 import ./main { open_office, with_server }
 import ./moves { move_to }
-import ./offers { offered }
+import ./offers { Court, offered, open_court }
 import ./people { Person }
 import ./relay { Mail, Manner, Relay, new_relay, with_relay }
 import ./requests { local_period, opened }
@@ -82,6 +82,44 @@ test "no mail waits for an older one's next try" {
   })
 }
 
+test "a mail that follows one with no answer goes within seconds, and once more when that's safe" {
+  set_time_limit(120s)
+  with_request((sam, ann) => {
+    is_crash = each(false, true)
+    manner: Manner = if is_crash { :accepts_after(1m) } else { :hangs_up(accepts_after: 1m) }
+    Relay.plan([manner])
+    _ = post_booking(sam, 1, ann)
+    expect becomes_true(5s, () => Relay.count_received() == 1)
+    cancel(sam, 1)
+    if is_crash {
+      kill()
+      start([])
+    }
+
+    expect becomes_true(12s, () => not Relay.accepted().is_empty())
+    _ = last_mail()
+    expect Relay.accepted().map(mail => copy mail.subject) == [canceled, booked, canceled]
+    expect Relay.count_message_ids() == 3
+
+    move_clock(48h)
+    expect becomes_true(1m, () => test_db.rows("select id from handover").is_empty())
+  })
+}
+
+test "a mail that the relay holds delays none about another request, or to someone else" {
+  with_server(() => {
+    Court { sam, ann, cy, .. } = open_court()
+    with_relay(() => {
+      hand_over(:accepts_after(8s), () => { _ = post_booking(sam, 1, ann) })
+      cancel(sam, 1)
+      _ = post_booking(sam, 1, cy)
+      _ = post_booking(sam, opened(sam), ann)
+      expect becomes_true(2s, () => Relay.accepted().size == 2)
+      expect last_mail().subject == canceled and Relay.accepted().size == 4
+    })
+  })
+}
+
 // The longest outlasts a job's lease.
 table Lag | time: Duration {
   nil     | 0s
@@ -135,7 +173,10 @@ test "whatever happens to each mail, the last is right about where and whether s
       wait(step.pause.time)
     }
 
-    wait(Lag.long.time)  // for the relay to finish with any that the server has given up on
+    // The relay finishes with any that the server has given up on, and then no repeat need wait.
+    Relay.plan([])
+    wait(Lag.long.time)
+    move_clock(15m)
     last = last_mail()
     if booking_id is none {
       expect last.subject == canceled or last.subject == "You're offered request 1"

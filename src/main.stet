@@ -59,6 +59,7 @@ claim never uses tables.Shared.rows except [
   access.own_periods,
   access.own_answers_to_add,
   notices.send_queued,
+  access.handovers,
   access.first_admins,
 ]
 
@@ -102,6 +103,7 @@ fn add_routes(edit router: http.Router<Text>, post: Mailer) {
   router.background(reminders.queue_daily)
   router.background(() => reminders.send_queued(post))
   router.background(() => notices.send_queued(post))
+  router.background(notices.sweep_daily)
   router.health("/healthz", () => true)
 }
 

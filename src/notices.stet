@@ -27,7 +27,8 @@ pub type Event =
 // The name can't go stale, since nobody who's in a booking is renamed.
 pub data Withdrawal { booking_id: Int, refusal_id: Int, interpreter_name: Text }
 
-data Notice { request_id: Int, event: Event }
+// A repeat is of a mail that went while the relay had yet to answer for another.
+data Notice { request_id: Int, event: Event, is_repeat: Bool = false }
 Notice is Json { is_saved = true }
 
 // A job's owner is the id of the account that it's for.
@@ -150,30 +151,96 @@ fn describe_period(period: Period, local: Zone) -> Text {
   "From {local.format(pattern, period.starts_at)} to {local.format(pattern, period.ends_at)}"
 }
 
+// ## Keeping them in order
+// The relay may accept the mails that it holds in any order. So each is on record from just before
+// its last check until the relay answers, and any change that it misses queues a mail that finds it
+// there. If no answer comes, as after a crash, we assume that the relay may accept it for as long
+// as a try can last. A line of jobs wouldn't do, since it also waits for a mail's next try.
+
+// How long a mail waits for another. After that it goes anyway, and is repeated later.
+const patience = 10s
+
+// Returns the record's id.
+fn record_handover(account_id: Str, job: jobs.Job<Notice>) -> Int {
+  row.required(db.execute_one<Int>("""
+    insert into {access.handovers()} (job_id, account_id, request_id)
+    values ({job.idempotency_key}, {account_id}, {job.value.request_id}) returning id
+    """))
+}
+
+// A record that's left behind only costs a wait and a repeat, so this doesn't fail the try.
+fn forget_handover(id: Int) {
+  db.transaction(tx => {
+    // Postgres would scan so small a table, and these transactions would then all conflict.
+    tx.execute("set local enable_seqscan = off")
+    tx.execute("delete from {access.handovers()} where id = {id}")
+  }) catch e {
+    Log.line("a mail is still on record as being with the relay: {e}")
+  }
+}
+
+fn forget_old_handovers(edit tx: Tx) {
+  tx.execute("delete from {access.handovers()} where handed_at <= now() - {mail.try_timeout}")
+}
+
+// Returns how long the relay has held another mail to them about this request, if it has one.
+fn time_held(account_id: Str, job: jobs.Job<Notice>) -> Duration? {
+  db.one<Duration>("""
+    select now() - handed_at from {access.handovers()}
+    where account_id = {account_id} and request_id = {job.value.request_id}
+      and job_id <> {job.idempotency_key} and handed_at > now() - {mail.try_timeout}
+    order by handed_at limit 1
+    """)
+}
+
 // ## Sending them
 
 // Runs until the server stops. The tries need no limit, since they end when the request is over.
 pub fn send_queued(post: Mailer) {
   options = jobs.Options { try_timeout: mail.try_timeout, give_up: :not_ever }
-  Notices {}.run_calls(:one_peer, (id: Text, job: jobs.Job<Notice>) => send(post, id, job), options)
+  Notices {}.run(
+    :one_peer,
+    (id: Text, job: jobs.Job<Notice>) => send(post, id, job),
+    settle,
+    options,
+  )
 }
 
-fn send(post: Mailer, account_id: Str, job: jobs.Job<Notice>) {
+// Runs until the server stops.
+pub fn sweep_daily() {
+  jobs_sql.every("forget old handovers", 24h, forget_old_handovers)
+}
+
+// A repeat is a new job, since a mailbox may hide a second mail with the same key.
+fn settle(account_id: Text, edit tx: Tx, notice: Notice, needs_repeat: Bool) {
+  if needs_repeat {
+    Notices {}.add(edit tx, account_id, Notice { ..notice, is_repeat: true })
+  }
+}
+
+// Returns true if it went, but an older mail may yet be accepted after it.
+fn send(post: Mailer, account_id: Str, job: jobs.Job<Notice>) -> Bool {
   notice = job.value
-  place = place_to_give(account_id, notice) else return
+  place = place_to_give(account_id, notice) else return false
+
+  held = time_held(account_id, job)
+  if held is some(time) and (time < patience or notice.is_repeat) {
+    fail jobs.again_in(max(time / 10, 1s))
+  }
 
   (subject, opening) = words_for(notice)
   details = describe_request(notice.request_id, place)
   message = post.mail_to(account_id, subject, "{opening}\n\n{details}")
 
-  // Asking again at the last moment keeps a slow mail from arriving after the one that undoes it.
-  // If only the place has changed, the next try writes it afresh.
-  verdict = mail.try_send_smtp_if(
-    post.relay,
-    job.idempotency_key,
-    message,
-    confirm: () => place_to_give(account_id, notice) is some(latest) and latest == place,
-  )
+  // It's called back if it's no longer true. If only the place has changed, the next try writes it
+  // afresh.
+  var handover: Int? = none
+  verdict = mail.try_send_smtp_if(post.relay, job.idempotency_key, message, confirm: () => {
+    handover = record_handover(account_id, job)
+    place_to_give(account_id, notice) is some(latest) and latest == place
+  })
+
+  if handover is some(id) and verdict is not :outcome_unknown(_) { forget_handover(id) }
 
   // A refusal may not be final, since some relays word a limit on sending that way.
   if verdict is :give_up(refusal, _) {
@@ -182,4 +249,5 @@ fn send(post: Mailer, account_id: Str, job: jobs.Job<Notice>) {
   }
 
   jobs.require_sent(verdict)
+  held is not none
 }

@@ -201,12 +201,15 @@ test "a relay that hangs, defers or refuses holds up no call, and the mail goes 
   })
 }
 
+// More than the round trips to the database that it takes to send a mail.
+const rounds = 14
+
 // The database is slow, so that some rounds cancel while the booking's mail is being written.
 test "a mail that's already on its way to the relay is called back if it's no longer true" {
   set_time_limit(120s)
   with_server(() => {
     (court, step, at_first) = (open_court(), 200ms, checkpoint())
-    for steps in 0..10 {
+    for steps in 0..rounds {
       set_peer("sql", :slow(step))
       booking_id = book(court, 1, court.ann)
       wait(step * steps)
@@ -218,7 +221,7 @@ test "a mail that's already on its way to the relay is called back if it's no lo
       expect mail_since(since) == ["ann: Your booking for request 1 is canceled"]
     }
 
-    expect 0 < mail_since(at_first).count(line => line.contains("You're booked")) < 10
+    expect 0 < mail_since(at_first).count(line => line.contains("You're booked")) < rounds
   })
 }
 
@@ -416,7 +419,7 @@ test "a mail that's already on its way to the relay is written again if its requ
   with_server(() => {
     (court, step) = (open_court(), 200ms)
     var sent_before = 0
-    for steps in 0..10 {
+    for steps in 0..rounds {
       (id, at_first) = (opened(court.sam), checkpoint())
       set_peer("sql", :slow(step))
       booking_id = book(court, id, court.ann)
@@ -433,6 +436,6 @@ test "a mail that's already on its way to the relay is written again if its requ
       _ = mail_since(since)
     }
 
-    expect 0 < sent_before < 10
+    expect 0 < sent_before < rounds
   })
 }

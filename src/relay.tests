@@ -1,5 +1,5 @@
-// A mail relay that speaks SMTP itself. Unlike the library's, it can treat each mail differently, and
-// it knows the order in which it accepted them.
+// A mail relay that speaks SMTP itself. Unlike the library's, it can treat each mail differently,
+// and it knows the order in which it accepted them.
 import net
 import streams
 import tasks
@@ -13,9 +13,22 @@ pub type Manner =
 
 pub data Mail { subject: Text = "", place: Text = "" }
 
-pub shared port Relay = Desk { plan, receive, accept, count_received, accepted }
+pub shared port Relay = Desk {
+  plan,
+  receive,
+  accept,
+  note_id,
+  count_received,
+  count_message_ids,
+  accepted,
+}
 
-pub type Desk { manners: List<Manner> = [], received: Int = 0, taken: List<Mail> = [] }
+pub type Desk {
+  manners: List<Manner> = [],
+  received: Int = 0,
+  taken: List<Mail> = [],
+  ids: Set<Text> = Set(),
+}
 
 pub fn new_relay() -> Desk { Desk {} }
 
@@ -28,6 +41,8 @@ pub fn Desk.receive(edit self) -> Manner {
 }
 
 pub fn Desk.accept(edit self, take mail: Mail) { @taken.push(mail) }
+pub fn Desk.note_id(edit self, id: Text) { @ids.add(id) }
+pub fn Desk.count_message_ids(self) -> Int { @ids.size }
 pub fn Desk.count_received(self) -> Int { @received }
 pub fn Desk.accepted(self) -> List<Mail> { copy @taken }
 
@@ -79,6 +94,7 @@ fn read_mail(client: net.Conn, edit lines: streams.LineReader) -> Mail? {
     line = lines.line().utf8_lossy()
     if line == "." { return mail }
     if line.strip_prefix("Subject: ") is some(subject) { mail.subject = subject }
+    if line.strip_prefix("Message-ID: ") is some(id) { Relay.note_id(id) }
     if line.strip_prefix("Place: ") is some(place) { mail.place = place }
   }
 
