@@ -1,4 +1,5 @@
 import server/scenarios { TestClient, move_clock, start }
+import ./answers { answer }
 import ./availability { put_daily_hours, put_margin }
 import ./bookings { outcome, post_booking }
 import ./calendar { Period }
@@ -7,6 +8,7 @@ import ./contacts { post_contact }
 import ./credentials { put_credential }
 import ./database { broken_rule }
 import ./main { move_clock_to, on_monday_at, open_office, with_server }
+import ./offers { offered }
 import ./people { Person, joined }
 import ./requests { local_period, monday, opened, tuesday }
 import ./roster { hired }
@@ -248,8 +250,8 @@ test "a booking is at risk while its interpreter has a refusal of it that isn't 
     _ = post_contact(sam, other, ann.id, :refused)
     expect count_at_risk(sam) == 0
 
-    for (answer, count) in [(Answer.refused, 1), (:no_answer, 1), (:accepted, 0)] {
-      expect post_contact(sam, id, ann.id, answer).status() == 201
+    for (given, count) in [(Answer.refused, 1), (:no_answer, 1), (:accepted, 0)] {
+      expect post_contact(sam, id, ann.id, given).status() == 201
       expect count_at_risk(sam) == count
       expect sam.get("/requests/{id}").text_at("status") == "booked"
     }
@@ -382,5 +384,37 @@ test "a review says when its booking was made, and when it or its request was ca
     review = sam.get("/bookings/{booking_id}")
     expect review.text_at("booked_at").starts_with("2027-03-01T14:00:00.")
     expect review.text_at("canceled_at").starts_with("2027-03-01T15:00:00.")
+  })
+}
+
+test "a review shows an acceptance in the portal that staff overruled, and no later answer changes it" {
+  with_server(() => {
+    office = open_office()
+    sam = office.scheduler
+    (ann, bo, id) = (hired(office, "ann", :certified), hired(office, "bo", :screened), opened(sam))
+    _ = offered(sam, id)
+    on_monday_at("08:00")
+    answer(ann, id, :accepted)
+    on_monday_at("09:00")
+    calls =
+      [Answer.no_answer, :refused, :refused].map(given => post_contact(sam, id, ann.id, given))
+    first = post_booking(sam, id, bo).int_at("id")
+
+    review = sam.get("/bookings/{first}")
+    expect review.int_at("passed_over.0.refusal.id") == calls[2].int_at("id")
+    expect review.json_at("passed_over.0.own_acceptance")
+      == sam.get("/requests/{id}/contacts").json_at("items.1")
+    own: Text = "passed_over.0.own_acceptance"
+    expect ["method", "answer", "logged_by"].map(field => review.text_at("{own}.{field}"))
+      == ["portal", "accepted", "ann@example.com"]
+    expect review.text_at("{own}.logged_at").starts_with("2027-03-01T14:00:")
+
+    cancel(sam, first)
+    answer(ann, id, :refused)
+    _ = post_contact(sam, id, ann.id, :refused)
+    second = sam.get("/bookings/{post_booking(sam, id, bo).int_at("id")}")
+    expect second.text_at("passed_over.0.reason") == "refused"
+    expect not second.contains("own_acceptance")
+    expect sam.get("/bookings/{first}").json_at("passed_over") == review.json_at("passed_over")
   })
 }
