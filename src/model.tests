@@ -61,6 +61,7 @@ data Person {
   works_until: Int = 17,
   margin: Int = 0,
   refusals: List<Int?> = [none, none, none],  // for each request, the id in the log
+  own_acceptances: List<Int?> = [none, none, none],  // likewise, if it's their last in the portal
   answers: List<Answer> = [:no_answer, :no_answer, :no_answer],
   offered_at: List<Int?> = [none, none, none],  // the hour of each request's latest offer
 }
@@ -186,13 +187,18 @@ fn Model.credential_line(self, who: Int, place: Int) -> Text {
   "{names[who]} {Tier.all[place].name} 2027-03-0{@people[who].expiry_days[place]}"
 }
 
+fn Person.refusal_line(self, request: Int) -> Text {
+  overruled = if @own_acceptances[request] is some(id) { " over {id}" } else { "" }
+  "refused {@refusals[request] else 0}{overruled}"
+}
+
 // What an auditor should read: a line for whoever was booked, and one for each who was passed over.
 fn Model.review(self, request: Int, booking: Booking) -> List<Text> {
   var lines: List<Text> = [@credential_line(booking.who, booking.place)]
   for who, person in @people {
     higher = person.expiry_days[..booking.place]
     if higher.find_where(day => last_day(request) <= day) is some(place) {
-      reason = @obstacle(who, request) else "refused {person.refusals[request] else 0}"
+      reason = @obstacle(who, request) else person.refusal_line(request)
       lines.push("{@credential_line(who, place)} {reason}")
     } else if higher.find_where(day => day > 0) is some(place) {
       lines.push("{@credential_line(who, place)} credential_expired")
@@ -241,6 +247,10 @@ fn read_review(client: TestClient, booking_id: Int) -> List<Text> {
     entry: Text = "passed_over.{at}."
     var reason = reply.text_at("{entry}reason")
     if reason == "refused" { reason.add(" {reply.int_at("{entry}refusal.id")}") }
+    if reply.json_at("passed_over.{at}").contains("own_acceptance") {
+      reason.add(" over {reply.int_at("{entry}own_acceptance.id")}")
+    }
+
     lines.push("{credential_in(reply, entry)} {reason}")
   }
 
@@ -331,6 +341,7 @@ test "the server agrees with a plain model" (actions: Actions, later: LaterActio
             log = sam.get("/requests/{ids[request]}/contacts")
             id = log.int_at("items.{log.int_at("items.size") - 1}.id")
             model.people[who].log(request, answer, id)
+            model.people[who].own_acceptances[request] = if accepts { id } else { none }
           }
         }
         :let_hour_pass => {
