@@ -25,6 +25,7 @@
 12. An older mail never has the last word over a newer one about the same booking. Once someone's mail
     about a request has gone, the last that the relay accepted is right about where they're expected, and
     whether they are, unless the mail that would say so is dropped as below.
+13. A review shows any acceptance of a person's own that staff overruled. Nothing later changes that.
 
 ## Other rules
 - A credential is for one language, and is good through its expiry date. A screening expires too.
@@ -49,6 +50,9 @@
 - Silence is never a refusal. So one certified interpreter who can't be reached keeps every lower
   tier from being booked, even in an emergency.
 - Someone who has refused can't be booked until they accept. Otherwise a booking needs no logged call.
+- Staff may log a refusal over an acceptance in the portal, and nobody is mailed. A review's entry whose
+  reason is `refused` has `own_acceptance` just when that person's latest answer in the portal before the
+  booking was `accepted`.
 - Calls can be logged after a request is booked or canceled, and don't alter the booking's reasons.
 - An offer goes to everyone who could be booked at that moment, except those whose answer is
   `accepted`, or who were offered it less than an hour ago. It's logged as the scheduler's contact, with

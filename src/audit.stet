@@ -154,6 +154,7 @@ data Explanation is Json {
   expires_on: Date,
   reason: Reason,
   refusal: contacts.Entry?,
+  own_acceptance: contacts.Entry?,
   busy_with: Int?,
 }
 
@@ -175,8 +176,11 @@ fn review_booking(staff: Staff<Text>, edit tx: Tx, id: Int) -> Review {
 
   refusal_ids = rows.filter_map(found => found.entry.refusal_id)
   log = contacts.log_of(staff, booking.request_id)
-  entries = tx.all<contacts.Entry>("select * from {log} entry where id = any({refusal_ids})")
-  refusals = Map.of(entries, entry => (copy entry.interpreter_id, copy entry))
+  refusals = by_interpreter(edit tx, log.where("id = any({refusal_ids})"))
+
+  // A refusal that's cited was that person's latest answer, so none came between it and the
+  // booking.
+  overruled = by_interpreter(edit tx, contacts.overruled_by(staff, booking.request_id, refusal_ids))
 
   passed_over = rows.map(found => Explanation {
     interpreter_id: found.entry.interpreter_id,
@@ -185,6 +189,7 @@ fn review_booking(staff: Staff<Text>, edit tx: Tx, id: Int) -> Review {
     expires_on: found.entry.expires_on,
     reason: found.entry.reason,
     refusal: refusals.get(found.entry.interpreter_id),
+    own_acceptance: overruled.get(found.entry.interpreter_id),
     busy_with: found.entry.busy_with,
   })
 
@@ -195,4 +200,9 @@ fn review_booking(staff: Staff<Text>, edit tx: Tx, id: Int) -> Review {
   }
 
   Review { booking: format.Flat(booking), request, passed_over }
+}
+
+fn by_interpreter(edit tx: Tx, rows: sql.Rows<contacts.Entry>) -> Map<Text, contacts.Entry> {
+  entries = tx.all<contacts.Entry>("select * from {rows} entry")
+  Map.of(entries, entry => (copy entry.interpreter_id, copy entry))
 }

@@ -67,6 +67,18 @@ pub fn log_of(staff: Staff<Text>, request_id: Int) -> sql.Rows<Entry> {
     """
 }
 
+// Of those who gave these refusals, each one's last answer in the portal up to then, if it was yes.
+pub fn overruled_by(staff: Staff<Text>, request_id: Int, refusal_ids: [Int]) -> sql.Rows<Entry> {
+  log_of(staff, request_id).where("""
+    answer = 'accepted' and id in (
+      select max(own.id) from {access.contacts(staff)} own
+      join {access.contacts(staff)} refusal on refusal.interpreter_id = own.interpreter_id
+      where own.request_id = {request_id} and own.method = 'portal'
+        and refusal.id = any({refusal_ids}) and own.id <= refusal.id
+      group by own.interpreter_id)
+    """)
+}
+
 fn list_contacts(
   staff: Staff<Text>,
   edit tx: Tx,

@@ -60,7 +60,7 @@ data Person {
   blocked: List<Int> = [],
   works_until: Int = 17,
   margin: Int = 0,
-  refusals: List<Int?> = [none, none, none],  // for each request, the id in the log
+  refusals: List<Int?> = [none, none, none],         // for each request, the id in the log
   own_acceptances: List<Int?> = [none, none, none],  // likewise, if it's their last in the portal
   answers: List<Answer> = [:no_answer, :no_answer, :no_answer],
   offered_at: List<Int?> = [none, none, none],  // the hour of each request's latest offer
