@@ -2,11 +2,13 @@ import server/scenarios { Reply, TestClient, checkpoint }
 import ./answers { answer, own_offers }
 import ./audit { cancel }
 import ./bookings { outcome, post_booking }
-import ./main { on_monday_at, with_server }
+import ./contacts { post_contact }
+import ./main { on_monday_at, open_office, with_server }
 import ./notices { mail_since }
 import ./offers { Court, log_lines, offered, open_court }
 import ./people { joined }
 import ./requests { monday, opened }
+import ./roster { hired }
 
 with scenarios
 
@@ -131,6 +133,33 @@ test "a booking's review keeps the place that it was made for, however the reque
     _ = post_booking(sam, 1, cy)
     expect [1, 2, 3, 4, 5].map(id => place_in_review(sam, id))
       == ["Courtroom 4", "Courtroom 7", "Courtroom 7", "Courtroom 4", "Courtroom 8"]
+  })
+}
+
+// Returns the review's own place, and then the one that was refused.
+pub fn places_in_review(client: TestClient, booking_id: Int) -> Text {
+  review = client.get("/bookings/{booking_id}")
+  "{review.text_at("request.place")}, refused {review.text_at("passed_over.0.refused_place")}"
+}
+
+test "a review gives the place that was refused, whatever is moved or logged later" {
+  with_server(() => {
+    office = open_office()
+    sam = office.scheduler
+    (ann, bo, id) = (hired(office, "ann", :certified), hired(office, "bo", :screened), opened(sam))
+    move_to(sam, id, "Far County Jail")
+    _ = offered(sam, id)
+    answer(ann, id, :refused)
+    move_to(sam, id, "Courtroom 7")
+    first = post_booking(sam, id, bo).int_at("id")
+    expect places_in_review(sam, first) == "Courtroom 7, refused Far County Jail"
+
+    move_to(sam, id, "Courtroom 9")
+    _ = post_contact(sam, id, ann.id, :refused)
+    cancel(sam, first)
+    second = post_booking(sam, id, bo).int_at("id")
+    expect places_in_review(sam, first) == "Courtroom 7, refused Far County Jail"
+    expect places_in_review(sam, second) == "Courtroom 9, refused Courtroom 9"
   })
 }
 

@@ -1,14 +1,14 @@
 // Starts the server on rows that an earlier build could have saved, and this one would refuse to.
 import sql
 import server/db { Schema }
-import server/scenarios { checkpoint }
+import server/scenarios { TestClient, checkpoint }
 import ./answers { answer }
 import ./audit { cancel, listed }
 import ./availability { put_margin }
 import ./bookings { outcome }
 import ./database { Migrations }
 import ./main { on_monday_at, open_office, with_server_on }
-import ./moves { move_lines, move_to, place_in_review, place_of }
+import ./moves { move_lines, move_to, place_in_review, place_of, places_in_review }
 import ./notices { mail_since }
 import ./people { joined }
 import ./requests { listed_requests, monday, opened }
@@ -114,5 +114,47 @@ test "an old request can be moved, and its old booking is mailed and keeps its p
     expect mail_since(since) == ["ann: The place has changed for request 2"]
     expect place_of(sam, 1) == "Ward 3" and place_of(sam, 2) == "Ward 3"
     expect place_in_review(sam, 1) == "Courtroom 4" and place_in_review(sam, 2) == "Ward 2"
+  })
+}
+
+// Ann accepted in the portal, and a call was logged as her refusal at 10:01. A minute later the
+// request moved to Courtroom 7, and Bo was booked. Some rules are off, so that rows can be
+// backdated.
+const old_review: Sql = """
+  alter table contact disable trigger user;
+  alter table move disable trigger user;
+  insert into st_member (id, name, login_name, role, stamp)
+    select name, name || '@example.com', name, 10, 'unset$' from unnest(array['ann', 'bo']) name;
+  insert into language values ('es', 'Spanish');
+  insert into interpreter values ('ann', 'ann', '', true, 0), ('bo', 'bo', '', true, 0);
+  insert into credential
+    values ('ann', 'es', 'certified', '2030-01-01'), ('bo', 'es', 'screened', '2030-01-01');
+  insert into weekly_hours select id, 'thursday', 0, 1440 from interpreter;
+  insert into request (language, place, starts_at, ends_at, days, opened_by)
+    values ('es', 'Courtroom 7', '2027-03-11 10:00-06', '2027-03-11 11:00-06', '\{2027-03-11}', 'bo');
+  insert into period select id, starts_at, ends_at from request;
+  insert into contact (request_id, interpreter_id, method, answer, note, logged_by, logged_at) values
+    (1, 'ann', 'portal', 'accepted', '', 'ann', '2027-02-26 10:00Z'),
+    (1, 'ann', 'call', 'refused', '', 'bo', '2027-02-26 10:01Z');
+  insert into move (request_id, from_place, to_place, moved_by, moved_at)
+    values (1, 'Courtroom 4', 'Courtroom 7', 'bo', '2027-02-26 10:02Z');
+  with added as (
+    insert into booking (request_id, interpreter_id, tier, expires_on, booked_by)
+    values (1, 'bo', 'screened', '2030-01-01', 'bo') returning id)
+  insert into passed_over select id, 'ann', 'certified', '2030-01-01', 'refused', 2 from added
+  """
+
+// These are the migrations before create_handover.
+fn with_old_review(changes: Sql, scene: fn(TestClient)) {
+  rules_on: Sql = "alter table contact enable trigger user; alter table move enable trigger user"
+  inserts = [old_review, changes, rules_on]
+  with_server_on(Migrations.steps[..57], inserts, () => scene(open_office().scheduler))
+}
+
+test "an old review has the acceptance that was overruled, and the place that was refused" {
+  with_old_review("select 1", sam => {
+    expect sam.get("/bookings/1").text_at("passed_over.0.own_acceptance.logged_at")
+      == "2027-02-26T10:00:00.000Z"
+    expect places_in_review(sam, 1) == "Courtroom 7, refused Courtroom 4"
   })
 }
