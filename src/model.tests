@@ -60,14 +60,16 @@ data Person {
   blocked: List<Int> = [],
   works_until: Int = 17,
   margin: Int = 0,
-  refusals: List<Int?> = [none, none, none],         // for each request, the id in the log
-  own_acceptances: List<Int?> = [none, none, none],  // likewise, if it's their last in the portal
+  refusals: List<Int?> = [none, none, none],  // for each request, the id in the log
+  refused_rooms: List<Text> = ["", "", ""],
+  own_acceptances: List<Int?> = [none, none, none],  // each that's their last portal answer
   answers: List<Answer> = [:no_answer, :no_answer, :no_answer],
   offered_at: List<Int?> = [none, none, none],  // the hour of each request's latest offer
 }
 
-fn Person.log(edit self, request: Int, answer: Answer, id: Int) {
+fn Person.log(edit self, request: Int, answer: Answer, id: Int, room: Text) {
   if answer == :no_answer { return }
+  if answer == :refused { @refused_rooms[request] = room }
   @answers[request] = answer
   @refusals[request] = if answer == :refused { id } else { none }
 }
@@ -189,7 +191,7 @@ fn Model.credential_line(self, who: Int, place: Int) -> Text {
 
 fn Person.refusal_line(self, request: Int) -> Text {
   overruled = if @own_acceptances[request] is some(id) { " over {id}" } else { "" }
-  "refused {@refusals[request] else 0}{overruled}"
+  "refused {@refusals[request] else 0} {@refused_rooms[request]}{overruled}"
 }
 
 // What an auditor should read: a line for whoever was booked, and one for each who was passed over.
@@ -247,6 +249,10 @@ fn read_review(client: TestClient, booking_id: Int) -> List<Text> {
     entry: Text = "passed_over.{at}."
     var reason = reply.text_at("{entry}reason")
     if reason == "refused" { reason.add(" {reply.int_at("{entry}refusal.id")}") }
+    if reply.json_at("passed_over.{at}").contains("refused_place") {
+      reason.add(" {reply.text_at("{entry}refused_place")}")
+    }
+
     if reply.json_at("passed_over.{at}").contains("own_acceptance") {
       reason.add(" over {reply.int_at("{entry}own_acceptance.id")}")
     }
@@ -305,13 +311,13 @@ test "the server agrees with a plain model" (actions: Actions, later: LaterActio
         :answer(who, request, answer) => {
           reply = post_contact(sam, ids[request], people[who].id, answer)
           expect reply.status() == 201
-          model.people[who].log(request, answer, reply.int_at("id"))
+          model.people[who].log(request, answer, reply.int_at("id"), model.room(request))
         }
         :refuse_all(who) => {
           for request, id in ids {
             reply = post_contact(sam, id, people[who].id, :refused)
             expect reply.status() == 201
-            model.people[who].log(request, :refused, reply.int_at("id"))
+            model.people[who].log(request, :refused, reply.int_at("id"), model.room(request))
           }
         }
         :offer(request) => {
@@ -340,7 +346,7 @@ test "the server agrees with a plain model" (actions: Actions, later: LaterActio
 
             log = sam.get("/requests/{ids[request]}/contacts")
             id = log.int_at("items.{log.int_at("items.size") - 1}.id")
-            model.people[who].log(request, answer, id)
+            model.people[who].log(request, answer, id, model.room(request))
             model.people[who].own_acceptances[request] = if accepts { id } else { none }
           }
         }

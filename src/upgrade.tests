@@ -158,3 +158,31 @@ test "an old review has the acceptance that was overruled, and the place that wa
     expect places_in_review(sam, 1) == "Courtroom 7, refused Courtroom 4"
   })
 }
+
+test "an old refusal is placed by the times, against the moves in the order that they were made" {
+  (changes, refused): (Sql, Str) = each(
+    ("update move set moved_at = '2027-02-26 10:00:59.999999Z'", "Courtroom 7"),
+    ("update move set moved_at = '2027-02-26 10:01:00.000001Z'", "Courtroom 4"),
+    (
+      """
+        insert into move (request_id, from_place, to_place, moved_by, moved_at) values
+          (1, 'Courtroom 7', 'Ward 2', 'bo', '2027-02-26 10:01:30Z'),
+          (1, 'Ward 2', 'Courtroom 7', 'bo', '2027-02-26 10:00:30Z')
+        """,
+      "Courtroom 4",
+    ),
+  )
+  with_old_review(changes, sam => {
+    expect places_in_review(sam, 1) == "Courtroom 7, refused {refused}"
+  })
+}
+
+test "a move after a booking came after the old refusal that it cites, whatever the times say" {
+  with_old_review("update move set moved_at = '2027-02-26 09:00Z', last_booking_id = 1", sam => {
+    cancel(sam, 1)
+    expect sam.post("/requests/1/booking", `{"interpreter_id":"bo"}`).status() == 201
+    move_to(sam, 1, "Courtroom 9")
+    expect places_in_review(sam, 1) == "Courtroom 4, refused Courtroom 4"
+    expect places_in_review(sam, 2) == "Courtroom 7, refused Courtroom 4"
+  })
+}
