@@ -1,9 +1,7 @@
 # Notes
 
 ## Open questions for the owner
-- **Should a booking's review point out that its request was moved?** Here it doesn't. It gives the
-  place as it was when the booking was made, as rule 5 asks. A refusal that it cites may have been given
-  for an earlier place, which the auditor only learns from `GET /requests/:id/moves`.
+None.
 
 ## What must always hold
 1. Nobody is booked while an interpreter of a higher tier who's available for what's left of a
@@ -25,7 +23,8 @@
 12. An older mail never has the last word over a newer one about the same booking. Once someone's mail
     about a request has gone, the last that the relay accepted is right about where they're expected, and
     whether they are, unless the mail that would say so is dropped as below.
-13. A review shows any acceptance of a person's own that staff overruled. Nothing later changes that.
+13. A review shows the place that each person refused, and any acceptance of their own that staff
+    overruled. Nothing later changes that.
 
 ## Other rules
 - A credential is for one language, and is good through its expiry date. A screening expires too.
@@ -69,6 +68,9 @@
   Otherwise that place, letter for letter, records nothing and mails nobody.
 - A move leaves the booking, offers and answers standing. The new place shows at once, except in the
   review of a booking that was made before the move.
+- A review's entry whose reason is `refused` has `refused_place`: where the request was when that refusal
+  was logged, even if it never moved. A refusal that an earlier release logged came before any move that
+  followed a booking which cites it. Otherwise it goes by the recorded times, and in a tie the move is first.
 - Canceling a booking reopens its request, with its refusals. Canceling a request is final, and
   cancels its booking.
 - The part of a canceled booking's periods that lies before the instant of its cancellation still

@@ -59,8 +59,8 @@ fn give_answer(me: Interpreter, edit tx: Tx, id: Int, new: NewAnswer) {
   if not may_answer(request, Clock.now()) { fail requests.not_open() }
 
   contact_id = row.required(tx.execute_one<Int>("""
-    insert into {access.own_answers_to_add(me)} (request_id, interpreter_id, method, answer, note, logged_by)
-    values ({request.id}, {me.id()}, 'portal', {new.answer}, {new.note}, {me.id()})
+    insert into {access.own_answers_to_add(me)} (request_id, interpreter_id, method, answer, note, logged_by, place)
+    values ({request.id}, {me.id()}, 'portal', {new.answer}, {new.note}, {me.id()}, {request.place})
     returning id
     """))
 

@@ -154,6 +154,7 @@ data Explanation is Json {
   expires_on: Date,
   reason: Reason,
   refusal: contacts.Entry?,
+  refused_place: Text?,
   own_acceptance: contacts.Entry?,
   busy_with: Int?,
 }
@@ -182,6 +183,9 @@ fn review_booking(staff: Staff<Text>, edit tx: Tx, id: Int) -> Review {
   // booking.
   overruled = by_interpreter(edit tx, contacts.overruled_by(staff, booking.request_id, refusal_ids))
 
+  var request = requests.show_request(staff, edit tx, booking.request_id)
+  places = moves.places_refused(edit tx, staff, request.request.value, refusal_ids)
+
   passed_over = rows.map(found => Explanation {
     interpreter_id: found.entry.interpreter_id,
     interpreter_name: found.name,
@@ -189,12 +193,12 @@ fn review_booking(staff: Staff<Text>, edit tx: Tx, id: Int) -> Review {
     expires_on: found.entry.expires_on,
     reason: found.entry.reason,
     refusal: refusals.get(found.entry.interpreter_id),
+    refused_place: found.entry.refusal_id.map(refusal_id => copy places[refusal_id]),
     own_acceptance: overruled.get(found.entry.interpreter_id),
     busy_with: found.entry.busy_with,
   })
 
   // A later move mustn't change where the booking was made for.
-  var request = requests.show_request(staff, edit tx, booking.request_id)
   if moves.place_left_after(edit tx, staff, booking.request_id, id) is some(place) {
     request.request.value.place = place
   }

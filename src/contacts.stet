@@ -39,8 +39,8 @@ fn log_contact(scheduler: Scheduler, edit tx: Tx, id: Int, new: NewContact) -> C
   }
 
   Created(row.required(tx.execute_one<Added>("""
-    insert into {access.contacts_to_add(scheduler)} (request_id, interpreter_id, method, answer, note, logged_by)
-    values ({request.id}, {new.interpreter_id}, {new.method}, {new.answer}, {new.note}, {scheduler.staff.id})
+    insert into {access.contacts_to_add(scheduler)} (request_id, interpreter_id, method, answer, note, logged_by, place)
+    values ({request.id}, {new.interpreter_id}, {new.method}, {new.answer}, {new.note}, {scheduler.staff.id}, {request.place})
     returning id
     """)))
 }

@@ -424,5 +424,12 @@ pub Migrations is db.Schema {
         create index handover_by_account on handover (account_id, request_id)
         """,
     ),
+    // It's where the request was. Offers and older entries have none.
+    db.step("add_contact_place", "alter table contact add column place text"),
+    db_rules.on_insert(
+      "contact_has_true_place",
+      "contact",
+      "new.place is null or new.place = (select place from request where request.id = new.request_id)",
+    ),
   ]
 }

@@ -338,3 +338,16 @@ test "a move has to cite its request's latest booking, even a canceled one" {
     expect rule_against_move("Courtroom 4", "Ward 2", last_booking_id: 2) is none
   })
 }
+
+test "a contact can only be given the place that its request has" {
+  with_server(() => {
+    office = open_office()
+    (ann, id) = (hired(office, "ann", :certified), opened(office.scheduler))
+    broken = ["Ward 2", "Courtroom 4"].map(place => broken_rule("""
+      insert into contact (request_id, interpreter_id, method, answer, note, logged_by, place)
+      values ({id}, {ann.id}, 'call', 'refused', '', {ann.id}, {place})
+      """))
+    expect broken[0] == "contact_has_true_place" and broken[1] is none
+    expect broken_rule("update contact set place = 'Ward 2'") == "contact_is_final"
+  })
+}

@@ -11,7 +11,7 @@ import ./bookings { post_booking }
 import ./contacts { post_contact }
 import ./credentials { put_credential }
 import ./main { open_office, with_server }
-import ./moves { move_lines, place_in_review, place_of, put_place }
+import ./moves { move_lines, place_in_review, place_of, places_in_review, put_place }
 import ./notices { mail_since, places_since }
 import ./offers { log_lines, offered, post_offers }
 import ./requests { opened, tuesday }
@@ -357,5 +357,27 @@ test "a move during its request's cancellation is either on record or refused" {
     })
 
     expect results == ["204 204, Ward 2, 1 on record", "409 204, Courtroom 4, 0 on record"]
+  })
+}
+
+test "a refusal during a move is of one place or the other, and neither call fails" {
+  set_time_limit(5m)
+  with_server(() => {
+    office = open_office()
+    sam = office.scheduler
+    (ann, bo) = (hired(office, "ann", :certified), hired(office, "bo", :screened))
+    results = at_each_delay(delay => {
+      id = opened(sam)
+      replies = race(
+        delay,
+        () => post_contact(sam, id, ann.id, :refused),
+        () => put_place(sam, id, "Ward 2"),
+      )
+      places = places_in_review(sam, post_booking(sam, id, bo).int_at("id"))
+      cancel(sam, [id])
+      "{statuses(replies)}, {places}"
+    })
+
+    expect results == ["201 204, Ward 2, refused Courtroom 4", "201 204, Ward 2, refused Ward 2"]
   })
 }
