@@ -3,6 +3,9 @@ import server/scenarios { TestClient, start }
 import ./audit { listed }
 import ./availability { put_daily_hours }
 import ./bookings { outcome, post_booking }
+import ./calendar { Period, period }
+import ./candidate { Tier }
+import ./credentials { put_credential }
 import ./main { open_office, with_server }
 import ./people { Person }
 import ./requests { local_period, opened }
@@ -55,5 +58,62 @@ test "a review's last day is the one by which a credential was found to have exp
     expect review.text_at("passed_over.0.reason") == "credential_expired"
     start(["TIME_ZONE=America/Chicago"])
     expect sam.get("/bookings/1").body == review.body
+  })
+}
+
+// None of their clocks changes in the first days of March.
+table Office | zone: Str            | offset: Int {
+  pago_pago  | "Pacific/Pago_Pago"  | -11
+  chicago    | "America/Chicago"    | -6
+  new_york   | "America/New_York"   | -5
+  kiritimati | "Pacific/Kiritimati" | 14
+}
+
+// A request's start is in hours from the start of 2030-03-02 in UTC, and a day is one of March.
+type Hour = Int where 0 <= it <= 23
+type Hours = Int where 1 <= it <= 12
+type Day = Int where 1 <= it <= 4
+
+data Work { start: Hour, length: Hours }
+
+fn Work.days(self, office: Office) -> List<Int> {
+  List.filled_by(@length, hour => 2 + (@start + hour + office.offset).floor_div(24))
+}
+
+fn Work.last_day(self, office: Office) -> Int { @days(office).max() else panic("it has an hour") }
+
+fn march(day: Int) -> Text { "2030-03-0{day}" }
+
+test "a booking keeps the days that it was judged by, whichever clocks come before and after" (
+  work: Work,
+  opened_in: Office,
+  booked_in: Office,
+  read_in: Office,
+  expiry: Day,
+) {
+  set_time_limit(5m)
+  with_staff(opened_in.zone, (sam, ann, bo) => {
+    expect put_credential(ann, :certified, march(expiry)).status() == 204
+    starts_at = period("2030-03-02T00:00:00Z", "2030-03-03T00:00:00Z").starts_at + 1h * work.start
+    id = opened(sam, [Period { starts_at, ends_at: starts_at + 1h * work.length }])
+
+    start(["TIME_ZONE={booked_in.zone}"])
+    last_day = work.last_day(booked_in)
+    (person, tier) = if last_day <= expiry { (ann, Tier.certified) } else { (bo, Tier.screened) }
+    expect outcome(sam, id, person) == tier.name
+
+    start(["TIME_ZONE={read_in.zone}"])
+    expect sam.get("/bookings/1").text_at("request.last_day") == march(last_day)
+    expect sam.get("/requests/{id}").text_at("last_day") == march(work.last_day(opened_in))
+    for day in 1..=4 {
+      _ = person.client.put("/me/blocked_dates/{march(day)}", "")
+      expect listed(sam, "at_risk=true").has(1) == work.days(booked_in).has(day)
+      _ = person.client.delete("/me/blocked_dates/{march(day)}")
+    }
+
+    for day in 1..=4 {
+      _ = put_credential(person, tier, march(day))
+      expect listed(sam, "at_risk=true").has(1) == (day < last_day)
+    }
   })
 }
