@@ -116,4 +116,6 @@ None.
 - An interpreter may have 100 weekly windows and 10,000 blocked dates, and can change their phone
   number but not their name or address.
 - The server starts under a new `TIME_ZONE`. It then judges the open requests by the new clock, while
-  they still show their old last day.
+  they still show their old last day. A booking keeps the days by which it was judged, for `last_day` in
+  its review and for the blocked dates and expiry dates that put it at risk. One that an earlier release
+  made keeps its request's.

@@ -39,6 +39,7 @@ pub data PassedOver is Row {
 pub check Approval {
   pub readonly interpreter_id: Text,
   pub readonly credential: Credential,
+  pub readonly days: List<Date>,  // the local days by which it was judged
   pub readonly passed_over: List<PassedOver>,
 }
 
@@ -198,6 +199,13 @@ pub fn approve(
     }
   }
 
+  // The booking is for just the days that were judged.
+  claim if succeeds {
+    every day: Date {
+      result.days.has(day) == any stretch in assignment.stretches { stretch.day == day }
+    }
+  }
+
   // The harm to a patient or a defendant: the credential has lapsed on a day of the assignment.
   claim if succeeds {
     chosen.credentials.has(result.credential)
@@ -228,7 +236,7 @@ pub fn approve(
   }
 
   passed_over = everyone.filter_map(other => explain(other, credential.tier, assignment, rest))
-  Approval { interpreter_id: chosen.id, credential, passed_over }
+  Approval { interpreter_id: chosen.id, credential, days: assignment.days(), passed_over }
 }
 
 // Returns those whom `approve` would pass, without going through the roster for each of them.

@@ -9,6 +9,7 @@ import zone { Zone }
 import server/db { Page, Tx }
 import server/http { Staff }
 import server/owned
+import server/row
 import server/verbs { Verbs }
 import ./access
 import ./approval { PassedOver, Reason }
@@ -84,6 +85,9 @@ fn busy_canceled(staff: Staff<Text>) -> sql.Rows<BookingId> {
     """
 }
 
+// The local days by which a booking was judged. An older one has none, and keeps its request's.
+const booking_days: Sql = "coalesce(booking.days, request.days)"
+
 // An interpreter may always record the truth, such as a credential that was revoked, and their
 // bookings stand. These are the ones still to finish that staff should look at again.
 fn at_risk(staff: Staff<Text>, outside_hours: [Int]) -> sql.Rows<BookingId> {
@@ -101,11 +105,12 @@ fn at_risk(staff: Staff<Text>, outside_hours: [Int]) -> sql.Rows<BookingId> {
           order by contact.id desc limit 1)
         or exists (
           select 1 from {access.blocked_dates(staff)}
-          where blocked_date.interpreter_id = interpreter.id and blocked_date.day = any(request.days))
+          where blocked_date.interpreter_id = interpreter.id
+            and blocked_date.day = any({booking_days}))
         or not exists (
           select 1 from {access.credentials(staff)}
           where credential.interpreter_id = interpreter.id and credential.language = request.language
-            and credential.tier = booking.tier and credential.expires_on >= all(request.days)))
+            and credential.tier = booking.tier and credential.expires_on >= all({booking_days})))
     """
 }
 
@@ -202,6 +207,13 @@ fn review_booking(staff: Staff<Text>, edit tx: Tx, id: Int) -> Review {
   if moves.place_left_after(edit tx, staff, booking.request_id, id) is some(place) {
     request.request.value.place = place
   }
+
+  request.last_day = row.required(tx.one<Date>("""
+    select max(day) from {access.bookings(staff)}
+    join {access.requests(staff)} on request.id = booking.request_id
+    cross join unnest({booking_days}) day
+    where booking.id = {id} group by booking.id
+    """))
 
   Review { booking: format.Flat(booking), request, passed_over }
 }

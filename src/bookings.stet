@@ -87,8 +87,9 @@ data PassedOverRow is Row { booking_id: Int, entry: PassedOver }
 fn save(edit tx: Tx, scheduler: Scheduler, request: Request, approved: Approval) -> Booked {
   credential = approved.credential
   booked = row.required(tx.execute_one<Booked>("""
-    insert into {access.bookings_to_add(approved)} (request_id, interpreter_id, tier, expires_on, booked_by)
-    values ({request.id}, {approved.interpreter_id}, {credential.tier}, {credential.expires_on}, {scheduler.staff.id})
+    insert into {access.bookings_to_add(approved)} (request_id, interpreter_id, tier, expires_on, days, booked_by)
+    values ({request.id}, {approved.interpreter_id}, {credential.tier}, {credential.expires_on},
+      {approved.days}::date[], {scheduler.staff.id})
     returning id, tier
     """))
 

@@ -431,5 +431,29 @@ pub Migrations is db.Schema {
       "contact",
       "new.place is null or new.place = (select place from request where request.id = new.request_id)",
     ),
+    // They differ from the request's if the zone has changed since it was opened. Older bookings
+    // have none.
+    db.step(
+      "add_booking_days",
+      "alter table booking add column days date[] check (cardinality(days) > 0)",
+    ),
+    db_rules.on_update(
+      "booking_keeps_its_days",
+      "booking",
+      "new.days is not distinct from old.days",
+    ),
+    db_rules.on_insert(
+      "booking_has_credential_for_its_days",
+      "booking",
+      """
+        exists (
+          select 1 from request
+          join credential on credential.language = request.language
+          where request.id = new.request_id and credential.interpreter_id = new.interpreter_id
+            and credential.tier = new.tier and credential.expires_on = new.expires_on
+            and credential.expires_on >= all(coalesce(new.days, request.days)))
+        """,
+    ),
+    db_rules.drop("booking_has_credential"),
   ]
 }

@@ -189,10 +189,27 @@ test "a booking needs a live request, and a credential in its language that last
     _ = sam.post("/requests/{canceled}/cancel", "")
 
     expect rule_against(canceled, ann, :screened, "2027-03-02") == "booking_is_for_live_request"
-    expect rule_against(trial, ann, :screened, "2027-03-02") == "booking_has_credential"
-    expect rule_against(trial, ann, :screened, "2027-03-03") == "booking_has_credential"
-    expect rule_against(id, ann, :certified, "2027-03-02") == "booking_has_credential"
+    expect rule_against(trial, ann, :screened, "2027-03-02")
+      == "booking_has_credential_for_its_days"
+    expect rule_against(trial, ann, :screened, "2027-03-03")
+      == "booking_has_credential_for_its_days"
+    expect rule_against(id, ann, :certified, "2027-03-02") == "booking_has_credential_for_its_days"
     expect rule_against(id, ann, :screened, "2027-03-02") is none
+  })
+}
+
+test "a booking's credential has to last through its own days, which are then final" {
+  with_server(() => {
+    office = open_office()
+    (ann, id) = (hired(office, "ann", :certified, "2027-03-02"), opened(office.scheduler))
+    choices: List<List<Text>> = [[], ["2027-03-03", "2027-03-02"], ["2027-03-01"]]
+    broken = choices.map(days => broken_rule("""
+      insert into booking (request_id, interpreter_id, tier, expires_on, days, booked_by)
+      values ({id}, {ann.id}, 'certified', '2027-03-02', {days.map(day => date(day))}::date[], {ann.id})
+      """))
+    expect broken[0] == "constraint" and broken[1] == "booking_has_credential_for_its_days"
+    expect broken[2] is none
+    expect broken_rule("update booking set days = null") == "booking_keeps_its_days"
   })
 }
 

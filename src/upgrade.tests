@@ -1,12 +1,12 @@
 // Starts the server on rows that an earlier build could have saved, and this one would refuse to.
 import sql
 import server/db { Schema }
-import server/scenarios { TestClient, checkpoint }
+import server/scenarios { TestClient, checkpoint, start }
 import ./answers { answer }
 import ./audit { cancel, listed }
 import ./availability { put_margin }
 import ./bookings { outcome }
-import ./database { Migrations }
+import ./database { Migrations, broken_rule }
 import ./main { on_monday_at, open_office, with_server_on }
 import ./moves { move_lines, move_to, place_in_review, place_of, places_in_review }
 import ./notices { mail_since }
@@ -129,7 +129,7 @@ const old_review: Sql = """
   insert into interpreter values ('ann', 'ann', '', true, 0), ('bo', 'bo', '', true, 0);
   insert into credential
     values ('ann', 'es', 'certified', '2030-01-01'), ('bo', 'es', 'screened', '2030-01-01');
-  insert into weekly_hours select id, 'thursday', 0, 1440 from interpreter;
+  insert into weekly_hours select id, day, 0, 1440 from interpreter, unnest(array['thursday', 'friday']) day;
   insert into request (language, place, starts_at, ends_at, days, opened_by)
     values ('es', 'Courtroom 7', '2027-03-11 10:00-06', '2027-03-11 11:00-06', '\{2027-03-11}', 'bo');
   insert into period select id, starts_at, ends_at from request;
@@ -184,5 +184,15 @@ test "a move after a booking came after the old refusal that it cites, whatever 
     move_to(sam, 1, "Courtroom 9")
     expect places_in_review(sam, 1) == "Courtroom 4, refused Courtroom 4"
     expect places_in_review(sam, 2) == "Courtroom 7, refused Courtroom 4"
+  })
+}
+
+test "an old booking keeps its request's days under another clock" {
+  with_old_review("insert into blocked_date values ('bo', '2027-03-12')", sam => {
+    start(["TIME_ZONE=Pacific/Kiritimati"])
+    expect sam.get("/bookings/1").text_at("request.last_day") == "2027-03-11"
+    expect listed(sam, "at_risk=true") == []
+    expect broken_rule("update blocked_date set day = '2027-03-11'") is none
+    expect listed(sam, "at_risk=true") == [1]
   })
 }
