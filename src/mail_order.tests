@@ -18,7 +18,7 @@ const booked = "You're booked for request 1"
 const canceled = "Your booking for request 1 is canceled"
 
 // Request 1 is for Courtroom 4, and is ten days away.
-fn with_request(scene: fn(TestClient, Person)) {
+pub fn with_request(scene: fn(TestClient, Person)) {
   with_server(() => {
     office = open_office()
     ann = hired(office, "ann", :certified)

@@ -3,7 +3,7 @@
 import net
 import streams
 import tasks
-import server/scenarios { start }
+import server/scenarios { checkpoint, start }
 
 // What it does once it has all of a mail.
 pub type Manner =
@@ -11,10 +11,16 @@ pub type Manner =
   | answers(reply: Text)
   | hangs_up(accepts_after: Duration?)
 
+pub type Stage = greeting | hello | sender | address | data | content
+pub data Refusal { stage: Stage, reply: Text }
+
 pub data Mail { subject: Text = "", place: Text = "" }
 
 pub shared port Relay = Desk {
   plan,
+  refuse,
+  refusal_at,
+  refused_at,
   receive,
   accept,
   note_id,
@@ -25,6 +31,8 @@ pub shared port Relay = Desk {
 
 pub type Desk {
   manners: List<Manner> = [],
+  refusal: Refusal? = none,
+  refusal_times: List<Moment> = [],
   received: Int = 0,
   taken: List<Mail> = [],
   ids: Set<Text> = Set(),
@@ -34,6 +42,18 @@ pub fn new_relay() -> Desk { Desk {} }
 
 // These are for the next mails, in turn. It accepts any more at once.
 pub fn Desk.plan(edit self, manners: [Manner]) { @manners = manners.reversed() }
+
+// It's for every mail, until it's set to none.
+pub fn Desk.refuse(edit self, take refusal: Refusal?) { @refusal = refusal }
+
+pub fn Desk.refusal_at(edit self, stage: Stage, now: Moment) -> Text? {
+  refusal = try @refusal
+  if refusal.stage != stage { return none }
+  @refusal_times.push(now)
+  copy refusal.reply
+}
+
+pub fn Desk.refused_at(self) -> List<Moment> { copy @refusal_times }
 
 pub fn Desk.receive(edit self) -> Manner {
   @received += 1
@@ -61,15 +81,18 @@ pub fn with_relay(scene: fn()) {
 // Fails if the server hangs up.
 fn talk(client: net.Conn) {
   var lines = streams.LineReader.new(10_000)
-  client.add("220 Ready\r\n")
+  if not refuses(client, :greeting) { client.add("220 Ready\r\n") }
   while client.next_line(edit lines) {
-    if not lines.line().starts_with("DATA") {
+    stage = stage_of(lines.line().first_items(4).utf8_lossy()) else return
+    if refuses(client, stage) { continue }
+    if stage != :data {
       client.add("250 OK\r\n")
       continue
     }
 
     client.add("354 Go on\r\n")
     mail = read_mail(client, edit lines) else return
+    if refuses(client, :content) { continue }
     match Relay.receive() {
       :accepts_after(delay) => {
         _ = tasks.sleep(delay)
@@ -85,6 +108,20 @@ fn talk(client: net.Conn) {
       }
     }
   }
+}
+
+table stage_of(command: Str) -> Stage? {
+  "EHLO" or "HELO" => :hello
+  "MAIL" => :sender
+  "RCPT" => :address
+  "DATA" => :data
+  else => none
+}
+
+fn refuses(client: net.Conn, stage: Stage) -> Bool {
+  reply = Relay.refusal_at(stage, Moment.from_ms(checkpoint().at)) else return false
+  client.add("{reply}\r\n")
+  true
 }
 
 // Returns none if the server calls it back, by leaving out the last line.
