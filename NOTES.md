@@ -105,6 +105,9 @@ None.
   If no answer comes, as after a crash, the relay is taken to have finished with it in 15 minutes.
 - If the relay refuses such a mail, it's tried again until it's dropped, after a wait as long as its
   age, from 5 minutes to a day.
+- For that mail and for reminders, a refusal is any 5xx for the mail's address or content, except the
+  codes for a login, which are 530, 534, 535 and 538. So a relay that wants a login, and says so with 550 or
+  554 to the address, is taken to refuse the mail.
 - Nobody signs up by themselves. An invitation's code lasts a week, and a reset's an hour.
   Until it's accepted, inviting an interpreter again replaces their name and their phone number,
   which is erased if it's left out.

@@ -14,4 +14,5 @@ limits src/main.stet
   only src/people may use members.allowed_by_app
   only src/main may use src/people.add_first_admin
   only src/sessions may use mail.Transport.implement
+  only src/mailer, src/sessions may use mail.try_send_smtp, mail.try_send_smtp_if
   nobody may use db.unchecked, other opt-outs

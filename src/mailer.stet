@@ -1,4 +1,4 @@
-// The relay that mail goes through, and the address that it comes from.
+// The relay that mail goes through, the address that it comes from, and what counts as a refusal.
 import error
 import settings
 import smtp
@@ -36,4 +36,32 @@ pub fn Mailer.mail_to(self, account_id: Str, subject: Str, text: Str) -> smtp.Ma
     subject,
     text,
   }
+}
+
+// Makes one try, as `mail.try_send_smtp_if` does. A refusal's verdict is `:give_up`.
+pub fn Mailer.try_send(
+  self,
+  key: Str,
+  take message: smtp.Mail,
+  confirm: fn() -> Bool fails error.Error,
+) -> error.Verdict<Text> {
+  match mail.try_send_smtp_if(@relay, key, message, confirm: confirm) {
+    :retry(failure) if is_refusal(failure.reason.unquoted()) => :give_up(failure, none)
+    verdict => verdict
+  }
+}
+
+const stages_of_mail: [Str] = ["recipients", "data", "body", "end_of_data"]
+const codes_about_login = [530, 534, 535, 538]
+
+// Any 5xx for a mail's address or content is one, but the library only gives up on a few. Its
+// `every_5xx_is_permanent` would take in a refused login too, and its calls that give a receipt
+// either can't call a mail back or make it multipart. So this reads the end of its reason, as in
+// "… (550 5.7.1 at recipients)".
+fn is_refusal(reason: Str) -> Bool {
+  reply = reason.cut_last('(').1 else return false
+  code = reply.first_bytes(3).to_int() else return false
+  code >= 500
+    and not codes_about_login.has(code)
+    and stages_of_mail.any(stage => reply.contains(" at {stage}"))
 }

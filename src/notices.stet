@@ -235,7 +235,7 @@ fn send(post: Mailer, account_id: Str, job: jobs.Job<Notice>) -> Bool {
   // It's called back if it's no longer true. If only the place has changed, the next try writes it
   // afresh.
   var handover: Int? = none
-  verdict = mail.try_send_smtp_if(post.relay, job.idempotency_key, message, confirm: () => {
+  verdict = post.try_send(job.idempotency_key, message, confirm: () => {
     handover = record_handover(account_id, job)
     place_to_give(account_id, notice) is some(latest) and latest == place
   })

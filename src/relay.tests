@@ -112,10 +112,10 @@ fn talk(client: net.Conn) {
 
 table stage_of(command: Str) -> Stage? {
   "EHLO" or "HELO" => :hello
-  "MAIL" => :sender
-  "RCPT" => :address
-  "DATA" => :data
-  else => none
+  "MAIL"           => :sender
+  "RCPT"           => :address
+  "DATA"           => :data
+  else             => none
 }
 
 fn refuses(client: net.Conn, stage: Stage) -> Bool {

@@ -136,7 +136,7 @@ fn send(post: Mailer, interpreter_id: Str, job: jobs.Job<Reminder>) -> Bool {
   )
 
   // A refusal may not be final, since some relays word a limit on sending that way.
-  verdict = mail.try_send_smtp(post.relay, job.idempotency_key, message)
+  verdict = post.try_send(job.idempotency_key, message, confirm: () => true)
   if verdict is :give_up(refusal, _) {
     Log.line("a reminder to {interpreter_id} is put off until tomorrow: {refusal}")
     return false
