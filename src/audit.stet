@@ -23,8 +23,10 @@ import ./roster
 pub fn add_routes(edit router: http.Router<Text>) {
   claim before http.Router.adds(_, route, _) { route.entry is :staff }
 
-  router.with(roster.limits, group => group.read("GET /bookings", list_bookings))
-  router.query("GET /bookings/:id", review_booking)
+  router.with(roster.limits, group => {
+    group.read("GET /bookings", list_bookings)
+    group.query("GET /bookings/:id", review_booking)
+  })
 }
 
 data Booking is Json, Row {

@@ -1,8 +1,8 @@
 #!/usr/bin/env python3
 """Moves the largest request on two copies of the built server, at once and after a long history."""
 from full_size import (
-    add_many, add_screened_interpreter, at_once, call, count_in_log, office, open_request, period,
-    run_sql, wait_for)
+    INTERPRETERS, add_certified_roster, add_many, add_screened_interpreter, at_once, call, count_in_log,
+    office, open_request, period, run_sql, wait_for)
 
 OLD_MOVES = 100_000
 
@@ -42,6 +42,25 @@ def check_long_history(admin, person, request, first_booking):
     call(admin, "PUT", f"/requests/{request}/place", {"place": longest_place(101)})
     reviews = [call(admin, "GET", f"/bookings/{id}") for id in [first_booking, booking]]
     assert [review["request"]["place"] for review in reviews] == ["é" * 500, longest_place(100)]
+    return booking
+
+
+def check_review_of_old_refusals(admin, person, ann, request, last_booking):
+    """Everyone accepted, and an earlier release logged a refusal over each, after all of those moves."""
+    call(admin, "POST", f"/bookings/{last_booking}/cancel")
+    add_certified_roster()
+    call(ann, "DELETE", "/me/credentials/es/certified")  # The roster gave her one too.
+    add_many("contact", "interpreter_id", "interpreter", f"""
+      (request_id, interpreter_id, method, answer, note, logged_by)
+      select {request}, 'i' || n, method, answer, repeat('𝄞', 2000), 'i' || n
+      from (values ('portal', 'accepted'), ('call', 'refused')) said (method, answer),
+        generate_series(1, {INTERPRETERS}) n
+      order by answer""")
+    call(admin, "PUT", f"/requests/{request}/place", {"place": longest_place(102)})
+    booking = call(admin, "POST", f"/requests/{request}/booking", {"interpreter_id": person})["id"]
+    passed_over = call(admin, "GET", f"/bookings/{booking}")["passed_over"]
+    assert [entry["refused_place"] for entry in passed_over] == [longest_place(101)] * INTERPRETERS
+    assert all(entry["own_acceptance"]["interpreter_id"] == entry["interpreter_id"] for entry in passed_over)
 
 
 with office() as admin:
@@ -49,4 +68,5 @@ with office() as admin:
     request = open_request(admin, [period(n * 3.65 // 1, 15, 70) for n in range(100)])
     booking = call(admin, "POST", f"/requests/{request}/booking", {"interpreter_id": person})["id"]
     check_moves_at_once(admin, ann, request)
-    check_long_history(admin, person, request, booking)
+    booking = check_long_history(admin, person, request, booking)
+    check_review_of_old_refusals(admin, person, ann, request, booking)
