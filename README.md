@@ -15,7 +15,7 @@ Build it with `stet build`, and give it an empty database on Postgres 14 or late
 
 | Setting | |
 |-|-|
-| `TIME_ZONE` | The clock that all hours and dates go by. Don't change it once there are requests |
+| `TIME_ZONE` | The clock that all hours and dates go by. If you correct it, open requests are judged by the new clock, and bookings keep their days |
 | `SMTP` | The relay's `HOST:PORT`, or `log` to print mail while you try it out |
 | `SMTP_LOGIN` | `user:password@HOST`, if the relay needs a login |
 | `ADMIN_EMAIL`, `ADMIN_PASSWORD` | The first admin, who invites everyone else |
@@ -82,7 +82,7 @@ header, so that a retry gets the first reply.
 | | `GET /requests/:id/contacts` | A `method` of `offer` is an offer, and `portal` is the interpreter's own answer |
 | | `GET /requests/:id/moves` | Oldest first, each with `from`, `to`, `moved_by` and `moved_at` |
 | | `GET /bookings` | `?lower_tier=true`, `?at_risk=true`, `?busy_canceled=true`, `?request_id=` |
-| | `GET /bookings/:id` | `passed_over` says why each holder of a higher credential wasn't used. For `already_booked`, `busy_with` is the booking that was in the way. Its request's `place` is as it was when the booking was made |
+| | `GET /bookings/:id` | `passed_over` says why each holder of a higher credential wasn't used. For `already_booked`, `busy_with` is the booking that was in the way. For `refused`, `refused_place` is where the request was at that `refusal`, and any `own_acceptance` is their yes in the portal that staff overruled. Its request's `place` and `last_day` are those that the booking was made for |
 | Scheduler | `POST /requests` | `language`, `place`, and `periods`, each with `starts_at` and `ends_at` |
 | | `PUT /requests/:id/place` | `place`. Whoever is booked is mailed. A 409's `code` is `not_open` or `ended` |
 | | `POST /requests/:id/contacts` | `interpreter_id`, `method` (`call` or `message`), `answer` (`accepted`, `refused` or `no_answer`), optional `note` |
@@ -104,6 +104,7 @@ the time zone and the current time as given, so passing in the right ones is onl
 - A booking is approved only if every available interpreter of a higher tier has refused. If the
   request has begun, that includes those who are only available for the time that's left.
 - Its tier is the highest at which that interpreter's credential lasts through the last day.
+- The days that an approval gives its booking are just those that were judged.
 - That interpreter is available: active, within their weekly hours, on no blocked date, and clear of
   their other bookings by their travel margin.
 - A booking that meets those rules is never denied approval, unless that interpreter has refused.
@@ -146,11 +147,13 @@ on someone else's data, which is tested by playing scenes with that data and wit
 **Checked by the database at each commit,** whichever route or copy of the server writes:
 - A request has at most one live booking, and a new booking leaves the interpreter's margin from
   their live bookings, and from what was over of any other request's when it was canceled.
-- A new booking is for a request that isn't canceled, on a credential that lasts through its days. It
-  lists each holder of a higher credential, and a refusal that it cites is theirs, for that request.
+- A new booking is for a request that isn't canceled, on a credential that lasts through the days that
+  are saved with it. It lists each holder of a higher credential, and a refusal that it cites is theirs,
+  for that request.
   Each who was busy has a `busy_with` booking that's theirs, and is in the way.
 - An offer is logged as `no_answer`. An answer with method `portal` is logged by the interpreter whose
   answer it is. That they were the one signed in is only tested.
+- A place that's saved with a call or an answer is its request's. That each is saved with one is only tested.
 - A request's place changes only with a new move on record, which has the true old and new places, and
   the request's latest booking. No move is recorded without that change. That its `moved_by` was the one
   signed in is only tested.
@@ -168,15 +171,23 @@ review, which no route changes.
   showing it, the list by tier, the lists for `at_risk`, `busy_canceled` and `accepted`, who may answer
   in the portal, what they see there, the list of moves, and the place in a booking's review. Plain
   models check these too.
+- A review's `refused_place` and `own_acceptance`, over drawn histories and on an earlier release's rows.
+- Saving a booking's days, and going by them in its review and the list at risk, under drawn time zones.
 - Races. A booking is raced against another, a larger margin, a revoked credential, its interpreter's
   refusal, a refusal that's taken back, and the cancellation of its request or of the booking that kept
   someone busy. An offer is raced against another and against a refusal that's taken back, and a
-  withdrawal or a cancellation against another. A move is raced against another, a booking and its
-  request's cancellation. The second call starts at each of the first's round trips to the database.
-  That isn't every possible order.
+  withdrawal or a cancellation against another. A move is raced against another, a booking, a refusal
+  and its request's cancellation. The second call starts at each of the first's round trips to the
+  database. That isn't every possible order.
 - Who is mailed about an offer, a booking, a move, a cancellation or a withdrawal, what it says, and
   which mail is dropped, after an outage, a crash or a refusal by the relay. A mail's place is checked
   again just before the relay takes it. A mail can arrive twice, if the server dies at that moment.
+- That the last mail which the relay accepts is right, when it's slow, defers a mail or hangs up, or the
+  server dies while it has one. That assumes it accepts a mail within 15 minutes or never. A mail that went
+  ahead of an unanswered one is repeated, and until then the older one may be the last.
+- Which of the relay's replies are refusals. That's read from the wording of the mail library's error, so
+  run src/mailer.tests after an upgrade of Stet. The tests' relay has no TLS, and so never refuses a login
+  at the step of signing in.
 - Finding and mailing the reminders, on each of a credential's last 61 days, and after an outage, a
   crash, a refusal by the relay or a spell of being disabled.
 - Replacing the first admin, by starts in turn and by four copies that start at once.
@@ -187,3 +198,4 @@ test/full_size.py runs two copies of the built server with 5,000 interpreters, a
 their bookings and blocked dates. Listing, offering or booking a request that long may take seconds, and
 up to 1 GiB of memory. So may `?at_risk=true`, which reads every booked period that's still to come.
 test/many_moves.py moves the largest request eight times at once, and again after 100,000 moves.
+It then reads a review of 5,000 refusals, each over an acceptance.
