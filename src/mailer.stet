@@ -46,22 +46,26 @@ pub fn Mailer.try_send(
   confirm: fn() -> Bool fails error.Error,
 ) -> error.Verdict<Text> {
   match mail.try_send_smtp_if(@relay, key, message, confirm: confirm) {
-    :retry(failure) if is_refusal(failure.reason.unquoted()) => :give_up(failure, none)
+    // The library only gives up on a few 5xx, and its `every_5xx_is_permanent` would take in a
+    // refused login too.
+    :retry(failure) | :give_up(failure, _) if code_for_mail(failure) is some(code) => {
+      if is_refusal(code) { :give_up(failure, none) } else { :retry(failure) }
+    }
     verdict => verdict
   }
 }
 
-const stages_of_mail: [Str] = ["recipients", "data", "body", "end_of_data"]
-const codes_about_login = [530, 534, 535, 538]
+// Any 5xx is, except those that are about a login.
+fn is_refusal(code: Int) -> Bool { code >= 500 and code is not 530 | 534 | 535 | 538 }
 
-// Any 5xx for a mail's address or content is one, but the library only gives up on a few. Its
-// `every_5xx_is_permanent` would take in a refused login too, and its calls that give a receipt
-// either can't call a mail back or make it multipart. So this reads the end of its reason, as in
-// "… (550 5.7.1 at recipients)".
-fn is_refusal(reason: Str) -> Bool {
-  reply = reason.cut_last('(').1 else return false
-  code = reply.first_bytes(3).to_int() else return false
-  code >= 500
-    and not codes_about_login.has(code)
-    and stages_of_mail.any(stage => reply.contains(" at {stage}"))
+const stages_of_mail: [Str] = ["recipients", "data", "body", "end_of_data"]
+
+// Returns the relay's code, if it was its answer to the mail's address or content. The library's
+// calls that give a receipt either can't call a mail back or make it multipart. So this reads the
+// end of the reason, as in "… (550 5.7.1 at recipients)".
+fn code_for_mail(failure: error.Error) -> Int? {
+  reason = failure.reason.unquoted()
+  reply = try reason.cut_last('(').1
+  if not stages_of_mail.any(stage => reply.contains(" at {stage}")) { return none }
+  reply.first_bytes(3).to_int()
 }

@@ -94,6 +94,7 @@ test "a 4xx, a missing login, or a 5xx before the address is no refusal" {
     (:sender, "530 5.7.0 Authentication required"),
     (:sender, "550 5.7.1 Authentication required"),
     (:address, "530 5.7.0 Authentication required"),
+    (:address, "534 5.1.1 Log in first"),
     (:address, "535 5.7.8 Bad credentials"),
     (:address, "450 4.2.0 Greylisted (550 5.1.1 at recipients)"),
     (:content, "451 4.3.0 Try later"),
