@@ -7,7 +7,7 @@ import ./candidate { Answer }
 import ./contacts { post_contact }
 import ./credentials { put_credential }
 import ./database { broken_rule }
-import ./main { move_clock_to, on_monday_at, open_office, with_server }
+import ./main { Hearing, move_clock_to, on_monday_at, open_hearing, open_office, with_server }
 import ./offers { offered }
 import ./people { Person, joined }
 import ./requests { local_period, monday, opened, tuesday }
@@ -416,5 +416,22 @@ test "a review shows an acceptance in the portal that staff overruled, and no la
     expect second.text_at("passed_over.0.reason") == "refused"
     expect not second.contains("own_acceptance")
     expect sam.get("/bookings/{first}").json_at("passed_over") == review.json_at("passed_over")
+  })
+}
+
+test "a review cites a refusal by message that has no note, with its place and no acceptance" {
+  with_server(() => {
+    Hearing { sam, ann, bo, .. } = open_hearing()
+    message =
+      json.object().put("interpreter_id", ann.id).put("method", "message").put("answer", "refused")
+    expect sam.post("/requests/1/contacts", message.finish()).status() == 201
+    expect post_booking(sam, 1, bo).status() == 201
+
+    review = sam.get("/bookings/1")
+    expect review.text_at("passed_over.0.interpreter_id") == ann.id
+    expect review.text_at("passed_over.0.refusal.method") == "message"
+    expect review.text_at("passed_over.0.refusal.note") == ""
+    expect review.text_at("passed_over.0.refused_place") == "Courtroom 4"
+    expect not review.contains("own_acceptance")
   })
 }

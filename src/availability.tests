@@ -43,6 +43,27 @@ test "new weekly hours replace the old" {
   })
 }
 
+// Sets that many windows on Monday, each a minute long.
+fn put_windows(person: Person, count: Int) -> Reply {
+  hours = List.filled_by(count, minute => {
+    (from, until) = (ClockTime { minute }, ClockTime { minute: minute + 1 })
+    json.object().put("weekday", "monday").put("from", "{from}").put("until", "{until}").finish()
+  })
+
+  person.client.put("/me/hours", `{"hours":[` + hours.join(",") + "]}")
+}
+
+test "a week may have 100 windows, and no more" {
+  with_server(() => {
+    ann = joined(signed_in("admin"), "ann", :interpreter)
+    expect put_windows(ann, 100).status() == 204
+    saved = ann.client.get("/me/hours")
+    expect saved.int_at("hours.size") == 100
+    expect put_windows(ann, 101).status() == 400
+    expect ann.client.get("/me/hours").body == saved.body
+  })
+}
+
 test "each interpreter has their own hours, blocked dates, margin and phone number" {
   with_server(() => {
     admin = signed_in("admin")

@@ -5,7 +5,10 @@ import time
 import server/db { Schema }
 import server/scenarios { TestClient, move_clock }
 import server/test_db
-import ./people { joined }
+import ./availability { put_daily_hours }
+import ./people { Person, joined }
+import ./requests { opened }
+import ./roster { hired }
 import ./sessions { signed_in }
 
 pub fn with_server(scene: fn()) { with_server_on(database.Migrations.steps, [], scene) }
@@ -29,6 +32,21 @@ pub fn open_office() -> Office {
   admin = signed_in("admin")
   expect admin.put("/languages/es", `{"name":"Spanish"}`).status() == 204
   Office { scheduler: joined(admin, "sam", :scheduler).client, admin }
+}
+
+// Ann is certified, Bo is screened, and both work at any hour. Request 1 is for Courtroom 4, from
+// 10:00 to 12:00 on Tuesday.
+pub data Hearing { admin: TestClient, sam: TestClient, ann: Person, bo: Person }
+
+pub fn open_hearing() -> Hearing {
+  office = open_office()
+  (ann, bo) = (hired(office, "ann", :certified), hired(office, "bo", :screened))
+  for person in [ann, bo] {
+    expect put_daily_hours(person, "00:00", "24:00").status() == 204
+  }
+
+  expect opened(office.scheduler) == 1
+  Hearing { admin: office.admin, sam: office.scheduler, ann, bo }
 }
 
 pub fn move_clock_to(moment: Str) {

@@ -8,7 +8,7 @@ import ./audit { cancel, listed }
 import ./bookings { outcome, post_booking }
 import ./candidate { Answer }
 import ./contacts { post_contact }
-import ./main { on_monday_at, with_server }
+import ./main { Hearing, move_clock_to, on_monday_at, open_hearing, with_server }
 import ./moves { move_lines, move_to }
 import ./offers { Court, offered, open_court, post_offers }
 import ./people { Person, joined }
@@ -104,6 +104,35 @@ test "a mail has the request's id, language, place and every period, by the offi
       expect last_text(since, "ann").starts_with(opening)
       expect last_text(since, "ann").trim_end().ends_with(details)
     }
+  })
+}
+
+test "a language that's renamed is mailed by its new name, which no other can take" {
+  with_server(() => {
+    Hearing { admin, sam, .. } = open_hearing()
+    expect admin.put("/languages/es", `{"name":"Castilian"}`).status() == 204
+    expect admin.put("/languages/ca", `{"name":"Castilian"}`).status() == 409
+    expect admin.get("/languages").json_at("items") == `[{"code":"es","name":"Castilian"}]`
+
+    since = checkpoint()
+    _ = offered(sam, 1)
+    expect mail_since(since) == ["ann: You're offered request 1"]
+    expect last_text(since, "ann").contains("\nLanguage: Castilian (es)\n")
+  })
+}
+
+test "canceling a booking that's over reopens its request, mails nobody, and can't be undone" {
+  with_server(() => {
+    (Hearing { sam, ann, .. }, since) = (open_hearing(), checkpoint())
+    booking_id = post_booking(sam, 1, ann).int_at("id")
+    expect mail_since(since) == ["ann: You're booked for request 1"]
+
+    move_clock_to("2027-03-02T12:01:00-06:00")
+    cancel(sam, booking_id)
+    expect sam.get("/requests/1").text_at("status") == "open"
+    again = post_booking(sam, 1, ann)
+    expect again.status() == 409 and again.text_at("code") == "ended"
+    expect mail_since(since) == ["ann: You're booked for request 1"]
   })
 }
 

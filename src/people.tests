@@ -172,3 +172,32 @@ test "an invitation can correct a name only until it's accepted, and its code la
     expect signed_in("ann").get("/me").text_at("name") == "ann"
   })
 }
+
+test "inviting an interpreter again replaces their name, and erases a phone number that's left out" {
+  with_server(() => {
+    (admin, since) = (signed_in("admin"), checkpoint())
+    first = admin.post("/interpreters", `{"email":"cy@example.com","name":"Sy","phone":"555-0100"}`)
+    _ = mailed_code("cy", since)
+    again = checkpoint()
+    second = admin.post("/interpreters", `{"email":"cy@example.com","name":"Cy"}`)
+    expect first.status() == 201 and second.status() == 201
+    expect second.text_at("id") == first.text_at("id")
+
+    expect post_reset(mailed_code("cy", again)).status() == 204
+    profile = signed_in("cy").get("/me")
+    expect profile.text_at("name") == "Cy" and profile.text_at("phone") == ""
+  })
+}
+
+test "an admin's invitation stands once they're disabled, even one to be an admin" {
+  with_server(() => {
+    first = signed_in("admin")
+    (di, since) = (joined(first, "di", :admin), checkpoint())
+    expect post_invitation(di.client, "ed", :admin).status() == 201
+    code = mailed_code("ed", since)
+    expect first.put("/accounts/{di.id}/active", `{"is_active":false}`).status() == 204
+
+    expect post_reset(code).status() == 204
+    expect post_login("ed").text_at("role") == "admin"
+  })
+}

@@ -65,6 +65,18 @@ test "a request needs a listed language, and a time that makes sense" {
   })
 }
 
+test "a request may have 100 periods, and no more" {
+  with_server(() => {
+    (sam, first) = (open_office().scheduler, tuesday("10:00", "11:00"))
+    daily = List.filled_by(101, day => {
+      Period { starts_at: first.starts_at + 24h * day, ends_at: first.ends_at + 24h * day }
+    })
+
+    expect post_request(sam, daily[..100]).status() == 201
+    expect post_request(sam, daily).status() == 400
+  })
+}
+
 test "an auditor reads requests but opens none, and an interpreter does neither" {
   with_server(() => {
     office = open_office()

@@ -1,5 +1,6 @@
 import server/scenarios {
   Checkpoint, Reply, TestClient, anonymous, as_user, becomes_true, checkpoint, last_as_reply,
+  move_clock,
 }
 import ./main { with_server }
 
@@ -64,5 +65,18 @@ test "a forgotten password is replaced with a mailed code" {
     expect post_reset(mailed_code("admin", since), "second password").status() == 204
     expect post_login("admin", "second password").status() == 200 and not is_signed_in(phone)
     expect since.outgoing_calls("MAIL").size == 1
+  })
+}
+
+test "the code for a forgotten password lasts an hour" {
+  with_server(() => {
+    (age, reset_status, old_login_status) = each((59m, 204, 401), (61m, 403, 200))
+    since = checkpoint()
+    expect anonymous().post("/password/forgot", `{"email":"admin@example.com"}`).status() == 202
+    code = mailed_code("admin", since)
+
+    move_clock(age)
+    expect post_reset(code, "second password").status() == reset_status
+    expect post_login("admin").status() == old_login_status
   })
 }

@@ -177,6 +177,12 @@ test "an old refusal is placed by the times, against the moves in the order that
   })
 }
 
+test "an old refusal that has just the same time as a move is of the new place" {
+  with_old_review("update move set moved_at = '2027-02-26 10:01Z'", sam => {
+    expect places_in_review(sam, 1) == "Courtroom 7, refused Courtroom 7"
+  })
+}
+
 test "a move after a booking came after the old refusal that it cites, whatever the times say" {
   with_old_review("update move set moved_at = '2027-02-26 09:00Z', last_booking_id = 1", sam => {
     cancel(sam, 1)
