@@ -9,7 +9,7 @@ limits src/main.stet
   only src/access may use server/tables
   only src/reminders may use src/access.credentials_to_remind, src/access.credentials_to_mark
   only src/notices may use src/access.requests_to_mail, src/access.periods_to_mail
-  only src/notices may use src/access.bookings_to_mail, src/access.contacts_to_mail, src/access.handovers
+  only src/notices may use src/access.bookings_to_mail, src/access.answers_to_mail, src/access.handovers
   only src/access may use owned.Whole.shared, members_sql.member_names
   only src/people may use members.allowed_by_app
   only src/main may use src/people.add_first_admin

@@ -227,6 +227,21 @@ pub fn offers_to_add(scheduler: Scheduler) -> sql.Writable<Contacts, sql.Everyon
   Contacts.rows().restrict_to("method = 'offer' and logged_by = {scheduler.staff.id}")
 }
 
+pub data LatestAnswer is Row { request_id: Int, interpreter_id: Text, answer: Answer }
+
+// Someone's answer to a request is their latest `accepted` or `refused`, and they have no row if
+// they've given neither. Every statement gets that from here, and `Candidate.answer` is the same
+// rule in the code that's proved. A log can be long, so ask about one request at a time, and add
+// `limit 1` to stop Postgres at the first row.
+fn answers_in(log: sql.Rows<Contacts>) -> sql.Rows<LatestAnswer> {
+  """
+    select distinct on (request_id, interpreter_id) request_id, interpreter_id, answer from {log}
+    where answer <> 'no_answer' order by request_id desc, interpreter_id desc, id desc
+    """
+}
+
+pub fn answers(staff: Staff<Text>) -> sql.Rows<LatestAnswer> { answers_in(contacts(staff)) }
+
 pub type Bookings {}
 Bookings is tables.Shared { name = "booking" }
 
@@ -324,8 +339,7 @@ pub fn own_requests(me: Interpreter) -> sql.Rows<OwnRequest> {
       case when booking.interpreter_id = {me.caller.id} then booking.id end as booking_id,
       case when booking.interpreter_id = {me.caller.id} then booked_by end as booked_by,
       coalesce(
-        (select answer from {theirs} where contact.request_id = request.id and answer <> 'no_answer'
-          order by contact.id desc limit 1),
+        (select answer from {answers_in(theirs)} latest where latest.request_id = request.id limit 1),
         'no_answer') as answer
     from {Requests.rows()}
     left join {live} on booking.request_id = request.id
@@ -354,7 +368,12 @@ pub fn own_answers_to_add(me: Interpreter) -> sql.Writable<Contacts, sql.Everyon
 pub fn requests_to_mail() -> sql.Rows<Requests> { Requests.rows().read_only() }
 pub fn periods_to_mail() -> sql.Rows<Periods> { Periods.rows().read_only() }
 pub fn bookings_to_mail() -> sql.Rows<Bookings> { Bookings.rows().read_only() }
-pub fn contacts_to_mail() -> sql.Rows<Contacts> { Contacts.rows().read_only() }
+
+// The answers as they'd be if this were the only refusal. So its giver's is `refused` until an
+// acceptance takes it back, and refusing again doesn't restore it.
+pub fn answers_to_mail(refusal_id: Int?) -> sql.Rows<LatestAnswer> {
+  answers_in(Contacts.rows().where("(answer = 'accepted' or id = {refusal_id})").read_only())
+}
 
 pub type Handovers {}
 Handovers is tables.Shared { name = "handover" }

@@ -101,10 +101,8 @@ fn at_risk(staff: Staff<Text>, outside_hours: [Int]) -> sql.Rows<BookingId> {
       and (not interpreter.is_active
         or booking.id in (select unnest({outside_hours}::bigint[]))
         or 'refused' = (
-          select answer from {access.contacts(staff)}
-          where contact.request_id = request.id and contact.interpreter_id = interpreter.id
-            and answer <> 'no_answer'
-          order by contact.id desc limit 1)
+          select answer from {access.answers(staff)} latest
+          where latest.request_id = request.id and latest.interpreter_id = interpreter.id limit 1)
         or exists (
           select 1 from {access.blocked_dates(staff)}
           where blocked_date.interpreter_id = interpreter.id

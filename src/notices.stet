@@ -51,7 +51,7 @@ data Standing is Row {
   is_canceled: Bool,
   live_booking_id: Int?,
   their_last_booking_id: Int?,
-  last_acceptance_id: Int?,  // by whoever has the live booking
+  refusal_stands: Bool,  // the one that a withdrawal tells of
 }
 
 fn is_news(event: Event, standing: Standing, is_disabled: Bool, now: Moment) -> Bool {
@@ -67,8 +67,7 @@ fn is_news(event: Event, standing: Standing, is_disabled: Bool, now: Moment) -> 
     :booked(id) | :moved(id) => standing.live_booking_id == some(id)
     :canceled(id) => standing.their_last_booking_id == some(id)
     :withdrawn(withdrawal) => {
-      is_taken_back = standing.last_acceptance_id is some(id) and id > withdrawal.refusal_id
-      standing.live_booking_id == some(withdrawal.booking_id) and not is_taken_back
+      standing.live_booking_id == some(withdrawal.booking_id) and standing.refusal_stands
     }
   }
 }
@@ -77,13 +76,14 @@ fn is_news(event: Event, standing: Standing, is_disabled: Bool, now: Moment) -> 
 fn place_to_give(account_id: Str, notice: Notice) -> Text? {
   member = members_sql.get(account_id) else panic("an account is never deleted")
   bookings = access.bookings_to_mail()
+  refusal_id = if notice.event is :withdrawn(withdrawal) { withdrawal.refusal_id } else { none }
   standing = row.required(db.one<Standing>("""
     select place, ends_at, request.canceled_at is not null as is_canceled, live.id as live_booking_id,
       (select max(booking.id) from {bookings}
         where booking.request_id = request.id and booking.interpreter_id = {account_id}) as their_last_booking_id,
-      (select max(contact.id) from {access.contacts_to_mail()}
-        where contact.request_id = request.id and contact.interpreter_id = live.interpreter_id
-          and answer = 'accepted') as last_acceptance_id
+      (select answer from {access.answers_to_mail(refusal_id)} latest
+        where latest.request_id = request.id and latest.interpreter_id = live.interpreter_id limit 1)
+        is not distinct from 'refused' as refusal_stands
     from {access.requests_to_mail()}
     left join {bookings} live on live.request_id = request.id and live.canceled_at is null
     where request.id = {notice.request_id}

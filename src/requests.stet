@@ -136,25 +136,19 @@ data Filter is http.Query { status: Status? = none, accepted: Bool = false }
 fn list_requests(staff: Staff<Text>, filter: Filter, paging: owned.Wanted<100>) -> Page<Request> {
   var rows = all_requests(staff)
   if filter.status is some(status) { rows = rows.where("status = {status}") }
-  if filter.accepted {
-    rows = rows.where("""
-      status = {Status.open} and ends_at > now() and id in (select request_id from {acceptances(staff)} standing)
-      """)
-  }
-
+  if filter.accepted { rows = accepted_among(staff, rows) }
   db.page<Request>(rows, "id desc", paging.page())
 }
 
-data Acceptance is Row { request_id: Int }
-
-// Those that no later refusal has taken back.
-fn acceptances(staff: Staff<Text>) -> sql.Rows<Acceptance> {
+// Those that are open and aren't over, and to which someone's answer is `accepted`. With a lateral
+// join, Postgres reads the logs of just those that are open.
+fn accepted_among(staff: Staff<Text>, rows: sql.Rows<Request>) -> sql.Rows<Request> {
   """
-    select request_id from {access.contacts(staff)} given
-    where answer = 'accepted' and not exists (
-      select 1 from {access.contacts(staff)} later
-      where later.interpreter_id = given.interpreter_id and later.request_id = given.request_id
-        and later.id > given.id and later.answer = 'refused')
+    select listed.* from {rows} listed
+    cross join lateral (
+      select 1 from {access.answers(staff)} latest
+      where latest.request_id = listed.id and answer = 'accepted' limit 1) acceptance
+    where status = {Status.open} and ends_at > now()
     """
 }
 
