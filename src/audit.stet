@@ -1,6 +1,4 @@
-// What staff and auditors read about bookings, including why a lower tier was used.
-import error
-import format
+// The lists of bookings that staff and auditors look through. reviews.stet explains one booking.
 import json { Json }
 import settings
 import sql { Row }
@@ -9,27 +7,20 @@ import zone { Zone }
 import server/db { Page, Tx }
 import server/http { Staff }
 import server/owned
-import server/row
 import server/verbs { Verbs }
 import ./access
-import ./approval { PassedOver, Reason }
-import ./calendar { Period, Window }
+import ./calendar { Window }
 import ./candidate { Tier }
-import ./contacts
-import ./moves
-import ./requests
-import ./roster
+import ./old_rows
+import ./roster { BookedRow, HoursRow }
 
 pub fn add_routes(edit router: http.Router<Text>) {
   claim before http.Router.adds(_, route, _) { route.entry is :staff }
 
-  router.with(roster.limits, group => {
-    group.read("GET /bookings", list_bookings)
-    group.query("GET /bookings/:id", review_booking)
-  })
+  router.with(roster.limits, group => group.read("GET /bookings", list_bookings))
 }
 
-data Booking is Json, Row {
+pub data Booking is Json, Row {
   id: Int,
   request_id: Int,
   interpreter_id: Text,
@@ -42,7 +33,7 @@ data Booking is Json, Row {
   canceled_at: Moment?,
 }
 
-fn all_bookings(staff: Staff<Text>) -> sql.Rows<Booking> {
+pub fn all_bookings(staff: Staff<Text>) -> sql.Rows<Booking> {
   """
     select booking.id, request_id, interpreter_id, interpreter.name as interpreter_name, tier,
       expires_on, booker.name as booked_by, booked_at, canceler.name as canceled_by, canceled_at
@@ -87,9 +78,6 @@ fn busy_canceled(staff: Staff<Text>) -> sql.Rows<BookingId> {
     """
 }
 
-// The local days by which a booking was judged. An older one has none, and keeps its request's.
-const booking_days: Sql = "coalesce(booking.days, request.days)"
-
 // An interpreter may always record the truth, such as a credential that was revoked, and their
 // bookings stand. These are the ones still to finish that staff should look at again.
 fn at_risk(staff: Staff<Text>, outside_hours: [Int]) -> sql.Rows<BookingId> {
@@ -106,23 +94,20 @@ fn at_risk(staff: Staff<Text>, outside_hours: [Int]) -> sql.Rows<BookingId> {
         or exists (
           select 1 from {access.blocked_dates(staff)}
           where blocked_date.interpreter_id = interpreter.id
-            and blocked_date.day = any({booking_days}))
+            and blocked_date.day = any({old_rows.booking_days}))
         or not exists (
           select 1 from {access.credentials(staff)}
           where credential.interpreter_id = interpreter.id and credential.language = request.language
-            and credential.tier = booking.tier and credential.expires_on >= all({booking_days})))
+            and credential.tier = booking.tier and credential.expires_on >= all({old_rows.booking_days})))
     """
 }
-
-data PeriodRow is Row { booking_id: Int, interpreter_id: Text, period: Period }
-data HoursRow is Row { interpreter_id: Text, window: Window }
 
 // Returns the ids of the live bookings whose interpreter's weekly hours don't cover what's still to
 // come. That isn't asked in SQL, whose zones may differ from those that a booking is judged by.
 fn find_outside_hours(edit tx: Tx, staff: Staff<Text>, among: sql.Rows<Booking>) -> List<Int> {
   (local, now) = (settings.Given<Zone>.get(), Clock.now())
   live = among.where("canceled_at is null")
-  periods = tx.all<PeriodRow>("""
+  periods = tx.all<BookedRow>("""
     select booking_id, interpreter_id, starts_at, ends_at from {access.booked_time(staff, now)} booked
     where booking_id in (select id from {live} live)
     """)
@@ -141,84 +126,11 @@ fn find_outside_hours(edit tx: Tx, staff: Staff<Text>, among: sql.Rows<Booking>)
   var ids = Set<Int>()
   for found in periods {
     theirs = hours.get_or_insert(found.interpreter_id, [])
-    left = calendar.time_left([found.period], now)
+    left = calendar.time_left([found.taken.period], now)
     if not left.all(part => calendar.covers_period(theirs, part, local)) {
-      ids.add(found.booking_id)
+      ids.add(found.taken.booking_id)
     }
   }
 
   ids.keys()
-}
-
-data NamedRow is Row { entry: PassedOver, name: Text }
-
-data Explanation is Json {
-  interpreter_id: Text,
-  interpreter_name: Text,
-  tier: Tier,
-  expires_on: Date,
-  reason: Reason,
-  refusal: contacts.Entry?,
-  refused_place: Text?,
-  own_acceptance: contacts.Entry?,
-  busy_with: Int?,
-}
-
-data Review is Json {
-  booking: format.Flat<Booking>,
-  request: requests.Detail,
-  passed_over: List<Explanation>,
-}
-
-// `passed_over` was saved with the booking. If it's empty, nobody had a higher credential on file.
-fn review_booking(staff: Staff<Text>, edit tx: Tx, id: Int) -> Review {
-  booking = error.found(tx.find<Booking>(all_bookings(staff), id))
-  rows = tx.all<NamedRow>("""
-    select interpreter_id, tier, expires_on, reason, refusal_id, busy_with, name
-    from {access.passed_over(staff)}
-    join {access.interpreters(staff)} on interpreter.id = passed_over.interpreter_id
-    where booking_id = {id} order by name, interpreter_id
-    """)
-
-  refusal_ids = rows.filter_map(found => found.entry.refusal_id)
-  log = contacts.log_of(staff, booking.request_id)
-  refusals = by_interpreter(edit tx, log.where("id = any({refusal_ids})"))
-
-  // A refusal that's cited was that person's latest answer, so none came between it and the
-  // booking.
-  overruled = by_interpreter(edit tx, contacts.overruled_by(staff, booking.request_id, refusal_ids))
-
-  var request = requests.show_request(staff, edit tx, booking.request_id)
-  places = moves.places_refused(edit tx, staff, request.request.value, refusal_ids)
-
-  passed_over = rows.map(found => Explanation {
-    interpreter_id: found.entry.interpreter_id,
-    interpreter_name: found.name,
-    tier: found.entry.tier,
-    expires_on: found.entry.expires_on,
-    reason: found.entry.reason,
-    refusal: refusals.get(found.entry.interpreter_id),
-    refused_place: found.entry.refusal_id.map(refusal_id => copy places[refusal_id]),
-    own_acceptance: overruled.get(found.entry.interpreter_id),
-    busy_with: found.entry.busy_with,
-  })
-
-  // A later move mustn't change where the booking was made for.
-  if moves.place_left_after(edit tx, staff, booking.request_id, id) is some(place) {
-    request.request.value.place = place
-  }
-
-  request.last_day = row.required(tx.one<Date>("""
-    select max(day) from {access.bookings(staff)}
-    join {access.requests(staff)} on request.id = booking.request_id
-    cross join unnest({booking_days}) day
-    where booking.id = {id} group by booking.id
-    """))
-
-  Review { booking: format.Flat(booking), request, passed_over }
-}
-
-fn by_interpreter(edit tx: Tx, rows: sql.Rows<contacts.Entry>) -> Map<Text, contacts.Entry> {
-  entries = tx.all<contacts.Entry>("select * from {rows} entry")
-  Map.of(entries, entry => (copy entry.interpreter_id, copy entry))
 }

@@ -56,7 +56,7 @@ pub data Entry is Json, Row {
   logged_at: Moment,
 }
 
-pub fn log_of(staff: Staff<Text>, request_id: Int) -> sql.Rows<Entry> {
+fn log_of(staff: Staff<Text>, request_id: Int) -> sql.Rows<Entry> {
   """
     select contact.id, interpreter_id, interpreter.name as interpreter_name, method, answer, note,
       logger.name as logged_by, logged_at
@@ -67,16 +67,17 @@ pub fn log_of(staff: Staff<Text>, request_id: Int) -> sql.Rows<Entry> {
     """
 }
 
-// Of those who gave these refusals, each one's last answer in the portal up to then, if it was yes.
-pub fn overruled_by(staff: Staff<Text>, request_id: Int, refusal_ids: [Int]) -> sql.Rows<Entry> {
-  log_of(staff, request_id).where("""
-    answer = 'accepted' and id in (
-      select max(own.id) from {access.contacts(staff)} own
-      join {access.contacts(staff)} refusal on refusal.interpreter_id = own.interpreter_id
-      where own.request_id = {request_id} and own.method = 'portal'
-        and refusal.id = any({refusal_ids}) and own.id <= refusal.id
-      group by own.interpreter_id)
-    """)
+// Returns these entries of a request's log, by their ids.
+pub fn load_entries(
+  edit tx: Tx,
+  staff: Staff<Text>,
+  request_id: Int,
+  ids: [Int],
+) -> Map<Int, Entry> {
+  found = tx.all<Entry>("select * from {log_of(staff, request_id)} entry where id = any({ids})")
+  var entries = Map<Int, Entry>()
+  for entry in take found { entries[entry.id] = entry }
+  entries
 }
 
 fn list_contacts(

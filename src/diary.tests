@@ -2,7 +2,7 @@
 // model.tests, the clock moves, so bookings are made and canceled before, during and after the
 // work.
 import json { Json }
-import server/scenarios { TestClient, move_clock }
+import server/scenarios { move_clock }
 import ./audit { listed }
 import ./availability { put_daily_hours, put_margin }
 import ./bookings { post_booking }

@@ -30,6 +30,7 @@ import ./offers
 import ./people
 import ./reminders
 import ./requests
+import ./reviews
 import ./roster
 import ./sessions
 
@@ -53,6 +54,7 @@ claim never uses tables.Shared.rows except [
   offers.add_routes,
   bookings.add_routes,
   audit.add_routes,
+  reviews.add_routes,
   access.own_booked_periods,
   access.own_booked_time,
   access.own_requests,
@@ -99,6 +101,7 @@ fn add_routes(edit router: http.Router<Text>, post: Mailer) {
   offers.add_routes(edit router)
   bookings.add_routes(edit router)
   audit.add_routes(edit router)
+  reviews.add_routes(edit router)
   router.background(() => sessions.mail_codes(post))
   router.background(reminders.queue_daily)
   router.background(() => reminders.send_queued(post))

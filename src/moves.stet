@@ -90,81 +90,3 @@ fn list_moves(staff: Staff<Text>, edit tx: Tx, id: Int, paging: owned.Wanted<100
 
   tx.page<Move>(rows, "id", paging.page())
 }
-
-// Returns where a request was when one of its bookings was made, or none if it hasn't moved since.
-pub fn place_left_after(
-  edit tx: Tx,
-  staff: Staff<Text>,
-  request_id: Int,
-  booking_id: Int,
-) -> Text? {
-  tx.one<Text>("""
-    select from_place from {access.moves(staff)}
-    where request_id = {request_id} and last_booking_id >= {booking_id} order by id limit 1
-    """)
-}
-
-// ## Where a request was when it was refused
-
-data Cited is Row { id: Int, place: Text?, logged_at: Moment, first_booking_id: Int }
-
-// Takes refusals that the request's bookings cite, and returns the place of each, by its id.
-pub fn places_refused(
-  edit tx: Tx,
-  staff: Staff<Text>,
-  request: Request,
-  refusal_ids: [Int],
-) -> Map<Int, Text> {
-  refusals = tx.all<Cited>("""
-    select contact.id, contact.place, logged_at, min(booking.id) as first_booking_id
-    from {access.bookings(staff)}
-    join {access.passed_over(staff)} on passed_over.booking_id = booking.id
-    join {access.contacts(staff)} on contact.id = passed_over.refusal_id
-    where booking.request_id = {request.id} and contact.id = any({refusal_ids})
-    group by contact.id, contact.place, logged_at
-    """)
-
-  var places =
-    find_old_places(edit tx, staff, request, refusals.filter(cited => cited.place is none))
-  for cited in refusals {
-    if cited.place is some(place) { places[cited.id] = place }
-  }
-
-  places
-}
-
-// `latest_at` is the latest time of this move and those before it, so it never falls.
-data Step is Row { id: Int, latest_at: Moment, last_booking_id: Int }
-data Left is Row { id: Int, from_place: Text }
-
-// A refusal that was saved without its place was for the one that the next move left. A move came
-// after it if it followed a booking that cites it, and otherwise only the times can tell.
-fn find_old_places(
-  edit tx: Tx,
-  staff: Staff<Text>,
-  request: Request,
-  refusals: [Cited],
-) -> Map<Int, Text> {
-  if refusals.is_empty() { return Map() }
-
-  steps = tx.all<Step>("""
-    select id, max(moved_at) over (order by id) as latest_at, coalesce(last_booking_id, 0) as last_booking_id
-    from {access.moves(staff)} where request_id = {request.id} order by id
-    """)
-
-  next_ids = Map.of_pairs(refusals.filter_map(cited => {
-    earlier = steps.partition_point(step => {
-      step.latest_at <= cited.logged_at and step.last_booking_id < cited.first_booking_id
-    })
-
-    (cited.id, (try steps.get(earlier)).id)
-  }))
-
-  next_moves = tx.all<Left>(
-    "select id, from_place from {access.moves(staff)} where id = any({next_ids.values()})"
-  )
-  left = Map.of(next_moves, move => (move.id, copy move.from_place))
-  Map.of(refusals, cited => {
-    (cited.id, if next_ids.get(cited.id) is some(id) { copy left[id] } else { copy request.place })
-  })
-}

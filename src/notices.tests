@@ -1,6 +1,5 @@
 import server/scenarios {
-  Checkpoint, becomes_true, checkpoint, kill, last_as_reply, move_clock, set_peer,
-  set_peer_behavior, start, wait,
+  Checkpoint, becomes_true, checkpoint, kill, last_as_reply, move_clock, set_peer, start, wait,
 }
 import server/test_db
 import ./answers { answer, post_answer }
@@ -10,7 +9,7 @@ import ./candidate { Answer }
 import ./contacts { post_contact }
 import ./main { Hearing, move_clock_to, on_monday_at, open_hearing, with_server }
 import ./moves { move_lines, move_to }
-import ./offers { Court, offered, open_court, post_offers }
+import ./offers { Court, offered, open_court }
 import ./people { Person, joined }
 import ./requests { local_period, monday, opened, tuesday }
 

@@ -1,4 +1,4 @@
-import server/scenarios { Reply, TestClient, as_user, checkpoint, move_clock, start }
+import server/scenarios { Reply, TestClient, checkpoint, move_clock, start }
 import ./main { with_server }
 import ./sessions { mailed_code, post_login, post_reset, signed_in }
 

@@ -113,7 +113,7 @@ pub fn load_assignment(edit tx: Tx, staff: Staff<Text>, request: Request) -> Ass
   assignment_of(load_periods(edit tx, staff, request))
 }
 
-fn load_periods(edit tx: Tx, staff: Staff<Text>, request: Request) -> List<Period> {
+pub fn load_periods(edit tx: Tx, staff: Staff<Text>, request: Request) -> List<Period> {
   tx.all<Period>("""
     select starts_at, ends_at from {access.periods(staff)}
     where request_id = {request.id} order by starts_at
@@ -156,7 +156,7 @@ data Days is Row { days: List<Date> }
 pub data Detail is Json { request: format.Flat<Request>, periods: List<Period>, last_day: Date }
 
 // Auditors read this, so it has only what was saved. A zone's rules can change.
-pub fn show_request(staff: Staff<Text>, edit tx: Tx, id: Int) -> Detail {
+fn show_request(staff: Staff<Text>, edit tx: Tx, id: Int) -> Detail {
   request = find(edit tx, staff, id)
   periods = load_periods(edit tx, staff, request)
   days =

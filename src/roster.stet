@@ -25,10 +25,10 @@ pub const limits: http.Options = http.Options { cpu: 5s, memory: 1 << 30 }
 data Holder is Row { id: Text }
 data ProfileRow is Row { id: Text, is_active: Bool, travel_minutes: TravelMinutes }
 data CredentialRow is Row { interpreter_id: Text, credential: Credential }
-data HoursRow is Row { interpreter_id: Text, window: Window }
+pub data HoursRow is Row { interpreter_id: Text, window: Window }
 data BlockedRow is Row { interpreter_id: Text, day: Date }
 data ContactRow is Row { interpreter_id: Text, contact: Contact }
-data BookedRow is Row { interpreter_id: Text, taken: Taken }
+pub data BookedRow is Row { interpreter_id: Text, taken: Taken }
 
 // Those with a credential in the language, even one that has expired.
 fn holders(staff: Staff<Text>, language: Str) -> sql.Rows<Holder> {
