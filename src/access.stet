@@ -231,8 +231,8 @@ pub data LatestAnswer is Row { request_id: Int, interpreter_id: Text, answer: An
 
 // Someone's answer to a request is their latest `accepted` or `refused`, and they have no row if
 // they've given neither. Every statement gets that from here, and `Candidate.answer` is the same
-// rule in the code that's proved. A log can be long, so ask about one request at a time, and add
-// `limit 1` to stop Postgres at the first row.
+// rule in the code that's proved. A log can be long, so ask about one person and request at a
+// time, and add `limit 1` to stop Postgres at the first row.
 fn answers_in(log: sql.Rows<Contacts>) -> sql.Rows<LatestAnswer> {
   """
     select distinct on (request_id, interpreter_id) request_id, interpreter_id, answer from {log}

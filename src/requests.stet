@@ -140,16 +140,19 @@ fn list_requests(staff: Staff<Text>, filter: Filter, paging: owned.Wanted<100>) 
   db.page<Request>(rows, "id desc", paging.page())
 }
 
-// Those that are open and aren't over, and to which someone's answer is `accepted`. With a lateral
-// join, Postgres reads the logs of just those that are open.
+// Those that are open and aren't over, and to which someone's answer is `accepted`. For speed, it
+// only asks for the answers of those who have accepted at some time.
 fn accepted_among(staff: Staff<Text>, rows: sql.Rows<Request>) -> sql.Rows<Request> {
-  """
-    select listed.* from {rows} listed
-    cross join lateral (
-      select 1 from {access.answers(staff)} latest
-      where latest.request_id = listed.id and answer = 'accepted' limit 1) acceptance
-    where status = {Status.open} and ends_at > now()
-    """
+  unfilled = rows.where("status = {Status.open} and ends_at > now()")
+  rows.where("""
+    id in (
+      select given.request_id from {access.contacts(staff)} given
+      where given.answer = 'accepted' and given.request_id in (select unfilled.id from {unfilled} unfilled)
+      group by given.request_id, given.interpreter_id
+      having 'accepted' = (
+        select latest.answer from {access.answers(staff)} latest
+        where latest.request_id = given.request_id and latest.interpreter_id = given.interpreter_id limit 1))
+    """)
 }
 
 data Days is Row { days: List<Date> }
