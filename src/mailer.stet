@@ -38,20 +38,38 @@ pub fn Mailer.mail_to(self, account_id: Str, subject: Str, text: Str) -> smtp.Ma
   }
 }
 
-// Makes one try, as `mail.try_send_smtp_if` does. A refusal's verdict is `:give_up`.
+// How one try ended. A refusal may not be final, since some relays word a limit on sending that
+// way. The last two hold the error that a job fails with, to be tried again soon.
+pub type Outcome =
+  | accepted
+  | refused(error.Error)
+  | not_taken(error.Error)   // The relay was down or busy, or the mail was called back.
+  | unanswered(error.Error)  // The relay has all of the mail, and may yet accept it.
+
+// Makes one try. `confirm` is asked just before the relay takes the mail, and may call it back.
 pub fn Mailer.try_send(
   self,
   key: Str,
   take message: smtp.Mail,
   confirm: fn() -> Bool fails error.Error,
-) -> error.Verdict<Text> {
-  match mail.try_send_smtp_if(@relay, key, message, confirm: confirm) {
-    // The library only gives up on a few 5xx, and its `every_5xx_is_permanent` would take in a
-    // refused login too.
+) -> Outcome {
+  verdict = correct_refusal(mail.try_send_smtp_if(@relay, key, message, confirm: confirm))
+  if verdict is :give_up(refusal, _) { return :refused(refusal) }
+  jobs.require_sent(verdict) catch failure {
+    return if verdict is :outcome_unknown(_) { :unanswered(failure) } else { :not_taken(failure) }
+  }
+
+  :accepted
+}
+
+// The library's verdict on a refusal is `:give_up`. It only gives that for a few 5xx, and its
+// `every_5xx_is_permanent` would take in a refused login too.
+fn correct_refusal(take verdict: error.Verdict<Text>) -> error.Verdict<Text> {
+  match verdict {
     :retry(failure) | :give_up(failure, _) if code_for_mail(failure) is some(code) => {
       if is_refusal(code) { :give_up(failure, none) } else { :retry(failure) }
     }
-    verdict => verdict
+    else => verdict
   }
 }
 

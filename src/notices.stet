@@ -211,17 +211,21 @@ pub fn sweep_daily() {
   jobs_sql.every("forget old handovers", 24h, forget_old_handovers)
 }
 
+// It's `sent_early` if it went while the relay had an older one, which may yet be accepted after
+// it.
+type Fate = dropped | sent | sent_early
+
 // A repeat is a new job, since a mailbox may hide a second mail with the same key.
-fn settle(account_id: Text, edit tx: Tx, notice: Notice, needs_repeat: Bool) {
-  if needs_repeat {
+fn settle(account_id: Text, edit tx: Tx, notice: Notice, fate: Fate) {
+  if fate == :sent_early {
     Notices {}.add(edit tx, account_id, Notice { ..notice, is_repeat: true })
   }
 }
 
-// Returns true if it went, but an older mail may yet be accepted after it.
-fn send(post: Mailer, account_id: Str, job: jobs.Job<Notice>) -> Bool {
+// Fails if it should be tried again.
+fn send(post: Mailer, account_id: Str, job: jobs.Job<Notice>) -> Fate {
   notice = job.value
-  place = place_to_give(account_id, notice) else return false
+  place = place_to_give(account_id, notice) else return :dropped
 
   held = time_held(account_id, job)
   if held is some(time) and (time < patience or notice.is_repeat) {
@@ -235,19 +239,21 @@ fn send(post: Mailer, account_id: Str, job: jobs.Job<Notice>) -> Bool {
   // It's called back if it's no longer true. If only the place has changed, the next try writes it
   // afresh.
   var handover: Int? = none
-  verdict = post.try_send(job.idempotency_key, message, confirm: () => {
+  outcome = post.try_send(job.idempotency_key, message, confirm: () => {
     handover = record_handover(account_id, job)
     place_to_give(account_id, notice) is some(latest) and latest == place
   })
 
-  if handover is some(id) and verdict is not :outcome_unknown(_) { forget_handover(id) }
+  if handover is some(id) and outcome is not :unanswered(_) { forget_handover(id) }
 
-  // A refusal may not be final, since some relays word a limit on sending that way.
-  if verdict is :give_up(refusal, _) {
-    Log.line("a mail to {account_id} about request {notice.request_id} is put off: {refusal}")
-    fail jobs.again_in(min(max(Clock.now() - job.added_at, 5m), 24h))
+  match outcome {
+    :accepted => if held is none { :sent } else { :sent_early }
+    :refused(refusal) => {
+      Log.line("a mail to {account_id} about request {notice.request_id} is put off: {refusal}")
+      fail jobs.again_in(wait_after_refusal(age: Clock.now() - job.added_at))
+    }
+    :not_taken(failure) | :unanswered(failure) => fail failure
   }
-
-  jobs.require_sent(verdict)
-  held is not none
 }
+
+fn wait_after_refusal(age: Duration) -> Duration { min(max(age, 5m), 24h) }

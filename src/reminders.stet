@@ -16,8 +16,8 @@ import ./mailer { Mailer }
 // ## When one is due
 
 // How many days before the expiry date each reminder goes.
-const first_notice = 60
-const notices: [Int] = [first_notice, 30, 7]
+const most_days_ahead = 60
+const days_ahead: [Int] = [most_days_ahead, 30, 7]
 
 // Both numbers count days before the expiry date. After missed days, one reminder catches up.
 fn is_due(days_left: Int, last_reminded: Int?) -> Bool {
@@ -35,8 +35,8 @@ fn is_due(days_left: Int, last_reminded: Int?) -> Bool {
   // Nobody is told twice in a day, or once it's too late.
   claim if last_reminded == some(days_left) or days_left < 0 { not result }
 
-  days_left >= 0 and notices.any(notice => {
-    days_left <= notice and if last_reminded is some(earlier) { earlier > notice } else { true }
+  days_left >= 0 and days_ahead.any(days => {
+    days_left <= days and if last_reminded is some(earlier) { earlier > days } else { true }
   })
 }
 
@@ -70,7 +70,7 @@ pub fn queue_daily() {
 fn queue_due(edit tx: Tx, today: Date) {
   expiring = tx.all<Expiring>("""
     select interpreter_id, language, tier, expires_on, reminded_on from {access.credentials_to_remind()}
-    where expires_on between {today} and {today}::date + {first_notice}::int
+    where expires_on between {today} and {today}::date + {most_days_ahead}::int
     """)
 
   for found in expiring {
@@ -96,7 +96,7 @@ fn mark(edit tx: Tx, interpreter_id: Str, reminder: Reminder, reminded_on: Date?
 
 // Runs until the server stops. If the relay is down, each mail waits for it.
 pub fn send_queued(post: Mailer) {
-  options = jobs.Options { try_timeout: mail.try_timeout, give_up: :after(24h * first_notice) }
+  options = jobs.Options { try_timeout: mail.try_timeout, give_up: :after(24h * most_days_ahead) }
   Reminders {}.run(
     :one_peer,
     (id: Text, job: jobs.Job<Reminder>) => send(post, id, job),
@@ -105,13 +105,15 @@ pub fn send_queued(post: Mailer) {
   )
 }
 
+type Fate = dropped | refused | sent
+
 // A reminder that didn't go is due again.
-fn settle(interpreter_id: Text, edit tx: Tx, reminder: Reminder, was_sent: Bool) {
-  if not was_sent { mark(edit tx, interpreter_id, reminder, none) }
+fn settle(interpreter_id: Text, edit tx: Tx, reminder: Reminder, fate: Fate) {
+  if fate != :sent { mark(edit tx, interpreter_id, reminder, none) }
 }
 
-// Returns false if it was dropped or refused, and fails if it should be tried again.
-fn send(post: Mailer, interpreter_id: Str, job: jobs.Job<Reminder>) -> Bool {
+// Fails if it should be tried again.
+fn send(post: Mailer, interpreter_id: Str, job: jobs.Job<Reminder>) -> Fate {
   Reminder { language, tier, expires_on } = job.value
 
   // It's none if the credential was renewed or removed, or the account disabled, while this waited.
@@ -121,7 +123,7 @@ fn send(post: Mailer, interpreter_id: Str, job: jobs.Job<Reminder>) -> Bool {
     where interpreter_id = {interpreter_id} and language = {language} and tier = {tier}
       and expires_on = {expires_on}
     """)
-    else return false
+    else return :dropped
 
   message = post.mail_to(
     interpreter_id,
@@ -135,13 +137,12 @@ fn send(post: Mailer, interpreter_id: Str, job: jobs.Job<Reminder>) -> Bool {
       """,
   )
 
-  // A refusal may not be final, since some relays word a limit on sending that way.
-  verdict = post.try_send(job.idempotency_key, message, confirm: () => true)
-  if verdict is :give_up(refusal, _) {
-    Log.line("a reminder to {interpreter_id} is put off until tomorrow: {refusal}")
-    return false
+  match post.try_send(job.idempotency_key, message, confirm: () => true) {
+    :accepted => :sent
+    :refused(refusal) => {
+      Log.line("a reminder to {interpreter_id} is put off until tomorrow: {refusal}")
+      :refused
+    }
+    :not_taken(failure) | :unanswered(failure) => fail failure
   }
-
-  jobs.require_sent(verdict)
-  true
 }

@@ -60,11 +60,11 @@ test "the server mails each credential's holder when 60, 30 and 7 days are left,
       }
     }
 
-    expect sent == [60, 30, 7].flat_map(notice => [
-      (notice, Text("ann"), subject("Spanish", :certified, "2027-05-02")),
-      (notice - 1, Text("ann"), subject("Spanish", :registered, "2027-05-03")),
-      (notice - 2, Text("ann"), subject("Vietnamese", :certified, "2027-05-04")),
-      (notice - 3, Text("bo"), subject("Spanish", :certified, "2027-05-05")),
+    expect sent == [60, 30, 7].flat_map(ahead => [
+      (ahead, Text("ann"), subject("Spanish", :certified, "2027-05-02")),
+      (ahead - 1, Text("ann"), subject("Spanish", :registered, "2027-05-03")),
+      (ahead - 2, Text("ann"), subject("Vietnamese", :certified, "2027-05-04")),
+      (ahead - 3, Text("bo"), subject("Spanish", :certified, "2027-05-05")),
     ])
   })
 }
