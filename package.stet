@@ -8,8 +8,11 @@ limits src/main.stet
   // One file says which rows a statement can reach. Plain SQL can reach any (stet doc POSTGRES).
   only src/access may use server/tables
   only src/reminders may use src/access.credentials_to_remind, src/access.credentials_to_mark
-  only src/notices may use src/access.requests_to_mail, src/access.periods_to_mail
-  only src/notices may use src/access.bookings_to_mail, src/access.answers_to_mail, src/access.handovers
+  only src/news, src/wording may use src/access.requests_to_mail
+  only src/news may use src/access.bookings_to_mail, src/access.answers_to_mail
+  only src/wording may use src/access.periods_to_mail
+  only src/mail_order may use src/access.handovers
+  only src/notices may use src/news.stet, src/wording.stet, src/mail_order.find_turn, src/mail_order.send_on_record
   only src/access may use owned.Whole.shared, members_sql.member_names
   only src/people may use members.allowed_by_app
   only src/main may use src/people.add_first_admin

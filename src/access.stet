@@ -363,7 +363,7 @@ pub fn own_answers_to_add(me: Interpreter) -> sql.Writable<Contacts, sql.Everyon
 }
 
 // ## What mail is written from
-// These have no caller, and package.stet lets only notices.stet use them.
+// These have no caller, and package.stet keeps them to the modules that send notices.
 
 pub fn requests_to_mail() -> sql.Rows<Requests> { Requests.rows().read_only() }
 pub fn periods_to_mail() -> sql.Rows<Periods> { Periods.rows().read_only() }

@@ -23,6 +23,7 @@ import ./contacts
 import ./credentials
 import ./database { accounts }
 import ./languages
+import ./mail_order
 import ./mailer { Mailer }
 import ./moves
 import ./notices
@@ -106,7 +107,7 @@ fn add_routes(edit router: http.Router<Text>, post: Mailer) {
   router.background(reminders.queue_daily)
   router.background(() => reminders.send_queued(post))
   router.background(() => notices.send_queued(post))
-  router.background(notices.sweep_daily)
+  router.background(mail_order.sweep_daily)
   router.health("/healthz", () => true)
 }
 
