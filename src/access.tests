@@ -3,21 +3,15 @@ import server/db { Schema }
 import server/scenarios
 import server/test_db
 import server/two_worlds
-import ./answers { post_answer }
-import ./availability { put_daily_hours, put_margin }
-import ./bookings { post_booking }
 import ./calendar { Weekday }
 import ./candidate { Answer, Tier }
-import ./contacts { post_contact }
-import ./credentials { put_credential }
-import ./main { Office, open_office, with_server, with_server_on }
-import ./moves { move_to }
-import ./offers { offered }
-import ./people { joined }
-import ./requests { local_period, opened, post_request }
-import ./roster { hired }
-import ./sessions { signed_in }
 import ./database
+import ./main { Office, open_office, with_server, with_server_on }
+import ./roster { hired }
+import ./testing/account_calls { joined, signed_in }
+import ./testing/interpreter_calls { post_answer, put_credential, put_daily_hours, put_margin }
+import ./testing/staff_calls { move_to, offered, opened, post_booking, post_contact, post_request }
+import ./testing/times { local_period }
 
 with scenarios
 

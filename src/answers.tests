@@ -1,32 +1,14 @@
-import server/scenarios { Reply }
-import ./audit { cancel, listed }
-import ./bookings { outcome, post_booking }
-import ./contacts { post_contact }
-import ./credentials { put_credential }
+import server/scenarios
 import ./database { broken_rule }
-import ./main { on_monday_at, with_server }
-import ./offers { Court, log_lines, offered, open_court }
-import ./people { Person }
-import ./requests { listed_requests, monday, opened, tuesday }
+import ./main { with_server }
+import ./offers { Court, open_court }
+import ./testing/interpreter_calls { answer, own_offers, post_answer, put_credential }
+import ./testing/staff_calls {
+  cancel, listed, listed_requests, log_lines, offered, opened, outcome, post_booking, post_contact,
+}
+import ./testing/times { monday, on_monday_at, tuesday }
 
 with scenarios
-
-pub fn post_answer(person: Person, request_id: Int, answer: Answer, note: Str? = none) -> Reply {
-  var body = json.object().put("answer", answer)
-  if note is some(text) { body = body.put("note", text) }
-  person.client.post("/me/requests/{request_id}/answer", body.finish())
-}
-
-pub fn answer(person: Person, request_id: Int, given: Answer) {
-  expect post_answer(person, request_id, given).status() == 204
-}
-
-// Returns each one's request and their answer, as in "1 refused, 2 no_answer".
-pub fn own_offers(person: Person, query: Str = "") -> Text {
-  json.decode<List<Offer>>(person.client.get("/me/offers?{query}").json_at("items"))
-    .map(offer => "{offer.request_id} {offer.answer.name}")
-    .join(", ")
-}
 
 test "someone with neither an offer nor the live booking can't tell that a request exists" {
   with_server(() => {

@@ -1,14 +1,11 @@
 import server/scenarios { TestClient, move_clock }
-import ./availability { put_daily_hours, put_margin }
-import ./bookings { outcome, post_booking }
-import ./calendar { Period }
 import ./candidate { Answer }
-import ./contacts { post_contact }
-import ./credentials { put_credential }
-import ./main { move_clock_to, on_monday_at, open_office, with_server }
-import ./people { Person, joined }
-import ./requests { local_period, monday, opened, tuesday }
+import ./main { open_office, with_server }
 import ./roster { hired }
+import ./testing/account_calls { joined }
+import ./testing/interpreter_calls { put_credential, put_daily_hours, put_margin }
+import ./testing/staff_calls { booked, cancel, listed, opened, outcome, post_booking, post_contact }
+import ./testing/times { local_period, monday, move_clock_to, on_monday_at, tuesday }
 
 with scenarios
 
@@ -30,20 +27,6 @@ test "an auditor lists the lower-tier bookings, even canceled ones, and an inter
     expect bo.client.get("/bookings").status() == 403
     expect bo.client.get("/bookings/{booking_id}").status() == 403
   })
-}
-
-// Returns the ids of the bookings that a query lists, from the newest.
-pub fn listed(client: TestClient, query: Str) -> List<Int> {
-  reply = client.get("/bookings?{query}")
-  List.filled_by(reply.int_at("items.size"), at => reply.int_at("items.{at}.id"))
-}
-
-pub fn booked(client: TestClient, person: Person, periods: [Period]) -> Int {
-  post_booking(client, opened(client, periods), person).int_at("id")
-}
-
-pub fn cancel(client: TestClient, booking_id: Int) {
-  expect client.post("/bookings/{booking_id}/cancel", "").status() == 204
 }
 
 test "an auditor sees which booking kept someone busy, and finds it once that's canceled" {

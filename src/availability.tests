@@ -1,26 +1,13 @@
 import tasks
 import server/scenarios { Reply, move_clock }
-import ./bookings { outcome, post_booking }
-import ./main { on_monday_at, open_office, with_server }
-import ./people { Person, joined }
-import ./requests { monday, opened, tuesday }
+import ./main { open_office, with_server }
 import ./roster { hired }
-import ./sessions { signed_in }
+import ./testing/account_calls { Person, joined, signed_in }
+import ./testing/interpreter_calls { put_daily_hours, put_margin }
+import ./testing/staff_calls { opened, outcome, post_booking }
+import ./testing/times { monday, on_monday_at, tuesday }
 
 with scenarios
-
-// Sets the same hours for every day of the week.
-pub fn put_daily_hours(person: Person, from: Str, until: Str) -> Reply {
-  days = Weekday.all.map(weekday => {
-    json.object().put("weekday", weekday).put("from", from).put("until", until).finish()
-  })
-
-  person.client.put("/me/hours", `{"hours":[` + days.join(",") + "]}")
-}
-
-pub fn put_margin(person: Person, minutes: Int) -> Reply {
-  person.client.put("/me/travel_margin", json.object().put("travel_minutes", minutes).finish())
-}
 
 test "a clock time reads back" (minute: Minute) {
   expect ClockTime.read("{ClockTime { minute }}") == ClockTime { minute }

@@ -1,29 +1,17 @@
 import tasks
-import server/scenarios { Reply, TestClient, move_clock }
+import server/scenarios { TestClient, move_clock }
 import server/test_db
-import ./availability { put_daily_hours, put_margin }
-import ./contacts { post_contact }
-import ./credentials { put_credential }
 import ./database { broken_rule }
-import ./main { move_clock_to, on_monday_at, open_office, with_server }
-import ./people { Person, joined }
-import ./requests { local_period, monday, opened, post_request, tuesday }
-import ./roster { available, hired }
+import ./main { open_office, with_server }
+import ./roster { hired }
+import ./testing/account_calls { Person, joined }
+import ./testing/interpreter_calls { put_credential, put_daily_hours, put_margin }
+import ./testing/staff_calls {
+  available, opened, outcome, post_booking, post_contact, post_request,
+}
+import ./testing/times { local_period, monday, move_clock_to, on_monday_at, tuesday }
 
 with scenarios
-
-pub fn post_booking(client: TestClient, request_id: Int, person: Person) -> Reply {
-  client.post(
-    "/requests/{request_id}/booking",
-    json.object().put("interpreter_id", person.id).finish(),
-  )
-}
-
-// Tries a booking, and returns its tier, or else the code of its refusal.
-pub fn outcome(client: TestClient, request_id: Int, person: Person) -> Text {
-  reply = post_booking(client, request_id, person)
-  reply.text_at(if reply.status() == 201 { "tier" } else { "code" })
-}
 
 test "a lower tier is booked only once everyone available above it has refused this request" {
   with_server(() => {

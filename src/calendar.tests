@@ -1,12 +1,7 @@
 import tzdata
+import ./testing/times { date, period }
 
 pub fn named_zone(name: Str) -> Zone { tzdata.load(name) else panic("that's a zone") }
-pub fn date(text: Str) -> Date { Date.parse(text) else panic("that's a date") }
-
-pub fn period(start: Str, end: Str) -> Period {
-  starts_at = time.parse(start) else panic("that's a time")
-  Period { starts_at, ends_at: time.parse(end) else panic("that's a time") }
-}
 
 fn in_chicago(start: Str, end: Str) -> Assignment {
   Assignment([period(start, end)], named_zone("America/Chicago"))

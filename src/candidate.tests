@@ -1,5 +1,6 @@
 import zone { Zone }
-import ./calendar { Weekday, date, period }
+import ./calendar { Weekday }
+import ./testing/times { date, period }
 
 // Tuesday and Wednesday, from 10:00 to 12:00.
 pub fn trial() -> Assignment {

@@ -1,22 +1,11 @@
-import server/scenarios { Reply, TestClient }
+import server/scenarios
 import ./database { broken_rule }
 import ./main { open_office, with_server }
-import ./people { joined }
-import ./requests { opened }
 import ./roster { hired }
+import ./testing/account_calls { joined }
+import ./testing/staff_calls { opened, post_contact }
 
 with scenarios
-
-pub fn post_contact(
-  client: TestClient,
-  request_id: Int,
-  interpreter_id: Str,
-  answer: Answer,
-) -> Reply {
-  body =
-    json.object().put("interpreter_id", interpreter_id).put("method", "call").put("answer", answer)
-  client.post("/requests/{request_id}/contacts", body.put("note", "by phone").finish())
-}
 
 test "each call is logged with who made it, and a refusal is for one request" {
   with_server(() => {

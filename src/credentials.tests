@@ -1,13 +1,9 @@
-import server/scenarios { Reply }
+import server/scenarios
 import ./main { open_office, with_server }
-import ./people { Person, joined }
+import ./testing/account_calls { joined }
+import ./testing/interpreter_calls { put_credential }
 
 with scenarios
-
-pub fn put_credential(holder: Person, tier: Tier, expires_on: Str, language: Str = "es") -> Reply {
-  body = json.object().put("expires_on", expires_on).finish()
-  holder.client.put("/me/credentials/{language}/{tier.name}", body)
-}
 
 test "an interpreter adds, renews and removes a credential" {
   with_server(() => {

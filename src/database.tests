@@ -4,17 +4,13 @@ import server/db { Db }
 import server/scenarios { wait }
 import server/test_db
 import ./approval { Reason }
-import ./audit { booked, cancel }
-import ./availability { put_margin }
-import ./bookings { post_booking }
-import ./calendar { date }
 import ./candidate { Tier }
-import ./contacts { post_contact }
-import ./credentials { put_credential }
-import ./main { on_monday_at, open_office, with_server }
-import ./people { Person }
-import ./requests { local_period, monday, opened, tuesday }
+import ./main { open_office, with_server }
 import ./roster { hired }
+import ./testing/account_calls { Person }
+import ./testing/interpreter_calls { put_credential, put_margin }
+import ./testing/staff_calls { booked, cancel, opened, post_booking, post_contact }
+import ./testing/times { date, local_period, monday, on_monday_at, tuesday }
 
 with scenarios
 

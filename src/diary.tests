@@ -3,16 +3,14 @@
 // work.
 import json { Json }
 import server/scenarios { move_clock }
-import ./audit { listed }
-import ./availability { put_daily_hours, put_margin }
-import ./bookings { post_booking }
-import ./contacts { post_contact }
-import ./main { on_monday_at, open_office, with_server }
-import ./moves { put_place }
-import ./offers { post_offers }
-import ./people { Person }
-import ./requests { monday, opened }
-import ./roster { available, hired }
+import ./main { open_office, with_server }
+import ./roster { hired }
+import ./testing/account_calls { Person }
+import ./testing/interpreter_calls { put_daily_hours, put_margin }
+import ./testing/staff_calls {
+  available, listed, opened, post_booking, post_contact, post_offers, put_place,
+}
+import ./testing/times { monday, on_monday_at }
 
 with scenarios
 

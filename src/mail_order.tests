@@ -1,15 +1,13 @@
 // Whatever the relay does, the last mail that it accepts about a request has to be right.
 import server/scenarios { TestClient, becomes_true, kill, move_clock, start, wait }
 import server/test_db
-import ./audit { cancel }
-import ./bookings { post_booking }
 import ./main { open_office, with_server }
-import ./moves { move_to }
-import ./offers { Court, offered, open_court }
-import ./people { Person }
+import ./offers { Court, open_court }
 import ./relay { Mail, Manner, Relay, new_relay, with_relay }
-import ./requests { local_period, opened }
 import ./roster { hired }
+import ./testing/account_calls { Person }
+import ./testing/staff_calls { cancel, move_to, offered, opened, post_booking }
+import ./testing/times { local_period }
 
 with scenarios, Relay = new_relay()
 

@@ -1,10 +1,10 @@
 // Which of the relay's replies count as a refusal, and when the mail is then tried again.
 import server/scenarios { becomes_true, consistently, move_clock, wait }
-import ./credentials { put_credential }
 import ./mail_order { with_request }
-import ./main { move_clock_to }
-import ./offers { offered }
 import ./relay { Refusal, Relay, Stage, new_relay }
+import ./testing/interpreter_calls { put_credential }
+import ./testing/staff_calls { offered }
+import ./testing/times { move_clock_to }
 
 with scenarios, Relay = new_relay()
 

@@ -1,15 +1,12 @@
-// Scenes run the real server beside an empty database, on a simulated network and clock. The clock
-// starts on Monday 2027-03-01, just after 09:00 UTC, which is 03:00 at the office.
+// Scenes run the real server beside an empty database, on a simulated network and clock.
 import sql
-import time
 import server/db { Schema }
-import server/scenarios { TestClient, move_clock }
+import server/scenarios { TestClient }
 import server/test_db
-import ./availability { put_daily_hours }
-import ./people { Person, joined }
-import ./requests { opened }
 import ./roster { hired }
-import ./sessions { signed_in }
+import ./testing/account_calls { Person, joined, signed_in }
+import ./testing/interpreter_calls { put_daily_hours }
+import ./testing/staff_calls { opened }
 
 pub fn with_server(scene: fn()) { with_server_on(database.Migrations.steps, [], scene) }
 
@@ -48,10 +45,3 @@ pub fn open_hearing() -> Hearing {
   expect opened(office.scheduler) == 1
   Hearing { admin: office.admin, sam: office.scheduler, ann, bo }
 }
-
-pub fn move_clock_to(moment: Str) {
-  move_clock((time.parse(moment) else panic("that's a time")) - Clock.now())
-}
-
-// Takes a time on the office's clock, such as "08:00".
-pub fn on_monday_at(clock: Str) { move_clock_to("2027-03-01T{clock}:00-06:00") }

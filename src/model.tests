@@ -2,19 +2,18 @@
 // it. The proofs cover the decisions, and this covers the SQL that feeds them.
 import json
 import server/scenarios { Reply, TestClient, checkpoint, move_clock }
-import ./answers { own_offers, post_answer }
-import ./audit { listed }
-import ./availability { put_daily_hours, put_margin }
-import ./bookings { post_booking }
 import ./candidate { Answer, Tier }
-import ./contacts { post_contact }
-import ./credentials { put_credential }
 import ./main { open_office, with_server }
-import ./moves { move_lines, move_to, place_in_review, place_of }
 import ./notices { mail_since }
-import ./offers { post_offers }
-import ./requests { listed_requests, local_period, opened }
-import ./roster { available, hired }
+import ./roster { hired }
+import ./testing/interpreter_calls {
+  answer, own_offers, post_answer, put_credential, put_daily_hours, put_margin,
+}
+import ./testing/staff_calls {
+  available, cancel, listed, listed_requests, move_lines, move_to, opened, place_in_review,
+  place_of, post_booking, post_contact, post_offers,
+}
+import ./testing/times { local_period }
 
 with scenarios
 

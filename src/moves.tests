@@ -1,42 +1,17 @@
-import server/scenarios { Reply, TestClient, checkpoint }
-import ./answers { answer, own_offers }
-import ./audit { cancel }
-import ./bookings { outcome, post_booking }
-import ./contacts { post_contact }
-import ./main { on_monday_at, open_office, with_server }
+import server/scenarios { checkpoint }
+import ./main { open_office, with_server }
 import ./notices { mail_since }
-import ./offers { Court, log_lines, offered, open_court }
-import ./people { joined }
-import ./requests { monday, opened }
+import ./offers { Court, open_court }
 import ./roster { hired }
+import ./testing/account_calls { joined }
+import ./testing/interpreter_calls { answer, own_offers }
+import ./testing/staff_calls {
+  cancel, log_lines, move_lines, move_to, offered, opened, outcome, place_in_review, place_of,
+  places_in_review, post_booking, post_contact, put_place,
+}
+import ./testing/times { monday, on_monday_at }
 
 with scenarios
-
-pub fn put_place(client: TestClient, request_id: Int, place: Str) -> Reply {
-  client.put("/requests/{request_id}/place", json.object().put("place", place).finish())
-}
-
-pub fn move_to(client: TestClient, request_id: Int, place: Str) {
-  expect put_place(client, request_id, place).status() == 204
-}
-
-pub fn place_of(client: TestClient, request_id: Int) -> Text {
-  client.get("/requests/{request_id}").text_at("place")
-}
-
-pub fn place_in_review(client: TestClient, booking_id: Int) -> Text {
-  client.get("/bookings/{booking_id}").text_at("request.place")
-}
-
-// Returns a line for each, such as "Courtroom 4 > Courtroom 7 by sam@example.com".
-pub fn move_lines(client: TestClient, request_id: Int, query: Str = "") -> List<Text> {
-  reply = client.get("/requests/{request_id}/moves?{query}")
-  List.filled_by(reply.int_at("items.size"), at => {
-    [from, to, by] = ["from", "to", "moved_by"].map(field => reply.text_at("items.{at}.{field}"))
-      else panic("there are three")
-    "{from} > {to} by {by}"
-  })
-}
 
 test "an open request's new place shows at once, its answers stand, and nobody is mailed" {
   with_server(() => {
@@ -134,12 +109,6 @@ test "a booking's review keeps the place that it was made for, however the reque
     expect [1, 2, 3, 4, 5].map(id => place_in_review(sam, id))
       == ["Courtroom 4", "Courtroom 7", "Courtroom 7", "Courtroom 4", "Courtroom 8"]
   })
-}
-
-// Returns the review's own place, and then the one that was refused.
-pub fn places_in_review(client: TestClient, booking_id: Int) -> Text {
-  review = client.get("/bookings/{booking_id}")
-  "{review.text_at("request.place")}, refused {review.text_at("passed_over.0.refused_place")}"
 }
 
 test "a review gives the place that was refused, whatever is moved or logged later" {

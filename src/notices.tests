@@ -2,16 +2,15 @@ import server/scenarios {
   Checkpoint, becomes_true, checkpoint, kill, last_as_reply, move_clock, set_peer, start, wait,
 }
 import server/test_db
-import ./answers { answer, post_answer }
-import ./audit { cancel, listed }
-import ./bookings { outcome, post_booking }
 import ./candidate { Answer }
-import ./contacts { post_contact }
-import ./main { Hearing, move_clock_to, on_monday_at, open_hearing, with_server }
-import ./moves { move_lines, move_to }
-import ./offers { Court, offered, open_court }
-import ./people { Person, joined }
-import ./requests { local_period, monday, opened, tuesday }
+import ./main { Hearing, open_hearing, with_server }
+import ./offers { Court, open_court }
+import ./testing/account_calls { Person, joined }
+import ./testing/interpreter_calls { answer, post_answer }
+import ./testing/staff_calls {
+  cancel, listed, move_lines, move_to, offered, opened, outcome, post_booking, post_contact,
+}
+import ./testing/times { local_period, monday, move_clock_to, on_monday_at, tuesday }
 
 with scenarios
 

@@ -1,14 +1,14 @@
-import server/scenarios { Reply, TestClient, move_clock }
-import ./availability { put_daily_hours }
-import ./bookings { outcome, post_booking }
+import server/scenarios { TestClient, move_clock }
 import ./candidate { Tier }
-import ./contacts { post_contact }
-import ./credentials { put_credential }
 import ./database { broken_rule }
-import ./main { on_monday_at, open_office, with_server }
-import ./people { Person, joined }
-import ./requests { monday, opened }
+import ./main { open_office, with_server }
 import ./roster { hired }
+import ./testing/account_calls { Person, joined }
+import ./testing/interpreter_calls { put_credential, put_daily_hours }
+import ./testing/staff_calls {
+  log_lines, offered, opened, outcome, post_booking, post_contact, post_offers,
+}
+import ./testing/times { monday, on_monday_at }
 
 with scenarios
 
@@ -29,25 +29,6 @@ pub fn open_court() -> Court {
   on_monday_at("08:00")
   expect opened(office.scheduler, [monday()]) == 1
   Court { admin: office.admin, sam: office.scheduler, ann, bo, cy }
-}
-
-pub fn post_offers(client: TestClient, request_id: Int) -> Reply {
-  client.post("/requests/{request_id}/offers", "")
-}
-
-// Offers a request, and returns the ids of those whom it reached.
-pub fn offered(client: TestClient, request_id: Int) -> List<Text> {
-  reply = post_offers(client, request_id)
-  expect reply.status() == 200
-  json.decode<Offered>(reply.body).offered
-}
-
-// Returns a line for each entry, such as "ann call refused sam@example.com".
-pub fn log_lines(client: TestClient, request_id: Int) -> List<Text> {
-  items = client.get("/requests/{request_id}/contacts").json_at("items")
-  json.decode<List<contacts.Entry>>(items).map(entry => {
-    "{entry.interpreter_name} {entry.method.name} {entry.answer.name} {entry.logged_by}"
-  })
 }
 
 test "an offer reaches the highest tier, and is logged as silence, which is no refusal" {

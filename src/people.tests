@@ -1,27 +1,10 @@
-import server/scenarios { Reply, TestClient, checkpoint, move_clock, start }
+import server/scenarios { checkpoint, move_clock, start }
 import ./main { with_server }
-import ./sessions { mailed_code, post_login, post_reset, signed_in }
+import ./testing/account_calls {
+  Person, joined, mailed_code, post_invitation, post_login, post_reset, signed_in,
+}
 
 with scenarios
-
-pub data Person { id: Text, client: TestClient }
-
-fn post_invitation(admin: TestClient, name: Str, role: Role) -> Reply {
-  body = json.object().put("email", "{name}@example.com")
-  if role == :interpreter {
-    admin.post("/interpreters", body.put("name", name).put("phone", "555-0100").finish())
-  } else {
-    admin.post("/staff", body.put("role", role).finish())
-  }
-}
-
-// Invites someone, who chooses a password and signs in.
-pub fn joined(admin: TestClient, name: Str, role: Role) -> Person {
-  since = checkpoint()
-  id = post_invitation(admin, name, role).text_at("id")
-  expect post_reset(mailed_code(name, since)).status() == 204
-  Person { id, client: signed_in(name) }
-}
 
 test "an invitation's code works once, and gives the role that the admin chose" {
   with_server(() => {

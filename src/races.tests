@@ -5,17 +5,16 @@ import json
 import tasks
 import time
 import server/scenarios { Reply, TestClient, checkpoint, set_peer, wait }
-import ./answers { answer, post_answer }
-import ./availability { put_margin }
-import ./bookings { post_booking }
-import ./contacts { post_contact }
-import ./credentials { put_credential }
+import ./contacts
 import ./main { open_office, with_server }
-import ./moves { move_lines, place_in_review, place_of, places_in_review, put_place }
 import ./notices { mail_since, places_since }
-import ./offers { log_lines, offered, post_offers }
-import ./requests { opened, tuesday }
 import ./roster { hired }
+import ./testing/interpreter_calls { answer, post_answer, put_credential, put_margin }
+import ./testing/staff_calls {
+  log_lines, move_lines, offered, opened, place_in_review, place_of, places_in_review, post_booking,
+  post_contact, post_offers, put_place,
+}
+import ./testing/times { tuesday }
 
 with scenarios
 

@@ -2,17 +2,13 @@
 // refusal. The reviews are read at the end, so nothing later may have changed them.
 import json { Json }
 import server/scenarios { TestClient, move_clock }
-import ./answers { answer }
-import ./audit { cancel }
-import ./bookings { post_booking }
 import ./candidate { Answer }
-import ./contacts { post_contact }
 import ./database { broken_rule }
 import ./main { with_server }
-import ./moves { move_to }
-import ./offers { Court, offered, open_court }
-import ./people { Person }
-import ./requests { opened }
+import ./offers { Court, open_court }
+import ./testing/account_calls { Person }
+import ./testing/interpreter_calls { answer }
+import ./testing/staff_calls { cancel, move_to, offered, opened, post_booking, post_contact }
 
 with scenarios
 

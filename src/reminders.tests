@@ -3,11 +3,11 @@ import server/scenarios {
   start, wait,
 }
 import server/test_db
-import ./credentials { put_credential }
-import ./main { move_clock_to, open_office, with_server }
-import ./people { Person }
+import ./main { open_office, with_server }
 import ./roster { hired }
-import ./sessions { signed_in }
+import ./testing/account_calls { Person, signed_in }
+import ./testing/interpreter_calls { put_credential }
+import ./testing/times { move_clock_to }
 
 with scenarios
 

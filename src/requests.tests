@@ -1,36 +1,11 @@
-import server/scenarios { Reply, TestClient }
-import ./bookings { post_booking }
-import ./calendar { period }
-import ./contacts { post_contact }
-import ./main { on_monday_at, open_office, with_server }
-import ./people { joined }
+import server/scenarios
+import ./main { open_office, with_server }
 import ./roster { hired }
+import ./testing/account_calls { joined }
+import ./testing/staff_calls { listed_requests, opened, post_booking, post_contact, post_request }
+import ./testing/times { local_period, monday, on_monday_at, tuesday }
 
 with scenarios
-
-// Takes times on the office's clock in winter, such as "2027-03-02T10:00".
-pub fn local_period(start: Str, end: Str) -> Period { period("{start}:00-06:00", "{end}:00-06:00") }
-
-pub fn monday(from: Str = "10:00", until: Str = "11:00") -> Period {
-  local_period("2027-03-01T{from}", "2027-03-01T{until}")
-}
-
-pub fn tuesday(from: Str = "10:00", until: Str = "12:00") -> Period {
-  local_period("2027-03-02T{from}", "2027-03-02T{until}")
-}
-
-pub fn post_request(client: TestClient, periods: [Period], language: Str = "es") -> Reply {
-  body = json.object().put("language", language).put("place", "Courtroom 4").put("periods", periods)
-  client.post("/requests", body.finish())
-}
-
-pub fn opened(client: TestClient, periods: [Period] = [tuesday()]) -> Int {
-  post_request(client, periods).int_at("id")
-}
-
-pub fn listed_requests(client: TestClient, query: Str) -> List<Int> {
-  json.decode<List<Added>>(client.get("/requests?{query}").json_at("items")).map(item => item.id)
-}
 
 test "a request keeps its periods in order, and its last day is a local one" {
   with_server(() => {

@@ -1,18 +1,14 @@
 import server/scenarios { move_clock, start }
-import ./answers { answer }
-import ./audit { booked, cancel }
-import ./availability { put_daily_hours }
-import ./bookings { outcome, post_booking }
 import ./candidate { Answer }
-import ./contacts { post_contact }
-import ./credentials { put_credential }
 import ./database { broken_rule }
-import ./main { Hearing, on_monday_at, open_hearing, open_office, with_server }
-import ./offers { offered }
-import ./people { joined }
-import ./requests { monday, opened, tuesday }
+import ./main { Hearing, open_hearing, open_office, with_server }
 import ./roster { hired }
-import ./sessions { post_login }
+import ./testing/account_calls { joined, post_login }
+import ./testing/interpreter_calls { answer, put_credential, put_daily_hours }
+import ./testing/staff_calls {
+  booked, cancel, offered, opened, outcome, post_booking, post_contact,
+}
+import ./testing/times { monday, on_monday_at, tuesday }
 
 with scenarios
 

@@ -1,12 +1,10 @@
-import server/scenarios { TestClient, move_clock }
-import ./availability { put_daily_hours, put_margin }
-import ./bookings { outcome }
+import server/scenarios { move_clock }
 import ./calendar { Period }
-import ./contacts { post_contact }
-import ./credentials { put_credential }
 import ./main { Office, open_office, with_server }
-import ./people { Person, joined }
-import ./requests { local_period, opened, tuesday }
+import ./testing/account_calls { Person, joined }
+import ./testing/interpreter_calls { put_credential, put_daily_hours, put_margin }
+import ./testing/staff_calls { available, opened, outcome, post_contact }
+import ./testing/times { local_period, tuesday }
 
 with scenarios
 
@@ -16,14 +14,6 @@ pub fn hired(office: Office, name: Str, tier: Tier, expires_on: Str = "2030-01-0
   expect put_credential(person, tier, expires_on).status() == 204
   expect put_daily_hours(person, "09:00", "17:00").status() == 204
   person
-}
-
-// Returns the names in each tier, from the highest, as in "ann bo//cy".
-pub fn available(client: TestClient, request_id: Int) -> Text {
-  groups = json.decode<Available>(client.get("/requests/{request_id}/available").body)
-  Tier.all
-    .map(tier => groups.at(tier).map(listed => copy listed.card.value.name).join(" "))
-    .join("/")
 }
 
 test "each available interpreter is listed once, at their tier on the last day" {

@@ -2,16 +2,16 @@
 import sql
 import server/db { Schema }
 import server/scenarios { TestClient, checkpoint, start }
-import ./answers { answer }
-import ./audit { cancel, listed }
-import ./availability { put_margin }
-import ./bookings { outcome }
 import ./database { Migrations, broken_rule }
-import ./main { on_monday_at, open_office, with_server_on }
-import ./moves { move_lines, move_to, place_in_review, place_of, places_in_review }
+import ./main { open_office, with_server_on }
 import ./notices { mail_since }
-import ./people { joined }
-import ./requests { listed_requests, monday, opened }
+import ./testing/account_calls { joined }
+import ./testing/interpreter_calls { answer, put_margin }
+import ./testing/staff_calls {
+  cancel, listed, listed_requests, move_lines, move_to, opened, outcome, place_in_review, place_of,
+  places_in_review,
+}
+import ./testing/times { monday, on_monday_at }
 
 with scenarios
 

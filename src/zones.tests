@@ -1,15 +1,13 @@
 // The server restarts under another TIME_ZONE while a request is open.
 import server/scenarios { TestClient, start }
-import ./audit { listed }
-import ./availability { put_daily_hours }
-import ./bookings { outcome, post_booking }
-import ./calendar { Period, period }
+import ./calendar { Period }
 import ./candidate { Tier }
-import ./credentials { put_credential }
 import ./main { open_office, with_server }
-import ./people { Person }
-import ./requests { local_period, opened }
 import ./roster { hired }
+import ./testing/account_calls { Person }
+import ./testing/interpreter_calls { put_credential, put_daily_hours }
+import ./testing/staff_calls { listed, opened, outcome, post_booking }
+import ./testing/times { local_period, period }
 
 with scenarios
 
