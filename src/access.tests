@@ -6,10 +6,10 @@ import server/two_worlds
 import ./calendar { Weekday }
 import ./candidate { Answer, Tier }
 import ./database
-import ./main { Office, open_office, with_server, with_server_on }
-import ./roster { hired }
+import ./main { with_server, with_server_on }
 import ./testing/account_calls { joined, signed_in }
 import ./testing/interpreter_calls { post_answer, put_credential, put_daily_hours, put_margin }
+import ./testing/scenes { Office, hired, open_office }
 import ./testing/staff_calls { move_to, offered, opened, post_booking, post_contact, post_request }
 import ./testing/times { local_period }
 

@@ -1,8 +1,8 @@
 import server/scenarios
-import ./database { broken_rule }
 import ./main { with_server }
-import ./offers { Court, open_court }
 import ./testing/interpreter_calls { answer, own_offers, post_answer, put_credential }
+import ./testing/rules { broken_rule }
+import ./testing/scenes { Court, open_court }
 import ./testing/staff_calls {
   cancel, listed, listed_requests, log_lines, offered, opened, outcome, post_booking, post_contact,
 }

@@ -1,4 +1,5 @@
-import ./candidate { Answer, Contact, credential, holder, trial }
+import ./candidate { Answer, Contact }
+import ./testing/candidates { credential, holder, trial }
 
 fn answering(id: Str, tier: Tier, answers: [Answer] = []) -> Candidate {
   contacts = List.filled_by(answers.size, at => {

@@ -1,9 +1,9 @@
 import server/scenarios { TestClient, move_clock }
 import ./candidate { Answer }
-import ./main { open_office, with_server }
-import ./roster { hired }
+import ./main { with_server }
 import ./testing/account_calls { joined }
 import ./testing/interpreter_calls { put_credential, put_daily_hours, put_margin }
+import ./testing/scenes { hired, open_office }
 import ./testing/staff_calls { booked, cancel, listed, opened, outcome, post_booking, post_contact }
 import ./testing/times { local_period, monday, move_clock_to, on_monday_at, tuesday }
 

@@ -1,9 +1,9 @@
 import tasks
 import server/scenarios { Reply, move_clock }
-import ./main { open_office, with_server }
-import ./roster { hired }
+import ./main { with_server }
 import ./testing/account_calls { Person, joined, signed_in }
 import ./testing/interpreter_calls { put_daily_hours, put_margin }
+import ./testing/scenes { hired, open_office }
 import ./testing/staff_calls { opened, outcome, post_booking }
 import ./testing/times { monday, on_monday_at, tuesday }
 

@@ -1,11 +1,10 @@
 import tasks
 import server/scenarios { TestClient, move_clock }
 import server/test_db
-import ./database { broken_rule }
-import ./main { open_office, with_server }
-import ./roster { hired }
+import ./main { with_server }
 import ./testing/account_calls { Person, joined }
 import ./testing/interpreter_calls { put_credential, put_daily_hours, put_margin }
+import ./testing/scenes { hired, open_office }
 import ./testing/staff_calls {
   available, opened, outcome, post_booking, post_contact, post_request,
 }
@@ -109,47 +108,6 @@ test "a retry gets the first booking, even if its reply was lost" {
   })
 }
 
-fn rule_against_booking(request_id: Int, person: Person) -> Text? {
-  broken_rule("""
-    insert into booking (request_id, interpreter_id, tier, expires_on, booked_by)
-    values ({request_id}, {person.id}, 'certified', '2030-01-01', {person.id})
-    """)
-}
-
-test "the database itself refuses a double booking" {
-  with_server(() => {
-    office = open_office()
-    sam = office.scheduler
-    (ann, bo) = (hired(office, "ann", :certified), hired(office, "bo", :certified))
-    _ = put_margin(ann, 30)
-    id = opened(sam)
-    expect rule_against_booking(id, ann) is none
-    expect rule_against_booking(id, bo) == "duplicate"  // by the index booked_once
-    expect rule_against_booking(opened(sam, [tuesday("12:29", "13:00")]), ann)
-      == "booking_leaves_margin"
-    expect rule_against_booking(opened(sam, [tuesday("09:00", "09:31")]), ann)
-      == "booking_leaves_margin"
-  })
-}
-
-test "the database itself keeps the margin from work that was done, and from no other canceled time" {
-  with_server(() => {
-    office = open_office()
-    (sam, ann) = (office.scheduler, hired(office, "ann", :certified))
-    _ = put_margin(ann, 30)
-    hearing = opened(sam, [monday("10:00", "13:00"), monday("15:00", "16:00")])
-    booking_id = post_booking(sam, hearing, ann).int_at("id")
-    move_clock_to("2027-03-01T11:59:59-06:00")
-    _ = sam.post("/bookings/{booking_id}/cancel", "")
-
-    rule = "booking_leaves_margin_from_work"
-    expect rule_against_booking(opened(sam, [monday("12:29", "14:00")]), ann) == rule
-    expect rule_against_booking(opened(sam, [monday("09:00", "09:31"), tuesday()]), ann) == rule
-    around = opened(sam, [monday("09:00", "09:30"), monday("12:30", "16:00")])
-    expect rule_against_booking(each(around, hearing), ann) is none
-  })
-}
-
 test "canceling a booking reopens its request, and canceling a request closes it for good" {
   with_server(() => {
     office = open_office()
@@ -211,18 +169,6 @@ test "a canceled booking holds no time if it hadn't begun, and none against its 
     on_monday_at("09:30")
     expect sam.post("/bookings/{second.int_at("id")}/cancel", "").status() == 204
     expect outcome(sam, id, ann) == "certified"
-  })
-}
-
-test "the database lets a booking change only by being canceled" {
-  with_server(() => {
-    office = open_office()
-    _ = post_booking(office.scheduler, opened(office.scheduler), hired(office, "ann", :screened))
-    expect broken_rule("update booking set tier = 'certified'") == "booking_is_only_canceled"
-    expect broken_rule("delete from booking") == "booking_is_kept"
-    expect broken_rule("update booking set canceled_by = booked_by, canceled_at = now()") is none
-    expect broken_rule("update booking set canceled_by = null, canceled_at = null")
-      == "booking_is_only_canceled"
   })
 }
 

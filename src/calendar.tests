@@ -1,7 +1,7 @@
 import tzdata
 import ./testing/times { date, period }
 
-pub fn named_zone(name: Str) -> Zone { tzdata.load(name) else panic("that's a zone") }
+fn named_zone(name: Str) -> Zone { tzdata.load(name) else panic("that's a zone") }
 
 fn in_chicago(start: Str, end: Str) -> Assignment {
   Assignment([period(start, end)], named_zone("America/Chicago"))

@@ -1,8 +1,8 @@
 import server/scenarios
-import ./database { broken_rule }
-import ./main { open_office, with_server }
-import ./roster { hired }
+import ./main { with_server }
 import ./testing/account_calls { joined }
+import ./testing/rules { broken_rule }
+import ./testing/scenes { hired, open_office }
 import ./testing/staff_calls { opened, post_contact }
 
 with scenarios

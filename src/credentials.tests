@@ -1,7 +1,8 @@
 import server/scenarios
-import ./main { open_office, with_server }
+import ./main { with_server }
 import ./testing/account_calls { joined }
 import ./testing/interpreter_calls { put_credential }
+import ./testing/scenes { open_office }
 
 with scenarios
 

@@ -1,28 +1,17 @@
 // No route should break these rules, so the tests send what a faulty one might.
 import sql
-import server/db { Db }
 import server/scenarios { wait }
-import server/test_db
 import ./approval { Reason }
 import ./candidate { Tier }
-import ./main { open_office, with_server }
-import ./roster { hired }
+import ./main { with_server }
 import ./testing/account_calls { Person }
 import ./testing/interpreter_calls { put_credential, put_margin }
+import ./testing/rules { broken_rule }
+import ./testing/scenes { hired, open_office }
 import ./testing/staff_calls { booked, cancel, opened, post_booking, post_contact }
-import ./testing/times { date, local_period, monday, on_monday_at, tuesday }
+import ./testing/times { date, local_period, monday, move_clock_to, on_monday_at, tuesday }
 
 with scenarios
-
-// Returns the name of the rule that refuses a write, or none if it's saved. Going by the name keeps
-// another rule, or a mistake in the statement, from passing for the one that's being tested.
-pub fn broken_rule(statement: sql.Statement) -> Text? {
-  with db.Pool = db.new_pool(), Db = test_db.of_scene() {
-    db.transaction(tx => tx.must_change(statement)) catch e { return "{e.log_tag()}" }
-  }
-
-  none
-}
 
 test "a request changes only by being moved or canceled, and keeps the periods that it was opened with" {
   with_server(() => {
@@ -154,10 +143,10 @@ test "nobody is added to a booking's reasons later, and nobody in it is renamed"
 }
 
 // Saves a booking that passes over each of `others`, and cites that contact as their refusal.
-fn rule_against(
+fn rule_against_booking(
   request_id: Int,
   person: Person,
-  tier: Tier,
+  tier: Tier = :certified,
   expires_on: Str = "2030-01-01",
   others: [(Person, Int)] = [],
 ) -> Text? {
@@ -174,6 +163,52 @@ fn rule_against(
     """)
 }
 
+test "the database itself refuses a double booking" {
+  with_server(() => {
+    office = open_office()
+    sam = office.scheduler
+    (ann, bo) = (hired(office, "ann", :certified), hired(office, "bo", :certified))
+    _ = put_margin(ann, 30)
+    id = opened(sam)
+    expect rule_against_booking(id, ann) is none
+    expect rule_against_booking(id, bo) == "duplicate"  // by the index booked_once
+    expect rule_against_booking(opened(sam, [tuesday("12:29", "13:00")]), ann)
+      == "booking_leaves_margin"
+    expect rule_against_booking(opened(sam, [tuesday("09:00", "09:31")]), ann)
+      == "booking_leaves_margin"
+  })
+}
+
+test "the database itself keeps the margin from work that was done, and from no other canceled time" {
+  with_server(() => {
+    office = open_office()
+    (sam, ann) = (office.scheduler, hired(office, "ann", :certified))
+    _ = put_margin(ann, 30)
+    hearing = opened(sam, [monday("10:00", "13:00"), monday("15:00", "16:00")])
+    booking_id = post_booking(sam, hearing, ann).int_at("id")
+    move_clock_to("2027-03-01T11:59:59-06:00")
+    _ = sam.post("/bookings/{booking_id}/cancel", "")
+
+    rule = "booking_leaves_margin_from_work"
+    expect rule_against_booking(opened(sam, [monday("12:29", "14:00")]), ann) == rule
+    expect rule_against_booking(opened(sam, [monday("09:00", "09:31"), tuesday()]), ann) == rule
+    around = opened(sam, [monday("09:00", "09:30"), monday("12:30", "16:00")])
+    expect rule_against_booking(each(around, hearing), ann) is none
+  })
+}
+
+test "the database lets a booking change only by being canceled" {
+  with_server(() => {
+    office = open_office()
+    _ = post_booking(office.scheduler, opened(office.scheduler), hired(office, "ann", :screened))
+    expect broken_rule("update booking set tier = 'certified'") == "booking_is_only_canceled"
+    expect broken_rule("delete from booking") == "booking_is_kept"
+    expect broken_rule("update booking set canceled_by = booked_by, canceled_at = now()") is none
+    expect broken_rule("update booking set canceled_by = null, canceled_at = null")
+      == "booking_is_only_canceled"
+  })
+}
+
 test "a booking needs a live request, and a credential in its language that lasts through it" {
   with_server(() => {
     office = open_office()
@@ -184,13 +219,15 @@ test "a booking needs a live request, and a credential in its language that last
     (canceled, id) = (opened(sam), opened(sam))
     _ = sam.post("/requests/{canceled}/cancel", "")
 
-    expect rule_against(canceled, ann, :screened, "2027-03-02") == "booking_is_for_live_request"
-    expect rule_against(trial, ann, :screened, "2027-03-02")
+    expect rule_against_booking(canceled, ann, :screened, "2027-03-02")
+      == "booking_is_for_live_request"
+    expect rule_against_booking(trial, ann, :screened, "2027-03-02")
       == "booking_has_credential_for_its_days"
-    expect rule_against(trial, ann, :screened, "2027-03-03")
+    expect rule_against_booking(trial, ann, :screened, "2027-03-03")
       == "booking_has_credential_for_its_days"
-    expect rule_against(id, ann, :certified, "2027-03-02") == "booking_has_credential_for_its_days"
-    expect rule_against(id, ann, :screened, "2027-03-02") is none
+    expect rule_against_booking(id, ann, :certified, "2027-03-02")
+      == "booking_has_credential_for_its_days"
+    expect rule_against_booking(id, ann, :screened, "2027-03-02") is none
   })
 }
 
@@ -216,7 +253,7 @@ test "a booking has to list each holder of a higher credential, and cite only th
       each((Tier.certified, Tier.registered), (:certified, :screened), (:registered, :screened))
     (sam, ann, bo) = (office.scheduler, hired(office, "ann", higher), hired(office, "bo", lower))
     (id, other) = (opened(sam), opened(sam))
-    expect rule_against(id, bo, lower) == "booking_lists_higher_tiers"
+    expect rule_against_booking(id, bo, lower) == "booking_lists_higher_tiers"
 
     not_refusals = [
       post_contact(sam, id, ann.id, :no_answer),
@@ -224,12 +261,12 @@ test "a booking has to list each holder of a higher credential, and cite only th
       post_contact(sam, id, bo.id, :refused),
     ]
     for reply in not_refusals {
-      expect rule_against(id, bo, lower, others: [(ann, reply.int_at("id"))])
+      expect rule_against_booking(id, bo, lower, others: [(ann, reply.int_at("id"))])
         == "booking_cites_real_refusals"
     }
 
     refusal_id = post_contact(sam, id, ann.id, :refused).int_at("id")
-    expect rule_against(id, bo, lower, others: [(ann, refusal_id)]) is none
+    expect rule_against_booking(id, bo, lower, others: [(ann, refusal_id)]) is none
   })
 }
 

@@ -3,10 +3,10 @@
 // work.
 import json { Json }
 import server/scenarios { move_clock }
-import ./main { open_office, with_server }
-import ./roster { hired }
+import ./main { with_server }
 import ./testing/account_calls { Person }
 import ./testing/interpreter_calls { put_daily_hours, put_margin }
+import ./testing/scenes { hired, open_office }
 import ./testing/staff_calls {
   available, listed, opened, post_booking, post_contact, post_offers, put_place,
 }

@@ -1,29 +1,16 @@
 // Whatever the relay does, the last mail that it accepts about a request has to be right.
-import server/scenarios { TestClient, becomes_true, kill, move_clock, start, wait }
+import server/scenarios { becomes_true, kill, move_clock, start, wait }
 import server/test_db
-import ./main { open_office, with_server }
-import ./offers { Court, open_court }
-import ./relay { Mail, Manner, Relay, new_relay, with_relay }
-import ./roster { hired }
-import ./testing/account_calls { Person }
+import ./main { with_server }
+import ./testing/relay { Mail, Manner, Relay, new_relay, with_relay }
+import ./testing/scenes { Court, open_court, with_request_and_relay }
 import ./testing/staff_calls { cancel, move_to, offered, opened, post_booking }
-import ./testing/times { local_period }
 
 with scenarios, Relay = new_relay()
 
 const moved = "The place has changed for request 1"
 const booked = "You're booked for request 1"
 const canceled = "Your booking for request 1 is canceled"
-
-// Request 1 is for Courtroom 4, and is ten days away.
-pub fn with_request(scene: fn(TestClient, Person)) {
-  with_server(() => {
-    office = open_office()
-    ann = hired(office, "ann", :certified)
-    _ = opened(office.scheduler, [local_period("2027-03-11T10:00", "2027-03-11T11:00")])
-    with_relay(() => scene(office.scheduler, ann))
-  })
-}
 
 // Waits until no mail is queued, and returns the last that the relay accepted.
 fn last_mail() -> Mail {
@@ -41,7 +28,7 @@ fn hand_over(manner: Manner, cause: fn()) {
 }
 
 test "the last mail gives the latest place, though the relay is slow to accept the one before" {
-  with_request((sam, ann) => {
+  with_request_and_relay((sam, ann) => {
     _ = post_booking(sam, 1, ann)
     _ = last_mail()
     hand_over(:accepts_after(3s), () => move_to(sam, 1, "Courtroom 7"))
@@ -54,7 +41,7 @@ test "the last mail gives the latest place, though the relay is slow to accept t
 }
 
 test "a slow mail about a booking isn't accepted after its cancellation or its move" {
-  with_request((sam, ann) => {
+  with_request_and_relay((sam, ann) => {
     hand_over(:accepts_after(3s), () => { _ = post_booking(sam, 1, ann) })
     if each(true, false) {
       cancel(sam, 1)
@@ -67,7 +54,7 @@ test "a slow mail about a booking isn't accepted after its cancellation or its m
 }
 
 test "no mail waits for an older one's next try" {
-  with_request((sam, ann) => {
+  with_request_and_relay((sam, ann) => {
     _ = post_booking(sam, 1, ann)
     _ = last_mail()
     manner: Manner = each(:answers("451 4.7.1 Try later"), :answers("550 5.1.1 No such user"))
@@ -82,7 +69,7 @@ test "no mail waits for an older one's next try" {
 
 test "a mail that follows one with no answer goes within seconds, and once more when that's safe" {
   set_time_limit(120s)
-  with_request((sam, ann) => {
+  with_request_and_relay((sam, ann) => {
     is_crash = each(false, true)
     manner: Manner = if is_crash { :accepts_after(1m) } else { :hangs_up(accepts_after: 1m) }
     Relay.plan([manner])
@@ -144,7 +131,7 @@ test "whatever happens to each mail, the last is right about where and whether s
   steps: Steps,
 ) {
   set_time_limit(5m)
-  with_request((sam, ann) => {
+  with_request_and_relay((sam, ann) => {
     var booking_id: Int? = none, place: Text = "Courtroom 4"
     for number, step in steps {
       Relay.plan([manner_for(step.mishap)])

@@ -1,8 +1,8 @@
 // Which of the relay's replies count as a refusal, and when the mail is then tried again.
 import server/scenarios { becomes_true, consistently, move_clock, wait }
-import ./mail_order { with_request }
-import ./relay { Refusal, Relay, Stage, new_relay }
 import ./testing/interpreter_calls { put_credential }
+import ./testing/relay { Refusal, Relay, Stage, new_relay }
+import ./testing/scenes { with_request_and_relay }
 import ./testing/staff_calls { offered }
 import ./testing/times { move_clock_to }
 
@@ -17,7 +17,7 @@ const refusals: [Str] = [
 
 test "an offer whose address is refused is tried after a wait as long as its age" {
   set_time_limit(120s)
-  with_request((sam, _) => {
+  with_request_and_relay((sam, _) => {
     Relay.refuse(Refusal { stage: :address, reply: each(refusals) })
     began = Clock.now()
     _ = offered(sam, 1)
@@ -28,7 +28,7 @@ test "an offer whose address is refused is tried after a wait as long as its age
 
 test "a reminder whose address is refused isn't tried again until the next morning" {
   set_time_limit(120s)
-  with_request((_, ann) => {
+  with_request_and_relay((_, ann) => {
     Relay.refuse(Refusal { stage: :address, reply: each(refusals) })
     _ = put_credential(ann, :registered, "2027-03-21")
     move_clock_to("2027-03-01T07:00:00-06:00")
@@ -53,7 +53,7 @@ const login_codes = [530, 534, 535, 538]
 // An offer that's four hours old and a reminder both get this reply. They're then either put
 // off, or sent within the hour once the relay is mended.
 fn expect_put_off(refusal: Refusal, is_put_off: Bool) {
-  with_request((sam, ann) => {
+  with_request_and_relay((sam, ann) => {
     Relay.refuse(refusal)
     _ = offered(sam, 1)
     _ = put_credential(ann, :registered, "2027-03-21")

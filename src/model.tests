@@ -3,12 +3,12 @@
 import json
 import server/scenarios { Reply, TestClient, checkpoint, move_clock }
 import ./candidate { Answer, Tier }
-import ./main { open_office, with_server }
-import ./notices { mail_since }
-import ./roster { hired }
+import ./main { with_server }
 import ./testing/interpreter_calls {
   answer, own_offers, post_answer, put_credential, put_daily_hours, put_margin,
 }
+import ./testing/mailbox { mail_since }
+import ./testing/scenes { hired, open_office }
 import ./testing/staff_calls {
   available, cancel, listed, listed_requests, move_lines, move_to, opened, place_in_review,
   place_of, post_booking, post_contact, post_offers,

@@ -1,10 +1,9 @@
 import server/scenarios { checkpoint }
-import ./main { open_office, with_server }
-import ./notices { mail_since }
-import ./offers { Court, open_court }
-import ./roster { hired }
+import ./main { with_server }
 import ./testing/account_calls { joined }
 import ./testing/interpreter_calls { answer, own_offers }
+import ./testing/mailbox { mail_since }
+import ./testing/scenes { Court, hired, open_court, open_office }
 import ./testing/staff_calls {
   cancel, log_lines, move_lines, move_to, offered, opened, outcome, place_in_review, place_of,
   places_in_review, post_booking, post_contact, put_place,

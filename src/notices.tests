@@ -1,43 +1,16 @@
-import server/scenarios {
-  Checkpoint, becomes_true, checkpoint, kill, last_as_reply, move_clock, set_peer, start, wait,
-}
-import server/test_db
+import server/scenarios { checkpoint, kill, move_clock, set_peer, start, wait }
 import ./candidate { Answer }
-import ./main { Hearing, open_hearing, with_server }
-import ./offers { Court, open_court }
+import ./main { with_server }
 import ./testing/account_calls { Person, joined }
 import ./testing/interpreter_calls { answer, post_answer }
+import ./testing/mailbox { last_text, mail_since, places_since }
+import ./testing/scenes { Court, Hearing, open_court, open_hearing }
 import ./testing/staff_calls {
   cancel, listed, move_lines, move_to, offered, opened, outcome, post_booking, post_contact,
 }
 import ./testing/times { local_period, monday, move_clock_to, on_monday_at, tuesday }
 
 with scenarios
-
-// Waits until no mail is queued, and returns each that has gone, as in "ann: Subject", sorted.
-pub fn mail_since(since: Checkpoint) -> List<Text> {
-  expect becomes_true(15m, () => test_db.rows("select id from st_jobs").is_empty())
-  var lines = List<Text>()
-  for name in ["admin", "ann", "bo", "cy", "di", "sam"] {
-    for call in since.outgoing_calls("MAIL {name}@example.com") {
-      lines.push("{name}: {call.header("subject")}")
-    }
-  }
-
-  expect lines.size == since.outgoing_calls("MAIL").size
-  lines.sorted()
-}
-
-fn last_text(since: Checkpoint, name: Str) -> Text {
-  last_as_reply(since.outgoing_calls("MAIL {name}@example.com")).body.lines().join("\n")
-}
-
-// Returns the place that each mail gave.
-pub fn places_since(since: Checkpoint) -> List<Text> {
-  since.outgoing_calls("MAIL").flat_map(call => {
-    last_as_reply([call]).body.lines().filter_map(line => copy try line.strip_prefix("Place: "))
-  })
-}
 
 // Brings the relay back, and returns what's then sent.
 fn mail_after_outage() -> List<Text> {

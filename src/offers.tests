@@ -1,35 +1,16 @@
-import server/scenarios { TestClient, move_clock }
-import ./candidate { Tier }
-import ./database { broken_rule }
-import ./main { open_office, with_server }
-import ./roster { hired }
-import ./testing/account_calls { Person, joined }
+import server/scenarios { move_clock }
+import ./candidate
+import ./main { with_server }
+import ./testing/account_calls { joined }
 import ./testing/interpreter_calls { put_credential, put_daily_hours }
+import ./testing/rules { broken_rule }
+import ./testing/scenes { Court, open_court }
 import ./testing/staff_calls {
   log_lines, offered, opened, outcome, post_booking, post_contact, post_offers,
 }
 import ./testing/times { monday, on_monday_at }
 
 with scenarios
-
-// Ann and Cy are certified, Bo is registered, and all three work at any hour. It's 08:00 on Monday,
-// and request 1 is for 10:00 to 11:00.
-pub data Court { admin: TestClient, sam: TestClient, ann: Person, bo: Person, cy: Person }
-
-pub fn open_court() -> Court {
-  office = open_office()
-  [cy, bo, ann] = [("cy", Tier.certified), ("bo", :registered), ("ann", :certified)].map(
-    ((name, tier)) => hired(office, name, tier)
-  ) else panic("there are three")
-
-  for person in [ann, bo, cy] {
-    expect put_daily_hours(person, "00:00", "24:00").status() == 204
-  }
-
-  on_monday_at("08:00")
-  expect opened(office.scheduler, [monday()]) == 1
-  Court { admin: office.admin, sam: office.scheduler, ann, bo, cy }
-}
 
 test "an offer reaches the highest tier, and is logged as silence, which is no refusal" {
   with_server(() => {

@@ -6,10 +6,10 @@ import tasks
 import time
 import server/scenarios { Reply, TestClient, checkpoint, set_peer, wait }
 import ./contacts
-import ./main { open_office, with_server }
-import ./notices { mail_since, places_since }
-import ./roster { hired }
+import ./main { with_server }
 import ./testing/interpreter_calls { answer, post_answer, put_credential, put_margin }
+import ./testing/mailbox { mail_since, places_since }
+import ./testing/scenes { hired, open_office }
 import ./testing/staff_calls {
   log_lines, move_lines, offered, opened, place_in_review, place_of, places_in_review, post_booking,
   post_contact, post_offers, put_place,

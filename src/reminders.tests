@@ -3,10 +3,10 @@ import server/scenarios {
   start, wait,
 }
 import server/test_db
-import ./main { open_office, with_server }
-import ./roster { hired }
+import ./main { with_server }
 import ./testing/account_calls { Person, signed_in }
 import ./testing/interpreter_calls { put_credential }
+import ./testing/scenes { hired, open_office }
 import ./testing/times { move_clock_to }
 
 with scenarios

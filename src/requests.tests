@@ -1,7 +1,7 @@
 import server/scenarios
-import ./main { open_office, with_server }
-import ./roster { hired }
+import ./main { with_server }
 import ./testing/account_calls { joined }
+import ./testing/scenes { hired, open_office }
 import ./testing/staff_calls { listed_requests, opened, post_booking, post_contact, post_request }
 import ./testing/times { local_period, monday, on_monday_at, tuesday }
 

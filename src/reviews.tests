@@ -1,10 +1,10 @@
 import server/scenarios { move_clock, start }
 import ./candidate { Answer }
-import ./database { broken_rule }
-import ./main { Hearing, open_hearing, open_office, with_server }
-import ./roster { hired }
+import ./main { with_server }
 import ./testing/account_calls { joined, post_login }
 import ./testing/interpreter_calls { answer, put_credential, put_daily_hours }
+import ./testing/rules { broken_rule }
+import ./testing/scenes { Hearing, hired, open_hearing, open_office }
 import ./testing/staff_calls {
   booked, cancel, offered, opened, outcome, post_booking, post_contact,
 }

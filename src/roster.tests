@@ -1,20 +1,12 @@
 import server/scenarios { move_clock }
 import ./calendar { Period }
-import ./main { Office, open_office, with_server }
-import ./testing/account_calls { Person, joined }
+import ./main { with_server }
 import ./testing/interpreter_calls { put_credential, put_daily_hours, put_margin }
+import ./testing/scenes { hired, open_office }
 import ./testing/staff_calls { available, opened, outcome, post_contact }
 import ./testing/times { local_period, tuesday }
 
 with scenarios
-
-// An interpreter of Spanish, who works from 09:00 to 17:00 every day.
-pub fn hired(office: Office, name: Str, tier: Tier, expires_on: Str = "2030-01-01") -> Person {
-  person = joined(office.admin, name, :interpreter)
-  expect put_credential(person, tier, expires_on).status() == 204
-  expect put_daily_hours(person, "09:00", "17:00").status() == 204
-  person
-}
 
 test "each available interpreter is listed once, at their tier on the last day" {
   with_server(() => {

@@ -2,11 +2,13 @@
 import sql
 import server/db { Schema }
 import server/scenarios { TestClient, checkpoint, start }
-import ./database { Migrations, broken_rule }
-import ./main { open_office, with_server_on }
-import ./notices { mail_since }
+import ./database { Migrations }
+import ./main { with_server_on }
 import ./testing/account_calls { joined }
 import ./testing/interpreter_calls { answer, put_margin }
+import ./testing/mailbox { mail_since }
+import ./testing/rules { broken_rule }
+import ./testing/scenes { open_office }
 import ./testing/staff_calls {
   cancel, listed, listed_requests, move_lines, move_to, opened, outcome, place_in_review, place_of,
   places_in_review,

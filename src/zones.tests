@@ -2,29 +2,12 @@
 import server/scenarios { TestClient, start }
 import ./calendar { Period }
 import ./candidate { Tier }
-import ./main { open_office, with_server }
-import ./roster { hired }
-import ./testing/account_calls { Person }
-import ./testing/interpreter_calls { put_credential, put_daily_hours }
+import ./testing/interpreter_calls { put_credential }
+import ./testing/scenes { with_time_zone }
 import ./testing/staff_calls { listed, opened, outcome, post_booking }
 import ./testing/times { local_period, period }
 
 with scenarios
-
-// Ann is certified through 2030-03-01, and Bo is screened for longer. Both work at any hour.
-fn with_staff(zone: Str, scene: fn(TestClient, Person, Person)) {
-  with_server(() => {
-    office = open_office()
-    ann = hired(office, "ann", :certified, "2030-03-01")
-    bo = hired(office, "bo", :screened, "2040-01-01")
-    for person in [ann, bo] {
-      expect put_daily_hours(person, "00:00", "24:00").status() == 204
-    }
-
-    start(["TIME_ZONE={zone}"])
-    scene(office.scheduler, ann, bo)
-  })
-}
 
 // It's on March 1 in Chicago, and on March 2 in New York.
 fn opened_late(sam: TestClient) -> Int {
@@ -32,7 +15,7 @@ fn opened_late(sam: TestClient) -> Int {
 }
 
 test "someone who's available by the corrected clock is booked, for the day that it shows" {
-  with_staff("America/New_York", (sam, ann, bo) => {
+  with_time_zone("America/New_York", (sam, ann, bo) => {
     expect ann.client.put("/me/blocked_dates/2030-03-02", "").status() == 204
     id = opened_late(sam)
     start(["TIME_ZONE=America/Chicago"])
@@ -46,7 +29,7 @@ test "someone who's available by the corrected clock is booked, for the day that
 }
 
 test "a review's last day is the one by which a credential was found to have expired" {
-  with_staff("America/Chicago", (sam, _, bo) => {
+  with_time_zone("America/Chicago", (sam, _, bo) => {
     id = opened_late(sam)
     start(["TIME_ZONE=America/New_York"])
     expect post_booking(sam, id, bo).status() == 201
@@ -60,7 +43,7 @@ test "a review's last day is the one by which a credential was found to have exp
 }
 
 // None of their clocks changes in the first days of March.
-table Office | zone: Str            | offset: Int {
+table City   | zone: Str            | offset: Int {
   pago_pago  | "Pacific/Pago_Pago"  | -11
   chicago    | "America/Chicago"    | -6
   new_york   | "America/New_York"   | -5
@@ -74,23 +57,23 @@ type Day = Int where 1 <= it <= 4
 
 data Work { start: Hour, length: Hours }
 
-fn Work.days(self, office: Office) -> List<Int> {
-  List.filled_by(@length, hour => 2 + (@start + hour + office.offset).floor_div(24))
+fn Work.days(self, city: City) -> List<Int> {
+  List.filled_by(@length, hour => 2 + (@start + hour + city.offset).floor_div(24))
 }
 
-fn Work.last_day(self, office: Office) -> Int { @days(office).max() else panic("it has an hour") }
+fn Work.last_day(self, city: City) -> Int { @days(city).max() else panic("it has an hour") }
 
 fn march(day: Int) -> Text { "2030-03-0{day}" }
 
 test "a booking keeps the days that it was judged by, whichever clocks come before and after" (
   work: Work,
-  opened_in: Office,
-  booked_in: Office,
-  read_in: Office,
+  opened_in: City,
+  booked_in: City,
+  read_in: City,
   expiry: Day,
 ) {
   set_time_limit(5m)
-  with_staff(opened_in.zone, (sam, ann, bo) => {
+  with_time_zone(opened_in.zone, (sam, ann, bo) => {
     expect put_credential(ann, :certified, march(expiry)).status() == 204
     starts_at = period("2030-03-02T00:00:00Z", "2030-03-03T00:00:00Z").starts_at + 1h * work.start
     id = opened(sam, [Period { starts_at, ends_at: starts_at + 1h * work.length }])

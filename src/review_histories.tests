@@ -3,11 +3,11 @@
 import json { Json }
 import server/scenarios { TestClient, move_clock }
 import ./candidate { Answer }
-import ./database { broken_rule }
 import ./main { with_server }
-import ./offers { Court, open_court }
 import ./testing/account_calls { Person }
 import ./testing/interpreter_calls { answer }
+import ./testing/rules { broken_rule }
+import ./testing/scenes { Court, open_court }
 import ./testing/staff_calls { cancel, move_to, offered, opened, post_booking, post_contact }
 
 with scenarios
