@@ -1,5 +1,4 @@
 import server/access_test { Customer }
-import server/db { Schema }
 import server/scenarios
 import server/test_db
 import server/two_worlds
@@ -10,7 +9,9 @@ import ./main { with_server, with_server_on }
 import ./testing/account_calls { joined, signed_in }
 import ./testing/interpreter_calls { post_answer, put_credential, put_daily_hours, put_margin }
 import ./testing/scenes { Office, hired, open_office }
-import ./testing/staff_calls { move_to, offered, opened, post_booking, post_contact, post_request }
+import ./testing/staff_calls {
+  move_to, offered, opened, post_booking, post_cancel_request, post_contact, post_request,
+}
 import ./testing/times { local_period }
 
 with scenarios
@@ -143,7 +144,7 @@ test "nothing that an interpreter is sent shows another's answer or booking, or 
         expect post_contact(sam, unasked, bo.id, :refused).status() == 201
         post_booking(sam, closed, ann)
       },
-      () => sam.post("/requests/{closed}/cancel", ""),
+      () => post_cancel_request(sam, closed),
     )
 
     statuses = [open, closed, unasked].map(id => post_answer(bo, id, :accepted).status())

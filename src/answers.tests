@@ -4,7 +4,8 @@ import ./testing/interpreter_calls { answer, own_offers, post_answer, put_creden
 import ./testing/rules { broken_rule }
 import ./testing/scenes { Court, open_court }
 import ./testing/staff_calls {
-  cancel, listed, listed_requests, log_lines, offered, opened, outcome, post_booking, post_contact,
+  booked, cancel_booking, cancel_request, listed_bookings, listed_requests, log_lines, offered,
+  opened, outcome, post_booking, post_contact,
 }
 import ./testing/times { monday, on_monday_at, tuesday }
 
@@ -19,7 +20,7 @@ test "someone with neither an offer nor the live booking can't tell that a reque
 
     (taken, given_up) = (opened(sam), opened(sam))
     _ = post_booking(sam, taken, cy)
-    cancel(sam, post_booking(sam, given_up, ann).int_at("id"))
+    cancel_booking(sam, booked(sam, given_up, ann))
     missing = post_answer(bo, 999, :accepted)
     for (person, id) in [(bo, 1), (ann, taken), (ann, given_up)] {
       reply = post_answer(person, id, :accepted)
@@ -45,7 +46,7 @@ test "refusals in the portal let a lower tier be offered and booked, and the aud
     expect sam.get("/requests/1").text_at("status") == "open"
     expect listed_requests(sam, "accepted=true") == [1]
 
-    review = sam.get("/bookings/{post_booking(sam, 1, bo).int_at("id")}")
+    review = sam.get("/bookings/{booked(sam, 1, bo)}")
     expect listed_requests(sam, "accepted=true") == []
     expect review.text_at("passed_over.0.refusal.note") == "at the dentist"
     for at, name in ["ann", "cy"] {
@@ -71,7 +72,7 @@ test "a call overrides an answer in the portal, but staff can't pass it off as o
     expect post_contact(sam, 1, ann.id, :refused).status() == 201
     expect own_offers(ann) == "1 refused" and not ann.client.get("/me/offers").contains("by phone")
 
-    review = sam.get("/bookings/{post_booking(sam, 1, bo).int_at("id")}")
+    review = sam.get("/bookings/{booked(sam, 1, bo)}")
     expect review.text_at("passed_over.0.refusal.method") == "call"
     expect review.text_at("passed_over.0.refusal.logged_by") == "sam@example.com"
   })
@@ -85,12 +86,12 @@ test "accepting holds no time, and a request leaves the others' offers while it'
       answer(ann, id, :accepted)
     }
 
-    booking_id = post_booking(sam, 1, ann).int_at("id")
+    booking_id = booked(sam, 1, ann)
     expect outcome(sam, 2, ann) == "already_booked"
     expect own_offers(cy) == "2 no_answer" and own_offers(ann) == "2 accepted"
     log = log_lines(sam, 1)
     expect post_answer(cy, 1, :accepted).text_at("code") == "not_open" and log_lines(sam, 1) == log
-    cancel(sam, booking_id)
+    cancel_booking(sam, booking_id)
     expect own_offers(cy) == "1 no_answer, 2 no_answer"
   })
 }
@@ -98,17 +99,17 @@ test "accepting holds no time, and a request leaves the others' offers while it'
 test "a request that's booked, canceled or over gives one and the same refusal" {
   with_server(() => {
     Court { sam, ann, cy, .. } = open_court()
-    (booked, canceled) = (opened(sam), opened(sam))
-    for id in [1, booked, canceled] { _ = offered(sam, id) }
-    _ = post_booking(sam, booked, ann)
-    _ = sam.post("/requests/{canceled}/cancel", "")
+    (filled, canceled) = (opened(sam), opened(sam))
+    for id in [1, filled, canceled] { _ = offered(sam, id) }
+    _ = post_booking(sam, filled, ann)
+    cancel_request(sam, canceled)
     on_monday_at("10:59")
     answer(cy, 1, :accepted)
     expect own_offers(cy) == "1 accepted"
     on_monday_at("11:00")
     expect own_offers(cy) == ""
 
-    replies = [1, booked, canceled].map(id => post_answer(cy, id, :refused))
+    replies = [1, filled, canceled].map(id => post_answer(cy, id, :refused))
     expect replies.all(reply => reply.status() == 409 and reply.body == replies[0].body)
     expect replies[0].text_at("code") == "not_open"
   })
@@ -117,12 +118,12 @@ test "a request that's booked, canceled or over gives one and the same refusal" 
 test "whoever is booked may withdraw, and take that back, until the request is over" {
   with_server(() => {
     Court { sam, ann, .. } = open_court()
-    booking_id = post_booking(sam, 1, ann).int_at("id")
+    booking_id = booked(sam, 1, ann)
     answer(ann, 1, :refused)
-    expect listed(sam, "at_risk=true") == [booking_id]
+    expect listed_bookings(sam, "at_risk=true") == [booking_id]
     on_monday_at("10:59")
     answer(ann, 1, :accepted)
-    expect listed(sam, "at_risk=true") == [] and own_offers(ann) == ""
+    expect listed_bookings(sam, "at_risk=true") == [] and own_offers(ann) == ""
     on_monday_at("11:01")
     expect post_answer(ann, 1, :refused).text_at("code") == "not_open"
   })

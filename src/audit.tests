@@ -1,10 +1,13 @@
 import server/scenarios { TestClient, move_clock }
 import ./candidate { Answer }
 import ./main { with_server }
-import ./testing/account_calls { joined }
+import ./testing/account_calls { disable, joined }
 import ./testing/interpreter_calls { put_credential, put_daily_hours, put_margin }
 import ./testing/scenes { hired, open_office }
-import ./testing/staff_calls { booked, cancel, listed, opened, outcome, post_booking, post_contact }
+import ./testing/staff_calls {
+  booked, cancel_booking, cancel_request, listed_bookings, opened, opened_and_booked, outcome,
+  post_booking, post_contact,
+}
 import ./testing/times { local_period, monday, move_clock_to, on_monday_at, tuesday }
 
 with scenarios
@@ -16,8 +19,8 @@ test "an auditor lists the lower-tier bookings, even canceled ones, and an inter
     (ann, bo) = (hired(office, "ann", :certified), hired(office, "bo", :screened))
     (first, second) = (opened(sam), opened(sam))
     _ = post_booking(sam, first, ann)
-    booking_id = post_booking(sam, second, bo).int_at("id")
-    _ = sam.post("/bookings/{booking_id}/cancel", "")
+    booking_id = booked(sam, second, bo)
+    cancel_booking(sam, booking_id)
 
     expect al.get("/bookings").int_at("items.size") == 2
     expect al.get("/bookings?request_id={first}").text_at("items.0.interpreter_name") == "ann"
@@ -35,19 +38,19 @@ test "an auditor sees which booking kept someone busy, and finds it once that's 
     sam = office.scheduler
     (ann, bo) = (hired(office, "ann", :certified), hired(office, "bo", :registered))
     dummy_request = opened(sam, [monday()])
-    dummy = post_booking(sam, dummy_request, ann).int_at("id")
-    real = booked(sam, bo, [monday()])
+    dummy = booked(sam, dummy_request, ann)
+    real = opened_and_booked(sam, bo, [monday()])
 
     review = sam.get("/bookings/{real}")
     expect review.text_at("passed_over.0.reason") == "already_booked"
     expect review.int_at("passed_over.0.busy_with") == dummy
-    expect listed(sam, "busy_canceled=true") == []
+    expect listed_bookings(sam, "busy_canceled=true") == []
 
-    expect sam.post("/requests/{dummy_request}/cancel", "").status() == 204
+    cancel_request(sam, dummy_request)
     expect sam.get("/bookings/{real}").body == review.body
-    expect listed(sam, "busy_canceled=true") == [real]
-    cancel(sam, real)
-    expect listed(sam, "busy_canceled=true") == [real]
+    expect listed_bookings(sam, "busy_canceled=true") == [real]
+    cancel_booking(sam, real)
+    expect listed_bookings(sam, "busy_canceled=true") == [real]
   })
 }
 
@@ -57,16 +60,16 @@ test "of several bookings that are in the way, margin included, the one with the
     sam = office.scheduler
     (ann, bo) = (hired(office, "ann", :certified), hired(office, "bo", :registered))
     _ = put_margin(ann, 30)
-    clear = booked(sam, ann, [monday("12:00", "13:00")])
-    in_margin = booked(sam, ann, [monday("11:15", "11:30")])
-    overlapping = booked(sam, ann, [monday("09:00", "10:15")])
-    real = booked(sam, bo, [monday()])
+    clear = opened_and_booked(sam, ann, [monday("12:00", "13:00")])
+    in_margin = opened_and_booked(sam, ann, [monday("11:15", "11:30")])
+    overlapping = opened_and_booked(sam, ann, [monday("09:00", "10:15")])
+    real = opened_and_booked(sam, bo, [monday()])
     expect sam.get("/bookings/{real}").int_at("passed_over.0.busy_with") == in_margin
 
-    for id in [clear, overlapping] { cancel(sam, id) }
-    expect listed(sam, "busy_canceled=true") == []
-    cancel(sam, in_margin)
-    expect listed(sam, "busy_canceled=true") == [real]
+    for id in [clear, overlapping] { cancel_booking(sam, id) }
+    expect listed_bookings(sam, "busy_canceled=true") == []
+    cancel_booking(sam, in_margin)
+    expect listed_bookings(sam, "busy_canceled=true") == [real]
   })
 }
 
@@ -76,20 +79,21 @@ test "the list of canceled obstacles has each booking once, pages, and combines 
     sam = office.scheduler
     certified = [hired(office, "ann", :certified), hired(office, "cy", :certified)]
     bo = hired(office, "bo", :registered)
-    dummies = certified.map(person => booked(sam, person, [monday(), tuesday()]))
-    (first, second) = (booked(sam, bo, [monday()]), booked(sam, bo, [tuesday()]))
-    for id in dummies { cancel(sam, id) }
+    dummies = certified.map(person => opened_and_booked(sam, person, [monday(), tuesday()]))
+    (first, second) =
+      (opened_and_booked(sam, bo, [monday()]), opened_and_booked(sam, bo, [tuesday()]))
+    for id in dummies { cancel_booking(sam, id) }
 
-    expect listed(sam, "busy_canceled=true&lower_tier=true") == [second, first]
-    expect listed(sam, "busy_canceled=true&limit=1") == [second]
+    expect listed_bookings(sam, "busy_canceled=true&lower_tier=true") == [second, first]
+    expect listed_bookings(sam, "busy_canceled=true&limit=1") == [second]
     next = sam.get("/bookings?busy_canceled=true&limit=1").text_at("next")
-    expect listed(sam, "busy_canceled=true&limit=1&after={next}") == [first]
+    expect listed_bookings(sam, "busy_canceled=true&limit=1&after={next}") == [first]
     request_id = sam.get("/bookings/{first}").int_at("request_id")
-    expect listed(sam, "busy_canceled=true&request_id={request_id}") == [first]
+    expect listed_bookings(sam, "busy_canceled=true&request_id={request_id}") == [first]
 
     _ = bo.client.put("/me/blocked_dates/2027-03-02", "")
-    expect listed(sam, "busy_canceled=true&at_risk=true") == [second]
-    expect listed(sam, "busy_canceled=false").size == 4
+    expect listed_bookings(sam, "busy_canceled=true&at_risk=true") == [second]
+    expect listed_bookings(sam, "busy_canceled=false").size == 4
   })
 }
 
@@ -110,7 +114,7 @@ test "a booking is at risk if its interpreter loses the credential, blocks the d
     _ = ann.client.put("/me/blocked_dates/2027-03-02", "")
     expect count_at_risk(sam) == 1
     _ = ann.client.delete("/me/blocked_dates/2027-03-02")
-    _ = office.admin.put("/accounts/{ann.id}/active", `{"is_active":false}`)
+    disable(office.admin, ann.id)
     expect count_at_risk(sam) == 1
     move_clock(48h)
     expect count_at_risk(sam) == 0
@@ -123,7 +127,7 @@ test "only the credential that was booked keeps a booking safe, and only through
     _ = office.admin.put("/languages/vi", `{"name":"Vietnamese"}`)
     (sam, ann) = (office.scheduler, hired(office, "ann", :registered))
     trial = opened(sam, [tuesday(), local_period("2027-03-04T10:00", "2027-03-04T12:00")])
-    booking_id = post_booking(sam, trial, ann).int_at("id")
+    booking_id = booked(sam, trial, ann)
 
     // None of these can stand in for it.
     _ = put_credential(ann, :registered, "2030-01-01", "vi")
@@ -139,7 +143,7 @@ test "only the credential that was booked keeps a booking safe, and only through
 
     move_clock_to("2027-03-04T11:59:00-06:00")
     expect count_at_risk(sam) == 1
-    _ = sam.post("/bookings/{booking_id}/cancel", "")
+    cancel_booking(sam, booking_id)
     expect count_at_risk(sam) == 0
   })
 }
@@ -150,7 +154,7 @@ test "only its own interpreter's block, on one of its own days, puts a booking a
     sam = office.scheduler
     (ann, bo) = (hired(office, "ann", :certified), hired(office, "bo", :certified))
     trial = opened(sam, [tuesday(), local_period("2027-03-04T10:00", "2027-03-04T12:00")])
-    booking_id = post_booking(sam, trial, ann).int_at("id")
+    booking_id = booked(sam, trial, ann)
     expect outcome(sam, opened(sam), bo) == "certified"
 
     _ = ann.client.put("/me/blocked_dates/2027-03-03", "")
@@ -184,7 +188,7 @@ test "a booking is at risk while its interpreter's hours don't cover the time th
   with_server(() => {
     office = open_office()
     (sam, ann) = (office.scheduler, hired(office, "ann", :certified))
-    _ = booked(sam, ann, [monday("09:00", "12:00"), tuesday("09:00", "12:00")])
+    _ = opened_and_booked(sam, ann, [monday("09:00", "12:00"), tuesday("09:00", "12:00")])
 
     on_monday_at("13:00")
     for (until, count) in [("12:00", 0), ("11:59", 1)] {
@@ -204,17 +208,17 @@ test "another interpreter's refusal or hours neither put a booking at risk nor s
     sam = office.scheduler
     (ann, bo) = (hired(office, "ann", :certified), hired(office, "bo", :certified))
     id = opened(sam)
-    (anns, bos) = (post_booking(sam, id, ann).int_at("id"), booked(sam, bo, [tuesday()]))
+    (anns, bos) = (booked(sam, id, ann), opened_and_booked(sam, bo, [tuesday()]))
     _ = post_contact(sam, id, bo.id, :refused)
     _ = put_daily_hours(bo, "13:00", "17:00")
-    expect listed(sam, "at_risk=true") == [bos]
+    expect listed_bookings(sam, "at_risk=true") == [bos]
 
     _ = post_contact(sam, id, ann.id, :refused)
     _ = post_contact(sam, id, bo.id, :accepted)
-    expect listed(sam, "at_risk=true") == [bos, anns]
-    expect listed(sam, "at_risk=true&request_id={id}") == [anns]
+    expect listed_bookings(sam, "at_risk=true") == [bos, anns]
+    expect listed_bookings(sam, "at_risk=true&request_id={id}") == [anns]
     next = sam.get("/bookings?at_risk=true&limit=1").text_at("next")
-    expect listed(sam, "at_risk=true&limit=1&after={next}") == [anns]
+    expect listed_bookings(sam, "at_risk=true&limit=1&after={next}") == [anns]
   })
 }
 

@@ -4,7 +4,9 @@ import ./main { with_server }
 import ./testing/account_calls { Person, joined, signed_in }
 import ./testing/interpreter_calls { put_daily_hours, put_margin }
 import ./testing/scenes { hired, open_office }
-import ./testing/staff_calls { opened, outcome, post_booking }
+import ./testing/staff_calls {
+  booked, cancel_booking, cancel_request, opened, outcome, post_booking,
+}
 import ./testing/times { monday, on_monday_at, tuesday }
 
 with scenarios
@@ -91,7 +93,7 @@ test "an interpreter sees only their own bookings, until those end or are cancel
     expect ann.client.get("/me/bookings").text_at("items.1.place") == "Courtroom 4"
     expect bo.client.get("/me/bookings").json_at("items") == "[]"
 
-    _ = sam.post("/requests/{early}/cancel", "")
+    cancel_request(sam, early)
     expect ann.client.get("/me/bookings").int_at("items.size") == 1
     move_clock(48h)
     expect ann.client.get("/me/bookings").json_at("items") == "[]"
@@ -123,11 +125,11 @@ test "a margin runs from the end of a booking that was canceled partway and made
     office = open_office()
     (sam, ann) = (office.scheduler, hired(office, "ann", :certified))
     hearing = opened(sam, [monday("09:00", "10:00")])
-    booking_id = post_booking(sam, hearing, ann).int_at("id")
+    booking_id = booked(sam, hearing, ann)
     expect outcome(sam, opened(sam, [monday("10:30", "11:00")]), ann) == "certified"
 
     on_monday_at("09:10")
-    _ = sam.post("/bookings/{booking_id}/cancel", "")
+    cancel_booking(sam, booking_id)
     expect outcome(sam, hearing, ann) == "certified"
     expect put_margin(ann, 31).status() == 409 and put_margin(ann, 30).status() == 204
   })

@@ -6,7 +6,7 @@ import ./testing/account_calls { Person, joined }
 import ./testing/interpreter_calls { put_credential, put_daily_hours, put_margin }
 import ./testing/scenes { hired, open_office }
 import ./testing/staff_calls {
-  available, opened, outcome, post_booking, post_contact, post_request,
+  available, booked, opened, outcome, post_booking, post_cancel_booking, post_contact, post_request,
 }
 import ./testing/times { local_period, monday, move_clock_to, on_monday_at, tuesday }
 
@@ -113,14 +113,14 @@ test "canceling a booking reopens its request, and canceling a request closes it
     office = open_office()
     (sam, ann) = (office.scheduler, hired(office, "ann", :certified))
     (first, second) = (opened(sam), opened(sam))
-    booking_id = post_booking(sam, first, ann).int_at("id")
-    expect ann.client.post("/bookings/{booking_id}/cancel", "").status() == 403
-    expect sam.post("/bookings/{booking_id}/cancel", "").status() == 204
-    expect sam.post("/bookings/{booking_id}/cancel", "").status() == 404
+    booking_id = booked(sam, first, ann)
+    expect post_cancel_booking(ann.client, booking_id).status() == 403
+    staff_calls.cancel_booking(sam, booking_id)
+    expect post_cancel_booking(sam, booking_id).status() == 404
     expect sam.get("/requests/{first}").text_at("status") == "open"
 
     expect outcome(sam, second, ann) == "certified"
-    expect sam.post("/requests/{second}/cancel", "").status() == 204
+    staff_calls.cancel_request(sam, second)
     expect sam.get("/requests/{second}").text_at("status") == "canceled"
     expect outcome(sam, second, ann) == "not_open"
     expect outcome(sam, first, ann) == "certified"
@@ -138,7 +138,7 @@ test "work that was done keeps its margin when its request is canceled" {
 
     // A call takes a moment, and this one has to be over by 12:00.
     move_clock_to("2027-03-01T11:59:59-06:00")
-    expect sam.post("/requests/{hearing}/cancel", "").status() == 204
+    staff_calls.cancel_request(sam, hearing)
     expect ann.client.get("/me/bookings").json_at("items") == "[]"
 
     too_soon = opened(sam, [monday("12:29", "14:00")])
@@ -158,16 +158,16 @@ test "a canceled booking holds no time if it hadn't begun, and none against its 
     (sam, ann) = (office.scheduler, hired(office, "ann", :certified))
     _ = put_margin(ann, 30)
     on_monday_at("08:00")
-    first = post_booking(sam, opened(sam, [monday("09:00", "17:00")]), ann).int_at("id")
+    first = booked(sam, opened(sam, [monday("09:00", "17:00")]), ann)
 
     on_monday_at("08:55")
-    expect sam.post("/bookings/{first}/cancel", "").status() == 204
+    staff_calls.cancel_booking(sam, first)
     id = opened(sam, [monday("09:00", "10:00")])
     second = post_booking(sam, id, ann)
     expect second.status() == 201
 
     on_monday_at("09:30")
-    expect sam.post("/bookings/{second.int_at("id")}/cancel", "").status() == 204
+    staff_calls.cancel_booking(sam, second.int_at("id"))
     expect outcome(sam, id, ann) == "certified"
   })
 }
@@ -193,12 +193,12 @@ test "a request that has begun can be booked, and its refusals outlast a cancele
     sam = office.scheduler
     (ann, bo, id) = (hired(office, "ann", :certified), hired(office, "bo", :screened), opened(sam))
     _ = post_contact(sam, id, ann.id, :refused)
-    _ = sam.post("/bookings/{post_booking(sam, id, bo).int_at("id")}/cancel", "")
+    staff_calls.cancel_booking(sam, booked(sam, id, bo))
 
     move_clock_to("2027-03-02T11:59:00-06:00")
     expect outcome(sam, id, ann) == "has_refused"
     expect outcome(sam, id, bo) == "screened"
-    _ = sam.post("/requests/{id}/cancel", "")
+    staff_calls.cancel_request(sam, id)
     expect post_contact(sam, id, ann.id, :accepted).status() == 201
   })
 }
@@ -229,13 +229,13 @@ test "partway through a trial, a lower tier doesn't go ahead of someone who's fr
     cy = hired(office, "cy", :screened)
     wednesday = local_period("2027-03-03T10:00", "2027-03-03T12:00")
     trial = opened(sam, [tuesday(), wednesday])
-    booking_id = post_booking(sam, trial, ann).int_at("id")
+    booking_id = booked(sam, trial, ann)
     expect outcome(sam, opened(sam), bo) == "certified"
 
     // Ann falls ill after the first day, which Bo spent elsewhere.
     move_clock_to("2027-03-02T18:00:00-06:00")
     _ = post_contact(sam, trial, ann.id, :refused)
-    _ = sam.post("/bookings/{booking_id}/cancel", "")
+    staff_calls.cancel_booking(sam, booking_id)
     expect outcome(sam, trial, cy) == "higher_tier_free_for_rest"
     expect outcome(sam, opened(sam, [wednesday]), bo) == "certified"
   })
@@ -303,7 +303,7 @@ test "a higher tier has to be asked just when they could take all the time that'
         for (id, person) in [(unasked, bo), (refused, cy)] {
           reply = post_booking(sam, id, person)
           expect reply.status() == if is_free and id == unasked { 409 } else { 201 }
-          if reply.status() == 201 { _ = sam.post("/bookings/{reply.int_at("id")}/cancel", "") }
+          if reply.status() == 201 { staff_calls.cancel_booking(sam, reply.int_at("id")) }
         }
       }
     }

@@ -8,7 +8,9 @@ import ./testing/account_calls { Person }
 import ./testing/interpreter_calls { put_credential, put_margin }
 import ./testing/rules { broken_rule }
 import ./testing/scenes { hired, open_office }
-import ./testing/staff_calls { booked, cancel, opened, post_booking, post_contact }
+import ./testing/staff_calls {
+  booked, cancel_booking, cancel_request, opened, opened_and_booked, post_booking, post_contact,
+}
 import ./testing/times { date, local_period, monday, move_clock_to, on_monday_at, tuesday }
 
 with scenarios
@@ -123,7 +125,7 @@ test "nobody is added to a booking's reasons later, and nobody in it is renamed"
     sam = office.scheduler
     (ann, bo, id) = (hired(office, "ann", :certified), hired(office, "bo", :screened), opened(sam))
     _ = post_contact(sam, id, ann.id, :refused)
-    booking_id = post_booking(sam, id, bo).int_at("id")
+    booking_id = booked(sam, id, bo)
 
     cy = hired(office, "cy", :certified)
     added = broken_rule("""
@@ -185,9 +187,9 @@ test "the database itself keeps the margin from work that was done, and from no 
     (sam, ann) = (office.scheduler, hired(office, "ann", :certified))
     _ = put_margin(ann, 30)
     hearing = opened(sam, [monday("10:00", "13:00"), monday("15:00", "16:00")])
-    booking_id = post_booking(sam, hearing, ann).int_at("id")
+    booking_id = booked(sam, hearing, ann)
     move_clock_to("2027-03-01T11:59:59-06:00")
-    _ = sam.post("/bookings/{booking_id}/cancel", "")
+    cancel_booking(sam, booking_id)
 
     rule = "booking_leaves_margin_from_work"
     expect rule_against_booking(opened(sam, [monday("12:29", "14:00")]), ann) == rule
@@ -217,7 +219,7 @@ test "a booking needs a live request, and a credential in its language that last
     _ = put_credential(ann, :certified, "2027-03-02", "vi")
     trial = opened(sam, [tuesday(), local_period("2027-03-03T10:00", "2027-03-03T12:00")])
     (canceled, id) = (opened(sam), opened(sam))
-    _ = sam.post("/requests/{canceled}/cancel", "")
+    cancel_request(sam, canceled)
 
     expect rule_against_booking(canceled, ann, :screened, "2027-03-02")
       == "booking_is_for_live_request"
@@ -297,15 +299,15 @@ test "someone who was busy has to be cited with a booking of their own that was 
     id = opened(sam, [monday("10:00", "11:00"), monday("14:00", "15:00")])
 
     // Hers for the same request is canceled after it has begun, and another before.
-    unbegun = booked(sam, ann, [monday("14:00", "15:00")])
-    cancel(sam, unbegun)
-    same_request = post_booking(sam, id, ann).int_at("id")
+    unbegun = opened_and_booked(sam, ann, [monday("14:00", "15:00")])
+    cancel_booking(sam, unbegun)
+    same_request = booked(sam, id, ann)
     on_monday_at("10:10")
-    cancel(sam, same_request)
+    cancel_booking(sam, same_request)
 
-    clear = booked(sam, ann, [monday("09:00", "09:30"), monday("11:30", "13:30")])
-    in_margin = booked(sam, ann, [monday("15:29", "16:00")])
-    anothers = booked(sam, cy, [monday("14:00", "16:00")])
+    clear = opened_and_booked(sam, ann, [monday("09:00", "09:30"), monday("11:30", "13:30")])
+    in_margin = opened_and_booked(sam, ann, [monday("15:29", "16:00")])
+    anothers = opened_and_booked(sam, cy, [monday("14:00", "16:00")])
     for wrong in [unbegun, same_request, clear, anothers] {
       expect rule_against_citing(id, bo, ann, wrong) == "booking_cites_real_bookings"
     }
@@ -368,7 +370,7 @@ test "a place changes only with a true record of the move, which is then final" 
     expect broken_rule("delete from move where to_place = 'Ward 2'") == "move_is_kept"
 
     // Two rules refuse any change to a canceled request, and this is the first.
-    _ = sam.post("/requests/1/cancel", "")
+    cancel_request(sam, 1)
     expect rule_against_move("Courtroom 4", "Ward 2") == "request_is_canceled_now"
   })
 }
@@ -378,8 +380,8 @@ test "a move has to cite its request's latest booking, even a canceled one" {
     office = open_office()
     (sam, ann) = (office.scheduler, hired(office, "ann", :certified))
     expect opened(sam) == 1
-    for _ in 0..2 { cancel(sam, post_booking(sam, 1, ann).int_at("id")) }
-    anothers = booked(sam, ann, [tuesday()])
+    for _ in 0..2 { cancel_booking(sam, booked(sam, 1, ann)) }
+    anothers = opened_and_booked(sam, ann, [tuesday()])
     for wrong in [none, some(1), some(anothers)] {
       expect rule_against_move("Courtroom 4", "Ward 2", last_booking_id: wrong)
         == "move_cites_last_booking"

@@ -8,7 +8,8 @@ import ./testing/account_calls { Person }
 import ./testing/interpreter_calls { put_daily_hours, put_margin }
 import ./testing/scenes { hired, open_office }
 import ./testing/staff_calls {
-  available, listed, opened, post_booking, post_contact, post_offers, put_place,
+  available, cancel_booking, listed_bookings, opened, post_booking, post_contact, post_offers,
+  put_place,
 }
 import ./testing/times { monday, on_monday_at }
 
@@ -218,7 +219,7 @@ fn play(turns: [Turn]) {
       expect if is_over { moved.text_at("code") == "ended" } else { moved.status() == 204 }
 
       if day.find_live(turn.cancel) is some(at) {
-        expect sam.post("/bookings/{day.bookings[at].id}/cancel", "").status() == 204
+        cancel_booking(sam, day.bookings[at].id)
         day.bookings[at].canceled_at = day.now
       }
 
@@ -227,11 +228,11 @@ fn play(turns: [Turn]) {
       if fits { day.margins[ann] = 30 * turn.margin }
 
       for request, id in ids { expect available(sam, id) == day.listing(request) }
-      expect listed(sam, "busy_canceled=true") == day.busy_canceled()
+      expect listed_bookings(sam, "busy_canceled=true") == day.busy_canceled()
 
       off = Span { from: 30 * turn.off, until: 30 * turn.off + 30 }
       put_hours_without(people[ann], off)
-      expect listed(sam, "at_risk=true") == day.at_risk(off)
+      expect listed_bookings(sam, "at_risk=true") == day.at_risk(off)
       expect put_daily_hours(people[ann], "09:00", "17:00").status() == 204
     }
 

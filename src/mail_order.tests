@@ -4,17 +4,18 @@ import server/test_db
 import ./main { with_server }
 import ./testing/relay { Mail, Manner, Relay, new_relay, with_relay }
 import ./testing/scenes { Court, open_court, with_request_and_relay }
-import ./testing/staff_calls { cancel, move_to, offered, opened, post_booking }
+import ./testing/staff_calls { booked, cancel_booking, move_to, offered, opened, post_booking }
+import ./testing/mailbox { wait_for_empty_queue }
 
 with scenarios, Relay = new_relay()
 
 const moved = "The place has changed for request 1"
-const booked = "You're booked for request 1"
+const confirmed = "You're booked for request 1"
 const canceled = "Your booking for request 1 is canceled"
 
 // Waits until no mail is queued, and returns the last that the relay accepted.
 fn last_mail() -> Mail {
-  expect becomes_true(20m, () => test_db.rows("select id from st_jobs").is_empty())
+  wait_for_empty_queue(20m)
   Relay.accepted().last() else panic("there was no mail")
 }
 
@@ -44,7 +45,7 @@ test "a slow mail about a booking isn't accepted after its cancellation or its m
   with_request_and_relay((sam, ann) => {
     hand_over(:accepts_after(3s), () => { _ = post_booking(sam, 1, ann) })
     if each(true, false) {
-      cancel(sam, 1)
+      cancel_booking(sam, 1)
       expect last_mail() == Mail { subject: canceled, place: "Courtroom 4" }
     } else {
       move_to(sam, 1, "Courtroom 7")
@@ -75,7 +76,7 @@ test "a mail that follows one with no answer goes within seconds, and once more 
     Relay.plan([manner])
     _ = post_booking(sam, 1, ann)
     expect becomes_true(5s, () => Relay.count_received() == 1)
-    cancel(sam, 1)
+    cancel_booking(sam, 1)
     if is_crash {
       kill()
       start([])
@@ -83,7 +84,7 @@ test "a mail that follows one with no answer goes within seconds, and once more 
 
     expect becomes_true(12s, () => not Relay.accepted().is_empty())
     _ = last_mail()
-    expect Relay.accepted().map(mail => copy mail.subject) == [canceled, booked, canceled]
+    expect Relay.accepted().map(mail => copy mail.subject) == [canceled, confirmed, canceled]
     expect Relay.count_message_ids() == 3
 
     move_clock(48h)
@@ -96,7 +97,7 @@ test "a mail that the relay holds delays none about another request, or to someo
     Court { sam, ann, cy, .. } = open_court()
     with_relay(() => {
       hand_over(:accepts_after(8s), () => { _ = post_booking(sam, 1, ann) })
-      cancel(sam, 1)
+      cancel_booking(sam, 1)
       _ = post_booking(sam, 1, cy)
       _ = post_booking(sam, opened(sam), ann)
       expect becomes_true(2s, () => Relay.accepted().size == 2)
@@ -140,13 +141,13 @@ test "whatever happens to each mail, the last is right about where and whether s
           place = "Ward {number}"
           move_to(sam, 1, place)
         } else {
-          cancel(sam, id)
+          cancel_booking(sam, id)
           booking_id = none
         }
       } else if step.is_gentle and number == 0 {
         expect offered(sam, 1) == [ann.id]
       } else {
-        booking_id = post_booking(sam, 1, ann).int_at("id")
+        booking_id = booked(sam, 1, ann)
       }
 
       wait(1s)
@@ -166,7 +167,7 @@ test "whatever happens to each mail, the last is right about where and whether s
     if booking_id is none {
       expect last.subject == canceled or last.subject == "You're offered request 1"
     } else {
-      expect (last.subject == booked or last.subject == moved) and last.place == place
+      expect (last.subject == confirmed or last.subject == moved) and last.place == place
     }
   })
 }

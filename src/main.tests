@@ -1,6 +1,6 @@
 // Scenes run the real server beside an empty database, on a simulated network and clock.
 import sql
-import server/db { Schema }
+import server/db
 import server/scenarios
 import server/test_db
 

@@ -10,10 +10,11 @@ import ./testing/interpreter_calls {
 import ./testing/mailbox { mail_since }
 import ./testing/scenes { hired, open_office }
 import ./testing/staff_calls {
-  available, cancel, listed, listed_requests, move_lines, move_to, opened, place_in_review,
-  place_of, post_booking, post_contact, post_offers,
+  available, cancel_booking, listed_bookings, listed_requests, move_lines, move_to, opened,
+  place_in_review, place_of, post_booking, post_contact, post_offers,
 }
 import ./testing/times { local_period }
+import ./testing/account_calls { disable }
 
 with scenarios
 
@@ -358,7 +359,7 @@ test "the server agrees with a plain model" (actions: Actions, later: LaterActio
             "{names[booking.who]}: Your booking for request {ids[request]} is canceled"
           )
           booking_id = sam.get("/requests/{ids[request]}").int_at("booking_id")
-          expect sam.post("/bookings/{booking_id}/cancel", "").status() == 204
+          cancel_booking(sam, booking_id)
         }
         :relocate(request, room) => {
           move_to(sam, ids[request], "Courtroom {room}")
@@ -372,9 +373,7 @@ test "the server agrees with a plain model" (actions: Actions, later: LaterActio
           }
         }
         :disable(who) => {
-          expect office.admin.put("/accounts/{people[who].id}/active", `{"is_active":false}`)
-              .status()
-            == 204
+          disable(office.admin, people[who].id)
           model.people[who].is_active = false
         }
         // The rest are an interpreter's own, and one who's disabled is signed out.
@@ -430,6 +429,6 @@ test "the server agrees with a plain model" (actions: Actions, later: LaterActio
 
     for id, room in booked_rooms { expect place_in_review(sam, id) == room }
     for id, lines in reviews { expect read_review(sam, id) == lines }
-    expect listed(sam, "at_risk=true") == model.at_risk()
+    expect listed_bookings(sam, "at_risk=true") == model.at_risk()
   })
 }

@@ -5,8 +5,8 @@ import ./testing/interpreter_calls { answer, own_offers }
 import ./testing/mailbox { mail_since }
 import ./testing/scenes { Court, hired, open_court, open_office }
 import ./testing/staff_calls {
-  cancel, log_lines, move_lines, move_to, offered, opened, outcome, place_in_review, place_of,
-  places_in_review, post_booking, post_contact, put_place,
+  booked, cancel_booking, cancel_request, log_lines, move_lines, move_to, offered, opened, outcome,
+  place_in_review, place_of, places_in_review, post_booking, post_contact, put_place,
 }
 import ./testing/times { monday, on_monday_at }
 
@@ -58,7 +58,7 @@ test "a move needs a scheduler, a place that could be opened, and a request that
     for client in [al, ann.client] { expect put_place(client, 1, "Courtroom 7").status() == 403 }
     move_to(admin, opened(sam), "é".repeat(500))
 
-    expect sam.post("/requests/1/cancel", "").status() == 204
+    cancel_request(sam, 1)
     for clock in ["08:30", "11:01"] {
       on_monday_at(clock)
       for place in ["Courtroom 7", "Courtroom 4"] {
@@ -97,11 +97,11 @@ test "a booking's review keeps the place that it was made for, however the reque
     review = sam.get("/bookings/1").body
     for place in ["Courtroom 5", "Courtroom 6"] { move_to(sam, 1, place) }
     expect sam.get("/bookings/1").body == review
-    cancel(sam, 1)
+    cancel_booking(sam, 1)
 
     // The next two are canceled before the request moves again.
     move_to(sam, 1, "Courtroom 7")
-    for person in [cy, ann] { cancel(sam, post_booking(sam, 1, person).int_at("id")) }
+    for person in [cy, ann] { cancel_booking(sam, booked(sam, 1, person)) }
     _ = post_booking(sam, opened(sam), cy)
     move_to(sam, 1, "Courtroom 8")
     _ = post_booking(sam, 1, cy)
@@ -119,13 +119,13 @@ test "a review gives the place that was refused, whatever is moved or logged lat
     _ = offered(sam, id)
     answer(ann, id, :refused)
     move_to(sam, id, "Courtroom 7")
-    first = post_booking(sam, id, bo).int_at("id")
+    first = booked(sam, id, bo)
     expect places_in_review(sam, first) == "Courtroom 7, refused Far County Jail"
 
     move_to(sam, id, "Courtroom 9")
     _ = post_contact(sam, id, ann.id, :refused)
-    cancel(sam, first)
-    second = post_booking(sam, id, bo).int_at("id")
+    cancel_booking(sam, first)
+    second = booked(sam, id, bo)
     expect places_in_review(sam, first) == "Courtroom 7, refused Far County Jail"
     expect places_in_review(sam, second) == "Courtroom 9, refused Courtroom 9"
   })
@@ -159,7 +159,7 @@ test "the list has pages, has only that request's moves, and outlasts its cancel
     move_to(sam, opened(sam), "Ward 3")
     move_to(admin, 1, "ward 2")
     move_to(sam, 1, "ward 2")
-    _ = sam.post("/requests/1/cancel", "")
+    cancel_request(sam, 1)
     expect move_lines(sam, 1, "limit=1") == ["Courtroom 4 > Ward 2 by sam@example.com"]
     next = sam.get("/requests/1/moves?limit=1").text_at("next")
     expect move_lines(sam, 1, "after={next}") == ["Ward 2 > ward 2 by admin@example.com"]

@@ -1,12 +1,13 @@
 import server/scenarios { checkpoint, kill, move_clock, set_peer, start, wait }
 import ./candidate { Answer }
 import ./main { with_server }
-import ./testing/account_calls { Person, joined }
+import ./testing/account_calls { disable, joined }
 import ./testing/interpreter_calls { answer, post_answer }
 import ./testing/mailbox { last_text, mail_since, places_since }
 import ./testing/scenes { Court, Hearing, open_court, open_hearing }
 import ./testing/staff_calls {
-  cancel, listed, move_lines, move_to, offered, opened, outcome, post_booking, post_contact,
+  booked, cancel_booking, cancel_request, listed_bookings, move_lines, move_to, offered, opened,
+  outcome, post_booking, post_cancel_booking, post_contact,
 }
 import ./testing/times { local_period, monday, move_clock_to, on_monday_at, tuesday }
 
@@ -19,21 +20,13 @@ fn mail_after_outage() -> List<Text> {
   mail_since(since)
 }
 
-fn book(court: Court, request_id: Int, person: Person) -> Int {
-  post_booking(court.sam, request_id, person).int_at("id")
-}
-
-fn disable(court: Court, account_id: Str) {
-  expect court.admin.put("/accounts/{account_id}/active", `{"is_active":false}`).status() == 204
-}
-
 test "each offer is one mail, and a call that fails mails nobody" {
   with_server(() => {
     Court { sam, bo, .. } = open_court()
     since = checkpoint()
     _ = offered(sam, 1)
     expect offered(sam, 1) == [] and outcome(sam, 1, bo) == "higher_tier_available"
-    expect sam.post("/bookings/1/cancel", "").status() == 404
+    expect post_cancel_booking(sam, 1).status() == 404
     expect mail_since(since) == ["ann: You're offered request 1", "cy: You're offered request 1"]
     expect not last_text(since, "ann").contains("cy")
 
@@ -67,8 +60,8 @@ test "a mail has the request's id, language, place and every period, by the offi
       since = checkpoint()
       match step {
         0 => _ = offered(court.sam, id)
-        1 => _ = book(court, id, court.ann)
-        else => cancel(court.sam, 1)
+        1 => _ = booked(court.sam, id, court.ann)
+        else => cancel_booking(court.sam, 1)
       }
 
       _ = mail_since(since)
@@ -95,11 +88,11 @@ test "a language that's renamed is mailed by its new name, which no other can ta
 test "canceling a booking that's over reopens its request, mails nobody, and can't be undone" {
   with_server(() => {
     (Hearing { sam, ann, .. }, since) = (open_hearing(), checkpoint())
-    booking_id = post_booking(sam, 1, ann).int_at("id")
+    booking_id = booked(sam, 1, ann)
     expect mail_since(since) == ["ann: You're booked for request 1"]
 
     move_clock_to("2027-03-02T12:01:00-06:00")
-    cancel(sam, booking_id)
+    cancel_booking(sam, booking_id)
     expect sam.get("/requests/1").text_at("status") == "open"
     again = post_booking(sam, 1, ann)
     expect again.status() == 409 and again.text_at("code") == "ended"
@@ -113,7 +106,7 @@ test "any place can be mailed, and stays out of the headers" {
     place: Text = each("Ward 2\r\nBcc: x@example.com\r\n.\r\n", "a\rb\u{1}\u{7f}", "é".repeat(500))
     body = json.object().put("language", "es").put("place", place).put("periods", [monday()])
     (id, since) = (court.sam.post("/requests", body.finish()).int_at("id"), checkpoint())
-    _ = book(court, id, court.ann)
+    _ = booked(court.sam, id, court.ann)
     expect mail_since(since) == ["ann: You're booked for request 2"]
   })
 }
@@ -125,18 +118,16 @@ test "after an outage and a restart, just the mail that's still true is sent" {
     id = opened(court.sam, [local_period("2027-03-08T10:00", "2027-03-08T11:00")])
     set_peer("smtp", :down)
     _ = offered(court.sam, id)
-    cancel(court.sam, book(court, id, court.ann))
-    _ = book(court, id, court.cy)
+    cancel_booking(court.sam, booked(court.sam, id, court.ann))
+    _ = booked(court.sam, id, court.cy)
     kill()
     start([])
     expect mail_after_outage()
       == ["ann: Your booking for request 2 is canceled", "cy: You're booked for request 2"]
 
     since = checkpoint()
-    disable(court, court.cy.id)
-    for _ in 0..2 {
-      expect court.sam.post("/requests/{id}/cancel", "").status() == 204
-    }
+    disable(court.admin, court.cy.id)
+    for _ in 0..2 { cancel_request(court.sam, id) }
 
     expect mail_since(since) == ["cy: Your booking for request 2 is canceled"]
   })
@@ -147,8 +138,8 @@ test "a waiting cancellation is dropped once they've been booked for that reques
     court = open_court()
     (other, ann) = (opened(court.sam), court.ann)
     set_peer("smtp", :down)
-    for id in [1, other, 1, other] { cancel(court.sam, book(court, id, ann)) }
-    _ = book(court, 1, ann)
+    for id in [1, other, 1, other] { cancel_booking(court.sam, booked(court.sam, id, ann)) }
+    _ = booked(court.sam, 1, ann)
     expect mail_after_outage()
       == ["ann: You're booked for request 1", "ann: Your booking for request 2 is canceled"]
   })
@@ -158,12 +149,12 @@ test "a disabled account gets only cancellations, and a canceled request's offer
   with_server(() => {
     court = open_court()
     (sam, ann) = (court.sam, court.ann)
-    (booked, canceled) = (opened(sam), opened(sam, [monday()]))
+    (filled, canceled) = (opened(sam), opened(sam, [monday()]))
     set_peer("smtp", :down)
     for id in [1, canceled] { _ = offered(sam, id) }
-    for id in [booked, canceled] { _ = book(court, id, ann) }
-    _ = sam.post("/requests/{canceled}/cancel", "")
-    disable(court, ann.id)
+    for id in [filled, canceled] { _ = booked(court.sam, id, ann) }
+    cancel_request(sam, canceled)
+    disable(court.admin, ann.id)
     expect mail_after_outage()
       == ["ann: Your booking for request 3 is canceled", "cy: You're offered request 1"]
   })
@@ -176,9 +167,9 @@ test "mail waits for as long as its request isn't over" {
     trial = opened(court.sam, [tuesday(), local_period("2027-03-10T10:00", "2027-03-10T11:00")])
     set_peer("smtp", :down)
     _ = offered(court.sam, 1)
-    cancel(court.sam, book(court, 1, court.ann))
-    _ = book(court, opened(court.sam, [monday()]), court.cy)
-    _ = book(court, trial, court.ann)
+    cancel_booking(court.sam, booked(court.sam, 1, court.ann))
+    _ = booked(court.sam, opened(court.sam, [monday()]), court.cy)
+    _ = booked(court.sam, trial, court.ann)
     for _ in 0..2 {
       move_clock(24h * 4)
       wait(1m)
@@ -194,7 +185,7 @@ test "a relay that hangs, defers or refuses holds up no call, and the mail goes 
     court = open_court()
     set_peer("smtp", each(scenarios.PeerResponse.stall, :status(451), :status(550)))
     began = Clock.now()
-    _ = book(court, 1, court.ann)
+    _ = booked(court.sam, 1, court.ann)
     expect Clock.now() - began < 1s
     wait(1m)
     expect mail_after_outage() == ["ann: You're booked for request 1"]
@@ -211,9 +202,9 @@ test "a mail that's already on its way to the relay is called back if it's no lo
     (court, step, at_first) = (open_court(), 200ms, checkpoint())
     for steps in 0..rounds {
       set_peer("sql", :slow(step))
-      booking_id = book(court, 1, court.ann)
+      booking_id = booked(court.sam, 1, court.ann)
       wait(step * steps)
-      cancel(court.sam, booking_id)
+      cancel_booking(court.sam, booking_id)
       wait(step)
       since = checkpoint()
       wait(step * 10)
@@ -231,12 +222,12 @@ test "whoever made a booking is mailed once when its interpreter changes their a
   with_server(() => {
     court = open_court()
     (sam, ann, at_first) = (court.sam, court.ann, checkpoint())
-    booking_id = book(court, 1, ann)
+    booking_id = booked(court.sam, 1, ann)
     expect mail_since(at_first) == ["ann: You're booked for request 1"]
 
     since = checkpoint()
     answer(ann, 1, :refused)
-    expect listed(sam, "at_risk=true") == [booking_id]
+    expect listed_bookings(sam, "at_risk=true") == [booking_id]
     expect mail_since(since) == ["sam: {withdrew} 1"]
     expect last_text(since, "sam").starts_with("ann, whom you booked")
     for name in ["ann", "sam"] {
@@ -247,7 +238,7 @@ test "whoever made a booking is mailed once when its interpreter changes their a
     answer(ann, 1, :refused)
     expect mail_since(since).size == 1
     answer(ann, 1, :accepted)
-    expect listed(sam, "at_risk=true") == [] and mail_since(since).size == 1
+    expect listed_bookings(sam, "at_risk=true") == [] and mail_since(since).size == 1
     answer(ann, 1, :refused)
     expect mail_since(since).size == 2
     answer(ann, 1, :accepted)
@@ -261,7 +252,7 @@ test "a refusal is no withdrawal if they aren't booked, or if staff have already
   with_server(() => {
     (court, before) = (open_court(), checkpoint())
     _ = offered(court.sam, 1)
-    _ = book(court, opened(court.sam), court.ann)
+    _ = booked(court.sam, opened(court.sam), court.ann)
     _ = mail_since(before)
 
     since = checkpoint()
@@ -290,7 +281,7 @@ test "a waiting withdrawal goes to whoever booked them, unless it's taken back o
     (court, sequel, before) = (open_court(), each(Sequel.all), checkpoint())
     (sam, ann, di) = (court.sam, court.ann, joined(court.admin, "di", :scheduler))
     _ = post_contact(sam, 1, ann.id, :accepted)
-    booking_id = post_booking(di.client, 1, ann).int_at("id")
+    booking_id = booked(di.client, 1, ann)
     _ = mail_since(before)
     set_peer("smtp", :down)
     answer(ann, 1, :refused)
@@ -306,10 +297,10 @@ test "a waiting withdrawal goes to whoever booked them, unless it's taken back o
         _ = post_contact(sam, 1, ann.id, given)
       }
       :booking_canceled => {
-        cancel(sam, booking_id)
-        _ = book(court, 1, court.cy)
+        cancel_booking(sam, booking_id)
+        _ = booked(court.sam, 1, court.cy)
       }
-      :booker_disabled => disable(court, di.id)
+      :booker_disabled => disable(court.admin, di.id)
     }
 
     goes =
@@ -325,7 +316,7 @@ test "just whoever is booked is mailed a move, and the same place again is no mo
   with_server(() => {
     (court, before) = (open_court(), checkpoint())
     _ = offered(court.sam, 1)
-    _ = book(court, 1, court.ann)
+    _ = booked(court.sam, 1, court.ann)
     _ = mail_since(before)
 
     since = checkpoint()
@@ -351,10 +342,10 @@ test "after an outage and a restart, a move goes to whoever is still booked, wit
     court = open_court()
     id = opened(court.sam, [local_period("2027-03-08T10:00", "2027-03-08T11:00")])
     set_peer("smtp", :down)
-    booking_id = book(court, id, court.ann)
+    booking_id = booked(court.sam, id, court.ann)
     move_to(court.sam, id, "Courtroom 7")
-    cancel(court.sam, booking_id)
-    _ = book(court, id, court.cy)
+    cancel_booking(court.sam, booking_id)
+    _ = booked(court.sam, id, court.cy)
     move_to(court.sam, id, "Courtroom 9")
     kill()
     start([])
@@ -385,7 +376,7 @@ test "a waiting move is dropped only if the request is over, that booking cancel
   with_server(() => {
     (court, sequel, before) = (open_court(), each(AfterMove.all), checkpoint())
     (sam, ann) = (court.sam, court.ann)
-    booking_id = book(court, 1, ann)
+    booking_id = booked(court.sam, 1, ann)
     _ = mail_since(before)
     set_peer("smtp", :down)
     move_to(sam, 1, "Courtroom 7")
@@ -396,13 +387,13 @@ test "a waiting move is dropped only if the request is over, that booking cancel
       :moves_back => move_to(sam, 1, "Courtroom 4")
       :begins => on_monday_at("10:30")
       :ends => on_monday_at("11:01")
-      :booking_canceled => cancel(sam, booking_id)
+      :booking_canceled => cancel_booking(sam, booking_id)
       :booked_again => {
-        cancel(sam, booking_id)
-        _ = book(court, 1, ann)
+        cancel_booking(sam, booking_id)
+        _ = booked(court.sam, 1, ann)
       }
-      :request_canceled => _ = sam.post("/requests/1/cancel", "")
-      :disabled => disable(court, ann.id)
+      :request_canceled => cancel_request(sam, 1)
+      :disabled => disable(court.admin, ann.id)
     }
 
     expect mail_after_outage().count(line => line == "ann: {moved} 1") == match sequel {
@@ -422,7 +413,7 @@ test "a mail that's already on its way to the relay is written again if its requ
     for steps in 0..rounds {
       (id, at_first) = (opened(court.sam), checkpoint())
       set_peer("sql", :slow(step))
-      booking_id = book(court, id, court.ann)
+      booking_id = booked(court.sam, id, court.ann)
       wait(step * steps)
       move_to(court.sam, id, "Courtroom 7")
       wait(step)
@@ -432,7 +423,7 @@ test "a mail that's already on its way to the relay is written again if its requ
       expect mail_since(at_first) == ["ann: {moved} {id}", "ann: You're booked for request {id}"]
       expect not places_since(since).has("Courtroom 4")
       sent_before += places_since(at_first).count(place => place == "Courtroom 4")
-      cancel(court.sam, booking_id)
+      cancel_booking(court.sam, booking_id)
       _ = mail_since(since)
     }
 

@@ -1,12 +1,12 @@
 import server/scenarios { move_clock }
 import ./candidate
 import ./main { with_server }
-import ./testing/account_calls { joined }
+import ./testing/account_calls { disable, joined }
 import ./testing/interpreter_calls { put_credential, put_daily_hours }
 import ./testing/rules { broken_rule }
 import ./testing/scenes { Court, open_court }
 import ./testing/staff_calls {
-  log_lines, offered, opened, outcome, post_booking, post_contact, post_offers,
+  cancel_request, log_lines, offered, opened, outcome, post_booking, post_contact, post_offers,
 }
 import ./testing/times { monday, on_monday_at }
 
@@ -71,7 +71,7 @@ test "a request that has begun isn't offered past someone who's free for the res
     on_monday_at("08:30")
     id = opened(sam, [monday("07:00", "12:00")])
     _ = put_daily_hours(ann, "08:00", "24:00")
-    _ = admin.put("/accounts/{cy.id}/active", `{"is_active":false}`)
+    disable(admin, cy.id)
     expect offered(sam, id) == []
     _ = post_contact(sam, id, ann.id, :refused)
     expect offered(sam, id) == [bo.id]
@@ -97,7 +97,7 @@ test "only a scheduler offers a request, and gets the refusal that booking it wo
 
     (booked, canceled) = (opened(sam, [monday()]), opened(sam))
     _ = post_booking(sam, booked, cy)
-    _ = sam.post("/requests/{canceled}/cancel", "")
+    cancel_request(sam, canceled)
     on_monday_at("11:00")
     for (id, code) in [(1, "ended"), (booked, "not_open"), (canceled, "not_open")] {
       reply = post_offers(sam, id)

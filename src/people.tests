@@ -1,7 +1,8 @@
 import server/scenarios { checkpoint, move_clock, start }
 import ./main { with_server }
 import ./testing/account_calls {
-  Person, joined, mailed_code, post_invitation, post_login, post_reset, signed_in,
+  Person, disable, enable, joined, mailed_code, post_invitation, post_login, post_reset, put_active,
+  signed_in,
 }
 
 with scenarios
@@ -42,11 +43,11 @@ test "a disabled account is signed out, and stays out until it's enabled" {
   with_server(() => {
     admin = signed_in("admin")
     ann = joined(admin, "ann", :interpreter)
-    expect admin.put("/accounts/{ann.id}/active", `{"is_active":false}`).status() == 204
+    disable(admin, ann.id)
     expect ann.client.post("/logout", "").status() == 401 and post_login("ann").status() == 403
     expect admin.get("/accounts").json_at("items.1.is_active") == "false"
 
-    expect admin.put("/accounts/{ann.id}/active", `{"is_active":true}`).status() == 204
+    enable(admin, ann.id)
     expect post_login("ann").status() == 200
   })
 }
@@ -67,13 +68,13 @@ test "only the first admin disables or demotes another admin, which takes effect
     first = Person { id: post_login("admin").text_at("id"), client: signed_in("admin") }
     (al, bo) = (joined(first.client, "al", :admin), joined(first.client, "bo", :admin))
     for other in [first, bo] {
-      expect al.client.put("/accounts/{other.id}/active", `{"is_active":false}`).status() == 403
+      expect put_active(al.client, other.id, false).status() == 403
       expect al.client.put("/staff/{other.id}/role", `{"role":"auditor"}`).status() == 403
     }
 
     expect first.client.put("/staff/{al.id}/role", `{"role":"auditor"}`).status() == 204
     expect al.client.get("/accounts").status() == 403
-    expect first.client.put("/accounts/{bo.id}/active", `{"is_active":false}`).status() == 204
+    disable(first.client, bo.id)
     expect bo.client.get("/accounts").status() == 401
   })
 }
@@ -89,8 +90,8 @@ test "a new first admin can disable the old one, even after a start with the old
     start(["ADMIN_EMAIL=admin@example.com"])
     first = logged_in("new")
 
-    expect former.client.put("/accounts/{first.id}/active", `{"is_active":false}`).status() == 403
-    expect first.client.put("/accounts/{former.id}/active", `{"is_active":false}`).status() == 204
+    expect put_active(former.client, first.id, false).status() == 403
+    disable(first.client, former.id)
     expect former.client.get("/accounts").status() == 401 and post_login("admin").status() == 403
   })
 }
@@ -178,7 +179,7 @@ test "an admin's invitation stands once they're disabled, even one to be an admi
     (di, since) = (joined(first, "di", :admin), checkpoint())
     expect post_invitation(di.client, "ed", :admin).status() == 201
     code = mailed_code("ed", since)
-    expect first.put("/accounts/{di.id}/active", `{"is_active":false}`).status() == 204
+    disable(first, di.id)
 
     expect post_reset(code).status() == 204
     expect post_login("ed").text_at("role") == "admin"

@@ -4,15 +4,16 @@
 import json
 import tasks
 import time
-import server/scenarios { Reply, TestClient, checkpoint, set_peer, wait }
+import server/scenarios { Reply, checkpoint, set_peer, wait }
 import ./contacts
 import ./main { with_server }
 import ./testing/interpreter_calls { answer, post_answer, put_credential, put_margin }
 import ./testing/mailbox { mail_since, places_since }
 import ./testing/scenes { hired, open_office }
 import ./testing/staff_calls {
-  log_lines, move_lines, offered, opened, place_in_review, place_of, places_in_review, post_booking,
-  post_contact, post_offers, put_place,
+  booked, cancel_request, log_lines, move_lines, offered, opened, place_in_review, place_of,
+  places_in_review, post_booking, post_cancel_booking, post_cancel_request, post_contact,
+  post_offers, put_place,
 }
 import ./testing/times { tuesday }
 
@@ -49,12 +50,6 @@ fn race(
 
 fn statuses(replies: (Reply, Reply)) -> Text { "{replies.0.status()} {replies.1.status()}" }
 
-fn cancel(client: TestClient, request_ids: [Int]) {
-  for id in request_ids {
-    expect client.post("/requests/{id}/cancel", "").status() == 204
-  }
-}
-
 test "the delays reach past the end of a booking" {
   with_server(() => {
     office = open_office()
@@ -66,7 +61,7 @@ test "the delays reach past the end of a booking" {
       (id, began) = (opened(sam), Clock.now())
       expect post_booking(sam, id, ann).status() == 201
       took = Clock.now() - began
-      cancel(sam, [id])
+      cancel_request(sam, id)
       took
     })
 
@@ -82,7 +77,7 @@ test "an interpreter gets just one of two requests that overlap" {
     results = at_each_delay(delay => {
       (one, other) = (opened(sam), opened(sam, [tuesday("11:00", "13:00")]))
       replies = race(delay, () => post_booking(sam, one, ann), () => post_booking(sam, other, ann))
-      cancel(sam, [one, other])
+      for id in [one, other] { cancel_request(sam, id) }
       statuses(replies)
     })
 
@@ -99,7 +94,7 @@ test "a request gets just one of two interpreters" {
     results = at_each_delay(delay => {
       id = opened(sam)
       replies = race(delay, () => post_booking(sam, id, ann), () => post_booking(sam, id, bo))
-      cancel(sam, [id])
+      cancel_request(sam, id)
       statuses(replies)
     })
 
@@ -116,7 +111,7 @@ test "either a booking is saved or a margin that rules it out, and never both" {
     results = at_each_delay(delay => {
       id = opened(sam, [tuesday("12:30", "13:00")])
       replies = race(delay, () => post_booking(sam, id, ann), () => put_margin(ann, 31))
-      cancel(sam, [id])
+      cancel_request(sam, id)
       expect put_margin(ann, 0).status() == 204
       statuses(replies)
     })
@@ -132,8 +127,7 @@ test "a request that's canceled while it's being booked is left with no booking"
     (sam, ann) = (office.scheduler, hired(office, "ann", :certified))
     results = at_each_delay(delay => {
       id = opened(sam)
-      replies =
-        race(delay, () => post_booking(sam, id, ann), () => sam.post("/requests/{id}/cancel", ""))
+      replies = race(delay, () => post_booking(sam, id, ann), () => post_cancel_request(sam, id))
       expect ann.client.get("/me/bookings").json_at("items") == "[]"
       statuses(replies)
     })
@@ -155,7 +149,7 @@ test "a credential that's revoked during a booking either stops it or puts it at
         () => put_credential(ann, :certified, "2027-03-01"),
       )
       at_risk = sam.get("/bookings?at_risk=true").int_at("items.size")
-      cancel(sam, [id])
+      cancel_request(sam, id)
       expect put_credential(ann, :certified, "2030-01-01").status() == 204
       "{statuses(replies)}, {at_risk} at risk"
     })
@@ -182,7 +176,7 @@ test "an auditor never finds a refusal taken back before the booking that relied
           <= time.Timestamp.parse(accepted_at).moment()
       }
 
-      cancel(sam, [id])
+      cancel_request(sam, id)
       statuses(replies)
     })
 
@@ -198,12 +192,9 @@ test "an auditor never finds a booking canceled before the one that it was in th
     (ann, bo) = (hired(office, "ann", :certified), hired(office, "bo", :screened))
     results = at_each_delay(delay => {
       (dummy, id) = (opened(sam), opened(sam))
-      busy_with = post_booking(sam, dummy, ann).int_at("id")
-      replies = race(
-        delay,
-        () => post_booking(sam, id, bo),
-        () => sam.post("/bookings/{busy_with}/cancel", ""),
-      )
+      busy_with = booked(sam, dummy, ann)
+      replies =
+        race(delay, () => post_booking(sam, id, bo), () => post_cancel_booking(sam, busy_with))
       if replies.0.status() == 201 {
         booked_at = sam.get("/bookings?request_id={id}").text_at("items.0.booked_at")
         canceled_at = sam.get("/bookings/{busy_with}").text_at("canceled_at")
@@ -211,7 +202,7 @@ test "an auditor never finds a booking canceled before the one that it was in th
           <= time.Timestamp.parse(canceled_at).moment()
       }
 
-      cancel(sam, [id])
+      cancel_request(sam, id)
       statuses(replies)
     })
 
@@ -265,7 +256,7 @@ test "a refusal during a booking either stops it or is mailed as a withdrawal" {
       _ = offered(sam, id)
       replies = race(delay, () => post_booking(sam, id, ann), () => post_answer(ann, id, :refused))
       mailed = mail_since(since).count(line => line.starts_with("sam"))
-      cancel(sam, [id])
+      cancel_request(sam, id)
       "{statuses(replies)}, {mailed} mailed"
     })
 
@@ -280,16 +271,13 @@ test "two withdrawals at once are mailed once, and so are two cancellations" {
     (sam, ann) = (office.scheduler, hired(office, "ann", :certified))
     results = at_each_delay(delay => {
       (id, since) = (opened(sam), checkpoint())
-      booking_id = post_booking(sam, id, ann).int_at("id")
+      booking_id = booked(sam, id, ann)
       refusals =
         race(delay, () => post_answer(ann, id, :refused), () => post_answer(ann, id, :refused))
       expect statuses(refusals) == "204 204" and mail_since(since).size == 2
 
-      replies = race(
-        delay,
-        () => sam.post("/bookings/{booking_id}/cancel", ""),
-        () => sam.post("/requests/{id}/cancel", ""),
-      )
+      replies =
+        race(delay, () => post_cancel_booking(sam, booking_id), () => post_cancel_request(sam, id))
       expect mail_since(since).size == 3
       statuses(replies)
     })
@@ -309,7 +297,7 @@ test "a booking during a move is either made for the new place, or is mailed tha
       expect statuses(replies) == "201 204"
       mailed = mail_since(since).count(line => line.contains("place has changed"))
       expect places_since(since).last() == some("Ward 2")
-      cancel(sam, [id])
+      cancel_request(sam, id)
       _ = mail_since(since)
       "booked for {place_in_review(sam, replies.0.int_at("id"))}, {mailed} mailed"
     })
@@ -332,7 +320,7 @@ test "two moves at once are recorded and mailed in turn, or just once if they're
       lines = move_lines(sam, id).map(line => line.replace(" by sam@example.com", ""))
       expect mail_since(since).count(line => line.contains("place has changed")) == lines.size
       expect places_since(since).last() == some(place_of(sam, id))
-      cancel(sam, [id])
+      cancel_request(sam, id)
       "{lines.join(", ")}, now {place_of(sam, id)}"
     })
 
@@ -350,8 +338,7 @@ test "a move during its request's cancellation is either on record or refused" {
     sam = open_office().scheduler
     results = at_each_delay(delay => {
       id = opened(sam)
-      replies =
-        race(delay, () => put_place(sam, id, "Ward 2"), () => sam.post("/requests/{id}/cancel", ""))
+      replies = race(delay, () => put_place(sam, id, "Ward 2"), () => post_cancel_request(sam, id))
       "{statuses(replies)}, {place_of(sam, id)}, {move_lines(sam, id).size} on record"
     })
 
@@ -372,8 +359,8 @@ test "a refusal during a move is of one place or the other, and neither call fai
         () => post_contact(sam, id, ann.id, :refused),
         () => put_place(sam, id, "Ward 2"),
       )
-      places = places_in_review(sam, post_booking(sam, id, bo).int_at("id"))
-      cancel(sam, [id])
+      places = places_in_review(sam, booked(sam, id, bo))
+      cancel_request(sam, id)
       "{statuses(replies)}, {places}"
     })
 

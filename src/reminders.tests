@@ -2,12 +2,12 @@ import server/scenarios {
   Checkpoint, TestClient, becomes_true, checkpoint, kill, last_as_reply, move_clock, set_peer,
   start, wait,
 }
-import server/test_db
 import ./main { with_server }
-import ./testing/account_calls { Person, signed_in }
+import ./testing/account_calls { Person, disable, enable, signed_in }
 import ./testing/interpreter_calls { put_credential }
 import ./testing/scenes { hired, open_office }
 import ./testing/times { move_clock_to }
+import ./testing/mailbox { wait_for_empty_queue }
 
 with scenarios
 
@@ -94,7 +94,7 @@ test "each notice is mailed once, and a new expiry date starts them again" {
     ann = hired(office, "ann", :certified, "2027-03-21")
     _ = hired(office, "bo", :certified, "2027-02-28")
     cy = hired(office, "cy", :certified, "2027-03-21")
-    _ = office.admin.put("/accounts/{cy.id}/active", `{"is_active":false}`)
+    disable(office.admin, cy.id)
     since = checkpoint()
 
     skip_days(1)
@@ -130,7 +130,7 @@ test "a reminder outlasts an outage and a crash, unless the credential is renewe
     set_peer("smtp", :ok)
     since = checkpoint()
     start([])
-    expect becomes_true(5m, () => test_db.rows("select id from st_jobs").is_empty())
+    wait_for_empty_queue(5m)
     expect count_mails(since, "ann") == 1 and count_mails(since, "bo") == 0
   })
 }
@@ -150,11 +150,11 @@ test "a reminder that's waiting is dropped only if its own credential goes, or i
     set_peer("smtp", :down)
     skip_days(1)
     expect ann.client.delete("/me/credentials/es/certified").status() == 204
-    expect office.admin.put("/accounts/{bo.id}/active", `{"is_active":false}`).status() == 204
+    disable(office.admin, bo.id)
 
     set_peer("smtp", :ok)
     since = checkpoint()
-    expect becomes_true(5m, () => test_db.rows("select id from st_jobs").is_empty())
+    wait_for_empty_queue(5m)
     expect subjects(since, "ann") == [
       subject("Spanish", :registered, "2027-03-21"),
       subject("Vietnamese", :certified, "2027-03-21"),
@@ -182,12 +182,12 @@ test "someone whose account was disabled while their last reminder waited is sti
     ann = hired(office, "ann", :certified, "2027-03-08")
     set_peer("smtp", :down)
     skip_days(1)
-    expect office.admin.put("/accounts/{ann.id}/active", `{"is_active":false}`).status() == 204
+    disable(office.admin, ann.id)
     set_peer("smtp", :ok)
-    expect becomes_true(5m, () => test_db.rows("select id from st_jobs").is_empty())
+    wait_for_empty_queue(5m)
 
     since = checkpoint()
-    expect office.admin.put("/accounts/{ann.id}/active", `{"is_active":true}`).status() == 204
+    enable(office.admin, ann.id)
     for _ in 0..6 { skip_days(1) }
     expect count_mails(since, "ann") == 1
   })
@@ -218,8 +218,7 @@ type Mishap =
 
 // Lets a day's reminders go wrong for Ann's certified credential, and then puts things right.
 fn skip_day_with(mishap: Mishap, admin: TestClient, ann: Person) {
-  activity: Text = "/accounts/{ann.id}/active"
-  if mishap == :disabled_beforehand { _ = admin.put(activity, `{"is_active":false}`) }
+  if mishap == :disabled_beforehand { disable(admin, ann.id) }
   set_peer("smtp", match mishap {
     :relay_defers => :status(451)
     :relay_refuses => :status(550)
@@ -228,7 +227,7 @@ fn skip_day_with(mishap: Mishap, admin: TestClient, ann: Person) {
   })
 
   skip_days(1)
-  if mishap == :disabled_while_waiting { _ = admin.put(activity, `{"is_active":false}`) }
+  if mishap == :disabled_while_waiting { disable(admin, ann.id) }
   if mishap == :removed_while_waiting { _ = ann.client.delete("/me/credentials/es/certified") }
   if mishap == :crash {
     kill()
@@ -254,11 +253,8 @@ test "whatever holds a notice up, it arrives once, by the morning after that's o
       skip_day_with(mishap, admin, own)
 
       since = checkpoint()
-      expect becomes_true(
-        10m,
-        () => test_db.rows("select id from st_jobs where status <> 'given_up'").is_empty(),
-      )
-      expect admin.put("/accounts/{ann.id}/active", `{"is_active":true}`).status() == 204
+      wait_for_empty_queue(10m)
+      enable(admin, ann.id)
       back = Person { id: ann.id, client: signed_in("ann") }
       expect put_credential(back, :certified, "2027-05-02").status() == 204
 

@@ -2,7 +2,9 @@ import server/scenarios
 import ./main { with_server }
 import ./testing/account_calls { joined }
 import ./testing/scenes { hired, open_office }
-import ./testing/staff_calls { listed_requests, opened, post_booking, post_contact, post_request }
+import ./testing/staff_calls {
+  booked, cancel_booking, cancel_request, listed_requests, opened, post_contact, post_request,
+}
 import ./testing/times { local_period, monday, on_monday_at, tuesday }
 
 with scenarios
@@ -87,12 +89,12 @@ test "a request is listed as accepted while it's open, isn't over, and someone's
     on_monday_at("11:01")
     expect listed_requests(sam, "accepted=true") == [late]
 
-    booking_id = post_booking(sam, late, bo).int_at("id")
+    booking_id = booked(sam, late, bo)
     expect listed_requests(sam, "accepted=true") == []
     expect listed_requests(sam, "accepted=true&status=booked") == []
-    _ = sam.post("/bookings/{booking_id}/cancel", "")
+    cancel_booking(sam, booking_id)
     expect listed_requests(sam, "accepted=true") == [late]
-    _ = sam.post("/requests/{late}/cancel", "")
+    cancel_request(sam, late)
     expect listed_requests(sam, "accepted=true") == []
   })
 }

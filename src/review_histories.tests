@@ -8,7 +8,7 @@ import ./testing/account_calls { Person }
 import ./testing/interpreter_calls { answer }
 import ./testing/rules { broken_rule }
 import ./testing/scenes { Court, open_court }
-import ./testing/staff_calls { cancel, move_to, offered, opened, post_booking, post_contact }
+import ./testing/staff_calls { booked, cancel_booking, move_to, offered, opened, post_contact }
 
 with scenarios
 
@@ -105,9 +105,9 @@ test "a review has each refusal's history as it stood at the booking" (steps: St
             })
           }
 
-          booking_id = post_booking(sam, ids[request], court.bo).int_at("id")
+          booking_id = booked(sam, ids[request], court.bo)
           reviews[booking_id] = entries
-          cancel(sam, booking_id)
+          cancel_booking(sam, booking_id)
         }
       }
     }

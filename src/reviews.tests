@@ -1,12 +1,12 @@
 import server/scenarios { move_clock, start }
 import ./candidate { Answer }
 import ./main { with_server }
-import ./testing/account_calls { joined, post_login }
+import ./testing/account_calls { disable, joined, post_login }
 import ./testing/interpreter_calls { answer, put_credential, put_daily_hours }
 import ./testing/rules { broken_rule }
 import ./testing/scenes { Hearing, hired, open_hearing, open_office }
 import ./testing/staff_calls {
-  booked, cancel, offered, opened, outcome, post_booking, post_contact,
+  booked, cancel_booking, offered, opened, opened_and_booked, outcome, post_booking, post_contact,
 }
 import ./testing/times { monday, on_monday_at, tuesday }
 
@@ -27,8 +27,8 @@ test "an auditor sees why each higher tier wasn't used, as things stood at the b
     _ = cy.client.put("/me/blocked_dates/2027-03-02", "")
     _ = put_daily_hours(di, "13:00", "17:00")
     expect outcome(sam, opened(sam), ed) == "certified"
-    _ = office.admin.put("/accounts/{flo.id}/active", `{"is_active":false}`)
-    booking_id = post_booking(sam, id, gus).int_at("id")
+    disable(office.admin, flo.id)
+    booking_id = booked(sam, id, gus)
 
     review = al.get("/bookings/{booking_id}")
     passed_over = json.decode<List<Explanation>>(review.json_at("passed_over"))
@@ -56,15 +56,18 @@ test "a booking that's in the way of the time still to come is named before an o
     office = open_office()
     sam = office.scheduler
     (ann, bo) = (hired(office, "ann", :certified), hired(office, "bo", :registered))
-    (over, ahead) = (booked(sam, ann, [monday()]), booked(sam, ann, [monday("14:00", "15:00")]))
+    (over, ahead) = (
+      opened_and_booked(sam, ann, [monday()]),
+      opened_and_booked(sam, ann, [monday("14:00", "15:00")]),
+    )
     id = opened(sam, [monday("10:00", "16:00")])
     _ = post_contact(sam, id, ann.id, :refused)
 
     for (clock, named) in [("10:59", over), ("11:00", ahead), ("14:59", ahead), ("15:00", over)] {
       on_monday_at(clock)
-      booking_id = post_booking(sam, id, bo).int_at("id")
+      booking_id = booked(sam, id, bo)
       expect sam.get("/bookings/{booking_id}").int_at("passed_over.0.busy_with") == named
-      cancel(sam, booking_id)
+      cancel_booking(sam, booking_id)
     }
   })
 }
@@ -75,11 +78,11 @@ test "a review keeps to its own booking, when a request is booked twice" {
     sam = office.scheduler
     (ann, bo, id) = (hired(office, "ann", :certified), hired(office, "bo", :screened), opened(sam))
     refusal_id = post_contact(sam, id, ann.id, :refused).int_at("id")
-    first = post_booking(sam, id, bo).int_at("id")
-    _ = sam.post("/bookings/{first}/cancel", "")
+    first = booked(sam, id, bo)
+    cancel_booking(sam, first)
     _ = post_contact(sam, id, ann.id, :refused)
     _ = put_daily_hours(ann, "13:00", "17:00")
-    second = post_booking(sam, id, bo).int_at("id")
+    second = booked(sam, id, bo)
 
     (earlier, later) = (sam.get("/bookings/{first}"), sam.get("/bookings/{second}"))
     expect earlier.int_at("passed_over.size") == 1 and later.int_at("passed_over.size") == 1
@@ -94,7 +97,7 @@ test "a review's last day stays as it was when the office's zone is changed" {
     office = open_office()
     (sam, ann) = (office.scheduler, hired(office, "ann", :certified, "2027-03-02"))
     _ = put_daily_hours(ann, "00:00", "24:00")
-    booking_id = post_booking(sam, opened(sam, [tuesday("19:00", "20:00")]), ann).int_at("id")
+    booking_id = booked(sam, opened(sam, [tuesday("19:00", "20:00")]), ann)
 
     start(["TIME_ZONE=UTC"])
     expect sam.get("/bookings/{booking_id}").text_at("request.last_day") == "2027-03-02"
@@ -113,7 +116,7 @@ test "no word of a review depends on the server's settings, the date or who stil
     paths = [tuesday("00:00", "00:01"), tuesday("23:58", "23:59")].map(period => {
       id = opened(sam, [period])
       _ = post_contact(sam, id, ann.id, :refused)
-      Text("/bookings/{post_booking(sam, id, bo).int_at("id")}")
+      Text("/bookings/{booked(sam, id, bo)}")
     })
 
     reviews = paths.map(path => al.get(path).body)
@@ -125,9 +128,7 @@ test "no word of a review depends on the server's settings, the date or who stil
       expect paths.map(path => al.get(path).body) == reviews
     }
 
-    for id in [ann.id, bo.id, post_login("sam").text_at("id")] {
-      expect office.admin.put("/accounts/{id}/active", `{"is_active":false}`).status() == 204
-    }
+    for id in [ann.id, bo.id, post_login("sam").text_at("id")] { disable(office.admin, id) }
 
     expect paths.map(path => al.get(path).body) == reviews
   })
@@ -139,7 +140,7 @@ test "a review says when its booking was made, and when it or its request was ca
     (sam, ann) = (office.scheduler, hired(office, "ann", :certified))
     on_monday_at("08:00")
     id = opened(sam, [monday()])
-    booking_id = post_booking(sam, id, ann).int_at("id")
+    booking_id = booked(sam, id, ann)
 
     on_monday_at("09:00")
     path: Text = each("/bookings/{booking_id}/cancel", "/requests/{id}/cancel")
@@ -161,7 +162,7 @@ test "a review shows an acceptance in the portal that staff overruled, and no la
     on_monday_at("09:00")
     calls =
       [Answer.no_answer, :refused, :refused].map(given => post_contact(sam, id, ann.id, given))
-    first = post_booking(sam, id, bo).int_at("id")
+    first = booked(sam, id, bo)
 
     review = sam.get("/bookings/{first}")
     expect review.int_at("passed_over.0.refusal.id") == calls[2].int_at("id")
@@ -172,10 +173,10 @@ test "a review shows an acceptance in the portal that staff overruled, and no la
       == ["portal", "accepted", "ann@example.com"]
     expect review.text_at("{own}.logged_at").starts_with("2027-03-01T14:00:")
 
-    cancel(sam, first)
+    cancel_booking(sam, first)
     answer(ann, id, :refused)
     _ = post_contact(sam, id, ann.id, :refused)
-    second = sam.get("/bookings/{post_booking(sam, id, bo).int_at("id")}")
+    second = sam.get("/bookings/{booked(sam, id, bo)}")
     expect second.text_at("passed_over.0.reason") == "refused"
     expect not second.contains("own_acceptance")
     expect sam.get("/bookings/{first}").json_at("passed_over") == review.json_at("passed_over")

@@ -5,6 +5,7 @@ import ./testing/interpreter_calls { put_credential, put_daily_hours, put_margin
 import ./testing/scenes { hired, open_office }
 import ./testing/staff_calls { available, opened, outcome, post_contact }
 import ./testing/times { local_period, tuesday }
+import ./testing/account_calls { disable, enable }
 
 with scenarios
 
@@ -42,9 +43,9 @@ test "hours, blocked dates, a disabled account and another language each leave s
     expect available(sam, id) == "//bo"
     _ = ann.client.delete("/me/blocked_dates/2027-03-02")
     expect available(sam, id) == "ann//bo"
-    _ = office.admin.put("/accounts/{ann.id}/active", `{"is_active":false}`)
+    disable(office.admin, ann.id)
     expect available(sam, id) == "//bo"
-    _ = office.admin.put("/accounts/{ann.id}/active", `{"is_active":true}`)
+    enable(office.admin, ann.id)
     expect available(sam, id) == "ann//bo"
   })
 }

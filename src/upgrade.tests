@@ -1,17 +1,16 @@
 // Starts the server on rows that an earlier build could have saved, and this one would refuse to.
 import sql
-import server/db { Schema }
 import server/scenarios { TestClient, checkpoint, start }
 import ./database { Migrations }
 import ./main { with_server_on }
-import ./testing/account_calls { joined }
+import ./testing/account_calls { disable, joined }
 import ./testing/interpreter_calls { answer, put_margin }
 import ./testing/mailbox { mail_since }
 import ./testing/rules { broken_rule }
 import ./testing/scenes { open_office }
 import ./testing/staff_calls {
-  cancel, listed, listed_requests, move_lines, move_to, opened, outcome, place_in_review, place_of,
-  places_in_review,
+  cancel_booking, listed_bookings, listed_requests, move_lines, move_to, opened, outcome,
+  place_in_review, place_of, places_in_review,
 }
 import ./testing/times { monday, on_monday_at }
 
@@ -80,14 +79,14 @@ test "an old entry for someone who was busy still names no booking" {
     sam = open_office().scheduler
     review = sam.get("/bookings/2")
     expect review.text_at("passed_over.0.reason") == "already_booked"
-    expect not review.contains("busy_with") and listed(sam, "busy_canceled=true") == []
+    expect not review.contains("busy_with") and listed_bookings(sam, "busy_canceled=true") == []
   })
 }
 
 test "a new first admin replaces each one that an earlier build added" {
   with_old_rows(() => {
     admin = open_office().admin
-    expect admin.put("/accounts/cy/active", `{"is_active":false}`).status() == 204
+    disable(admin, "cy")
     expect admin.put("/staff/di/role", `{"role":"auditor"}`).status() == 204
   })
 }
@@ -100,7 +99,7 @@ test "an old call counts as an answer, and an old booking can be answered and ma
 
     since = checkpoint()
     answer(ann, 2, :accepted)
-    cancel(sam, 2)
+    cancel_booking(sam, 2)
     expect mail_since(since) == ["ann: Your booking for request 2 is canceled"]
   })
 }
@@ -187,7 +186,7 @@ test "an old refusal that has just the same time as a move is of the new place" 
 
 test "a move after a booking came after the old refusal that it cites, whatever the times say" {
   with_old_review("update move set moved_at = '2027-02-26 09:00Z', last_booking_id = 1", sam => {
-    cancel(sam, 1)
+    cancel_booking(sam, 1)
     expect sam.post("/requests/1/booking", `{"interpreter_id":"bo"}`).status() == 201
     move_to(sam, 1, "Courtroom 9")
     expect places_in_review(sam, 1) == "Courtroom 4, refused Courtroom 4"
@@ -199,8 +198,8 @@ test "an old booking keeps its request's days under another clock" {
   with_old_review("insert into blocked_date values ('bo', '2027-03-12')", sam => {
     start(["TIME_ZONE=Pacific/Kiritimati"])
     expect sam.get("/bookings/1").text_at("request.last_day") == "2027-03-11"
-    expect listed(sam, "at_risk=true") == []
+    expect listed_bookings(sam, "at_risk=true") == []
     expect broken_rule("update blocked_date set day = '2027-03-11'") is none
-    expect listed(sam, "at_risk=true") == [1]
+    expect listed_bookings(sam, "at_risk=true") == [1]
   })
 }

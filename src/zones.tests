@@ -4,7 +4,7 @@ import ./calendar { Period }
 import ./candidate { Tier }
 import ./testing/interpreter_calls { put_credential }
 import ./testing/scenes { with_time_zone }
-import ./testing/staff_calls { listed, opened, outcome, post_booking }
+import ./testing/staff_calls { listed_bookings, opened, outcome, post_booking }
 import ./testing/times { local_period, period }
 
 with scenarios
@@ -22,7 +22,7 @@ test "someone who's available by the corrected clock is booked, for the day that
 
     expect outcome(sam, id, bo) == "higher_tier_available"
     expect post_booking(sam, id, ann).status() == 201
-    expect listed(sam, "at_risk=true") == []
+    expect listed_bookings(sam, "at_risk=true") == []
     expect sam.get("/bookings/1").text_at("request.last_day") == "2030-03-01"
     expect sam.get("/requests/{id}").text_at("last_day") == "2030-03-02"
   })
@@ -88,13 +88,13 @@ test "a booking keeps the days that it was judged by, whichever clocks come befo
     expect sam.get("/requests/{id}").text_at("last_day") == march(work.last_day(opened_in))
     for day in 1..=4 {
       _ = person.client.put("/me/blocked_dates/{march(day)}", "")
-      expect listed(sam, "at_risk=true").has(1) == work.days(booked_in).has(day)
+      expect listed_bookings(sam, "at_risk=true").has(1) == work.days(booked_in).has(day)
       _ = person.client.delete("/me/blocked_dates/{march(day)}")
     }
 
     for day in 1..=4 {
       _ = put_credential(person, tier, march(day))
-      expect listed(sam, "at_risk=true").has(1) == (day < last_day)
+      expect listed_bookings(sam, "at_risk=true").has(1) == (day < last_day)
     }
   })
 }

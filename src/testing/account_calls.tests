@@ -42,3 +42,15 @@ pub fn joined(admin: TestClient, name: Str, role: Role) -> Person {
   expect post_reset(mailed_code(name, since)).status() == 204
   Person { id, client: signed_in(name) }
 }
+
+pub fn put_active(admin: TestClient, account_id: Str, is_active: Bool) -> Reply {
+  admin.put("/accounts/{account_id}/active", json.object().put("is_active", is_active).finish())
+}
+
+pub fn disable(admin: TestClient, account_id: Str) {
+  expect put_active(admin, account_id, false).status() == 204
+}
+
+pub fn enable(admin: TestClient, account_id: Str) {
+  expect put_active(admin, account_id, true).status() == 204
+}

@@ -2,9 +2,13 @@
 import server/scenarios { Checkpoint, becomes_true, last_as_reply }
 import server/test_db
 
+pub fn wait_for_empty_queue(limit: Duration) {
+  expect becomes_true(limit, () => test_db.rows("select id from st_jobs").is_empty())
+}
+
 // Waits until no mail is queued, and returns each that has gone, as in "ann: Subject", sorted.
 pub fn mail_since(since: Checkpoint) -> List<Text> {
-  expect becomes_true(15m, () => test_db.rows("select id from st_jobs").is_empty())
+  wait_for_empty_queue(15m)
   var lines = List<Text>()
   for name in ["admin", "ann", "bo", "cy", "di", "sam"] {
     for call in since.outgoing_calls("MAIL {name}@example.com") {

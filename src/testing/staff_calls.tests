@@ -20,6 +20,14 @@ pub fn opened(client: TestClient, periods: [Period] = [tuesday()]) -> Int {
   post_request(client, periods).int_at("id")
 }
 
+pub fn post_cancel_request(client: TestClient, request_id: Int) -> Reply {
+  client.post("/requests/{request_id}/cancel", "")
+}
+
+pub fn cancel_request(client: TestClient, request_id: Int) {
+  expect post_cancel_request(client, request_id).status() == 204
+}
+
 pub fn listed_requests(client: TestClient, query: Str) -> List<Int> {
   json.decode<List<Added>>(client.get("/requests?{query}").json_at("items")).map(item => item.id)
 }
@@ -80,16 +88,26 @@ pub fn outcome(client: TestClient, request_id: Int, person: Person) -> Text {
   reply.text_at(if reply.status() == 201 { "tier" } else { "code" })
 }
 
-pub fn booked(client: TestClient, person: Person, periods: [Period]) -> Int {
-  post_booking(client, opened(client, periods), person).int_at("id")
+// Returns the booking's id.
+pub fn booked(client: TestClient, request_id: Int, person: Person) -> Int {
+  post_booking(client, request_id, person).int_at("id")
 }
 
-pub fn cancel(client: TestClient, booking_id: Int) {
-  expect client.post("/bookings/{booking_id}/cancel", "").status() == 204
+// Books someone for a new request, and returns the booking's id.
+pub fn opened_and_booked(client: TestClient, person: Person, periods: [Period]) -> Int {
+  booked(client, opened(client, periods), person)
+}
+
+pub fn post_cancel_booking(client: TestClient, booking_id: Int) -> Reply {
+  client.post("/bookings/{booking_id}/cancel", "")
+}
+
+pub fn cancel_booking(client: TestClient, booking_id: Int) {
+  expect post_cancel_booking(client, booking_id).status() == 204
 }
 
 // Returns the ids of the bookings that a query lists, from the newest.
-pub fn listed(client: TestClient, query: Str) -> List<Int> {
+pub fn listed_bookings(client: TestClient, query: Str) -> List<Int> {
   reply = client.get("/bookings?{query}")
   List.filled_by(reply.int_at("items.size"), at => reply.int_at("items.{at}.id"))
 }
