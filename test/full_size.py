@@ -1,132 +1,15 @@
 #!/usr/bin/env python3
 """Runs two copies of the built server on one database, with a large roster and the largest inputs."""
-import datetime as dt
-import json
-import os
-import re
-import subprocess
 import time
-import urllib.error
-import urllib.request
-from concurrent.futures import ThreadPoolExecutor
-from contextlib import contextmanager
 
-INTERPRETERS = 5000
-PORTS = [int(os.environ["PORT"]), int(os.environ["PORT"]) + 1]
-FIRST_DAY = dt.datetime.now(dt.timezone.utc).date() + dt.timedelta(days=10)
-WEEKDAYS = "monday tuesday wednesday thursday friday saturday sunday".split()
-PASSWORD = "a password for the test"
-http = urllib.request.build_opener(urllib.request.ProxyHandler({}))
-
-
-def start(port):
-    settings = dict(
-        os.environ, PORT=str(port), TIME_ZONE="America/Chicago", SMTP="log",
-        MAIL_FROM="portal@example.com", ADMIN_EMAIL="admin@example.com", ADMIN_PASSWORD=PASSWORD)
-    with open("server.log", "a") as log:
-        return subprocess.Popen([os.environ["PROGRAM"]], env=settings, stdout=log, stderr=log)
-
-
-def send(token, method, path, body=None, port=PORTS[0]):
-    headers = {"content-type": "application/json"}
-    if token:
-        headers["authorization"] = f"Bearer {token}"
-    data = None if body is None else json.dumps(body).encode()
-    request = urllib.request.Request(f"http://127.0.0.1:{port}{path}", data, headers, method=method)
-    try:
-        reply = http.open(request, timeout=60)
-    except urllib.error.HTTPError as refusal:
-        reply = refusal
-    return reply.status, json.loads(reply.read() or "null")
-
-
-def call(token, method, path, body=None, expected=(200, 201, 204)):
-    began = time.monotonic()
-    status, reply = send(token, method, path, body)
-    assert status in expected, (method, path, status, reply)
-    if (took := time.monotonic() - began) > 0.1:
-        print(f"{method} {path}: {took:.2f} s")
-    return reply
-
-
-def wait_for(find, seconds=30):
-    for _ in range(seconds * 10):
-        if found := find():
-            return found
-        time.sleep(0.1)
-    raise TimeoutError(open("server.log").read()[-2000:])
-
-
-def is_up(port):
-    try:
-        return http.open(f"http://127.0.0.1:{port}/healthz", timeout=5).status == 200
-    except OSError:
-        return False
-
-
-def run_sql(statements):
-    command = ["psql", os.environ["DATABASE_URL"], "-qAt", "-v", "ON_ERROR_STOP=1", "-c", statements]
-    return subprocess.run(command, check=True, stdout=subprocess.PIPE, text=True).stdout.strip()
-
-
-def add_many(table, column, parent, rows):
-    """Checks the foreign key once and skips the rules, which for a million rows saves half a minute."""
-    key = f"{table}_{column}_fkey"
-    run_sql(f"""
-      alter table {table} drop constraint {key}, disable trigger user;
-      insert into {table} {rows};
-      alter table {table} add constraint {key} foreign key ({column}) references {parent}, enable trigger user;
-      analyze {table}""")
-
-
-def log_in(email):
-    return call(None, "POST", "/login", {"email": email, "password": PASSWORD})["token"]
-
-
-def period(day, hour, hours):
-    starts_at = dt.datetime.combine(FIRST_DAY, dt.time(hour), dt.timezone.utc) + dt.timedelta(day)
-    ends_at = starts_at + dt.timedelta(hours=hours)
-    return {"starts_at": starts_at.isoformat(), "ends_at": ends_at.isoformat()}
-
-
-def open_request(admin, periods, language="es"):
-    body = {"language": language, "place": "é" * 500, "periods": periods}
-    return call(admin, "POST", "/requests", body)["id"]
-
-
-def add_certified_roster():
-    run_sql(f"""
-      insert into st_member (id, name, login_name, role, stamp)
-        select 'i' || n, n || '@example.com', n || '@example.com', 10, 'unset'
-        from generate_series(1, {INTERPRETERS}) n;
-      insert into interpreter (id, name, phone, travel_minutes)
-        select 'i' || n, 'Interpreter ' || n, '', 30 from generate_series(1, {INTERPRETERS}) n;
-      insert into credential select id, 'es', 'certified', '9000-01-01' from interpreter;
-      insert into weekly_hours select id, weekday, 0, 1440
-        from interpreter, unnest(array{WEEKDAYS}) weekday;
-      analyze st_member, interpreter, credential, weekly_hours""")
-
-
-def add_screened_interpreter(admin):
-    """Invites one, who then fills in the most hours and blocked dates that are allowed."""
-    person = call(admin, "POST", "/interpreters", {"email": "ann@example.com", "name": "Ann"})["id"]
-    mail = wait_for(lambda: re.search(r"mail: +(\w{32})\n", open("server.log").read()))
-    call(None, "POST", "/password/reset", {"code": mail[1], "password": PASSWORD})
-    ann = log_in("ann@example.com")
-
-    call(ann, "PUT", "/me/credentials/es/screened", {"expires_on": "9000-01-01"})
-    hours = [{"weekday": WEEKDAYS[n % 7], "from": "00:00", "until": "24:00"} for n in range(100)]
-    call(ann, "PUT", "/me/hours", {"hours": hours})
-    run_sql(f"""insert into blocked_date
-      select '{person}', date '1970-01-01' + n from generate_series(1, 9999) n""")
-    call(ann, "PUT", "/me/blocked_dates/2020-01-01")
-    call(ann, "PUT", "/me/blocked_dates/2020-01-02", expected=[409])
-    return person, ann
+from portal import (
+    FIRST_DAY, INTERPRETERS, add_certified_roster, add_many, add_screened_interpreter, at_once, book, call,
+    count_in_log, log_in, office, open_largest_request, open_request, period, run_sql, wait_for)
 
 
 def check_largest_request(admin, person, ann):
     """The last of thousands of refusals decides a booking of 100 periods over a year."""
-    request = open_request(admin, [period(n * 3.65 // 1, 15, 70) for n in range(100)])
+    request = open_largest_request(admin)
     available = call(admin, "GET", f"/requests/{request}/available")
     assert (len(available["certified"]), len(available["screened"])) == (INTERPRETERS, 1)
 
@@ -139,33 +22,16 @@ def check_largest_request(admin, person, ann):
 
     last = {"interpreter_id": "i1", "method": "call", "answer": "refused", "note": "é" * 2000}
     call(admin, "POST", f"/requests/{request}/contacts", last)
-    booking = call(admin, "POST", f"/requests/{request}/booking", choice)["id"]
+    booking = book(admin, request, person)
     passed_over = call(admin, "GET", f"/bookings/{booking}")["passed_over"]
     assert [entry["refusal"]["answer"] for entry in passed_over] == ["refused"] * INTERPRETERS
     assert len(call(ann, "GET", "/me/bookings")["items"]) == 100
     call(ann, "PUT", "/me/travel_margin", {"travel_minutes": 1440})
 
 
-def count_in_log(text):
-    return open("server.log").read().count(text)
-
-
-def at_once(calls, method="POST"):
-    """Sends each (token, path, body) to the two servers in turn, and returns the replies."""
-    def send_one(at):
-        token, path, body = calls[at]
-        return send(token, method, path, body, PORTS[at % 2])
-
-    began = time.monotonic()
-    with ThreadPoolExecutor(len(calls)) as pool:
-        replies = list(pool.map(send_one, range(len(calls))))
-    print(f"{len(calls)} of {calls[0][1]} at once: {time.monotonic() - began:.2f} s")
-    return replies
-
-
 def check_largest_offer(admin, person):
     """Everyone is offered 100 periods over a year, twice at once. Each gets one mail, and some answer at once."""
-    request = open_request(admin, [period(1200 + n * 3.65 // 1, 15, 70) for n in range(100)])
+    request = open_largest_request(admin, 1200)
     available = call(admin, "GET", f"/requests/{request}/available")
     replies = at_once([(admin, f"/requests/{request}/offers", None)] * 2)
     everyone = [entry["id"] for entry in available["certified"]]
@@ -201,7 +67,7 @@ def check_long_log(admin, request, first):
     assert len(call(admin, "GET", "/requests?accepted=true")["items"]) == 1
     call(admin, "GET", f"/requests/{request}/available")
     call(admin, "POST", f"/requests/{request}/offers")
-    call(admin, "POST", f"/requests/{request}/booking", {"interpreter_id": "i1"})
+    book(admin, request, "i1")
     call(first, "POST", f"/me/requests/{request}/answer", {"answer": "refused"})
     wait_for(lambda: count_in_log(f'withdrawn from request {request}"') == 1)
     call(admin, "POST", f"/requests/{request}/cancel")
@@ -253,7 +119,7 @@ def check_everyone_is_busy(admin, person, ann):
     """With that year's bookings on file, a lower tier passes over everyone, and each list is read."""
     periods = [period(1000 + n, 15, 1) for n in range(99)] + [period(996, 15, 1)]
     request = open_request(admin, periods)
-    booking = call(admin, "POST", f"/requests/{request}/booking", {"interpreter_id": person})["id"]
+    booking = book(admin, request, person)
     passed_over = call(admin, "GET", f"/bookings/{booking}")["passed_over"]
     assert len({entry["busy_with"] for entry in passed_over}) == INTERPRETERS
 
@@ -274,7 +140,7 @@ def check_weekly_request_goes_to_i1(admin, first_day):
     request = open_request(admin, [period(first_day + 7 * week, 15, 1) for week in range(53)])
     available = call(admin, "GET", f"/requests/{request}/available")
     assert [person["id"] for person in available["certified"]] == ["i1"]
-    call(admin, "POST", f"/requests/{request}/booking", {"interpreter_id": "i1"})
+    book(admin, request, "i1")
 
 
 def book_at_once(admin, choices):
@@ -292,29 +158,13 @@ def check_races(admin):
     assert statuses == [201] * 8, statuses
 
 
-@contextmanager
-def office():
-    """Starts both copies and lists Spanish, and gives the admin's token."""
-    servers = [start(port) for port in PORTS]
-    try:
-        wait_for(lambda: all(is_up(port) for port in PORTS))
-        admin = log_in("admin@example.com")
-        call(admin, "PUT", "/languages/es", {"name": "Spanish"})
-        yield admin
-    finally:
-        for server in servers:
-            server.terminate()
-            server.wait()
-
-
-if __name__ == "__main__":
-    with office() as admin:
-        add_certified_roster()
-        person, ann = add_screened_interpreter(admin)
-        check_largest_request(admin, person, ann)
-        check_races(admin)
-        check_full_page_of_offers(admin, ann)
-        check_year_of_bookings(admin)
-        check_everyone_is_busy(admin, person, ann)
-        check_year_of_leave(admin)
-        check_long_log(admin, *check_largest_offer(admin, person))
+with office() as admin:
+    add_certified_roster()
+    person, ann = add_screened_interpreter(admin)
+    check_largest_request(admin, person, ann)
+    check_races(admin)
+    check_full_page_of_offers(admin, ann)
+    check_year_of_bookings(admin)
+    check_everyone_is_busy(admin, person, ann)
+    check_year_of_leave(admin)
+    check_long_log(admin, *check_largest_offer(admin, person))

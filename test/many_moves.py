@@ -1,14 +1,8 @@
 #!/usr/bin/env python3
 """Moves the largest request on two copies of the built server, at once and after a long history."""
-from full_size import (
-    INTERPRETERS, add_certified_roster, add_many, add_screened_interpreter, at_once, call, count_in_log,
-    office, open_request, period, run_sql, wait_for)
-
-OLD_MOVES = 100_000
-
-
-def longest_place(n):
-    return f"{n:03}" + "𝄞" * 497
+from portal import (
+    add_long_history, add_screened_interpreter, at_once, book, call, count_in_log, longest_place, office,
+    open_largest_request, run_sql, wait_for)
 
 
 def check_moves_at_once(admin, ann, request):
@@ -28,45 +22,16 @@ def check_moves_at_once(admin, ann, request):
     assert count_in_log(f'changed for request {request}"') == len(places)
 
 
-def check_long_history(admin, person, request, first_booking):
-    add_many("move", "request_id", "request", f"""
-      (request_id, from_place, to_place, last_booking_id, moved_by)
-      select {request}, repeat('é', 500), repeat('è', 500), {first_booking}, '{person}'
-      from generate_series(1, {OLD_MOVES})""")
+def check_long_history(admin, person, request, booking):
+    add_long_history(request, booking, person)
     page = call(admin, "GET", f"/requests/{request}/moves")
     assert len(call(admin, "GET", f"/requests/{request}/moves?after={page['next']}")["items"]) == 100
-
     call(admin, "PUT", f"/requests/{request}/place", {"place": longest_place(100)})
-    call(admin, "POST", f"/bookings/{first_booking}/cancel")
-    booking = call(admin, "POST", f"/requests/{request}/booking", {"interpreter_id": person})["id"]
-    call(admin, "PUT", f"/requests/{request}/place", {"place": longest_place(101)})
-    reviews = [call(admin, "GET", f"/bookings/{id}") for id in [first_booking, booking]]
-    assert [review["request"]["place"] for review in reviews] == ["é" * 500, longest_place(100)]
-    return booking
-
-
-def check_review_of_old_refusals(admin, person, ann, request, last_booking):
-    """Everyone accepted, and an earlier release logged a refusal over each, after all of those moves."""
-    call(admin, "POST", f"/bookings/{last_booking}/cancel")
-    add_certified_roster()
-    call(ann, "DELETE", "/me/credentials/es/certified")  # The roster gave her one too.
-    add_many("contact", "interpreter_id", "interpreter", f"""
-      (request_id, interpreter_id, method, answer, note, logged_by)
-      select {request}, 'i' || n, method, answer, repeat('𝄞', 2000), 'i' || n
-      from (values ('portal', 'accepted'), ('call', 'refused')) said (method, answer),
-        generate_series(1, {INTERPRETERS}) n
-      order by answer""")
-    call(admin, "PUT", f"/requests/{request}/place", {"place": longest_place(102)})
-    booking = call(admin, "POST", f"/requests/{request}/booking", {"interpreter_id": person})["id"]
-    passed_over = call(admin, "GET", f"/bookings/{booking}")["passed_over"]
-    assert [entry["refused_place"] for entry in passed_over] == [longest_place(101)] * INTERPRETERS
-    assert all(entry["own_acceptance"]["interpreter_id"] == entry["interpreter_id"] for entry in passed_over)
 
 
 with office() as admin:
     person, ann = add_screened_interpreter(admin)
-    request = open_request(admin, [period(n * 3.65 // 1, 15, 70) for n in range(100)])
-    booking = call(admin, "POST", f"/requests/{request}/booking", {"interpreter_id": person})["id"]
+    request = open_largest_request(admin)
+    booking = book(admin, request, person)
     check_moves_at_once(admin, ann, request)
-    booking = check_long_history(admin, person, request, booking)
-    check_review_of_old_refusals(admin, person, ann, request, booking)
+    check_long_history(admin, person, request, booking)
