@@ -150,18 +150,7 @@ pub fn approve(
       and all_above_refused(everyone, result.credential.tier, rest)
   }
 
-  // Nothing else is denied.
-  claim every tier: Tier {
-    if is_available(chosen, assignment)
-        and not has_refused(chosen)
-        and best_tier_is(chosen, tier, assignment)
-        and all_above_refused(everyone, tier, assignment)
-        and all_above_refused(everyone, tier, rest) {
-      succeeds
-    }
-  }
-
-  // Offers go by the same rule.
+  // Nothing else is denied. Offers go by `may_be_booked` too.
   claim succeeds == may_be_booked(chosen, everyone, assignment, rest)
 
   // The scheduler is told a true reason.

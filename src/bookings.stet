@@ -13,6 +13,7 @@ import ./candidate { Tier }
 import ./notices
 import ./requests { Request }
 import ./roster
+import ./vacancy
 
 pub fn add_routes(edit router: http.Router<Text>) {
   claim before http.Router.adds(_, route, _) { route.entry is :staff }
@@ -30,41 +31,27 @@ data Booked is Json, Row { id: Int, tier: Tier }
 fn book(scheduler: Scheduler, edit tx: Tx, id: Int, choice: Choice) -> Created<Booked> {
   // What's saved was approved for this request and this choice, against the whole of its roster.
   claim before save(_, _, request, approved) {
-    (any requests.find(_, _, asked) returned found { asked == id and found == request })
-      and request.status == :open
-      and approved.interpreter_id == choice.interpreter_id
-      and (any approval.approve(chosen, everyone, assignment, rest) returned given {
-        identical(given, approved)
-          and (any person in everyone { identical(person, chosen) })
-          and (any requests.load_assignment(_, _, asked) returned loaded {
-            asked == request and identical(loaded, assignment)
-          })
-          and (any requests.rest_of(whole, _) returned left {
-            identical(whole, assignment) and left is some(part) and identical(part, rest)
-          })
-          and any roster.load(_, _, asked, times) returned loaded {
-            asked == request and identical(times, assignment) and identical(loaded, everyone)
-          }
-      })
+    any vacancy.load(_, _, asked) returned open {
+      asked == id
+        and request == open.request
+        and approved.interpreter_id == choice.interpreter_id
+        and any approval.approve(chosen, everyone, assignment, rest) returned given {
+          identical(given, approved)
+            and identical((everyone, assignment, rest), (open.everyone, open.assignment, open.rest))
+            and any person in everyone { identical(person, chosen) }
+        }
+    }
   }
 
-  request = requests.find(edit tx, scheduler.staff, id)
-  if request.status != :open { fail requests.not_open() }
-
-  assignment = requests.load_assignment(edit tx, scheduler.staff, request)
-
-  // Today's availability says nothing of who could have been asked at the time.
-  rest = requests.rest_of(assignment, Clock.now()) else fail requests.ended()
-
-  everyone = roster.load(edit tx, scheduler.staff, request, assignment)
-  chosen = everyone.first_where(person => person.id == choice.interpreter_id)
+  open = vacancy.load(edit tx, scheduler.staff, id)
+  chosen = open.everyone.first_where(person => person.id == choice.interpreter_id)
     else fail error.conflict("They have no credential in that language.", code: "no_credential")
 
-  approved = approval.approve(chosen, everyone, assignment, rest) catch denial {
+  approved = approval.approve(chosen, open.everyone, open.assignment, open.rest) catch denial {
     fail error_for(denial)
   }
 
-  Created(save(edit tx, scheduler, request, approved))
+  Created(save(edit tx, scheduler, open.request, approved))
 }
 
 fn error_for(denial: Denial) -> error.Error {

@@ -13,6 +13,7 @@ import ./candidate { Answer, Candidate, Method, has_accepted }
 import ./notices
 import ./requests { Request }
 import ./roster
+import ./vacancy
 
 pub fn add_routes(edit router: http.Router<Text>) {
   claim before http.Router.adds(_, route, _) { route.entry is :staff }
@@ -68,33 +69,20 @@ Offered is row_ids.Searchable { skip offered }
 fn offer(scheduler: Scheduler, edit tx: Tx, id: Int) -> Offered {
   // Those who are offered it were chosen for this request, from the whole of its roster.
   claim before save(_, _, request, ids) {
-    (any requests.find(_, _, asked) returned found { asked == id and found == request })
-      and request.status == :open
-      and (any choose(everyone, assignment, rest, now) returned chosen {
-        chosen == ids
-          and (any requests.load_assignment(_, _, asked) returned loaded {
-            asked == request and identical(loaded, assignment)
-          })
-          and (any requests.rest_of(whole, since) returned left {
-            identical(whole, assignment)
-              and since == now
-              and left is some(part)
-              and identical(part, rest)
-          })
-          and any roster.load(_, _, asked, times) returned loaded {
-            asked == request and identical(times, assignment) and identical(loaded, everyone)
-          }
-      })
+    any vacancy.load(_, _, asked) returned open {
+      asked == id
+        and request == open.request
+        and any choose(everyone, assignment, rest, now) returned chosen {
+          chosen == ids
+            and identical((everyone, assignment, rest), (open.everyone, open.assignment, open.rest))
+            and now == open.now
+        }
+    }
   }
 
-  request = requests.find(edit tx, scheduler.staff, id)
-  if request.status != :open { fail requests.not_open() }
-
-  (assignment, now) = (requests.load_assignment(edit tx, scheduler.staff, request), Clock.now())
-  rest = requests.rest_of(assignment, now) else fail requests.ended()
-  everyone = roster.load(edit tx, scheduler.staff, request, assignment)
-  offered = choose(everyone, assignment, rest, now)
-  save(edit tx, scheduler, request, offered)
+  open = vacancy.load(edit tx, scheduler.staff, id)
+  offered = choose(open.everyone, open.assignment, open.rest, open.now)
+  save(edit tx, scheduler, open.request, offered)
   Offered { offered }
 }
 
