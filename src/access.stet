@@ -175,7 +175,8 @@ pub fn own_blocked_dates(me: Interpreter) -> sql.Writable<BlockedDates> {
 }
 
 // ## The office's rows
-// All staff read these, and schedulers write them.
+// All staff read these. Schedulers write them, except that an interpreter adds their own answers to
+// the log of contacts. An interpreter reads just the parts that the `own_` functions select.
 
 pub type Requests {}
 

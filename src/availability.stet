@@ -97,7 +97,8 @@ spec fn leave_margins(visits: [Visit], travel_minutes: Int, now: Moment) -> Bool
 }
 
 // Says whether each journey that's still to come has its margin. The visits are in the order that
-// they end, so only neighbors matter. One request's periods are all in the same place.
+// they end, so only neighbors matter. No margin applies between one request's periods, even if the
+// request is moved between them.
 fn has_room_for(visits: [Visit], travel_minutes: TravelMinutes, now: Moment) -> Bool {
   claim if result and are_in_order(visits, now) { leave_margins(visits, travel_minutes, now) }
 

@@ -63,7 +63,8 @@ fn is_due_offer(person: Candidate, now: Moment) -> Bool {
 
 data Offered is Json { offered: List<Text> }
 
-// Accounts are never deleted, so it may be repeated.
+// A retry with the same Idempotency-Key gets this reply again, so the library would check that it
+// shows no row that has since been deleted. These are ids of accounts, which never are.
 Offered is row_ids.Searchable { skip offered }
 
 fn offer(scheduler: Scheduler, edit tx: Tx, id: Int) -> Offered {

@@ -29,7 +29,8 @@ data NewInterpreter is Json { email: Text, name: Name, phone: Phone = "" }
 data NewStaff is Json { email: Text, role: StaffRole }
 data Invited is Json { id: Text }
 
-// It says nothing about the person, so it may be repeated.
+// A retry with the same Idempotency-Key gets this reply again, so the library would check that it
+// shows no row that has since been deleted. This is the id of an account, which never is.
 Invited is row_ids.Searchable { skip id }
 
 fn invite_interpreter(admin: Admin, edit tx: Tx, new: NewInterpreter) -> Created<Invited> {

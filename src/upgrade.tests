@@ -1,5 +1,6 @@
 // Starts the server on rows that an earlier build could have saved, and this one would refuse to.
 import sql
+import server/db
 import server/scenarios { TestClient, checkpoint, start }
 import ./database { Migrations }
 import ./main { with_server_on }
@@ -15,6 +16,19 @@ import ./testing/staff_calls {
 import ./testing/times { monday, on_monday_at }
 
 with scenarios
+
+// Each is the last release that could save one set of the rows below.
+type Release =
+  | before_worked_time    // It let a cancellation be backdated, and freed the time that was worked.
+  | before_refused_place  // It saved neither a refusal's place nor a booking's days.
+
+// Code can't read a step's name. But steps are only added at the end, so a count stays right.
+fn steps_of(release: Release) -> [db.Step] {
+  match release {
+    :before_worked_time => Migrations.steps[..37]    // The next is booking_is_canceled_now.
+    :before_refused_place => Migrations.steps[..57]  // The next is create_handover.
+  }
+}
 
 // Ann's margin is 30. Her hearing was canceled at 12:00, and she was then booked for a request that
 // had one period during it, and another at 12:10. Her invitation is still open, so she can join.
@@ -57,8 +71,9 @@ const old_rows: [Sql] = [
     """,
 ]
 
-// These are the migrations before booking_is_canceled_now.
-fn with_old_rows(scene: fn()) { with_server_on(Migrations.steps[..37], old_rows, scene) }
+fn with_old_rows(scene: fn()) {
+  with_server_on(steps_of(:before_worked_time), old_rows, scene)
+}
 
 test "an old cancellation keeps its worked time, and a booking that's too close to it stands" {
   with_old_rows(() => {
@@ -145,11 +160,10 @@ const old_review: Sql = """
   insert into passed_over select id, 'ann', 'certified', '2030-01-01', 'refused', 2 from added
   """
 
-// These are the migrations before create_handover.
 fn with_old_review(changes: Sql, scene: fn(TestClient)) {
   rules_on: Sql = "alter table contact enable trigger user; alter table move enable trigger user"
   inserts = [old_review, changes, rules_on]
-  with_server_on(Migrations.steps[..57], inserts, () => scene(open_office().scheduler))
+  with_server_on(steps_of(:before_refused_place), inserts, () => scene(open_office().scheduler))
 }
 
 test "an old review has the acceptance that was overruled, and the place that was refused" {
