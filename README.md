@@ -1,48 +1,121 @@
 # Interpreter Qualification Portal
 
-An HTTP service on Postgres for booking court and hospital interpreters. Interpreters keep their
-availability and credentials current, and are mailed before one lapses. Schedulers may book a lower
-tier only once everyone available above it has refused, and auditors can see why they did. Interpreters
-can answer offers themselves, and are mailed their offers, bookings, moves and cancellations.
-NOTES.md has the rules that must always hold, and the choices made where SPEC.md is silent.
+Courts and hospitals have to use the most qualified interpreter that they can get. There are three
+tiers: a certified interpreter comes before a registered one, who comes before someone who has only
+been screened for the language. This portal holds an office to that rule, and keeps the evidence.
 
-## Running it
-Build it with `stet build`, and give it an empty database on Postgres 14 or later in `DATABASE_URL`.
+- **Interpreters** keep their weekly hours, blocked dates and credentials current, and answer offers.
+  They're mailed before a credential lapses, and about their offers, bookings, moves and cancellations.
+- **Schedulers** open a request for a language, a place and a time, ask those who are available, and book
+  one. They can book a lower tier only once everyone who's available above it has refused.
+- **Auditors** read a booking's review, which says why each interpreter of a higher tier wasn't used.
+- **Admins** invite everyone else, and list the languages.
 
-    export TIME_ZONE=America/Chicago SMTP=log MAIL_FROM=portal@example.com
-    export ADMIN_EMAIL=admin@example.com ADMIN_PASSWORD='choose a long one'
-    tmp/main
+It's an HTTP service that speaks JSON, and keeps its data in Postgres. NOTES.md has the rules that must
+always hold, and the choices that were made where SPEC.md is silent.
 
-| Setting | |
+## Trying it
+You need bash, curl 7.82 or later, and jq. Build the portal with `stet build`. Then set `DATABASE_URL` to
+an empty database on Postgres 14 or later, or run `kit/bin/with-database bash` for a shell that has one.
+Paste the blocks below in order. Each line that starts with `#>` is what the command above it prints.
+
+Start the server. With `SMTP=log`, it writes its mail to its log, and sends none.
+
+```sh
+export PORT=${PORT:-8080} TIME_ZONE=America/Chicago SMTP=log MAIL_FROM=portal@example.com
+export ADMIN_EMAIL=admin@example.com ADMIN_PASSWORD='choose a long one'
+tmp/main > server.log 2>&1 &
+server=$!
+curl -s --retry 30 --retry-delay 1 --retry-connrefused -o /dev/null "127.0.0.1:$PORT/healthz"
+```
+
+`api` makes a call with someone's token. `accept_invitation` takes the code from someone's mail, chooses
+their password, and prints their token.
+
+```sh
+api() { curl -s "127.0.0.1:$PORT$3" -X "$2" ${1:+-H "Authorization: Bearer $1"} ${4:+--json "$4"}; }
+log_in() { api '' POST /login "{\"email\": \"$1\", \"password\": \"$2\"}" | jq -r .token; }
+accept_invitation() {
+  until code=$(grep -A9 "to \"$1\"" server.log | grep -m1 -E 'mail: +\w{32}$'); do sleep 0.1; done
+  api '' POST /password/reset "{\"code\": \"${code##* }\", \"password\": \"a secret of their own\"}"
+  log_in "$1" 'a secret of their own'
+}
+```
+
+The admin lists Spanish, and invites two interpreters, a scheduler and an auditor.
+
+```sh
+admin=$(log_in admin@example.com 'choose a long one')
+api "$admin" PUT /languages/es '{"name": "Spanish"}'
+ann_id=$(api "$admin" POST /interpreters '{"email": "ann@example.com", "name": "Ann"}' | jq -r .id)
+ann=$(accept_invitation ann@example.com)
+bo_id=$(api "$admin" POST /interpreters '{"email": "bo@example.com", "name": "Bo"}' | jq -r .id)
+bo=$(accept_invitation bo@example.com)
+api "$admin" POST /staff '{"email": "sam@example.com", "role": "scheduler"}' > /dev/null
+scheduler=$(accept_invitation sam@example.com)
+api "$admin" POST /staff '{"email": "al@example.com", "role": "auditor"}' > /dev/null
+auditor=$(accept_invitation al@example.com)
+```
+
+Ann is certified, Bo is registered, and both work on Mondays.
+
+```sh
+api "$ann" PUT /me/credentials/es/certified '{"expires_on": "2036-01-31"}'
+api "$bo" PUT /me/credentials/es/registered '{"expires_on": "2036-01-31"}'
+mondays='{"hours": [{"weekday": "monday", "from": "09:00", "until": "17:00"}]}'
+api "$ann" PUT /me/hours "$mondays"
+api "$bo" PUT /me/hours "$mondays"
+```
+
+The scheduler opens a request for a hearing on a Monday, and sees who is available.
+
+```sh
+api "$scheduler" POST /requests '{"language": "es", "place": "Courtroom 4", "periods":
+  [{"starts_at": "2035-01-08T10:00:00-06:00", "ends_at": "2035-01-08T12:00:00-06:00"}]}' | jq .id
+#> 1
+api "$scheduler" GET /requests/1/available | jq -c 'map_values(map(.name))'
+#> {"certified":["Ann"],"registered":["Bo"],"screened":[]}
+```
+
+Booking Bo is denied, since Ann is available and hasn't refused.
+
+```sh
+api "$scheduler" POST /requests/1/booking "{\"interpreter_id\": \"$bo_id\"}" | jq -r .code
+#> higher_tier_available
+```
+
+The scheduler calls Ann, and logs her refusal. Now Bo can be booked.
+
+```sh
+api "$scheduler" POST /requests/1/contacts "{\"interpreter_id\": \"$ann_id\",
+  \"method\": \"call\", \"answer\": \"refused\", \"note\": \"She is at a conference.\"}" > /dev/null
+api "$scheduler" POST /requests/1/booking "{\"interpreter_id\": \"$bo_id\"}" | jq -c .
+#> {"id":1,"tier":"registered"}
+```
+
+Later, the auditor asks why a lower tier was used. The last line stops the server.
+
+```sh
+api "$auditor" GET /bookings/1 |
+  jq -c '.passed_over[] | [.interpreter_name, .tier, .reason, .refusal.note, .refusal.logged_by]'
+#> ["Ann","certified","refused","She is at a conference.","sam@example.com"]
+kill $server
+```
+
+Instead of calling, a scheduler can mail an offer to everyone who could be booked, with
+`POST /requests/:id/offers`. Each of them then accepts or refuses with `POST /me/requests/:id/answer`.
+
+## Settings
+Any number of copies of the server can share one database.
+
+| Setting | What it gives |
 |-|-|
+| `DATABASE_URL` | The database. The server makes its own tables, and brings them up to date as it starts |
 | `TIME_ZONE` | The clock that all hours and dates go by. If you correct it, open requests are judged by the new clock, and bookings keep their days |
 | `SMTP` | The relay's `HOST:PORT`, or `log` to print mail while you try it out |
 | `SMTP_LOGIN` | `user:password@HOST`, if the relay needs a login |
 | `ADMIN_EMAIL`, `ADMIN_PASSWORD` | The first admin, who invites everyone else |
 | `HOST`, `PORT`, `HOSTS` | Where it listens (127.0.0.1:8080 by default), and the names that it answers to |
-
-With curl and jq, list a language and invite an interpreter:
-
-    api() { curl -s "127.0.0.1:8080$3" -X "$2" -H "Authorization: Bearer $1" ${4:+--json "$4"}; }
-    log_in() { curl -s 127.0.0.1:8080/login --json "{\"email\": \"$1\", \"password\": \"$2\"}" | jq -r .token; }
-    admin=$(log_in admin@example.com 'choose a long one')
-    api "$admin" PUT /languages/es '{"name": "Spanish"}'
-    id=$(api "$admin" POST /interpreters '{"email": "ann@example.com", "name": "Ann"}' | jq -r .id)
-
-Set `code` to the code in her mail, which is in the server's log. She fills in her details, accepts an
-offer, and is booked:
-
-    curl -s 127.0.0.1:8080/password/reset --json "{\"code\": \"$code\", \"password\": \"her own secret\"}"
-    ann=$(log_in ann@example.com 'her own secret')
-    api "$ann" PUT /me/credentials/es/registered '{"expires_on": "2036-01-31"}'
-    api "$ann" PUT /me/hours '{"hours": [{"weekday": "monday", "from": "09:00", "until": "17:00"}]}'
-    api "$admin" POST /requests '{"language": "es", "place": "Courtroom 4", "periods":
-      [{"starts_at": "2035-01-08T10:00:00-06:00", "ends_at": "2035-01-08T12:00:00-06:00"}]}'
-    api "$admin" GET /requests/1/available
-    api "$admin" POST /requests/1/offers
-    api "$ann" POST /me/requests/1/answer '{"answer": "accepted"}'
-    api "$admin" POST /requests/1/booking "{\"interpreter_id\": \"$id\"}"
-    api "$admin" GET /bookings/1
 
 ## When an admin leaves
 The first admin can disable any other, with `PUT /accounts/:id/active`. To replace the first admin:
