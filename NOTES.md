@@ -67,7 +67,7 @@
   over, even if they could no longer be booked. Whoever has its live booking may answer until it's over.
   Anyone else who was offered it gets 409 `not_open`, with no hint of why, and the rest get 404.
 
-### Lists and reviews
+### Lists
 - `accepted` lists the open requests that aren't over, and to which someone's answer is `accepted`,
   even someone who could no longer be booked.
 - `at_risk` lists each live booking that hasn't ended, while its interpreter has lost the credential, has
@@ -75,13 +75,6 @@
   of its time that's still to come. It stands until staff cancel it.
 - `lower_tier` lists every booking below certified, and `busy_canceled` each one with a `busy_with`
   booking that's now canceled. Both include bookings that are canceled themselves.
-- In a review, an entry whose reason is `refused` has `refused_place`, even if the request never moved. It
-  has `own_acceptance` just when that person's latest answer in the portal before the booking was
-  `accepted`. Of several bookings that kept someone busy, `busy_with` prefers those in the way of the time
-  still to come, and then the lowest id. It may name one that was already canceled, for its worked part.
-- An earlier release saved less for a review. Its entries have no `busy_with`, and its bookings go by their
-  request's days. A refusal that it logged came before any move that followed a booking which cites it.
-  Otherwise it goes by the recorded times, and in a tie the move is first.
 
 ### Mail
 - Reminders are queued at 07:00, when 60, 30 and 7 days are left. After missed days, or for a date

@@ -155,7 +155,7 @@ header, so that a retry gets the first reply.
 | | `GET /requests/:id/contacts` | A `method` of `offer` is an offer, and `portal` is the interpreter's own answer |
 | | `GET /requests/:id/moves` | Oldest first, each with `from`, `to`, `moved_by` and `moved_at` |
 | | `GET /bookings` | `?lower_tier=true`, `?at_risk=true`, `?busy_canceled=true`, `?request_id=` |
-| | `GET /bookings/:id` | `passed_over` says why each holder of a higher credential wasn't used. For `already_booked`, `busy_with` is the booking that was in the way. For `refused`, `refused_place` is where the request was at that `refusal`, and any `own_acceptance` is their yes in the portal that staff overruled. Its request's `place` and `last_day` are those that the booking was made for |
+| | `GET /bookings/:id` | The booking's review, which is described below |
 | Scheduler | `POST /requests` | `language`, `place`, and `periods`, each with `starts_at` and `ends_at` |
 | | `PUT /requests/:id/place` | `place`. Whoever is booked is mailed. A 409's `code` is `not_open` or `ended` |
 | | `POST /requests/:id/contacts` | `interpreter_id`, `method` (`call` or `message`), `answer` (`accepted`, `refused` or `no_answer`), optional `note` |
@@ -166,109 +166,182 @@ header, so that a retry gets the first reply.
 | | `GET /accounts`, `PUT /accounts/:id/active`, `PUT /staff/:id/role` | `is_active`; `role` |
 | | `PUT /languages/:code` | `name` |
 
+## A booking's review
+`GET /bookings/:id` shows things as they were when the booking was made. Nothing later changes that,
+though the review does show whether the booking or its request has since been canceled.
+
+| Field | What it gives |
+|-|-|
+| `id`, `request_id` | The booking and its request |
+| `interpreter_id`, `interpreter_name` | Who was booked |
+| `tier`, `expires_on` | The credential on which they were booked |
+| `booked_by`, `booked_at` | Who booked them, and when |
+| `canceled_by`, `canceled_at` | Who canceled the booking, and when, if anyone has |
+| `request` | The request, as in `GET /requests/:id`. Its `place` and `last_day` are those that the booking was made for. Its `status` and `booking_id` are today's |
+| `passed_over` | An entry for each holder of a higher credential in the language, even an expired one. If it's empty, nobody had one on file |
+
+Each entry of `passed_over` has that person's `interpreter_id` and `interpreter_name`, the `tier` and
+`expires_on` of their credential, and one of these as its `reason`.
+
+| Reason | Why they weren't used |
+|-|-|
+| `refused` | They were available, and had refused |
+| `account_disabled` | Their account was disabled |
+| `credential_expired` | Their higher credential ran out before the request's last day |
+| `date_blocked` | They had blocked one of its days |
+| `outside_hours` | Their weekly hours didn't cover all of it |
+| `already_booked` | Another booking of theirs was in the way, counting their travel margin |
+
+Two of those reasons come with evidence.
+
+| Reason | Field | What it gives |
+|-|-|-|
+| `refused` | `refusal` | The entry in the request's log of contacts, with its `method`, `note`, `logged_by` and `logged_at`. A `method` of `portal` means that they gave it themselves |
+| | `refused_place` | Where the request was when they refused, even if it never moved |
+| | `own_acceptance` | Their own yes, which staff overruled by logging that refusal. It's there just when their latest answer in the portal before the booking was `accepted` |
+| `already_booked` | `busy_with` | The id of the booking that was in the way. Of several, it prefers those in the way of the time still to come, and then the lowest id. It may name one that was already canceled, for the part that had been worked |
+
+Earlier releases saved less. Their entries have no `busy_with`, and their bookings go by their request's
+days. The place of a refusal that they logged is worked out from the moves: the refusal came before any
+move that followed a booking which cites it. Otherwise the recorded times decide, and in a tie the move
+is first.
+
 ## What makes sure of it
-A proof can't see what a SQL statement returns or saves, so each of these stops there.
+Each rule below is listed with what makes sure of it, which is up to three things.
+- **Proved** means that `stet prove` shows it for every input. A proof can't see what a SQL statement
+  returns or saves, so it holds for the records and the request as they were loaded. It also takes the
+  time zone and the current time as given. Loading, saving and passing in the right ones are only tested.
+- **The database** checks some rules again at each commit, whichever route or copy of the server writes.
+  That doesn't bind someone who can alter the tables.
+- **Only tested** means that tests try it, and no more. "With a model" means that they also compare the
+  server with a plain model of the rules, over drawn histories.
 
-**Proved,** given the interpreters' records and the request as they were loaded. The proofs also take
-the time zone and the current time as given, so passing in the right ones is only tested.
-- An assignment's local days and hours are just the minutes that the zone's clock shows during its
-  periods, and its last day is the latest of those days. That takes the zone's own data on trust.
-- Weekly hours are found to cover a period just when they have each of its minutes.
-- A booking is approved only if every available interpreter of a higher tier has refused. If the
-  request has begun, that includes those who are only available for the time that's left.
-- Its tier is the highest at which that interpreter's credential lasts through the last day.
-- The days that an approval gives its booking are just those that were judged.
-- That interpreter is available: active, within their weekly hours, on no blocked date, and clear of
-  their other bookings by their travel margin.
-- A booking that meets those rules is never denied approval, unless that interpreter has refused.
-  The reason for a denial is true. Turning that reason into the 409's `code` is only tested.
-- An approval lists, for the auditor, everyone who has a higher credential, even an expired one. Each
-  entry's tier, expiry date and reason are true of that person, and a refusal that it cites is theirs
-  and hadn't been taken back.
-- An entry names a booking just when its reason is `already_booked`. That booking is theirs, and is in
-  the way, margin included. If several are, it prefers those in the way of the time that's left, and
-  then the lowest id.
-- A booking is only saved from an approval of the chosen interpreter, for an open request, against
-  all the records that were loaded for that request.
-- When a booking or an offer is decided, someone's answer is their latest `accepted` or `refused`.
-  `GET /me/offers`, the `accepted` and `at_risk` lists and the mail about a withdrawal work that out
-  separately, and are only tested.
-- Only an open request is offered, and to just those whose booking would be approved, who haven't
-  accepted, and who weren't offered it in the last hour. They're all of one tier. Their order is only tested.
-- A move that succeeds is saved, unless the request already has that place. A canceled request is never
-  moved. Which other moves are allowed is only tested.
-- Moving a booked request queues a mail about that booking. The rule drops that mail just when
-  the request is over, that booking is canceled or the account is disabled. Looking those up, and that
-  the mail reaches the booked interpreter with the new place, are only tested.
-- The time that's searched for other bookings is wide enough for any margin.
-- Given someone's bookings in order, a larger margin passes its check only if it leaves room for each
-  journey that's still to come, and fails only over such a journey. That a margin which fails isn't
-  saved is only tested, and the database doesn't check it.
-- A credential with no reminder yet is due one on any of its last 60 days. After that, another is due
-  just when it has reached 30 or 7 days left since the last reminder. None is due twice in a day, or
+### A lower tier is booked only after every available higher tier has refused
+- **Proved:** A booking is approved only if every available interpreter of a higher tier has refused. If
+  the request has begun, that includes those who are only available for the time that's left.
+- **Proved:** A booking is only saved from an approval of the chosen interpreter, for an open request,
+  against all the records that were loaded for that request.
+- **The database:** A new booking is for a request that isn't canceled. It lists each holder of a higher
+  credential, and a refusal that it cites is theirs, for that request.
+- **Only tested,** with a model: loading the records, saving a booking and showing it, and the list of
+  who is available by tier.
+
+### A credential has to last through the last day
+- **Proved:** An assignment's local days and hours are just the minutes that the zone's clock shows during
+  its periods, and its last day is the latest of those days. That takes the zone's own data on trust.
+- **Proved:** A booking's tier is the highest at which that interpreter's credential lasts through the
+  last day. The days that an approval gives its booking are just those that were judged.
+- **The database:** A new booking is on a credential that lasts through the days that are saved with it.
+- **Only tested,** under drawn time zones: saving those days, and going by them in the booking's review
+  and the list at risk.
+
+### Whoever is booked is available, and is never due in two places
+- **Proved:** They're active, within their weekly hours, on no blocked date, and clear of their other
+  bookings by their travel margin. Weekly hours are found to cover a period just when they have each of
+  its minutes. The time that's searched for other bookings is wide enough for any margin.
+- **Proved:** Given someone's bookings in order, a larger margin passes its check only if it leaves room
+  for each journey that's still to come, and fails only over such a journey.
+- **The database:** A request has at most one live booking. A new booking leaves the interpreter's margin
+  from their live bookings, and from what was over of any other request's when it was canceled.
+- **Only tested:** Loading the worked part of each canceled booking, with a model. That a margin which
+  fails its check isn't saved. The database doesn't check a change of margin.
+
+### A booking that meets the rules isn't denied
+- **Proved:** It's never denied approval, unless that interpreter has refused. The reason for a denial
+  is true.
+- **Only tested:** Turning that reason into the 409's `code`.
+
+### A review is true, and stays as it was
+- **Proved:** An approval lists everyone who has a higher credential, even an expired one. Each entry's
+  tier, expiry date and reason are true of that person, and a refusal that it cites is theirs and hadn't
+  been taken back.
+- **Proved:** An entry names a booking just when its reason is `already_booked`. That booking is theirs,
+  and is in the way, margin included. If several are, it prefers those in the way of the time that's left,
+  and then the lowest id.
+- **The database:** Each who was busy has a `busy_with` booking that's theirs, and is in the way. A place
+  that's saved with a call or an answer is its request's.
+- **The database:** Requests, their periods and moves, the log of contacts, bookings and their reasons
+  can't be edited or deleted, except that a request or a booking can be canceled, and a request moved until
+  then. No period or reason can be added later, and an interpreter who's named in a booking can't be
+  renamed. The time at which a contact was logged, or a move, a request or a booking made or canceled, is
+  the database's own. None of this covers the staff's addresses in a review, which no route changes.
+- **Only tested:** The place in a review, with a model. That each call or answer is saved with a place.
+  `refused_place` and `own_acceptance`, over drawn histories and on an earlier release's rows.
+
+### Someone's answer is their latest `accepted` or `refused`
+- **Proved:** That's the answer by which a booking or an offer is decided.
+- **The database:** An answer with method `portal` is logged by the interpreter whose answer it is.
+- **Only tested:** That they were the one signed in. Who may answer in the portal, and what they see there,
+  with a model. The one SQL query that works out the answer again for `GET /me/offers`, the `accepted` and
+  `at_risk` lists and the mail about a withdrawal.
+
+### A request is offered only to those who could be booked
+- **Proved:** Only an open request is offered, and to just those whose booking would be approved, who
+  haven't accepted, and who weren't offered it in the last hour. They're all of one tier.
+- **The database:** An offer is logged as `no_answer`.
+- **Only tested:** Their order. Saving an offer and showing it, with a model.
+
+### Every move is on record, and whoever is booked is mailed
+- **Proved:** A move that succeeds is saved, unless the request already has that place. A canceled request
+  is never moved.
+- **Proved:** Moving a booked request queues a mail about that booking. The rule drops that mail just when
+  the request is over, that booking is canceled or the account is disabled.
+- **The database:** A request's place changes only with a new move on record, which has the true old and
+  new places, and the request's latest booking. No move is recorded without that change.
+- **Only tested:** Which other moves are allowed, and that `moved_by` was the one signed in. Looking up the
+  facts that drop the mail, and that it reaches the booked interpreter with the new place. The list of
+  moves, with a model.
+
+### The lists for `at_risk`, `busy_canceled` and `accepted` are right
+- **Only tested,** with a model.
+
+### Interpreters are reminded before a credential lapses
+- **Proved:** A credential with no reminder yet is due one on any of its last 60 days. After that, another
+  is due just when it has reached 30 or 7 days left since the last reminder. None is due twice in a day, or
   once it has expired, though one that was waiting for the relay may still arrive then.
+- **Only tested:** Finding and mailing the reminders, on each of a credential's last 61 days, and after an
+  outage, a crash, a refusal by the relay or a spell of being disabled.
 
-**Proved or checked by the compiler, about who reaches what:** an interpreter's role never counts as
-staff, and the routes for requests, moves, calls, making offers, bookings, audits and managing accounts are
-all for staff. Only staff and the reminders get a table of everyone's availability or credentials. An
-interpreter's routes get the languages, tables that the library limits to the caller's rows, and their
-own bookings, booked time, offers and answers, whose filters are only tested. The job that mails offers,
-bookings and moves reads the office's tables with no caller. This trusts the library's sign-in and limits,
-and the owner's column that src/access.stet names for each table. It isn't a proof that no reply depends
-on someone else's data, which is tested by playing scenes with that data and without it.
+### Mail about a request arrives, and the last one is right
+- **Only tested:** Who is mailed about an offer, a booking, a move, a cancellation or a withdrawal, what it
+  says, and which mail is dropped, after an outage, a crash or a refusal by the relay. A mail's place is
+  checked again just before the relay takes it. A mail can arrive twice, if the server dies at that moment.
+- **Only tested:** That the last mail which the relay accepts is right, when it's slow, defers a mail or
+  hangs up, or the server dies while it has one. That assumes it accepts a mail within 15 minutes or never.
+  A mail that went ahead of an unanswered one is repeated, and until then the older one may be the last.
+- **Only tested:** Which of the relay's replies are refusals. That's read from the wording of the mail
+  library's error, so run src/mailer.tests after an upgrade of Stet. The tests' relay has no TLS, and so
+  never refuses a login at the step of signing in.
 
-**Checked by the database at each commit,** whichever route or copy of the server writes:
-- A request has at most one live booking, and a new booking leaves the interpreter's margin from
-  their live bookings, and from what was over of any other request's when it was canceled.
-- A new booking is for a request that isn't canceled, on a credential that lasts through the days that
-  are saved with it. It lists each holder of a higher credential, and a refusal that it cites is theirs,
-  for that request.
-  Each who was busy has a `busy_with` booking that's theirs, and is in the way.
-- An offer is logged as `no_answer`. An answer with method `portal` is logged by the interpreter whose
-  answer it is. That they were the one signed in is only tested.
-- A place that's saved with a call or an answer is its request's. That each is saved with one is only tested.
-- A request's place changes only with a new move on record, which has the true old and new places, and
-  the request's latest booking. No move is recorded without that change. That its `moved_by` was the one
-  signed in is only tested.
-- Requests, their periods and moves, the log of contacts, bookings and their reasons can't be edited or
-  deleted, except that a request or a booking can be canceled, and a request moved until then. No period
-  or reason can be added later. The time at which a contact was logged, or a move, a request or a booking
-  made or canceled, is the database's own.
-  An interpreter who's named in a booking can't be renamed.
+### Interpreters see and change only what's their own
+- **Proved, or checked by the compiler:** An interpreter's role never counts as staff, and the routes for
+  requests, moves, calls, making offers, bookings, audits and managing accounts are all for staff. Only
+  staff and the reminders get a table of everyone's availability or credentials. An interpreter's routes
+  get the languages, tables that the library limits to the caller's rows, and their own bookings, booked
+  time, offers and answers. The job that mails offers, bookings and moves reads the office's tables with no
+  caller. This trusts the library's sign-in and limits, and the owner's column that src/access.stet names
+  for each table.
+- **Only tested:** The filters for their own bookings, booked time, offers and answers. That no reply
+  depends on someone else's data, by playing scenes with that data and without it.
 
-Those rules don't bind someone who can alter the tables. Nor do they cover the staff's addresses in a
-review, which no route changes.
+### Staff may do only what their role allows
+- **Only tested:** Signing in, which staff role may do what, and that staff change nobody's hours, blocked
+  dates, margin or credentials. Replacing the first admin, by starts in turn and by four copies that start
+  at once.
 
-**Only tested:**
-- Loading the records, with the worked part of each canceled booking, saving a booking or an offer and
-  showing it, the list by tier, the lists for `at_risk`, `busy_canceled` and `accepted`, who may answer
-  in the portal, what they see there, the list of moves, and the place in a booking's review. Plain
-  models check these too.
-- A review's `refused_place` and `own_acceptance`, over drawn histories and on an earlier release's rows.
-- Saving a booking's days, and going by them in its review and the list at risk, under drawn time zones.
-- Races. A booking is raced against another, a larger margin, a revoked credential, its interpreter's
-  refusal, a refusal that's taken back, and the cancellation of its request or of the booking that kept
-  someone busy. An offer is raced against another and against a refusal that's taken back, and a
-  withdrawal or a cancellation against another. A move is raced against another, a booking, a refusal
-  and its request's cancellation. The second call starts at each of the first's round trips to the
-  database. That isn't every possible order.
-- Who is mailed about an offer, a booking, a move, a cancellation or a withdrawal, what it says, and
-  which mail is dropped, after an outage, a crash or a refusal by the relay. A mail's place is checked
-  again just before the relay takes it. A mail can arrive twice, if the server dies at that moment.
-- That the last mail which the relay accepts is right, when it's slow, defers a mail or hangs up, or the
-  server dies while it has one. That assumes it accepts a mail within 15 minutes or never. A mail that went
-  ahead of an unanswered one is repeated, and until then the older one may be the last.
-- Which of the relay's replies are refusals. That's read from the wording of the mail library's error, so
-  run src/mailer.tests after an upgrade of Stet. The tests' relay has no TLS, and so never refuses a login
-  at the step of signing in.
-- Finding and mailing the reminders, on each of a credential's last 61 days, and after an outage, a
-  crash, a refusal by the relay or a spell of being disabled.
-- Replacing the first admin, by starts in turn and by four copies that start at once.
-- Signing in, which staff role may do what, and that staff change nobody's hours, blocked dates, margin
-  or credentials.
+### The rules hold when two people act at once
+- **Only tested:** A booking is raced against another, a larger margin, a revoked credential, its
+  interpreter's refusal, a refusal that's taken back, and the cancellation of its request or of the booking
+  that kept someone busy. An offer is raced against another and against a refusal that's taken back, and a
+  withdrawal or a cancellation against another. A move is raced against another, a booking, a refusal and
+  its request's cancellation. The second call starts at each of the first's round trips to the database.
+  That isn't every possible order.
 
-test/full_size.py runs two copies of the built server with 5,000 interpreters, and a year of
-their bookings and blocked dates. Listing, offering or booking a request that long may take seconds, and
-up to 1 GiB of memory. So may `?at_risk=true`, which reads every booked period that's still to come.
-test/many_moves.py moves the largest request eight times at once, and again after 100,000 moves.
-It then reads a review of 5,000 refusals, each over an acceptance.
+### It works at full size
+- **Only tested,** on two copies of the built server. test/full_size.py has 5,000 interpreters, and a year
+  of their bookings and blocked dates. test/many_moves.py moves the largest request eight times at once,
+  and again after 100,000 moves. test/large_reviews.py reads a review of 5,000 refusals, each over an
+  acceptance, after the same 100,000 moves.
+
+Listing, offering or booking a request that spans a year may take seconds, and up to 1 GiB of memory.
+So may `?at_risk=true`, which reads every booked period that's still to come.
