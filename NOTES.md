@@ -26,7 +26,6 @@
 
 ### Credentials and availability
 - A credential is for one language, and is good through its expiry date. A screening expires too.
-  Interpreters declare their own, and the portal takes their word for both the tier and the date.
 - An interpreter is available only if their weekly hours cover all of the assignment. A new one has
   no hours. A night is entered as two windows, split at 24:00. Travel may fall outside the hours.
 - An interpreter may have 100 weekly windows and 10,000 blocked dates, and can change their phone
@@ -48,8 +47,9 @@
   nobody.
 - Canceling a booking reopens its request, with its refusals. Canceling a request is final, and
   cancels its booking. `GET /me/bookings` omits canceled bookings.
-- The part of a canceled booking's periods that lies before the instant of its cancellation still
-  counts as booked time for every other request, even if nobody was there. The rest is free at once.
+- The part of a canceled booking's periods that lies before the instant of its cancellation counts as
+  booked time for every other request, and the rest is free at once. A booking that's already closer to
+  such time than the margin stands.
 - After a change of `TIME_ZONE`, an open request still shows its old last day. A booking's own days decide
   which blocked dates and expiry dates put it at risk.
 

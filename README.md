@@ -131,6 +131,48 @@ even one to be an admin, so disable any account that shouldn't be there.
 Once their account is disabled, nobody is mailed if an interpreter withdraws from a booking that they
 made. So watch the bookings at risk, in `GET /bookings?at_risk=true`, until all of theirs are over.
 
+## Limits that an office should know
+**Booking**
+- Silence is never a refusal. So one certified interpreter who can't be reached keeps every lower tier
+  from being booked, even in an emergency.
+- Interpreters declare their own credentials, and the portal takes their word for the tier and the date.
+- Once a request has begun, a higher tier who's free only for the time that's left isn't on its available
+  list, but still has to refuse first. The 409's `code` is `higher_tier_free_for_rest`.
+- Staff can log a refusal over an interpreter's own acceptance. The review shows both, but nobody is mailed.
+- An admin can get past a higher tier by disabling that account for a moment. The review says
+  `account_disabled`, but no route shows who did that or for how long, and no list picks such bookings out.
+- Time that had passed when a booking was canceled still counts as worked, even if nobody was there.
+- Canceling a booking that's over can't be undone. Its request then shows as `open`, and booking it again
+  gets 409 `ended`.
+
+**Moves**
+- A refusal still counts after its request is moved, and those who refused aren't told. The review shows
+  the place that they refused.
+- A move can leave no time to travel between one request's periods, and that puts no booking at risk.
+- Someone whose account is disabled during a move never gets its mail. Once they're enabled again,
+  `GET /me/bookings` has the new place.
+
+**Mail**
+- Of all that puts a booking at risk, only a withdrawal in the portal is mailed. A lost credential mails
+  nobody. Nor does a refusal that staff log for someone who's booked, or that person's own refusal after
+  it. So watch `GET /bookings?at_risk=true`.
+- Mail that has waited through an outage may take many more minutes to go once the relay is back.
+- A mail about a move waits behind any offers that were queued before it. With thousands of offers and a
+  slow relay, that takes minutes, so call the interpreter if the move is urgent.
+
+**Accounts**
+- An invitation can be kept alive for good, since `POST /password/forgot` gives it a new code for another
+  week. To end one, disable its account.
+- An ordinary admin can't take back an invitation to be an admin. Only the first admin can.
+
+**Running it**
+- `GET /healthz` says 200 even while the database is out of reach, and the calls that need it get 503.
+- Listing, offering or booking a request that spans a year may take seconds, and up to 1 GiB of memory.
+  So may `?at_risk=true`, which reads every booked period that's still to come.
+- An offer may get 503 or 500 if its request fills a year, day and night, and there are 5,000 interpreters
+  with many weekly windows each.
+- `GET /me/offers` may take many seconds for someone who has had 100,000 offers.
+
 ## Routes
 A scheduler may do all that an auditor may, and an admin all that a scheduler may. A list has
 `items`, and a `next` to pass as `?after=` if there are more. A write may have an `Idempotency-Key`
@@ -342,6 +384,3 @@ Each rule below is listed with what makes sure of it, which is up to three thing
   of their bookings and blocked dates. test/many_moves.py moves the largest request eight times at once,
   and again after 100,000 moves. test/large_reviews.py reads a review of 5,000 refusals, each over an
   acceptance, after the same 100,000 moves.
-
-Listing, offering or booking a request that spans a year may take seconds, and up to 1 GiB of memory.
-So may `?at_risk=true`, which reads every booked period that's still to come.
